@@ -1,0 +1,60 @@
+// Turns the readings of a pulse counter, which wraps, into speeds.
+
+import ./model { CounterBits, Model, Rpm }
+
+// Pulses are counted for at least this long. With two a turn, one pulse is then worth 15 rpm.
+pub const window = 2s
+
+const micros_per_minute = 60_000_000
+
+pub type Sample =
+  // The window is still open.
+  | pending
+  | speed(Rpm)
+  // The counter may have gone all the way around, or it counted more than the fan can turn.
+  | lost
+
+pub type Tachometer {
+  last_count: u32? = none,
+  // These two cover the window so far.
+  pulses: Int = 0,
+  micros: Int = 0,
+}
+
+pub fn Tachometer.new() -> Tachometer { Tachometer {} }
+
+// Takes the counter's value, `elapsed` after the last one.
+pub fn Tachometer.observe(edit self, model: Model, count: u32, elapsed: Duration) -> Sample {
+  previous = replace(edit @last_count, count) else return :pending
+  if elapsed < 0s or elapsed > longest_gap(model) { return @close(:lost) }
+
+  @pulses += pulses_between(previous, count, model.counter_bits)
+  @micros += elapsed.micros()
+  if @pulses > most_pulses(model, max(@micros, window.micros())) { return @close(:lost) }
+  if @micros < window.micros() { return :pending }
+
+  rpm = Rpm.of(@pulses * micros_per_minute / (@micros * model.pulses_per_turn))
+  @close(if rpm is some(speed) { :speed(speed) } else { :lost })
+}
+
+// Ends the window with this sample, and begins a new one at the last reading.
+fn Tachometer.close(edit self, sample: Sample) -> Sample {
+  @pulses = 0
+  @micros = 0
+  sample
+}
+
+// The longest time between readings in which the counter can't go all the way around.
+pub fn longest_gap(model: Model) -> Duration {
+  largest_count = (1 << model.counter_bits) - 1
+  largest_count * micros_per_minute / (model.max_rpm * model.pulses_per_turn) * 1us
+}
+
+fn pulses_between(earlier: u32, later: u32, bits: CounterBits) -> Int {
+  Int(later -% earlier) & ((1 << bits) - 1)
+}
+
+// This rounds up, since a window can catch a pulse at each of its ends.
+fn most_pulses(model: Model, micros: Int) -> Int {
+  (model.max_rpm * model.pulses_per_turn * micros).ceil_div(micros_per_minute)
+}
