@@ -1,0 +1,42 @@
+fn Fan.settled_rpm(edit self, power: Power) -> F64 {
+  @set_power(power)
+  @advance(2m)
+  @rpm
+}
+
+test "a new fan reaches its top speed at full power" {
+  var fan = Fan {}
+  expect (fan.settled_rpm(255) - 4000.0).abs() < 1.0
+}
+
+test "a fan needs more power to start than to keep turning" {
+  var fan = Fan {}
+  expect fan.settled_rpm(60) == 0.0
+  expect fan.settled_rpm(61) > 800.0
+  expect fan.settled_rpm(36) > 200.0
+  expect fan.settled_rpm(35) == 0.0
+}
+
+test "wear shows most at low power, and a clog at high power" {
+  var sound = Fan {}, worn = Fan { wear: 15.0 }, clogged = Fan { clog: 0.5 }
+  expect worn.settled_rpm(255) / sound.settled_rpm(255) > 0.9
+  expect clogged.settled_rpm(255) / sound.rpm > 1.08
+  expect clogged.airflow() < 0.7
+  expect worn.settled_rpm(60) / sound.settled_rpm(60) < 0.6
+  expect clogged.settled_rpm(60) / sound.rpm < 1.06
+}
+
+test "grit takes the set number of kicks to shake loose" {
+  var fan = Fan { kicks_to_free: 2 }
+  expect fan.settled_rpm(255) == 0.0
+  expect fan.settled_rpm(100) == 0.0
+  expect fan.settled_rpm(255) > 3900.0
+}
+
+test "a rig's counters count pulses, and wrap" {
+  var rig = Rig { fans: [Fan { counter_bits: 8, rpm: 4000.0 }] }
+  with Board = edit rig { Board.write_power(0, 255) }
+  rig.advance(4s)
+  count = with Board = edit rig { Board.read_pulses(0) }
+  expect count == 533 % 256
+}
