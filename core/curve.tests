@@ -1,0 +1,34 @@
+const sample = Curve {
+  rpm: [0, 0, 0, 600, 1000, 1340, 1700, 2000, 2300, 2600, 2850, 3100, 3350, 3600, 3800, 4000],
+}
+
+test "speeds between points lie on a straight line" {
+  expect sample.rpm_at(68) == 1000
+  expect sample.rpm_at(69) == 1020
+  expect sample.rpm_at(255) == 4000
+  expect sample.power_for(1001) == 69
+  expect sample.power_for(4001) == 255
+}
+
+test "a curve knows how far down it was measured" {
+  expect sample.lowest_point() == 3
+  expect sample.covers(51) and not sample.covers(50)
+  expect sample.rpm_at(17) == 200
+  expect Curve { rpm: [500; 16] }.lowest_point() == 0
+}
+
+test "an empty curve asks for full power" {
+  expect not Curve {}.covers(255)
+  expect Curve {}.power_for(1) == 255
+}
+
+// Noise can leave a real curve flat in places, or even falling.
+test "power_for finds what a search of every power does" (curve: Curve, rpm: Rpm) {
+  if curve.top_rpm() == 0 { return }
+  expected = List.filled_by(256, power => curve.rpm_at(power)).find_where(at => at >= rpm) else 255
+  expect curve.power_for(rpm) == expected
+}
+
+test "power_for undoes rpm_at" {
+  for power in 0..=255 { expect sample.power_for(sample.rpm_at(power)) == power }
+}
