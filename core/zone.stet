@@ -28,14 +28,14 @@ pub data Zone {
 pub data Reading { millicelsius: Int, at: Duration }
 
 // Returns none for a reading that's missing, stale, dated in the future or impossible.
-pub fn Zone.temperature(self, reading: Reading?, now: Duration) -> Millicelsius? {
+pub fn temperature_of(zone: Zone, reading: Reading?, now: Duration) -> Millicelsius? {
   latest = try reading
-  if latest.at > now or now - latest.at > @max_age { return none }
+  if latest.at > now or now - latest.at > zone.max_age { return none }
   Millicelsius.of(latest.millicelsius)
 }
 
 // The air that the zone needs, out of what its fans would give if all were sound.
-pub fn Zone.demand(self, temperature: Millicelsius?) -> Permille {
+pub fn demand_of(zone: Zone, temperature: Millicelsius?) -> Permille {
   known = temperature else return whole
-  (known.clamp(@cool, @hot) - @cool) * whole / (@hot - @cool)
+  (known.clamp(zone.cool, zone.hot) - zone.cool) * whole / (zone.hot - zone.cool)
 }

@@ -1,7 +1,7 @@
 const racks = Zone { name: "racks", links: [Link { fan: 0 }], cool: 20_000, hot: 30_000 }
 
 fn demand_at(now: Duration, millicelsius: Int, at: Duration) -> Int {
-  racks.demand(racks.temperature(Reading { millicelsius, at }, now))
+  demand_of(racks, temperature_of(racks, Reading { millicelsius, at }, now))
 }
 
 test "demand rises evenly from cool to hot" {
@@ -12,7 +12,7 @@ test "demand rises evenly from cool to hot" {
 }
 
 test "a missing reading calls for everything" {
-  expect racks.demand(racks.temperature(none, 0s)) == 1000
+  expect demand_of(racks, temperature_of(racks, none, 0s)) == 1000
 }
 
 test "a reading goes stale after the zone's max_age" {

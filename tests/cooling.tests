@@ -1,0 +1,65 @@
+import fans { Driver, Link, Model, Reading, Zone }
+import fans/simulator { Fan }
+import ./room { Room, model, new_fans }
+
+// Two zones that share their middle fan.
+fn overlapping() -> Room {
+  var room = Room([[0, 1], [1, 2]], new_fans(3))
+  room.run(10s)
+  room
+}
+
+test "fans get full power until they're seen to turn" {
+  var room = Room([[0, 1]], new_fans(2))
+  room.step(0s)
+  expect room.powers() == [255, 255]
+  expect room.driver.rpm(0) is none
+}
+
+test "a zone without a temperature gets full cooling at once, and its neighbor eases off" {
+  var room = overlapping()
+  room.degrees[0] = none
+  room.step(1ms)
+  expect room.powers() == [255, 255, 102]
+}
+
+test "so does one whose temperature is stale, or left off the list" {
+  var room = overlapping()
+  fresh = Reading { millicelsius: 22_000, at: room.now }
+  room.tick_with([fresh, Reading { ..fresh, at: room.now - 31s }])
+  expect room.powers() == [102, 255, 255]
+  room.tick_with([fresh])
+  expect room.powers() == [102, 255, 255]
+  room.tick_with([])
+  expect room.powers() == [255, 255, 255]
+}
+
+test "speeds stay right while the counters wrap again and again" {
+  var room = Room([[0]], [Fan { counter_bits: 8 }])
+  room.driver = Driver([Model { ..model, counter_bits: 8, max_rpm: 6000 }], room.zones)
+  room.degrees[0] = 30
+  expect room.driver.longest_tick() == 1275ms
+  for second in 0..600 {
+    room.step(1s)
+    if second > 20 { expect 3985 <= (room.driver.rpm(0) else 0) <= 4015 }
+  }
+}
+
+test "after a long pause, or a clock that goes back, speeds are unknown and fans run hard" {
+  var room = overlapping()
+  room.step(each(10m, -5s))
+  expect room.driver.rpm(0) is none
+  expect room.powers() == [255, 255, 255]
+  room.run(10s)
+  expect room.powers()[2] == 102
+}
+
+test "a map with a mistake is refused" {
+  zone = Zone { name: "racks", links: [Link { fan: 0 }] }
+  expect Driver([model], [zone, Zone { ..zone, links: [] }]) fails :no_fans(1)
+  expect Driver([], [zone]) fails :unknown_fan(0, 0)
+  expect Driver([model], [Zone { ..zone, links: zone.links + zone.links }]) fails :repeated_fan(
+    0,
+    0,
+  )
+}

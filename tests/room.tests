@@ -1,0 +1,50 @@
+// A driver wired to simulated fans, for the other tests.
+
+import fans { Board, Driver, Link, Model, Reading, Zone }
+import fans/simulator { Fan, Rig }
+
+pub const model = Model { name: "F120", safe_power: 102 }
+
+pub data Room {
+  driver: Driver,
+  rig: Rig,
+  zones: List<Zone>,
+  // What each zone's sensor says, in degrees, or none if it's silent.
+  degrees: List<Int?>,
+  now: Duration = 0s,
+}
+
+// Each zone lists its fans, and needs a tenth of their air for each degree over 20.
+pub fn Room.new(map: [List<Size>], take simulated: List<Fan>) -> Room {
+  zones = List.filled_by(map.size, index => Zone {
+    name: "zone {index}",
+    links: map[index].map(fan => Link { fan }),
+    cool: 20_000,
+    hot: 30_000,
+  })
+
+  driver = Driver(List.filled(simulated.size, model), zones) catch e { panic("{e}") }
+  Room { driver, rig: Rig { fans: simulated }, zones, degrees: List.filled(map.size, 22) }
+}
+
+pub fn new_fans(count: Size) -> List<Fan> { List.filled(count, Fan {}) }
+
+pub fn Room.tick_with(edit self, readings: [Reading?]) {
+  with Board = edit @rig { @driver.tick(@now, readings) }
+}
+
+// Lets some time pass, and then ticks once.
+pub fn Room.step(edit self, time: Duration) {
+  @rig.advance(time)
+  @now += time
+  @tick_with(@degrees.map(degrees => degrees.map(it => Reading {
+    millicelsius: it * 1000,
+    at: @now,
+  })))
+}
+
+pub fn Room.run(edit self, time: Duration) {
+  for _ in 0..time / 2s { @step(2s) }
+}
+
+pub fn Room.powers(self) -> List<Int> { @rig.fans.map(fan => fan.power) }
