@@ -1,0 +1,45 @@
+// Keeps track of a fan's stalls in service, and times the kicks that restart it.
+
+// A kick is full power. Between kicks the fan rests for one window, so that the next is a jolt.
+const windows_per_kick = 4
+const quick_kicks = 3
+
+// After the quick kicks, one comes about every ten minutes. The fan is at full power in between,
+// since it may only be its tachometer that has failed.
+const windows_per_slow_kick = 300
+
+// A fan that stalls this often, with no quiet week in between, can't be relied on.
+const stalls_to_distrust = 3
+const quiet_time = 7 * 24h
+
+pub type Stalls {
+  // Samples in a row that haven't shown the fan turning.
+  misses: Int = 0,
+  recent: Int = 0,
+  since_last: Duration = 0s,
+}
+
+pub fn Stalls.new() -> Stalls { Stalls {} }
+
+pub fn Stalls.pass_time(edit self, elapsed: Duration) {
+  @since_last += elapsed
+  if @since_last >= quiet_time { @recent = 0 }
+}
+
+pub fn Stalls.note_sample(edit self, is_turning: Bool) {
+  @misses = if is_turning { 0 } else { @misses + 1 }
+}
+
+pub fn Stalls.note_stall(edit self) {
+  @recent += 1
+  @since_last = 0s
+}
+
+pub fn Stalls.is_dead(self) -> Bool { @misses > quick_kicks * windows_per_kick }
+
+pub fn Stalls.is_frequent(self) -> Bool { @recent >= stalls_to_distrust }
+
+pub fn Stalls.is_between_kicks(self) -> Bool {
+  period = if @is_dead() { windows_per_slow_kick } else { windows_per_kick }
+  @misses > 0 and @misses % period == 0
+}

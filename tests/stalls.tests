@@ -1,0 +1,69 @@
+import ./room { Room, new_fans }
+
+fn pair_at(degrees: Int) -> Room {
+  var room = Room([[0, 1]], new_fans(2))
+  room.degrees[0] = degrees
+  room.run(10s)
+  room
+}
+
+test "a jammed fan is kicked until it's free, and its partner covers for it meanwhile" {
+  var room = pair_at(25)
+  room.rig.fans[0].kicks_to_free = each(1, 2, 3, 4)
+  room.run(2s)
+  expect room.powers() == [255, 255]
+  room.run(30s)
+  expect room.rig.fans[0].rpm > 1000.0
+  expect room.powers().all(power => power < 200)
+}
+
+test "a fan that outlasts the quick kicks is still tried" {
+  var room = pair_at(25)
+  room.rig.fans[0].kicks_to_free = 6
+  room.run(5m)
+  expect room.driver.rpm(0) == 0
+  room.run(20m)
+  expect room.rig.fans[0].rpm > 1000.0
+}
+
+test "a fan whose tachometer is cut keeps turning" {
+  var room = pair_at(22)
+  room.rig.fans[0].is_tachometer_cut = true
+  for _ in 0..1000 {
+    room.step(2s)
+    expect room.rig.fans[0].rpm > 1000.0
+  }
+}
+
+test "a fan in a zone with no temperature isn't rested between kicks" {
+  var room = pair_at(22)
+  room.degrees[0] = none
+  room.rig.fans[0].is_seized = true
+  for _ in 0..400 {
+    room.step(2s)
+    expect room.powers() == [255, 255]
+  }
+}
+
+test "a fan that can no longer idle is given more power until it can" {
+  var room = Room([[0]], new_fans(1))
+  room.degrees[0] = 20
+  room.rig.fans[0].wear = 85.0
+  room.run(10m)
+  for _ in 0..100 {
+    room.step(2s)
+    expect room.rig.fans[0].rpm > 200.0 and room.powers() == [126]
+  }
+}
+
+test "a fan that keeps stalling is spared" {
+  var room = pair_at(25)
+  for _ in 0..3 {
+    room.rig.fans[0].kicks_to_free = 1
+    room.run(20s)
+  }
+
+  room.degrees[0] = 27
+  room.step(2s)
+  expect room.powers()[0] + 100 < room.powers()[1]
+}
