@@ -1,0 +1,65 @@
+// A fan that reaches each speed at once, and has 15 rpm for each step of power.
+data Ideal { stall: Int, start: Int, is_turning: Bool = true }
+
+fn Ideal.speed_at(edit self, power: Power) -> Rpm? {
+  @is_turning = if @is_turning { power > @stall } else { power >= @start }
+  if @is_turning { 200 + 15 * power } else { none }
+}
+
+fn measured(take fan: Ideal, lowest: Power) -> Calibration {
+  var calibration = Calibration(lowest)
+  for _ in 0..5000 {
+    expect calibration.power >= max(lowest, calibration.stall else 0)
+    calibration.observe(fan.speed_at(calibration.power))
+    if calibration.is_done() { return calibration }
+  }
+
+  panic("the calibration didn't end")
+}
+
+test "both thresholds are found exactly" {
+  stall = each(0..255)
+  start = min(stall + each(1, 25), 255)
+  calibration = measured(Ideal { stall, start }, 0)
+  expect calibration.stall == stall and calibration.start == start
+  for point in 0..=top_point {
+    expect calibration.curve.rpm[point] == if 17 * point > stall { 200 + 255 * point } else { 0 }
+  }
+}
+
+test "a stalling power that has risen is found" {
+  stall = each(35, 36, 50, 51, 90)
+  calibration = measured(Ideal { stall, start: 120 }, 35)
+  expect calibration.stall == stall and calibration.start == 120
+}
+
+test "a fan that still turns at its old stalling power is taken no lower" {
+  calibration = measured(Ideal { stall: 20, start: 50 }, 35)
+  expect calibration.stall == 35 and calibration.start is none
+}
+
+test "a fan that turns with no power has its whole curve measured" {
+  calibration = measured(Ideal { stall: -1, start: 0 }, 0)
+  expect calibration.stall == 0 and calibration.curve.lowest_point() == 0
+}
+
+test "a fan that won't restart yields its curve and no thresholds" {
+  calibration = measured(Ideal { stall: 60, start: 256 }, 0)
+  expect calibration.stall is none and calibration.curve.lowest_point() == 4
+}
+
+test "a fan that never settles is still measured" {
+  var calibration = Calibration(0)
+  for window in 0..32 { calibration.observe(3000 + 100 * window) }
+  expect calibration.curve.top_rpm() == 5950
+}
+
+test "whatever the fan does, it isn't set below a stalling power" (lowest: Power, speeds: [Rpm?]) {
+  var calibration = Calibration(lowest)
+  for speed in speeds {
+    for _ in 0..(if speed is none { 1 } else { 40 }) {
+      calibration.observe(speed)
+      expect calibration.power >= max(lowest, calibration.stall else 0)
+    }
+  }
+}
