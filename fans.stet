@@ -2,9 +2,12 @@
 
 pub module
 
+import ./core/calibration { Calibration }
+import ./core/curve
 import ./core/fan { Fan }
 import ./core/model { full_power }
-import ./core/sharing { Plan }
+import ./core/profile
+import ./core/sharing { Offer, Plan }
 import ./core/tachometer
 import ./core/zone { demand_of, temperature_of, whole }
 
@@ -13,6 +16,10 @@ pub type Model = model.Model
 pub type Power = model.Power
 pub type PulsesPerTurn = model.PulsesPerTurn
 pub type Rpm = model.Rpm
+
+pub type Curve = curve.Curve
+pub type Point = curve.Point
+pub type Profile = profile.Profile
 
 pub type Link = zone.Link
 pub type Millicelsius = zone.Millicelsius
@@ -46,6 +53,9 @@ pub MapError is Shown {
   }
 }
 
+// Only one fan is calibrated at a time, so two can never count on each other.
+type Trial { fan: Size, calibration: Calibration, was_below_floor: Bool = false }
+
 pub type Driver {
   fans: List<Fan>,
   zones: List<Zone>,
@@ -53,6 +63,9 @@ pub type Driver {
   // What the last tick wrote to each fan.
   powers: List<Power>,
   last_tick: Duration? = none,
+  trial: Trial? = none,
+  // Each tick asks one fan whether it's due for calibration, and they take turns.
+  next_candidate: Size = 0,
 }
 
 // Takes one model for each fan.
@@ -80,9 +93,11 @@ fn check_links(index: Size, links: [Link], fan_count: Size) fails MapError {
 // latest temperature, and any that the list is too short for are missing.
 pub fn Driver.tick(edit self, now: Duration, readings: [Reading?]) uses Board {
   elapsed = now - (replace(edit @last_tick, now) else now)
-  for index in 0..@fans.size { @fans[index].observe(Board.read_pulses(index), elapsed) }
+  for index in 0..@fans.size { @observe(index, Board.read_pulses(index), elapsed) }
 
   @read_temperatures(now, readings)
+  for index, fan in @fans { @plan.offers[index] = fan.offer() }
+  if @trial is none { @consider_calibrating() }
   @choose_powers()
 
   // Unchanged powers are written too, in case a register has been reset.
@@ -98,6 +113,21 @@ pub fn Driver.longest_tick(self) -> Duration? {
 // The fan's speed over the last few seconds, if that's known.
 pub fn Driver.rpm(self, fan: Size) -> Rpm? { @fans[fan].speed }
 
+// What has been learned about the fan.
+pub fn Driver.profile(self, fan: Size) -> Profile { @fans[fan].profile }
+
+// The fan that's being calibrated, if any.
+pub fn Driver.calibrating(self) -> Size? { @trial?.fan }
+
+fn Driver.observe(edit self, fan: Size, count: u32, elapsed: Duration) {
+  if edit @trial is some(trial) and trial.fan == fan {
+    @fans[fan].observe_for(edit trial.calibration, count, elapsed)
+    if trial.calibration.is_done() or @fans[fan].speed is none { @end_trial() }
+  } else {
+    @fans[fan].observe(@powers[fan], count, elapsed)
+  }
+}
+
 fn Driver.read_temperatures(edit self, now: Duration, readings: [Reading?]) {
   for index, zone in @zones {
     reading = if index < readings.size { readings[index] } else { none }
@@ -105,8 +135,59 @@ fn Driver.read_temperatures(edit self, now: Duration, readings: [Reading?]) {
   }
 }
 
+fn Driver.consider_calibrating(edit self) {
+  if @fans.is_empty() { return }
+  fan = @next_candidate
+  @next_candidate = (fan + 1) % @fans.size
+  if @fans[fan].is_due(@can_spare(fan)) {
+    @trial = Trial { fan, calibration: Calibration(@fans[fan].stall_power()) }
+  }
+}
+
+// Whether each of the fan's zones has another that's working, and can get enough air without it.
+fn Driver.can_spare(self, fan: Size) -> Bool {
+  for index, zone in @zones {
+    if not zone.links.any(link => link.fan == fan) { continue }
+    demand = @plan.demands[index]
+    has_another = zone.links.any(link => link.fan != fan and @fans[link.fan].is_turning())
+    if demand == whole or not has_another { return false }
+    if not @plan.can_do_without(fan, zone.links, demand) { return false }
+  }
+
+  true
+}
+
 fn Driver.choose_powers(edit self) {
-  for index, fan in @fans { @plan.offers[index] = fan.offer() }
+  index = @trial?.fan else return @plan_cooling()
+  is_spared = @can_spare(index)
+  if is_spared { @plan.offers[index] = Offer { strength: 0 } }
+  @plan_cooling()
+
+  edit trial = @trial else panic("planning leaves the trial alone")
+  fan = @fans[index]
+  power = trial.calibration.power
+  if may_calibrate_at(power, fan, is_spared, @powers[index]) {
+    @powers[index] = power
+    if power < fan.floor() { trial.was_below_floor = true }
+  } else {
+    @powers[index] = full_power
+    @end_trial()
+  }
+}
+
+// A fan that can't be spared is still measured, but only at powers that cool enough and that it's
+// known to run on.
+fn may_calibrate_at(power: Power, fan: Fan, is_spared: Bool, cooling_power: Power) -> Bool {
+  if is_spared { return power >= fan.stall_power() }
+  fan.is_turning() and power >= cooling_power and power >= fan.proven_power()
+}
+
+fn Driver.end_trial(edit self) {
+  trial = @trial.take() else return
+  @fans[trial.fan].end_calibration(trial.calibration, trial.was_below_floor)
+}
+
+fn Driver.plan_cooling(edit self) {
   @plan.solve(@zones)
   for index, fan in @fans { @powers[index] = fan.power_for(@plan.effort(index)) }
 

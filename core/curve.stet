@@ -52,3 +52,19 @@ pub fn Curve.power_for(self, rpm: Rpm) -> Power {
 
   full_power
 }
+
+// Continues a curve downward with the shape of another, moved so that the two meet.
+pub fn continued(curve: Curve, other: Curve) -> Curve {
+  lowest = curve.lowest_point() else return other
+  other_lowest = other.lowest_point() else return curve
+  shift = Int(curve.rpm[lowest]) - Int(other.rpm[lowest])
+
+  var joined = curve
+  for point in reverse other_lowest..lowest {
+    rpm = u16.of(other.rpm[point] + shift) else break
+    if rpm == 0 { break }
+    joined.rpm[point] = rpm
+  }
+
+  joined
+}

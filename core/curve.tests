@@ -32,3 +32,13 @@ test "power_for finds what a search of every power does" (curve: Curve, rpm: Rpm
 test "power_for undoes rpm_at" {
   for power in 0..=255 { expect sample.power_for(sample.rpm_at(power)) == power }
 }
+
+test "a short curve is continued with the shape of a longer one" {
+  var short = Curve {}
+  short.rpm[14] = 3100
+  short.rpm[15] = 3350
+  expect continued(short, sample).rpm[3..6] == [0, 300, 640]
+  expect continued(short, sample).rpm[13..] == [2900, 3100, 3350]
+  expect continued(sample, short) == sample
+  expect continued(Curve {}, sample) == sample and continued(sample, Curve {}) == sample
+}

@@ -1,13 +1,21 @@
 // What the driver knows about one fan, and the power that follows from it.
 
+import ./calibration { Calibration }
 import ./model { Model, Power, Rpm, full_power }
+import ./profile { Profile, learn }
 import ./sharing { Offer }
 import ./stalls { Stalls }
 import ./tachometer { Tachometer }
+import ./watch { Watch }
 import ./zone { Permille, whole }
 
 // How far a fan is kept above a power at which it has stalled.
 const stall_margin = 8
+
+// The time between calibrations. It's shorter if the last was cut short or has been put in doubt.
+const routine_wait = 7 * 24h
+const wait_if_spare = 30m
+const wait_if_needed = 6h
 
 pub type Fan {
   pub readonly model: Model,
@@ -15,8 +23,12 @@ pub type Fan {
   // The speed in the latest window, if it's known.
   pub readonly speed: Rpm? = none,
   pub readonly stalls: Stalls = Stalls(),
-  // A power that has proved too low since the fan was last measured.
+  // A power that has proved too low since the fan's stalling power was last measured.
   too_low: Power? = none,
+  watch: Watch = Watch(),
+  pub readonly profile: Profile = Profile {},
+  since_calibration: Duration = routine_wait,
+  is_profile_current: Bool = false,
 }
 
 pub fn Fan.new(take model: Model) -> Fan { Fan { model } }
@@ -25,37 +37,95 @@ pub fn Fan.is_turning(self) -> Bool { @speed is some(rpm) and rpm >= @model.min_
 
 pub fn Fan.is_stopped(self) -> Bool { @speed is some(rpm) and rpm < @model.min_rpm }
 
+// The least power that calibration may give it.
+pub fn Fan.stall_power(self) -> Power { @profile.stall else 0 }
+
 // The least power that cooling may give it.
 pub fn Fan.floor(self) -> Power {
-  too_low = @too_low else return @model.safe_power
-  max(@model.safe_power, min(too_low + stall_margin, full_power))
+  usual = if @profile.stall is some(stall) { safely_above(stall) } else { @model.safe_power }
+  max(usual, safely_above(@too_low else return usual))
 }
 
-pub fn Fan.observe(edit self, count: u32, elapsed: Duration) {
+// A power that has lately kept it turning for a minute or more. Wear may have raised its stalling
+// power since that was measured, so this is the only one that calibration can be sure of.
+pub fn Fan.proven_power(self) -> Power { @watch.latest?.most_power else full_power }
+
+fn safely_above(power: Power) -> Power { min(power + stall_margin, full_power) }
+
+// Takes a reading of the counter while the fan is in service, and the power that it has had.
+pub fn Fan.observe(edit self, power: Power, count: u32, elapsed: Duration) {
   was_turning = @is_turning()
-  @stalls.pass_time(max(elapsed, 0s))
-  match @tachometer.observe(@model, count, elapsed) {
-    :pending => return
-    :lost => @speed = none
-    :speed(rpm) => @speed = rpm
-  }
+  @watch.note_power(power)
+  if not @measure(count, elapsed) { return }
 
   @stalls.note_sample(@is_turning())
+  if @is_turning() { @watch.note_window() } else { @watch = Watch() }
   if was_turning and @is_stopped() {
     // Whatever stopped it, it may not be able to idle as low as it could.
     @too_low = @floor()
     @stalls.note_stall()
+    @is_profile_current = false
+  }
+}
+
+// Takes a reading of the counter while the fan is being calibrated, when a stop isn't a fault.
+pub fn Fan.observe_for(edit self, edit calibration: Calibration, count: u32, elapsed: Duration) {
+  if not @measure(count, elapsed) or @speed is none { return }
+  calibration.observe(if @is_turning() { @speed } else { none })
+  @profile.stall = calibration.stall else @profile.stall
+}
+
+// Returns true if a window has just ended.
+fn Fan.measure(edit self, count: u32, elapsed: Duration) -> Bool {
+  @stalls.pass_time(max(elapsed, 0s))
+  @since_calibration += max(elapsed, 0s)
+  match @tachometer.observe(@model, count, elapsed) {
+    :pending => return false
+    :lost => @speed = none
+    :speed(rpm) => @speed = rpm
+  }
+
+  true
+}
+
+pub fn Fan.is_due(self, can_be_spared: Bool) -> Bool {
+  retry_wait = if can_be_spared { wait_if_spare } else { wait_if_needed }
+  wait = if @is_profile_current { routine_wait } else { retry_wait }
+  @watch.latest is not none and @since_calibration >= wait
+}
+
+pub fn Fan.end_calibration(edit self, calibration: Calibration, was_below_floor: Bool) {
+  learn(edit @profile, calibration)
+  if calibration.stall is not none { @too_low = none }
+  @since_calibration = 0s
+  @is_profile_current = calibration.is_done() and calibration.stall is not none
+  @watch = Watch()
+
+  // The fan may be stopping. With its speed unknown, it gets full power until it's seen to turn.
+  if was_below_floor {
+    @tachometer = Tachometer()
+    @speed = none
   }
 }
 
 pub fn Fan.offer(self) -> Offer {
   if not @is_turning() { return Offer { strength: 0 } }
-  Offer { idle: @floor() * whole / full_power, is_failing: @stalls.is_frequent() }
+  Offer { idle: @effort_at(@floor()), is_failing: @stalls.is_frequent() }
 }
 
 // The power for a share of its top speed. A fan that isn't known to be turning is kicked.
 pub fn Fan.power_for(self, effort: Permille) -> Power {
   if @is_stopped() and @stalls.is_between_kicks() { return @floor() }
   if not @is_turning() { return full_power }
-  max((effort * full_power).ceil_div(whole), @floor())
+
+  top_rpm = @profile.curve.top_rpm()
+  if top_rpm == 0 { return max((effort * full_power).ceil_div(whole), @floor()) }
+  max(@profile.curve.power_for((effort * top_rpm).ceil_div(whole)), @floor())
+}
+
+// Until it has a curve, a fan's speed is taken to be in proportion to its power.
+fn Fan.effort_at(self, power: Power) -> Permille {
+  top_rpm = @profile.curve.top_rpm()
+  if top_rpm == 0 { return power * whole / full_power }
+  min(@profile.curve.rpm_at(power), top_rpm) * whole / top_rpm
 }

@@ -44,6 +44,13 @@ pub fn Plan.new(fan_count: Size, zone_count: Size) -> Plan {
 // The speed that the last `solve` gave a fan, out of its top speed.
 pub fn Plan.effort(self, fan: Size) -> Permille { @offers[fan].effort_at(@fan_levels[fan] else 0) }
 
+// Whether a zone's other fans could meet its demand without this one.
+pub fn Plan.can_do_without(self, fan: Size, links: [Link], demand: Permille) -> Bool {
+  most =
+    links.sum(link => if link.fan == fan { 0 } else { link.weight * @offers[link.fan].strength })
+  most * whole >= air_needed(links, demand)
+}
+
 pub fn Plan.solve(edit self, zones: [Zone]) {
   @fan_levels.fill(none)
   for index, zone in zones {

@@ -47,4 +47,17 @@ pub fn Room.run(edit self, time: Duration) {
   for _ in 0..time / 2s { @step(2s) }
 }
 
+// Returns a room whose fans have each had a calibration.
+pub fn calibrated(map: [List<Size>], take simulated: List<Fan>) -> Room {
+  var room = Room(map, simulated)
+  room.run(room.rig.fans.size * 15m)
+  room.finish_calibration()
+  room
+}
+
+pub fn Room.finish_calibration(edit self) {
+  while @driver.calibrating() is not none { @step(2s) }
+  @run(20s)
+}
+
 pub fn Room.powers(self) -> List<Int> { @rig.fans.map(fan => fan.power) }

@@ -1,0 +1,124 @@
+import fans/simulator { Fan }
+import ./room { Room, calibrated, new_fans }
+
+test "each fan's own thresholds and curve are learned" {
+  lag_seconds = each(1.0, 2.0, 5.0)
+  stiff = Fan { top_rpm: 9000.0, friction: 50.0, sticking: 95.0, lag_seconds }
+  simulated = [Fan { lag_seconds }, stiff]
+  room = calibrated([[0, 1]], simulated)
+
+  // The fans really stall at 35 and 52, and start at 61 and 96. A slow rotor answers a bit late.
+  for fan, (stall, start) in [(35, 61), (52, 96)] {
+    profile = room.driver.profile(fan)
+    expect profile.stall is some(power) and stall - 1 <= power <= stall
+    expect profile.start is some(power) and start <= power <= start + 2
+
+    var twin = copy simulated[fan]
+    for power in reverse stall + 17..256 {
+      twin.set_power(power)
+      twin.advance(1m)
+      expect (F64(profile.curve.rpm_at(power)) - twin.rpm).abs() < twin.top_rpm / 100.0
+    }
+  }
+}
+
+test "a measured fan idles just above its stalling power" {
+  var room = calibrated([[0, 1]], new_fans(2))
+  room.degrees[0] = 10
+  room.run(1m)
+  expect room.powers() == [43, 43]
+}
+
+test "fans of different makes turn at the share of top speed that's asked for" {
+  var room = calibrated([[0, 1]], [Fan {}, Fan { top_rpm: 9000.0, friction: 60.0, sticking: 90.0 }])
+  room.degrees[0] = 26
+  room.run(1m)
+  expect room.rig.fans.all(fan => 0.59 < fan.airflow() < 0.61)
+}
+
+test "a fan that's alone in any of its zones is never stopped, but its upper curve is learned" {
+  var room = Room([[0, 1], [1]], new_fans(2))
+  room.run(10s)
+  while room.now < 7h {
+    room.step(2s)
+    expect room.powers()[1] >= 102
+  }
+
+  expect room.driver.profile(0).stall == 35
+  expect room.driver.profile(1).stall is none
+  expect room.driver.profile(1).curve.covers(102)
+}
+
+test "a lone fan that's too worn for its data sheet isn't stopped by calibration either" {
+  var room = Room([[0]], [Fan { wear: 85.0 }])
+  while room.now < 7h {
+    room.step(2s)
+    if room.driver.calibrating() is not none { expect room.rig.fans[0].rpm > 200.0 }
+  }
+
+  expect room.driver.profile(0).curve.covers(136)
+}
+
+test "a dead partner doesn't count as another fan" {
+  var room = Room([[0, 1]], [Fan {}, Fan { is_seized: true }])
+  room.degrees[0] = 10
+  while room.now < 1h {
+    room.step(2s)
+    expect room.powers()[0] >= 102
+  }
+}
+
+// Runs until one fan is at rest, in the search for its starting power.
+fn pair_with_one_stopped() -> Room {
+  var room = Room([[0, 1]], new_fans(2))
+  while room.driver.profile(0).stall is none and room.driver.profile(1).stall is none {
+    room.step(2s)
+    expect room.now < 1h
+  }
+
+  room.run(10s)
+  expect room.rig.fans.any(fan => fan.rpm == 0.0)
+
+  room
+}
+
+test "the partner takes over the work of a fan that's stopped" {
+  room = pair_with_one_stopped()
+  expect room.rig.fans.sum(fan => fan.airflow()) >= 0.4
+}
+
+test "a stopped fan is restarted as soon as it's needed" {
+  var room = pair_with_one_stopped()
+  stopped = room.driver.calibrating() else panic("a fan is being calibrated")
+  match each(0..3) {
+    0 => room.rig.fans[1 - stopped].is_seized = true
+    1 => room.degrees[0] = none
+    else => room.degrees[0] = 26
+  }
+
+  room.step(2s)
+  expect room.driver.calibrating() is none
+  expect room.powers()[stopped] == 255
+  room.run(20s)
+  expect room.rig.fans[stopped].rpm > 1000.0
+}
+
+test "a calibration that was cut short is tried again" {
+  var room = Room([[0, 1]], new_fans(2))
+  room.degrees[0] = 28
+  room.run(1h)
+  expect room.driver.profile(0).stall is none
+  room.degrees[0] = 22
+  room.run(1h)
+  expect room.driver.profile(0).stall == 35
+}
+
+test "grit during a sweep isn't taken for the stalling power" {
+  var room = Room([[0, 1]], new_fans(2))
+  while room.driver.calibrating() is none { room.step(2s) }
+  fan = room.driver.calibrating() else panic("a fan is being calibrated")
+  room.run(1m)
+  room.rig.fans[fan].kicks_to_free = 1
+  room.finish_calibration()
+  expect room.driver.profile(fan).stall == 35
+}
