@@ -4,6 +4,7 @@ pub module
 
 import ./core/calibration { Calibration }
 import ./core/curve
+import ./core/diagnosis
 import ./core/fan { Fan }
 import ./core/model { full_power }
 import ./core/profile
@@ -17,9 +18,11 @@ pub type Power = model.Power
 pub type PulsesPerTurn = model.PulsesPerTurn
 pub type Rpm = model.Rpm
 
+pub type Condition = diagnosis.Condition
 pub type Curve = curve.Curve
 pub type Point = curve.Point
 pub type Profile = profile.Profile
+pub type Verdict = diagnosis.Verdict
 
 pub type Link = zone.Link
 pub type Millicelsius = zone.Millicelsius

@@ -26,10 +26,13 @@ pub fn Curve.covers(self, power: Power) -> Bool {
   @lowest_point() is some(lowest) and power >= power_of(lowest)
 }
 
-// Below the lowest measured point, this guesses that speed is in proportion to power.
+// Below the lowest measured point, this guesses that the speed falls in a straight line.
 pub fn Curve.rpm_at(self, power: Power) -> Rpm {
   lowest = @lowest_point() else return 0
-  if power < power_of(lowest) { return Int(@rpm[lowest]) * power / power_of(lowest) }
+  if power < power_of(lowest) {
+    run = @run_below(lowest)
+    return Int(@rpm[lowest]) * max(run - (power_of(lowest) - power), 0) / run
+  }
 
   point = power / spacing
   if point == top_point { return @top_rpm() }
@@ -40,7 +43,11 @@ pub fn Curve.rpm_at(self, power: Power) -> Rpm {
 // Returns the least power that reaches this speed, or full power if none does.
 pub fn Curve.power_for(self, rpm: Rpm) -> Power {
   lowest = @lowest_point() else return full_power
-  if rpm <= @rpm[lowest] { return (rpm * power_of(lowest)).ceil_div(@rpm[lowest]) }
+  if rpm == 0 { return 0 }
+  if rpm <= @rpm[lowest] {
+    run = @run_below(lowest)
+    return power_of(lowest) - run + (rpm * run).ceil_div(@rpm[lowest])
+  }
 
   for point in lowest..top_point {
     below = Int(@rpm[point])
@@ -51,6 +58,15 @@ pub fn Curve.power_for(self, rpm: Rpm) -> Power {
   }
 
   full_power
+}
+
+// How many steps of power that line takes to reach 0 rpm. It follows the slope of the last two
+// points, and gets there by no power at the latest.
+fn Curve.run_below(self, lowest: Point) -> Power {
+  if lowest == top_point { return full_power }
+  rise = Int(@rpm[lowest + 1]) - Int(@rpm[lowest])
+  if rise <= 0 { return power_of(lowest) }
+  min((Int(@rpm[lowest]) * spacing).ceil_div(rise), power_of(lowest))
 }
 
 // Continues a curve downward with the shape of another, moved so that the two meet.

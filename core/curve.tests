@@ -13,7 +13,7 @@ test "speeds between points lie on a straight line" {
 test "a curve knows how far down it was measured" {
   expect sample.lowest_point() == 3
   expect sample.covers(51) and not sample.covers(50)
-  expect sample.rpm_at(17) == 200
+  expect sample.rpm_at(38) == 300 and sample.rpm_at(25) == 0
   expect Curve { rpm: [500; 16] }.lowest_point() == 0
 }
 
@@ -30,7 +30,7 @@ test "power_for finds what a search of every power does" (curve: Curve, rpm: Rpm
 }
 
 test "power_for undoes rpm_at" {
-  for power in 0..=255 { expect sample.power_for(sample.rpm_at(power)) == power }
+  for power in 26..=255 { expect sample.power_for(sample.rpm_at(power)) == power }
 }
 
 test "a short curve is continued with the shape of a longer one" {

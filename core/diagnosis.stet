@@ -44,7 +44,7 @@ fn from_shape(first: Curve, latest: Curve) -> Condition? {
   friction = slow.extra_power - air * slow.air_load
 
   // A worn bearing also drags somewhat more at speed, which would pass for air.
-  is_clogged = air <= -clogged_steps or air >= clogged_steps + max(friction, 0.0)
+  is_clogged = air <= -clogged_steps or air >= clogged_steps + max(friction, 0.0) / 2.0
   Condition {
     bearing: if friction >= F64(worn_steps) { :faulty } else { :sound },
     filter: if is_clogged { :faulty } else { :sound },

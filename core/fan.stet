@@ -2,7 +2,7 @@
 
 import ./calibration { Calibration }
 import ./model { Model, Power, Rpm, full_power }
-import ./profile { Profile, learn }
+import ./profile { Profile, is_sound, learn, strength }
 import ./sharing { Offer }
 import ./stalls { Stalls }
 import ./tachometer { Tachometer }
@@ -37,6 +37,10 @@ pub fn Fan.is_turning(self) -> Bool { @speed is some(rpm) and rpm >= @model.min_
 
 pub fn Fan.is_stopped(self) -> Bool { @speed is some(rpm) and rpm < @model.min_rpm }
 
+fn Fan.turning_speed(self) -> Rpm? {
+  if @is_turning() { @speed } else { none }
+}
+
 // The least power that calibration may give it.
 pub fn Fan.stall_power(self) -> Power { @profile.stall else 0 }
 
@@ -48,7 +52,7 @@ pub fn Fan.floor(self) -> Power {
 
 // A power that has lately kept it turning for a minute or more. Wear may have raised its stalling
 // power since that was measured, so this is the only one that calibration can be sure of.
-pub fn Fan.proven_power(self) -> Power { @watch.latest?.most_power else full_power }
+pub fn Fan.proven_power(self) -> Power { @watch.proven_power else full_power }
 
 fn safely_above(power: Power) -> Power { min(power + stall_margin, full_power) }
 
@@ -59,7 +63,13 @@ pub fn Fan.observe(edit self, power: Power, count: u32, elapsed: Duration) {
   if not @measure(count, elapsed) { return }
 
   @stalls.note_sample(@is_turning())
-  if @is_turning() { @watch.note_window() } else { @watch = Watch() }
+  if @turning_speed() is some(rpm) {
+    @watch.note_speed(rpm, @profile.curve)
+  } else {
+    @watch = Watch()
+  }
+
+  if @watch.has_drifted() { @is_profile_current = false }
   if was_turning and @is_stopped() {
     // Whatever stopped it, it may not be able to idle as low as it could.
     @too_low = @floor()
@@ -71,7 +81,7 @@ pub fn Fan.observe(edit self, power: Power, count: u32, elapsed: Duration) {
 // Takes a reading of the counter while the fan is being calibrated, when a stop isn't a fault.
 pub fn Fan.observe_for(edit self, edit calibration: Calibration, count: u32, elapsed: Duration) {
   if not @measure(count, elapsed) or @speed is none { return }
-  calibration.observe(if @is_turning() { @speed } else { none })
+  calibration.observe(@turning_speed())
   @profile.stall = calibration.stall else @profile.stall
 }
 
@@ -91,7 +101,7 @@ fn Fan.measure(edit self, count: u32, elapsed: Duration) -> Bool {
 pub fn Fan.is_due(self, can_be_spared: Bool) -> Bool {
   retry_wait = if can_be_spared { wait_if_spare } else { wait_if_needed }
   wait = if @is_profile_current { routine_wait } else { retry_wait }
-  @watch.latest is not none and @since_calibration >= wait
+  @watch.proven_power is not none and @since_calibration >= wait
 }
 
 pub fn Fan.end_calibration(edit self, calibration: Calibration, was_below_floor: Bool) {
@@ -110,7 +120,11 @@ pub fn Fan.end_calibration(edit self, calibration: Calibration, was_below_floor:
 
 pub fn Fan.offer(self) -> Offer {
   if not @is_turning() { return Offer { strength: 0 } }
-  Offer { idle: @effort_at(@floor()), is_failing: @stalls.is_frequent() }
+  Offer {
+    strength: strength(@profile),
+    idle: @effort_at(@floor()),
+    is_failing: @stalls.is_frequent() or not is_sound(@profile),
+  }
 }
 
 // The power for a share of its top speed. A fan that isn't known to be turning is kicked.

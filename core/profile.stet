@@ -2,7 +2,13 @@
 
 import ./calibration { Calibration }
 import ./curve { Curve, continued }
+import ./diagnosis { Condition, diagnose }
 import ./model { Power }
+import ./zone { Permille, whole }
+
+// Speed doesn't show how much air gets through a clogged filter, so this is a guess. If it's
+// wrong, the zone's temperature makes up the difference.
+const clogged_strength = 600
 
 pub data Profile {
   // The highest power at which the turning fan stops.
@@ -10,18 +16,45 @@ pub data Profile {
   // The lowest power at which the stopped fan starts.
   start: Power? = none,
   curve: Curve = Curve {},
+  // How the fan was when it was first measured, and taken to be sound.
+  first_start: Power? = none,
+  first_curve: Curve = Curve {},
+  condition: Condition = Condition {},
 }
 
 // Takes in what a calibration measured, whether or not it got to the end.
 pub fn learn(edit profile: Profile, calibration: Calibration) {
-  profile.stall = calibration.stall else profile.stall
-  profile.start = calibration.start else profile.start
+  measured = calibration.curve
+  if measured.top_rpm() == 0 { return }
 
   // A sweep that found the stall has reached every point at which the fan still turns.
   is_whole = calibration.stall is not none
-  profile.curve = if is_whole {
-    calibration.curve
-  } else {
-    continued(calibration.curve, profile.curve)
+  profile.curve = if is_whole { measured } else { continued(measured, profile.curve) }
+  profile.stall = calibration.stall else profile.stall
+  profile.start = calibration.start else profile.start
+  profile.first_start = profile.first_start else calibration.start
+
+  if profile.first_curve.top_rpm() > 0 {
+    // An old starting power isn't held against a fan that has just been measured all the way down.
+    start = if is_whole { calibration.start } else { profile.start }
+    rise = if start is some(now) and profile.first_start is some(then) { now - then } else { 0 }
+    profile.condition = diagnose(profile.first_curve, measured, rise, profile.condition)
   }
+
+  // The first sweep may have been cut short. A fan that's still sound can supply the rest.
+  if is_sound(profile) {
+    profile.first_curve = continued(profile.first_curve, measured)
+  }
+}
+
+pub fn is_sound(profile: Profile) -> Bool { profile.condition == Condition {} }
+
+// The fan's air at full power, out of what it moved when it was sound.
+pub fn strength(profile: Profile) -> Permille {
+  if is_sound(profile) { return whole }
+
+  most = if profile.condition.filter is :faulty { clogged_strength } else { whole }
+  first_rpm = profile.first_curve.top_rpm()
+  rpm = profile.curve.top_rpm()
+  if rpm < first_rpm { most * rpm / first_rpm } else { most }
 }

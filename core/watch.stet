@@ -1,29 +1,54 @@
-// Sums up how a fan has been running in service, about a minute at a time.
+// Follows a fan that's turning in service, in stretches of about a minute.
 
-import ./model { Power }
+import ./curve { Curve }
+import ./model { Power, Rpm, full_power }
 
 const windows_per_stretch = 30
 
-// A time throughout which the fan was turning.
-pub data Stretch { most_power: Power }
+// One stretch can be off the curve just because the rotor lags behind a change of power.
+const strays_to_doubt = 3
+
+type Stretch {
+  windows: Int = 0,
+  rpm_sum: Int = 0,
+  least_power: Power = full_power,
+  most_power: Power = 0,
+}
 
 pub type Watch {
+  stretch: Stretch = Stretch {},
   // The first stretch is left out, since the fan is still coming down from a kick.
   has_settled: Bool = false,
-  windows: Int = 0,
-  most_power: Power = 0,
-  pub readonly latest: Stretch? = none,
+  // The most power that the fan had in the last stretch, which kept it turning throughout.
+  pub readonly proven_power: Power? = none,
+  strays: Int = 0,
 }
 
 pub fn Watch.new() -> Watch { Watch {} }
 
-pub fn Watch.note_power(edit self, power: Power) { @most_power = max(@most_power, power) }
+pub fn Watch.note_power(edit self, power: Power) {
+  @stretch.least_power = min(@stretch.least_power, power)
+  @stretch.most_power = max(@stretch.most_power, power)
+}
 
 // Counts a window in which the fan turned.
-pub fn Watch.note_window(edit self) {
-  @windows += 1
-  if @windows < windows_per_stretch { return }
+pub fn Watch.note_speed(edit self, rpm: Rpm, curve: Curve) {
+  @stretch.windows += 1
+  @stretch.rpm_sum += rpm
+  if @stretch.windows < windows_per_stretch { return }
 
-  latest: Stretch? = if @has_settled { Stretch { most_power: @most_power } } else { none }
-  self = Watch { has_settled: true, latest }
+  ended = replace(edit @stretch, Stretch {})
+  if not replace(edit @has_settled, true) { return }
+  @proven_power = ended.most_power
+  @strays = if ended.strays_from(curve) { @strays + 1 } else { 0 }
+}
+
+// Whether the fan has stopped following its curve.
+pub fn Watch.has_drifted(self) -> Bool { @strays >= strays_to_doubt }
+
+fn Stretch.strays_from(self, curve: Curve) -> Bool {
+  if not curve.covers(@least_power) { return false }
+  rpm = @rpm_sum / windows_per_stretch
+  tolerance = curve.top_rpm() / 40
+  rpm < curve.rpm_at(@least_power) - tolerance or rpm > curve.rpm_at(@most_power) + tolerance
 }

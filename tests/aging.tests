@@ -1,0 +1,63 @@
+import fans { Condition, Verdict }
+import fans/simulator { Fan }
+import ./room { Room, calibrated, new_fans }
+
+fn verdict(is_faulty: Bool) -> Verdict {
+  if is_faulty { :faulty } else { :sound }
+}
+
+test "wear and clogging are told apart, in a fan with a partner and in one without" {
+  wear = each(0.0, 15.0, 30.0)
+  clog = each(0.0, 0.6)
+  fan = Fan { slows_when_clogged: each(false, true), lag_seconds: each(1.0, 4.0) }
+  map: List<List<Size>> = if each(false, true) { [[0], [1]] } else { [[0, 1]] }
+  var room = calibrated(map, [fan, fan])
+
+  room.rig.fans[0].wear = wear
+  room.rig.fans[0].clog = clog
+  room.degrees.fill(24)
+  room.run(7h)
+  expected = Condition { bearing: verdict(wear > 0.0), filter: verdict(clog > 0.0) }
+  expect room.driver.profile(0).condition == expected
+  expect room.driver.profile(1).condition == Condition {}
+}
+
+test "a fan that leaves its curve is measured again within the hour, and then spared" {
+  var room = calibrated([[0, 1]], new_fans(2))
+  room.degrees[0] = 23
+  room.rig.fans[0].wear = 15.0
+  room.run(1h)
+  expect room.driver.profile(0).condition.bearing == :faulty
+  expect room.rig.fans[0].airflow() < 0.15
+  expect 0.58 < room.rig.fans.sum(fan => fan.airflow()) < 0.7
+}
+
+test "changes of temperature alone don't set off a calibration" {
+  var room = calibrated([[0, 1]], [Fan { lag_seconds: 5.0 }, Fan {}])
+  for minute in 0..120 {
+    room.degrees[0] = 20 + minute * 7 % 11
+    room.run(1m)
+    expect room.driver.calibrating() is none
+  }
+}
+
+test "a clog that doesn't show at idle is found by the weekly calibration" {
+  var room = calibrated([[0, 1]], new_fans(2))
+  room.degrees[0] = 10
+  room.rig.fans[0].clog = 0.5
+  for _ in 0..(6 * 24h) / 1m { room.step(1m) }
+  expect room.driver.profile(0).condition == Condition {}
+  for _ in 0..23h / 1m { room.step(1m) }
+  room.run(2h)
+  expect room.driver.profile(0).condition == Condition { filter: :faulty }
+}
+
+test "a first curve that was cut short by heat is completed later" {
+  var room = Room([[0, 1]], new_fans(2))
+  room.degrees[0] = 29
+  room.run(20m)
+  expect room.driver.profile(0).first_curve.lowest_point() == 14
+  room.degrees[0] = 22
+  room.run(1h)
+  expect room.driver.profile(0).first_curve.lowest_point() == 3
+}
