@@ -8,6 +8,7 @@ import ./core/diagnosis
 import ./core/fan { Fan }
 import ./core/model { full_power }
 import ./core/profile
+import ./core/report { faults_of }
 import ./core/sharing { Offer, Plan }
 import ./core/tachometer
 import ./core/zone { demand_of, temperature_of, whole }
@@ -24,11 +25,21 @@ pub type Point = curve.Point
 pub type Profile = profile.Profile
 pub type Verdict = diagnosis.Verdict
 
+pub type Fault = report.Fault
+pub type Finding = report.Finding
+pub type Item = report.Item
+pub type Part = report.Part
+pub type Place = report.Place
+pub type Report = report.Report
+
 pub type Link = zone.Link
 pub type Millicelsius = zone.Millicelsius
 pub type Reading = zone.Reading
 pub type Weight = zone.Weight
 pub type Zone = zone.Zone
+
+// A sensor is only reported after this long, so that one late reading doesn't order a part.
+const sensor_patience = 10m
 
 // The hardware that the driver needs. Fans are numbered from 0, in the order that it was given
 // them.
@@ -62,6 +73,8 @@ type Trial { fan: Size, calibration: Calibration, was_below_floor: Bool = false 
 pub type Driver {
   fans: List<Fan>,
   zones: List<Zone>,
+  // How long each zone has been without a temperature.
+  blind_times: List<Duration>,
   plan: Plan,
   // What the last tick wrote to each fan.
   powers: List<Power>,
@@ -76,6 +89,7 @@ pub fn Driver.new(models: [Model], take zones: List<Zone>) -> Driver fails MapEr
   for index, zone in zones { check_links(index, zone.links, models.size) }
   Driver {
     fans: models.map(model => Fan(model)),
+    blind_times: List.filled(zones.size, 0s),
     plan: Plan(models.size, zones.size),
     powers: List.filled(models.size, full_power),
     zones,
@@ -98,7 +112,7 @@ pub fn Driver.tick(edit self, now: Duration, readings: [Reading?]) uses Board {
   elapsed = now - (replace(edit @last_tick, now) else now)
   for index in 0..@fans.size { @observe(index, Board.read_pulses(index), elapsed) }
 
-  @read_temperatures(now, readings)
+  @read_temperatures(now, elapsed, readings)
   for index, fan in @fans { @plan.offers[index] = fan.offer() }
   if @trial is none { @consider_calibrating() }
   @choose_powers()
@@ -122,6 +136,24 @@ pub fn Driver.profile(self, fan: Size) -> Profile { @fans[fan].profile }
 // The fan that's being calibrated, if any.
 pub fn Driver.calibrating(self) -> Size? { @trial?.fan }
 
+// What's wrong now, and which parts would mend it.
+pub fn Driver.report(self) -> Report {
+  var findings = List<Finding>()
+  for index, fan in @fans {
+    for fault in faults_of(fan) {
+      findings.push(Finding { place: :fan(index), name: fan.model.name, fault })
+    }
+  }
+
+  for index, zone in @zones {
+    if @blind_times[index] >= sensor_patience {
+      findings.push(Finding { place: :zone(index), name: zone.name, fault: :no_reading })
+    }
+  }
+
+  Report { findings }
+}
+
 fn Driver.observe(edit self, fan: Size, count: u32, elapsed: Duration) {
   if edit @trial is some(trial) and trial.fan == fan {
     @fans[fan].observe_for(edit trial.calibration, count, elapsed)
@@ -131,10 +163,16 @@ fn Driver.observe(edit self, fan: Size, count: u32, elapsed: Duration) {
   }
 }
 
-fn Driver.read_temperatures(edit self, now: Duration, readings: [Reading?]) {
+fn Driver.read_temperatures(edit self, now: Duration, elapsed: Duration, readings: [Reading?]) {
   for index, zone in @zones {
     reading = if index < readings.size { readings[index] } else { none }
-    @plan.demands[index] = demand_of(zone, temperature_of(zone, reading, now))
+    temperature = temperature_of(zone, reading, now)
+    @plan.demands[index] = demand_of(zone, temperature)
+    @blind_times[index] = if temperature is none {
+      @blind_times[index] + max(elapsed, 0s)
+    } else {
+      0s
+    }
   }
 }
 

@@ -1,6 +1,6 @@
 // A driver wired to simulated fans, for the other tests.
 
-import fans { Board, Driver, Link, Model, Reading, Zone }
+import fans { Board, Driver, Fault, Link, Model, Reading, Zone }
 import fans/simulator { Fan, Rig }
 
 pub const model = Model { name: "F120", safe_power: 102 }
@@ -61,3 +61,5 @@ pub fn Room.finish_calibration(edit self) {
 }
 
 pub fn Room.powers(self) -> List<Int> { @rig.fans.map(fan => fan.power) }
+
+pub fn Room.faults(self) -> List<Fault> { @driver.report().findings.map(it => it.fault) }

@@ -1,0 +1,85 @@
+// What the next visit should bring.
+
+import ./diagnosis { Verdict }
+import ./fan { Fan }
+
+pub type Part = fan | bearing | filter | sensor
+
+pub table Fault | part: Part | is_certain: Bool | label: Str {
+  dead          | :fan       | true             | "doesn't turn when kicked, or gives no pulses"
+  unreadable    | :fan       | false            | "has a pulse count that can't be believed"
+  stalling      | :fan       | false            | "keeps stalling"
+  worn          | :bearing   | true             | "has a worn bearing"
+  clogged       | :filter    | true             | "has a clogged filter"
+  maybe_worn    | :bearing   | false            | "is slow, and may have a worn bearing"
+  maybe_clogged | :filter    | false            | "is slow, and may have a clogged filter"
+  no_reading    | :sensor    | true             | "has no temperature"
+}
+
+// A fan or a zone, by its position in the lists that the driver was given.
+pub type Place = fan(Size) | zone(Size)
+
+// `name` is the fan's model or the zone's name.
+pub data Finding { place: Place, name: Text, fault: Fault }
+
+// One line of the packing list. A sensor has no model.
+pub data Item { part: Part, model: Text?, count: Size }
+
+pub data Report { findings: List<Finding> }
+
+// Includes the parts that are only suspected, since a second trip costs more than a spare.
+pub fn Report.parts(self) -> List<Item> {
+  var counts = Map<(Part, Text?), Int>()
+  for finding in @findings {
+    model: Text? = if finding.place is :fan(_) { finding.name } else { none }
+    counts.increment((finding.fault.part, model))
+  }
+
+  counts.map(((part, model), count) => Item { part, model, count })
+}
+
+pub Report is Shown {
+  fn text(self) -> Text {
+    if @findings.is_empty() { return "Nothing to bring." }
+
+    var lines: List<Text> = ["Bring:"]
+    for item in @parts() {
+      model = if item.model is some(name) { " ({name})" } else { "" }
+      lines.push("  {item.count} x {item.part.name}{model}")
+    }
+
+    lines.push("Because:")
+    for finding in @findings {
+      place = match finding.place {
+        :fan(number) => "fan {number}"
+        :zone(number) => "zone {number}"
+      }
+
+      lines.push("  {place} ({finding.name}) {finding.fault.label}")
+    }
+
+    lines.join("\n")
+  }
+}
+
+// A new fan comes with a new bearing, but not with a filter.
+pub fn faults_of(fan: Fan) -> List<Fault> {
+  condition = fan.profile.condition
+  motor: Fault? = if fan.stalls.is_dead() {
+    if fan.speed is none { :unreadable } else { :dead }
+  } else if fan.stalls.is_frequent() and condition.bearing is not :faulty {
+    :stalling
+  } else {
+    fault_for(condition.bearing, :worn, :maybe_worn)
+  }
+
+  [motor, fault_for(condition.filter, :clogged, :maybe_clogged)].filter_map(fault => fault)
+}
+
+fn fault_for(verdict: Verdict, if_faulty: Fault, if_suspect: Fault) -> Fault? {
+  match verdict {
+    :sound => none
+    :suspect => if_suspect
+    :faulty => if_faulty
+  }
+}

@@ -1,0 +1,90 @@
+import fans { Item }
+import ./room { Room, calibrated, new_fans }
+
+test "a sound room needs nothing, even while its fans are stopped for calibration" {
+  var room = Room([[0, 1], [1, 2]], new_fans(3))
+  while room.now < 1h {
+    room.step(2s)
+    expect room.faults().is_empty()
+  }
+
+  expect "{room.driver.report()}" == "Nothing to bring."
+}
+
+test "each fault is put down to its own part, and like parts are counted together" {
+  var room = calibrated([[0, 1, 2, 3, 4, 5], [5]], new_fans(6))
+  room.rig.fans[0].wear = 20.0
+  room.rig.fans[1].clog = 0.6
+  room.rig.fans[2].clog = 0.5
+  room.rig.fans[3].is_seized = true
+  room.degrees = [24, none]
+  room.run(2h)
+  expect room.driver.report().parts()[1] == Item { part: :filter, model: "F120", count: 2 }
+  expect "{room.driver.report()}" == """
+    Bring:
+      1 x bearing (F120)
+      2 x filter (F120)
+      1 x fan (F120)
+      1 x sensor
+    Because:
+      fan 0 (F120) has a worn bearing
+      fan 1 (F120) has a clogged filter
+      fan 2 (F120) has a clogged filter
+      fan 3 (F120) doesn't turn when kicked, or gives no pulses
+      zone 1 (zone 1) has no temperature
+    """
+}
+
+test "a fan that dies needs no bearing, but still needs its filter" {
+  var room = calibrated([[0, 1]], new_fans(2))
+  room.rig.fans[0].wear = 25.0
+  room.rig.fans[0].clog = 0.6
+  room.run(1h)
+  expect room.faults() == [:worn, :clogged]
+  room.rig.fans[0].is_seized = true
+  room.run(1m)
+  expect room.faults() == [:dead, :clogged]
+}
+
+test "a slow fan that can never be slowed further needs both parts" {
+  var room = Room([[0]], new_fans(1))
+  room.degrees[0] = 40
+  room.run(10m)
+  room.rig.fans[0].wear = 20.0
+  room.run(7h)
+  expect room.faults() == [:maybe_worn, :maybe_clogged]
+}
+
+test "one jam orders nothing, but three order a fan" {
+  var room = calibrated([[0, 1]], new_fans(2))
+  for _ in 0..3 {
+    expect room.faults().is_empty()
+    room.rig.fans[0].kicks_to_free = 1
+    room.run(1m)
+  }
+
+  expect room.faults() == [:stalling]
+}
+
+test "a counter that returns noise is reported as that" {
+  var room = Room([[0]], new_fans(1))
+  for _ in 0..30 {
+    room.rig.fans[0].counter += 30_000
+    room.step(2s)
+    expect room.powers() == [255]
+  }
+
+  expect room.faults() == [:unreadable]
+}
+
+test "a sensor is reported after ten minutes, until it comes back" {
+  var room = Room([[0]], new_fans(1))
+  room.degrees[0] = each(none, -127)
+  room.run(9m)
+  expect room.faults().is_empty()
+  room.run(2m)
+  expect room.faults() == [:no_reading]
+  room.degrees[0] = 22
+  room.step(2s)
+  expect room.faults().is_empty()
+}
