@@ -23,6 +23,7 @@ pub type Condition = diagnosis.Condition
 pub type Curve = curve.Curve
 pub type Point = curve.Point
 pub type Profile = profile.Profile
+pub type Repair = profile.Repair
 pub type Verdict = diagnosis.Verdict
 
 pub type Fault = report.Fault
@@ -152,6 +153,17 @@ pub fn Driver.report(self) -> Report {
   }
 
   Report { findings }
+}
+
+// Call this for each part that's fitted to a fan. A new sensor needs no call.
+pub fn Driver.record_repair(edit self, fan: Size, repair: Repair) {
+  @start_over(fan, @fans[fan].after(repair))
+}
+
+// A calibration that's under way is dropped, since it began on the fan as it was.
+fn Driver.start_over(edit self, index: Size, take fan: Fan) {
+  if @calibrating() == index { @trial = none }
+  @fans[index] = fan
 }
 
 fn Driver.observe(edit self, fan: Size, count: u32, elapsed: Duration) {

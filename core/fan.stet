@@ -2,7 +2,7 @@
 
 import ./calibration { Calibration }
 import ./model { Model, Power, Rpm, full_power }
-import ./profile { Profile, is_sound, learn, strength }
+import ./profile { Profile, Repair, is_sound, learn, repaired, strength }
 import ./sharing { Offer }
 import ./stalls { Stalls }
 import ./tachometer { Tachometer }
@@ -31,7 +31,15 @@ pub type Fan {
   is_profile_current: Bool = false,
 }
 
-pub fn Fan.new(take model: Model) -> Fan { Fan { model } }
+// A new Fan gets full power until it's seen to turn, and is then due for calibration.
+pub fn Fan.new(take model: Model, profile: Profile = Profile {}) -> Fan { Fan { model, profile } }
+
+pub fn Fan.after(self, repair: Repair) -> Fan {
+  fresh = Fan(@model, repaired(@profile, repair))
+
+  // A filter doesn't stall a fan, so a new one doesn't excuse its stalls.
+  if repair is :new_filter { Fan { ..fresh, stalls: @stalls, too_low: @too_low } } else { fresh }
+}
 
 pub fn Fan.is_turning(self) -> Bool { @speed is some(rpm) and rpm >= @model.min_rpm }
 

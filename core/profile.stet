@@ -22,6 +22,8 @@ pub data Profile {
   condition: Condition = Condition {},
 }
 
+pub type Repair = new_fan | new_bearing | new_filter
+
 // Takes in what a calibration measured, whether or not it got to the end.
 pub fn learn(edit profile: Profile, calibration: Calibration) {
   measured = calibration.curve
@@ -44,6 +46,23 @@ pub fn learn(edit profile: Profile, calibration: Calibration) {
   // The first sweep may have been cut short. A fan that's still sound can supply the rest.
   if is_sound(profile) {
     profile.first_curve = continued(profile.first_curve, measured)
+  }
+}
+
+// What still holds after a repair.
+pub fn repaired(profile: Profile, repair: Repair) -> Profile {
+  condition = profile.condition
+  match repair {
+    // While its filter is clogged, the new fan gets no first curve to be judged by.
+    :new_fan => Profile {
+      condition: Condition { filter: if condition.filter is :faulty { :faulty } else { :sound } },
+    }
+    :new_bearing => Profile {
+      curve: profile.first_curve,
+      first_curve: profile.first_curve,
+      condition: Condition { ..condition, bearing: :sound },
+    }
+    :new_filter => Profile { ..profile, condition: Condition { ..condition, filter: :sound } }
   }
 }
 

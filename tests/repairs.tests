@@ -1,0 +1,60 @@
+import fans/simulator { Fan }
+import ./room { Room, calibrated, new_fans }
+
+fn worn_and_clogged() -> Room {
+  var room = calibrated([[0, 1]], new_fans(2))
+  room.rig.fans[0].wear = 25.0
+  room.rig.fans[0].clog = 0.6
+  room.run(1h)
+  expect room.faults() == [:worn, :clogged]
+  expect room.driver.profile(0).stall == 61
+  room
+}
+
+test "a new bearing clears its fault, and lets the fan idle lower again" {
+  var room = worn_and_clogged()
+  room.rig.fans[0].wear = 0.0
+  room.driver.record_repair(0, :new_bearing)
+  expect room.faults() == [:clogged]
+  room.run(20m)
+  expect room.faults() == [:clogged]
+  expect room.driver.profile(0).stall == 35
+}
+
+test "a new filter clears its fault" {
+  var room = worn_and_clogged()
+  room.rig.fans[0].clog = 0.0
+  room.driver.record_repair(0, :new_filter)
+  expect room.faults() == [:worn]
+  room.run(20m)
+  expect room.faults() == [:worn]
+}
+
+test "a repair that didn't help is found out" {
+  var room = worn_and_clogged()
+  room.driver.record_repair(0, each(:new_filter, :new_bearing))
+  room.run(20m)
+  expect room.faults() == [:worn, :clogged]
+}
+
+test "a new fan isn't judged by the old one, or by how it ran behind a clogged filter" {
+  var room = worn_and_clogged()
+  room.rig.fans[0] = Fan { top_rpm: 3000.0, friction: 45.0, sticking: 80.0, clog: 0.6 }
+  room.driver.record_repair(0, :new_fan)
+  room.run(20m)
+  expect room.faults() == [:clogged]
+
+  room.rig.fans[0].clog = 0.0
+  room.driver.record_repair(0, :new_filter)
+  room.run(2h)
+  expect room.faults().is_empty()
+}
+
+test "a repair ends that fan's calibration" {
+  var room = Room([[0, 1]], new_fans(2))
+  room.run(5m)
+  fan = room.driver.calibrating() else panic("a fan is being calibrated")
+  room.driver.record_repair(fan, :new_fan)
+  room.step(2s)
+  expect room.driver.calibrating() != fan and room.powers()[fan] == 255
+}
