@@ -131,8 +131,13 @@ pub fn Driver.longest_tick(self) -> Duration? {
 // The fan's speed over the last few seconds, if that's known.
 pub fn Driver.rpm(self, fan: Size) -> Rpm? { @fans[fan].speed }
 
-// What has been learned about the fan.
+// What has been learned about the fan. Save it whenever it changes, and `restore` it after a
+// restart, or a fan that's already worn will be taken for a sound one.
 pub fn Driver.profile(self, fan: Size) -> Profile { @fans[fan].profile }
+
+pub fn Driver.restore(edit self, fan: Size, saved: Profile) {
+  @start_over(fan, Fan(@fans[fan].model, saved))
+}
 
 // The fan that's being calibrated, if any.
 pub fn Driver.calibrating(self) -> Size? { @trial?.fan }

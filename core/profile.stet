@@ -1,5 +1,6 @@
 // What calibration has learned about a fan.
 
+import json { Json }
 import ./calibration { Calibration }
 import ./curve { Curve, continued }
 import ./diagnosis { Condition, diagnose }
@@ -21,6 +22,8 @@ pub data Profile {
   first_curve: Curve = Curve {},
   condition: Condition = Condition {},
 }
+
+pub Profile is Json { is_saved = true }
 
 pub type Repair = new_fan | new_bearing | new_filter
 
