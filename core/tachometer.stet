@@ -25,6 +25,24 @@ pub fn Tachometer.new() -> Tachometer { Tachometer {} }
 
 // Takes the counter's value, `elapsed` after the last one.
 pub fn Tachometer.observe(edit self, model: Model, count: u32, elapsed: Duration) -> Sample {
+  // A speed is the window's pulses over its time, and never spans a gap that could hide a wrap.
+  claim @last_count == count
+  claim if result is :speed(rpm) {
+    old @last_count is some(earlier)
+      and 0s <= elapsed <= longest_gap(model)
+      and rpm
+        == (old @pulses + pulses_between(earlier, count, model.counter_bits)) * 60_000_000
+          / ((old @micros + elapsed.micros()) * model.pulses_per_turn)
+  }
+
+  claim if result is :pending and old @last_count is some(earlier) {
+    0s <= elapsed <= longest_gap(model)
+      and @pulses == old @pulses + pulses_between(earlier, count, model.counter_bits)
+      and @micros == old @micros + elapsed.micros()
+  }
+
+  claim result is :pending or (@pulses == 0 and @micros == 0)
+
   previous = replace(edit @last_count, count) else return :pending
   if elapsed < 0s or elapsed > longest_gap(model) { return @close(:lost) }
 
@@ -46,12 +64,23 @@ fn Tachometer.close(edit self, sample: Sample) -> Sample {
 
 // The longest time between readings in which the counter can't go all the way around.
 pub fn longest_gap(model: Model) -> Duration {
+  claim result.micros() * model.max_rpm * model.pulses_per_turn
+    <= ((1 << model.counter_bits) - 1) * 60_000_000
+
   largest_count = (1 << model.counter_bits) - 1
   largest_count * micros_per_minute / (model.max_rpm * model.pulses_per_turn) * 1us
 }
 
 fn pulses_between(earlier: u32, later: u32, bits: CounterBits) -> Int {
   Int(later -% earlier) & ((1 << bits) - 1)
+}
+
+// However the counter wraps, and whatever is in the bits above it, no pulse is lost or made up.
+pub proof fn wrapping_is_harmless(earlier: u32, later: u32, bits: CounterBits, pulses: Int) {
+  require 0 <= pulses < 1 << bits
+  require Int(later) % (1 << bits) == (Int(earlier) + pulses) % (1 << bits)
+
+  claim pulses_between(earlier, later, bits) == pulses by { cases bits }
 }
 
 // This rounds up, since a window can catch a pulse at each of its ends.
