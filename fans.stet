@@ -84,6 +84,7 @@ pub type Driver {
   // Each tick asks one fan whether it's due for calibration, and they take turns.
   next_candidate: Size = 0,
 }
+  claim @powers.size == @fans.size and @plan.demands.size == @zones.size
 
 // Takes one model for each fan.
 pub fn Driver.new(models: [Model], take zones: List<Zone>) -> Driver fails MapError {
@@ -110,6 +111,21 @@ fn check_links(index: Size, links: [Link], fan_count: Size) fails MapError {
 // `now` is the time on a steady clock, such as the time since boot. `readings` has each zone's
 // latest temperature, and any that the list is too short for are missing.
 pub fn Driver.tick(edit self, now: Duration, readings: [Reading?]) uses Board {
+  // Each fan's register is written once, with its entry in `powers`.
+  claim Board.write_power.calls.map(call => Int(call.args.fan)) == range_list(0, @fans.size)
+  claim Board.write_power.calls.map(call => call.args.power) == @powers
+
+  // A zone with a missing or stale temperature gets full cooling.
+  claim every index, zone in @zones {
+    if is_missing_or_stale(readings, index, now, zone.max_age) { @is_at_full_power(zone) }
+  }
+
+  // No fan is set below its measured stalling power.
+  claim every fan, power in @powers { power >= (@profile(fan).stall else 0) }
+
+  // Calibration never stops the only working fan in a zone.
+  claim every fan, power in @powers { @leaves_zones_cooled(fan, power) }
+
   elapsed = now - (replace(edit @last_tick, now) else now)
   for index in 0..@fans.size { @observe(index, Board.read_pulses(index), elapsed) }
 
@@ -117,9 +133,46 @@ pub fn Driver.tick(edit self, now: Duration, readings: [Reading?]) uses Board {
   for index, fan in @fans { @plan.offers[index] = fan.offer() }
   if @trial is none { @consider_calibrating() }
   @choose_powers()
+  write_powers(@powers)
+}
 
-  // Unchanged powers are written too, in case a register has been reset.
-  for index, power in @powers { Board.write_power(index, power) }
+// Unchanged powers are written too, in case a register has been reset.
+fn write_powers(powers: [Power]) {
+  claim Board.write_power.calls.map(call => Int(call.args.fan)) == range_list(0, powers.size)
+  claim Board.write_power.calls.map(call => call.args.power) == powers
+
+  for fan, power in powers {
+    invariant Board.write_power.calls.map(call => call.args.power) == powers[..fan]
+
+    Board.write_power(fan, power)
+  }
+}
+
+spec fn cools(fan: Int, zone: Zone) -> Bool { zone.links.any(link => link.fan == fan) }
+
+spec fn is_missing_or_stale(
+  readings: [Reading?],
+  zone: Int,
+  now: Duration,
+  max_age: Duration,
+) -> Bool {
+  if readings.get(zone) is some(some(reading)) { now - reading.at > max_age } else { true }
+}
+
+// A fan keeps to its floor, and under calibration to a power that it's known to run on, unless
+// each of its zones has another fan that's turning and is at or above its own floor.
+spec fn Driver.leaves_zones_cooled(self, fan: Size, power: Power) -> Bool {
+  is_safe =
+    power >= @fans[fan].floor() and (@calibrating() != fan or power >= @fans[fan].proven_power())
+  is_safe or every zone in @zones {
+    if cools(fan, zone) {
+      zone.links.any(link => link.fan != fan and @is_working(link.fan))
+    }
+  }
+}
+
+spec fn Driver.is_working(self, fan: Size) -> Bool {
+  fan < @fans.size and @fans[fan].is_turning() and @powers[fan] >= @fans[fan].floor()
 }
 
 // Ticks have to come at least this often, or a counter could go all the way around between them.
@@ -181,6 +234,10 @@ fn Driver.observe(edit self, fan: Size, count: u32, elapsed: Duration) {
 }
 
 fn Driver.read_temperatures(edit self, now: Duration, elapsed: Duration, readings: [Reading?]) {
+  claim every index, zone in @zones {
+    if is_missing_or_stale(readings, index, now, zone.max_age) { @plan.demands[index] == whole }
+  }
+
   for index, zone in @zones {
     reading = if index < readings.size { readings[index] } else { none }
     temperature = temperature_of(zone, reading, now)
@@ -204,6 +261,17 @@ fn Driver.consider_calibrating(edit self) {
 
 // Whether each of the fan's zones has another that's working, and can get enough air without it.
 fn Driver.can_spare(self, fan: Size) -> Bool {
+  claim if result {
+    every index, zone in @zones {
+      if cools(fan, zone) {
+        @plan.demands[index] < whole
+          and zone.links.any(
+            link => link.fan != fan and link.fan < @fans.size and @fans[link.fan].is_turning()
+          )
+      }
+    }
+  }
+
   for index, zone in @zones {
     if not zone.links.any(link => link.fan == fan) { continue }
     demand = @plan.demands[index]
@@ -216,6 +284,11 @@ fn Driver.can_spare(self, fan: Size) -> Bool {
 }
 
 fn Driver.choose_powers(edit self) {
+  claim @plan.demands == old @plan.demands
+  claim @gives_full_cooling()
+  claim every fan, power in @powers { power >= @fans[fan].stall_power() }
+  claim every fan, power in @powers { @leaves_zones_cooled(fan, power) }
+
   index = @trial?.fan else return @plan_cooling()
   is_spared = @can_spare(index)
   if is_spared { @plan.offers[index] = Offer { strength: 0 } }
@@ -245,7 +318,21 @@ fn Driver.end_trial(edit self) {
   @fans[trial.fan].end_calibration(trial.calibration, trial.was_below_floor)
 }
 
+spec fn Driver.is_at_full_power(self, zone: Zone) -> Bool {
+  every link in zone.links { link.fan < @powers.size and @powers[link.fan] == 255 }
+}
+
+spec fn Driver.gives_full_cooling(self) -> Bool {
+  every index, zone in @zones {
+    if @plan.demands[index] == whole { @is_at_full_power(zone) }
+  }
+}
+
 fn Driver.plan_cooling(edit self) {
+  claim @plan.demands == old @plan.demands
+  claim @gives_full_cooling()
+  claim every fan, power in @powers { power >= @fans[fan].floor() }
+
   @plan.solve(@zones)
   for index, fan in @fans { @powers[index] = fan.power_for(@plan.effort(index)) }
 

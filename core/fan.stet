@@ -54,6 +54,12 @@ pub fn Fan.stall_power(self) -> Power { @profile.stall else 0 }
 
 // The least power that cooling may give it.
 pub fn Fan.floor(self) -> Power {
+  claim if @profile.stall is some(stall) {
+    result > stall or result == full_power
+  } else {
+    result >= @model.safe_power
+  }
+
   usual = if @profile.stall is some(stall) { safely_above(stall) } else { @model.safe_power }
   max(usual, safely_above(@too_low else return usual))
 }
@@ -137,6 +143,8 @@ pub fn Fan.offer(self) -> Offer {
 
 // The power for a share of its top speed. A fan that isn't known to be turning is kicked.
 pub fn Fan.power_for(self, effort: Permille) -> Power {
+  claim result >= @floor()
+
   if @is_stopped() and @stalls.is_between_kicks() { return @floor() }
   if not @is_turning() { return full_power }
 
