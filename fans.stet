@@ -128,11 +128,7 @@ pub fn Driver.tick(edit self, now: Duration, readings: [Reading?]) uses Board {
 
   elapsed = now - (replace(edit @last_tick, now) else now)
   for index in 0..@fans.size { @observe(index, Board.read_pulses(index), elapsed) }
-
-  @read_temperatures(now, elapsed, readings)
-  for index, fan in @fans { @plan.offers[index] = fan.offer() }
-  if @trial is none { @consider_calibrating() }
-  @choose_powers()
+  @decide(now, elapsed, readings)
   write_powers(@powers)
 }
 
@@ -225,12 +221,23 @@ fn Driver.start_over(edit self, index: Size, take fan: Fan) {
 }
 
 fn Driver.observe(edit self, fan: Size, count: u32, elapsed: Duration) {
+  claim never allocates
+
   if edit @trial is some(trial) and trial.fan == fan {
     @fans[fan].observe_for(edit trial.calibration, count, elapsed)
     if trial.calibration.is_done() or @fans[fan].speed is none { @end_trial() }
   } else {
     @fans[fan].observe(@powers[fan], count, elapsed)
   }
+}
+
+fn Driver.decide(edit self, now: Duration, elapsed: Duration, readings: [Reading?]) {
+  claim never allocates
+
+  @read_temperatures(now, elapsed, readings)
+  for index, fan in @fans { @plan.offers[index] = fan.offer() }
+  if @trial is none { @consider_calibrating() }
+  @choose_powers()
 }
 
 fn Driver.read_temperatures(edit self, now: Duration, elapsed: Duration, readings: [Reading?]) {
