@@ -32,7 +32,7 @@ pub fn learn(edit profile: Profile, calibration: Calibration) {
   measured = calibration.curve
   if measured.top_rpm() == 0 { return }
 
-  // A sweep that found the stall has reached every point at which the fan still turns.
+  // Once the stall is found, any lower points of the old curve may be ones where the fan now stops.
   is_whole = calibration.stall is not none
   profile.curve = if is_whole { measured } else { continued(measured, profile.curve) }
   profile.stall = calibration.stall else profile.stall

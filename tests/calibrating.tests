@@ -1,3 +1,4 @@
+import fans { Driver, Model }
 import fans/simulator { Fan }
 import ./room { Room, calibrated, new_fans }
 
@@ -121,4 +122,16 @@ test "grit during a sweep isn't taken for the stalling power" {
   room.rig.fans[fan].kicks_to_free = 1
   room.finish_calibration()
   expect room.driver.profile(fan).stall == 35
+}
+
+test "with no safe power on its data sheet, only a fan that can be measured ever slows down" {
+  var room = Room([[0, 1], [2]], new_fans(3))
+  room.driver = Driver(List.filled(3, Model { name: "unknown" }), room.zones)
+  room.degrees.fill(10)
+  while room.now < 1h {
+    room.step(2s)
+    expect room.powers()[2] == 255
+  }
+
+  expect room.powers() == [43, 43, 255]
 }
