@@ -116,6 +116,7 @@ pub fn Driver.tick(edit self, now: Duration, readings: [Reading?]) uses Board {
   claim Board.write_power.calls.map(call => call.args.power) == @powers
 
   // A zone with a missing or stale temperature gets full cooling.
+  claim identical(@zones, old @zones)
   claim every index, zone in @zones {
     if is_missing_or_stale(readings, index, now, zone.max_age) { @is_at_full_power(zone) }
   }
