@@ -21,3 +21,24 @@
 5. A zone gets the air that its temperature calls for, or else all that its fans can give.
 6. A stalled fan is kicked, and is never given up on.
 7. The technician is told to bring the part that failed, and nothing for a sound fan.
+
+## Other rules
+- A temperature is stale after the zone's `max_age`, which is 30 seconds by default. One that's dated
+  in the future, or is outside -55 to 150 degrees, counts as missing.
+- A zone that's at or above its `hot` temperature also has all its fans at full power.
+- A zone with no fans, or with one that's unknown or listed twice, is refused. A fan in no zone idles.
+- A fan idles 8 steps above its stalling power. Each stall in service adds 8 more, until its stalling
+  power is measured again.
+- A fan whose speed isn't known gets full power, as all do for the first few seconds.
+- A kick is full power. A stopped fan gets three in about 25 seconds, and is then reported as dead.
+  It stays at full power, with a fresh kick every ten minutes, and returns to service if it turns.
+- A fan is calibrated after two minutes of steady turning from start-up or a repair, and then weekly.
+  If a calibration is cut short, or the fan stalls or strays from its curve, the next comes 30
+  minutes after the last, or 6 hours if the fan can't be spared.
+- A stall during calibration only counts as the stalling power once single steps have found it.
+- A fan that stalls three times with no quiet week in between is spared, and a new one is ordered
+  unless a worn bearing explains it.
+- A fan that has slowed, but can't be measured at low speed, orders both a bearing and a filter.
+- A fan behind a clogged filter is counted as moving 60% of its air.
+- A sensor is ordered after ten minutes without a temperature, and no longer once one arrives.
+- A restart forgets recent stalls and missing sensors, which are found again if they go on.
