@@ -138,11 +138,7 @@ fn write_powers(powers: [Power]) {
   claim Board.write_power.calls.map(call => Int(call.args.fan)) == range_list(0, powers.size)
   claim Board.write_power.calls.map(call => call.args.power) == powers
 
-  for fan, power in powers {
-    invariant Board.write_power.calls.map(call => call.args.power) == powers[..fan]
-
-    Board.write_power(fan, power)
-  }
+  for fan, power in powers { Board.write_power(fan, power) }
 }
 
 spec fn cools(fan: Int, zone: Zone) -> Bool { zone.links.any(link => link.fan == fan) }

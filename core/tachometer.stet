@@ -80,7 +80,7 @@ pub proof fn wrapping_is_harmless(earlier: u32, later: u32, bits: CounterBits, p
   require 0 <= pulses < 1 << bits
   require Int(later) % (1 << bits) == (Int(earlier) + pulses) % (1 << bits)
 
-  claim pulses_between(earlier, later, bits) == pulses by { cases bits }
+  claim pulses_between(earlier, later, bits) == pulses
 }
 
 // This rounds up, since a window can catch a pulse at each of its ends.
