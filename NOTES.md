@@ -32,10 +32,12 @@
 - A fan whose speed isn't known gets full power, as all do for the first few seconds.
 - A kick is full power. A stopped fan gets three in about 25 seconds, and is then reported as dead.
   It stays at full power, with a fresh kick every ten minutes, and returns to service if it turns.
+  Between kicks it drops to its least power for a moment, unless its zone needs full cooling.
 - A fan is calibrated after two minutes of steady turning from start-up or a repair, and then weekly.
   If a calibration is cut short, or the fan stalls or strays from its curve, the next comes 30
   minutes after the last, or 6 hours if the fan can't be spared.
-- A stall during calibration only counts as the stalling power once single steps have found it.
+- A stop during calibration only counts as the stalling power once single steps have found it, and
+  the fan has restarted without a kick. If calibration is cut short in between, the fan idles above it.
 - A fan that stalls three times with no quiet week in between is spared, and a new one is ordered
   unless a worn bearing explains it.
 - A fan that has slowed, but can't be measured at low speed, orders both a bearing and a filter.

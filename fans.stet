@@ -69,7 +69,7 @@ pub MapError is Shown {
 }
 
 // Only one fan is calibrated at a time, so two can never count on each other.
-type Trial { fan: Size, calibration: Calibration, was_below_floor: Bool = false }
+type Trial { fan: Size, calibration: Calibration, was_below_idle: Bool = false }
 
 pub type Driver {
   fans: List<Fan>,
@@ -303,7 +303,7 @@ fn Driver.choose_powers(edit self) {
   power = trial.calibration.power
   if may_calibrate_at(power, fan, is_spared, @powers[index]) {
     @powers[index] = power
-    if power < fan.floor() { trial.was_below_floor = true }
+    if power < fan.idle_power() { trial.was_below_idle = true }
   } else {
     @powers[index] = full_power
     @end_trial()
@@ -319,7 +319,7 @@ fn may_calibrate_at(power: Power, fan: Fan, is_spared: Bool, cooling_power: Powe
 
 fn Driver.end_trial(edit self) {
   trial = @trial.take() else return
-  @fans[trial.fan].end_calibration(trial.calibration, trial.was_below_floor)
+  @fans[trial.fan].end_calibration(trial.calibration, trial.was_below_idle)
 }
 
 spec fn Driver.is_at_full_power(self, zone: Zone) -> Bool {

@@ -19,7 +19,8 @@ type Stage =
   // The sweep has stopped the fan. It gets full power, and then goes back to the last good point.
   | restart(resume_at: Power)
   | find_stall
-  | find_start
+  // Grit stops a fan too, so this power only counts as the stall if the fan starts without a kick.
+  | find_start(stopped_at: Power)
   | done
 
 // The samples that have come since the power last changed.
@@ -42,6 +43,11 @@ pub fn Calibration.new(lowest: Power) -> Calibration { Calibration { lowest } }
 
 pub fn Calibration.is_done(self) -> Bool { @stage is :done }
 
+// A power at which the fan has stopped, and which may yet turn out to be its stalling power.
+pub fn Calibration.suspected_stall(self) -> Power? {
+  if @stage is :find_start(stopped_at) { stopped_at } else { none }
+}
+
 // Takes the fan's speed in the latest window, which is none if it was stopped.
 pub fn Calibration.observe(edit self, speed: Rpm?) {
   @hold.windows += 1
@@ -49,7 +55,7 @@ pub fn Calibration.observe(edit self, speed: Rpm?) {
     :sweep(point) => @sweep(point, speed)
     :restart(resume_at) => @restart(resume_at, speed is not none)
     :find_stall => @find_stall(speed)
-    :find_start => @find_start(speed is not none)
+    :find_start(stopped_at) => @find_start(stopped_at, speed is not none)
     :done => {}
   }
 }
@@ -78,20 +84,17 @@ fn Calibration.restart(edit self, resume_at: Power, is_turning: Bool) {
 }
 
 fn Calibration.find_stall(edit self, speed: Rpm?) {
-  rpm = speed else {
-    @stall = @power
-    return @step_up()
-  }
-
+  rpm = speed else return @step_up(@power)
   if @hold.settled_speed(rpm) is not none { @step_down() }
 }
 
-fn Calibration.find_start(edit self, is_turning: Bool) {
+fn Calibration.find_start(edit self, stopped_at: Power, is_turning: Bool) {
   if is_turning {
+    @stall = stopped_at
     @start = @power
     @enter(:done, full_power)
   } else if @hold.windows >= windows_to_start {
-    @step_up()
+    @step_up(stopped_at)
   }
 }
 
@@ -103,8 +106,9 @@ fn Calibration.step_down(edit self) {
   @enter(:done, full_power)
 }
 
-fn Calibration.step_up(edit self) {
-  if @power < full_power { @enter(:find_start, @power + 1) } else { @enter(:done, full_power) }
+fn Calibration.step_up(edit self, stopped_at: Power) {
+  next = @power + 1
+  if next < full_power { @enter(:find_start(stopped_at), next) } else { @enter(:done, full_power) }
 }
 
 fn Calibration.enter(edit self, stage: Stage, power: Power) {

@@ -9,7 +9,8 @@ fn Ideal.speed_at(edit self, power: Power) -> Rpm? {
 fn measured(take fan: Ideal, lowest: Power) -> Calibration {
   var calibration = Calibration(lowest)
   for _ in 0..5000 {
-    expect calibration.power >= max(lowest, calibration.stall else 0)
+    expect calibration.power
+      >= max(lowest, calibration.suspected_stall() else calibration.stall else 0)
     calibration.observe(fan.speed_at(calibration.power))
     if calibration.is_done() { return calibration }
   }
@@ -18,8 +19,8 @@ fn measured(take fan: Ideal, lowest: Power) -> Calibration {
 }
 
 test "both thresholds are found exactly" {
-  stall = each(0..255)
-  start = min(stall + each(1, 25), 255)
+  stall = each(0..254)
+  start = min(stall + each(1, 25), 254)
   calibration = measured(Ideal { stall, start }, 0)
   expect calibration.stall == stall and calibration.start == start
   for point in 0..=top_point {
@@ -48,6 +49,11 @@ test "a fan that won't restart yields its curve and no thresholds" {
   expect calibration.stall is none and calibration.curve.lowest_point() == 4
 }
 
+test "a fan that only a kick restarts is taken to be jammed" {
+  calibration = measured(Ideal { stall: each(60, 254), start: 255 }, 0)
+  expect calibration.stall is none and calibration.start is none
+}
+
 test "a fan that never settles is still measured" {
   var calibration = Calibration(0)
   for window in 0..32 { calibration.observe(3000 + 100 * window) }
@@ -59,7 +65,8 @@ test "whatever the fan does, it isn't set below a stalling power" (lowest: Power
   for speed in speeds {
     for _ in 0..(if speed is none { 1 } else { 40 }) {
       calibration.observe(speed)
-      expect calibration.power >= max(lowest, calibration.stall else 0)
+      expect calibration.power
+        >= max(lowest, calibration.suspected_stall() else calibration.stall else 0)
     }
   }
 }

@@ -52,7 +52,7 @@ fn Fan.turning_speed(self) -> Rpm? {
 // The least power that calibration may give it.
 pub fn Fan.stall_power(self) -> Power { @profile.stall else 0 }
 
-// The least power that cooling may give it.
+// The least power that it may have outside calibration.
 pub fn Fan.floor(self) -> Power {
   claim if @profile.stall is some(stall) {
     result > stall or result == full_power
@@ -60,9 +60,11 @@ pub fn Fan.floor(self) -> Power {
     result >= @model.safe_power
   }
 
-  usual = if @profile.stall is some(stall) { safely_above(stall) } else { @model.safe_power }
-  max(usual, safely_above(@too_low else return usual))
+  if @profile.stall is some(stall) { safely_above(stall) } else { @model.safe_power }
 }
+
+// The least power that cooling gives it while it turns.
+pub fn Fan.idle_power(self) -> Power { max(@floor(), safely_above(@too_low else return @floor())) }
 
 // A power that has lately kept it turning for a minute or more. Wear may have raised its stalling
 // power since that was measured, so this is the only one that calibration can be sure of.
@@ -86,7 +88,7 @@ pub fn Fan.observe(edit self, power: Power, count: u32, elapsed: Duration) {
   if @watch.has_drifted() { @is_profile_current = false }
   if was_turning and @is_stopped() {
     // Whatever stopped it, it may not be able to idle as low as it could.
-    @too_low = @floor()
+    @too_low = @idle_power()
     @stalls.note_stall()
     @is_profile_current = false
   }
@@ -96,7 +98,6 @@ pub fn Fan.observe(edit self, power: Power, count: u32, elapsed: Duration) {
 pub fn Fan.observe_for(edit self, edit calibration: Calibration, count: u32, elapsed: Duration) {
   if not @measure(count, elapsed) or @speed is none { return }
   calibration.observe(@turning_speed())
-  @profile.stall = calibration.stall else @profile.stall
 }
 
 // Returns true if a window has just ended.
@@ -118,15 +119,16 @@ pub fn Fan.is_due(self, can_be_spared: Bool) -> Bool {
   @watch.proven_power is not none and @since_calibration >= wait
 }
 
-pub fn Fan.end_calibration(edit self, calibration: Calibration, was_below_floor: Bool) {
+pub fn Fan.end_calibration(edit self, calibration: Calibration, was_below_idle: Bool) {
   learn(edit @profile, calibration)
   if calibration.stall is not none { @too_low = none }
+  if calibration.suspected_stall() is some(power) { @too_low = max(power, @too_low else power) }
   @since_calibration = 0s
-  @is_profile_current = calibration.is_done() and calibration.stall is not none
+  @is_profile_current = calibration.stall is not none
   @watch = Watch()
 
   // The fan may be stopping. With its speed unknown, it gets full power until it's seen to turn.
-  if was_below_floor {
+  if was_below_idle {
     @tachometer = Tachometer()
     @speed = none
   }
@@ -136,7 +138,7 @@ pub fn Fan.offer(self) -> Offer {
   if not @is_turning() { return Offer { strength: 0 } }
   Offer {
     strength: strength(@profile),
-    idle: @effort_at(@floor()),
+    idle: @effort_at(@idle_power()),
     is_failing: @stalls.is_frequent() or not is_sound(@profile),
   }
 }
@@ -149,8 +151,11 @@ pub fn Fan.power_for(self, effort: Permille) -> Power {
   if not @is_turning() { return full_power }
 
   top_rpm = @profile.curve.top_rpm()
-  if top_rpm == 0 { return max((effort * full_power).ceil_div(whole), @floor()) }
-  max(@profile.curve.power_for((effort * top_rpm).ceil_div(whole)), @floor())
+  if top_rpm == 0 {
+    return max((effort * full_power).ceil_div(whole), @idle_power())
+  }
+
+  max(@profile.curve.power_for((effort * top_rpm).ceil_div(whole)), @idle_power())
 }
 
 // Until it has a curve, a fan's speed is taken to be in proportion to its power.

@@ -1,4 +1,4 @@
-import fans { Driver, Model }
+import fans { Driver, Model, Profile }
 import fans/simulator { Fan }
 import ./room { Room, calibrated, new_fans }
 
@@ -69,17 +69,21 @@ test "a dead partner doesn't count as another fan" {
   }
 }
 
-// Runs until one fan is at rest, in the search for its starting power.
-fn pair_with_one_stopped() -> Room {
-  var room = Room([[0, 1]], new_fans(2))
-  while room.driver.profile(0).stall is none and room.driver.profile(1).stall is none {
+// Runs until one fan has been at rest for ten seconds, in the search for its starting power.
+fn run_until_at_rest(edit room: Room) {
+  var still_ticks = 0
+  for _ in 0..1800 {
     room.step(2s)
-    expect room.now < 1h
+    still_ticks = if room.rig.fans.any(fan => fan.rpm == 0.0) { still_ticks + 1 } else { 0 }
+    if still_ticks == 5 { return }
   }
 
-  room.run(10s)
-  expect room.rig.fans.any(fan => fan.rpm == 0.0)
+  panic("no fan was stopped")
+}
 
+fn pair_with_one_stopped() -> Room {
+  var room = Room([[0, 1]], new_fans(2))
+  run_until_at_rest(edit room)
   room
 }
 
@@ -134,4 +138,34 @@ test "with no safe power on its data sheet, only a fan that can be measured ever
   }
 
   expect room.powers() == [43, 43, 255]
+}
+
+// A generated run found this. The fan was left at full power for good, with no way to kick it.
+test "nor is grit that stops the fan again as soon as it has restarted" {
+  var room = Room([[0, 1]], new_fans(2))
+  while room.driver.calibrating() is none { room.step(2s) }
+  fan = room.driver.calibrating() else panic("a fan is being calibrated")
+  while room.powers()[fan] == 255 { room.step(2s) }
+  for _ in 0..2 {
+    room.rig.fans[fan].kicks_to_free = 1
+    room.run(8s)
+  }
+
+  room.run(1h)
+  expect room.driver.profile(fan).stall == 35
+  expect room.faults().is_empty()
+}
+
+test "a fan stays above the power that stopped it, even if its calibration is then cut short" {
+  var room = Room([[0, 1]], List.filled(2, Fan { wear: 80.0 }))
+  for fan in 0..2 { room.driver.restore(fan, Profile { stall: 100 }) }
+  room.degrees[0] = 25
+  room.run(1m)
+  run_until_at_rest(edit room)
+  fan = room.driver.calibrating() else panic("a fan is being calibrated")
+  room.degrees[0] = none
+  room.run(20s)
+  room.degrees[0] = 10
+  room.step(2s)
+  expect room.driver.profile(fan).stall == 100 and room.powers()[fan] == 117 + 8
 }

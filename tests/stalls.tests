@@ -67,3 +67,14 @@ test "a fan that keeps stalling is spared" {
   room.step(2s)
   expect room.powers()[0] + 100 < room.powers()[1]
 }
+
+test "a fan can still be kicked after stalls have raised its idle to full power" {
+  var room = Room([[0]], new_fans(1))
+  for _ in 0..25 {
+    room.run(40s)
+    expect room.rig.fans[0].rpm > 200.0
+    room.rig.fans[0].kicks_to_free = 1
+  }
+
+  expect room.powers() == [255]
+}
