@@ -33,6 +33,8 @@ pub data Fan {
   kicks_to_free: Size = 0,
   is_seized: Bool = false,
   is_tachometer_cut: Bool = false,
+  // A draft turns the rotor at this speed whenever it would be slower.
+  draft_rpm: F64 = 0.0,
 
   power: Power = 0,
   rpm: F64 = 0.0,
@@ -77,7 +79,7 @@ fn Fan.step(edit self, seconds: F64) {
   air = if @slows_when_clogged { 1.0 + 0.6 * @clog } else { 1.0 - 0.6 * @clog }
   spare = 255.0 - @friction
   torque = F64(@power) - bearing - spare * (speed + air * speed * speed) / 2.0
-  @rpm = max(@rpm + torque / spare * @top_rpm * seconds / @lag_seconds, 0.0)
+  @rpm = max(@rpm + torque / spare * @top_rpm * seconds / @lag_seconds, @draft_rpm)
   if not @is_tachometer_cut { @count(@rpm / 60.0 * F64(@pulses_per_turn) * seconds) }
 }
 

@@ -33,6 +33,12 @@ test "grit takes the set number of kicks to shake loose" {
   expect fan.settled_rpm(255) > 3900.0
 }
 
+test "a draft keeps a fan turning, and lets it start on less power" {
+  var fan = Fan { draft_rpm: 60.0 }
+  expect fan.settled_rpm(0) == 60.0 and fan.counter == 240
+  expect fan.settled_rpm(55) > 700.0
+}
+
 test "a rig's counters count pulses, and wrap" {
   var rig = Rig { fans: [Fan { counter_bits: 8, rpm: 4000.0 }] }
   with Board = edit rig { Board.write_power(0, 255) }
