@@ -1,0 +1,94 @@
+// Starting powers, of fans that are slow to come to rest or that never do.
+
+import fans { Driver, Link, Model, Rpm, Zone }
+import fans/simulator { Fan, Rig }
+import ./room { Room }
+
+const day = 24h
+const week = 7 * day
+
+// Two like fans in a default zone at 24 degrees.
+fn pair_of(fan: Fan, min_rpm: Rpm) -> Room {
+  model = Model { name: "F120", safe_power: 120, min_rpm, pulses_per_turn: fan.pulses_per_turn }
+  zone = Zone { name: "racks", links: [Link { fan: 0 }, Link { fan: 1 }] }
+  driver = Driver([model, model], [zone]) catch e { panic("{e}") }
+  var room = Room { driver, rig: Rig { fans: [fan, fan] }, zones: [zone], degrees: [24] }
+  room.step(0s)
+  room
+}
+
+fn heavy(lag_seconds: F64) -> Fan { Fan { top_rpm: 9000.0, lag_seconds } }
+
+fn run_until(edit room: Room, time: Duration) {
+  while room.now < time { room.step(1s) }
+}
+
+fn has_true_start(room: Room, fan: Size) -> Bool {
+  room.driver.profile(fan).start is some(power) and 61 <= power <= 65
+}
+
+fn expect_learned_without_a_false_start(room: Room) {
+  for fan in 0..2 {
+    profile = room.driver.profile(fan)
+    expect profile.start is none or has_true_start(room, fan)
+    expect profile.stall is not none and profile.curve.covers(51)
+  }
+
+  expect "{room.driver.report()}" == "Nothing to bring."
+}
+
+test "a heavy fan keeps its starting power for five weeks, and is never called worn" {
+  set_time_limit(300s)
+  var room = pair_of(heavy(6.0), 200)
+  run_until(edit room, 1h)
+  while room.now < 5 * week + 2h {
+    expect has_true_start(room, 0) and has_true_start(room, 1)
+    expect room.faults().is_empty()
+    run_until(edit room, room.now + 5m)
+  }
+}
+
+test "a heavier fan is at rest before its starting power is sought" {
+  var room = pair_of(heavy(10.0), 200)
+  run_until(edit room, 1h)
+  expect has_true_start(room, 0) and has_true_start(room, 1)
+}
+
+test "a heavy fan's bearing is found when it begins to stick" {
+  set_time_limit(120s)
+  var room = pair_of(heavy(10.0), 200)
+  run_until(edit room, day)
+  room.rig.fans[1].sticking = 85.0
+  run_until(edit room, 9 * day)
+  expect "{room.driver.report()}" == """
+    Bring:
+      1 x bearing (F120)
+    Because:
+      fan 1 (F120) has a worn bearing
+    """
+}
+
+test "a fan that keeps turning below its least speed gets no false starting power" {
+  set_time_limit(120s)
+  var room = pair_of(Fan {}, each(300, 200))
+  run_until(edit room, 1h)
+  expect_learned_without_a_false_start(room)
+  while room.now < 1h + 6 * day {
+    room.step(1s)
+    expect room.driver.calibrating() is none
+  }
+}
+
+test "nor does a fan in a draft" {
+  var room = pair_of(Fan { draft_rpm: 60.0 }, 100)
+  run_until(edit room, 1h)
+  expect_learned_without_a_false_start(room)
+}
+
+test "a light fan in still air is measured exactly" {
+  var room = pair_of(Fan {}, 100)
+  run_until(edit room, 1h)
+  for fan in 0..2 {
+    expect room.driver.profile(fan).stall == 35 and room.driver.profile(fan).start == 61
+  }
+}
