@@ -1,6 +1,6 @@
 // Starting powers, of fans that are slow to come to rest or that never do.
 
-import fans { Driver, Link, Model, Rpm, Zone }
+import fans { Driver, Link, Model, Power, Profile, Rpm, Zone }
 import fans/simulator { Fan, Rig }
 import ./room { Room }
 
@@ -90,5 +90,77 @@ test "a light fan in still air is measured exactly" {
   run_until(edit room, 1h)
   for fan in 0..2 {
     expect room.driver.profile(fan).stall == 35 and room.driver.profile(fan).start == 61
+  }
+}
+
+type TopRpm = Int where 2000 <= it <= 12_000
+type LagSeconds = Int where 1 <= it <= 30
+type Friction = Int where 15 <= it <= 50
+type Tenths = Int where 50 <= it <= 600
+type Pulses = Int where 1 <= it <= 4
+type LeastRpm = Int where 50 <= it <= 500
+type Percent = Int where 1 <= it < 100
+
+// A make of fan, and the air that it stands in. A draft is a share of the least speed.
+data Make {
+  top_rpm: TopRpm,
+  lag: LagSeconds,
+  friction: Friction,
+  extra_at_rest: Tenths,
+  pulses_per_turn: Pulses,
+  min_rpm: LeastRpm,
+  draft: Percent?,
+}
+
+fn Make.in_still_air(self) -> Fan {
+  Fan {
+    top_rpm: F64(@top_rpm),
+    lag_seconds: F64(@lag),
+    friction: F64(@friction),
+    sticking: F64(@friction) + F64(@extra_at_rest) / 10.0,
+    pulses_per_turn: @pulses_per_turn,
+  }
+}
+
+fn Make.draft_rpm(self) -> F64 { F64(((@draft else 0) * @min_rpm).ceil_div(100)) }
+
+fn Make.starts_at(self, power: Power) -> Bool {
+  var twin = @in_still_air()
+  twin.set_power(power)
+  twin.advance(1m)
+  twin.rpm > 0.0
+}
+
+// Whether an idling fan comes to rest within a minute of being given its stalling power.
+fn Make.rests_at(self, stall: Power) -> Bool {
+  var twin = Fan { ..@in_still_air(), draft_rpm: @draft_rpm(), rpm: F64(@top_rpm) }
+  twin.set_power(stall + 8)
+  twin.advance(10m)
+  twin.set_power(stall)
+  twin.advance(1m)
+  twin.rpm == 0.0
+}
+
+// The profiles are judged by what a twin of the simulated fan really does.
+test "any fan's starting power is true, and is measured if it can rest" (make: Make) {
+  var room = pair_of(Fan { ..make.in_still_air(), draft_rpm: make.draft_rpm() }, make.min_rpm)
+
+  // Only the first calibration is free of a stalling power that it has to keep to.
+  for _ in 0..3 {
+    run_until(edit room, room.now + 2h)
+    expect not room.faults().has(:worn)
+
+    for fan in 0..2 {
+      profile = room.driver.profile(fan)
+      stall = profile.stall else panic("no stalling power was learned")
+      if profile.start is some(start) {
+        expect make.starts_at(start) and not make.starts_at(start - 5)
+      } else {
+        expect not make.rests_at(stall)
+      }
+
+      // This brings on another calibration, which has to find the starting power for itself.
+      room.driver.restore(fan, Profile { ..profile, start: none })
+    }
   }
 }
