@@ -1,18 +1,5 @@
 # Notes
 
-## Open questions
-- **How is a zone's only fan measured?** Finding a starting or stalling power means stopping the
-  fan, and that's forbidden for the only working fan in a zone. Safety wins: calibration never gives
-  such a fan less power than cooling would. It learns only the upper part of its curve, and keeps
-  above the `safe_power` from its data sheet, which is full power if none is given.
-- **May calibration go below a stalling power that it measured earlier?** The spec says never, and
-  it's taken at its word. So a fan is never switched off, and its measured stalling power can only
-  rise until its bearing or the whole fan is replaced.
-- **What does a clogged filter look like?** The spec gives only power and pulses. Friction costs
-  about the same power at every speed, and air costs power by the square of the speed. So a change
-  at low speed is blamed on the bearing, and one that grows with speed on the filter. Each fan is
-  taken to have its own filter, and to be sound when it's first measured.
-
 ## Rules that must always hold
 1. A zone whose temperature is missing or stale has all its fans at full power.
 2. A fan is never set below its measured stalling power.
@@ -20,9 +7,21 @@
 4. A speed is right even if the pulse counter has wrapped. If it can't be known, none is given.
 5. A zone gets the air that its temperature calls for, or else all that its fans can give.
 6. A stalled fan is kicked, and is never given up on.
-7. The technician is told to bring the part that failed, and nothing for a sound fan.
+7. The technician is told to bring the part that failed, and nothing for a sound fan. A fan that
+   hasn't changed never puts a part on the list.
+8. The starting power in a profile is one that really starts the fan from rest.
 
 ## Other rules
+- A zone's only working fan never gets less power from calibration than cooling would give it. It
+  learns only the upper part of its curve, and keeps above the `safe_power` from its data sheet,
+  which is full power if none is given.
+- Calibration too keeps to a measured stalling power, from the moment that it finds one. So that
+  figure can only rise until the bearing or the whole fan is replaced.
+- Each fan has its own filter, and is sound when it's first measured.
+- A fan is at rest once it has given no pulse for a minute, or for two minutes if it has moved
+  again without starting. Being below `min_rpm` only means that it has stalled.
+- When no new starting power can be measured, the last one stands, along with what it said of the
+  bearing. It isn't held against a fan that now keeps turning at its stalling power.
 - A temperature is stale after the zone's `max_age`, which is 30 seconds by default. One that's dated
   in the future, or is outside -55 to 150 degrees, counts as missing.
 - A zone that's at or above its `hot` temperature also has all its fans at full power.

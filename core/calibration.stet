@@ -10,6 +10,23 @@ const windows_per_block = 4
 const most_blocks = 8
 const windows_to_restart = 8
 const windows_to_start = 2
+const windows_per_minute = 30
+
+// A fan that's about to stall can look settled, so at the least power that it may be given it's
+// watched for longer. A heavy one also gets there before it has slowed from the steps above.
+const windows_to_stall = 2 * windows_per_minute
+
+// A stalled fan has a minute to give its last pulse. It's at rest once another minute has passed
+// without one, which even a draft of 1 rpm would give.
+const windows_to_rest = windows_per_minute
+
+// A pulse from a fan that doesn't start may be a draft that comes and goes, so it takes longer to
+// be sure of rest after one.
+const windows_to_rest_again = 2 * windows_per_minute
+
+// What a fan did in one window. One that's below its least speed has stopped cooling, but may be
+// far from rest, and then takes less power to start.
+pub type Motion = turning(Rpm) | creeping(Rpm) | still
 
 // The stages, in order. The stall is found before the start, so the search for the start can begin
 // just above it, and the fan is never set below a power at which it has stalled.
@@ -19,20 +36,36 @@ type Stage =
   // The sweep has stopped the fan. It gets full power, and then goes back to the last good point.
   | restart(resume_at: Power)
   | find_stall
-  // Grit stops a fan too, so this power only counts as the stall if the fan starts without a kick.
+  // Waits for the stopped fan to come to rest. Grit stops a fan too, so this power only counts as
+  // the stall if the fan starts without a kick.
+  | coast
+  // Steps up while the fan is at rest.
   | find_start(stopped_at: Power)
+  // The fan has moved, and is followed until it's clear whether its motor did that. `last_sum` adds
+  // up its speeds in the minute before this one.
+  | confirm_start(stopped_at: Power, last_sum: Int)
+  // The fan won't rest, so the power at which it picks up isn't its starting power.
+  | confirm_stall(stopped_at: Power)
   | done
 
 // The samples that have come since the power last changed.
-type Hold { windows: Int = 0, block_sum: Int = 0, last_block: Int? = none }
+type Hold {
+  windows: Int = 0,
+  // Those in a row, up to the latest, in which the fan was still.
+  still_windows: Int = 0,
+  block_sum: Int = 0,
+  last_block: Int? = none,
+}
 
 pub type Calibration {
   pub readonly power: Power = full_power,
   pub readonly curve: Curve = Curve {},
   // The highest power at which the turning fan stops.
   pub readonly stall: Power? = none,
-  // The lowest power at which the stopped fan starts.
+  // The lowest power at which the fan starts from rest.
   pub readonly start: Power? = none,
+  // Whether the fan kept turning at the least power that it may be given.
+  pub readonly would_not_stop: Bool = false,
   lowest: Power,
   stage: Stage = :sweep(top_point),
   hold: Hold = Hold {},
@@ -45,23 +78,31 @@ pub fn Calibration.is_done(self) -> Bool { @stage is :done }
 
 // A power at which the fan has stopped, and which may yet turn out to be its stalling power.
 pub fn Calibration.suspected_stall(self) -> Power? {
-  if @stage is :find_start(stopped_at) { stopped_at } else { none }
+  match @stage {
+    :coast => @power
+    :find_start(power) | :confirm_start(power, _) | :confirm_stall(power) => power
+    :sweep(_) | :restart(_) | :find_stall | :done => none
+  }
 }
 
-// Takes the fan's speed in the latest window, which is none if it was stopped.
-pub fn Calibration.observe(edit self, speed: Rpm?) {
+// Takes what the fan did in the latest window.
+pub fn Calibration.observe(edit self, motion: Motion) {
   @hold.windows += 1
+  @hold.still_windows = if motion is :still { @hold.still_windows + 1 } else { 0 }
   match @stage {
-    :sweep(point) => @sweep(point, speed)
-    :restart(resume_at) => @restart(resume_at, speed is not none)
-    :find_stall => @find_stall(speed)
-    :find_start(stopped_at) => @find_start(stopped_at, speed is not none)
+    :sweep(point) => @sweep(point, motion)
+    :restart(resume_at) => @restart(resume_at, motion is :turning(_))
+    :find_stall => @find_stall(motion)
+    :coast => @coast(motion)
+    :find_start(stopped_at) => @find_start(stopped_at, motion)
+    :confirm_start(stopped_at, last_sum) => @confirm_start(stopped_at, last_sum, motion)
+    :confirm_stall(stopped_at) => @confirm_stall(stopped_at, motion)
     :done => {}
   }
 }
 
-fn Calibration.sweep(edit self, point: Point, speed: Rpm?) {
-  rpm = speed else {
+fn Calibration.sweep(edit self, point: Point, motion: Motion) {
+  :turning(rpm) = motion else {
     if point == top_point { return @enter(:done, full_power) }
     return @enter(:restart(power_of(point + 1)), full_power)
   }
@@ -83,32 +124,75 @@ fn Calibration.restart(edit self, resume_at: Power, is_turning: Bool) {
   }
 }
 
-fn Calibration.find_stall(edit self, speed: Rpm?) {
-  rpm = speed else return @step_up(@power)
-  if @hold.settled_speed(rpm) is not none { @step_down() }
-}
-
-fn Calibration.find_start(edit self, stopped_at: Power, is_turning: Bool) {
-  if is_turning {
-    @stall = stopped_at
-    @start = @power
-    @enter(:done, full_power)
-  } else if @hold.windows >= windows_to_start {
-    @step_up(stopped_at)
+fn Calibration.find_stall(edit self, motion: Motion) {
+  :turning(rpm) = motion else return @enter(:coast, @power)
+  if @power > @lowest {
+    if @hold.settled_speed(rpm) is not none { @step_down() }
+  } else if @hold.windows >= windows_to_stall {
+    // The fan still turns at the least that it may be given, so that figure stands.
+    @would_not_stop = true
+    @finish(@lowest)
   }
 }
 
-fn Calibration.step_down(edit self) {
-  if @power > @lowest { return @enter(:find_stall, @power - 1) }
-
-  // The fan still turns at the least that it may be given, so that figure stands.
-  @stall = @lowest
-  @enter(:done, full_power)
+fn Calibration.coast(edit self, motion: Motion) {
+  if @hold.still_windows >= windows_to_rest {
+    @step_up(:find_start(@power))
+  } else if motion is not :still and @hold.windows > windows_per_minute {
+    @step_up(:confirm_stall(@power))
+  }
 }
 
-fn Calibration.step_up(edit self, stopped_at: Power) {
+fn Calibration.find_start(edit self, stopped_at: Power, motion: Motion) {
+  if motion is not :still {
+    @enter(:confirm_start(stopped_at, 0), @power)
+  } else if @hold.windows >= windows_to_start {
+    @step_up(:find_start(stopped_at))
+  }
+}
+
+fn Calibration.confirm_start(edit self, stopped_at: Power, last_sum: Int, motion: Motion) {
+  match motion {
+    :turning(_) => {
+      @start = @power
+      @finish(stopped_at)
+    }
+    :creeping(rpm) => @creep(stopped_at, last_sum, rpm)
+    :still => if @hold.still_windows >= windows_to_rest_again { @step_up(:find_start(stopped_at)) }
+  }
+}
+
+// A heavy fan can be slow to reach its least speed, so it gets a step more each minute. If its
+// motor is turning it, and not a draft, each minute is then faster than the last.
+fn Calibration.creep(edit self, stopped_at: Power, last_sum: Int, rpm: Rpm) {
+  @hold.block_sum += rpm
+  if @hold.windows < windows_per_minute { return }
+
+  if @hold.block_sum > last_sum {
+    @step_up(:confirm_start(stopped_at, @hold.block_sum))
+  } else {
+    @step_up(:confirm_stall(stopped_at))
+  }
+}
+
+fn Calibration.confirm_stall(edit self, stopped_at: Power, motion: Motion) {
+  if motion is :turning(_) {
+    @finish(stopped_at)
+  } else if @hold.windows >= windows_to_start {
+    @step_up(:confirm_stall(stopped_at))
+  }
+}
+
+fn Calibration.step_down(edit self) { @enter(:find_stall, max(@power - 1, @lowest)) }
+
+fn Calibration.step_up(edit self, stage: Stage) {
   next = @power + 1
-  if next < full_power { @enter(:find_start(stopped_at), next) } else { @enter(:done, full_power) }
+  if next < full_power { @enter(stage, next) } else { @enter(:done, full_power) }
+}
+
+fn Calibration.finish(edit self, stall: Power) {
+  @stall = stall
+  @enter(:done, full_power)
 }
 
 fn Calibration.enter(edit self, stage: Stage, power: Power) {

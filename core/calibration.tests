@@ -1,9 +1,9 @@
 // A fan that reaches each speed at once, and has 15 rpm for each step of power.
 data Ideal { stall: Int, start: Int, is_turning: Bool = true }
 
-fn Ideal.speed_at(edit self, power: Power) -> Rpm? {
+fn Ideal.speed_at(edit self, power: Power) -> Motion {
   @is_turning = if @is_turning { power > @stall } else { power >= @start }
-  if @is_turning { 200 + 15 * power } else { none }
+  if @is_turning { :turning(200 + 15 * power) } else { :still }
 }
 
 fn measured(take fan: Ideal, lowest: Power) -> Calibration {
@@ -54,17 +54,36 @@ test "a fan that only a kick restarts is taken to be jammed" {
   expect calibration.stall is none and calibration.start is none
 }
 
+test "a fan has a minute to come to rest, at a new stalling power or at the old one" {
+  lowest = each(0, 35)
+  (coasting_windows, start) = each((30, some(61)), (32, none))
+  var fan = Ideal { stall: 35, start: 61 }, calibration = Calibration(lowest), windows_at_stall = 0
+  while not calibration.is_done() {
+    windows_at_stall = if calibration.power == 35 { windows_at_stall + 1 } else { 0 }
+    motion = fan.speed_at(calibration.power)
+    calibration.observe(
+      if 0 < windows_at_stall <= coasting_windows { :creeping(30) } else { motion }
+    )
+  }
+
+  expect calibration.stall == 35 and calibration.start == start
+}
+
 test "a fan that never settles is still measured" {
   var calibration = Calibration(0)
-  for window in 0..32 { calibration.observe(3000 + 100 * window) }
+  for window in 0..32 { calibration.observe(:turning(3000 + 100 * window)) }
   expect calibration.curve.top_rpm() == 5950
 }
 
-test "whatever the fan does, it isn't set below a stalling power" (lowest: Power, speeds: [Rpm?]) {
+test "whatever the fan does, it isn't set below a stalling power" (
+  lowest: Power,
+  motions: [Motion],
+) {
   var calibration = Calibration(lowest)
-  for speed in speeds {
-    for _ in 0..(if speed is none { 1 } else { 40 }) {
-      calibration.observe(speed)
+  stopped_windows = each(1, 40)
+  for motion in motions {
+    for _ in 0..(if motion is :turning(_) { 40 } else { stopped_windows }) {
+      calibration.observe(motion)
       expect calibration.power
         >= max(lowest, calibration.suspected_stall() else calibration.stall else 0)
     }

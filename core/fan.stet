@@ -1,6 +1,6 @@
 // What the driver knows about one fan, and the power that follows from it.
 
-import ./calibration { Calibration }
+import ./calibration { Calibration, Motion }
 import ./model { Model, Power, Rpm, full_power }
 import ./profile { Profile, Repair, is_sound, learn, repaired, strength }
 import ./sharing { Offer }
@@ -96,8 +96,11 @@ pub fn Fan.observe(edit self, power: Power, count: u32, elapsed: Duration) {
 
 // Takes a reading of the counter while the fan is being calibrated, when a stop isn't a fault.
 pub fn Fan.observe_for(edit self, edit calibration: Calibration, count: u32, elapsed: Duration) {
-  if not @measure(count, elapsed) or @speed is none { return }
-  calibration.observe(@turning_speed())
+  if @measure(count, elapsed) and @speed is some(rpm) { calibration.observe(@motion_at(rpm)) }
+}
+
+fn Fan.motion_at(self, rpm: Rpm) -> Motion {
+  if rpm >= @model.min_rpm { :turning(rpm) } else if rpm > 0 { :creeping(rpm) } else { :still }
 }
 
 // Returns true if a window has just ended.

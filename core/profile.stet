@@ -14,7 +14,7 @@ const clogged_strength = 600
 pub data Profile {
   // The highest power at which the turning fan stops.
   stall: Power? = none,
-  // The lowest power at which the stopped fan starts.
+  // The lowest power at which the fan starts from rest.
   start: Power? = none,
   curve: Curve = Curve {},
   // How the fan was when it was first measured, and taken to be sound.
@@ -40,8 +40,8 @@ pub fn learn(edit profile: Profile, calibration: Calibration) {
   profile.first_start = profile.first_start else calibration.start
 
   if profile.first_curve.top_rpm() > 0 {
-    // An old starting power isn't held against a fan that has just been measured all the way down.
-    start = if is_whole { calibration.start } else { profile.start }
+    // An old starting power isn't held against a fan that now turns where it used to stall.
+    start = if calibration.would_not_stop { none } else { profile.start }
     rise = if start is some(now) and profile.first_start is some(then) { now - then } else { 0 }
     profile.condition = diagnose(profile.first_curve, measured, rise, profile.condition)
   }

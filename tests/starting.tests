@@ -93,6 +93,88 @@ test "a light fan in still air is measured exactly" {
   }
 }
 
+// Restoring a fan's own profile brings on a calibration.
+fn recalibrate(edit room: Room) {
+  for fan in 0..2 { room.driver.restore(fan, room.driver.profile(fan)) }
+  run_until(edit room, room.now + 1h)
+}
+
+test "a draft leaves the last starting power standing, and what it said of the bearing" {
+  var room = pair_of(Fan { top_rpm: 9000.0 }, 100)
+  run_until(edit room, 1h)
+  room.rig.fans[1].sticking = 85.0
+  recalibrate(edit room)
+  for edit fan in room.rig.fans { fan.draft_rpm = 60.0 }
+  recalibrate(edit room)
+  expect room.driver.profile(0).start == 61 and room.driver.profile(1).start == 86
+  expect room.driver.report().findings.map(it => (it.place, it.fault)) == [(:fan(1), :worn)]
+}
+
+test "a bearing that has freed itself isn't judged by its old starting power" {
+  var room = pair_of(Fan {}, 100)
+  run_until(edit room, 1h)
+  room.rig.fans[0].wear = 25.0
+  recalibrate(edit room)
+  expect room.faults() == [:worn]
+  room.rig.fans[0].wear = 0.0
+  recalibrate(edit room)
+  expect room.faults().is_empty()
+}
+
+test "a draft that comes and goes, or barely turns the fan, gives no false starting power" {
+  (draft_rpm, lull) = each((60.0, 20), (60.0, 50), (60.0, 80), (0.5, 0), (2.0, 0))
+  var room = pair_of(Fan {}, 100)
+  for second in 0..3600 {
+    for edit fan in room.rig.fans {
+      fan.draft_rpm = if second % (lull + 10) < 10 { draft_rpm } else { 0.0 }
+    }
+
+    room.step(1s)
+  }
+
+  expect_learned_without_a_false_start(room)
+}
+
+// A generated run found this. The draft gives one pulse a minute, wherever that falls.
+test "nor does the slowest draft, in a fan that starts soon after it stalls" {
+  fan = Fan {
+    top_rpm: 2586.0,
+    lag_seconds: 1.0,
+    friction: 15.0,
+    sticking: 25.7,
+    pulses_per_turn: 1,
+  }
+
+  var room = pair_of(Fan { ..fan, draft_rpm: 1.0, part_pulse: F64(each(0..20)) / 20.0 }, 50)
+  run_until(edit room, 1h)
+  expect room.driver.profile(0).start is none and room.driver.profile(1).start is none
+}
+
+test "one stray pulse neither counts as a start nor prevents one from being measured" {
+  var room = pair_of(Fan {}, 100)
+  while room.rig.fans[0].power != 55 or room.rig.fans[0].rpm > 0.0 { room.step(1s) }
+  room.rig.fans[0].counter += 1
+  run_until(edit room, 1h)
+  expect room.driver.profile(0).start == 61
+}
+
+// A generated run found this. At its starting power of 21, the fan only reaches 28 rpm.
+test "a fan that's slow to reach its least speed isn't taken for one in a draft" {
+  fan = Fan {
+    top_rpm: 2000.0,
+    lag_seconds: 25.0,
+    friction: 15.0,
+    sticking: 20.0,
+    pulses_per_turn: 1,
+  }
+
+  var room = pair_of(fan, 50)
+  while room.rig.fans[0].power != 21 or room.rig.fans[0].rpm == 0.0 { room.step(1s) }
+  room.rig.fans[0].part_pulse = 0.999
+  room.finish_calibration()
+  expect room.driver.profile(0).start is some(power) and 21 <= power <= 25
+}
+
 type TopRpm = Int where 2000 <= it <= 12_000
 type LagSeconds = Int where 1 <= it <= 30
 type Friction = Int where 15 <= it <= 50
@@ -143,6 +225,7 @@ fn Make.rests_at(self, stall: Power) -> Bool {
 
 // The profiles are judged by what a twin of the simulated fan really does.
 test "any fan's starting power is true, and is measured if it can rest" (make: Make) {
+  set_time_limit(120s)
   var room = pair_of(Fan { ..make.in_still_air(), draft_rpm: make.draft_rpm() }, make.min_rpm)
 
   // Only the first calibration is free of a stalling power that it has to keep to.
