@@ -175,6 +175,16 @@ test "a fan that's slow to reach its least speed isn't taken for one in a draft"
   expect room.driver.profile(0).start is some(power) and 21 <= power <= 25
 }
 
+// A generated run found this. The top speed depended on how fast the fan had been going before.
+test "a very heavy fan isn't called clogged" {
+  var room = pair_of(Fan { top_rpm: 2000.0, lag_seconds: 28.0 }, 100)
+  for _ in 0..4 {
+    run_until(edit room, room.now + 1h)
+    recalibrate(edit room)
+    expect room.faults().is_empty()
+  }
+}
+
 type TopRpm = Int where 2000 <= it <= 12_000
 type LagSeconds = Int where 1 <= it <= 30
 type Friction = Int where 15 <= it <= 50
