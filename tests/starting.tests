@@ -234,14 +234,14 @@ fn Make.rests_at(self, stall: Power) -> Bool {
 }
 
 // The profiles are judged by what a twin of the simulated fan really does.
-test "any fan's starting power is true, and is measured if it can rest" (make: Make) {
+test "any sound fan orders nothing, and gets a true starting power if it can rest" (make: Make) {
   set_time_limit(120s)
   var room = pair_of(Fan { ..make.in_still_air(), draft_rpm: make.draft_rpm() }, make.min_rpm)
 
   // Only the first calibration is free of a stalling power that it has to keep to.
   for _ in 0..3 {
     run_until(edit room, room.now + 2h)
-    expect not room.faults().has(:worn)
+    expect room.faults().is_empty()
 
     for fan in 0..2 {
       profile = room.driver.profile(fan)
