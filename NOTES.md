@@ -1,5 +1,10 @@
 # Notes
 
+## Open questions
+- **How heavy may a rotor be?** Rules 7 and 8 are kept for a lag of up to 30 seconds, which is three
+  times the heaviest fan that has been asked for. A heavier one would need longer at every power, and
+  so a calibration of well over half an hour.
+
 ## Rules that must always hold
 1. A zone whose temperature is missing or stale has all its fans at full power.
 2. A fan is never set below its measured stalling power.

@@ -5,7 +5,8 @@ import ./curve { Curve, Point, power_of, top_point }
 import ./model { Power, Rpm, full_power }
 
 // Speeds are averaged in blocks, and a fan has settled when two in a row agree. One that never does
-// is taken at its last block, after about a minute.
+// is taken at its last block, after about a minute, unless it's still closing in on its speed from
+// below.
 const windows_per_block = 4
 const most_blocks = 8
 const windows_to_restart = 8
@@ -55,6 +56,7 @@ type Hold {
   still_windows: Int = 0,
   block_sum: Int = 0,
   last_block: Int? = none,
+  first_gain: Int? = none,
 }
 
 pub type Calibration {
@@ -210,6 +212,12 @@ fn Hold.settled_speed(edit self, rpm: Rpm) -> Int? {
   previous = try replace(edit @last_block, block)
 
   // Two blocks of a steady fan can differ by a pulse, which is up to 8 rpm.
-  is_steady = (block - previous).abs() <= 8 + block / 200
-  if is_steady or @windows >= most_blocks * windows_per_block { block } else { none }
+  gain = block - previous
+  if gain.abs() <= 8 + block / 200 { return block }
+
+  // Cut short, a heavy fan's top speed would depend on how fast it had been going in service.
+  first_gain = @first_gain else gain
+  @first_gain = first_gain
+  is_closing_in = 0 < gain < first_gain
+  if @windows >= most_blocks * windows_per_block and not is_closing_in { block } else { none }
 }
