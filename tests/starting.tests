@@ -1,6 +1,7 @@
 // Starting powers, of fans that are slow to come to rest or that never do.
 
 import fans { Driver, Link, Model, Power, Profile, Rpm, Zone }
+import json
 import fans/simulator { Fan, Rig }
 import ./room { Room }
 
@@ -183,6 +184,25 @@ test "a very heavy fan isn't called clogged" {
     recalibrate(edit room)
     expect room.faults().is_empty()
   }
+}
+
+// What was saved for `heavy(6.0)` when starting powers weren't yet measured from rest.
+fn early_profile(first_start: Power, start: Power, bearing: Str) -> Profile {
+  curve = `{"rpm":[0,0,318,1455,2407,3240,3997,4687,5328,5932,6510,7050,7567,8066,8542,8996]}`
+  json.decode<Profile>("""
+    \{"stall":32,"start":{start},"curve":{curve},"first_start":{first_start},"first_curve":{curve},
+    "condition":\{"bearing":"{bearing}","filter":"sound"}}
+    """) catch e {
+    panic("{e}")
+  }
+}
+
+test "a false starting power that was saved doesn't order a bearing" {
+  var room = pair_of(heavy(6.0), 200)
+  room.driver.restore(0, early_profile(33, 33, "sound"))
+  room.driver.restore(1, early_profile(33, 62, "faulty"))
+  run_until(edit room, 1h)
+  expect room.faults().is_empty()
 }
 
 type TopRpm = Int where 2000 <= it <= 12_000
