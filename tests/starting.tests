@@ -205,6 +205,31 @@ test "a false starting power that was saved doesn't order a bearing" {
   expect room.faults().is_empty()
 }
 
+// The fan stalls at 32 and starts at 61. A false figure was up to 19 steps above the stalling
+// power.
+test "whatever was saved early on, a profile's starting powers are true once it's restored" {
+  first_start = each(33, 40, 51, 61, 62)
+  start = each(33, 40, 51, 61, 62)
+  var room = pair_of(heavy(6.0), 200)
+  bearing = if start - first_start >= 8 { "faulty" } else { "sound" }
+  room.driver.restore(0, early_profile(first_start, start, bearing))
+  for _ in 0..2 {
+    profile = room.driver.profile(0)
+    expect (profile.start else 61) >= 61 and (profile.first_start else 61) >= 61
+    expect room.faults().is_empty()
+    run_until(edit room, 1h)
+  }
+}
+
+test "a true starting power that was saved early on still shows a bearing that sticks" {
+  var room = pair_of(Fan { ..heavy(6.0), sticking: 85.0 }, 200)
+  saved = each(early_profile(61, 61, "sound"), early_profile(61, 86, "faulty"))
+  room.driver.restore(0, saved)
+  expect room.driver.profile(0) == saved
+  run_until(edit room, 1h)
+  expect room.faults() == [:worn]
+}
+
 type TopRpm = Int where 2000 <= it <= 12_000
 type LagSeconds = Int where 1 <= it <= 30
 type Friction = Int where 15 <= it <= 50
@@ -271,6 +296,9 @@ test "any sound fan orders nothing, and gets a true starting power if it can res
       } else {
         expect not make.rests_at(stall)
       }
+
+      room.driver.restore(fan, json.decode<Profile>(json.encode(profile)))
+      expect room.driver.profile(fan) == profile
 
       // This brings on another calibration, which has to find the starting power for itself.
       room.driver.restore(fan, Profile { ..profile, start: none })
