@@ -4,6 +4,11 @@
 - **How heavy may a rotor be?** Rules 7 and 8 are kept for a lag of up to 30 seconds, which is three
   times the heaviest fan that has been asked for. A heavier one would need longer at every power, and
   so a calibration of well over half an hour.
+- **Can a starting power be trusted if it was saved without `is_start_from_rest`?** It may be that of
+  a fan that was still moving. `restore` drops one that's within 20 steps of the stalling power, and
+  any blame that it put on the bearing. The next one that's measured is then taken as sound. A higher
+  one is kept, since it may be all that shows a sticking bearing. A draft could have made that false
+  too, and `record_repair(fan, :new_bearing)` clears it.
 
 ## Rules that must always hold
 1. A zone whose temperature is missing or stale has all its fans at full power.

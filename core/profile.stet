@@ -11,6 +11,9 @@ import ./zone { Permille, whole }
 // wrong, the zone's temperature makes up the difference.
 const clogged_strength = 600
 
+// A fan that isn't at rest picks up within about this many steps of its stalling power.
+const false_start_steps = 20
+
 pub data Profile {
   // The highest power at which the turning fan stops.
   stall: Power? = none,
@@ -21,6 +24,8 @@ pub data Profile {
   first_start: Power? = none,
   first_curve: Curve = Curve {},
   condition: Condition = Condition {},
+  // Profiles were once saved without waiting for the fan to come to rest, and those lack this.
+  is_start_from_rest: Bool = false,
 }
 
 pub Profile is Json { is_saved = true }
@@ -38,6 +43,7 @@ pub fn learn(edit profile: Profile, calibration: Calibration) {
   profile.stall = calibration.stall else profile.stall
   profile.start = calibration.start else profile.start
   profile.first_start = profile.first_start else calibration.start
+  if calibration.start is not none { profile.is_start_from_rest = true }
 
   if profile.first_curve.top_rpm() > 0 {
     // An old starting power isn't held against a fan that now turns where it used to stall.
@@ -50,6 +56,27 @@ pub fn learn(edit profile: Profile, calibration: Calibration) {
   if is_sound(profile) {
     profile.first_curve = continued(profile.first_curve, measured)
   }
+}
+
+// A saved profile, less any starting power that may be that of a fan that was still moving.
+pub fn without_false_starts(saved: Profile) -> Profile {
+  if saved.is_start_from_rest { return saved }
+
+  doubtful = (saved.stall else return saved) + false_start_steps
+  var profile = saved
+  if saved.start is some(power) and power <= doubtful { profile.start = none }
+  if saved.first_start is some(power) and power <= doubtful {
+    profile.first_start = none
+
+    // A bearing that may have been blamed on that figure is judged by the curves alone.
+    has_curves = saved.first_curve.top_rpm() > 0 and saved.curve.top_rpm() > 0
+    if saved.condition.bearing is :faulty and has_curves {
+      cleared = Condition { ..saved.condition, bearing: :sound }
+      profile.condition.bearing = diagnose(saved.first_curve, saved.curve, 0, cleared).bearing
+    }
+  }
+
+  profile
 }
 
 // What still holds after a repair.

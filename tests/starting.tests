@@ -230,6 +230,15 @@ test "a true starting power that was saved early on still shows a bearing that s
   expect room.faults() == [:worn]
 }
 
+test "a bearing that its curve shows to be worn stays on the list without its starting powers" {
+  var room = pair_of(Fan {}, 100)
+  run_until(edit room, 1h)
+  room.rig.fans[0].wear = 25.0
+  recalibrate(edit room)
+  room.driver.restore(0, Profile { ..room.driver.profile(0), is_start_from_rest: false })
+  expect room.driver.profile(0).first_start is none and room.faults() == [:worn]
+}
+
 type TopRpm = Int where 2000 <= it <= 12_000
 type LagSeconds = Int where 1 <= it <= 30
 type Friction = Int where 15 <= it <= 50
