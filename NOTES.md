@@ -1,14 +1,7 @@
 # Notes
 
 ## Open questions
-- **How heavy may a rotor be?** Rules 7 and 8 are kept for a lag of up to 30 seconds, which is three
-  times the heaviest fan that has been asked for. A heavier one would need longer at every power, and
-  so a calibration of well over half an hour.
-- **Can a starting power be trusted if it was saved without `is_start_from_rest`?** It may be that of
-  a fan that was still moving. `restore` drops one that's within 20 steps of the stalling power, and
-  any blame that it put on the bearing. The next one that's measured is then taken as sound. A higher
-  one is kept, since it may be all that shows a sticking bearing. A draft could have made that false
-  too, and `record_repair(fan, :new_bearing)` clears it.
+None.
 
 ## Rules that must always hold
 1. A zone whose temperature is missing or stale has all its fans at full power.
@@ -28,6 +21,11 @@
 - Calibration too keeps to a measured stalling power, from the moment that it finds one. So that
   figure can only rise until the bearing or the whole fan is replaced.
 - Each fan has its own filter, and is sound when it's first measured.
+- A rotor's lag may be up to 30 seconds. Rules 7 and 8 aren't kept for a heavier one.
+- A starting power that was saved without `is_start_from_rest` may be that of a fan that was still
+  moving. `restore` drops one that's within 20 steps of the stalling power, and any blame that it put
+  on the bearing. The next one that's measured is then taken as sound. A higher one is kept, and
+  `record_repair(fan, :new_bearing)` clears it.
 - A fan is at rest once it has given no pulse for a minute, or for two minutes if it has moved
   again without starting. Being below `min_rpm` only means that it has stalled.
 - When no new starting power can be measured, the last one stands, along with what it said of the
