@@ -1,7 +1,10 @@
 // A driver wired to simulated fans, for the other tests.
 
-import fans { Board, Driver, Fault, Link, Model, Reading, Zone }
+import fans { Board, Driver, Fault, Link, Model, Reading, Rpm, Zone }
 import fans/simulator { Fan, Rig }
+
+pub const day = 24h
+pub const week = 7 * day
 
 pub const model = Model { name: "F120", safe_power: 102 }
 
@@ -29,6 +32,16 @@ pub fn Room.new(map: [List<Size>], take simulated: List<Fan>) -> Room {
 
 pub fn new_fans(count: Size) -> List<Fan> { List.filled(count, Fan {}) }
 
+// Two like fans in a default zone at 24 degrees.
+pub fn pair_of(fan: Fan, min_rpm: Rpm) -> Room {
+  sheet = Model { name: "F120", safe_power: 120, min_rpm, pulses_per_turn: fan.pulses_per_turn }
+  zone = Zone { name: "racks", links: [Link { fan: 0 }, Link { fan: 1 }] }
+  driver = Driver([sheet, sheet], [zone]) catch e { panic("{e}") }
+  var room = Room { driver, rig: Rig { fans: [fan, fan] }, zones: [zone], degrees: [24] }
+  room.step(0s)
+  room
+}
+
 pub fn Room.tick_with(edit self, readings: [Reading?]) {
   with Board = edit @rig { @driver.tick(@now, readings) }
 }
@@ -45,6 +58,16 @@ pub fn Room.step(edit self, time: Duration) {
 
 pub fn Room.run(edit self, time: Duration) {
   for _ in 0..time / 2s { @step(2s) }
+}
+
+pub fn run_until(edit room: Room, time: Duration) {
+  while room.now < time { room.step(1s) }
+}
+
+// Restoring a fan's own profile brings on a calibration.
+pub fn recalibrate(edit room: Room) {
+  for fan in 0..2 { room.driver.restore(fan, room.driver.profile(fan)) }
+  run_until(edit room, room.now + 1h)
 }
 
 // Returns a room whose fans have each had a calibration.

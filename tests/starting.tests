@@ -1,28 +1,11 @@
 // Starting powers, of fans that are slow to come to rest or that never do.
 
-import fans { Driver, Link, Model, Power, Profile, Rpm, Zone }
+import fans { Power, Profile }
 import json
-import fans/simulator { Fan, Rig }
-import ./room { Room }
-
-const day = 24h
-const week = 7 * day
-
-// Two like fans in a default zone at 24 degrees.
-fn pair_of(fan: Fan, min_rpm: Rpm) -> Room {
-  model = Model { name: "F120", safe_power: 120, min_rpm, pulses_per_turn: fan.pulses_per_turn }
-  zone = Zone { name: "racks", links: [Link { fan: 0 }, Link { fan: 1 }] }
-  driver = Driver([model, model], [zone]) catch e { panic("{e}") }
-  var room = Room { driver, rig: Rig { fans: [fan, fan] }, zones: [zone], degrees: [24] }
-  room.step(0s)
-  room
-}
+import fans/simulator { Fan }
+import ./room { Room, day, pair_of, recalibrate, run_until, week }
 
 fn heavy(lag_seconds: F64) -> Fan { Fan { top_rpm: 9000.0, lag_seconds } }
-
-fn run_until(edit room: Room, time: Duration) {
-  while room.now < time { room.step(1s) }
-}
 
 fn has_true_start(room: Room, fan: Size) -> Bool {
   room.driver.profile(fan).start is some(power) and 61 <= power <= 65
@@ -92,12 +75,6 @@ test "a light fan in still air is measured exactly" {
   for fan in 0..2 {
     expect room.driver.profile(fan).stall == 35 and room.driver.profile(fan).start == 61
   }
-}
-
-// Restoring a fan's own profile brings on a calibration.
-fn recalibrate(edit room: Room) {
-  for fan in 0..2 { room.driver.restore(fan, room.driver.profile(fan)) }
-  run_until(edit room, room.now + 1h)
 }
 
 test "a draft leaves the last starting power standing, and what it said of the bearing" {
