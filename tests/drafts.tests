@@ -1,0 +1,98 @@
+// Sound fans in a draft that's faster than their least speed.
+
+import fans/simulator { Fan }
+import ./room { Room, day, pair_of, recalibrate, run_until }
+
+fn set_draft(edit room: Room, rpm: F64) {
+  for edit fan in room.rig.fans { fan.draft_rpm = rpm }
+}
+
+// In still air, these fans stall at 35.
+fn expect_no_false_stall(room: Room) {
+  for fan in 0..2 { expect 35 <= (room.driver.profile(fan).stall else 35) <= 55 }
+}
+
+fn run_with_nothing_to_bring(edit room: Room, until: Duration) {
+  while room.now < until {
+    room.step(1s)
+    expect room.faults().is_empty()
+  }
+}
+
+test "fans that turn each other get no false stalling power, and order nothing" {
+  set_time_limit(120s)
+  var room = pair_of(Fan {}, 100)
+  while room.now < 9 * day {
+    room.degrees[0] = if room.now < 2h { 27 } else { 21 }
+    for fan in 0..2 {
+      room.rig.fans[fan].draft_rpm = 0.08 * room.rig.fans[1 - fan].rpm
+    }
+
+    run_with_nothing_to_bring(edit room, room.now + 1s)
+    if room.now == 1h { expect_no_false_stall(room) }
+  }
+}
+
+test "nor do fans whose draft ends" {
+  set_time_limit(120s)
+  var room = pair_of(Fan { draft_rpm: each(160.0, 400.0) }, 100)
+  room.degrees[0] = 22
+  run_with_nothing_to_bring(edit room, 1h)
+  expect_no_false_stall(room)
+  expect room.powers().all(power => power > 35)
+  run_with_nothing_to_bring(edit room, 2h)
+  set_draft(edit room, 0.0)
+  run_with_nothing_to_bring(edit room, 9 * day)
+
+  // The next calibration was in still air.
+  expect room.driver.profile(0).stall == 35 and room.driver.profile(0).start == 61
+}
+
+test "a fan in a draft is calibrated once, and its curve is learned" {
+  set_time_limit(120s)
+  var room = pair_of(Fan { draft_rpm: 400.0 }, 100), calibrations = [0, 0]
+  while room.now < 6 * day {
+    before = room.driver.calibrating()
+    room.step(1s)
+    if room.driver.calibrating() is some(fan) and before != fan { calibrations[fan] += 1 }
+  }
+
+  expect calibrations == [1, 1]
+  for fan in 0..2 {
+    expect 3920 <= room.driver.profile(fan).curve.top_rpm() <= 4080
+  }
+
+  expect "{room.driver.report()}" == "Nothing to bring."
+}
+
+test "thresholds from still air stand when a draft comes" {
+  set_time_limit(120s)
+  var room = pair_of(Fan {}, 100)
+  run_with_nothing_to_bring(edit room, 2h)
+  set_draft(edit room, 400.0)
+  run_with_nothing_to_bring(edit room, 9 * day)
+  for fan in 0..2 {
+    expect room.driver.profile(fan).stall == 35 and room.driver.profile(fan).start == 61
+  }
+}
+
+test "so does what they said of the bearing" {
+  var room = pair_of(Fan {}, 100)
+  run_until(edit room, 1h)
+  room.rig.fans[1].sticking = 85.0
+  recalibrate(edit room)
+  set_draft(edit room, each(160.0, 400.0))
+  recalibrate(edit room)
+  expect room.faults() == [:worn]
+}
+
+test "a draft that turns a fan faster than its curve says doesn't bring on a calibration" {
+  var room = pair_of(Fan { top_rpm: 12_000.0, friction: 14.0 }, 100)
+  room.degrees[0] = 20
+  run_until(edit room, 1h)
+  room.rig.fans[0].draft_rpm = 1200.0
+  while room.now < 3h {
+    room.step(1s)
+    expect room.driver.calibrating() is none
+  }
+}
