@@ -3,6 +3,7 @@
 import fans { Power, Profile }
 import json
 import fans/simulator { Fan }
+import ./makes { Make }
 import ./room { Room, day, pair_of, recalibrate, run_until, week }
 
 fn heavy(lag_seconds: F64) -> Fan { Fan { top_rpm: 9000.0, lag_seconds } }
@@ -216,47 +217,18 @@ test "a bearing that its curve shows to be worn stays on the list without its st
   expect room.driver.profile(0).first_start is none and room.faults() == [:worn]
 }
 
-type TopRpm = Int where 2000 <= it <= 12_000
-type LagSeconds = Int where 1 <= it <= 30
-type Friction = Int where 15 <= it <= 50
-type Tenths = Int where 50 <= it <= 600
-type Pulses = Int where 1 <= it <= 4
-type LeastRpm = Int where 50 <= it <= 500
 type Percent = Int where 1 <= it < 100
 
-// A make of fan, and the air that it stands in. A draft is a share of the least speed.
-data Make {
-  top_rpm: TopRpm,
-  lag: LagSeconds,
-  friction: Friction,
-  extra_at_rest: Tenths,
-  pulses_per_turn: Pulses,
-  min_rpm: LeastRpm,
-  draft: Percent?,
-}
-
-fn Make.in_still_air(self) -> Fan {
-  Fan {
-    top_rpm: F64(@top_rpm),
-    lag_seconds: F64(@lag),
-    friction: F64(@friction),
-    sticking: F64(@friction) + F64(@extra_at_rest) / 10.0,
-    pulses_per_turn: @pulses_per_turn,
-  }
-}
-
-fn Make.draft_rpm(self) -> F64 { F64(((@draft else 0) * @min_rpm).ceil_div(100)) }
-
-fn Make.starts_at(self, power: Power) -> Bool {
-  var twin = @in_still_air()
+fn starts_at(make: Make, power: Power) -> Bool {
+  var twin = make.in_still_air()
   twin.set_power(power)
   twin.advance(1m)
   twin.rpm > 0.0
 }
 
 // Whether an idling fan comes to rest within a minute of being given its stalling power.
-fn Make.rests_at(self, stall: Power) -> Bool {
-  var twin = Fan { ..@in_still_air(), draft_rpm: @draft_rpm(), rpm: F64(@top_rpm) }
+fn rests_at(fan: Fan, stall: Power) -> Bool {
+  var twin = Fan { ..fan, rpm: fan.top_rpm }
   twin.set_power(stall + 8)
   twin.advance(10m)
   twin.set_power(stall)
@@ -264,10 +236,16 @@ fn Make.rests_at(self, stall: Power) -> Bool {
   twin.rpm == 0.0
 }
 
-// The profiles are judged by what a twin of the simulated fan really does.
-test "any sound fan orders nothing, and gets a true starting power if it can rest" (make: Make) {
+// The profiles are judged by what a twin of the simulated fan really does. The draft is a share
+// of the least speed.
+test "any sound fan orders nothing, and gets a true starting power if it can rest" (
+  make: Make,
+  draft: Percent?,
+) {
   set_time_limit(120s)
-  var room = pair_of(Fan { ..make.in_still_air(), draft_rpm: make.draft_rpm() }, make.min_rpm)
+  draft_rpm = F64(((draft else 0) * make.min_rpm).ceil_div(100))
+  simulated = Fan { ..make.in_still_air(), draft_rpm }
+  var room = pair_of(simulated, make.min_rpm)
 
   // Only the first calibration is free of a stalling power that it has to keep to.
   for _ in 0..3 {
@@ -278,9 +256,9 @@ test "any sound fan orders nothing, and gets a true starting power if it can res
       profile = room.driver.profile(fan)
       stall = profile.stall else panic("no stalling power was learned")
       if profile.start is some(start) {
-        expect make.starts_at(start) and not make.starts_at(start - 5)
+        expect starts_at(make, start) and not starts_at(make, start - 5)
       } else {
-        expect not make.rests_at(stall)
+        expect not rests_at(simulated, stall)
       }
 
       room.driver.restore(fan, json.decode<Profile>(json.encode(profile)))

@@ -1,0 +1,29 @@
+// The makes of fan that generated tests draw from.
+
+import fans/simulator { Fan }
+
+pub type TopRpm = Int where 2000 <= it <= 12_000
+pub type LagSeconds = Int where 1 <= it <= 30
+pub type Friction = Int where 15 <= it <= 50
+pub type Tenths = Int where 50 <= it <= 600
+pub type Pulses = Int where 1 <= it <= 4
+pub type LeastRpm = Int where 50 <= it <= 500
+
+pub data Make {
+  top_rpm: TopRpm,
+  lag: LagSeconds,
+  friction: Friction,
+  extra_at_rest: Tenths,
+  pulses_per_turn: Pulses,
+  min_rpm: LeastRpm,
+}
+
+pub fn Make.in_still_air(self) -> Fan {
+  Fan {
+    top_rpm: F64(@top_rpm),
+    lag_seconds: F64(@lag),
+    friction: F64(@friction),
+    sticking: F64(@friction) + F64(@extra_at_rest) / 10.0,
+    pulses_per_turn: @pulses_per_turn,
+  }
+}
