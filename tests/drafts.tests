@@ -1,6 +1,8 @@
 // Sound fans in a draft that's faster than their least speed.
 
+import fans { Power }
 import fans/simulator { Fan }
+import ./makes { Make }
 import ./room { Room, day, pair_of, recalibrate, run_until }
 
 fn set_draft(edit room: Room, rpm: F64) {
@@ -94,5 +96,67 @@ test "a draft that turns a fan faster than its curve says doesn't bring on a cal
   while room.now < 3h {
     room.step(1s)
     expect room.driver.calibrating() is none
+  }
+}
+
+// A draft's speed, in thousandths of the fan's top speed.
+type Draft = Int where 1 <= it <= 100
+
+fn speed_of(draft: Draft, make: Make) -> F64 { F64(draft * make.top_rpm) / 1000.0 }
+
+// Runs until fan 0 has had its next calibration, and is back in service.
+fn calibrate_first(edit room: Room) {
+  while room.driver.calibrating() != 0 { room.step(1s) }
+  while room.driver.calibrating() == 0 { room.step(1s) }
+  expect room.faults().is_empty()
+}
+
+fn calibrate_first_again(edit room: Room) {
+  room.driver.restore(0, room.driver.profile(0))
+  calibrate_first(edit room)
+}
+
+// Whether a stalling power is high enough for the fan in still air. Even there, one is measured up
+// to a step too low, and a step more for each 3 seconds of lag.
+fn is_high_enough(stall: Power, make: Make) -> Bool {
+  var twin = Fan { ..make.in_still_air(), lag_seconds: 2.0, rpm: F64(make.top_rpm) }
+  twin.set_power(min(stall + 1 + make.lag / 3 + 1, 255))
+  twin.advance(10m)
+  twin.rpm >= F64(make.min_rpm)
+}
+
+// Each figure is judged by what the same fan does in still air.
+test "no steady draft lowers a stalling power, spoils a curve or orders a part" (
+  make: Make,
+  draft: Draft,
+) {
+  set_time_limit(120s)
+  draft_rpm = speed_of(draft, make)
+  var still = pair_of(make.in_still_air(), make.min_rpm)
+  var drafty = pair_of(Fan { ..make.in_still_air(), draft_rpm }, make.min_rpm)
+  calibrate_first(edit still)
+  calibrate_first(edit drafty)
+  truth = still.driver.profile(0)
+  learned = drafty.driver.profile(0)
+  expect truth.stall is some(stall) and is_high_enough(stall, make)
+  expect is_high_enough(learned.stall else 255, make)
+  for point, rpm in truth.curve.rpm {
+    is_hidden = F64(rpm) < max(draft_rpm, F64(make.min_rpm)) + F64(make.top_rpm) / 32.0
+    is_same = (Int(learned.curve.rpm[point]) - Int(rpm)).abs() <= make.top_rpm / 50
+    expect is_same or (is_hidden and learned.curve.rpm[point] == 0)
+  }
+
+  // The draft moves to the other room.
+  set_draft(edit drafty, 0.0)
+  drafty.degrees[0] = 20
+  run_with_nothing_to_bring(edit drafty, drafty.now + 1h)
+  calibrate_first_again(edit drafty)
+  set_draft(edit still, draft_rpm)
+  calibrate_first_again(edit still)
+
+  // Where the fan still stops, its thresholds are measured again.
+  if draft_rpm >= F64(make.min_rpm + 30) {
+    expect still.driver.profile(0).stall == truth.stall
+    expect still.driver.profile(0).start == truth.start
   }
 }
