@@ -13,6 +13,8 @@ None.
 7. The technician is told to bring the part that failed, and nothing for a sound fan. A fan that
    hasn't changed never puts a part on the list.
 8. The starting power in a profile is one that really starts the fan from rest.
+9. A recorded stalling power is never lower than the one that the same fan has in still air, and a
+   draft that begins or ends never puts a part on the list.
 
 ## Other rules
 - A zone's only working fan never gets less power from calibration than cooling would give it. It
@@ -26,6 +28,11 @@ None.
   moving. `restore` drops one that's within 20 steps of the stalling power, and any blame that it put
   on the bearing. The next one that's measured is then taken as sound. A higher one is kept, and
   `record_repair(fan, :new_bearing)` clears it.
+- A draft may turn a fan at up to a tenth of its top speed. A speed that's above a ninth of that, by
+  more than 30 rpm, is taken to be the motor's doing. Slower ones play no part in diagnosis.
+- Where a draft keeps a fan from stalling, no thresholds are recorded, and any from still air stand.
+  The fan counts as calibrated, so they're next looked for in a week. A fan that holds one slow speed
+  over its lowest powers can't be told from one in a draft.
 - A fan is at rest once it has given no pulse for a minute, or for two minutes if it has moved
   again without starting. Being below `min_rpm` only means that it has stalled.
 - When no new starting power can be measured, the last one stands, along with what it said of the

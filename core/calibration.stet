@@ -2,6 +2,7 @@
 // may have them. It can be ended at any moment, and what it has measured by then still holds.
 
 import ./curve { Curve, Point, power_of, top_point }
+import ./descent { Descent }
 import ./model { Power, Rpm, full_power }
 
 // Speeds are averaged in blocks, and a fan has settled when two in a row agree. One that never does
@@ -27,7 +28,21 @@ const windows_to_rest_again = 2 * windows_per_minute
 
 // What a fan did in one window. One that's below its least speed has stopped cooling, but may be
 // far from rest, and then takes less power to start.
-pub type Motion = turning(Rpm) | creeping(Rpm) | still
+pub type Motion =
+  | turning(Rpm)
+  // It's at or above its least speed, but no faster than a draft could turn it.
+  | slow(Rpm)
+  | creeping(Rpm)
+  | still
+
+fn Motion.rpm(self) -> Rpm {
+  match self {
+    :turning(rpm) | :slow(rpm) | :creeping(rpm) => rpm
+    :still => 0
+  }
+}
+
+fn Motion.is_stalled(self) -> Bool { self is :creeping(_) | :still }
 
 // The stages, in order. The stall is found before the start, so the search for the start can begin
 // just above it, and the fan is never set below a power at which it has stalled.
@@ -52,6 +67,7 @@ type Stage =
 // The samples that have come since the power last changed.
 type Hold {
   windows: Int = 0,
+  rpm_sum: Int = 0,
   // Those in a row, up to the latest, in which the fan was still.
   still_windows: Int = 0,
   block_sum: Int = 0,
@@ -66,11 +82,14 @@ pub type Calibration {
   pub readonly stall: Power? = none,
   // The lowest power at which the fan starts from rest.
   pub readonly start: Power? = none,
-  // Whether the fan kept turning at the least power that it may be given.
+  // Whether its motor kept the fan turning at the least power that it may be given.
   pub readonly would_not_stop: Bool = false,
+  // Whether a draft hid the thresholds. The curve then goes as far down as can be seen.
+  pub readonly is_in_draft: Bool = false,
   lowest: Power,
   stage: Stage = :sweep(top_point),
   hold: Hold = Hold {},
+  descent: Descent = Descent(),
 }
 
 // It won't ask for less than `lowest`, which is the stalling power that's known so far.
@@ -90,6 +109,7 @@ pub fn Calibration.suspected_stall(self) -> Power? {
 // Takes what the fan did in the latest window.
 pub fn Calibration.observe(edit self, motion: Motion) {
   @hold.windows += 1
+  @hold.rpm_sum += motion.rpm()
   @hold.still_windows = if motion is :still { @hold.still_windows + 1 } else { 0 }
   match @stage {
     :sweep(point) => @sweep(point, motion)
@@ -104,12 +124,15 @@ pub fn Calibration.observe(edit self, motion: Motion) {
 }
 
 fn Calibration.sweep(edit self, point: Point, motion: Motion) {
-  :turning(rpm) = motion else {
+  if motion.is_stalled() {
     if point == top_point { return @enter(:done, full_power) }
     return @enter(:restart(power_of(point + 1)), full_power)
   }
 
-  @curve.rpm[point] = u16(@hold.settled_speed(rpm) else return)
+  rpm = @hold.settled_speed(motion.rpm()) else return
+  if @levels_off(motion, rpm) { return @blame_draft(rpm) }
+
+  @curve.rpm[point] = u16(rpm)
   if point > 0 and power_of(point - 1) >= @lowest {
     @enter(:sweep(point - 1), power_of(point - 1))
   } else {
@@ -120,6 +143,7 @@ fn Calibration.sweep(edit self, point: Point, motion: Motion) {
 fn Calibration.restart(edit self, resume_at: Power, is_turning: Bool) {
   // A fan that has only just broken free could stop again at a power that would keep it going.
   if is_turning and @hold.windows >= windows_to_start {
+    @descent = Descent()
     @enter(:find_stall, resume_at)
   } else if @hold.windows >= windows_to_restart {
     @enter(:done, full_power)
@@ -127,20 +151,41 @@ fn Calibration.restart(edit self, resume_at: Power, is_turning: Bool) {
 }
 
 fn Calibration.find_stall(edit self, motion: Motion) {
-  :turning(rpm) = motion else return @enter(:coast, @power)
-  if @power > @lowest {
-    if @hold.settled_speed(rpm) is not none { @step_down() }
-  } else if @hold.windows >= windows_to_stall {
-    // The fan still turns at the least that it may be given, so that figure stands.
-    @would_not_stop = true
-    @finish(@lowest)
-  }
+  if motion.is_stalled() { return @enter(:coast, @power) }
+  if @power <= @lowest { return @wait_for_stall(motion) }
+
+  rpm = @hold.settled_speed(motion.rpm()) else return
+  if @levels_off(motion, rpm) { @blame_draft(rpm) } else { @step_down() }
+}
+
+// The fan still turns at the least that it may be given.
+fn Calibration.wait_for_stall(edit self, motion: Motion) {
+  if @hold.windows < windows_to_stall { return }
+  if motion is :slow(rpm) { return @blame_draft(rpm) }
+
+  @would_not_stop = true
+  @finish(@lowest)
+}
+
+fn Calibration.levels_off(edit self, motion: Motion, settled_rpm: Int) -> Bool {
+  motion is :slow(_) and @descent.levels_off(@power, settled_rpm, @curve.top_rpm())
+}
+
+// Gives up on the thresholds, and on the points that can't be told from a draft of this speed.
+fn Calibration.blame_draft(edit self, rpm: Int) {
+  @curve = @curve.above(rpm + @curve.top_rpm() / 64)
+  @is_in_draft = true
+  @enter(:done, full_power)
 }
 
 fn Calibration.coast(edit self, motion: Motion) {
   if @hold.still_windows >= windows_to_rest {
     @step_up(:find_start(@power))
   } else if motion is not :still and @hold.windows > windows_per_minute {
+    // In a draft that's close to its least speed, a fan seems to stall whenever a window is short
+    // of a pulse.
+    rpm = @hold.mean_rpm()
+    if @descent.is_level(rpm, @curve.top_rpm()) { return @blame_draft(rpm) }
     @step_up(:confirm_stall(@power))
   }
 }
@@ -155,7 +200,7 @@ fn Calibration.find_start(edit self, stopped_at: Power, motion: Motion) {
 
 fn Calibration.confirm_start(edit self, stopped_at: Power, last_sum: Int, motion: Motion) {
   match motion {
-    :turning(_) => {
+    :turning(_) | :slow(_) => {
       @start = @power
       @finish(stopped_at)
     }
@@ -178,7 +223,7 @@ fn Calibration.creep(edit self, stopped_at: Power, last_sum: Int, rpm: Rpm) {
 }
 
 fn Calibration.confirm_stall(edit self, stopped_at: Power, motion: Motion) {
-  if motion is :turning(_) {
+  if not motion.is_stalled() {
     @finish(stopped_at)
   } else if @hold.windows >= windows_to_start {
     @step_up(:confirm_stall(stopped_at))
@@ -202,6 +247,8 @@ fn Calibration.enter(edit self, stage: Stage, power: Power) {
   @power = power
   @hold = Hold {}
 }
+
+fn Hold.mean_rpm(self) -> Int { @rpm_sum / @windows }
 
 // Adds a sample, and returns the fan's speed if it has stopped changing.
 fn Hold.settled_speed(edit self, rpm: Rpm) -> Int? {

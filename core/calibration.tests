@@ -82,7 +82,7 @@ test "whatever the fan does, it isn't set below a stalling power" (
   var calibration = Calibration(lowest)
   stopped_windows = each(1, 40)
   for motion in motions {
-    for _ in 0..(if motion is :turning(_) { 40 } else { stopped_windows }) {
+    for _ in 0..(if motion.is_stalled() { stopped_windows } else { 40 }) {
       calibration.observe(motion)
       expect calibration.power
         >= max(lowest, calibration.suspected_stall() else calibration.stall else 0)

@@ -1,5 +1,6 @@
 // A fan's speed at 16 evenly spaced powers, in 32 bytes.
 
+import arrays
 import ./model { Power, Rpm, full_power }
 
 // A position in the table. Point 0 is no power, and `top_point` is full power.
@@ -14,6 +15,15 @@ pub data Curve { rpm: [u16; top_point + 1] = [0; top_point + 1] }
 pub fn power_of(point: Point) -> Power { point * spacing }
 
 pub fn Curve.top_rpm(self) -> Rpm { @rpm[top_point] }
+
+// Only its motor can turn the fan faster than this. A draft may reach a tenth of its top speed, and
+// the rest allows for an error in that speed, and for one pulse too many in a window.
+pub fn Curve.draft_limit(self) -> Rpm { @top_rpm() / 9 + 30 }
+
+// The same curve, with only the points that are faster than this speed.
+pub fn Curve.above(self, rpm: Int) -> Curve {
+  Curve { rpm: arrays.map(@rpm, speed => if speed > rpm { speed } else { 0 }) }
+}
 
 // Curves are measured from full power downward. Returns how far this one got.
 pub fn Curve.lowest_point(self) -> Point? {

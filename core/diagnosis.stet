@@ -24,7 +24,10 @@ type Comparison { extra_power: F64, air_load: F64 }
 
 // `start_rise` is how much the starting power has gone up, which only friction can cause.
 pub fn diagnose(first: Curve, latest: Curve, start_rise: Int, before: Condition) -> Condition {
-  var condition = from_shape(first, latest) else from_top_speed(first, latest, before)
+  // A draft may have come or gone, so the points that one could have raised are left out.
+  limit = first.draft_limit()
+  var condition =
+    from_shape(first.above(limit), latest.above(limit)) else from_top_speed(first, latest, before)
   if start_rise >= worn_steps { condition.bearing = :faulty }
   condition
 }

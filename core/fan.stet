@@ -96,11 +96,15 @@ pub fn Fan.observe(edit self, power: Power, count: u32, elapsed: Duration) {
 
 // Takes a reading of the counter while the fan is being calibrated, when a stop isn't a fault.
 pub fn Fan.observe_for(edit self, edit calibration: Calibration, count: u32, elapsed: Duration) {
-  if @measure(count, elapsed) and @speed is some(rpm) { calibration.observe(@motion_at(rpm)) }
+  if @measure(count, elapsed) and @speed is some(rpm) {
+    calibration.observe(@motion_at(rpm, calibration.curve.draft_limit()))
+  }
 }
 
-fn Fan.motion_at(self, rpm: Rpm) -> Motion {
-  if rpm >= @model.min_rpm { :turning(rpm) } else if rpm > 0 { :creeping(rpm) } else { :still }
+fn Fan.motion_at(self, rpm: Rpm, fastest_draft: Rpm) -> Motion {
+  if rpm == 0 { return :still }
+  if rpm < @model.min_rpm { return :creeping(rpm) }
+  if rpm <= fastest_draft { :slow(rpm) } else { :turning(rpm) }
 }
 
 // Returns true if a window has just ended.
@@ -127,7 +131,7 @@ pub fn Fan.end_calibration(edit self, calibration: Calibration, was_below_idle: 
   if calibration.stall is not none { @too_low = none }
   if calibration.suspected_stall() is some(power) { @too_low = max(power, @too_low else power) }
   @since_calibration = 0s
-  @is_profile_current = calibration.stall is not none
+  @is_profile_current = calibration.stall is not none or calibration.is_in_draft
   @watch = Watch()
 
   // The fan may be stopping. With its speed unknown, it gets full power until it's seen to turn.

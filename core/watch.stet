@@ -50,5 +50,6 @@ fn Stretch.strays_from(self, curve: Curve) -> Bool {
   if not curve.covers(@least_power) { return false }
   rpm = @rpm_sum / windows_per_stretch
   tolerance = curve.top_rpm() / 40
-  rpm < curve.rpm_at(@least_power) - tolerance or rpm > curve.rpm_at(@most_power) + tolerance
+  fastest = max(curve.rpm_at(@most_power) + tolerance, curve.draft_limit())
+  rpm < curve.rpm_at(@least_power) - tolerance or rpm > fastest
 }

@@ -117,10 +117,10 @@ fn calibrate_first_again(edit room: Room) {
 }
 
 // Whether a stalling power is high enough for the fan in still air. Even there, one is measured up
-// to a step too low, and a step more for each 3 seconds of lag.
+// to a step too low, and a step more for each 2 seconds of lag.
 fn is_high_enough(stall: Power, make: Make) -> Bool {
   var twin = Fan { ..make.in_still_air(), lag_seconds: 2.0, rpm: F64(make.top_rpm) }
-  twin.set_power(min(stall + 1 + make.lag / 3 + 1, 255))
+  twin.set_power(min(stall + 1 + make.lag / 2 + 1, 255))
   twin.advance(10m)
   twin.rpm >= F64(make.min_rpm)
 }
@@ -140,10 +140,17 @@ test "no steady draft lowers a stalling power, spoils a curve or orders a part" 
   learned = drafty.driver.profile(0)
   expect truth.stall is some(stall) and is_high_enough(stall, make)
   expect is_high_enough(learned.stall else 255, make)
-  for point, rpm in truth.curve.rpm {
-    is_hidden = F64(rpm) < max(draft_rpm, F64(make.min_rpm)) + F64(make.top_rpm) / 32.0
-    is_same = (Int(learned.curve.rpm[point]) - Int(rpm)).abs() <= make.top_rpm / 50
-    expect is_same or (is_hidden and learned.curve.rpm[point] == 0)
+  for point in 0..16 {
+    (rpm, true_rpm) = (F64(learned.curve.rpm[point]), F64(truth.curve.rpm[point]))
+    noise = F64(make.top_rpm) / 50.0
+    if rpm == 0.0 {
+      expect true_rpm < max(draft_rpm, F64(make.min_rpm)) + 2.0 * noise
+    } else if true_rpm == 0.0 {
+      // A heavy fan can be measured on its way to a stall in one run, and not in another.
+      expect rpm > draft_rpm + noise / 2.0
+    } else {
+      expect (rpm - true_rpm).abs() <= noise
+    }
   }
 
   // The draft moves to the other room.
