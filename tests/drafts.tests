@@ -1,6 +1,6 @@
 // Sound fans in a draft that's faster than their least speed.
 
-import fans { Power }
+import fans { Power, Profile }
 import fans/simulator { Fan }
 import ./makes { Make }
 import ./room { Room, day, pair_of, recalibrate, run_until }
@@ -166,4 +166,63 @@ test "no steady draft lowers a stalling power, spoils a curve or orders a part" 
     expect still.driver.profile(0).stall == truth.stall
     expect still.driver.profile(0).start == truth.start
   }
+}
+
+// Calibrates fan 0 of a new pair, in a draft that blows between two times. With no draft, that fan
+// is stopped from about 10 minutes to 15.
+fn first_profile(edit room: Room, rpm: F64, from: Duration, until: Duration) -> Profile {
+  while room.driver.profile(0).curve.top_rpm() == 0 {
+    set_draft(edit room, if from <= room.now < until { rpm } else { 0.0 })
+    room.step(1s)
+  }
+
+  set_draft(edit room, 0.0)
+  room.driver.profile(0)
+}
+
+test "a draft that ends during a calibration leaves no false stalling power" {
+  set_time_limit(120s)
+  (from, rpm) = each((0s, 160.0), (0s, 400.0), (9m, 160.0))
+  var room = pair_of(Fan {}, 100)
+  profile = first_profile(edit room, rpm, from, each(30..100) * 8s)
+  expect (profile.stall else 35) == 35
+}
+
+test "one that begins isn't taken for a start, and orders no bearing later" {
+  set_time_limit(120s)
+  (rpm, length) = each((60.0, 1h), (400.0, 1h), (400.0, 5s))
+  from = each(36..50) * 20s
+  var room = pair_of(Fan {}, 100)
+  expect (first_profile(edit room, rpm, from, from + length).start else 61) == 61
+  calibrate_first_again(edit room)
+  expect room.driver.profile(0).start == 61
+}
+
+test "gusts give no false thresholds" {
+  set_time_limit(120s)
+  (rpm, gust, lull) = (each(160.0, 400.0), each(10, 60), each(10, 50, 80))
+  var room = pair_of(Fan {}, 100)
+  for second in 0..3600 {
+    set_draft(edit room, if second % (gust + lull) < gust { rpm } else { 0.0 })
+    room.step(1s)
+  }
+
+  expect_no_false_stall(room)
+  for fan in 0..2 { expect (room.driver.profile(fan).start else 61) == 61 }
+}
+
+// A generated run found this. The fan stalls at 21, and its windows give 60 or 90 rpm in the draft.
+test "nor does a draft that only just keeps a heavy fan above its least speed" {
+  fan = Fan {
+    top_rpm: 5740.0,
+    lag_seconds: 17.0,
+    friction: 18.0,
+    sticking: 75.8,
+    pulses_per_turn: 1,
+  }
+
+  var room = pair_of(Fan { ..fan, draft_rpm: 86.1 }, 61)
+  calibrate_first(edit room)
+  expect (room.driver.profile(0).stall else 21) >= 21
+    and not room.driver.profile(0).curve.covers(17)
 }
