@@ -2,7 +2,7 @@
 
 import fans { Power, Profile }
 import fans/simulator { Fan }
-import ./makes { Make }
+import ./makes { Make, starts_at }
 import ./room { Room, day, pair_of, recalibrate, run_until }
 
 fn set_draft(edit room: Room, rpm: F64) {
@@ -225,4 +225,30 @@ test "nor does a draft that only just keeps a heavy fan above its least speed" {
   calibrate_first(edit room)
   expect (room.driver.profile(0).stall else 21) >= 21
     and not room.driver.profile(0).curve.covers(17)
+}
+
+type Seconds = Int where 0 <= it <= 600
+
+// The draft begins and ends this long before a calibration in still air would have ended. Without
+// one of those times, it's there from the start, or stays to the end.
+test "no draft that begins or ends gives any fan a false threshold" (
+  make: Make,
+  draft: Draft,
+  begins: Seconds?,
+  ends: Seconds?,
+) {
+  set_time_limit(120s)
+  var still = pair_of(make.in_still_air(), make.min_rpm), room = copy still
+  calibrate_first(edit still)
+  from = if begins is some(seconds) { still.now - seconds * 1s } else { 0s }
+  until = if ends is some(seconds) { still.now - seconds * 1s } else { day }
+  profile = first_profile(edit room, speed_of(draft, make), min(from, until), max(from, until))
+  expect is_high_enough(profile.stall else 255, make)
+  if profile.start is some(start) {
+    expect starts_at(make, start) and not starts_at(make, start - 5)
+  }
+
+  room.degrees[0] = 20
+  run_with_nothing_to_bring(edit room, room.now + 1h)
+  calibrate_first_again(edit room)
 }

@@ -1,5 +1,6 @@
 // The makes of fan that generated tests draw from.
 
+import fans { Power }
 import fans/simulator { Fan }
 
 pub type TopRpm = Int where 2000 <= it <= 12_000
@@ -26,4 +27,11 @@ pub fn Make.in_still_air(self) -> Fan {
     sticking: F64(@friction) + F64(@extra_at_rest) / 10.0,
     pulses_per_turn: @pulses_per_turn,
   }
+}
+
+pub fn starts_at(make: Make, power: Power) -> Bool {
+  var twin = make.in_still_air()
+  twin.set_power(power)
+  twin.advance(1m)
+  twin.rpm > 0.0
 }

@@ -3,7 +3,7 @@
 import fans { Power, Profile }
 import json
 import fans/simulator { Fan }
-import ./makes { Make }
+import ./makes { Make, starts_at }
 import ./room { Room, day, pair_of, recalibrate, run_until, week }
 
 fn heavy(lag_seconds: F64) -> Fan { Fan { top_rpm: 9000.0, lag_seconds } }
@@ -218,13 +218,6 @@ test "a bearing that its curve shows to be worn stays on the list without its st
 }
 
 type Percent = Int where 1 <= it < 100
-
-fn starts_at(make: Make, power: Power) -> Bool {
-  var twin = make.in_still_air()
-  twin.set_power(power)
-  twin.advance(1m)
-  twin.rpm > 0.0
-}
 
 // Whether an idling fan comes to rest within a minute of being given its stalling power.
 fn rests_at(fan: Fan, stall: Power) -> Bool {
