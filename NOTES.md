@@ -33,8 +33,13 @@ None.
 - Where a draft keeps a fan from stalling, no thresholds are recorded, and any from still air stand.
   The fan counts as calibrated, so they're next looked for in a week. A fan that holds one slow speed
   over its lowest powers can't be told from one in a draft.
+- A threshold only counts once it has been found twice. If it's new, or differs from the last
+  calibration's, the search is repeated from close by, at most twice. A starting power agrees if it's
+  from 4 steps below the last to 2 above, and the higher is kept.
+  If they never agree, or a gust is seen, a draft is blamed.
 - A fan is at rest once it has given no pulse for a minute, or for two minutes if it has moved
-  again without starting. Being below `min_rpm` only means that it has stalled.
+  again without starting. Ten seconds will do for a repeat. Being below `min_rpm` only means that it
+  has stalled.
 - When no new starting power can be measured, the last one stands, along with what it said of the
   bearing. It isn't held against a fan that now keeps turning at its stalling power.
 - A temperature is stale after the zone's `max_age`, which is 30 seconds by default. One that's dated

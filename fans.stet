@@ -259,7 +259,8 @@ fn Driver.consider_calibrating(edit self) {
   fan = @next_candidate
   @next_candidate = (fan + 1) % @fans.size
   if @fans[fan].is_due(@can_spare(fan)) {
-    @trial = Trial { fan, calibration: Calibration(@fans[fan].stall_power()) }
+    calibration = Calibration(@fans[fan].stall_power(), @fans[fan].profile.start)
+    @trial = Trial { fan, calibration }
   }
 }
 

@@ -1,5 +1,8 @@
 // Measures one fan, a speed sample at a time. It asks for powers, and the driver decides whether it
 // may have them. It can be ended at any moment, and what it has measured by then still holds.
+//
+// A draft that ends looks like a stall, and one that begins looks like a start. So a threshold only
+// counts once it has been found twice, either in the last calibration or by repeating the search.
 
 import ./curve { Curve, Point, power_of, top_point }
 import ./descent { Descent }
@@ -26,6 +29,18 @@ const windows_to_rest = windows_per_minute
 // be sure of rest after one.
 const windows_to_rest_again = 2 * windows_per_minute
 
+// If this many repeats don't agree with the search before them, the air is too unsteady.
+const most_repeats = 2
+
+// A heavy fan is slow to respond, so a start agrees with the last if it's within this many steps.
+const steps_early = 4
+const steps_late = 2
+
+// A repeat rests the fan briefly, so that gusts which come at a steady pace don't meet it at the
+// same power again. It waits longer for the fan to stop, since it has only just had full power.
+const windows_to_rest_in_repeat = 5
+const patience_in_repeat = 3
+
 // What a fan did in one window. One that's below its least speed has stopped cooling, but may be
 // far from rest, and then takes less power to start.
 pub type Motion =
@@ -49,7 +64,8 @@ fn Motion.is_stalled(self) -> Bool { self is :creeping(_) | :still }
 type Stage =
   // Steps down through the curve's points.
   | sweep(Point)
-  // The sweep has stopped the fan. It gets full power, and then goes back to the last good point.
+  // The fan gets full power, and then goes back to the last power that kept it turning. This
+  // follows a stop in the sweep, and begins each repeat.
   | restart(resume_at: Power)
   | find_stall
   // Waits for the stopped fan to come to rest. Grit stops a fan too, so this power only counts as
@@ -86,14 +102,19 @@ pub type Calibration {
   pub readonly would_not_stop: Bool = false,
   // Whether a draft hid the thresholds. The curve then goes as far down as can be seen.
   pub readonly is_in_draft: Bool = false,
+  // The thresholds that were found last.
   lowest: Power,
+  last_start: Power?,
+  repeats: Int = 0,
   stage: Stage = :sweep(top_point),
   hold: Hold = Hold {},
   descent: Descent = Descent(),
 }
 
 // It won't ask for less than `lowest`, which is the stalling power that's known so far.
-pub fn Calibration.new(lowest: Power) -> Calibration { Calibration { lowest } }
+pub fn Calibration.new(lowest: Power, last_start: Power? = none) -> Calibration {
+  Calibration { lowest, last_start }
+}
 
 pub fn Calibration.is_done(self) -> Bool { @stage is :done }
 
@@ -102,6 +123,7 @@ pub fn Calibration.suspected_stall(self) -> Power? {
   match @stage {
     :coast => @power
     :find_start(power) | :confirm_start(power, _) | :confirm_stall(power) => power
+    :restart(_) | :find_stall if @repeats > 0 => @lowest
     :sweep(_) | :restart(_) | :find_stall | :done => none
   }
 }
@@ -111,6 +133,8 @@ pub fn Calibration.observe(edit self, motion: Motion) {
   @hold.windows += 1
   @hold.rpm_sum += motion.rpm()
   @hold.still_windows = if motion is :still { @hold.still_windows + 1 } else { 0 }
+  if @is_gust(motion) { return @blame_draft(motion.rpm()) }
+
   match @stage {
     :sweep(point) => @sweep(point, motion)
     :restart(resume_at) => @restart(resume_at, motion is :turning(_))
@@ -123,10 +147,19 @@ pub fn Calibration.observe(edit self, motion: Motion) {
   }
 }
 
+fn Calibration.is_gust(edit self, motion: Motion) -> Bool {
+  is_descending = @power < full_power and @stage is :sweep(_) | :find_stall | :coast
+  is_descending and @descent.speeds_up(motion.rpm()) and motion is :slow(_)
+}
+
 fn Calibration.sweep(edit self, point: Point, motion: Motion) {
   if motion.is_stalled() {
     if point == top_point { return @enter(:done, full_power) }
-    return @enter(:restart(power_of(point + 1)), full_power)
+
+    // A slow point may have been a draft's, and then the fan stalls above it.
+    limit = max(@curve.draft_limit(), @descent.settled_rpm() else 0)
+    resume_at = max(power_of(point + 1), @curve.above(limit).power_for(limit))
+    return @enter(:restart(resume_at), full_power)
   }
 
   rpm = @hold.settled_speed(motion.rpm()) else return
@@ -161,10 +194,19 @@ fn Calibration.find_stall(edit self, motion: Motion) {
 // The fan still turns at the least that it may be given.
 fn Calibration.wait_for_stall(edit self, motion: Motion) {
   if @hold.windows < windows_to_stall { return }
-  if motion is :slow(rpm) { return @blame_draft(rpm) }
+  if motion is :turning(_) {
+    @would_not_stop = true
+    @finish(@lowest)
+  } else if @repeats == 0 or @level_since() is not none {
+    @blame_draft(motion.rpm())
+  } else if @hold.windows >= patience_in_repeat * windows_to_stall {
+    // It has stalled here once, and it was its motor that kept it going a step higher.
+    @finish(@lowest)
+  }
+}
 
-  @would_not_stop = true
-  @finish(@lowest)
+fn Calibration.level_since(self) -> Power? {
+  @descent.level_since(@hold.rpm_sum / @hold.windows, @curve.top_rpm())
 }
 
 fn Calibration.levels_off(edit self, motion: Motion, settled_rpm: Int) -> Bool {
@@ -179,14 +221,20 @@ fn Calibration.blame_draft(edit self, rpm: Int) {
 }
 
 fn Calibration.coast(edit self, motion: Motion) {
-  if @hold.still_windows >= windows_to_rest {
-    @step_up(:find_start(@power))
-  } else if motion is not :still and @hold.windows > windows_per_minute {
+  stopped_at = @power
+  start_to_repeat = if @repeats > 0 { @last_start } else { none }
+  patience = if start_to_repeat is none { 1 } else { patience_in_repeat }
+  if start_to_repeat is some(start) and @hold.still_windows >= windows_to_rest_in_repeat {
+    @power = max(stopped_at, start - steps_early - 1)
+    @step_up(:find_start(stopped_at))
+  } else if @hold.still_windows >= windows_to_rest {
+    @step_up(:find_start(stopped_at))
+  } else if motion is not :still and @hold.windows > patience * windows_per_minute {
     // In a draft that's close to its least speed, a fan seems to stall whenever a window is short
-    // of a pulse.
-    rpm = @hold.mean_rpm()
-    if @descent.is_level(rpm, @curve.top_rpm()) { return @blame_draft(rpm) }
-    @step_up(:confirm_stall(@power))
+    // of a pulse. It really stalled when it first got down to that speed.
+    is_known = @repeats == 0 and @has_stalled_at(stopped_at)
+    if not is_known and @level_since() is some(power) { return @end_search(power, none) }
+    @step_up(:confirm_stall(stopped_at))
   }
 }
 
@@ -200,10 +248,7 @@ fn Calibration.find_start(edit self, stopped_at: Power, motion: Motion) {
 
 fn Calibration.confirm_start(edit self, stopped_at: Power, last_sum: Int, motion: Motion) {
   match motion {
-    :turning(_) | :slow(_) => {
-      @start = @power
-      @finish(stopped_at)
-    }
+    :turning(_) | :slow(_) => @end_search(stopped_at, @power)
     :creeping(rpm) => @creep(stopped_at, last_sum, rpm)
     :still => if @hold.still_windows >= windows_to_rest_again { @step_up(:find_start(stopped_at)) }
   }
@@ -224,10 +269,33 @@ fn Calibration.creep(edit self, stopped_at: Power, last_sum: Int, rpm: Rpm) {
 
 fn Calibration.confirm_stall(edit self, stopped_at: Power, motion: Motion) {
   if not motion.is_stalled() {
-    @finish(stopped_at)
+    @end_search(stopped_at, none)
   } else if @hold.windows >= windows_to_start {
     @step_up(:confirm_stall(stopped_at))
   }
+}
+
+// At first, a `lowest` of 0 means that no stalling power is known.
+fn Calibration.has_stalled_at(self, power: Power) -> Bool {
+  power == @lowest and (power > 0 or @repeats > 0)
+}
+
+// Keeps thresholds that agree with the last ones, or else seeks them again from a step above.
+fn Calibration.end_search(edit self, stall: Power, start: Power?) {
+  if @has_stalled_at(stall) {
+    now = start else return @finish(stall)
+    if @last_start is some(last) and last - steps_early <= now <= last + steps_late {
+      // A gust can only have made one of them too low.
+      @start = max(now, last)
+      return @finish(stall)
+    }
+  }
+
+  if @repeats == most_repeats { return @blame_draft(@curve.draft_limit()) }
+  @repeats += 1
+  @lowest = stall
+  @last_start = start
+  @enter(:restart(min(stall + 1, full_power)), full_power)
 }
 
 fn Calibration.step_down(edit self) { @enter(:find_stall, max(@power - 1, @lowest)) }
@@ -239,6 +307,12 @@ fn Calibration.step_up(edit self, stage: Stage) {
 
 fn Calibration.finish(edit self, stall: Power) {
   @stall = stall
+
+  // A speed that was seen at such a power was that of a draft, or of a fan that was still slowing.
+  for point in 0..top_point {
+    if power_of(point) <= stall and not @would_not_stop { @curve.rpm[point] = 0 }
+  }
+
   @enter(:done, full_power)
 }
 
@@ -247,8 +321,6 @@ fn Calibration.enter(edit self, stage: Stage, power: Power) {
   @power = power
   @hold = Hold {}
 }
-
-fn Hold.mean_rpm(self) -> Int { @rpm_sum / @windows }
 
 // Adds a sample, and returns the fan's speed if it has stopped changing.
 fn Hold.settled_speed(edit self, rpm: Rpm) -> Int? {

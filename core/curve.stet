@@ -1,7 +1,7 @@
 // A fan's speed at 16 evenly spaced powers, in 32 bytes.
 
 import arrays
-import ./model { Power, Rpm, full_power }
+import ./model { Power, Rpm, full_power, rpm_per_pulse }
 
 // A position in the table. Point 0 is no power, and `top_point` is full power.
 pub type Point = Int where 0 <= it <= top_point
@@ -18,7 +18,7 @@ pub fn Curve.top_rpm(self) -> Rpm { @rpm[top_point] }
 
 // Only its motor can turn the fan faster than this. A draft may reach a tenth of its top speed, and
 // the rest allows for an error in that speed, and for one pulse too many in a window.
-pub fn Curve.draft_limit(self) -> Rpm { @top_rpm() / 9 + 30 }
+pub fn Curve.draft_limit(self) -> Rpm { @top_rpm() / 9 + rpm_per_pulse }
 
 // The same curve, with only the points that are faster than this speed.
 pub fn Curve.above(self, rpm: Int) -> Curve {

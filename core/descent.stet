@@ -3,19 +3,30 @@
 // A step of power is worth about a 120th of the top speed to a fan that its motor is turning, and
 // nothing to one that the air is.
 
-import ./model { Power, Rpm }
+import ./model { Power, Rpm, rpm_per_pulse }
 
 // One step can be lost in the noise.
 const steps_to_slow = 2
+
+// A steady fan's windows can differ by a pulse, so a gust has to add more than that.
+const gust_rpm = rpm_per_pulse + 10
 
 type Mark { power: Power, rpm: Int }
 
 pub type Descent {
   // The last step at which the fan was clearly slower than before.
   last_fall: Mark? = none,
+  slowest: Rpm? = none,
 }
 
 pub fn Descent.new() -> Descent { Descent {} }
+
+// Takes one window's speed, and returns true if the fan has sped up without more power.
+pub fn Descent.speeds_up(edit self, rpm: Rpm) -> Bool {
+  slowest = min(@slowest else rpm, rpm)
+  @slowest = slowest
+  rpm > slowest + gust_rpm
+}
 
 // Takes the speed at which the fan has settled, and returns true if less power no longer slows it.
 pub fn Descent.levels_off(edit self, power: Power, rpm: Int, top_rpm: Rpm) -> Bool {
@@ -27,8 +38,11 @@ pub fn Descent.levels_off(edit self, power: Power, rpm: Int, top_rpm: Rpm) -> Bo
   false
 }
 
-// Whether the fan is as fast as it was on more power. The mean of a minute or more has little
-// noise, so one step is enough to tell.
-pub fn Descent.is_level(self, mean_rpm: Int, top_rpm: Rpm) -> Bool {
-  @last_fall is some(mark) and mean_rpm > mark.rpm - top_rpm / 512
+pub fn Descent.settled_rpm(self) -> Int? { @last_fall?.rpm }
+
+// The higher power at which the fan was already this slow, if there was one. The mean of a minute
+// or more has little noise, so one step is enough to tell.
+pub fn Descent.level_since(self, mean_rpm: Int, top_rpm: Rpm) -> Power? {
+  mark = try @last_fall
+  if mean_rpm > mark.rpm - top_rpm / 512 { mark.power } else { none }
 }

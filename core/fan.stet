@@ -1,7 +1,7 @@
 // What the driver knows about one fan, and the power that follows from it.
 
 import ./calibration { Calibration, Motion }
-import ./model { Model, Power, Rpm, full_power }
+import ./model { Model, Power, Rpm, full_power, rpm_per_pulse }
 import ./profile { Profile, Repair, is_sound, learn, repaired, strength }
 import ./sharing { Offer }
 import ./stalls { Stalls }
@@ -104,7 +104,9 @@ pub fn Fan.observe_for(edit self, edit calibration: Calibration, count: u32, ela
 fn Fan.motion_at(self, rpm: Rpm, fastest_draft: Rpm) -> Motion {
   if rpm == 0 { return :still }
   if rpm < @model.min_rpm { return :creeping(rpm) }
-  if rpm <= fastest_draft { :slow(rpm) } else { :turning(rpm) }
+
+  // Even a draft that's slower than its least speed can read as a pulse more.
+  if rpm <= max(fastest_draft, @model.min_rpm + rpm_per_pulse) { :slow(rpm) } else { :turning(rpm) }
 }
 
 // Returns true if a window has just ended.

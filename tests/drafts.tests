@@ -117,10 +117,10 @@ fn calibrate_first_again(edit room: Room) {
 }
 
 // Whether a stalling power is high enough for the fan in still air. Even there, one is measured up
-// to a step too low, and a step more for each 2 seconds of lag.
+// to a step too low, and a step more for each 3 seconds of lag.
 fn is_high_enough(stall: Power, make: Make) -> Bool {
   var twin = Fan { ..make.in_still_air(), lag_seconds: 2.0, rpm: F64(make.top_rpm) }
-  twin.set_power(min(stall + 1 + make.lag / 2 + 1, 255))
+  twin.set_power(min(stall + 1 + make.lag / 3 + 1, 255))
   twin.advance(10m)
   twin.rpm >= F64(make.min_rpm)
 }
@@ -132,6 +132,7 @@ test "no steady draft lowers a stalling power, spoils a curve or orders a part" 
 ) {
   set_time_limit(120s)
   draft_rpm = speed_of(draft, make)
+  hides_stall = draft_rpm >= F64(make.min_rpm + 30)
   var still = pair_of(make.in_still_air(), make.min_rpm)
   var drafty = pair_of(Fan { ..make.in_still_air(), draft_rpm }, make.min_rpm)
   calibrate_first(edit still)
@@ -143,11 +144,13 @@ test "no steady draft lowers a stalling power, spoils a curve or orders a part" 
   for point in 0..16 {
     (rpm, true_rpm) = (F64(learned.curve.rpm[point]), F64(truth.curve.rpm[point]))
     noise = F64(make.top_rpm) / 50.0
+
+    // A heavy fan can be measured on its way to a stall in one run, and not in another.
     if rpm == 0.0 {
-      expect true_rpm < max(draft_rpm, F64(make.min_rpm)) + 2.0 * noise
+      is_hidden = true_rpm < max(draft_rpm, F64(make.min_rpm)) + 2.0 * noise
+      expect is_hidden or (17 * point <= (learned.stall else 0) <= (truth.stall else 0) + 2)
     } else if true_rpm == 0.0 {
-      // A heavy fan can be measured on its way to a stall in one run, and not in another.
-      expect rpm > draft_rpm + noise / 2.0
+      expect rpm > draft_rpm + 30.0 or not hides_stall
     } else {
       expect (rpm - true_rpm).abs() <= noise
     }
@@ -162,7 +165,7 @@ test "no steady draft lowers a stalling power, spoils a curve or orders a part" 
   calibrate_first_again(edit still)
 
   // Where the fan still stops, its thresholds are measured again.
-  if draft_rpm >= F64(make.min_rpm + 30) {
+  if hides_stall {
     expect still.driver.profile(0).stall == truth.stall
     expect still.driver.profile(0).start == truth.start
   }
@@ -225,6 +228,21 @@ test "nor does a draft that only just keeps a heavy fan above its least speed" {
   calibrate_first(edit room)
   expect (room.driver.profile(0).stall else 21) >= 21
     and not room.driver.profile(0).curve.covers(17)
+}
+
+// A generated run found this too. The draft is too slow to count, but most windows give 300 rpm.
+test "nor does one that's just below a high least speed" {
+  fan = Fan {
+    top_rpm: 2001.0,
+    lag_seconds: 6.0,
+    friction: 46.0,
+    sticking: 51.0,
+    pulses_per_turn: 1,
+  }
+
+  var room = pair_of(Fan { ..fan, draft_rpm: 297.0 }, 299)
+  run_with_nothing_to_bring(edit room, 2h)
+  expect (room.driver.profile(0).stall else 63) >= 62
 }
 
 type Seconds = Int where 0 <= it <= 600

@@ -247,10 +247,13 @@ test "any sound fan orders nothing, and gets a true starting power if it can res
 
     for fan in 0..2 {
       profile = room.driver.profile(fan)
-      stall = profile.stall else panic("no stalling power was learned")
+
+      // A draft that's within a pulse of the least speed can read as more, and hide the stall.
+      expect profile.stall is not none
+        or draft_rpm + 30.0 / F64(make.pulses_per_turn) > F64(make.min_rpm)
       if profile.start is some(start) {
         expect starts_at(make, start) and not starts_at(make, start - 5)
-      } else {
+      } else if profile.stall is some(stall) {
         expect not rests_at(simulated, stall)
       }
 
