@@ -270,3 +270,21 @@ test "no draft that begins or ends gives any fan a false threshold" (
   run_with_nothing_to_bring(edit room, room.now + 1h)
   calibrate_first_again(edit room)
 }
+
+// That test found this. With one pulse a turn, two blocks can agree while the fan is speeding up.
+test "a heavy fan with few pulses isn't called clogged" {
+  fan = Fan {
+    top_rpm: 2001.0,
+    lag_seconds: 30.0,
+    friction: 44.0,
+    sticking: 104.0,
+    pulses_per_turn: 1,
+  }
+
+  var still = pair_of(fan, 50), room = copy still
+  calibrate_first(edit still)
+  _ = first_profile(edit room, 12.006, 0s, still.now - 6s)
+  room.degrees[0] = 20
+  run_with_nothing_to_bring(edit room, room.now + 1h)
+  calibrate_first_again(edit room)
+}
