@@ -217,6 +217,22 @@ test "a bearing that its curve shows to be worn stays on the list without its st
   expect room.driver.profile(0).first_start is none and room.faults() == [:worn]
 }
 
+type Degrees = Int where 20 <= it <= 35
+
+// Diagnosis leans on the top of the curve, where a small error is worth many steps of power.
+test "any fan's top speed is right, however fast it was going before" (
+  make: Make,
+  degrees: Degrees,
+) {
+  var room = pair_of(make.in_still_air(), make.min_rpm)
+  room.degrees[0] = degrees
+  while room.driver.profile(0).curve.top_rpm() == 0 { room.step(1s) }
+
+  // A block of windows can be a pulse out, which is up to 8 rpm.
+  error = room.driver.profile(0).curve.top_rpm() - make.top_rpm
+  expect error.abs() <= 8 + make.top_rpm / 200
+}
+
 type Percent = Int where 1 <= it < 100
 
 // Whether an idling fan comes to rest within a minute of being given its stalling power.
