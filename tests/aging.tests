@@ -34,6 +34,9 @@ test "a fan that leaves its curve is measured again within the hour, and then sp
 
 test "changes of temperature alone don't set off a calibration" {
   var room = calibrated([[0, 1]], [Fan { lag_seconds: 5.0 }, Fan {}])
+
+  // The changes can fall anywhere in the minutes by which a fan is watched.
+  room.run(each(0..30) * 2s)
   for minute in 0..120 {
     room.degrees[0] = 20 + minute * 7 % 11
     room.run(1m)
