@@ -18,7 +18,7 @@ type Stretch {
 pub type Watch {
   stretch: Stretch = Stretch {},
   // The first stretch is left out, since the fan is still coming down from a kick.
-  has_settled: Bool = false,
+  last_stretch: Stretch? = none,
   // The most power that the fan had in the last stretch, which kept it turning throughout.
   pub readonly proven_power: Power? = none,
   strays: Int = 0,
@@ -38,18 +38,21 @@ pub fn Watch.note_speed(edit self, rpm: Rpm, curve: Curve) {
   if @stretch.windows < windows_per_stretch { return }
 
   ended = replace(edit @stretch, Stretch {})
-  if not replace(edit @has_settled, true) { return }
+  before = replace(edit @last_stretch, ended) else return
   @proven_power = ended.most_power
-  @strays = if ended.strays_from(curve) { @strays + 1 } else { 0 }
+  @strays = if ended.strays_from(curve, before) { @strays + 1 } else { 0 }
 }
 
 // Whether the fan has stopped following its curve.
 pub fn Watch.has_drifted(self) -> Bool { @strays >= strays_to_doubt }
 
-fn Stretch.strays_from(self, curve: Curve) -> Bool {
-  if not curve.covers(@least_power) { return false }
+// The rotor may still be on its way from a power that it had in the stretch before.
+fn Stretch.strays_from(self, curve: Curve, before: Stretch) -> Bool {
+  least_power = min(@least_power, before.least_power)
+  most_power = max(@most_power, before.most_power)
+  if not curve.covers(least_power) { return false }
   rpm = @rpm_sum / windows_per_stretch
   tolerance = curve.top_rpm() / 40
-  fastest = max(curve.rpm_at(@most_power) + tolerance, curve.draft_limit())
-  rpm < curve.rpm_at(@least_power) - tolerance or rpm > fastest
+  fastest = max(curve.rpm_at(most_power) + tolerance, curve.draft_limit())
+  rpm < curve.rpm_at(least_power) - tolerance or rpm > fastest
 }
