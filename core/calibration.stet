@@ -162,7 +162,7 @@ fn Calibration.sweep(edit self, point: Point, motion: Motion) {
     return @enter(:restart(resume_at), full_power)
   }
 
-  rpm = @hold.settled_speed(motion.rpm()) else return
+  rpm = @hold.settled_speed(motion.rpm(), @power) else return
   if @levels_off(motion, rpm) { return @blame_draft(rpm) }
 
   @curve.rpm[point] = u16(rpm)
@@ -187,7 +187,7 @@ fn Calibration.find_stall(edit self, motion: Motion) {
   if motion.is_stalled() { return @enter(:coast, @power) }
   if @power <= @lowest { return @wait_for_stall(motion) }
 
-  rpm = @hold.settled_speed(motion.rpm()) else return
+  rpm = @hold.settled_speed(motion.rpm(), @power) else return
   if @levels_off(motion, rpm) { @blame_draft(rpm) } else { @step_down() }
 }
 
@@ -323,16 +323,17 @@ fn Calibration.enter(edit self, stage: Stage, power: Power) {
 }
 
 // Adds a sample, and returns the fan's speed if it has stopped changing.
-fn Hold.settled_speed(edit self, rpm: Rpm) -> Int? {
+fn Hold.settled_speed(edit self, rpm: Rpm, power: Power) -> Int? {
   @block_sum += rpm
   if @windows % windows_per_block != 0 { return none }
 
   block = replace(edit @block_sum, 0) / windows_per_block
   previous = try replace(edit @last_block, block)
 
-  // Two blocks of a steady fan can differ by a pulse, which is up to 8 rpm.
+  // Two blocks of a steady fan can differ by a pulse, which is up to 8 rpm. A heavy fan can gain
+  // that little while it's still well short of its top speed, so there no gain is allowed.
   gain = block - previous
-  if gain.abs() <= 8 + block / 200 { return block }
+  if gain.abs() <= 8 + block / 200 and (gain <= 0 or power < full_power) { return block }
 
   // Cut short, a heavy fan's top speed would depend on how fast it had been going in service.
   first_gain = @first_gain else gain

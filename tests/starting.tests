@@ -228,9 +228,10 @@ test "any fan's top speed is right, however fast it was going before" (
   room.degrees[0] = degrees
   while room.driver.profile(0).curve.top_rpm() == 0 { room.step(1s) }
 
-  // A block of windows can be a pulse out, which is up to 8 rpm.
+  // A pulse either way can hide a gain of 15 rpm, which a heavy fan makes when it's 30 short.
+  // The speed itself can be a pulse out too, which is 8 rpm.
   error = room.driver.profile(0).curve.top_rpm() - make.top_rpm
-  expect error.abs() <= 8 + make.top_rpm / 200
+  expect error.abs() <= 30 + 8
 }
 
 type Percent = Int where 1 <= it < 100
