@@ -88,6 +88,34 @@ test "so does what they said of the bearing" {
   expect room.faults() == [:worn]
 }
 
+test "a bearing that wears in a draft is ordered, and its old stalling power doesn't stand" {
+  var room = pair_of(Fan {}, 100)
+  run_until(edit room, 1h)
+  set_draft(edit room, each(160.0, 400.0))
+  room.rig.fans[0].wear = 25.0
+  recalibrate(edit room)
+
+  // In still air it would now stall at 61.
+  expect room.driver.profile(0).stall is some(stall) and 61 <= stall <= 85
+  set_draft(edit room, 0.0)
+  room.degrees[0] = 20
+  run_until(edit room, room.now + 1m)
+  expect room.rig.fans[0].rpm > 200.0 and room.faults() == [:worn]
+}
+
+test "one that frees itself is cleared, even if the fan is then slow enough for a draft" {
+  var room = pair_of(Fan {}, 100)
+  run_until(edit room, 1h)
+  room.rig.fans[0].wear = 8.0
+  recalibrate(edit room)
+  expect room.faults() == [:worn]
+  room.rig.fans[0].wear = 0.0
+  for _ in 0..2 {
+    recalibrate(edit room)
+    expect room.faults().is_empty()
+  }
+}
+
 test "a draft that turns a fan faster than its curve says doesn't bring on a calibration" {
   var room = pair_of(Fan { top_rpm: 12_000.0, friction: 14.0 }, 100)
   room.degrees[0] = 20
