@@ -1,6 +1,6 @@
 // Sound fans in a draft that's faster than their least speed.
 
-import fans { Power, Profile }
+import fans { Profile }
 import fans/simulator { Fan }
 import ./makes { Make, starts_at }
 import ./room { Room, day, pair_of, recalibrate, run_until }
@@ -133,9 +133,13 @@ type Draft = Int where 1 <= it <= 100
 fn speed_of(draft: Draft, make: Make) -> F64 { F64(draft * make.top_rpm) / 1000.0 }
 
 // Runs until fan 0 has had its next calibration, and is back in service.
-fn calibrate_first(edit room: Room) {
+fn run_past_calibration(edit room: Room) {
   while room.driver.calibrating() != 0 { room.step(1s) }
   while room.driver.calibrating() == 0 { room.step(1s) }
+}
+
+fn calibrate_first(edit room: Room) {
+  run_past_calibration(edit room)
   expect room.faults().is_empty()
 }
 
@@ -146,8 +150,8 @@ fn calibrate_first_again(edit room: Room) {
 
 // Whether a stalling power is high enough for the fan in still air. Even there, one is measured up
 // to a step too low, and a step more for each 3 seconds of lag.
-fn is_high_enough(stall: Power, make: Make) -> Bool {
-  var twin = Fan { ..make.in_still_air(), lag_seconds: 2.0, rpm: F64(make.top_rpm) }
+fn is_high_enough(stall: Int, make: Make, wear: F64 = 0.0) -> Bool {
+  var twin = Fan { ..make.in_still_air(), lag_seconds: 2.0, rpm: F64(make.top_rpm), wear }
   twin.set_power(min(stall + 1 + make.lag / 3 + 1, 255))
   twin.advance(10m)
   twin.rpm >= F64(make.min_rpm)
@@ -271,6 +275,24 @@ test "nor does one that's just below a high least speed" {
   var room = pair_of(Fan { ..fan, draft_rpm: 297.0 }, 299)
   run_with_nothing_to_bring(edit room, 2h)
   expect (room.driver.profile(0).stall else 63) >= 62
+}
+
+type Wear = Int where 0 <= it <= 40
+
+// A change of up to 3 steps can't be told from noise.
+test "no draft hides how far wear has raised a stalling power" (
+  make: Make,
+  draft: Draft,
+  wear: Wear,
+) {
+  set_time_limit(120s)
+  var room = pair_of(make.in_still_air(), make.min_rpm)
+  calibrate_first(edit room)
+  set_draft(edit room, speed_of(draft, make))
+  room.rig.fans[0].wear = F64(wear)
+  room.driver.restore(0, room.driver.profile(0))
+  run_past_calibration(edit room)
+  expect room.driver.profile(0).stall is some(stall) and is_high_enough(stall + 3, make, F64(wear))
 }
 
 type Seconds = Int where 0 <= it <= 600
