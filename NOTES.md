@@ -33,6 +33,9 @@ None.
 - Where a draft keeps a fan from stalling, no thresholds are recorded, and any from still air stand.
   The fan counts as calibrated, so they're next looked for in a week. A fan that holds one slow speed
   over its lowest powers can't be told from one in a draft.
+- Hidden thresholds stand only while the fan's curve does. If it needs 3 more steps at low speed than
+  when they were measured, its stalling power is raised to the lowest point at which its motor was
+  seen to turn it. If it needs 3 fewer than last time, its starting power is dropped.
 - A threshold only counts once it has been found twice. If it's new, or differs from the last
   calibration's, the search is repeated from close by, at most twice. A starting power agrees if it's
   from 4 steps below the last to 2 above, and the higher is kept.

@@ -231,9 +231,11 @@ fn Calibration.coast(edit self, motion: Motion) {
     @step_up(:find_start(stopped_at))
   } else if motion is not :still and @hold.windows > patience * windows_per_minute {
     // In a draft that's close to its least speed, a fan seems to stall whenever a window is short
-    // of a pulse. It really stalled when it first got down to that speed.
-    is_known = @repeats == 0 and @has_stalled_at(stopped_at)
-    if not is_known and @level_since() is some(power) { return @end_search(power, none) }
+    // of a pulse. It really stalled higher up, when it first got down to that speed.
+    if @level_since() is some(power) {
+      return @end_search(min(max(power, stopped_at + 1), full_power), none)
+    }
+
     @step_up(:confirm_stall(stopped_at))
   }
 }
@@ -275,14 +277,10 @@ fn Calibration.confirm_stall(edit self, stopped_at: Power, motion: Motion) {
   }
 }
 
-// At first, a `lowest` of 0 means that no stalling power is known.
-fn Calibration.has_stalled_at(self, power: Power) -> Bool {
-  power == @lowest and (power > 0 or @repeats > 0)
-}
-
 // Keeps thresholds that agree with the last ones, or else seeks them again from a step above.
 fn Calibration.end_search(edit self, stall: Power, start: Power?) {
-  if @has_stalled_at(stall) {
+  // At first, a `lowest` of 0 means that no stalling power is known.
+  if stall == @lowest and (stall > 0 or @repeats > 0) {
     now = start else return @finish(stall)
     if @last_start is some(last) and last - steps_early <= now <= last + steps_late {
       // A gust can only have made one of them too low.

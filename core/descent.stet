@@ -40,8 +40,8 @@ pub fn Descent.levels_off(edit self, power: Power, rpm: Int, top_rpm: Rpm) -> Bo
 
 pub fn Descent.settled_rpm(self) -> Int? { @last_fall?.rpm }
 
-// The higher power at which the fan was already this slow, if there was one. The mean of a minute
-// or more has little noise, so one step is enough to tell.
+// The power at which the fan had already settled at this speed, if it had. The mean of a minute or
+// more has little noise, so one step is enough to tell.
 pub fn Descent.level_since(self, mean_rpm: Int, top_rpm: Rpm) -> Power? {
   mark = try @last_fall
   if mean_rpm > mark.rpm - top_rpm / 512 { mark.power } else { none }

@@ -2,7 +2,7 @@
 
 import ./calibration { Calibration, Motion }
 import ./model { Model, Power, Rpm, full_power, rpm_per_pulse }
-import ./profile { Profile, Repair, is_sound, learn, repaired, strength }
+import ./profile { Profile, Repair, draft_limit, is_sound, learn, repaired, strength }
 import ./sharing { Offer }
 import ./stalls { Stalls }
 import ./tachometer { Tachometer }
@@ -80,7 +80,7 @@ pub fn Fan.observe(edit self, power: Power, count: u32, elapsed: Duration) {
 
   @stalls.note_sample(@is_turning())
   if @turning_speed() is some(rpm) {
-    @watch.note_speed(rpm, @profile.curve)
+    @watch.note_speed(rpm, @profile.curve, draft_limit(@profile))
   } else {
     @watch = Watch()
   }
@@ -97,7 +97,8 @@ pub fn Fan.observe(edit self, power: Power, count: u32, elapsed: Duration) {
 // Takes a reading of the counter while the fan is being calibrated, when a stop isn't a fault.
 pub fn Fan.observe_for(edit self, edit calibration: Calibration, count: u32, elapsed: Duration) {
   if @measure(count, elapsed) and @speed is some(rpm) {
-    calibration.observe(@motion_at(rpm, calibration.curve.draft_limit()))
+    fastest_draft = max(draft_limit(@profile), calibration.curve.draft_limit())
+    calibration.observe(@motion_at(rpm, fastest_draft))
   }
 }
 

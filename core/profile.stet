@@ -2,9 +2,9 @@
 
 import json { Json }
 import ./calibration { Calibration }
-import ./curve { Curve, continued }
+import ./curve { Curve, continued, power_of }
 import ./diagnosis { Condition, diagnose }
-import ./model { Power }
+import ./model { Power, Rpm }
 import ./zone { Permille, whole }
 
 // Speed doesn't show how much air gets through a clogged filter, so this is a guess. If it's
@@ -13,6 +13,9 @@ const clogged_strength = 600
 
 // A fan that isn't at rest picks up within about this many steps of its stalling power.
 const false_start_steps = 20
+
+// A curve that has moved by this many steps of power has changed by more than noise.
+const moved_steps = 3
 
 pub data Profile {
   // The highest power at which the turning fan stops.
@@ -37,6 +40,8 @@ pub fn learn(edit profile: Profile, calibration: Calibration) {
   measured = calibration.curve
   if measured.top_rpm() == 0 { return }
 
+  if calibration.is_in_draft { review_thresholds(edit profile, measured) }
+
   // Once the stall is found, any lower points of the old curve may be ones where the fan now stops.
   is_whole = calibration.stall is not none
   profile.curve = if is_whole { measured } else { continued(measured, profile.curve) }
@@ -47,8 +52,7 @@ pub fn learn(edit profile: Profile, calibration: Calibration) {
 
   if profile.first_curve.top_rpm() > 0 {
     // An old starting power isn't held against a fan that now turns where it used to stall.
-    start = if calibration.would_not_stop { none } else { profile.start }
-    rise = if start is some(now) and profile.first_start is some(then) { now - then } else { 0 }
+    rise = if calibration.would_not_stop { 0 } else { start_rise(profile) }
     profile.condition = diagnose(profile.first_curve, measured, rise, profile.condition)
   }
 
@@ -56,6 +60,42 @@ pub fn learn(edit profile: Profile, calibration: Calibration) {
   if is_sound(profile) {
     profile.first_curve = continued(profile.first_curve, measured)
   }
+}
+
+// Thresholds that a draft hides stand for as long as the rest of the curve does.
+fn review_thresholds(edit profile: Profile, measured: Curve) {
+  stall = profile.stall else return
+  limit = max(draft_limit(profile), measured.draft_limit())
+  lowest = measured.above(limit).lowest_point() else return
+  rise = extra_power(profile.curve, measured, limit)
+
+  // Slow wear only shows against the first curve. The starting power says how much of it there was
+  // when the thresholds were measured, and it costs a little more at speed.
+  known_wear = max(start_rise(profile), 0) * 9 / 8
+  slow_rise = extra_power(profile.first_curve, measured, limit) - known_wear
+  if max(rise, slow_rise) >= moved_steps {
+    profile.stall = max(stall, power_of(lowest))
+  } else if rise <= -moved_steps {
+    profile.start = none
+  }
+}
+
+// How much more power the fan now needs at low speed. One point of a heavy fan's curve can be a few
+// steps out, so only what also shows at three times that speed is counted.
+fn extra_power(before: Curve, now: Curve, limit: Rpm) -> Int {
+  if before.top_rpm() <= limit { return 0 }
+  slow = now.above(limit).power_for(limit) - before.above(limit).power_for(limit)
+  fast = now.power_for(3 * limit) - before.power_for(3 * limit)
+  slow.clamp(min(fast, 0), max(fast, 0))
+}
+
+fn start_rise(profile: Profile) -> Int {
+  if profile.start is some(now) and profile.first_start is some(then) { now - then } else { 0 }
+}
+
+// Only its motor can turn the fan faster than this. A draft doesn't weaken as the fan wears.
+pub fn draft_limit(profile: Profile) -> Rpm {
+  max(profile.first_curve.draft_limit(), profile.curve.draft_limit())
 }
 
 // A saved profile, less any starting power that may be that of a fan that was still moving.

@@ -32,7 +32,7 @@ pub fn Watch.note_power(edit self, power: Power) {
 }
 
 // Counts a window in which the fan turned.
-pub fn Watch.note_speed(edit self, rpm: Rpm, curve: Curve) {
+pub fn Watch.note_speed(edit self, rpm: Rpm, curve: Curve, fastest_draft: Rpm) {
   @stretch.windows += 1
   @stretch.rpm_sum += rpm
   if @stretch.windows < windows_per_stretch { return }
@@ -40,19 +40,19 @@ pub fn Watch.note_speed(edit self, rpm: Rpm, curve: Curve) {
   ended = replace(edit @stretch, Stretch {})
   before = replace(edit @last_stretch, ended) else return
   @proven_power = ended.most_power
-  @strays = if ended.strays_from(curve, before) { @strays + 1 } else { 0 }
+  @strays = if ended.strays_from(curve, before, fastest_draft) { @strays + 1 } else { 0 }
 }
 
 // Whether the fan has stopped following its curve.
 pub fn Watch.has_drifted(self) -> Bool { @strays >= strays_to_doubt }
 
 // The rotor may still be on its way from a power that it had in the stretch before.
-fn Stretch.strays_from(self, curve: Curve, before: Stretch) -> Bool {
+fn Stretch.strays_from(self, curve: Curve, before: Stretch, fastest_draft: Rpm) -> Bool {
   least_power = min(@least_power, before.least_power)
   most_power = max(@most_power, before.most_power)
   if not curve.covers(least_power) { return false }
   rpm = @rpm_sum / windows_per_stretch
   tolerance = curve.top_rpm() / 40
-  fastest = max(curve.rpm_at(most_power) + tolerance, curve.draft_limit())
+  fastest = max(curve.rpm_at(most_power) + tolerance, fastest_draft)
   rpm < curve.rpm_at(least_power) - tolerance or rpm > fastest
 }

@@ -103,7 +103,32 @@ test "a bearing that wears in a draft is ordered, and its old stalling power doe
   expect room.rig.fans[0].rpm > 200.0 and room.faults() == [:worn]
 }
 
-test "one that frees itself is cleared, even if the fan is then slow enough for a draft" {
+test "nor does it stand for long if the wear is gradual" {
+  set_time_limit(120s)
+  var room = pair_of(Fan {}, 100)
+  run_until(edit room, 1h)
+  set_draft(edit room, 400.0)
+  for wear in 1..=25 {
+    room.rig.fans[0].wear = F64(wear)
+    recalibrate(edit room)
+    expect (room.driver.profile(0).stall else 0) + 3 >= 35 + wear
+  }
+}
+
+test "but it does if the wear was measured in still air" {
+  var room = pair_of(Fan {}, 100)
+  run_until(edit room, 1h)
+  room.rig.fans[0].wear = each(5.0, 15.0, 25.0, 40.0)
+  recalibrate(edit room)
+  before = room.driver.profile(0)
+  set_draft(edit room, 400.0)
+  recalibrate(edit room)
+  after = room.driver.profile(0)
+  expect (after.stall, after.start, after.condition)
+    == (before.stall, before.start, before.condition)
+}
+
+test "a bearing that frees itself is cleared, even if the fan is then slow enough for a draft" {
   var room = pair_of(Fan {}, 100)
   run_until(edit room, 1h)
   room.rig.fans[0].wear = 8.0
@@ -279,7 +304,7 @@ test "nor does one that's just below a high least speed" {
 
 type Wear = Int where 0 <= it <= 40
 
-// A change of up to 3 steps can't be told from noise.
+// A change of 3 steps counts, and reading it from the end of a curve can lose 2.
 test "no draft hides how far wear has raised a stalling power" (
   make: Make,
   draft: Draft,
@@ -292,7 +317,48 @@ test "no draft hides how far wear has raised a stalling power" (
   room.rig.fans[0].wear = F64(wear)
   room.driver.restore(0, room.driver.profile(0))
   run_past_calibration(edit room)
-  expect room.driver.profile(0).stall is some(stall) and is_high_enough(stall + 3, make, F64(wear))
+  expect room.driver.profile(0).stall is some(stall) and is_high_enough(stall + 5, make, F64(wear))
+}
+
+// That test found these. A heavy fan passes its new stalling power in the sweep, and then seems to
+// stall at its old one.
+test "nor does one that hovers at the least speed" {
+  (fan, min_rpm, draft_rpm, wear, stall) = each(
+    (
+      Fan {
+        top_rpm: 3272.0,
+        lag_seconds: 27.0,
+        friction: 46.0,
+        sticking: 73.5,
+        pulses_per_turn: 3,
+      },
+      50,
+      49.08,
+      19.0,
+      70,
+    ),
+    (
+      Fan {
+        top_rpm: 9017.0,
+        lag_seconds: 20.0,
+        friction: 16.0,
+        sticking: 29.4,
+        pulses_per_turn: 1,
+      },
+      181,
+      207.39,
+      13.0,
+      31,
+    ),
+  )
+
+  var room = pair_of(fan, min_rpm)
+  calibrate_first(edit room)
+  set_draft(edit room, draft_rpm)
+  room.rig.fans[0].wear = wear
+  room.driver.restore(0, room.driver.profile(0))
+  run_past_calibration(edit room)
+  expect (room.driver.profile(0).stall else 0) >= stall
 }
 
 type Seconds = Int where 0 <= it <= 600
