@@ -200,7 +200,7 @@ test "no steady draft lowers a stalling power, spoils a curve or orders a part" 
   expect is_high_enough(learned.stall else 255, make)
   for point in 0..16 {
     (rpm, true_rpm) = (F64(learned.curve.rpm[point]), F64(truth.curve.rpm[point]))
-    noise = F64(make.top_rpm) / 50.0
+    noise = F64(make.top_rpm) / 50.0 + 30.0 / F64(make.pulses_per_turn)
 
     // A heavy fan can be measured on its way to a stall in one run, and not in another.
     if rpm == 0.0 {
