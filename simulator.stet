@@ -32,6 +32,8 @@ pub data Fan {
   // Grit holds the rotor until its power has been raised to full this many times.
   kicks_to_free: Size = 0,
   is_seized: Bool = false,
+  // The rotor is free, but gets no power whatever its register says.
+  is_motor_dead: Bool = false,
   is_tachometer_cut: Bool = false,
   // A draft turns the rotor at this speed whenever it would be slower.
   draft_rpm: F64 = 0.0,
@@ -78,7 +80,8 @@ fn Fan.step(edit self, seconds: F64) {
   bearing = @friction + (@sticking - @friction) * stuck + @wear * (1.0 + speed / 2.0)
   air = if @slows_when_clogged { 1.0 + 0.6 * @clog } else { 1.0 - 0.6 * @clog }
   spare = 255.0 - @friction
-  torque = F64(@power) - bearing - spare * (speed + air * speed * speed) / 2.0
+  drive = if @is_motor_dead { 0.0 } else { F64(@power) }
+  torque = drive - bearing - spare * (speed + air * speed * speed) / 2.0
   @rpm = max(@rpm + torque / spare * @top_rpm * seconds / @lag_seconds, @draft_rpm)
   if not @is_tachometer_cut { @count(@rpm / 60.0 * F64(@pulses_per_turn) * seconds) }
 }

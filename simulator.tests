@@ -39,6 +39,12 @@ test "a draft keeps a fan turning, and lets it start on less power" {
   expect fan.settled_rpm(55) > 700.0
 }
 
+test "a fan whose motor is dead turns only as fast as the draft" {
+  draft_rpm = each(0.0, 160.0)
+  var fan = Fan { is_motor_dead: true, rpm: 4000.0, draft_rpm }
+  expect fan.settled_rpm(255) == draft_rpm
+}
+
 test "a rig's counters count pulses, and wrap" {
   var rig = Rig { fans: [Fan { counter_bits: 8, rpm: 4000.0 }] }
   with Board = edit rig { Board.write_power(0, 255) }
