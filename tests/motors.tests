@@ -1,0 +1,80 @@
+// Fans whose motors have died, and that a draft keeps turning.
+
+import fans/simulator { Fan }
+import ./room { Room, day, pair_of, recalibrate, run_until }
+
+const dead_fan_report = """
+  Bring:
+    1 x fan (F120)
+  Because:
+    fan 1 (F120) doesn't turn when kicked, or gives no pulses
+  """
+
+fn kill(edit fan: Fan, draft_rpm: F64) {
+  fan.is_motor_dead = true
+  fan.draft_rpm = draft_rpm
+}
+
+test "the partner of a fan that only the air turns isn't stopped, and one new fan is ordered" {
+  set_time_limit(120s)
+  var room = pair_of(Fan {}, 100)
+  room.degrees[0] = 22
+  run_until(edit room, 2h)
+  kill(edit room.rig.fans[1], 160.0)
+  while room.now < 9 * day {
+    room.step(1s)
+    expect room.rig.fans[0].rpm >= 100.0
+  }
+
+  expect "{room.driver.report()}" == dead_fan_report
+}
+
+test "nor is it when the dead fan speeds up with its partner" {
+  var room = pair_of(Fan {}, 100)
+  room.degrees[0] = each(22, 27)
+  run_until(edit room, 1h)
+  room.rig.fans[1].is_motor_dead = true
+  room.driver.restore(0, room.driver.profile(0))
+  while room.now < 2h {
+    room.rig.fans[1].draft_rpm = 160.0 + 0.06 * room.rig.fans[0].rpm
+    room.step(1s)
+    expect room.rig.fans[0].rpm >= 100.0
+  }
+
+  expect "{room.driver.report()}" == dead_fan_report
+}
+
+test "such a fan is found by its own weekly calibration if it has no partner" {
+  set_time_limit(120s)
+  var room = Room([[0], [1]], [Fan {}, Fan {}])
+  room.degrees.fill(each(20, 25, 30))
+  room.run(1h)
+  kill(edit room.rig.fans[1], 400.0)
+  room.run(7 * day)
+  expect "{room.driver.report()}" == dead_fan_report
+}
+
+test "it returns to service if its motor works again, with all that was learned about it" {
+  var room = pair_of(Fan {}, 100)
+  room.degrees[0] = 22
+  run_until(edit room, 1h)
+  before = room.driver.profile(1)
+  kill(edit room.rig.fans[1], 400.0)
+  recalibrate(edit room)
+  expect room.faults() == [:dead] and room.driver.profile(1) == before
+  room.rig.fans[1].is_motor_dead = false
+  run_until(edit room, room.now + 1m)
+  expect room.faults().is_empty() and room.powers()[1] == 43
+}
+
+test "a draft that comes and goes doesn't take a dead fan off the list" {
+  var room = pair_of(Fan {}, 100)
+  run_until(edit room, 1h)
+  room.rig.fans[1].is_motor_dead = true
+  run_until(edit room, room.now + 1m)
+  for minute in 0..60 {
+    room.rig.fans[1].draft_rpm = if minute % 10 < 5 { 400.0 } else { 0.0 }
+    run_until(edit room, room.now + 1m)
+    expect room.faults() == [:dead]
+  }
+}
