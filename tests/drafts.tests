@@ -2,7 +2,7 @@
 
 import fans { Profile }
 import fans/simulator { Fan }
-import ./makes { Make, starts_at }
+import ./makes { Draft, Make, speed_of, starts_at }
 import ./room { Room, day, pair_of, recalibrate, run_until }
 
 fn set_draft(edit room: Room, rpm: F64) {
@@ -151,11 +151,6 @@ test "a draft that turns a fan faster than its curve says doesn't bring on a cal
     expect room.driver.calibrating() is none
   }
 }
-
-// A draft's speed, in thousandths of the fan's top speed.
-type Draft = Int where 1 <= it <= 100
-
-fn speed_of(draft: Draft, make: Make) -> F64 { F64(draft * make.top_rpm) / 1000.0 }
 
 // Runs until fan 0 has had its next calibration, and is back in service.
 fn run_past_calibration(edit room: Room) {

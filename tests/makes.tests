@@ -35,3 +35,8 @@ pub fn starts_at(make: Make, power: Power) -> Bool {
   twin.advance(1m)
   twin.rpm > 0.0
 }
+
+// A draft's speed, in thousandths of the fan's top speed.
+pub type Draft = Int where 1 <= it <= 100
+
+pub fn speed_of(draft: Draft, make: Make) -> F64 { F64(draft * make.top_rpm) / 1000.0 }

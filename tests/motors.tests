@@ -1,6 +1,7 @@
 // Fans whose motors have died, and that a draft keeps turning.
 
 import fans/simulator { Fan }
+import ./makes { Draft, Make, speed_of }
 import ./room { Room, day, pair_of, recalibrate, run_until }
 
 const dead_fan_report = """
@@ -77,4 +78,43 @@ test "a draft that comes and goes doesn't take a dead fan off the list" {
     run_until(edit room, room.now + 1m)
     expect room.faults() == [:dead]
   }
+}
+
+type FanNumber = Int where 0 <= it < 2
+type Degrees = Int where 20 <= it <= 35
+type Seconds = Int where 0 <= it <= 3600
+
+// Both fans are about to be calibrated, and one dies before, during or after either calibration.
+// The rules are checked against the simulated fans, and not against what the driver believes.
+test "whenever any motor dies, its partner keeps turning and just a fan is ordered" (
+  make: Make,
+  draft: Draft,
+  degrees: Degrees,
+  victim: FanNumber,
+  seconds: Seconds,
+) {
+  set_time_limit(120s)
+  var room = pair_of(make.in_still_air(), make.min_rpm)
+  partner = 1 - victim
+  while room.driver.profile(0).stall is none or room.driver.profile(1).stall is none {
+    room.step(1s)
+  }
+
+  room.degrees[0] = degrees
+  for fan in 0..2 { room.driver.restore(fan, room.driver.profile(fan)) }
+  run_until(edit room, room.now + seconds * 1s)
+  kill(edit room.rig.fans[victim], speed_of(draft, make))
+
+  // A calibration that's already under way may miss it.
+  while room.driver.calibrating() == partner { room.step(1s) }
+  run_until(edit room, room.now + 1m)
+
+  for second in 0..5400 {
+    if second == 2700 { room.driver.restore(partner, room.driver.profile(partner)) }
+    room.step(1s)
+    expect room.rig.fans[partner].rpm >= F64(make.min_rpm)
+    expect room.faults().all(fault => fault is :dead)
+  }
+
+  expect room.driver.report().findings.map(it => it.place) == [:fan(victim)]
 }
