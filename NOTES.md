@@ -6,7 +6,7 @@ None.
 ## Rules that must always hold
 1. A zone whose temperature is missing or stale has all its fans at full power.
 2. A fan is never set below its measured stalling power.
-3. Calibration never stops the only working fan in a zone.
+3. Calibration never stops the only fan in a zone whose motor works.
 4. A speed is right even if the pulse counter has wrapped. If it can't be known, none is given.
 5. A zone gets the air that its temperature calls for, or else all that its fans can give.
 6. A stalled fan is kicked, and is never given up on.
@@ -55,6 +55,10 @@ None.
 - A kick is full power. A stopped fan gets three in about 25 seconds, and is then reported as dead.
   It stays at full power, with a fresh kick every ten minutes, and returns to service if it turns.
   Between kicks it drops to its least power for a moment, unless its zone needs full cooling.
+- A fan that only the air is turning counts as stopped, once that's found. When a calibration begins,
+  each fan that shares a zone with it is checked. One that's slow enough for a draft, then or in the
+  next two minutes, gets full power for 8 seconds. A fan's own calibration checks it too.
+- After start-up, a stall or a calibration, a fan gets full power until it outruns any draft.
 - A fan is calibrated after two minutes of steady turning from start-up or a repair, and then weekly.
   If a calibration is cut short, or the fan stalls or strays from its curve, the next comes 30
   minutes after the last, or 6 hours if the fan can't be spared.

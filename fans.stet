@@ -261,6 +261,18 @@ fn Driver.consider_calibrating(edit self) {
   if @fans[fan].is_due(@can_spare(fan)) {
     calibration = Calibration(@fans[fan].stall_power(), @fans[fan].profile.start)
     @trial = Trial { fan, calibration }
+    @check_partners(fan)
+  }
+}
+
+// The sweep begins at full power and takes minutes to slow the fan. By then, a partner that only
+// the air is turning no longer counts as working.
+fn Driver.check_partners(edit self, fan: Size) {
+  for zone in @zones {
+    if not zone.links.any(link => link.fan == fan) { continue }
+    for link in zone.links {
+      if link.fan != fan { @fans[link.fan].check_motor() }
+    }
   }
 }
 

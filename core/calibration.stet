@@ -10,7 +10,7 @@ import ./model { Power, Rpm, full_power }
 
 // Speeds are averaged in blocks, and a fan has settled when two in a row agree. One that never does
 // is taken at its last block, after about a minute, unless it's still closing in on its speed from
-// below.
+// below, or is coasting.
 const windows_per_block = 4
 const most_blocks = 8
 const windows_to_restart = 8
@@ -78,6 +78,8 @@ type Stage =
   | confirm_start(stopped_at: Power, last_sum: Int)
   // The fan won't rest, so the power at which it picks up isn't its starting power.
   | confirm_stall(stopped_at: Power)
+  // Something has held the fan at a slow speed. Full power shows whether its motor still works.
+  | check_motor
   | done
 
 // The samples that have come since the power last changed.
@@ -124,7 +126,7 @@ pub fn Calibration.suspected_stall(self) -> Power? {
     :coast => @power
     :find_start(power) | :confirm_start(power, _) | :confirm_stall(power) => power
     :restart(_) | :find_stall if @repeats > 0 => @lowest
-    :sweep(_) | :restart(_) | :find_stall | :done => none
+    :sweep(_) | :restart(_) | :find_stall | :check_motor | :done => none
   }
 }
 
@@ -143,6 +145,7 @@ pub fn Calibration.observe(edit self, motion: Motion) {
     :find_start(stopped_at) => @find_start(stopped_at, motion)
     :confirm_start(stopped_at, last_sum) => @confirm_start(stopped_at, last_sum, motion)
     :confirm_stall(stopped_at) => @confirm_stall(stopped_at, motion)
+    :check_motor => @check_motor(motion is :turning(_))
     :done => {}
   }
 }
@@ -162,7 +165,8 @@ fn Calibration.sweep(edit self, point: Point, motion: Motion) {
     return @enter(:restart(resume_at), full_power)
   }
 
-  rpm = @hold.settled_speed(motion.rpm(), @power) else return
+  rpm = @hold.settled_speed(motion.rpm(), @curve.top_rpm()) else return
+  if point == top_point and motion is :slow(_) { return @enter(:done, full_power) }
   if @levels_off(motion, rpm) { return @blame_draft(rpm) }
 
   @curve.rpm[point] = u16(rpm)
@@ -187,7 +191,7 @@ fn Calibration.find_stall(edit self, motion: Motion) {
   if motion.is_stalled() { return @enter(:coast, @power) }
   if @power <= @lowest { return @wait_for_stall(motion) }
 
-  rpm = @hold.settled_speed(motion.rpm(), @power) else return
+  rpm = @hold.settled_speed(motion.rpm(), @curve.top_rpm()) else return
   if @levels_off(motion, rpm) { @blame_draft(rpm) } else { @step_down() }
 }
 
@@ -216,8 +220,18 @@ fn Calibration.levels_off(edit self, motion: Motion, settled_rpm: Int) -> Bool {
 // Gives up on the thresholds, and on the points that can't be told from a draft of this speed.
 fn Calibration.blame_draft(edit self, rpm: Int) {
   @curve = @curve.above(rpm + @curve.top_rpm() / 64)
-  @is_in_draft = true
-  @enter(:done, full_power)
+  @enter(:check_motor, full_power)
+}
+
+fn Calibration.check_motor(edit self, is_turning: Bool) {
+  if is_turning and @hold.windows >= windows_to_start {
+    @is_in_draft = true
+    @enter(:done, full_power)
+  } else if @hold.windows >= windows_to_restart {
+    // There's no telling when the motor died, or which points it spoiled.
+    @curve = Curve {}
+    @enter(:done, full_power)
+  }
 }
 
 fn Calibration.coast(edit self, motion: Motion) {
@@ -320,8 +334,9 @@ fn Calibration.enter(edit self, stage: Stage, power: Power) {
   @hold = Hold {}
 }
 
-// Adds a sample, and returns the fan's speed if it has stopped changing.
-fn Hold.settled_speed(edit self, rpm: Rpm, power: Power) -> Int? {
+// Adds a sample, and returns the fan's speed if it has stopped changing. `top_rpm` is 0 until that
+// has been measured.
+fn Hold.settled_speed(edit self, rpm: Rpm, top_rpm: Rpm) -> Int? {
   @block_sum += rpm
   if @windows % windows_per_block != 0 { return none }
 
@@ -331,11 +346,15 @@ fn Hold.settled_speed(edit self, rpm: Rpm, power: Power) -> Int? {
   // Two blocks of a steady fan can differ by a pulse, which is up to 8 rpm. A heavy fan can gain
   // that little while it's still well short of its top speed, so there no gain is allowed.
   gain = block - previous
-  if gain.abs() <= 8 + block / 200 and (gain <= 0 or power < full_power) { return block }
+  if gain.abs() <= 8 + block / 200 and (gain <= 0 or top_rpm > 0) { return block }
 
   // Cut short, a heavy fan's top speed would depend on how fast it had been going in service.
   first_gain = @first_gain else gain
   @first_gain = first_gain
   is_closing_in = 0 < gain < first_gain
-  if @windows >= most_blocks * windows_per_block and not is_closing_in { block } else { none }
+
+  // After a minute, only a rotor that has lost its motor is slowing this fast.
+  is_coasting = -gain > max(top_rpm, block) / 40
+  is_overdue = @windows >= most_blocks * windows_per_block
+  if is_overdue and not is_closing_in and not is_coasting { block } else { none }
 }

@@ -2,6 +2,7 @@
 
 import ./calibration { Calibration, Motion }
 import ./model { Model, Power, Rpm, full_power, rpm_per_pulse }
+import ./motor { Motor }
 import ./profile { Profile, Repair, draft_limit, is_sound, learn, repaired, strength }
 import ./sharing { Offer }
 import ./stalls { Stalls }
@@ -26,6 +27,7 @@ pub type Fan {
   // A power that has proved too low since the fan's stalling power was last measured.
   too_low: Power? = none,
   watch: Watch = Watch(),
+  motor: Motor = Motor(),
   pub readonly profile: Profile = Profile {},
   since_calibration: Duration = routine_wait,
   is_profile_current: Bool = false,
@@ -41,9 +43,17 @@ pub fn Fan.after(self, repair: Repair) -> Fan {
   if repair is :new_filter { Fan { ..fresh, stalls: @stalls, too_low: @too_low } } else { fresh }
 }
 
-pub fn Fan.is_turning(self) -> Bool { @speed is some(rpm) and rpm >= @model.min_rpm }
+// A fan that only the air is turning counts as stopped, once that has been found out.
+pub fn Fan.is_turning(self) -> Bool {
+  @speed is some(rpm) and rpm >= @model.min_rpm and (not @motor.is_in_doubt or @outruns_draft())
+}
 
-pub fn Fan.is_stopped(self) -> Bool { @speed is some(rpm) and rpm < @model.min_rpm }
+pub fn Fan.is_stopped(self) -> Bool { @speed is not none and not @is_turning() }
+
+fn Fan.outruns_draft(self) -> Bool { @speed is some(rpm) and rpm > draft_limit(@profile) }
+
+// Finds out whether the motor works, within about two minutes. A slow fan is settled in seconds.
+pub fn Fan.check_motor(edit self) { @motor.begin_check() }
 
 fn Fan.turning_speed(self) -> Rpm? {
   if @is_turning() { @speed } else { none }
@@ -92,6 +102,8 @@ pub fn Fan.observe(edit self, power: Power, count: u32, elapsed: Duration) {
     @stalls.note_stall()
     @is_profile_current = false
   }
+
+  @motor.note_sample(@is_turning(), @outruns_draft())
 }
 
 // Takes a reading of the counter while the fan is being calibrated, when a stop isn't a fault.
@@ -142,6 +154,9 @@ pub fn Fan.end_calibration(edit self, calibration: Calibration, was_below_idle: 
     @tachometer = Tachometer()
     @speed = none
   }
+
+  // So does one that's slow, which is how a motor that has failed its calibration is found dead.
+  if not @outruns_draft() { @motor.doubt() }
 }
 
 pub fn Fan.offer(self) -> Offer {
@@ -158,7 +173,7 @@ pub fn Fan.power_for(self, effort: Permille) -> Power {
   claim result >= @floor()
 
   if @is_stopped() and @stalls.is_between_kicks() { return @floor() }
-  if not @is_turning() { return full_power }
+  if not @is_turning() or @motor.needs_full_power() { return full_power }
 
   top_rpm = @profile.curve.top_rpm()
   if top_rpm == 0 {
