@@ -217,6 +217,25 @@ test "a bearing that its curve shows to be worn stays on the list without its st
   expect room.driver.profile(0).first_start is none and room.faults() == [:worn]
 }
 
+// A generated run found this. Only the top of the curve is measured, where noise counts for most.
+test "a heavy fan with few pulses isn't called worn in a hot room" {
+  set_time_limit(120s)
+  fan = Fan {
+    top_rpm: F64(each(2000..2020)),
+    lag_seconds: 27.0,
+    friction: 15.0,
+    pulses_per_turn: 1,
+  }
+
+  var room = pair_of(fan, 100)
+  run_until(edit room, 90m)
+  for degrees in [30, 31, 32, 31, 32] {
+    room.degrees[0] = degrees
+    recalibrate(edit room)
+    expect room.faults().is_empty()
+  }
+}
+
 type Degrees = Int where 20 <= it <= 35
 
 // Diagnosis leans on the top of the curve, where a small error is worth many steps of power.
