@@ -57,3 +57,18 @@ test "a fan that holds its speed at both ends isn't blamed for noise there" {
 test "a fan whose curve hasn't changed is sound" (curve: Curve) {
   if curve.top_rpm() > 0 { expect diagnose(curve, curve, 0, sound) == sound }
 }
+
+type Noise = Int where -60 <= it <= 60
+
+test "so is a slow one whose speeds are only out by two pulses" (
+  noise: [Noise; 16],
+  lowest: Point,
+) {
+  slow = curve_of(40.0, 480.0)
+  var latest = curve_of(40.0, 480.0, lowest)
+  for point, edit rpm in latest.rpm {
+    if rpm > 0 { rpm = u16(Int(rpm) + noise[point]) }
+  }
+
+  expect diagnose(slow, latest, 0, sound) == sound
+}
