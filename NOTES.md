@@ -67,6 +67,7 @@ None.
 - A fan that stalls three times with no quiet week in between is spared, and a new one is ordered
   unless a worn bearing explains it.
 - A fan that has slowed, but can't be measured at low speed, orders both a bearing and a filter.
+- A curve whose ends are both within 60 rpm of the first curve's shows no fault.
 - A fan behind a clogged filter is counted as moving 60% of its air.
 - A sensor is ordered after ten minutes without a temperature, and no longer once one arrives.
 - A restart forgets recent stalls and missing sensors, which are found again if they go on.

@@ -6,6 +6,7 @@
 // some need more, so a change either way counts.
 
 import ./curve { Curve, Point, power_of, spacing, top_point }
+import ./model { rpm_per_pulse }
 
 // The changes that count as a fault, in steps of power.
 const worn_steps = 8
@@ -42,6 +43,12 @@ fn from_shape(first: Curve, latest: Curve) -> Condition? {
   fast = compare(first, bottom, top, top, latest.rpm[top])
   spread = fast.air_load - slow.air_load
   if spread < least_spread { return none }
+
+  // Telling the causes apart magnifies noise, which can be two pulses in a heavy fan.
+  is_unchanged = [lowest, top].all(
+    point => (Int(latest.rpm[point]) - Int(first.rpm[point])).abs() <= 2 * rpm_per_pulse
+  )
+  if is_unchanged { return Condition {} }
 
   air = (fast.extra_power - slow.extra_power) / spread
   friction = slow.extra_power - air * slow.air_load
