@@ -1,5 +1,6 @@
 // Fans whose motors have died, and that a draft keeps turning.
 
+import fans { Rpm }
 import fans/simulator { Fan }
 import ./makes { Draft, Make, speed_of }
 import ./room { Room, day, pair_of, recalibrate, run_until }
@@ -80,6 +81,32 @@ test "a draft that comes and goes doesn't take a dead fan off the list" {
   }
 }
 
+// Two fans that have been measured once, and will each be again after two minutes.
+fn about_to_calibrate(fan: Fan, min_rpm: Rpm, degrees: Int) -> Room {
+  var room = pair_of(fan, min_rpm)
+  while [0, 1].any(index => room.driver.profile(index).stall is none) { room.step(1s) }
+  room.degrees[0] = degrees
+  for index in 0..2 { room.driver.restore(index, room.driver.profile(index)) }
+  room
+}
+
+// A generated run found this. Speeding up and then coasting can give two blocks that agree.
+test "a motor that dies on the way to its top speed orders no filter" {
+  fan = Fan {
+    top_rpm: 3775.0,
+    lag_seconds: 9.0,
+    friction: 15.0,
+    sticking: 20.0,
+    pulses_per_turn: 1,
+  }
+
+  var room = about_to_calibrate(fan, 50, 32)
+  run_until(edit room, room.now + each(270..300) * 1s)
+  kill(edit room.rig.fans[0], each(0.0, 160.0))
+  run_until(edit room, room.now + 5m)
+  expect room.faults() == [:dead]
+}
+
 type FanNumber = Int where 0 <= it < 2
 type Degrees = Int where 20 <= it <= 35
 type Seconds = Int where 0 <= it <= 3600
@@ -94,14 +121,8 @@ test "whenever any motor dies, its partner keeps turning and just a fan is order
   seconds: Seconds,
 ) {
   set_time_limit(120s)
-  var room = pair_of(make.in_still_air(), make.min_rpm)
+  var room = about_to_calibrate(make.in_still_air(), make.min_rpm, degrees)
   partner = 1 - victim
-  while room.driver.profile(0).stall is none or room.driver.profile(1).stall is none {
-    room.step(1s)
-  }
-
-  room.degrees[0] = degrees
-  for fan in 0..2 { room.driver.restore(fan, room.driver.profile(fan)) }
   run_until(edit room, room.now + seconds * 1s)
   kill(edit room.rig.fans[victim], speed_of(draft, make))
 
