@@ -6,7 +6,7 @@
 
 import ./curve { Curve, Point, power_of, top_point }
 import ./descent { Descent }
-import ./model { Power, Rpm, full_power }
+import ./model { Power, Rpm, full_power, rpm_per_pulse }
 
 // Speeds are averaged in blocks, and a fan has settled when two in a row agree. One that never does
 // is taken at its last block, after about a minute, unless it's still closing in on its speed from
@@ -343,10 +343,14 @@ fn Hold.settled_speed(edit self, rpm: Rpm, top_rpm: Rpm) -> Int? {
   block = replace(edit @block_sum, 0) / windows_per_block
   previous = try replace(edit @last_block, block)
 
-  // Two blocks of a steady fan can differ by a pulse, which is up to 8 rpm. A heavy fan can gain
-  // that little while it's still well short of its top speed, so there no gain is allowed.
+  // Two blocks of a steady fan can differ by a pulse, which is up to 8 rpm.
   gain = block - previous
-  if gain.abs() <= 8 + block / 200 and (gain <= 0 or top_rpm > 0) { return block }
+  is_steady = gain.abs() <= 8 + block / 200
+
+  // A heavy fan can gain that little while it's still well short of its top speed, and so can one
+  // whose motor dies on the way up.
+  is_at_peak = gain <= 0 and rpm >= block - rpm_per_pulse - block / 100
+  if is_steady and (top_rpm > 0 or is_at_peak) { return block }
 
   // Cut short, a heavy fan's top speed would depend on how fast it had been going in service.
   first_gain = @first_gain else gain
