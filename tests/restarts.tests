@@ -1,4 +1,4 @@
-import fans { Profile }
+import fans { Condition, Profile }
 import json
 import ./room { Room, calibrated, new_fans }
 
@@ -30,4 +30,38 @@ test "any profile that can be restored is safe to run on" (profile: Profile, deg
     room.step(2s)
     expect room.powers()[0] >= (profile.stall else 0)
   }
+}
+
+// What the last version saved of a default fan that was first measured in a draft.
+fn saved_in_draft(rpm: u16) -> Profile {
+  var curve = calibrated([[0, 1]], new_fans(2)).driver.profile(0).curve
+  for edit speed in curve.rpm { speed = max(speed, rpm) }
+  Profile { stall: 0, curve, first_curve: curve }
+}
+
+test "a stalling power of 0 that a draft left in a saved profile orders no fan" {
+  var room = Room([[0, 1]], new_fans(2))
+  saved = saved_in_draft(each(105, 160, 400))
+  for fan in 0..2 { room.driver.restore(fan, saved) }
+  room.degrees[0] = 20
+  while room.now < 1h {
+    room.step(2s)
+    expect room.faults().is_empty()
+    for fan in 0..2 { expect (room.driver.profile(fan).stall else 35) == 35 }
+  }
+}
+
+test "a dead fan that was saved as a slow one orders just a fan" {
+  var room = calibrated([[0, 1]], new_fans(2))
+  var saved = room.driver.profile(1)
+  saved.curve.rpm.fill(160)
+  saved.condition = Condition { bearing: :suspect, filter: :suspect }
+  room.rig.fans[1].is_motor_dead = true
+  room.rig.fans[1].draft_rpm = 160.0
+  room.driver.restore(1, saved)
+  room.run(1m)
+  expect room.faults() == [:dead]
+  room.rig.fans[1].is_motor_dead = false
+  room.run(1m)
+  expect room.faults().is_empty() and room.powers()[1] < 100
 }
