@@ -28,6 +28,8 @@ None.
   moving. `restore` drops one that's within 20 steps of the stalling power, and any blame that it put
   on the bearing. The next one that's measured is then taken as sound. A higher one is kept, and
   `record_repair(fan, :new_bearing)` clears it.
+- `restore` also drops a stalling power of 0 from a fan that was slow but turning with no power, and
+  the curve and suspected faults of one that a draft could outrun at full power.
 - A draft may turn a fan at up to a tenth of its top speed. A speed that's above a ninth of that, by
   more than 30 rpm, is taken to be the motor's doing. Slower ones play no part in diagnosis.
 - Where a draft keeps a fan from stalling, no thresholds are recorded, and any from still air stand.

@@ -7,7 +7,7 @@ import ./core/curve
 import ./core/diagnosis
 import ./core/fan { Fan }
 import ./core/model { full_power }
-import ./core/profile { without_false_starts }
+import ./core/profile { without_drafts, without_false_starts }
 import ./core/report { faults_of }
 import ./core/sharing { Offer, Plan }
 import ./core/tachometer
@@ -182,7 +182,7 @@ pub fn Driver.rpm(self, fan: Size) -> Rpm? { @fans[fan].speed }
 pub fn Driver.profile(self, fan: Size) -> Profile { @fans[fan].profile }
 
 pub fn Driver.restore(edit self, fan: Size, saved: Profile) {
-  @start_over(fan, Fan(@fans[fan].model, without_false_starts(saved)))
+  @start_over(fan, Fan(@fans[fan].model, without_drafts(without_false_starts(saved))))
 }
 
 // The fan that's being calibrated, if any.

@@ -119,6 +119,26 @@ pub fn without_false_starts(saved: Profile) -> Profile {
   profile
 }
 
+// A saved profile, less what an older version measured of a draft and took for the fan's own doing.
+pub fn without_drafts(saved: Profile) -> Profile {
+  var profile = saved
+  limit = draft_limit(saved)
+  if saved.stall == 0 and 0 < saved.curve.rpm[0] <= limit {
+    profile.stall = none
+    profile.curve = saved.curve.above(limit)
+    profile.first_curve = saved.first_curve.above(limit)
+  }
+
+  // The motor was dead, and the fan was suspected of being slow.
+  if 0 < saved.curve.top_rpm() <= saved.first_curve.draft_limit() {
+    profile.curve = profile.first_curve
+    if saved.condition.bearing is :suspect { profile.condition.bearing = :sound }
+    if saved.condition.filter is :suspect { profile.condition.filter = :sound }
+  }
+
+  profile
+}
+
 // What still holds after a repair.
 pub fn repaired(profile: Profile, repair: Repair) -> Profile {
   condition = profile.condition
