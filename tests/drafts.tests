@@ -60,6 +60,7 @@ test "a fan in a draft is calibrated once, and its curve is learned" {
   }
 
   expect calibrations == [1, 1]
+  expect room.driver.profile(0).stall is none and room.powers() == [120, 120]
   for fan in 0..2 {
     expect 3920 <= room.driver.profile(fan).curve.top_rpm() <= 4080
   }

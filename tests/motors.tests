@@ -46,7 +46,27 @@ test "nor is it when the dead fan speeds up with its partner" {
   expect "{room.driver.report()}" == dead_fan_report
 }
 
-test "such a fan is found by its own weekly calibration if it has no partner" {
+test "a sound partner that's idling is settled by a few seconds of full power" {
+  var room = pair_of(Fan { draft_rpm: each(0.0, 400.0), lag_seconds: each(2.0, 30.0) }, 100)
+  room.rig.fans[1].draft_rpm = 0.0
+  room.degrees[0] = 20
+  run_until(edit room, 80m)
+  room.finish_calibration()
+  room.rig.fans[1].draft_rpm = room.rig.fans[0].draft_rpm
+  room.driver.restore(0, room.driver.profile(0))
+  while room.driver.calibrating() != 0 { room.step(1s) }
+
+  var at_full_power = 0s, least_power = 255
+  while room.driver.calibrating() == 0 {
+    if room.powers()[1] == 255 { at_full_power += 1s }
+    least_power = min(least_power, room.powers()[0])
+    room.step(1s)
+  }
+
+  expect at_full_power == 8s and least_power <= 35 and room.faults().is_empty()
+}
+
+test "a dead fan with no partner is found by its own weekly calibration" {
   set_time_limit(120s)
   var room = Room([[0], [1]], [Fan {}, Fan {}])
   room.degrees.fill(each(20, 25, 30))
