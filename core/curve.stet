@@ -1,6 +1,5 @@
 // A fan's speed at 16 evenly spaced powers, in 32 bytes.
 
-import arrays
 import ./model { Power, Rpm, full_power, rpm_per_pulse }
 
 // A position in the table. Point 0 is no power, and `top_point` is full power.
@@ -22,7 +21,12 @@ pub fn Curve.draft_limit(self) -> Rpm { @top_rpm() / 9 + rpm_per_pulse }
 
 // The same curve, with only the points that are faster than this speed.
 pub fn Curve.above(self, rpm: Int) -> Curve {
-  Curve { rpm: arrays.map(@rpm, speed => if speed > rpm { speed } else { 0 }) }
+  var curve = Curve {}
+  for point, speed in @rpm {
+    if speed > rpm { curve.rpm[point] = speed }
+  }
+
+  curve
 }
 
 // Curves are measured from full power downward. Returns how far this one got.

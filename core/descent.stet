@@ -38,6 +38,7 @@ pub fn Descent.levels_off(edit self, power: Power, rpm: Int, top_rpm: Rpm) -> Bo
   false
 }
 
+// The slow speed at which the fan last settled, if it has been slow.
 pub fn Descent.settled_rpm(self) -> Int? { @last_fall?.rpm }
 
 // The power at which the fan had already settled at this speed, if it had. The mean of a minute or
