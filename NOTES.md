@@ -1,7 +1,9 @@
 # Notes
 
 ## Open questions
-None.
+- **What if a fan wears while a draft hides its thresholds?** Figures from still air are meant to
+  stand, but a stalling power mustn't be lower than the fan's own. They stand for a fan that hasn't
+  changed, and the stalling power is raised for one that has (see below).
 
 ## Rules that must always hold
 1. A zone whose temperature is missing or stale has all its fans at full power.
@@ -14,7 +16,8 @@ None.
    hasn't changed never puts a part on the list.
 8. The starting power in a profile is one that really starts the fan from rest.
 9. A recorded stalling power is never lower than the one that the same fan has in still air, and a
-   draft that begins or ends never puts a part on the list.
+   draft that begins or ends never puts a part on the list. README.md gives the limits of this and
+   of rule 3.
 
 ## Other rules
 - A zone's only working fan never gets less power from calibration than cooling would give it. It
@@ -40,8 +43,8 @@ None.
   seen to turn it. If it needs 3 fewer than last time, its starting power is dropped.
 - A threshold only counts once it has been found twice. If it's new, or differs from the last
   calibration's, the search is repeated from close by, at most twice. A starting power agrees if it's
-  from 4 steps below the last to 2 above, and the higher is kept.
-  If they never agree, or a gust is seen, a draft is blamed.
+  from 4 steps below the last to 2 above, and the higher is kept. If they never agree, or a gust is
+  seen, a draft is blamed.
 - A fan is at rest once it has given no pulse for a minute, or for two minutes if it has moved
   again without starting. Ten seconds will do for a repeat. Being below `min_rpm` only means that it
   has stalled.
