@@ -38,6 +38,9 @@
 - Where a draft keeps a fan from stalling, no thresholds are recorded, and any from still air stand.
   The fan counts as calibrated, so they're next looked for in a week. A fan that holds one slow speed
   over its lowest powers can't be told from one in a draft.
+- A speed that a draft could give is left out of the curve if it's more than 30 rpm above the
+  straight line through the two points above it. It's measured again if the search for the stall
+  passes that power.
 - Hidden thresholds stand only while the fan's curve does. If it needs 3 more steps at low speed than
   when they were measured, its stalling power is raised to the lowest point at which its motor was
   seen to turn it. If it needs 3 fewer than last time, its starting power is dropped.

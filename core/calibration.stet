@@ -4,7 +4,7 @@
 // A draft that ends looks like a stall, and one that begins looks like a start. So a threshold only
 // counts once it has been found twice, either in the last calibration or by repeating the search.
 
-import ./curve { Curve, Point, power_of, top_point }
+import ./curve { Curve, Point, power_of, spacing, top_point }
 import ./descent { Descent }
 import ./model { Power, Rpm, full_power, rpm_per_pulse }
 
@@ -169,12 +169,23 @@ fn Calibration.sweep(edit self, point: Point, motion: Motion) {
   if point == top_point and motion is :slow(_) { return @enter(:done, full_power) }
   if @levels_off(motion, rpm) { return @blame_draft(rpm) }
 
-  @curve.rpm[point] = u16(rpm)
+  @record(point, motion, rpm)
   if point > 0 and power_of(point - 1) >= @lowest {
     @enter(:sweep(point - 1), power_of(point - 1))
   } else {
     @step_down()
   }
+}
+
+// The air's load eases as a fan slows, so its motor keeps it at or below the straight line through
+// the last two points. A slow speed that's above that line is a draft's, and is left out.
+fn Calibration.record(edit self, point: Point, motion: Motion, rpm: Int) {
+  if motion is :slow(_) {
+    if @curve.lowest_point() != point + 1 { return }
+    if rpm > @curve.rpm_at(power_of(point)) + rpm_per_pulse { return }
+  }
+
+  @curve.rpm[point] = u16(rpm)
 }
 
 fn Calibration.restart(edit self, resume_at: Power, is_turning: Bool) {
@@ -192,7 +203,12 @@ fn Calibration.find_stall(edit self, motion: Motion) {
   if @power <= @lowest { return @wait_for_stall(motion) }
 
   rpm = @hold.settled_speed(motion.rpm(), @curve.top_rpm()) else return
-  if @levels_off(motion, rpm) { @blame_draft(rpm) } else { @step_down() }
+  if @levels_off(motion, rpm) { return @blame_draft(rpm) }
+
+  // The draft that hid a point from the sweep may have ended since.
+  point = @power / spacing
+  if @power == power_of(point) and @curve.rpm[point] == 0 { @record(point, motion, rpm) }
+  @step_down()
 }
 
 // The fan still turns at the least that it may be given.

@@ -1,6 +1,6 @@
 // Sound fans in a draft that's faster than their least speed.
 
-import fans { Profile }
+import fans { Driver, Model, Profile }
 import fans/simulator { Fan }
 import ./makes { Draft, Make, speed_of, starts_at }
 import ./room { Room, day, pair_of, recalibrate, run_until }
@@ -399,4 +399,66 @@ test "a heavy fan with few pulses isn't called clogged" {
   room.degrees[0] = 20
   run_with_nothing_to_bring(edit room, room.now + 1h)
   calibrate_first_again(edit room)
+}
+
+// The draft holds the fan at 850 rpm at power 34, and ends during the next step of the sweep.
+test "a draft that ends during a calibration doesn't leave its speed in the curve" {
+  var room = pair_of(Fan {}, 100), calibrations = 0
+  room.driver = Driver(List.filled(2, Model { name: "F120", safe_power: 120 }), room.zones)
+  room.rig.fans = [Fan { top_rpm: 9000.0 }, Fan {}]
+  room.degrees[0] = 22
+  lull = each(450s, 460s)
+  while room.now < day {
+    room.rig.fans[0].draft_rpm = if lull <= room.now < lull + 15m { 0.0 } else { 850.0 }
+    before = room.driver.calibrating()
+    room.step(1s)
+    if room.driver.calibrating() == 0 and before != 0 { calibrations += 1 }
+  }
+
+  // Its motor gives about 310 rpm there.
+  profile = room.driver.profile(0)
+  expect 295 <= profile.curve.rpm_at(34) <= 325 and profile.first_curve == profile.curve
+  expect calibrations == 1
+}
+
+// What happens soon after a draft has begun to hold a fan up.
+type Upset = draft_ends | draft_changes | room_gets_hot
+
+type StrongDraft = Int where 60 <= it <= 100
+type Delay = Int where 0 <= it <= 90
+
+// A draft that's within the bend of the curve, 3% of the top speed, can't be told from the motor.
+test "no draft leaves its speed in a curve, however the calibration ends" (
+  make: Make,
+  draft: StrongDraft,
+  delay: Delay,
+  other: Draft,
+) {
+  set_time_limit(120s)
+  var still = pair_of(make.in_still_air(), make.min_rpm)
+  if each(false, true) {
+    calibrate_first(edit still)
+    still.driver.restore(0, still.driver.profile(0))
+  }
+
+  while still.driver.calibrating() != 0 { still.step(1s) }
+  var room = copy still
+  run_past_calibration(edit still)
+
+  draft_rpm = speed_of(draft, make)
+  room.rig.fans[0].draft_rpm = draft_rpm
+  while room.driver.calibrating() == 0 and room.rig.fans[0].rpm > draft_rpm { room.step(1s) }
+  upset_at = room.now + delay * 1s
+  while room.driver.calibrating() == 0 and room.now < upset_at { room.step(1s) }
+  match each(Upset.all) {
+    :draft_ends => room.rig.fans[0].draft_rpm = 0.0
+    :draft_changes => room.rig.fans[0].draft_rpm = speed_of(other, make)
+    :room_gets_hot => room.degrees[0] = 40
+  }
+
+  while room.driver.calibrating() == 0 { room.step(1s) }
+  truth = still.driver.profile(0).curve
+  for point, rpm in room.driver.profile(0).curve.rpm {
+    expect rpm <= truth.rpm_at(17 * point) + make.top_rpm * 3 / 100 + 60
+  }
 }
