@@ -7,7 +7,7 @@ import ./core/curve
 import ./core/diagnosis
 import ./core/fan { Fan }
 import ./core/model { full_power }
-import ./core/profile { without_drafts, without_false_starts }
+import ./core/profile { keeps_stall, without_drafts, without_false_starts }
 import ./core/report { faults_of }
 import ./core/sharing { Offer, Plan }
 import ./core/tachometer
@@ -85,6 +85,11 @@ pub type Driver {
   next_candidate: Size = 0,
 }
   claim @powers.size == @fans.size and @plan.demands.size == @zones.size
+  claim if @trial is some(trial) {
+    trial.fan < @fans.size and trial.calibration.keeps_to(@fans[trial.fan].stall_power())
+  }
+  // Only the caller can lower or erase a measured stalling power.
+  claim every method except [restore, record_repair, start_over] { @keeps_stalls(old @fans) }
 
 // Takes one model for each fan.
 pub fn Driver.new(models: [Model], take zones: List<Zone>) -> Driver fails MapError {
@@ -121,7 +126,7 @@ pub fn Driver.tick(edit self, now: Duration, readings: [Reading?]) uses Board {
     if is_missing_or_stale(readings, index, now, zone.max_age) { @is_at_full_power(zone) }
   }
 
-  // No fan is set below its measured stalling power.
+  // No fan is set below its measured stalling power. Driver claims that a tick can only raise that.
   claim every fan, power in @powers { power >= (@profile(fan).stall else 0) }
 
   // Calibration never stops the only working fan in a zone.
@@ -150,6 +155,11 @@ spec fn is_missing_or_stale(
   max_age: Duration,
 ) -> Bool {
   if readings.get(zone) is some(some(reading)) { now - reading.at > max_age } else { true }
+}
+
+spec fn Driver.keeps_stalls(self, before: [Fan]) -> Bool {
+  @fans.size == before.size
+    and every index, fan in before { keeps_stall(fan.profile, @profile(index)) }
 }
 
 // A fan keeps to its floor, and under calibration to a power that it's known to run on, unless
@@ -182,6 +192,8 @@ pub fn Driver.rpm(self, fan: Size) -> Rpm? { @fans[fan].speed }
 pub fn Driver.profile(self, fan: Size) -> Profile { @fans[fan].profile }
 
 pub fn Driver.restore(edit self, fan: Size, saved: Profile) {
+  claim if saved.stall is some(stall) and stall > 0 { @profile(fan).stall == stall }
+
   @start_over(fan, Fan(@fans[fan].model, without_drafts(without_false_starts(saved))))
 }
 
@@ -208,6 +220,9 @@ pub fn Driver.report(self) -> Report {
 
 // Call this for each part that's fitted to a fan. A new sensor needs no call.
 pub fn Driver.record_repair(edit self, fan: Size, repair: Repair) {
+  // A filter has nothing to do with where a fan stalls.
+  claim if repair is :new_filter { @keeps_stalls(old @fans) }
+
   @start_over(fan, @fans[fan].after(repair))
 }
 

@@ -115,7 +115,20 @@ pub type Calibration {
 
 // It won't ask for less than `lowest`, which is the stalling power that's known so far.
 pub fn Calibration.new(lowest: Power, last_start: Power? = none) -> Calibration {
+  claim result.keeps_to(lowest)
+
   Calibration { lowest, last_start }
+}
+
+// Whether it will neither ask for less than this power, nor find a lower stalling power.
+pub spec fn Calibration.keeps_to(self, least: Power) -> Bool {
+  noted = match @stage {
+    :sweep(point) => power_of(point)
+    :restart(power) | :find_start(power) | :confirm_start(power, _) | :confirm_stall(power) => power
+    :find_stall | :coast | :check_motor | :done => full_power
+  }
+
+  @power >= least and @lowest >= least and noted >= least and (@stall else least) >= least
 }
 
 pub fn Calibration.is_done(self) -> Bool { @stage is :done }
@@ -132,6 +145,10 @@ pub fn Calibration.suspected_stall(self) -> Power? {
 
 // Takes what the fan did in the latest window.
 pub fn Calibration.observe(edit self, motion: Motion) {
+  claim every least: Power {
+    if (old self).keeps_to(least) { @keeps_to(least) }
+  }
+
   @hold.windows += 1
   @hold.rpm_sum += motion.rpm()
   @hold.still_windows = if motion is :still { @hold.still_windows + 1 } else { 0 }

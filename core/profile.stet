@@ -35,8 +35,24 @@ pub Profile is Json { is_saved = true }
 
 pub type Repair = new_fan | new_bearing | new_filter
 
+// Whether a measured stalling power is still there afterward, and no lower.
+pub spec fn keeps_stall(before: Profile, after: Profile) -> Bool {
+  if before.stall is some(measured) {
+    after.stall is some(stall) and stall >= measured
+  } else {
+    true
+  }
+}
+
 // Takes in what a calibration measured, whether or not it got to the end.
 pub fn learn(edit profile: Profile, calibration: Calibration) {
+  claim if calibration.keeps_to(old profile.stall else 0) { keeps_stall(old profile, profile) }
+
+  // A stalling power that has been found isn't thrown away.
+  claim if calibration.stall is some(found) and calibration.curve.top_rpm() > 0 {
+    profile.stall == found
+  }
+
   measured = calibration.curve
   if measured.top_rpm() == 0 { return }
 
