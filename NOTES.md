@@ -70,6 +70,7 @@
 - A fan is calibrated after two minutes of steady turning from start-up or a repair, and then weekly.
   If a calibration is cut short, or the fan stalls or strays from its curve, the next comes 30
   minutes after the last, or 6 hours if the fan can't be spared.
+- A calibration that has held one power for an hour, without the speed settling, is cut short.
 - A stop during calibration only counts as the stalling power once single steps have found it, and
   the fan has restarted without a kick. If calibration is cut short in between, the fan idles above it.
 - A fan that stalls three times with no quiet week in between is spared, and a new one is ordered

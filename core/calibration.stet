@@ -4,6 +4,8 @@
 // A draft that ends looks like a stall, and one that begins looks like a start. So a threshold only
 // counts once it has been found twice, either in the last calibration or by repeating the search.
 
+must not panic
+
 import ./curve { Curve, Point, power_of, spacing, top_point }
 import ./descent { Descent }
 import ./model { Power, Rpm, full_power, rpm_per_pulse }
@@ -28,6 +30,9 @@ const windows_to_rest = windows_per_minute
 // A pulse from a fan that doesn't start may be a draft that comes and goes, so it takes longer to
 // be sure of rest after one.
 const windows_to_rest_again = 2 * windows_per_minute
+
+// Speeds that never settle could hold one power for ever, and keep the other fans from their turns.
+const most_windows = 60 * windows_per_minute
 
 // If this many repeats don't agree with the search before them, the air is too unsteady.
 const most_repeats = 2
@@ -82,16 +87,20 @@ type Stage =
   | check_motor
   | done
 
+type Repeats = Int where 0 <= it <= most_repeats
+type Windows = Int where 0 <= it <= most_windows
+
 // The samples that have come since the power last changed.
 type Hold {
-  windows: Int = 0,
+  windows: Windows = 0,
   rpm_sum: Int = 0,
   // Those in a row, up to the latest, in which the fan was still.
-  still_windows: Int = 0,
-  block_sum: Int = 0,
-  last_block: Int? = none,
+  still_windows: Windows = 0,
+  block: [Rpm; windows_per_block] = [0; windows_per_block],
+  last_block: Rpm? = none,
   first_gain: Int? = none,
 }
+  claim @still_windows <= @windows and 0 <= @rpm_sum <= @windows * 65_535
 
 pub type Calibration {
   pub readonly power: Power = full_power,
@@ -107,7 +116,7 @@ pub type Calibration {
   // The thresholds that were found last.
   lowest: Power,
   last_start: Power?,
-  repeats: Int = 0,
+  repeats: Repeats = 0,
   stage: Stage = :sweep(top_point),
   hold: Hold = Hold {},
   descent: Descent = Descent(),
@@ -149,9 +158,8 @@ pub fn Calibration.observe(edit self, motion: Motion) {
     if (old self).keeps_to(least) { @keeps_to(least) }
   }
 
-  @hold.windows += 1
-  @hold.rpm_sum += motion.rpm()
-  @hold.still_windows = if motion is :still { @hold.still_windows + 1 } else { 0 }
+  if @hold.windows == most_windows { return @enter(:done, full_power) }
+  @hold.add(motion)
   if @is_gust(motion) { return @blame_draft(motion.rpm()) }
 
   match @stage {
@@ -196,7 +204,7 @@ fn Calibration.sweep(edit self, point: Point, motion: Motion) {
 
 // The air's load eases as a fan slows, so its motor keeps it at or below the straight line through
 // the last two points. A slow speed that's above that line is a draft's, and is left out.
-fn Calibration.record(edit self, point: Point, motion: Motion, rpm: Int) {
+fn Calibration.record(edit self, point: Point, motion: Motion, rpm: Rpm) {
   if motion is :slow(_) {
     if @curve.lowest_point() != point + 1 { return }
     if rpm > @curve.rpm_at(power_of(point)) + rpm_per_pulse { return }
@@ -243,15 +251,17 @@ fn Calibration.wait_for_stall(edit self, motion: Motion) {
 }
 
 fn Calibration.level_since(self) -> Power? {
+  require @hold.windows > 0
+
   @descent.level_since(@hold.rpm_sum / @hold.windows, @curve.top_rpm())
 }
 
-fn Calibration.levels_off(edit self, motion: Motion, settled_rpm: Int) -> Bool {
+fn Calibration.levels_off(edit self, motion: Motion, settled_rpm: Rpm) -> Bool {
   motion is :slow(_) and @descent.levels_off(@power, settled_rpm, @curve.top_rpm())
 }
 
 // Gives up on the thresholds, and on the points that can't be told from a draft of this speed.
-fn Calibration.blame_draft(edit self, rpm: Int) {
+fn Calibration.blame_draft(edit self, rpm: Rpm) {
   @curve = @curve.above(rpm + @curve.top_rpm() / 64)
   @enter(:check_motor, full_power)
 }
@@ -298,19 +308,18 @@ fn Calibration.find_start(edit self, stopped_at: Power, motion: Motion) {
 fn Calibration.confirm_start(edit self, stopped_at: Power, last_sum: Int, motion: Motion) {
   match motion {
     :turning(_) | :slow(_) => @end_search(stopped_at, @power)
-    :creeping(rpm) => @creep(stopped_at, last_sum, rpm)
+    :creeping(_) => @creep(stopped_at, last_sum)
     :still => if @hold.still_windows >= windows_to_rest_again { @step_up(:find_start(stopped_at)) }
   }
 }
 
 // A heavy fan can be slow to reach its least speed, so it gets a step more each minute. If its
 // motor is turning it, and not a draft, each minute is then faster than the last.
-fn Calibration.creep(edit self, stopped_at: Power, last_sum: Int, rpm: Rpm) {
-  @hold.block_sum += rpm
+fn Calibration.creep(edit self, stopped_at: Power, last_sum: Int) {
   if @hold.windows < windows_per_minute { return }
 
-  if @hold.block_sum > last_sum {
-    @step_up(:confirm_start(stopped_at, @hold.block_sum))
+  if @hold.rpm_sum > last_sum {
+    @step_up(:confirm_start(stopped_at, @hold.rpm_sum))
   } else {
     @step_up(:confirm_stall(stopped_at))
   }
@@ -367,13 +376,21 @@ fn Calibration.enter(edit self, stage: Stage, power: Power) {
   @hold = Hold {}
 }
 
-// Adds a sample, and returns the fan's speed if it has stopped changing. `top_rpm` is 0 until that
-// has been measured.
-fn Hold.settled_speed(edit self, rpm: Rpm, top_rpm: Rpm) -> Int? {
-  @block_sum += rpm
+fn Hold.add(edit self, motion: Motion) {
+  require @windows < most_windows
+
+  @block[@windows % windows_per_block] = motion.rpm()
+  @windows += 1
+  @rpm_sum += motion.rpm()
+  @still_windows = if motion is :still { @still_windows + 1 } else { 0 }
+}
+
+// Takes the latest window's speed, and returns the fan's if it has stopped changing. `top_rpm` is 0
+// until that has been measured.
+fn Hold.settled_speed(edit self, rpm: Rpm, top_rpm: Rpm) -> Rpm? {
   if @windows % windows_per_block != 0 { return none }
 
-  block = replace(edit @block_sum, 0) / windows_per_block
+  block = @block.sum() / windows_per_block
   previous = try replace(edit @last_block, block)
 
   // Two blocks of a steady fan can differ by a pulse, which is up to 8 rpm.

@@ -75,6 +75,19 @@ test "a fan that never settles is still measured" {
   expect calibration.curve.top_rpm() == 5950
 }
 
+test "one whose speed only ever swings is given up on after an hour" {
+  var calibration = Calibration(0)
+  for window in 0..1800 {
+    // It leaps up once, and then seems to be closing in and coasting by turns.
+    rpm = if window < 4 { 1000 } else if window / 4 % 2 == 1 { 5000 } else { 4000 }
+    calibration.observe(:turning(rpm))
+    expect not calibration.is_done()
+  }
+
+  calibration.observe(:turning(4000))
+  expect calibration.is_done() and calibration.curve == Curve {}
+}
+
 test "whatever the fan does, it isn't set below a stalling power" (
   lowest: Power,
   motions: [Motion],

@@ -11,7 +11,7 @@ const steps_to_slow = 2
 // A steady fan's windows can differ by a pulse, so a gust has to add more than that.
 const gust_rpm = rpm_per_pulse + 10
 
-type Mark { power: Power, rpm: Int }
+type Mark { power: Power, rpm: Rpm }
 
 pub type Descent {
   // The last step at which the fan was clearly slower than before.
@@ -29,7 +29,7 @@ pub fn Descent.speeds_up(edit self, rpm: Rpm) -> Bool {
 }
 
 // Takes the speed at which the fan has settled, and returns true if less power no longer slows it.
-pub fn Descent.levels_off(edit self, power: Power, rpm: Int, top_rpm: Rpm) -> Bool {
+pub fn Descent.levels_off(edit self, power: Power, rpm: Rpm, top_rpm: Rpm) -> Bool {
   if @last_fall is some(mark) and rpm > mark.rpm - top_rpm / 256 {
     return mark.power - power >= steps_to_slow
   }
@@ -39,11 +39,11 @@ pub fn Descent.levels_off(edit self, power: Power, rpm: Int, top_rpm: Rpm) -> Bo
 }
 
 // The slow speed at which the fan last settled, if it has been slow.
-pub fn Descent.settled_rpm(self) -> Int? { @last_fall?.rpm }
+pub fn Descent.settled_rpm(self) -> Rpm? { @last_fall?.rpm }
 
 // The power at which the fan had already settled at this speed, if it had. The mean of a minute or
 // more has little noise, so one step is enough to tell.
-pub fn Descent.level_since(self, mean_rpm: Int, top_rpm: Rpm) -> Power? {
+pub fn Descent.level_since(self, mean_rpm: Rpm, top_rpm: Rpm) -> Power? {
   mark = try @last_fall
   if mean_rpm > mark.rpm - top_rpm / 512 { mark.power } else { none }
 }
