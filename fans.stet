@@ -84,7 +84,11 @@ pub type Driver {
   // Each tick asks one fan whether it's due for calibration, and they take turns.
   next_candidate: Size = 0,
 }
-  claim @powers.size == @fans.size and @plan.demands.size == @zones.size
+  claim @powers.size == @fans.size and @blind_times.size == @zones.size
+  claim @plan.has_sizes(@fans.size, @zones.size)
+  claim every zone in @zones {
+    every link in zone.links { link.fan < @fans.size }
+  }
   claim if @trial is some(trial) {
     trial.fan < @fans.size and trial.calibration.keeps_to(@fans[trial.fan].stall_power())
   }
@@ -104,6 +108,10 @@ pub fn Driver.new(models: [Model], take zones: List<Zone>) -> Driver fails MapEr
 }
 
 fn check_links(index: Size, links: [Link], fan_count: Size) fails MapError {
+  claim if succeeds {
+    every link in links { link.fan < fan_count }
+  }
+
   if links.is_empty() { fail :no_fans(index) }
   for at, link in links {
     if link.fan >= fan_count { fail :unknown_fan(index, link.fan) }

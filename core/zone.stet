@@ -14,6 +14,9 @@ pub type Weight = Int where 1 <= it <= 65_535
 // A fan that cools a zone. The weight is how much air it gives that zone, in any unit.
 pub data Link { fan: Size, weight: Weight = 100 }
 
+// The air from this many fans can be added up in 64 bits.
+pub const most_links = 100_000_000
+
 pub data Zone {
   name: Text,
   links: List<Link>,
@@ -22,7 +25,7 @@ pub data Zone {
   hot: Millicelsius = 35_000,
   // A reading that's older than this is stale.
   max_age: Duration = 30s,
-} where cool < hot
+} where cool < hot and links.size <= most_links
 
 // `at` is when the sensor was read, on the clock that the driver is given.
 pub data Reading { millicelsius: Int, at: Duration }
