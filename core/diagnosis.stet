@@ -86,11 +86,15 @@ fn rising_part(curve: Curve) -> (Point, Point)? {
 }
 
 fn rises_after(curve: Curve, point: Point) -> Bool {
+  require point < top_point
+
   Int(curve.rpm[point + 1]) - Int(curve.rpm[point]) > curve.top_rpm() / 64
 }
 
 // A speed outside the first curve's rising part is read from a straight line through its end.
 fn compare(first: Curve, bottom: Point, top: Point, point: Point, rpm: u16) -> Comparison {
+  require bottom < top
+
   var segment = bottom
   while segment + 1 < top and first.rpm[segment + 1] < rpm { segment += 1 }
 

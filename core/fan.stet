@@ -1,5 +1,7 @@
 // What the driver knows about one fan, and the power that follows from it.
 
+must not panic
+
 import ./calibration { Calibration, Motion }
 import ./model { Model, Power, Rpm, full_power, rpm_per_pulse }
 import ./motor { Motor }

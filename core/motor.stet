@@ -9,7 +9,8 @@ const windows_to_coast = 60
 const windows_to_probe = 4
 
 // Each holds the windows that it has lasted.
-type Check = watching(Int) | probing(Int)
+type Check = watching(Windows) | probing(Windows)
+type Windows = Int where 0 <= it < windows_to_coast
 
 pub type Motor {
   // While this is set, a fan has to be fast to count as turning.

@@ -99,6 +99,8 @@ fn review_thresholds(edit profile: Profile, measured: Curve) {
 // How much more power the fan now needs at low speed. One point of a heavy fan's curve can be a few
 // steps out, so only what also shows at three times that speed is counted.
 fn extra_power(before: Curve, now: Curve, limit: Rpm) -> Int {
+  require 3 * limit <= 65_535
+
   if before.top_rpm() <= limit { return 0 }
   slow = now.above(limit).power_for(limit) - before.above(limit).power_for(limit)
   fast = now.power_for(3 * limit) - before.power_for(3 * limit)

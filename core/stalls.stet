@@ -8,14 +8,22 @@ const quick_kicks = 3
 // since it may only be its tachometer that has failed.
 const windows_per_slow_kick = 300
 
+// A fan that misses more samples than this has had its quick kicks. The count then goes around with
+// the slow ones.
+const quick_misses = quick_kicks * windows_per_kick
+const most_misses = quick_misses + windows_per_slow_kick
+
 // A fan that stalls this often, with no quiet week in between, can't be relied on.
 const stalls_to_distrust = 3
 const quiet_time = 7 * 24h
 
+type Misses = Int where 0 <= it <= most_misses
+type StallCount = Int where 0 <= it <= stalls_to_distrust
+
 pub type Stalls {
   // Samples in a row that haven't shown the fan turning.
-  misses: Int = 0,
-  recent: Int = 0,
+  misses: Misses = 0,
+  recent: StallCount = 0,
   since_last: Duration = 0s,
 }
 
@@ -27,15 +35,21 @@ pub fn Stalls.pass_time(edit self, elapsed: Duration) {
 }
 
 pub fn Stalls.note_sample(edit self, is_turning: Bool) {
-  @misses = if is_turning { 0 } else { @misses + 1 }
+  @misses = if is_turning {
+    0
+  } else if @misses < most_misses {
+    @misses + 1
+  } else {
+    quick_misses + 1
+  }
 }
 
 pub fn Stalls.note_stall(edit self) {
-  @recent += 1
+  if not @is_frequent() { @recent += 1 }
   @since_last = 0s
 }
 
-pub fn Stalls.is_dead(self) -> Bool { @misses > quick_kicks * windows_per_kick }
+pub fn Stalls.is_dead(self) -> Bool { @misses > quick_misses }
 
 pub fn Stalls.is_frequent(self) -> Bool { @recent >= stalls_to_distrust }
 

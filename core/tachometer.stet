@@ -20,6 +20,7 @@ pub type Tachometer {
   pulses: Int = 0,
   micros: Int = 0,
 }
+  claim 0 <= @pulses < 1 << 32 and 0 <= @micros < window.micros()
 
 pub fn Tachometer.new() -> Tachometer { Tachometer {} }
 
@@ -46,12 +47,15 @@ pub fn Tachometer.observe(edit self, model: Model, count: u32, elapsed: Duration
   previous = replace(edit @last_count, count) else return :pending
   if elapsed < 0s or elapsed > longest_gap(model) { return @close(:lost) }
 
-  @pulses += pulses_between(previous, count, model.counter_bits)
-  @micros += elapsed.micros()
-  if @pulses > most_pulses(model, max(@micros, window.micros())) { return @close(:lost) }
-  if @micros < window.micros() { return :pending }
+  pulses = @pulses + pulses_between(previous, count, model.counter_bits)
+  micros = @micros + elapsed.micros()
+  if pulses > most_pulses(model, max(micros, window.micros())) { return @close(:lost) }
+  if micros < window.micros() {
+    (@pulses, @micros) = (pulses, micros)
+    return :pending
+  }
 
-  rpm = Rpm.of(@pulses * micros_per_minute / (@micros * model.pulses_per_turn))
+  rpm = Rpm.of(pulses * micros_per_minute / (micros * model.pulses_per_turn))
   @close(if rpm is some(speed) { :speed(speed) } else { :lost })
 }
 
@@ -85,5 +89,7 @@ pub proof fn wrapping_is_harmless(earlier: u32, later: u32, bits: CounterBits, p
 
 // This rounds up, since a window can catch a pulse at each of its ends.
 fn most_pulses(model: Model, micros: Int) -> Int {
+  proved require 0 <= micros <= window.micros() + longest_gap(model).micros()
+
   (model.max_rpm * model.pulses_per_turn * micros).ceil_div(micros_per_minute)
 }

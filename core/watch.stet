@@ -8,12 +8,15 @@ const windows_per_stretch = 30
 // One stretch can be off the curve just because the rotor lags behind a change of power.
 const strays_to_doubt = 3
 
+type Strays = Int where 0 <= it <= strays_to_doubt
+
 type Stretch {
   windows: Int = 0,
   rpm_sum: Int = 0,
   least_power: Power = full_power,
   most_power: Power = 0,
 }
+  claim 0 <= @windows <= windows_per_stretch and 0 <= @rpm_sum <= @windows * 65_535
 
 pub type Watch {
   stretch: Stretch = Stretch {},
@@ -21,8 +24,9 @@ pub type Watch {
   last_stretch: Stretch? = none,
   // The most power that the fan had in the last stretch, which kept it turning throughout.
   pub readonly proven_power: Power? = none,
-  strays: Int = 0,
+  strays: Strays = 0,
 }
+  claim @stretch.windows < windows_per_stretch
 
 pub fn Watch.new() -> Watch { Watch {} }
 
@@ -40,7 +44,8 @@ pub fn Watch.note_speed(edit self, rpm: Rpm, curve: Curve, fastest_draft: Rpm) {
   ended = replace(edit @stretch, Stretch {})
   before = replace(edit @last_stretch, ended) else return
   @proven_power = ended.most_power
-  @strays = if ended.strays_from(curve, before, fastest_draft) { @strays + 1 } else { 0 }
+  has_strayed = ended.strays_from(curve, before, fastest_draft)
+  @strays = if has_strayed { min(@strays + 1, strays_to_doubt) } else { 0 }
 }
 
 // Whether the fan has stopped following its curve.
