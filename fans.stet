@@ -89,6 +89,7 @@ pub type Driver {
   claim every zone in @zones {
     every link in zone.links { link.fan < @fans.size }
   }
+  claim @next_candidate < max(@fans.size, 1)
   claim if @trial is some(trial) {
     trial.fan < @fans.size and trial.calibration.keeps_to(@fans[trial.fan].stall_power())
   }
@@ -124,6 +125,9 @@ fn check_links(index: Size, links: [Link], fan_count: Size) fails MapError {
 // `now` is the time on a steady clock, such as the time since boot. `readings` has each zone's
 // latest temperature, and any that the list is too short for are missing.
 pub fn Driver.tick(edit self, now: Duration, readings: [Reading?]) uses Board {
+  // proved.stet adds that it can't panic.
+  claim terminates
+
   // Each fan's register is written once, with its entry in `powers`.
   claim Board.write_power.calls.map(call => Int(call.args.fan)) == range_list(0, @fans.size)
   claim Board.write_power.calls.map(call => call.args.power) == @powers
@@ -210,6 +214,8 @@ pub fn Driver.calibrating(self) -> Size? { @trial?.fan }
 
 // What's wrong now, and which parts would mend it.
 pub fn Driver.report(self) -> Report {
+  claim never panics
+
   var findings = List<Finding>()
   for index, fan in @fans {
     for fault in faults_of(fan) {
@@ -241,6 +247,7 @@ fn Driver.start_over(edit self, index: Size, take fan: Fan) {
 }
 
 fn Driver.observe(edit self, fan: Size, count: u32, elapsed: Duration) {
+  proved require fan < @fans.size
   claim never allocates
 
   if edit @trial is some(trial) and trial.fan == fan {

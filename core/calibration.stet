@@ -4,8 +4,6 @@
 // A draft that ends looks like a stall, and one that begins looks like a start. So a threshold only
 // counts once it has been found twice, either in the last calibration or by repeating the search.
 
-must not panic
-
 import ./curve { Curve, Point, power_of, spacing, top_point }
 import ./descent { Descent }
 import ./model { Power, Rpm, full_power, rpm_per_pulse }

@@ -1,5 +1,6 @@
 // What the driver knows about one fan, and the power that follows from it.
 
+// This covers the modules that it imports too.
 must not panic
 
 import ./calibration { Calibration, Motion }

@@ -4,8 +4,6 @@
 // zone's fans stay there. The other zones count the air that those fans give them, and do the same
 // with the fans that are left. So no fan works harder than some zone needs it to.
 
-must not panic
-
 import ./zone { Link, Permille, Zone, most_links, whole }
 
 // A failing fan trails the sound ones by half its range. So it idles until they're at half speed,
