@@ -77,14 +77,15 @@ pub type Driver {
   // How long each zone has been without a temperature.
   blind_times: List<Duration>,
   plan: Plan,
-  // What the last tick wrote to each fan.
+  // What the last tick read from each fan, and wrote to it.
+  counts: List<u32>,
   powers: List<Power>,
   last_tick: Duration? = none,
   trial: Trial? = none,
   // Each tick asks one fan whether it's due for calibration, and they take turns.
   next_candidate: Size = 0,
 }
-  claim @powers.size == @fans.size and @blind_times.size == @zones.size
+  claim @counts.size == @fans.size == @powers.size and @blind_times.size == @zones.size
   claim @plan.has_sizes(@fans.size, @zones.size)
   claim every zone in @zones {
     every link in zone.links { link.fan < @fans.size }
@@ -103,6 +104,7 @@ pub fn Driver.new(models: [Model], take zones: List<Zone>) -> Driver fails MapEr
     fans: models.map(model => Fan(model)),
     blind_times: List.filled(zones.size, 0s),
     plan: Plan(models.size, zones.size),
+    counts: List.filled(models.size, 0),
     powers: List.filled(models.size, full_power),
     zones,
   }
@@ -144,10 +146,31 @@ pub fn Driver.tick(edit self, now: Duration, readings: [Reading?]) uses Board {
   // Calibration never stops the only working fan in a zone.
   claim every fan, power in @powers { @leaves_zones_cooled(fan, power) }
 
+  // Each fan's counter is read once, into its entry in `counts`. That and the clock extend the
+  // history that `rpm` is claimed to agree with.
+  claim Board.read_pulses.calls.map(call => Int(call.args.fan)) == range_list(0, @fans.size)
+  claim Board.read_pulses.calls.map(call => call.result else 0) == @counts
+  claim @last_tick == now
+  claim every fan, before in old @fans {
+    @has_counted(fan, before, now - (old @last_tick else now), old @calibrating())
+  }
+
   elapsed = now - (replace(edit @last_tick, now) else now)
-  for index in 0..@fans.size { @observe(index, Board.read_pulses(index), elapsed) }
+  read_counts(edit @counts)
+  @observe_all(elapsed)
   @decide(now, elapsed, readings)
   write_powers(@powers)
+}
+
+fn read_counts(edit counts: [u32]) {
+  claim Board.read_pulses.calls.map(call => Int(call.args.fan)) == range_list(0, counts.size)
+  claim Board.read_pulses.calls.map(call => call.result else 0) == counts
+
+  for fan in 0..counts.size {
+    invariant Board.read_pulses.calls.map(call => call.result else 0) == counts[..fan]
+
+    counts[fan] = Board.read_pulses(fan)
+  }
 }
 
 // Unchanged powers are written too, in case a register has been reset.
@@ -174,6 +197,20 @@ spec fn Driver.keeps_stalls(self, before: [Fan]) -> Bool {
     and every index, fan in before { keeps_stall(fan.profile, @profile(index)) }
 }
 
+// Only the end of a fan's own calibration starts its history afresh.
+spec fn Driver.has_counted(
+  self,
+  fan: Size,
+  before: Fan,
+  elapsed: Duration,
+  on_trial: Size?,
+) -> Bool {
+  if fan >= @fans.size or @fans[fan].model != before.model { return false }
+  tachometer = @fans[fan].tachometer
+  tachometer.follows(before.tachometer, @counts[fan], elapsed)
+    or (on_trial == fan and tachometer.is_blank())
+}
+
 // A fan keeps to its floor, and under calibration to a power that it's known to run on, unless
 // each of its zones has another fan that's turning and is at or above its own floor.
 spec fn Driver.leaves_zones_cooled(self, fan: Size, power: Power) -> Bool {
@@ -197,7 +234,11 @@ pub fn Driver.longest_tick(self) -> Duration? {
 }
 
 // The fan's speed over the last few seconds, if that's known.
-pub fn Driver.rpm(self, fan: Size) -> Rpm? { @fans[fan].speed }
+pub fn Driver.rpm(self, fan: Size) -> Rpm? {
+  claim @fans[fan].tachometer.shows(result, @fans[fan].model)
+
+  @fans[fan].speed
+}
 
 // What has been learned about the fan. Save it whenever it changes, and `restore` it after a
 // restart, or a fan that's already worn will be taken for a sound one.
@@ -246,9 +287,26 @@ fn Driver.start_over(edit self, index: Size, take fan: Fan) {
   @fans[index] = fan
 }
 
+fn Driver.observe_all(edit self, elapsed: Duration) {
+  claim never allocates
+  claim every fan, before in old @fans { @has_counted(fan, before, elapsed, old @calibrating()) }
+  claim @trial is none or @calibrating() == old @calibrating()
+
+  for fan in 0..@fans.size {
+    invariant @fans.size == (old @fans).size
+      and (@trial is none or @calibrating() == old @calibrating())
+    invariant every done in 0..fan {
+      @has_counted(done, (old @fans)[done], elapsed, old @calibrating())
+    }
+
+    invariant every later in fan..@fans.size { identical(@fans[later], (old @fans)[later]) }
+
+    @observe(fan, @counts[fan], elapsed)
+  }
+}
+
 fn Driver.observe(edit self, fan: Size, count: u32, elapsed: Duration) {
   proved require fan < @fans.size
-  claim never allocates
 
   if edit @trial is some(trial) and trial.fan == fan {
     @fans[fan].observe_for(edit trial.calibration, count, elapsed)
@@ -260,6 +318,12 @@ fn Driver.observe(edit self, fan: Size, count: u32, elapsed: Duration) {
 
 fn Driver.decide(edit self, now: Duration, elapsed: Duration, readings: [Reading?]) {
   claim never allocates
+  claim every fan, before in old @fans {
+    fan < @fans.size
+      and @fans[fan].model == before.model
+      and (identical(@fans[fan].tachometer, before.tachometer)
+        or (old @calibrating() == fan and @fans[fan].tachometer.is_blank()))
+  }
 
   @read_temperatures(now, elapsed, readings)
   for index, fan in @fans { @plan.offers[index] = fan.offer() }

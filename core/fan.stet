@@ -23,7 +23,7 @@ const wait_if_needed = 6h
 
 pub type Fan {
   pub readonly model: Model,
-  tachometer: Tachometer = Tachometer(),
+  pub readonly tachometer: Tachometer = Tachometer(),
   // The speed in the latest window, if it's known.
   pub readonly speed: Rpm? = none,
   pub readonly stalls: Stalls = Stalls(),
@@ -35,6 +35,7 @@ pub type Fan {
   since_calibration: Duration = routine_wait,
   is_profile_current: Bool = false,
 }
+  claim @tachometer.shows(@speed, @model)
 
 // A new Fan gets full power until it's seen to turn, and is then due for calibration.
 pub fn Fan.new(take model: Model, profile: Profile = Profile {}) -> Fan { Fan { model, profile } }

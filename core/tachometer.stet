@@ -1,5 +1,6 @@
 // Turns the readings of a pulse counter, which wraps, into speeds.
 
+import ./history { Gap, is_speed_over, is_unreadable, micros_in, pulses_in }
 import ./model { CounterBits, Model, Rpm }
 
 // Pulses are counted for at least this long. With two a turn, one pulse is then worth 15 rpm.
@@ -19,10 +20,37 @@ pub type Tachometer {
   // These two cover the window so far.
   pulses: Int = 0,
   micros: Int = 0,
+  // For claims, the gaps in the last window that ended, and all those since.
+  pub readonly ended: ProofOnly<List<Gap>> = proof_only([]),
+  pub readonly open: ProofOnly<List<Gap>> = proof_only([]),
 }
   claim 0 <= @pulses < 1 << 32 and 0 <= @micros < window.micros()
 
 pub fn Tachometer.new() -> Tachometer { Tachometer {} }
+
+pub spec fn Tachometer.is_blank(self) -> Bool {
+  @last_count is none and @ended.is_empty() and @open.is_empty()
+}
+
+// Whether it's `before` with one more reading, which may have ended a window.
+pub spec fn Tachometer.follows(self, before: Tachometer, count: u32, elapsed: Duration) -> Bool {
+  if @last_count != count { return false }
+  earlier = before.last_count else return @ended == before.ended and @open == before.open
+  gaps = before.open + [Gap { earlier, later: count, micros: elapsed.micros() }]
+  (@ended == before.ended and @open == gaps) or (@ended == gaps and @open.is_empty())
+}
+
+// Whether this is the speed in the last window, and that ended less than two seconds ago.
+pub spec fn Tachometer.shows(self, speed: Rpm?, model: Model) -> Bool {
+  is_counted = @pulses == pulses_in(@open, model) and @micros == micros_in(@open)
+  is_recent = micros_in(@open) < 2_000_000 and @open.all(gap => gap.is_short(model))
+  is_right = match speed {
+    some(rpm) => is_speed_over(rpm, @ended, model)
+    none => @ended.is_empty() or is_unreadable(@ended, model)
+  }
+
+  is_counted and is_recent and is_right
+}
 
 // Takes the counter's value, `elapsed` after the last one.
 pub fn Tachometer.observe(edit self, model: Model, count: u32, elapsed: Duration) -> Sample {
@@ -44,7 +72,22 @@ pub fn Tachometer.observe(edit self, model: Model, count: u32, elapsed: Duration
 
   claim result is :pending or (@pulses == 0 and @micros == 0)
 
+  claim @follows(old self, count, elapsed)
+  claim every speed: Rpm? {
+    if (old self).shows(speed, model) {
+      match result {
+        :pending => @shows(speed, model)
+        :speed(rpm) => @shows(rpm, model)
+        :lost => @shows(none, model)
+      }
+    }
+  }
+
   previous = replace(edit @last_count, count) else return :pending
+  spec gap = Gap { earlier: previous, later: count, micros: elapsed.micros() }
+  prove gap.is_short(model) == (0s <= elapsed <= longest_gap(model))
+  prove gap.pulses(model) == pulses_between(previous, count, model.counter_bits)
+  @open = proof_only(@open + [gap])
   if elapsed < 0s or elapsed > longest_gap(model) { return @close(:lost) }
 
   pulses = @pulses + pulses_between(previous, count, model.counter_bits)
@@ -63,6 +106,8 @@ pub fn Tachometer.observe(edit self, model: Model, count: u32, elapsed: Duration
 fn Tachometer.close(edit self, sample: Sample) -> Sample {
   @pulses = 0
   @micros = 0
+  @ended = @open
+  @open = proof_only([])
   sample
 }
 
