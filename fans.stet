@@ -212,7 +212,7 @@ spec fn Driver.has_counted(
 }
 
 // A fan keeps to its floor, and under calibration to a power that it's known to run on, unless
-// each of its zones has another fan that's turning and is at or above its own floor.
+// each of its zones has another fan that's working and is at or above its own floor.
 spec fn Driver.leaves_zones_cooled(self, fan: Size, power: Power) -> Bool {
   is_safe =
     power >= @fans[fan].floor() and (@calibrating() != fan or power >= @fans[fan].proven_power())
@@ -224,7 +224,7 @@ spec fn Driver.leaves_zones_cooled(self, fan: Size, power: Power) -> Bool {
 }
 
 spec fn Driver.is_working(self, fan: Size) -> Bool {
-  fan < @fans.size and @fans[fan].is_turning() and @powers[fan] >= @fans[fan].floor()
+  fan < @fans.size and @fans[fan].is_working() and @powers[fan] >= @fans[fan].floor()
 }
 
 // Ticks have to come at least this often, or a counter could go all the way around between them.
@@ -377,7 +377,7 @@ fn Driver.can_spare(self, fan: Size) -> Bool {
       if cools(fan, zone) {
         @plan.demands[index] < whole
           and zone.links.any(
-            link => link.fan != fan and link.fan < @fans.size and @fans[link.fan].is_turning()
+            link => link.fan != fan and link.fan < @fans.size and @fans[link.fan].is_working()
           )
       }
     }

@@ -36,9 +36,17 @@ pub type Fan {
   is_profile_current: Bool = false,
 }
   claim @tachometer.shows(@speed, @model)
+  // A motor that's in doubt is only trusted again once it has outrun any draft.
+  claim every method {
+    if old @motor.is_in_doubt and not @motor.is_in_doubt { @is_too_fast_for_a_draft() }
+  }
 
 // A new Fan gets full power until it's seen to turn, and is then due for calibration.
-pub fn Fan.new(take model: Model, profile: Profile = Profile {}) -> Fan { Fan { model, profile } }
+pub fn Fan.new(take model: Model, profile: Profile = Profile {}) -> Fan {
+  claim result.motor.is_in_doubt
+
+  Fan { model, profile }
+}
 
 pub fn Fan.after(self, repair: Repair) -> Fan {
   fresh = Fan(@model, repaired(@profile, repair))
@@ -47,8 +55,22 @@ pub fn Fan.after(self, repair: Repair) -> Fan {
   if repair is :new_filter { Fan { ..fresh, stalls: @stalls, too_low: @too_low } } else { fresh }
 }
 
+// It was at or above its least speed when last measured, and that wasn't just a draft's doing.
+pub spec fn Fan.is_working(self) -> Bool {
+  rpm = @speed else return false
+  rpm >= @model.min_rpm and (not @motor.is_in_doubt or @is_too_fast_for_a_draft())
+}
+
+// NOTES.md puts this at more than 30 rpm above a ninth of its top speed.
+spec fn Fan.is_too_fast_for_a_draft(self) -> Bool {
+  top_rpm = max(@profile.curve.rpm[15], @profile.first_curve.rpm[15])
+  @speed is some(rpm) and (rpm - 30) * 9 > top_rpm
+}
+
 // A fan that only the air is turning counts as stopped, once that has been found out.
 pub fn Fan.is_turning(self) -> Bool {
+  claim result == @is_working()
+
   @speed is some(rpm) and rpm >= @model.min_rpm and (not @motor.is_in_doubt or @outruns_draft())
 }
 
