@@ -145,6 +145,9 @@ pub fn Driver.tick(edit self, now: Duration, readings: [Reading?]) uses Board {
 
   // Calibration never stops the only working fan in a zone.
   claim every fan, power in @powers { @leaves_zones_cooled(fan, power) }
+  claim every fan, before in old @fans {
+    @has_watched(fan, before, (old @powers)[fan], old @calibrating())
+  }
 
   // Each fan's counter is read once, into its entry in `counts`. That and the clock extend the
   // history that `rpm` is claimed to agree with.
@@ -211,11 +214,23 @@ spec fn Driver.has_counted(
     or (on_trial == fan and tachometer.is_blank())
 }
 
+// What a fan is known to run on comes from the powers that it was given in service, and the speeds
+// that it had. That may be forgotten, but is never made up.
+spec fn Driver.has_watched(self, fan: Size, before: Fan, power: Power, on_trial: Size?) -> Bool {
+  if fan >= @fans.size { return false }
+  @fans[fan].watch.is_blank()
+    or if on_trial == fan {
+      identical(@fans[fan].watch, before.watch)
+    } else {
+      @fans[fan].has_noted(before, power)
+    }
+}
+
 // A fan keeps to its floor, and under calibration to a power that it's known to run on, unless
 // each of its zones has another fan that's working and is at or above its own floor.
 spec fn Driver.leaves_zones_cooled(self, fan: Size, power: Power) -> Bool {
-  is_safe =
-    power >= @fans[fan].floor() and (@calibrating() != fan or power >= @fans[fan].proven_power())
+  is_sure_to_run = power == 255 or (@fans[fan].is_working() and @fans[fan].has_run_on(power))
+  is_safe = power >= @fans[fan].floor() and (@calibrating() != fan or is_sure_to_run)
   is_safe or every zone in @zones {
     if cools(fan, zone) {
       zone.links.any(link => link.fan != fan and @is_working(link.fan))
@@ -290,6 +305,10 @@ fn Driver.start_over(edit self, index: Size, take fan: Fan) {
 fn Driver.observe_all(edit self, elapsed: Duration) {
   claim never allocates
   claim every fan, before in old @fans { @has_counted(fan, before, elapsed, old @calibrating()) }
+  claim every fan, before in old @fans {
+    @has_watched(fan, before, (old @powers)[fan], old @calibrating())
+  }
+
   claim @trial is none or @calibrating() == old @calibrating()
 
   for fan in 0..@fans.size {
@@ -299,15 +318,28 @@ fn Driver.observe_all(edit self, elapsed: Duration) {
       @has_counted(done, (old @fans)[done], elapsed, old @calibrating())
     }
 
+    invariant every done in 0..fan {
+      @has_watched(done, (old @fans)[done], (old @powers)[done], old @calibrating())
+    }
+
+    invariant if old @calibrating() is some(on_trial) and on_trial >= fan {
+      @calibrating() == on_trial
+    }
+
     invariant every later in fan..@fans.size { identical(@fans[later], (old @fans)[later]) }
 
-    @observe(fan, @counts[fan], elapsed)
+    @observe(fan, elapsed)
   }
 }
 
-fn Driver.observe(edit self, fan: Size, count: u32, elapsed: Duration) {
+fn Driver.observe(edit self, fan: Size, elapsed: Duration) {
   proved require fan < @fans.size
+  claim @has_counted(fan, (old @fans)[fan], elapsed, old @calibrating())
+  claim @has_watched(fan, (old @fans)[fan], (old @powers)[fan], old @calibrating())
+  claim every other, before in old @fans { other == fan or identical(@fans[other], before) }
+  claim @calibrating() == old @calibrating() or (old @calibrating() == fan and @trial is none)
 
+  count = @counts[fan]
   if edit @trial is some(trial) and trial.fan == fan {
     @fans[fan].observe_for(edit trial.calibration, count, elapsed)
     if trial.calibration.is_done() or @fans[fan].speed is none { @end_trial() }
@@ -318,17 +350,26 @@ fn Driver.observe(edit self, fan: Size, count: u32, elapsed: Duration) {
 
 fn Driver.decide(edit self, now: Duration, elapsed: Duration, readings: [Reading?]) {
   claim never allocates
-  claim every fan, before in old @fans {
-    fan < @fans.size
-      and @fans[fan].model == before.model
-      and (identical(@fans[fan].tachometer, before.tachometer)
-        or (old @calibrating() == fan and @fans[fan].tachometer.is_blank()))
-  }
+  claim @only_forgets(old self)
 
   @read_temperatures(now, elapsed, readings)
   for index, fan in @fans { @plan.offers[index] = fan.offer() }
   if @trial is none { @consider_calibrating() }
   @choose_powers()
+}
+
+// Deciding adds nothing to a fan's history, though a calibration that ends may clear it.
+spec fn Driver.only_forgets(self, before: Driver) -> Bool {
+  @fans.size == before.fans.size
+    and every index, fan in before.fans { @fans[index].only_forgets(fan, before.has_slowed(index)) }
+}
+
+spec fn Driver.has_slowed(self, fan: Int) -> Bool {
+  @trial is some(trial) and trial.fan == fan and trial.was_below_idle
+}
+
+spec fn Driver.has_same_histories(self, before: [Fan]) -> Bool {
+  @fans.size == before.size and every index, fan in before { @fans[index].has_history_of(fan) }
 }
 
 fn Driver.read_temperatures(edit self, now: Duration, elapsed: Duration, readings: [Reading?]) {
@@ -349,6 +390,9 @@ fn Driver.read_temperatures(edit self, now: Duration, elapsed: Duration, reading
 }
 
 fn Driver.consider_calibrating(edit self) {
+  claim @has_same_histories(old @fans)
+  claim if old @trial is none and @trial is some(trial) { not trial.was_below_idle }
+
   if @fans.is_empty() { return }
   fan = @next_candidate
   @next_candidate = (fan + 1) % @fans.size
@@ -362,6 +406,8 @@ fn Driver.consider_calibrating(edit self) {
 // The sweep begins at full power and takes minutes to slow the fan. By then, a partner that only
 // the air is turning no longer counts as working.
 fn Driver.check_partners(edit self, fan: Size) {
+  claim @has_same_histories(old @fans)
+
   for zone in @zones {
     if not zone.links.any(link => link.fan == fan) { continue }
     for link in zone.links {
@@ -395,6 +441,7 @@ fn Driver.can_spare(self, fan: Size) -> Bool {
 }
 
 fn Driver.choose_powers(edit self) {
+  claim @only_forgets(old self)
   claim @plan.demands == old @plan.demands
   claim @gives_full_cooling()
   claim every fan, power in @powers { power >= @fans[fan].stall_power() }
@@ -425,6 +472,8 @@ fn may_calibrate_at(power: Power, fan: Fan, is_spared: Bool, cooling_power: Powe
 }
 
 fn Driver.end_trial(edit self) {
+  claim @only_forgets(old self)
+
   trial = @trial.take() else return
   @fans[trial.fan].end_calibration(trial.calibration, trial.was_below_idle)
 }

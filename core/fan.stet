@@ -29,13 +29,14 @@ pub type Fan {
   pub readonly stalls: Stalls = Stalls(),
   // A power that has proved too low since the fan's stalling power was last measured.
   too_low: Power? = none,
-  watch: Watch = Watch(),
+  pub readonly watch: Watch = Watch(),
   motor: Motor = Motor(),
   pub readonly profile: Profile = Profile {},
   since_calibration: Duration = routine_wait,
   is_profile_current: Bool = false,
 }
   claim @tachometer.shows(@speed, @model)
+  claim @watch.ended.is_unbroken(@model) and @watch.open.is_unbroken(@model)
   // A motor that's in doubt is only trusted again once it has outrun any draft.
   claim every method {
     if old @motor.is_in_doubt and not @motor.is_in_doubt { @is_too_fast_for_a_draft() }
@@ -104,12 +105,47 @@ pub fn Fan.idle_power(self) -> Power { max(@floor(), safely_above(@too_low else 
 
 // A power that has lately kept it turning for a minute or more. Wear may have raised its stalling
 // power since that was measured, so this is the only one that calibration can be sure of.
-pub fn Fan.proven_power(self) -> Power { @watch.proven_power else full_power }
+pub fn Fan.proven_power(self) -> Power {
+  claim result == 255 or @has_run_on(result)
+
+  @watch.proven_power else full_power
+}
+
+// It turned for a minute on no more than this power, and hasn't stopped in service since.
+pub spec fn Fan.has_run_on(self, power: Power) -> Bool {
+  @watch.ended.is_a_minute_at(power)
+    and @watch.ended.is_unbroken(@model)
+    and @watch.open.is_unbroken(@model)
+}
+
+// Whether it has noted the power that it had for a tick, and any speed that was measured then.
+pub spec fn Fan.has_noted(self, before: Fan, power: Power) -> Bool {
+  has_new_speed = @tachometer.open.is_empty() and not @tachometer.ended.is_empty()
+  @watch.follows(before.watch, power, if has_new_speed { [@speed else 0] } else { [] })
+}
+
+pub spec fn Fan.has_history_of(self, other: Fan) -> Bool {
+  @has_speed_of(other) and identical(@watch, other.watch)
+}
+
+// Whether its history is as it was, or else has been cleared. Only a fan that calibration has
+// slowed may lose its speed.
+pub spec fn Fan.only_forgets(self, before: Fan, was_slowed: Bool) -> Bool {
+  has_lost_speed = was_slowed and @model == before.model and @tachometer.is_blank()
+  @has_history_of(before) or (@watch.is_blank() and (@has_speed_of(before) or has_lost_speed))
+}
+
+spec fn Fan.has_speed_of(self, other: Fan) -> Bool {
+  @model == other.model and identical(@tachometer, other.tachometer) and @speed == other.speed
+}
 
 fn safely_above(power: Power) -> Power { min(power + stall_margin, full_power) }
 
 // Takes a reading of the counter while the fan is in service, and the power that it has had.
 pub fn Fan.observe(edit self, power: Power, count: u32, elapsed: Duration) {
+  claim @tachometer.follows(old @tachometer, count, elapsed)
+  claim @watch.is_blank() or @has_noted(old self, power)
+
   was_turning = @is_turning()
   @watch.note_power(power)
   if not @measure(count, elapsed) { return }
@@ -168,6 +204,8 @@ pub fn Fan.is_due(self, can_be_spared: Bool) -> Bool {
 }
 
 pub fn Fan.end_calibration(edit self, calibration: Calibration, was_below_idle: Bool) {
+  claim @only_forgets(old self, was_below_idle)
+
   learn(edit @profile, calibration)
   if calibration.stall is not none { @too_low = none }
   if calibration.suspected_stall() is some(power) { @too_low = max(power, @too_low else power) }

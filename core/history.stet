@@ -48,3 +48,16 @@ pub proof fn no_pulse_is_lost(gap: Gap, model: Model, pulses: Int) {
 
   claim gap.pulses(model) == pulses
 }
+
+// The powers that a fan had over some ticks, and the speeds of the windows that ended in them.
+pub spec data Spell { powers: List<Int> = [], speeds: List<Int> = [] }
+
+// Whether the fan was at or above its least speed each time.
+pub spec fn Spell.is_unbroken(self, model: Model) -> Bool {
+  every rpm in @speeds { rpm >= model.min_rpm }
+}
+
+// Whether it lasted for 30 windows, which is a minute or more, on no more than this power.
+pub spec fn Spell.is_a_minute_at(self, most: Int) -> Bool {
+  @speeds.size >= 30 and every power in @powers { power <= most }
+}

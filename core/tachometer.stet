@@ -24,6 +24,7 @@ pub type Tachometer {
   pub readonly ended: ProofOnly<List<Gap>> = proof_only([]),
   pub readonly open: ProofOnly<List<Gap>> = proof_only([]),
 }
+  claim if @last_count is none { @is_blank() }
   claim 0 <= @pulses < 1 << 32 and 0 <= @micros < window.micros()
 
 pub fn Tachometer.new() -> Tachometer { Tachometer {} }

@@ -1,6 +1,7 @@
 // Follows a fan that's turning in service, in stretches of about a minute.
 
 import ./curve { Curve }
+import ./history { Spell }
 import ./model { Power, Rpm, full_power }
 
 const windows_per_stretch = 30
@@ -25,22 +26,41 @@ pub type Watch {
   // The most power that the fan had in the last stretch, which kept it turning throughout.
   pub readonly proven_power: Power? = none,
   strays: Strays = 0,
+  // For claims, the last stretch and all that has happened since.
+  pub readonly ended: ProofOnly<Spell> = proof_only(Spell {}),
+  pub readonly open: ProofOnly<Spell> = proof_only(Spell {}),
 }
-  claim @stretch.windows < windows_per_stretch
+  claim @open.speeds.size == @stretch.windows < windows_per_stretch
+  claim every power in @open.powers { power <= @stretch.most_power }
+  claim if @proven_power is some(power) {
+    @last_stretch is not none and @ended.is_a_minute_at(power)
+  }
 
 pub fn Watch.new() -> Watch { Watch {} }
 
+pub spec fn Watch.is_blank(self) -> Bool { @ended == Spell {} and @open == Spell {} }
+
+// Whether it's `before` with one more tick, which may have ended a window and a stretch.
+pub spec fn Watch.follows(self, before: Watch, power: Power, speeds: [Int]) -> Bool {
+  spell = Spell { powers: before.open.powers + [power], speeds: before.open.speeds + speeds }
+  (@ended == before.ended and @open == spell) or (@ended == spell and @open == Spell {})
+}
+
 pub fn Watch.note_power(edit self, power: Power) {
+  @open = proof_only(Spell { ..@open, powers: @open.powers + [power] })
   @stretch.least_power = min(@stretch.least_power, power)
   @stretch.most_power = max(@stretch.most_power, power)
 }
 
 // Counts a window in which the fan turned.
 pub fn Watch.note_speed(edit self, rpm: Rpm, curve: Curve, fastest_draft: Rpm) {
+  @open = proof_only(Spell { ..@open, speeds: @open.speeds + [rpm] })
   @stretch.windows += 1
   @stretch.rpm_sum += rpm
   if @stretch.windows < windows_per_stretch { return }
 
+  @ended = @open
+  @open = proof_only(Spell {})
   ended = replace(edit @stretch, Stretch {})
   before = replace(edit @last_stretch, ended) else return
   @proven_power = ended.most_power
