@@ -134,10 +134,10 @@ pub fn Driver.tick(edit self, now: Duration, readings: [Reading?]) uses Board {
   claim Board.write_power.calls.map(call => Int(call.args.fan)) == range_list(0, @fans.size)
   claim Board.write_power.calls.map(call => call.args.power) == @powers
 
-  // A zone with a missing or stale temperature gets full cooling.
+  // A zone with a missing or stale temperature gets full cooling, and so does a hot one.
   claim identical(@zones, old @zones)
   claim every index, zone in @zones {
-    if is_missing_or_stale(readings, index, now, zone.max_age) { @is_at_full_power(zone) }
+    if needs_full_cooling(zone, index, readings, now) { @is_at_full_power(zone) }
   }
 
   // No fan is set below its measured stalling power. Driver claims that a tick can only raise that.
@@ -186,13 +186,11 @@ fn write_powers(powers: [Power]) {
 
 spec fn cools(fan: Int, zone: Zone) -> Bool { zone.links.any(link => link.fan == fan) }
 
-spec fn is_missing_or_stale(
-  readings: [Reading?],
-  zone: Int,
-  now: Duration,
-  max_age: Duration,
-) -> Bool {
-  if readings.get(zone) is some(some(reading)) { now - reading.at > max_age } else { true }
+// A temperature that's dated in the future, or that no sensor could give, counts as missing.
+spec fn needs_full_cooling(zone: Zone, index: Int, readings: [Reading?], now: Duration) -> Bool {
+  some(some(reading)) = readings.get(index) else return true
+  is_fresh = 0s <= now - reading.at <= zone.max_age
+  not (is_fresh and -55_000 <= reading.millicelsius < zone.hot)
 }
 
 spec fn Driver.keeps_stalls(self, before: [Fan]) -> Bool {
@@ -374,7 +372,7 @@ spec fn Driver.has_same_histories(self, before: [Fan]) -> Bool {
 
 fn Driver.read_temperatures(edit self, now: Duration, elapsed: Duration, readings: [Reading?]) {
   claim every index, zone in @zones {
-    if is_missing_or_stale(readings, index, now, zone.max_age) { @plan.demands[index] == whole }
+    if needs_full_cooling(zone, index, readings, now) { @plan.demands[index] == whole }
   }
 
   for index, zone in @zones {
