@@ -149,6 +149,9 @@ pub fn Driver.tick(edit self, now: Duration, readings: [Reading?]) uses Board {
     @has_watched(fan, before, (old @powers)[fan], old @calibrating())
   }
 
+  // A fan in service that isn't known to be working is kicked.
+  claim @kicks_stalled_fans()
+
   // Each fan's counter is read once, into its entry in `counts`. That and the clock extend the
   // history that `rpm` is claimed to agree with.
   claim Board.read_pulses.calls.map(call => Int(call.args.fan)) == range_list(0, @fans.size)
@@ -238,6 +241,12 @@ spec fn Driver.leaves_zones_cooled(self, fan: Size, power: Power) -> Bool {
 
 spec fn Driver.is_working(self, fan: Size) -> Bool {
   fan < @fans.size and @fans[fan].is_working() and @powers[fan] >= @fans[fan].floor()
+}
+
+spec fn Driver.kicks_stalled_fans(self) -> Bool {
+  every index, fan in @fans {
+    @calibrating() == index or fan.is_kicked_if_stalled(@powers[index])
+  }
 }
 
 // Ticks have to come at least this often, or a counter could go all the way around between them.
@@ -439,6 +448,7 @@ fn Driver.can_spare(self, fan: Size) -> Bool {
 }
 
 fn Driver.choose_powers(edit self) {
+  claim @kicks_stalled_fans()
   claim @only_forgets(old self)
   claim @plan.demands == old @plan.demands
   claim @gives_full_cooling()
@@ -490,6 +500,7 @@ fn Driver.plan_cooling(edit self) {
   claim @plan.demands == old @plan.demands
   claim @gives_full_cooling()
   claim every fan, power in @powers { power >= @fans[fan].floor() }
+  claim every fan, power in @powers { @fans[fan].is_kicked_if_stalled(power) }
 
   @plan.solve(@zones)
   for index, fan in @fans { @powers[index] = fan.power_for(@plan.effort(index)) }

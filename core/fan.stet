@@ -120,8 +120,12 @@ pub spec fn Fan.has_run_on(self, power: Power) -> Bool {
 
 // Whether it has noted the power that it had for a tick, and any speed that was measured then.
 pub spec fn Fan.has_noted(self, before: Fan, power: Power) -> Bool {
-  has_new_speed = @tachometer.open.is_empty() and not @tachometer.ended.is_empty()
-  @watch.follows(before.watch, power, if has_new_speed { [@speed else 0] } else { [] })
+  @watch.follows(before.watch, power, if @has_new_speed() { [@speed else 0] } else { [] })
+}
+
+// Whether the latest reading ended a window.
+spec fn Fan.has_new_speed(self) -> Bool {
+  @tachometer.open.is_empty() and not @tachometer.ended.is_empty()
 }
 
 pub spec fn Fan.has_history_of(self, other: Fan) -> Bool {
@@ -145,6 +149,7 @@ fn safely_above(power: Power) -> Power { min(power + stall_margin, full_power) }
 pub fn Fan.observe(edit self, power: Power, count: u32, elapsed: Duration) {
   claim @tachometer.follows(old @tachometer, count, elapsed)
   claim @watch.is_blank() or @has_noted(old self, power)
+  claim if (old @stalls).is_between_kicks() and @has_new_speed() { not @stalls.is_between_kicks() }
 
   was_turning = @is_turning()
   @watch.note_power(power)
@@ -234,7 +239,7 @@ pub fn Fan.offer(self) -> Offer {
 
 // The power for a share of its top speed. A fan that isn't known to be turning is kicked.
 pub fn Fan.power_for(self, effort: Permille) -> Power {
-  claim result >= @floor()
+  claim result >= @floor() and @is_kicked_if_stalled(result)
 
   if @is_stopped() and @stalls.is_between_kicks() { return @floor() }
   if not @is_turning() or @motor.needs_full_power() { return full_power }
@@ -245,6 +250,11 @@ pub fn Fan.power_for(self, effort: Permille) -> Power {
   }
 
   max(@profile.curve.power_for((effort * top_rpm).ceil_div(whole)), @idle_power())
+}
+
+// Full power is only let up between kicks, which `observe` claims is for one window at a time.
+pub spec fn Fan.is_kicked_if_stalled(self, power: Power) -> Bool {
+  @is_working() or power == 255 or (@speed is not none and @stalls.is_between_kicks())
 }
 
 // Until it has a curve, a fan's speed is taken to be in proportion to its power.
