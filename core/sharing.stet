@@ -75,8 +75,14 @@ pub fn Plan.solve(edit self, zones: [Zone]) {
   claim @has_sizes(@offers.size, zones.size)
   claim terminates
 
+  // A zone gets the air that it needs, or else all that its fans can give.
+  claim @offers == old @offers and @demands == old @demands
+  claim every index, zone in zones { @serves(zone.links, @demands[index], 0) }
+
   @fan_levels.fill(none)
   for index, zone in zones {
+    invariant every done in 0..index { @is_on_course(done, zones[done].links) }
+
     @zone_bounds[index] = @level_needed(zone.links, @demands[index], top_level)
   }
 
@@ -84,7 +90,9 @@ pub fn Plan.solve(edit self, zones: [Zone]) {
   // only the highest has to be worked out again.
   while @neediest_zone() is some((index, bound)) {
     decreases @zone_bounds.sum(waiting => (waiting else -1) + 1)
+    invariant every other, zone in zones { @is_on_course(other, zone.links) }
 
+    spec before = self
     links = zones[index].links
     level = @level_needed(links, @demands[index], bound)
     if level < bound {
@@ -93,13 +101,84 @@ pub fn Plan.solve(edit self, zones: [Zone]) {
     }
 
     @zone_bounds[index] = none
-    for link in links { @fan_levels[link.fan] = @fan_levels[link.fan] else level }
+    settle(edit @fan_levels, links, level)
+    prove every other in 0..zones.size { (before.zone_bounds[other] else 0) <= level }
+    prove every other, zone in zones { @is_on_course(other, zone.links) } by {
+      prove every link in zone.links {
+        (before.fan_levels[link.fan] else before.zone_bounds[other] else 0)
+          <= (@fan_levels[link.fan] else @zone_bounds[other] else 0)
+      }
+
+      more_effort_serves(
+        before,
+        before.zone_bounds[other] else 0,
+        self,
+        @zone_bounds[other] else 0,
+        zone.links,
+        @demands[other],
+      )
+    }
   }
+}
+
+// Puts those of a zone's fans that aren't settled yet at this level.
+fn settle(edit levels: [Level?], links: [Link], level: Level) {
+  proved require every link in links { link.fan < levels.size }
+  claim every link in links { levels[link.fan] is not none }
+  claim every fan, was in old levels {
+    levels[fan] == was or (was is none and levels[fan] == level)
+  }
+
+  for link in links { levels[link.fan] = levels[link.fan] else level }
+}
+
+// The speed of a fan, if those that aren't settled are put at this level.
+spec fn Plan.speed_of(self, fan: Size, level: Level) -> Int {
+  if fan >= @offers.size or fan >= @fan_levels.size { return 0 }
+  @offers[fan].effort_at(@fan_levels[fan] else level)
+}
+
+spec fn Plan.air_from(self, link: Link, level: Level) -> Int {
+  link.weight * (@offers.get(link.fan)?.strength else 0) * @speed_of(link.fan, level)
+}
+
+// Whether a zone's fans then meet its demand, or are all at top speed.
+pub spec fn Plan.serves(self, links: [Link], demand: Permille, level: Level) -> Bool {
+  links.sum(link => @air_from(link, level)) >= links.sum(link => link.weight) * 1000 * demand
+    or every link in links { @speed_of(link.fan, level) == 1000 }
+}
+
+// A zone that's waiting would be served at its bound, and any other is served already.
+spec fn Plan.is_on_course(self, zone: Int, links: [Link]) -> Bool {
+  0 <= zone < min(@demands.size, @zone_bounds.size)
+    and @serves(links, @demands[zone], @zone_bounds[zone] else 0)
+}
+
+proof fn more_effort_serves(
+  before: Plan,
+  from: Level,
+  after: Plan,
+  to: Level,
+  links: [Link],
+  demand: Permille,
+) {
+  require before.offers == after.offers, before.serves(links, demand, from)
+  require every link in links {
+    before.speed_of(link.fan, from) <= after.speed_of(link.fan, to)
+  }
+
+  claim after.serves(links, demand, to)
+
+  sum_le(links, link => before.air_from(link, from), link => after.air_from(link, to))
 }
 
 fn Plan.neediest_zone(self) -> (Size, Level)? {
   claim if result is some((index, level)) {
     index < @zone_bounds.size and @zone_bounds[index] == level
+  }
+
+  claim every bound in @zone_bounds {
+    if bound is some(waiting) { result is some((_, level)) and waiting <= level }
   }
 
   var neediest = 0, highest = -1
@@ -113,6 +192,8 @@ fn Plan.neediest_zone(self) -> (Size, Level)? {
 // The least level, up to `bound`, at which a zone's unsettled fans make up what it needs.
 fn Plan.level_needed(self, links: [Link], demand: Permille, bound: Level) -> Level {
   proved require @knows(links)
+  claim result <= bound
+  claim if @serves(links, demand, bound) { @serves(links, demand, result) }
 
   needed = air_needed(links, demand)
   if bound == 0 or @air_at(links, bound - 1) < needed { return bound }
@@ -128,6 +209,7 @@ fn Plan.level_needed(self, links: [Link], demand: Permille, bound: Level) -> Lev
 
 fn Plan.air_at(self, links: [Link], level: Level) -> Int {
   proved require @knows(links)
+  claim result == links.sum(link => @air_from(link, level))
 
   links.sum(link => {
     offer = @offers[link.fan]
