@@ -4,6 +4,11 @@
 - **What if a fan wears while a draft hides its thresholds?** Figures from still air are meant to
   stand, but a stalling power mustn't be lower than the fan's own. They stand for a fan that hasn't
   changed, and the stalling power is raised for one that has (see below).
+- **Should a guess at a fan's speed err on the slow side?** Below the part of its curve that could be
+  measured, a fan is taken to follow its old curve, or else a straight line. Both can be too hopeful,
+  so a zone can get less air than rule 5 asks until the fan is measured lower: 3% of a worn fan's top
+  speed in one test, and about a tenth if only its top was measured. The zone then warms, and asks
+  for more. The guesses are unchanged, since wear in a draft is judged from the same curve.
 
 ## Rules that must always hold
 1. A zone whose temperature is missing or stale has all its fans at full power.

@@ -65,8 +65,12 @@ pub fn run_until(edit room: Room, time: Duration) {
 }
 
 // Restoring a fan's own profile brings on a calibration.
+pub fn Room.make_due(edit self) {
+  for fan in 0..@rig.fans.size { @driver.restore(fan, @driver.profile(fan)) }
+}
+
 pub fn recalibrate(edit room: Room) {
-  for fan in 0..2 { room.driver.restore(fan, room.driver.profile(fan)) }
+  room.make_due()
   run_until(edit room, room.now + 1h)
 }
 

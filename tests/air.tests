@@ -1,0 +1,72 @@
+// Checks the air that the simulated fans really move against what each zone's temperature calls
+// for.
+
+import fans/simulator { Fan }
+import ./makes { Friction, TopRpm }
+import ./room { Room, calibrated }
+
+type Degrees = Int where 20 <= it <= 30
+type Health = sound | worn | clogged | seized
+
+data Unit { top_rpm: TopRpm, friction: Friction, health: Health }
+
+const map: List<List<Size>> = [[0, 1], [1, 2], [2, 3, 0]]
+
+fn Unit.when_new(self) -> Fan {
+  Fan { top_rpm: F64(@top_rpm), friction: F64(@friction), sticking: F64(@friction) + 30.0 }
+}
+
+// A zone needs a tenth of its fans' air for each degree over 20. A curve may be 1% out.
+fn is_short_of_air(room: Room, fans: [Size], degrees: Int) -> Bool {
+  share = fans.sum(fan => room.rig.fans[fan].airflow()) / F64(fans.size)
+  has_more = fans.any(fan => room.rig.fans[fan].power < 255 and not room.rig.fans[fan].is_seized)
+  has_more and share < F64(degrees - 20) / 10.0 - 0.01
+}
+
+test "each zone gets its air or all that its fans have, even during calibration" (
+  units: [Unit; 4],
+  degrees: [Degrees; 3],
+) {
+  set_time_limit(120s)
+  var room = calibrated(map, units[..].map(unit => unit.when_new()))
+
+  // Each fan's whole curve is measured as it is now, while it still has partners.
+  for fan, unit in units {
+    if unit.health is :worn { room.rig.fans[fan].wear = 30.0 }
+    if unit.health is :clogged { room.rig.fans[fan].clog = 0.5 }
+  }
+
+  room.degrees.fill(20)
+  room.make_due()
+  room.run(90m)
+
+  for fan, unit in units { room.rig.fans[fan].is_seized = unit.health is :seized }
+  for zone in 0..3 { room.degrees[zone] = degrees[zone] }
+  room.make_due()
+  var short_for = [0s; 3]
+  for _ in 0..3600 {
+    room.step(1s)
+    for zone, fans in map {
+      is_short = is_short_of_air(room, fans, degrees[zone])
+      short_for[zone] = if is_short { short_for[zone] + 1s } else { 0s }
+
+      // A rotor takes this long to pick up more work.
+      expect short_for[zone] <= 15s
+    }
+  }
+}
+
+// The fan can't be spared, so the foot of its curve is a guess from the old one (see NOTES.md).
+test "a worn fan that gives less than was guessed makes up the air once it's measured lower" {
+  fan = Fan { top_rpm: 2000.0, friction: 15.0, sticking: 45.0 }
+  var room = calibrated([[0, 1]], [fan, fan])
+  room.rig.fans[0].wear = 30.0
+  room.rig.fans[1].is_seized = true
+  room.make_due()
+  room.run(90m)
+  room.degrees[0] = 21
+  room.run(1m)
+  expect room.rig.fans[0].airflow() >= 0.2 - 0.03
+  room.run(6h)
+  expect not is_short_of_air(room, [0, 1], 21)
+}
