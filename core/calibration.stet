@@ -200,15 +200,9 @@ fn Calibration.sweep(edit self, point: Point, motion: Motion) {
   }
 }
 
-// The air's load eases as a fan slows, so its motor keeps it at or below the straight line through
-// the last two points. A slow speed that's above that line is a draft's, and is left out.
+// A slow speed that the curve doesn't lead to is a draft's, and is left out.
 fn Calibration.record(edit self, point: Point, motion: Motion, rpm: Rpm) {
-  if motion is :slow(_) {
-    if @curve.lowest_point() != point + 1 { return }
-    if rpm > @curve.rpm_at(power_of(point)) + rpm_per_pulse { return }
-  }
-
-  @curve.rpm[point] = u16(rpm)
+  if motion is not :slow(_) or @curve.leads_to(point, rpm) { @curve.rpm[point] = u16(rpm) }
 }
 
 fn Calibration.restart(edit self, resume_at: Power, is_turning: Bool) {

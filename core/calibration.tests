@@ -102,3 +102,39 @@ test "whatever the fan does, it isn't set below a stalling power" (
     }
   }
 }
+
+// Follows a calibration of this fan until it asks for a power.
+fn swept_to(power: Power) -> Calibration {
+  var fan = Ideal { stall: 10, start: 40 }, calibration = Calibration(0)
+  while calibration.power > power { calibration.observe(fan.speed_at(calibration.power)) }
+  calibration
+}
+
+fn Calibration.hold_at(edit self, motion: Motion) {
+  power = @power
+  while @power == power and not @is_done() { @observe(motion) }
+}
+
+test "a slow speed is left out if it's above the line of the curve, and so are those below it" {
+  // The line gives 965 rpm at power 51.
+  (rpm, expected) = each((995, [0, 700, 995]), (996, [0, 0, 0]))
+  var calibration = swept_to(51)
+  calibration.hold_at(:slow(rpm))
+  calibration.hold_at(:slow(700))
+  expect calibration.power == 17 and calibration.curve.rpm[1..4].map(it => Int(it)) == expected
+}
+
+test "no curve is kept from a fan whose motor has died under it" {
+  var calibration = swept_to(102)
+  while not calibration.is_done() { calibration.observe(:slow(400)) }
+  expect calibration.curve == Curve {} and not calibration.is_in_draft
+}
+
+test "a stall that has been found once is suspected all through its repeat" {
+  var fan = Ideal { stall: 35, start: 61 }, calibration = Calibration(0), has_stopped = false
+  while not calibration.is_done() {
+    if calibration.suspected_stall() is not none { has_stopped = true }
+    if has_stopped { expect calibration.suspected_stall() == 35 }
+    calibration.observe(fan.speed_at(calibration.power))
+  }
+}

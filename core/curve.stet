@@ -29,6 +29,14 @@ pub fn Curve.above(self, rpm: Int) -> Curve {
   curve
 }
 
+// Whether the motor could give this speed at a point. The air's load eases as a fan slows, which
+// keeps it at or below the straight line through the two points above.
+pub fn Curve.leads_to(self, point: Point, rpm: Rpm) -> Bool {
+  if point + 2 > top_point { return false }
+  (next, beyond) = (Int(@rpm[point + 1]), Int(@rpm[point + 2]))
+  next > 0 and beyond > 0 and rpm <= 2 * next - beyond + rpm_per_pulse
+}
+
 // Curves are measured from full power downward. Returns how far this one got.
 pub fn Curve.lowest_point(self) -> Point? {
   gap = @rpm.find_last_where(rpm => rpm == 0) else return 0

@@ -1,6 +1,6 @@
 import fans { Driver, Model, Profile }
 import fans/simulator { Fan }
-import ./room { Room, calibrated, new_fans }
+import ./room { Room, calibrated, new_fans, recalibrate }
 
 test "each fan's own thresholds and curve are learned" {
   lag_seconds = each(1.0, 2.0, 5.0)
@@ -168,4 +168,19 @@ test "a fan stays above the power that stopped it, even if its calibration is th
   room.degrees[0] = 10
   room.step(2s)
   expect room.driver.profile(fan).stall == 100 and room.powers()[fan] == 117 + 8
+}
+
+test "a stopped fan whose counter turns to noise isn't left stopped" {
+  var room = pair_with_one_stopped()
+  stopped = room.driver.calibrating() else panic("a fan is being calibrated")
+  room.rig.fans[stopped].counter += 30_000
+  room.step(2s)
+  expect room.driver.calibrating() != stopped and room.powers()[stopped] == 255
+}
+
+test "a curve keeps no point at which the fan now stalls" {
+  var room = calibrated([[0, 1]], new_fans(2))
+  room.rig.fans[0].wear = 17.0
+  recalibrate(edit room)
+  expect room.driver.profile(0).stall == 53 and room.driver.profile(0).curve.lowest_point() == 4
 }

@@ -3,7 +3,7 @@
 import fans { Rpm }
 import fans/simulator { Fan }
 import ./makes { Draft, Make, speed_of }
-import ./room { Room, day, pair_of, recalibrate, run_until }
+import ./room { Room, calibrated, day, new_fans, pair_of, recalibrate, run_until }
 
 const dead_fan_report = """
   Bring:
@@ -158,4 +158,29 @@ test "whenever any motor dies, its partner keeps turning and just a fan is order
   }
 
   expect room.driver.report().findings.map(it => it.place) == [:fan(victim)]
+}
+
+test "every partner is checked, in each of a fan's zones" {
+  map: List<List<Size>> = if each(false, true) { [[0, 1, 2]] } else { [[0, 1], [0, 2]] }
+  var room = calibrated(map, new_fans(3))
+  room.degrees.fill(20)
+  if map.size == 1 { kill(edit room.rig.fans[1], 160.0) }
+  kill(edit room.rig.fans[2], 160.0)
+  room.driver.restore(0, room.driver.profile(0))
+  for _ in 0..1800 {
+    room.step(1s)
+    expect room.rig.fans[0].rpm >= 100.0
+  }
+}
+
+test "a heavy partner that's still coasting when a calibration begins isn't counted on" {
+  var room = about_to_calibrate(Fan { lag_seconds: 30.0 }, 100, 22)
+  while room.driver.calibrating() is none { room.step(1s) }
+  fan = room.driver.calibrating() else panic("a fan is being calibrated")
+  room.rig.fans[1 - fan].rpm = 4000.0
+  kill(edit room.rig.fans[1 - fan], 400.0)
+  for _ in 0..1800 {
+    room.step(1s)
+    expect room.rig.fans[fan].rpm >= 100.0
+  }
 }
