@@ -64,3 +64,24 @@ test "a first curve that was cut short by heat is completed later" {
   room.run(1h)
   expect room.driver.profile(0).first_curve.lowest_point() == 3
 }
+
+test "a badly worn bearing orders no filter" {
+  var room = calibrated([[0, 1]], new_fans(2))
+  room.rig.fans[0].wear = each(45.0, 60.0, 75.0)
+  room.run(2h)
+  expect room.faults() == [:worn]
+}
+
+test "a calibration that's cut short is retried in 30 minutes, or 6 hours if the fan is needed" {
+  (degrees, wait) = each((22, 30m), (29, 6h))
+  var room = Room([[0, 1]], new_fans(2))
+  room.degrees[0] = 29
+  while room.driver.calibrating() != 0 { room.step(1s) }
+  while room.driver.calibrating() == 0 { room.step(1s) }
+  ended = room.now
+  while room.driver.calibrating() is not none { room.step(1s) }
+
+  room.degrees[0] = degrees
+  while room.driver.calibrating() != 0 { room.step(1s) }
+  expect wait <= room.now - ended <= wait + 2s
+}

@@ -63,3 +63,23 @@ test "a map with a mistake is refused" {
     0,
   )
 }
+
+test "the narrowest counter sets the longest tick" {
+  narrow = Model { ..model, counter_bits: 8, max_rpm: 6000 }
+  expect Driver([model, narrow, model], []).longest_tick() == 1275ms
+}
+
+test "a clock that goes back puts off neither a calibration nor a sensor's report" {
+  var room = Room([[0, 1], [2]], new_fans(3))
+  room.degrees[1] = none
+  room.run(1m)
+  room.step(-24h)
+  room.run(10m)
+  expect room.faults() == [:no_reading] and room.driver.calibrating() is not none
+}
+
+test "a room with no fans can be ticked" {
+  var room = Room([], [])
+  room.run(10s)
+  expect room.faults().is_empty() and room.driver.longest_tick() is none
+}

@@ -58,3 +58,13 @@ test "a repair ends that fan's calibration" {
   room.step(2s)
   expect room.driver.calibrating() != fan and room.powers()[fan] == 255
 }
+
+test "a new bearing isn't judged by the old one's starting power, or driven by its curve" {
+  var room = worn_and_clogged()
+  room.rig.fans[0].wear = 0.0
+  room.rig.fans[0].sticking = 75.0
+  room.driver.record_repair(0, :new_bearing)
+  expect room.driver.profile(0).curve == room.driver.profile(0).first_curve
+  room.run(30m)
+  expect room.driver.profile(0).start == 76 and room.faults() == [:clogged]
+}

@@ -1,4 +1,4 @@
-import ./room { Room, new_fans }
+import ./room { Room, calibrated, new_fans, week }
 
 fn pair_at(degrees: Int) -> Room {
   var room = Room([[0, 1]], new_fans(2))
@@ -77,4 +77,38 @@ test "a fan can still be kicked after stalls have raised its idle to full power"
   }
 
   expect room.powers() == [255]
+}
+
+fn jam(edit room: Room, times: Int) {
+  for _ in 0..times {
+    room.rig.fans[0].kicks_to_free = 1
+    room.run(1m)
+  }
+}
+
+test "a stall raises a fan's idle until it has been measured again, within the hour" {
+  var room = calibrated([[0, 1]], new_fans(2))
+  room.degrees[0] = 10
+  jam(edit room, 2)
+  expect room.powers() == [59, 43]
+  room.run(1h)
+  expect room.powers() == [43, 43]
+}
+
+test "a new filter doesn't excuse a fan's stalls" {
+  var room = calibrated([[0, 1]], new_fans(2))
+  room.degrees[0] = 10
+  jam(edit room, 3)
+  room.driver.record_repair(0, :new_filter)
+  room.run(20s)
+  expect room.faults() == [:stalling] and room.powers()[0] == 67
+}
+
+test "a quiet week does" {
+  var room = calibrated([[0, 1]], new_fans(2))
+  jam(edit room, 3)
+  while room.now < week { room.step(1m) }
+  expect room.faults() == [:stalling]
+  room.run(1h)
+  expect room.faults().is_empty()
 }
