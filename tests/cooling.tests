@@ -71,11 +71,14 @@ test "the narrowest counter sets the longest tick" {
 
 test "a clock that goes back puts off neither a calibration nor a sensor's report" {
   var room = Room([[0, 1], [2]], new_fans(3))
-  room.degrees[1] = none
-  room.run(1m)
+
+  // It's too hot for the first calibrations to get far.
+  room.degrees = [29, none]
+  room.run(9m)
   room.step(-24h)
-  room.run(10m)
-  expect room.faults() == [:no_reading] and room.driver.calibrating() is not none
+  room.degrees[0] = 22
+  room.run(1h)
+  expect room.faults() == [:no_reading] and room.driver.profile(0).stall == 35
 }
 
 test "a room with no fans can be ticked" {
