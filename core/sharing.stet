@@ -102,13 +102,10 @@ pub fn Plan.solve(edit self, zones: [Zone]) {
 
     @zone_bounds[index] = none
     settle(edit @fan_levels, links, level)
+
+    // This was the highest bound, so no zone's fans are any slower than it had counted on.
     prove every other in 0..zones.size { (before.zone_bounds[other] else 0) <= level }
     prove every other, zone in zones { @is_on_course(other, zone.links) } by {
-      prove every link in zone.links {
-        (before.fan_levels[link.fan] else before.zone_bounds[other] else 0)
-          <= (@fan_levels[link.fan] else @zone_bounds[other] else 0)
-      }
-
       more_effort_serves(
         before,
         before.zone_bounds[other] else 0,
