@@ -94,11 +94,16 @@ pub type Driver {
   claim if @trial is some(trial) {
     trial.fan < @fans.size and trial.calibration.keeps_to(@fans[trial.fan].stall_power())
   }
+  claim every pub method { identical(@zones, old @zones) }
   // Only the caller can lower or erase a measured stalling power.
   claim every method except [restore, record_repair, start_over] { @keeps_stalls(old @fans) }
 
 // Takes one model for each fan.
 pub fn Driver.new(models: [Model], take zones: List<Zone>) -> Driver fails MapError {
+  claim if succeeds {
+    identical(result.zones, zones) and result.fans.map(fan => fan.model) == models
+  }
+
   for index, zone in zones { check_links(index, zone.links, models.size) }
   Driver {
     fans: models.map(model => Fan(model)),
@@ -135,7 +140,6 @@ pub fn Driver.tick(edit self, now: Duration, readings: [Reading?]) uses Board {
   claim Board.write_power.calls.map(call => call.args.power) == @powers
 
   // A zone with a missing or stale temperature gets full cooling, and so does a hot one.
-  claim identical(@zones, old @zones)
   claim every index, zone in @zones {
     if needs_full_cooling(zone, index, readings, now) { @is_at_full_power(zone) }
   }

@@ -57,6 +57,7 @@ spec fn Plan.knows(self, links: [Link]) -> Bool {
 // The speed that the last `solve` gave a fan, out of its top speed.
 pub fn Plan.effort(self, fan: Size) -> Permille {
   proved require fan < @offers.size and fan < @fan_levels.size
+  claim result == @speed_of(fan, 0)
 
   @offers[fan].effort_at(@fan_levels[fan] else 0)
 }
@@ -130,7 +131,7 @@ fn settle(edit levels: [Level?], links: [Link], level: Level) {
 }
 
 // The speed of a fan, if those that aren't settled are put at this level.
-spec fn Plan.speed_of(self, fan: Size, level: Level) -> Int {
+pub spec fn Plan.speed_of(self, fan: Size, level: Level) -> Int {
   if fan >= @offers.size or fan >= @fan_levels.size { return 0 }
   @offers[fan].effort_at(@fan_levels[fan] else level)
 }
