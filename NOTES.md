@@ -12,7 +12,7 @@
 
 ## Rules that must always hold
 1. A zone whose temperature is missing or stale has all its fans at full power.
-2. A fan is never set below its measured stalling power.
+2. A fan is never set below its measured stalling power, and no tick lowers or erases that figure.
 3. Calibration never stops the only fan in a zone whose motor works.
 4. A speed is right even if the pulse counter has wrapped. If it can't be known, none is given.
 5. A zone gets the air that its temperature calls for, or else all that its fans can give.
@@ -23,6 +23,7 @@
 9. A recorded stalling power is never lower than the one that the same fan has in still air, and a
    draft that begins or ends never puts a part on the list. README.md gives the limits of this and
    of rule 3.
+10. A tick never panics or hangs, since that could leave a fan stopped.
 
 ## Other rules
 - A zone's only working fan never gets less power from calibration than cooling would give it. It
@@ -62,6 +63,7 @@
   in the future, or is outside -55 to 150 degrees, counts as missing.
 - A zone that's at or above its `hot` temperature also has all its fans at full power.
 - A zone with no fans, or with one that's unknown or listed twice, is refused. A fan in no zone idles.
+  A zone can have at most 100 million fans.
 - A fan idles 8 steps above its stalling power. Each stall in service adds 8 more, until its stalling
   power is measured again.
 - A fan whose speed isn't known gets full power, as all do for the first few seconds.
