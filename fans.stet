@@ -511,8 +511,13 @@ fn Driver.plan_cooling(edit self) {
 
   // Full cooling doesn't depend on the plan, or on anything that has been learned about a fan.
   for index, zone in @zones {
-    if @plan.demands[index] == whole {
-      for link in zone.links { @powers[link.fan] = full_power }
-    }
+    if @plan.demands[index] == whole { give_full_power(edit @powers, zone.links) }
   }
+}
+
+fn give_full_power(edit powers: [Power], links: [Link]) {
+  claim every link in links { link.fan < powers.size and powers[link.fan] == 255 }
+  claim every fan, was in old powers { powers[fan] == was or powers[fan] == 255 }
+
+  for link in links { powers[link.fan] = full_power }
 }
