@@ -1,6 +1,6 @@
 // Sound fans in a draft that's faster than their least speed.
 
-import fans { Driver, Model, Profile }
+import fans { Driver, Model, Power, Profile }
 import fans/simulator { Fan }
 import ./makes { Draft, Make, speed_of, starts_at }
 import ./room { Room, day, pair_of, recalibrate, run_until }
@@ -178,12 +178,37 @@ fn is_high_enough(stall: Int, make: Make, wear: F64 = 0.0) -> Bool {
   twin.rpm >= F64(make.min_rpm)
 }
 
-// Each figure is judged by what the same fan does in still air.
+fn stalls_at(make: Make, power: Power) -> Bool {
+  var twin = Fan { ..make.in_still_air(), lag_seconds: 2.0, rpm: F64(make.top_rpm) }
+  twin.set_power(power)
+  twin.advance(10m)
+  twin.rpm == 0.0
+}
+
 test "no steady draft lowers a stalling power, spoils a curve or orders a part" (
   make: Make,
   draft: Draft,
 ) {
   set_time_limit(120s)
+  expect_no_harm_from(draft, make)
+}
+
+// That test found this. In still air the fan is measured at power 51, though it stalls at 56.
+test "nor does a slow one, in which a heavy fan's searches never agree" {
+  make = Make {
+    top_rpm: 2000,
+    lag: 28,
+    friction: 45,
+    extra_at_rest: 593,
+    pulses_per_turn: 1,
+    min_rpm: 50,
+  }
+
+  expect_no_harm_from(11, make)
+}
+
+// Each figure is judged by what the same fan does in still air.
+fn expect_no_harm_from(draft: Draft, make: Make) {
   draft_rpm = speed_of(draft, make)
   hides_stall = draft_rpm >= F64(make.min_rpm + 30)
   var still = pair_of(make.in_still_air(), make.min_rpm)
@@ -201,7 +226,9 @@ test "no steady draft lowers a stalling power, spoils a curve or orders a part" 
     // A heavy fan can be measured on its way to a stall in one run, and not in another.
     if rpm == 0.0 {
       is_hidden = true_rpm < max(draft_rpm, F64(make.min_rpm)) + 2.0 * noise
-      expect is_hidden or (17 * point <= (learned.stall else 0) <= (truth.stall else 0) + 2)
+      expect is_hidden
+        or (17 * point <= (learned.stall else 0) <= (truth.stall else 0) + 2)
+        or stalls_at(make, 17 * point)
     } else if true_rpm == 0.0 {
       expect rpm > draft_rpm + 30.0 or not hides_stall
     } else {
