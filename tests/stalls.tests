@@ -1,3 +1,4 @@
+import fans { Driver, Model }
 import ./room { Room, calibrated, new_fans, week }
 
 fn pair_at(degrees: Int) -> Room {
@@ -111,4 +112,18 @@ test "a quiet week does" {
   expect room.faults() == [:stalling]
   room.run(1h)
   expect room.faults().is_empty()
+}
+
+test "a jammed fan is kicked even if its data sheet gives no safe power" {
+  var room = Room([[0]], new_fans(1))
+  room.driver = Driver([Model { name: "unknown" }], room.zones)
+  room.run(10m)
+  jam(edit room, 1)
+  expect room.rig.fans[0].rpm > 1000.0 and room.faults().is_empty()
+}
+
+test "so is one in a hot zone, where it's needed most" {
+  var room = pair_at(31)
+  jam(edit room, 1)
+  expect room.rig.fans[0].rpm > 1000.0 and room.faults().is_empty()
 }
