@@ -156,6 +156,9 @@ pub fn Driver.tick(edit self, now: Duration, readings: [Reading?]) uses Board {
   // A fan in service that isn't known to be working is kicked.
   claim @kicks_stalled_fans()
 
+  // A kick is only a jolt if the power has dropped before it.
+  claim every fan, power in @powers { if @may_rest(fan, readings, now) { power < 255 } }
+
   // Each fan's counter is read once, into its entry in `counts`. That and the clock extend the
   // history that `rpm` is claimed to agree with.
   claim Board.read_pulses.calls.map(call => Int(call.args.fan)) == range_list(0, @fans.size)
@@ -192,6 +195,22 @@ fn write_powers(powers: [Power]) {
 }
 
 spec fn cools(fan: Int, zone: Zone) -> Bool { zone.links.any(link => link.fan == fan) }
+
+spec fn lacks_temperature(zone: Zone, index: Int, readings: [Reading?], now: Duration) -> Bool {
+  some(some(reading)) = readings.get(index) else return true
+  not (0s <= now - reading.at <= zone.max_age and -55_000 <= reading.millicelsius <= 150_000)
+}
+
+// Whether a fan in service is between kicks, and nothing in the spec holds it at full power.
+spec fn Driver.may_rest(self, fan: Size, readings: [Reading?], now: Duration) -> Bool {
+  fan < @fans.size
+    and @calibrating() != fan
+    and @fans[fan].is_between_kicks()
+    and @fans[fan].stall_power() < 255
+    and every index, zone in @zones {
+      not (cools(fan, zone) and lacks_temperature(zone, index, readings, now))
+    }
+}
 
 // A temperature that's dated in the future, or that no sensor could give, counts as missing.
 spec fn needs_full_cooling(zone: Zone, index: Int, readings: [Reading?], now: Duration) -> Bool {

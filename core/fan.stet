@@ -254,7 +254,12 @@ pub fn Fan.power_for(self, effort: Permille) -> Power {
 
 // Full power is only let up between kicks, which `observe` claims is for one window at a time.
 pub spec fn Fan.is_kicked_if_stalled(self, power: Power) -> Bool {
-  @is_working() or power == 255 or (@speed is not none and @stalls.is_between_kicks())
+  @is_working() or power == 255 or @is_between_kicks()
+}
+
+// It has been seen to stand still, and has had full power since.
+pub spec fn Fan.is_between_kicks(self) -> Bool {
+  @speed is not none and not @is_working() and @stalls.is_between_kicks()
 }
 
 // Until it has a curve, a fan's speed is taken to be in proportion to its power.

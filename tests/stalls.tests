@@ -1,4 +1,4 @@
-import fans { Driver, Model }
+import fans { Driver, Model, Power, Profile }
 import ./room { Room, calibrated, new_fans, week }
 
 fn pair_at(degrees: Int) -> Room {
@@ -126,4 +126,29 @@ test "so is one in a hot zone, where it's needed most" {
   var room = pair_at(31)
   jam(edit room, 1)
   expect room.rig.fans[0].rpm > 1000.0 and room.faults().is_empty()
+}
+
+type Degrees = Int where 10 <= it <= 45
+type Kicks = Int where 1 <= it <= 5
+type Seconds = Int where 0 <= it <= 1800
+type Stall = Int where 35 <= it < 255
+
+test "any jammed fan is freed, whatever is known of it and however hot its zone is" (
+  safe_power: Power?,
+  stall: Stall?,
+  degrees: Degrees,
+  kicks: Kicks,
+  seconds: Seconds,
+) {
+  var room = Room(each([[0], [1]], [[0, 1]]), new_fans(2))
+  sheet = Model { name: "F120", safe_power: safe_power else 255 }
+  room.driver = Driver([sheet, sheet], room.zones)
+  room.driver.restore(0, Profile { stall })
+  room.degrees.fill(degrees)
+  room.run(seconds * 1s)
+  room.rig.fans[0].kicks_to_free = kicks
+
+  // A calibration may first look for its start, and the later kicks are ten minutes apart.
+  room.run(45m)
+  expect room.rig.fans[0].kicks_to_free == 0
 }
