@@ -1,6 +1,10 @@
 # Notes
 
 ## Open questions
+- **May a stopped fan be kicked while its zone has no temperature?** The spec asks for both full
+  cooling and kicks, and a kick needs two seconds of less power first. Full power wins, so a fan that
+  jams while its sensor is dead stands still until the sensor is back, and a new one is ordered. The
+  alternative is to rest it as in a hot zone, which would also dip a fan whose tachometer is cut.
 - **What if a fan wears while a draft hides its thresholds?** Figures from still air are meant to
   stand, but a stalling power mustn't be lower than the fan's own. They stand for a fan that hasn't
   changed, and the stalling power is raised for one that has (see below).
@@ -16,7 +20,7 @@
 3. Calibration never stops the only fan in a zone whose motor works.
 4. A speed is right even if the pulse counter has wrapped. If it can't be known, none is given.
 5. A zone gets the air that its temperature calls for, or else all that its fans can give.
-6. A stalled fan is kicked, and is never given up on.
+6. A stalled fan is kicked, unless rule 1 holds it at full power, and is never given up on.
 7. The technician is told to bring the part that failed, and nothing for a sound fan. A fan that
    hasn't changed never puts a part on the list.
 8. The starting power in a profile is one that really starts the fan from rest.
@@ -61,7 +65,8 @@
   bearing. It isn't held against a fan that now keeps turning at its stalling power.
 - A temperature is stale after the zone's `max_age`, which is 30 seconds by default. One that's dated
   in the future, or is outside -55 to 150 degrees, counts as missing.
-- A zone that's at or above its `hot` temperature also has all its fans at full power.
+- A zone that's at or above its `hot` temperature also has all its fans at full power, except that
+  a stopped one is still rested between kicks.
 - A zone with no fans, or with one that's unknown or listed twice, is refused. A fan in no zone idles.
   A zone can have at most 100 million fans.
 - A fan idles 8 steps above its stalling power. Each stall in service adds 8 more, until its stalling
@@ -69,7 +74,8 @@
 - A fan whose speed isn't known gets full power, as all do for the first few seconds.
 - A kick is full power. A stopped fan gets three in about 25 seconds, and is then reported as dead.
   It stays at full power, with a fresh kick every ten minutes, and returns to service if it turns.
-  Between kicks it drops to its least power for a moment, unless its zone needs full cooling.
+  Between kicks it drops for a moment to its least power, or to half power if that's lower, but not
+  below its stalling power. It doesn't drop while one of its zones has no temperature.
 - A fan that only the air is turning counts as stopped, once that's found. When a calibration begins,
   each fan that shares a zone with it is checked. One that's slow enough for a draft, then or in the
   next two minutes, gets full power for 8 seconds. A fan's own calibration checks it too.

@@ -74,8 +74,8 @@ type Trial { fan: Size, calibration: Calibration, was_below_idle: Bool = false }
 pub type Driver {
   fans: List<Fan>,
   zones: List<Zone>,
-  // How long each zone has been without a temperature.
-  blind_times: List<Duration>,
+  // How long each zone has been without a temperature, or none if it has one.
+  blind_times: List<Duration?>,
   plan: Plan,
   // What the last tick read from each fan, and wrote to it.
   counts: List<u32>,
@@ -92,7 +92,9 @@ pub type Driver {
   }
   claim @next_candidate < max(@fans.size, 1)
   claim if @trial is some(trial) {
-    trial.fan < @fans.size and trial.calibration.keeps_to(@fans[trial.fan].stall_power())
+    trial.fan < @fans.size
+      and trial.calibration.keeps_to(@fans[trial.fan].stall_power())
+      and not @fans[trial.fan].stalls.is_between_kicks()
   }
   claim every pub method { identical(@zones, old @zones) }
   // Only the caller can lower or erase a measured stalling power.
@@ -107,7 +109,7 @@ pub fn Driver.new(models: [Model], take zones: List<Zone>) -> Driver fails MapEr
   for index, zone in zones { check_links(index, zone.links, models.size) }
   Driver {
     fans: models.map(model => Fan(model)),
-    blind_times: List.filled(zones.size, 0s),
+    blind_times: List.filled(zones.size, none),
     plan: Plan(models.size, zones.size),
     counts: List.filled(models.size, 0),
     powers: List.filled(models.size, full_power),
@@ -139,9 +141,14 @@ pub fn Driver.tick(edit self, now: Duration, readings: [Reading?]) uses Board {
   claim Board.write_power.calls.map(call => Int(call.args.fan)) == range_list(0, @fans.size)
   claim Board.write_power.calls.map(call => call.args.power) == @powers
 
-  // A zone with a missing or stale temperature gets full cooling, and so does a hot one.
+  // A zone with a missing or stale temperature gets full cooling.
   claim every index, zone in @zones {
-    if needs_full_cooling(zone, index, readings, now) { @is_at_full_power(zone) }
+    if lacks_temperature(zone, index, readings, now) { @is_at_full_power(zone) }
+  }
+
+  // So does a hot one, but its stopped fans are still kicked.
+  claim every index, zone in @zones {
+    if needs_full_cooling(zone, index, readings, now) { @is_at_full_power_or_kicked(zone) }
   }
 
   // No fan is set below its measured stalling power. Driver claims that a tick can only raise that.
@@ -157,7 +164,9 @@ pub fn Driver.tick(edit self, now: Duration, readings: [Reading?]) uses Board {
   claim @kicks_stalled_fans()
 
   // A kick is only a jolt if the power has dropped before it.
-  claim every fan, power in @powers { if @may_rest(fan, readings, now) { power < 255 } }
+  claim every fan, power in @powers {
+    if @may_rest(fan, readings, now) { power < 255 }
+  }
 
   // Each fan's counter is read once, into its entry in `counts`. That and the clock extend the
   // history that `rpm` is claimed to agree with.
@@ -196,15 +205,15 @@ fn write_powers(powers: [Power]) {
 
 spec fn cools(fan: Int, zone: Zone) -> Bool { zone.links.any(link => link.fan == fan) }
 
+// A temperature that's dated in the future, or that no sensor could give, counts as missing.
 spec fn lacks_temperature(zone: Zone, index: Int, readings: [Reading?], now: Duration) -> Bool {
   some(some(reading)) = readings.get(index) else return true
   not (0s <= now - reading.at <= zone.max_age and -55_000 <= reading.millicelsius <= 150_000)
 }
 
-// Whether a fan in service is between kicks, and nothing in the spec holds it at full power.
+// Whether a fan is between kicks, and nothing in the spec holds it at full power.
 spec fn Driver.may_rest(self, fan: Size, readings: [Reading?], now: Duration) -> Bool {
   fan < @fans.size
-    and @calibrating() != fan
     and @fans[fan].is_between_kicks()
     and @fans[fan].stall_power() < 255
     and every index, zone in @zones {
@@ -212,11 +221,9 @@ spec fn Driver.may_rest(self, fan: Size, readings: [Reading?], now: Duration) ->
     }
 }
 
-// A temperature that's dated in the future, or that no sensor could give, counts as missing.
 spec fn needs_full_cooling(zone: Zone, index: Int, readings: [Reading?], now: Duration) -> Bool {
   some(some(reading)) = readings.get(index) else return true
-  is_fresh = 0s <= now - reading.at <= zone.max_age
-  not (is_fresh and -55_000 <= reading.millicelsius < zone.hot)
+  lacks_temperature(zone, index, readings, now) or reading.millicelsius >= zone.hot
 }
 
 spec fn Driver.keeps_stalls(self, before: [Fan]) -> Bool {
@@ -251,10 +258,11 @@ spec fn Driver.has_watched(self, fan: Size, before: Fan, power: Power, on_trial:
 }
 
 // A fan keeps to its floor, and under calibration to a power that it's known to run on, unless
-// each of its zones has another fan that's working and is at or above its own floor.
+// each of its zones has another fan that's working and is at or above its own floor. One that has
+// already stopped in service may go lower between kicks.
 spec fn Driver.leaves_zones_cooled(self, fan: Size, power: Power) -> Bool {
   is_sure_to_run = power == 255 or (@fans[fan].is_working() and @fans[fan].has_run_on(power))
-  is_safe = power >= @fans[fan].floor() and (@calibrating() != fan or is_sure_to_run)
+  is_safe = @fans[fan].may_have_in_service(power) and (@calibrating() != fan or is_sure_to_run)
   is_safe or every zone in @zones {
     if cools(fan, zone) {
       zone.links.any(link => link.fan != fan and @is_working(link.fan))
@@ -310,7 +318,7 @@ pub fn Driver.report(self) -> Report {
   }
 
   for index, zone in @zones {
-    if @blind_times[index] >= sensor_patience {
+    if @blind_times[index] is some(time) and time >= sensor_patience {
       findings.push(Finding { place: :zone(index), name: zone.name, fault: :no_reading })
     }
   }
@@ -407,14 +415,18 @@ fn Driver.read_temperatures(edit self, now: Duration, elapsed: Duration, reading
     if needs_full_cooling(zone, index, readings, now) { @plan.demands[index] == whole }
   }
 
+  claim every index, zone in @zones {
+    lacks_temperature(zone, index, readings, now) == (@blind_times[index] is not none)
+  }
+
   for index, zone in @zones {
     reading = if index < readings.size { readings[index] } else { none }
     temperature = temperature_of(zone, reading, now)
     @plan.demands[index] = demand_of(zone, temperature)
     @blind_times[index] = if temperature is none {
-      @blind_times[index] + max(elapsed, 0s)
+      (@blind_times[index] else 0s) + max(elapsed, 0s)
     } else {
-      0s
+      none
     }
   }
 }
@@ -472,6 +484,7 @@ fn Driver.can_spare(self, fan: Size) -> Bool {
 
 fn Driver.choose_powers(edit self) {
   claim @kicks_stalled_fans()
+  claim every fan, power in @powers { @is_rested(fan, power) }
   claim @only_forgets(old self)
   claim @plan.demands == old @plan.demands
   claim @gives_full_cooling()
@@ -513,30 +526,61 @@ spec fn Driver.is_at_full_power(self, zone: Zone) -> Bool {
   every link in zone.links { link.fan < @powers.size and @powers[link.fan] == 255 }
 }
 
+spec fn Driver.is_at_full_power_or_kicked(self, zone: Zone) -> Bool {
+  every link in zone.links {
+    link.fan < @powers.size and (@powers[link.fan] == 255 or @fans[link.fan].is_between_kicks())
+  }
+}
+
 spec fn Driver.gives_full_cooling(self) -> Bool {
   every index, zone in @zones {
-    if @plan.demands[index] == whole { @is_at_full_power(zone) }
+    if @plan.demands[index] == whole {
+      @is_at_full_power_or_kicked(zone) and (@blind_times[index] is none or @is_at_full_power(zone))
+    }
   }
+}
+
+spec fn Driver.is_rested(self, fan: Size, power: Power) -> Bool {
+  power < 255
+    or not @fans[fan].is_between_kicks()
+    or @fans[fan].stall_power() == 255
+    or not every index, zone in @zones { not cools(fan, zone) or @blind_times[index] is none }
 }
 
 fn Driver.plan_cooling(edit self) {
   claim @plan.demands == old @plan.demands
   claim @gives_full_cooling()
-  claim every fan, power in @powers { power >= @fans[fan].floor() }
+  claim every fan, power in @powers { @fans[fan].may_have_in_service(power) }
   claim every fan, power in @powers { @fans[fan].is_kicked_if_stalled(power) }
+  claim every fan, power in @powers { @is_rested(fan, power) }
 
   @plan.solve(@zones)
   for index, fan in @fans { @powers[index] = fan.power_for(@plan.effort(index)) }
 
   // Full cooling doesn't depend on the plan, or on anything that has been learned about a fan.
   for index, zone in @zones {
-    if @plan.demands[index] == whole { give_full_power(edit @powers, zone.links) }
+    invariant every fan, power in @powers { @is_rested(fan, power) }
+
+    if @plan.demands[index] == whole {
+      give_full_power(edit @powers, @fans, zone.links, may_rest: @blind_times[index] is none)
+    }
   }
 }
 
-fn give_full_power(edit powers: [Power], links: [Link]) {
-  claim every link in links { link.fan < powers.size and powers[link.fan] == 255 }
-  claim every fan, was in old powers { powers[fan] == was or powers[fan] == 255 }
+fn give_full_power(edit powers: [Power], fans: [Fan], links: [Link], may_rest: Bool) {
+  proved require powers.size == fans.size
+  claim every link in links {
+    link.fan < powers.size
+      and (powers[link.fan] == 255 or (may_rest and fans[link.fan].is_between_kicks()))
+  }
 
-  for link in links { powers[link.fan] = full_power }
+  claim every fan, was in old powers { powers[fan] == was or powers[fan] == 255 }
+  claim every fan, was in old powers {
+    powers[fan] == was
+      or (links.any(link => link.fan == fan) and not (may_rest and fans[fan].is_between_kicks()))
+  }
+
+  for link in links {
+    if not (may_rest and fans[link.fan].is_resting()) { powers[link.fan] = full_power }
+  }
 }

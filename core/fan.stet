@@ -16,6 +16,9 @@ import ./zone { Permille, whole }
 // How far a fan is kept above a power at which it has stalled.
 const stall_margin = 8
 
+// The most power that a fan has between kicks, if it's allowed so little.
+const resting_power = full_power / 2
+
 // The time between calibrations. It's shorter if the last was cut short or has been put in doubt.
 const routine_wait = 7 * 24h
 const wait_if_spare = 30m
@@ -37,6 +40,7 @@ pub type Fan {
 }
   claim @tachometer.shows(@speed, @model)
   claim @watch.ended.is_unbroken(@model) and @watch.open.is_unbroken(@model)
+  claim @watch.proven_power is none or not @stalls.is_between_kicks()
   // A motor that's in doubt is only trusted again once it has outrun any draft.
   claim every method {
     if old @motor.is_in_doubt and not @motor.is_in_doubt { @is_too_fast_for_a_draft() }
@@ -82,14 +86,10 @@ fn Fan.outruns_draft(self) -> Bool { @speed is some(rpm) and rpm > draft_limit(@
 // Finds out whether the motor works, within about two minutes. A slow fan is settled in seconds.
 pub fn Fan.check_motor(edit self) { @motor.begin_check() }
 
-fn Fan.turning_speed(self) -> Rpm? {
-  if @is_turning() { @speed } else { none }
-}
-
 // The least power that calibration may give it.
 pub fn Fan.stall_power(self) -> Power { @profile.stall else 0 }
 
-// The least power that it may have outside calibration.
+// The least power that it may have outside calibration, unless it has stopped.
 pub fn Fan.floor(self) -> Power {
   claim if @profile.stall is some(stall) {
     result > stall or result == full_power
@@ -155,8 +155,9 @@ pub fn Fan.observe(edit self, power: Power, count: u32, elapsed: Duration) {
   @watch.note_power(power)
   if not @measure(count, elapsed) { return }
 
-  @stalls.note_sample(@is_turning())
-  if @turning_speed() is some(rpm) {
+  is_turning = @is_turning()
+  @stalls.note_sample(is_turning)
+  if is_turning and @speed is some(rpm) {
     @watch.note_speed(rpm, @profile.curve, draft_limit(@profile))
   } else {
     @watch = Watch()
@@ -239,9 +240,10 @@ pub fn Fan.offer(self) -> Offer {
 
 // The power for a share of its top speed. A fan that isn't known to be turning is kicked.
 pub fn Fan.power_for(self, effort: Permille) -> Power {
-  claim result >= @floor() and @is_kicked_if_stalled(result)
+  claim @may_have_in_service(result) and @is_kicked_if_stalled(result)
+  claim if @is_between_kicks() and @stall_power() < 255 { result < 255 }
 
-  if @is_stopped() and @stalls.is_between_kicks() { return @floor() }
+  if @is_resting() { return max(min(@floor(), resting_power), @stall_power()) }
   if not @is_turning() or @motor.needs_full_power() { return full_power }
 
   top_rpm = @profile.curve.top_rpm()
@@ -250,6 +252,16 @@ pub fn Fan.power_for(self, effort: Permille) -> Power {
   }
 
   max(@profile.curve.power_for((effort * top_rpm).ceil_div(whole)), @idle_power())
+}
+
+pub fn Fan.is_resting(self) -> Bool {
+  claim result == @is_between_kicks()
+
+  @is_stopped() and @stalls.is_between_kicks()
+}
+
+pub spec fn Fan.may_have_in_service(self, power: Power) -> Bool {
+  power >= @floor() or (@is_between_kicks() and power >= @stall_power())
 }
 
 // Full power is only let up between kicks, which `observe` claims is for one window at a time.
