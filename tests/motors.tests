@@ -184,3 +184,15 @@ test "a heavy partner that's still coasting when a calibration begins isn't coun
     expect room.rig.fans[fan].rpm >= 100.0
   }
 }
+
+test "a fan isn't left stopped for a partner whose motor has died since it was checked" {
+  var room = about_to_calibrate(Fan {}, 100, each(20, 24))
+  while room.driver.calibrating() is none { room.step(1s) }
+  fan = room.driver.calibrating() else panic("a fan is being calibrated")
+  run_until(edit room, room.now + 3m)
+  kill(edit room.rig.fans[1 - fan], 300.0)
+  for _ in 0..1800 {
+    room.step(1s)
+    expect room.rig.fans[fan].rpm >= 100.0
+  }
+}
