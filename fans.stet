@@ -258,20 +258,20 @@ spec fn Driver.has_watched(self, fan: Size, before: Fan, power: Power, on_trial:
 }
 
 // A fan keeps to its floor, and under calibration to a power that it's known to run on, unless
-// each of its zones has another fan that's working and is at or above its own floor. One that has
-// already stopped in service may go lower between kicks.
+// each of its zones has another fan that only its motor could be turning, and that's at or above its
+// own floor. One that has already stopped in service may go lower between kicks.
 spec fn Driver.leaves_zones_cooled(self, fan: Size, power: Power) -> Bool {
   is_sure_to_run = power == 255 or (@fans[fan].is_working() and @fans[fan].has_run_on(power))
   is_safe = @fans[fan].may_have_in_service(power) and (@calibrating() != fan or is_sure_to_run)
   is_safe or every zone in @zones {
     if cools(fan, zone) {
-      zone.links.any(link => link.fan != fan and @is_working(link.fan))
+      zone.links.any(link => link.fan != fan and @is_surely_working(link.fan))
     }
   }
 }
 
-spec fn Driver.is_working(self, fan: Size) -> Bool {
-  fan < @fans.size and @fans[fan].is_working() and @powers[fan] >= @fans[fan].floor()
+spec fn Driver.is_surely_working(self, fan: Size) -> Bool {
+  fan < @fans.size and @fans[fan].is_surely_working() and @powers[fan] >= @fans[fan].floor()
 }
 
 spec fn Driver.kicks_stalled_fans(self) -> Bool {

@@ -66,6 +66,9 @@ pub spec fn Fan.is_working(self) -> Bool {
   rpm >= @model.min_rpm and (not @motor.is_in_doubt or @is_too_fast_for_a_draft())
 }
 
+// A motor can die at any moment, so this takes nothing on trust from an earlier check.
+pub spec fn Fan.is_surely_working(self) -> Bool { @is_working() and @is_too_fast_for_a_draft() }
+
 // NOTES.md puts this at more than 30 rpm above a ninth of its top speed.
 spec fn Fan.is_too_fast_for_a_draft(self) -> Bool {
   top_rpm = max(@profile.curve.rpm[15], @profile.first_curve.rpm[15])

@@ -146,8 +146,14 @@ test "whenever any motor dies, its partner keeps turning and just a fan is order
   run_until(edit room, room.now + seconds * 1s)
   kill(edit room.rig.fans[victim], speed_of(draft, make))
 
-  // A calibration that's already under way may miss it.
-  while room.driver.calibrating() == partner { room.step(1s) }
+  // A calibration that's already under way gives way within two windows of the rotor's slowing.
+  var slowed_for = 0s
+  while room.driver.calibrating() == partner {
+    if room.rig.fans[victim].rpm <= F64(make.top_rpm) / 10.0 { slowed_for += 1s }
+    expect slowed_for <= 4s or room.rig.fans[partner].rpm >= F64(make.min_rpm)
+    room.step(1s)
+  }
+
   run_until(edit room, room.now + 1m)
 
   for second in 0..5400 {
