@@ -79,6 +79,8 @@
 - A fan that only the air is turning counts as stopped, once that's found. When a calibration begins,
   each fan that shares a zone with it is checked. One that's slow enough for a draft, then or in the
   next two minutes, gets full power for 8 seconds. A fan's own calibration checks it too.
+- While a fan is calibrated, those that share a zone with it run at about a quarter of their top
+  speed or more. It's only slowed while each of its zones has one that's outrunning any draft.
 - After start-up, a stall or a calibration, a fan gets full power until it outruns any draft.
 - A fan is calibrated after two minutes of steady turning from start-up or a repair, and then weekly.
   If a calibration is cut short, or the fan stalls or strays from its curve, the next comes 30

@@ -258,8 +258,8 @@ spec fn Driver.has_watched(self, fan: Size, before: Fan, power: Power, on_trial:
 }
 
 // A fan keeps to its floor, and under calibration to a power that it's known to run on, unless
-// each of its zones has another fan that only its motor could be turning, and that's at or above its
-// own floor. One that has already stopped in service may go lower between kicks.
+// each of its zones has another fan that only its motor could be turning, and that's at or above
+// its own floor. One that has already stopped in service may go lower between kicks.
 spec fn Driver.leaves_zones_cooled(self, fan: Size, power: Power) -> Bool {
   is_sure_to_run = power == 255 or (@fans[fan].is_working() and @fans[fan].has_run_on(power))
   is_safe = @fans[fan].may_have_in_service(power) and (@calibrating() != fan or is_sure_to_run)
@@ -445,8 +445,7 @@ fn Driver.consider_calibrating(edit self) {
   }
 }
 
-// The sweep begins at full power and takes minutes to slow the fan. By then, a partner that only
-// the air is turning no longer counts as working.
+// A partner that only the air is turning would cut each calibration short, so it's found out now.
 fn Driver.check_partners(edit self, fan: Size) {
   claim @has_same_histories(old @fans)
 
@@ -462,12 +461,7 @@ fn Driver.check_partners(edit self, fan: Size) {
 fn Driver.can_spare(self, fan: Size) -> Bool {
   claim if result {
     every index, zone in @zones {
-      if cools(fan, zone) {
-        @plan.demands[index] < whole
-          and zone.links.any(
-            link => link.fan != fan and link.fan < @fans.size and @fans[link.fan].is_working()
-          )
-      }
+      if cools(fan, zone) { @plan.demands[index] < whole }
     }
   }
 
@@ -482,6 +476,39 @@ fn Driver.can_spare(self, fan: Size) -> Bool {
   true
 }
 
+// Whether each of the fan's zones has another that only its motor could be turning.
+fn Driver.has_driven_partners(self, fan: Size) -> Bool {
+  claim if result {
+    every zone in @zones {
+      if cools(fan, zone) {
+        zone.links.any(
+          link => link.fan != fan and link.fan < @fans.size and @fans[link.fan].is_surely_working()
+        )
+      }
+    }
+  }
+
+  for zone in @zones {
+    if not zone.links.any(link => link.fan == fan) { continue }
+    if not zone.links.any(link => link.fan != fan and @fans[link.fan].is_driven()) { return false }
+  }
+
+  true
+}
+
+// A motor that dies only shows at once if it has been keeping its fan faster than any draft.
+fn Driver.speed_up_partners(edit self, fan: Size) {
+  for zone in @zones {
+    if not zone.links.any(link => link.fan == fan) { continue }
+    for link in zone.links {
+      edit offer = @plan.offers[link.fan]
+      if link.fan != fan {
+        offer.idle = max(offer.idle, @fans[link.fan].effort_to_outrun_draft())
+      }
+    }
+  }
+}
+
 fn Driver.choose_powers(edit self) {
   claim @kicks_stalled_fans()
   claim every fan, power in @powers { @is_rested(fan, power) }
@@ -492,7 +519,8 @@ fn Driver.choose_powers(edit self) {
   claim every fan, power in @powers { @leaves_zones_cooled(fan, power) }
 
   index = @trial?.fan else return @plan_cooling()
-  is_spared = @can_spare(index)
+  @speed_up_partners(index)
+  is_spared = @can_spare(index) and @has_driven_partners(index)
   if is_spared { @plan.offers[index] = Offer { strength: 0 } }
   @plan_cooling()
 

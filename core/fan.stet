@@ -84,6 +84,18 @@ pub fn Fan.is_turning(self) -> Bool {
 
 pub fn Fan.is_stopped(self) -> Bool { @speed is not none and not @is_turning() }
 
+pub fn Fan.is_driven(self) -> Bool {
+  claim result == @is_surely_working()
+
+  @is_turning() and @outruns_draft()
+}
+
+// Twice the fastest draft leaves room for wear since the curve was measured.
+pub fn Fan.effort_to_outrun_draft(self) -> Permille {
+  top_rpm = @profile.curve.top_rpm()
+  if top_rpm == 0 { 0 } else { min(2 * draft_limit(@profile) * whole / top_rpm, whole) }
+}
+
 fn Fan.outruns_draft(self) -> Bool { @speed is some(rpm) and rpm > draft_limit(@profile) }
 
 // Finds out whether the motor works, within about two minutes. A slow fan is settled in seconds.

@@ -46,8 +46,10 @@ test "nor is it when the dead fan speeds up with its partner" {
   expect "{room.driver.report()}" == dead_fan_report
 }
 
-test "a sound partner that's idling is settled by a few seconds of full power" {
-  var room = pair_of(Fan { draft_rpm: each(0.0, 400.0), lag_seconds: each(2.0, 30.0) }, 100)
+test "a sound partner that's idling is settled by a few seconds of full power at most" {
+  // A light one is outrunning any draft by the first window of its check.
+  (lag_seconds, check_time) = each((2.0, 0s), (30.0, 8s))
+  var room = pair_of(Fan { draft_rpm: each(0.0, 400.0), lag_seconds }, 100)
   room.rig.fans[1].draft_rpm = 0.0
   room.degrees[0] = 20
   run_until(edit room, 80m)
@@ -63,7 +65,7 @@ test "a sound partner that's idling is settled by a few seconds of full power" {
     room.step(1s)
   }
 
-  expect at_full_power == 8s and least_power <= 35 and room.faults().is_empty()
+  expect at_full_power == check_time and least_power <= 35 and room.faults().is_empty()
 }
 
 test "a dead fan with no partner is found by its own weekly calibration" {
@@ -86,6 +88,11 @@ test "it returns to service if its motor works again, with all that was learned 
   expect room.faults() == [:dead] and room.driver.profile(1) == before
   room.rig.fans[1].is_motor_dead = false
   run_until(edit room, room.now + 1m)
+  expect room.faults().is_empty()
+
+  // It idles once its partner's overdue calibration, and its own, are over.
+  expect room.driver.calibrating() == 0
+  run_until(edit room, room.now + 1h)
   expect room.faults().is_empty() and room.powers()[1] == 43
 }
 
