@@ -209,3 +209,30 @@ test "a fan isn't left stopped for a partner whose motor has died since it was c
     expect room.rig.fans[fan].rpm >= 100.0
   }
 }
+
+// Runs for three hours beside a dead fan, which is all that should be ordered.
+fn expect_found_dead(edit room: Room, victim: Size, min_rpm: Rpm) {
+  run_until(edit room, room.now + 1m)
+  for _ in 0..3 * 3600 {
+    room.step(1s)
+    expect room.rig.fans[1 - victim].rpm >= F64(min_rpm)
+  }
+
+  findings = room.driver.report().findings
+  expect findings.map(it => (it.place, it.fault)) == [(:fan(victim), :dead)]
+}
+
+test "a motor that's dead before its fan is first measured is found" {
+  var room = pair_of(Fan {}, 100)
+  victim = each(0, 1)
+  kill(edit room.rig.fans[victim], 300.0)
+  expect_found_dead(edit room, victim, 100)
+}
+
+test "so is one in a fan that has just been fitted" {
+  var room = calibrated([[0, 1]], new_fans(2))
+  kill(edit room.rig.fans[1], 300.0)
+  room.driver.record_repair(1, :new_fan)
+  room.driver.restore(0, room.driver.profile(0))
+  expect_found_dead(edit room, 1, 100)
+}
