@@ -236,3 +236,27 @@ test "so is one in a fan that has just been fitted" {
   room.driver.restore(0, room.driver.profile(0))
   expect_found_dead(edit room, 1, 100)
 }
+
+// Neither fan has been measured, and one dies at start-up or before its first calibration is over.
+test "a motor that has never been measured is found dead too, and is learned afresh once mended" (
+  make: Make,
+  draft: Draft,
+  degrees: Degrees,
+  victim: FanNumber,
+  seconds: Seconds?,
+) {
+  set_time_limit(120s)
+  var room = pair_of(make.in_still_air(), make.min_rpm)
+  room.degrees[0] = degrees
+  run_until(edit room, (seconds else 0) / 4 * 1s)
+  kill(edit room.rig.fans[victim], speed_of(draft, make))
+  while room.rig.fans[victim].rpm > speed_of(draft, make) { room.step(1s) }
+  expect_found_dead(edit room, victim, make.min_rpm)
+
+  room.rig.fans[victim].is_motor_dead = false
+  room.rig.fans[victim].draft_rpm = 0.0
+  room.degrees[0] = 22
+  run_until(edit room, room.now + 2h)
+  expect room.faults().is_empty()
+  expect (room.driver.profile(victim).first_curve.top_rpm() - make.top_rpm).abs() <= 60
+}
