@@ -5,6 +5,10 @@
   cooling and kicks, and a kick needs two seconds of less power first. Full power wins, so a fan that
   jams while its sensor is dead stands still until the sensor is back, and a new one is ordered. The
   alternative is to rest it as in a hot zone, which would also dip a fan whose tachometer is cut.
+- **Should `Model` give a fan's rated speed?** A motor that's dead before its fan is first measured is
+  told from a draft by comparing it with another fan of the same model. With no such fan, it's taken
+  for a slow one: it isn't reported, and a partner can be stopped beside it, against rule 3. A rated
+  speed would close that, but each caller would have to supply it.
 - **What if a fan wears while a draft hides its thresholds?** Figures from still air are meant to
   stand, but a stalling power mustn't be lower than the fan's own. They stand for a fan that hasn't
   changed, and the stalling power is raised for one that has (see below).
@@ -16,7 +20,8 @@
 
 ## Rules that must always hold
 1. A zone whose temperature is missing or stale has all its fans at full power.
-2. A fan is never set below its measured stalling power, and no tick lowers or erases that figure.
+2. A fan is never set below its measured stalling power, and no tick lowers or erases one that's
+   above 0.
 3. Calibration never stops the only fan in a zone whose motor works.
 4. A speed is right even if the pulse counter has wrapped. If it can't be known, none is given.
 5. A zone gets the air that its temperature calls for, or else all that its fans can give.
@@ -79,6 +84,9 @@
 - A fan that only the air is turning counts as stopped, once that's found. When a calibration begins,
   each fan that shares a zone with it is checked. One that's slow enough for a draft, then or in the
   next two minutes, gets full power for 8 seconds. A fan's own calibration checks it too.
+- A fan that hasn't been measured is judged by the first top speed of the fastest one with an equal
+  `Model`. If it was measured at no more than a draft's speed beside that, its profile is dropped,
+  but for any stalling power above 0. So fans that differ ninefold in speed need different models.
 - While a fan is calibrated, those that share a zone with it run at about a quarter of their top
   speed or more. It's only slowed while each of its zones has one that's outrunning any draft.
 - After start-up, a stall or a calibration, a fan gets full power until it outruns any draft.

@@ -300,7 +300,7 @@ pub fn Driver.profile(self, fan: Size) -> Profile { @fans[fan].profile }
 pub fn Driver.restore(edit self, fan: Size, saved: Profile) {
   claim if saved.stall is some(stall) and stall > 0 { @profile(fan).stall == stall }
 
-  @start_over(fan, Fan(@fans[fan].model, without_drafts(without_false_starts(saved))))
+  @start_over(fan, @fans[fan].with_profile(without_drafts(without_false_starts(saved))))
 }
 
 // The fan that's being calibrated, if any.
@@ -391,6 +391,7 @@ fn Driver.decide(edit self, now: Duration, elapsed: Duration, readings: [Reading
   claim @only_forgets(old self)
 
   @read_temperatures(now, elapsed, readings)
+  @share_top_speed()
   for index, fan in @fans { @plan.offers[index] = fan.offer() }
   if @trial is none { @consider_calibrating() }
   @choose_powers()
@@ -428,6 +429,21 @@ fn Driver.read_temperatures(edit self, now: Duration, elapsed: Duration, reading
     } else {
       none
     }
+  }
+}
+
+// A calibration measures the top speed first, so the fans of that model have it before any is
+// slowed.
+fn Driver.share_top_speed(edit self) {
+  claim @has_same_histories(old @fans)
+
+  trial = @trial else return
+
+  // A tachometer that has since begun to count noise mustn't make the others look dead.
+  first_rpm = @fans[trial.fan].profile.first_curve.top_rpm()
+  top_rpm = if first_rpm > 0 { first_rpm } else { trial.calibration.curve.top_rpm() }
+  for index in 0..@fans.size {
+    if @fans[index].model == @fans[trial.fan].model { @fans[index].compare_with(top_rpm) }
   }
 }
 

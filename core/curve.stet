@@ -15,9 +15,11 @@ pub fn power_of(point: Point) -> Power { point * spacing }
 
 pub fn Curve.top_rpm(self) -> Rpm { @rpm[top_point] }
 
-// Only its motor can turn the fan faster than this. A draft may reach a tenth of its top speed, and
+// Only its motor can turn a fan faster than this. A draft may reach a tenth of its top speed, and
 // the rest allows for an error in that speed, and for one pulse too many in a window.
-pub fn Curve.draft_limit(self) -> Rpm { @top_rpm() / 9 + rpm_per_pulse }
+pub fn draft_limit_at(top_rpm: Rpm) -> Rpm { top_rpm / 9 + rpm_per_pulse }
+
+pub fn Curve.draft_limit(self) -> Rpm { draft_limit_at(@top_rpm()) }
 
 // The same curve, with only the points that are faster than this speed.
 pub fn Curve.above(self, rpm: Int) -> Curve {

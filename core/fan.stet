@@ -4,9 +4,13 @@
 must not panic
 
 import ./calibration { Calibration, Motion }
+import ./curve { draft_limit_at }
 import ./model { Model, Power, Rpm, full_power, rpm_per_pulse }
 import ./motor { Motor }
-import ./profile { Profile, Repair, draft_limit, is_sound, learn, repaired, strength }
+import ./profile {
+  Profile, Repair, best_rpm, draft_limit, is_sound, keeps_stall, learn, repaired, strength,
+  unmeasured,
+}
 import ./sharing { Offer }
 import ./stalls { Stalls }
 import ./tachometer { Tachometer }
@@ -35,6 +39,9 @@ pub type Fan {
   pub readonly watch: Watch = Watch(),
   motor: Motor = Motor(),
   pub readonly profile: Profile = Profile {},
+  // The highest first top speed among the fans of its model that have been calibrated since
+  // start-up.
+  model_top_rpm: Rpm = 0,
   since_calibration: Duration = routine_wait,
   is_profile_current: Bool = false,
 }
@@ -47,14 +54,21 @@ pub type Fan {
   }
 
 // A new Fan gets full power until it's seen to turn, and is then due for calibration.
-pub fn Fan.new(take model: Model, profile: Profile = Profile {}) -> Fan {
+pub fn Fan.new(take model: Model) -> Fan {
   claim result.motor.is_in_doubt
 
-  Fan { model, profile }
+  Fan { model }
+}
+
+// Starts afresh with this profile, and with what's known of its model.
+pub fn Fan.with_profile(self, profile: Profile) -> Fan {
+  claim result.motor.is_in_doubt
+
+  Fan { model: @model, model_top_rpm: @model_top_rpm, profile }
 }
 
 pub fn Fan.after(self, repair: Repair) -> Fan {
-  fresh = Fan(@model, repaired(@profile, repair))
+  fresh = @with_profile(repaired(@profile, repair))
 
   // A filter doesn't stall a fan, so a new one doesn't excuse its stalls.
   if repair is :new_filter { Fan { ..fresh, stalls: @stalls, too_low: @too_low } } else { fresh }
@@ -69,9 +83,10 @@ pub spec fn Fan.is_working(self) -> Bool {
 // A motor can die at any moment, so this takes nothing on trust from an earlier check.
 pub spec fn Fan.is_surely_working(self) -> Bool { @is_working() and @is_too_fast_for_a_draft() }
 
-// NOTES.md puts this at more than 30 rpm above a ninth of its top speed.
+// NOTES.md puts this at more than 30 rpm above a ninth of its top speed, or else of its model's.
 spec fn Fan.is_too_fast_for_a_draft(self) -> Bool {
-  top_rpm = max(@profile.curve.rpm[15], @profile.first_curve.rpm[15])
+  own_rpm = max(@profile.curve.rpm[15], @profile.first_curve.rpm[15])
+  top_rpm = if own_rpm > 0 { own_rpm } else { @model_top_rpm }
   @speed is some(rpm) and (rpm - 30) * 9 > top_rpm
 }
 
@@ -96,7 +111,25 @@ pub fn Fan.effort_to_outrun_draft(self) -> Permille {
   if top_rpm == 0 { 0 } else { min(2 * draft_limit(@profile) * whole / top_rpm, whole) }
 }
 
-fn Fan.outruns_draft(self) -> Bool { @speed is some(rpm) and rpm > draft_limit(@profile) }
+fn Fan.outruns_draft(self) -> Bool { @speed is some(rpm) and rpm > @fastest_draft() }
+
+// Until it has been measured, only another fan of its model can say how fast it should go.
+fn Fan.fastest_draft(self) -> Rpm {
+  if best_rpm(@profile) > 0 { draft_limit(@profile) } else { draft_limit_at(@model_top_rpm) }
+}
+
+// Takes the top speed of a fan of its model. If its own was no more than a draft's beside that, it
+// was measured with a dead motor, and is due to be measured again.
+pub fn Fan.compare_with(edit self, top_rpm: Rpm) {
+  claim @has_history_of(old self) and keeps_stall(old @profile, @profile)
+  claim @stall_power() == old @stall_power()
+
+  @model_top_rpm = max(@model_top_rpm, top_rpm)
+  if 0 < best_rpm(@profile) <= draft_limit_at(top_rpm) {
+    @profile = unmeasured(@profile)
+    @since_calibration = routine_wait
+  }
+}
 
 // Finds out whether the motor works, within about two minutes. A slow fan is settled in seconds.
 pub fn Fan.check_motor(edit self) { @motor.begin_check() }
@@ -192,7 +225,12 @@ pub fn Fan.observe(edit self, power: Power, count: u32, elapsed: Duration) {
 // Takes a reading of the counter while the fan is being calibrated, when a stop isn't a fault.
 pub fn Fan.observe_for(edit self, edit calibration: Calibration, count: u32, elapsed: Duration) {
   if @measure(count, elapsed) and @speed is some(rpm) {
-    fastest_draft = max(draft_limit(@profile), calibration.curve.draft_limit())
+    fastest_draft = if calibration.curve.top_rpm() > 0 {
+      max(draft_limit(@profile), calibration.curve.draft_limit())
+    } else {
+      @fastest_draft()
+    }
+
     calibration.observe(@motion_at(rpm, fastest_draft))
   }
 }
@@ -231,7 +269,8 @@ pub fn Fan.end_calibration(edit self, calibration: Calibration, was_below_idle: 
   if calibration.stall is not none { @too_low = none }
   if calibration.suspected_stall() is some(power) { @too_low = max(power, @too_low else power) }
   @since_calibration = 0s
-  @is_profile_current = calibration.stall is not none or calibration.is_in_draft
+  is_finished = calibration.stall is not none or calibration.is_in_draft
+  @is_profile_current = is_finished and calibration.curve.top_rpm() > 0
   @watch = Watch()
 
   // The fan may be stopping. With its speed unknown, it gets full power until it's seen to turn.

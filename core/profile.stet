@@ -2,7 +2,7 @@
 
 import json { Json }
 import ./calibration { Calibration }
-import ./curve { Curve, continued, power_of }
+import ./curve { Curve, continued, draft_limit_at, power_of }
 import ./diagnosis { Condition, diagnose }
 import ./model { Power, Rpm }
 import ./zone { Permille, whole }
@@ -35,9 +35,10 @@ pub Profile is Json { is_saved = true }
 
 pub type Repair = new_fan | new_bearing | new_filter
 
-// Whether a measured stalling power is still there afterward, and no lower.
+// Whether a measured stalling power is still there afterward, and no lower. One of 0 forbids
+// nothing.
 pub spec fn keeps_stall(before: Profile, after: Profile) -> Bool {
-  if before.stall is some(measured) {
+  if before.stall is some(measured) and measured > 0 {
     after.stall is some(stall) and stall >= measured
   } else {
     true
@@ -111,9 +112,22 @@ fn start_rise(profile: Profile) -> Int {
   if profile.start is some(now) and profile.first_start is some(then) { now - then } else { 0 }
 }
 
+// The higher of the fan's first and latest top speeds, or 0 if it has never been measured.
+pub fn best_rpm(profile: Profile) -> Rpm {
+  max(profile.first_curve.top_rpm(), profile.curve.top_rpm())
+}
+
 // Only its motor can turn the fan faster than this. A draft doesn't weaken as the fan wears.
-pub fn draft_limit(profile: Profile) -> Rpm {
-  max(profile.first_curve.draft_limit(), profile.curve.draft_limit())
+pub fn draft_limit(profile: Profile) -> Rpm { draft_limit_at(best_rpm(profile)) }
+
+// What's left of a profile that was measured while only a draft turned the fan.
+pub fn unmeasured(profile: Profile) -> Profile {
+  claim keeps_stall(profile, result) and (result.stall else 0) == (profile.stall else 0)
+
+  Profile {
+    ..repaired(profile, :new_fan),
+    stall: if profile.stall == 0 { none } else { profile.stall },
+  }
 }
 
 // A saved profile, less any starting power that may be that of a fan that was still moving.

@@ -210,11 +210,11 @@ test "a fan isn't left stopped for a partner whose motor has died since it was c
   }
 }
 
-// Runs for three hours beside a dead fan, which is all that should be ordered.
+// The dead fan is all that should be ordered. That can wait six hours for its next calibration.
 fn expect_found_dead(edit room: Room, victim: Size, min_rpm: Rpm) {
   run_until(edit room, room.now + 1m)
-  for _ in 0..3 * 3600 {
-    room.step(1s)
+  for _ in 0..7h / 2s {
+    room.step(2s)
     expect room.rig.fans[1 - victim].rpm >= F64(min_rpm)
   }
 
@@ -246,9 +246,34 @@ test "a motor that has never been measured is found dead too, and is learned afr
   seconds: Seconds?,
 ) {
   set_time_limit(120s)
+  expect_found_and_mended(make, draft, degrees, victim, (seconds else 0) / 4 * 1s)
+}
+
+// That test found this. The dead fan's calibration blames a draft, and is left with no curve at
+// all.
+test "even if the draft only just keeps it above its least speed" {
+  make = Make {
+    top_rpm: 9114,
+    lag: 1,
+    friction: 15,
+    extra_at_rest: 50,
+    pulses_per_turn: 1,
+    min_rpm: 240,
+  }
+
+  expect_found_and_mended(make, 31, 20, 0, 0s)
+}
+
+fn expect_found_and_mended(
+  make: Make,
+  draft: Draft,
+  degrees: Int,
+  victim: Size,
+  dies_at: Duration,
+) {
   var room = pair_of(make.in_still_air(), make.min_rpm)
   room.degrees[0] = degrees
-  run_until(edit room, (seconds else 0) / 4 * 1s)
+  run_until(edit room, dies_at)
   kill(edit room.rig.fans[victim], speed_of(draft, make))
   while room.rig.fans[victim].rpm > speed_of(draft, make) { room.step(1s) }
   expect_found_dead(edit room, victim, make.min_rpm)
@@ -257,6 +282,17 @@ test "a motor that has never been measured is found dead too, and is learned afr
   room.rig.fans[victim].draft_rpm = 0.0
   room.degrees[0] = 22
   run_until(edit room, room.now + 2h)
-  expect room.faults().is_empty()
+
+  // A draft that hovers at the least speed can have shown it stopping three times.
+  expect room.faults().all(fault => fault is :stalling)
   expect (room.driver.profile(victim).first_curve.top_rpm() - make.top_rpm).abs() <= 60
+}
+
+test "a tachometer that begins to count far too fast doesn't make other fans look dead" {
+  var room = calibrated([[0, 1]], List.filled(2, Fan { top_rpm: 2000.0 }))
+  first_curve = room.driver.profile(1).first_curve
+  room.rig.fans[0].pulses_per_turn = 19
+  recalibrate(edit room)
+  expect room.driver.profile(1).first_curve == first_curve
+  expect room.driver.report().findings.all(it => it.place == :fan(0))
 }
