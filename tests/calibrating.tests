@@ -1,6 +1,6 @@
 import fans { Driver, Model, Profile }
 import fans/simulator { Fan }
-import ./room { Room, calibrated, new_fans, recalibrate }
+import ./room { Room, calibrated, new_fans, pair_of, recalibrate }
 
 test "each fan's own thresholds and curve are learned" {
   lag_seconds = each(1.0, 2.0, 5.0)
@@ -183,4 +183,24 @@ test "a curve keeps no point at which the fan now stalls" {
   room.rig.fans[0].wear = 17.0
   recalibrate(edit room)
   expect room.driver.profile(0).stall == 53 and room.driver.profile(0).curve.lowest_point() == 4
+}
+
+// Runs a pair of idle fans, and counts fan 0's calibrations.
+fn calibrations_in(edit room: Room, time: Duration) -> Int {
+  var count = 0
+  room.degrees[0] = 20
+  while room.now < time {
+    before = room.driver.calibrating()
+    room.step(1s)
+    if room.driver.calibrating() == 0 and before != 0 { count += 1 }
+  }
+
+  count
+}
+
+test "a sound fan that's heavy or slow isn't calibrated over and over" {
+  heavy = Fan { top_rpm: 9819.0, lag_seconds: 29.0, friction: 43.0, sticking: 93.0 }
+  slow = Fan { top_rpm: 1104.0, lag_seconds: 5.0, friction: 49.0, sticking: 65.0 }
+  var room = pair_of(each(heavy, slow), 100)
+  expect calibrations_in(edit room, 24h) == 1
 }

@@ -134,6 +134,25 @@ test "a motor that dies on the way to its top speed orders no filter" {
   expect room.faults() == [:dead]
 }
 
+// And this. The rotor is still 4% short of its top speed, and its block then gains nothing.
+test "nor does a heavy one that dies as it gets close" {
+  fan = Fan {
+    top_rpm: 2000.0,
+    lag_seconds: 19.0,
+    friction: 15.0,
+    sticking: 20.0,
+    pulses_per_turn: 1,
+  }
+
+  var room = about_to_calibrate(fan, 50, 20)
+  while room.driver.calibrating() is none { room.step(1s) }
+  victim = room.driver.calibrating() else panic("a fan is being calibrated")
+  run_until(edit room, room.now + each(40..200) * 1s)
+  kill(edit room.rig.fans[victim], 0.0)
+  run_until(edit room, room.now + 30m)
+  expect room.faults() == [:dead]
+}
+
 type FanNumber = Int where 0 <= it < 2
 type Degrees = Int where 20 <= it <= 35
 type Seconds = Int where 0 <= it <= 3600
