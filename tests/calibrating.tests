@@ -1,5 +1,6 @@
 import fans { Driver, Model, Profile }
 import fans/simulator { Fan }
+import ./makes { Make }
 import ./room { Room, calibrated, new_fans, pair_of, recalibrate }
 
 test "each fan's own thresholds and curve are learned" {
@@ -203,4 +204,29 @@ test "a sound fan that's heavy or slow isn't calibrated over and over" {
   slow = Fan { top_rpm: 1104.0, lag_seconds: 5.0, friction: 49.0, sticking: 65.0 }
   var room = pair_of(each(heavy, slow), 100)
   expect calibrations_in(edit room, 24h) == 1
+}
+
+type Degrees = Int where 20 <= it <= 28
+
+test "any sound fan's curve is true, and it's then left alone at any load" (
+  make: Make,
+  degrees: Degrees,
+) {
+  set_time_limit(120s)
+  var room = pair_of(make.in_still_air(), make.min_rpm)
+  expect calibrations_in(edit room, 3h) == 1
+
+  // A rotor that's about to stick is left out, since the least drag then counts for much.
+  for point, rpm in room.driver.profile(0).curve.rpm {
+    var twin = Fan { ..make.in_still_air(), lag_seconds: 2.0, rpm: F64(make.top_rpm) }
+    twin.set_power(17 * point)
+    twin.advance(5m)
+    if rpm > 0 and twin.rpm > 200.0 { expect (F64(rpm) - twin.rpm).abs() <= 0.03 * twin.top_rpm }
+  }
+
+  room.degrees[0] = degrees
+  for _ in 0..1800 {
+    room.step(2s)
+    expect room.driver.calibrating() is none
+  }
 }
