@@ -17,6 +17,11 @@ const windows_to_restart = 8
 const windows_to_start = 2
 const windows_per_minute = 30
 
+// A heavy rotor changes speed so slowly that it seems settled well before it is. In the sweep, one
+// that takes longer than this to seem so is given as long again, up to about two minutes in all.
+const windows_if_light = 4 * windows_per_block
+const most_windows_if_heavy = 2 * most_blocks * windows_per_block
+
 // A fan that's about to stall can look settled, so at the least power that it may be given it's
 // watched for longer. A heavy one also gets there before it has slowed from the steps above.
 const windows_to_stall = 2 * windows_per_minute
@@ -97,6 +102,7 @@ type Hold {
   block: [Rpm; windows_per_block] = [0; windows_per_block],
   last_block: Rpm? = none,
   first_gain: Int? = none,
+  has_seemed_settled: Bool = false,
 }
   claim @still_windows <= @windows and 0 <= @rpm_sum <= @windows * 65_535
 
@@ -115,6 +121,8 @@ pub type Calibration {
   lowest: Power,
   last_start: Power?,
   repeats: Repeats = 0,
+  // How long the sweep holds each power, at least.
+  least_windows: Windows = 0,
   stage: Stage = :sweep(top_point),
   hold: Hold = Hold {},
   descent: Descent = Descent(),
@@ -189,7 +197,14 @@ fn Calibration.sweep(edit self, point: Point, motion: Motion) {
   }
 
   rpm = @hold.settled_speed(motion.rpm(), @curve.top_rpm()) else return
-  if point == top_point and motion is :slow(_) { return @enter(:done, full_power) }
+  if not @has_waited() { return }
+  if point == top_point {
+    if motion is :slow(_) { return @enter(:done, full_power) }
+
+    // Coming up from idle takes longer than a step down does.
+    @least_windows = 0
+  }
+
   if @levels_off(motion, rpm) { return @blame_draft(rpm) }
 
   @record(point, motion, rpm)
@@ -198,6 +213,17 @@ fn Calibration.sweep(edit self, point: Point, motion: Motion) {
   } else {
     @step_down()
   }
+}
+
+// Called whenever the fan seems settled. It only gets slower to respond as its speed falls, so the
+// wait at one point goes for those below it too.
+fn Calibration.has_waited(edit self) -> Bool {
+  if not @hold.has_seemed_settled and @hold.windows > windows_if_light {
+    @least_windows = max(@least_windows, min(2 * @hold.windows, most_windows_if_heavy))
+  }
+
+  @hold.has_seemed_settled = true
+  @hold.windows >= @least_windows
 }
 
 // A slow speed that the curve doesn't lead to is a draft's, and is left out.

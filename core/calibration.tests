@@ -71,8 +71,8 @@ test "a fan has a minute to come to rest, at a new stalling power or at the old 
 
 test "a fan that never settles is still measured" {
   var calibration = Calibration(0)
-  for window in 0..32 { calibration.observe(:turning(3000 + 100 * window)) }
-  expect calibration.curve.top_rpm() == 5950
+  for window in 0..64 { calibration.observe(:turning(3000 + 100 * window)) }
+  expect calibration.curve.top_rpm() == 9150
 }
 
 test "one whose speed only ever swings is given up on after an hour" {

@@ -2,7 +2,7 @@
 
 import ./curve { Curve }
 import ./history { Spell }
-import ./model { Power, Rpm, full_power }
+import ./model { Power, Rpm, full_power, rpm_per_pulse }
 
 const windows_per_stretch = 30
 
@@ -77,7 +77,7 @@ fn Stretch.strays_from(self, curve: Curve, before: Stretch, fastest_draft: Rpm) 
   most_power = max(@most_power, before.most_power)
   if not curve.covers(least_power) { return false }
   rpm = @rpm_sum / windows_per_stretch
-  tolerance = curve.top_rpm() / 40
+  tolerance = max(curve.top_rpm() / 40, 2 * rpm_per_pulse)
   fastest = max(curve.rpm_at(most_power) + tolerance, fastest_draft)
   rpm < curve.rpm_at(least_power) - tolerance or rpm > fastest
 }

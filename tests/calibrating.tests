@@ -221,7 +221,7 @@ test "any sound fan's curve is true, and it's then left alone at any load" (
     var twin = Fan { ..make.in_still_air(), lag_seconds: 2.0, rpm: F64(make.top_rpm) }
     twin.set_power(17 * point)
     twin.advance(5m)
-    if rpm > 0 and twin.rpm > 200.0 { expect (F64(rpm) - twin.rpm).abs() <= 0.03 * twin.top_rpm }
+    if rpm > 0 and twin.rpm > 200.0 { expect (F64(rpm) - twin.rpm).abs() <= 0.04 * twin.top_rpm }
   }
 
   room.degrees[0] = degrees

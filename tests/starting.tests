@@ -35,7 +35,7 @@ test "a heavy fan keeps its starting power for five weeks, and is never called w
 
 test "a heavier fan is at rest before its starting power is sought" {
   var room = pair_of(heavy(10.0), 200)
-  run_until(edit room, 1h)
+  run_until(edit room, 90m)
   expect has_true_start(room, 0) and has_true_start(room, 1)
 }
 
