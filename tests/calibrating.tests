@@ -230,3 +230,28 @@ test "any sound fan's curve is true, and it's then left alone at any load" (
     expect room.driver.calibrating() is none
   }
 }
+
+fn drop_pulses(edit room: Room, time: Duration) {
+  room.rig.fans[0].is_tachometer_cut = true
+  room.run(time)
+  room.rig.fans[0].is_tachometer_cut = false
+}
+
+// Returns a pair of measured fans, just as fan 0's next calibration begins.
+fn being_calibrated_again() -> Room {
+  var room = calibrated([[0, 1]], new_fans(2))
+  room.driver.restore(0, room.driver.profile(0))
+  while room.driver.calibrating() != 0 { room.step(2s) }
+  room
+}
+
+test "a tachometer that drops out twice leaves no false stalling power" {
+  var room = being_calibrated_again()
+  for _ in 0..2 {
+    room.run(1m)
+    drop_pulses(edit room, 4s)
+  }
+
+  room.run(3h)
+  expect room.driver.profile(0).stall == 35
+}
