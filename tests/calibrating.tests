@@ -255,3 +255,23 @@ test "a tachometer that drops out twice leaves no false stalling power" {
   room.run(3h)
   expect room.driver.profile(0).stall == 35
 }
+
+type Pause = Int where 0 <= it <= 600
+type Outage = Int where 2 <= it <= 300
+
+// Each comes after a pause, and either holds the rotor or only loses its pulses.
+test "no passing stops leave a stalling power at which the fan runs well" (
+  stops: [(Pause, Outage, Bool); 3],
+) {
+  set_time_limit(120s)
+  var room = being_calibrated_again()
+  for (pause, outage, is_held) in stops {
+    room.run(pause * 1s)
+    room.rig.fans[0].is_seized = is_held
+    drop_pulses(edit room, outage * 1s)
+    room.rig.fans[0].is_seized = false
+  }
+
+  room.run(3h)
+  expect room.driver.profile(0).stall is some(stall) and 35 <= stall <= 45
+}
