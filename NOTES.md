@@ -96,6 +96,7 @@
 - A calibration that has held one power for an hour, without the speed settling, is cut short.
 - A stop during calibration only counts as the stalling power once single steps have found it, and
   the fan has restarted without a kick. If calibration is cut short in between, the fan idles above it.
+  If the fan outruns a draft on that same power, then or in the repeat, the calibration is cut short.
 - A fan that stalls three times with no quiet week in between is spared, and a new one is ordered
   unless a worn bearing explains it.
 - A fan that has slowed, but can't be measured at low speed, orders both a bearing and a filter.

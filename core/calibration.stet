@@ -257,12 +257,18 @@ fn Calibration.find_stall(edit self, motion: Motion) {
 // The fan still turns at the least that it may be given.
 fn Calibration.wait_for_stall(edit self, motion: Motion) {
   if @hold.windows < windows_to_stall { return }
+  is_out_of_patience = @hold.windows >= patience_in_repeat * windows_to_stall
   if motion is :turning(_) {
-    @would_not_stop = true
-    @finish(@lowest)
+    if @repeats == 0 {
+      @would_not_stop = true
+      @finish(@lowest)
+    } else if is_out_of_patience {
+      // Whatever stopped it here the first time, it wasn't a lack of power.
+      @enter(:done, full_power)
+    }
   } else if @repeats == 0 or @level_since() is not none {
     @blame_draft(motion.rpm())
-  } else if @hold.windows >= patience_in_repeat * windows_to_stall {
+  } else if is_out_of_patience {
     // It has stalled here once, and it was its motor that kept it going a step higher.
     @finish(@lowest)
   }
@@ -296,6 +302,9 @@ fn Calibration.check_motor(edit self, is_turning: Bool) {
 }
 
 fn Calibration.coast(edit self, motion: Motion) {
+  // A fan that had stalled wouldn't pick up again on the same power.
+  if motion is :turning(_) { return @enter(:done, full_power) }
+
   stopped_at = @power
   start_to_repeat = if @repeats > 0 { @last_start } else { none }
   patience = if start_to_repeat is none { 1 } else { patience_in_repeat }

@@ -260,18 +260,27 @@ type Pause = Int where 0 <= it <= 600
 type Outage = Int where 2 <= it <= 300
 
 // Each comes after a pause, and either holds the rotor or only loses its pulses.
-test "no passing stops leave a stalling power at which the fan runs well" (
+test "no passing stop leaves a stalling power at which the fan runs well" (
   stops: [(Pause, Outage, Bool); 3],
 ) {
   set_time_limit(120s)
-  var room = being_calibrated_again()
+  var room = being_calibrated_again(), powers_in_stops = List<Set<Int>>()
   for (pause, outage, is_held) in stops {
     room.run(pause * 1s)
     room.rig.fans[0].is_seized = is_held
-    drop_pulses(edit room, outage * 1s)
+    var powers = Set.of([room.powers()[0]])
+    for _ in 0..outage / 2 {
+      drop_pulses(edit room, 2s)
+      powers.add(room.powers()[0])
+    }
+
+    powers_in_stops.push(powers)
     room.rig.fans[0].is_seized = false
   }
 
   room.run(3h)
-  expect room.driver.profile(0).stall is some(stall) and 35 <= stall <= 45
+  stall = room.driver.profile(0).stall else panic("it was measured before")
+
+  // A fan that stops at one power in both searches can't be told from one that stalls there.
+  expect 35 <= stall <= 45 or powers_in_stops.count(powers => powers.has(stall)) >= 2
 }
