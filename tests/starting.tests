@@ -100,6 +100,19 @@ test "a bearing that has freed itself isn't judged by its old starting power" {
   expect room.faults().is_empty()
 }
 
+test "nor is it ordered again when a later calibration is cut short" {
+  var room = pair_of(Fan {}, 100)
+  run_until(edit room, 1h)
+  for wear in [25.0, 0.0] {
+    room.rig.fans[0].wear = wear
+    recalibrate(edit room)
+  }
+
+  room.degrees[0] = 31
+  recalibrate(edit room)
+  expect room.faults().is_empty()
+}
+
 test "a draft that comes and goes, or barely turns the fan, gives no false starting power" {
   (draft_rpm, lull) = each((60.0, 20), (60.0, 50), (60.0, 80), (0.5, 0), (2.0, 0))
   var room = pair_of(Fan {}, 100)
