@@ -1,6 +1,6 @@
 import fans { Condition, Verdict }
 import fans/simulator { Fan }
-import ./room { Room, calibrated, new_fans }
+import ./room { Room, calibrated, new_fans, recalibrate }
 
 fn verdict(is_faulty: Bool) -> Verdict {
   if is_faulty { :faulty } else { :sound }
@@ -84,4 +84,30 @@ test "a calibration that's cut short is retried in 30 minutes, or 6 hours if the
   room.degrees[0] = degrees
   while room.driver.calibrating() != 0 { room.step(1s) }
   expect wait <= room.now - ended <= wait + 2s
+}
+
+type Wear = Int where 0 <= it <= 40
+type Degrees = Int where 20 <= it <= 30
+
+test "a fan that hasn't changed since it was cleared orders nothing, whatever it once had" (
+  wear: Wear,
+  was_clogged: Bool,
+  later: [Degrees; 3],
+) {
+  set_time_limit(120s)
+  var room = calibrated([[0, 1]], new_fans(2))
+  room.rig.fans[0].wear = F64(wear)
+  room.rig.fans[0].clog = if was_clogged { 0.6 } else { 0.0 }
+  recalibrate(edit room)
+  room.rig.fans[0].wear = 0.0
+  room.rig.fans[0].clog = 0.0
+  recalibrate(edit room)
+  if not room.faults().is_empty() { recalibrate(edit room) }
+  for degrees in later {
+    expect room.faults().is_empty()
+    room.degrees[0] = degrees
+    recalibrate(edit room)
+  }
+
+  expect room.faults().is_empty()
 }
