@@ -67,7 +67,7 @@
   again without starting. Ten seconds will do for a repeat. Being below `min_rpm` only means that it
   has stalled.
 - When no new starting power can be measured, the last one stands, along with what it said of the
-  bearing. It isn't held against a fan that now keeps turning at its stalling power.
+  bearing. It's dropped if the fan now keeps turning at its stalling power.
 - A temperature is stale after the zone's `max_age`, which is 30 seconds by default. One that's dated
   in the future, or is outside -55 to 150 degrees, counts as missing.
 - A zone that's at or above its `hot` temperature also has all its fans at full power, except that

@@ -63,13 +63,15 @@ pub fn learn(edit profile: Profile, calibration: Calibration) {
   is_whole = calibration.stall is not none
   profile.curve = if is_whole { measured } else { continued(measured, profile.curve) }
   profile.stall = calibration.stall else profile.stall
+
+  // An old starting power says nothing about a fan that now turns where it used to stall.
+  if calibration.would_not_stop { profile.start = none }
   profile.start = calibration.start else profile.start
   profile.first_start = profile.first_start else calibration.start
   if calibration.start is not none { profile.is_start_from_rest = true }
 
   if profile.first_curve.top_rpm() > 0 {
-    // An old starting power isn't held against a fan that now turns where it used to stall.
-    rise = if calibration.would_not_stop { 0 } else { start_rise(profile) }
+    rise = start_rise(profile)
     profile.condition = diagnose(profile.first_curve, measured, rise, profile.condition)
   }
 
