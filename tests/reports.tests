@@ -1,5 +1,5 @@
-import fans { Item }
-import ./room { Room, calibrated, new_fans }
+import fans { Driver, Item, Model, Part }
+import ./room { Room, calibrated, new_fans, recalibrate }
 
 test "a sound room needs nothing, even while its fans are stopped for calibration" {
   var room = Room([[0, 1], [1, 2]], new_fans(3))
@@ -87,4 +87,37 @@ test "a sensor is reported after ten minutes, until it comes back" {
   room.degrees[0] = 22
   room.step(2s)
   expect room.faults().is_empty()
+}
+
+fn Room.parts(self) -> Set<Part> { Set.of(@driver.report().parts().map(item => item.part)) }
+
+test "a clogged filter stays on the list when the bearing wears badly" {
+  var room = calibrated([[0, 1]], new_fans(2))
+  room.rig.fans[0].clog = 0.5
+  recalibrate(edit room)
+  room.rig.fans[0].wear = 60.0
+  recalibrate(edit room)
+  expect room.parts() == Set.of([Part.bearing, Part.filter])
+}
+
+test "a bearing that wears behind a clogged filter is ordered, even if the fan can't be slowed" {
+  var room = Room([[0]], new_fans(1))
+  room.driver = Driver([Model { name: "unknown" }], room.zones)
+  room.run(1h)
+  room.rig.fans[0].clog = 0.6
+  room.run(7h)
+  room.rig.fans[0].wear = 80.0
+  room.run(7h)
+  expect room.parts() == Set.of([Part.bearing, Part.filter])
+}
+
+test "or if it's a new fan, which has never had a clean filter" {
+  var room = calibrated([[0, 1]], new_fans(2))
+  room.rig.fans[0].clog = 0.6
+  recalibrate(edit room)
+  room.driver.record_repair(0, :new_fan)
+  room.run(1h)
+  room.rig.fans[0].wear = 40.0
+  recalibrate(edit room)
+  expect room.faults() == [:worn, :clogged]
 }
