@@ -1,5 +1,7 @@
 import fans { Driver, Item, Model, Part }
-import ./room { Room, calibrated, new_fans, recalibrate }
+import fans/simulator { Fan }
+import ./makes { Make }
+import ./room { Room, calibrated, new_fans, pair_of, recalibrate }
 
 test "a sound room needs nothing, even while its fans are stopped for calibration" {
   var room = Room([[0, 1], [1, 2]], new_fans(3))
@@ -120,4 +122,35 @@ test "or if it's a new fan, which has never had a clean filter" {
   room.rig.fans[0].wear = 40.0
   recalibrate(edit room)
   expect room.faults() == [:worn, :clogged]
+}
+
+type Wear = Int where 15 <= it <= 70
+type Clog = Int where 50 <= it <= 90
+type Degrees = Int where 22 <= it <= 40
+
+// The first fault is found in a mild room, and the second comes on in steps, in any heat.
+test "neither fault hides the other, in any fan" (
+  make: Make,
+  slows_when_clogged: Bool,
+  wear: Wear,
+  clog: Clog,
+  wears_first: Bool,
+  degrees: Degrees,
+) {
+  set_time_limit(120s)
+  var room = pair_of(Fan { ..make.in_still_air(), slows_when_clogged }, make.min_rpm)
+  room.degrees[0] = 22
+  room.run(2h)
+  for step in 0..=3 {
+    share = F64(step) / 3.0
+    room.rig.fans[0].wear = F64(wear) * if wears_first { 1.0 } else { share }
+    room.rig.fans[0].clog = F64(clog) / 100.0 * if wears_first { share } else { 1.0 }
+    if step == 1 { room.degrees[0] = degrees }
+    room.make_due()
+    room.run(2h)
+  }
+
+  // A new fan comes with a bearing.
+  parts = room.parts()
+  expect parts.has(:filter) and (parts.has(:bearing) or parts.has(:fan))
 }
