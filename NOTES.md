@@ -99,7 +99,11 @@
   If the fan outruns a draft on that same power, then or in the repeat, the calibration is cut short.
 - A fan that stalls three times with no quiet week in between is spared, and a new one is ordered
   unless a worn bearing explains it.
-- A fan that has slowed, but can't be measured at low speed, orders both a bearing and a filter.
+- A fan that has slowed by 4%, but can't be measured at low speed, orders both a bearing and a filter.
+  If one of them is already known to have failed, the other is ordered once the top speed has moved
+  by a further 4%, and stays on the list until the fan can be measured lower.
+- Wear is taken to cost half as much again at top speed. A bearing that's badly worn and doesn't do
+  that can put a filter on the list too, as a suspect.
 - A curve whose ends are both within 60 rpm of the first curve's shows no fault.
 - A fan behind a clogged filter is counted as moving 60% of its air.
 - A sensor is ordered after ten minutes without a temperature, and no longer once one arrives.

@@ -6,11 +6,14 @@
 // some need more, so a change either way counts.
 
 import ./curve { Curve, Point, power_of, spacing, top_point }
-import ./model { rpm_per_pulse }
+import ./model { Rpm, rpm_per_pulse }
 
 // The changes that count as a fault, in steps of power.
 const worn_steps = 8
 const clogged_steps = 15.0
+
+// A change of top speed that counts, in percent.
+const changed_percent = 4
 
 // The causes can only be told apart if the air's load differs this much between two points, out of
 // its load at top speed.
@@ -20,21 +23,35 @@ pub type Verdict = sound | suspect | faulty
 
 pub data Condition { bearing: Verdict = :sound, filter: Verdict = :sound }
 
+pub fn Condition.has_fault(self) -> Bool { @bearing is :faulty or @filter is :faulty }
+
 // One point of the new curve, set against the first one.
-type Comparison { extra_power: F64, air_load: F64 }
+type Comparison { extra_power: F64, speed: F64, air_load: F64 }
 
 // `start_rise` is how much the starting power has gone up, which only friction can cause.
-pub fn diagnose(first: Curve, latest: Curve, start_rise: Int, before: Condition) -> Condition {
-  // A draft may have come or gone, so the points that one could have raised are left out.
-  limit = first.draft_limit()
+// `explained_rpm` is the top speed that the faults in `before` account for, or 0 if that isn't
+// known. The first curve is empty for a fan that has never been measured while sound.
+pub fn diagnose(
+  first: Curve,
+  latest: Curve,
+  start_rise: Int,
+  before: Condition,
+  explained_rpm: Rpm = 0,
+) -> Condition {
   var condition =
-    from_shape(first.above(limit), latest.above(limit)) else from_top_speed(first, latest, before)
+    from_shape(first, latest) else from_top_speed(first, latest, before, explained_rpm)
   if start_rise >= worn_steps { condition.bearing = :faulty }
   condition
 }
 
+// Whether the curves share enough of their range to tell the two faults apart.
+pub fn can_tell_apart(first: Curve, latest: Curve) -> Bool { from_shape(first, latest) is not none }
+
 // Returns none if the two curves share too little of their range.
-fn from_shape(first: Curve, latest: Curve) -> Condition? {
+fn from_shape(whole_first: Curve, whole_latest: Curve) -> Condition? {
+  // A draft may have come or gone, so the points that one could have raised are left out.
+  limit = whole_first.draft_limit()
+  (first, latest) = (whole_first.above(limit), whole_latest.above(limit))
   (bottom, top) = try rising_part(first)
   lowest = max(bottom, try latest.lowest_point())
   if lowest >= top { return none }
@@ -55,23 +72,44 @@ fn from_shape(first: Curve, latest: Curve) -> Condition? {
 
   // A worn bearing also drags somewhat more at speed, which would pass for air.
   is_clogged = air <= -clogged_steps or air >= clogged_steps + max(friction, 0.0) / 2.0
+
+  // That allowance can hide a clog, and so can the drag itself. If the friction is half as much
+  // again at top speed, this is how much of it has passed for air.
+  drag = max(friction, 0.0) / (2.0 * (slow.speed + fast.speed) + slow.speed * fast.speed)
+  may_be_clogged = (air - drag).abs() >= clogged_steps
   Condition {
     bearing: if friction >= F64(worn_steps) { :faulty } else { :sound },
-    filter: if is_clogged { :faulty } else { :sound },
+    filter: if is_clogged { :faulty } else if may_be_clogged { :suspect } else { :sound },
   }
 }
 
-// With only the top of the curve to go on, a fault that was found earlier still stands.
-fn from_top_speed(first: Curve, latest: Curve, before: Condition) -> Condition {
-  percent = 100.0 * F64(latest.top_rpm()) / F64(first.top_rpm())
-  unexplained = before.bearing is not :faulty and before.filter is not :faulty
-  doubt: Verdict = if percent <= 96.0 and unexplained { :suspect } else { :sound }
+// With only the top of the curve to go on, a fault that was found earlier still stands. The other
+// part is then suspected once the speed has changed by more than that fault accounted for.
+fn from_top_speed(first: Curve, latest: Curve, before: Condition, explained_rpm: Rpm) -> Condition {
+  top_rpm = latest.top_rpm()
+  expected_rpm = if before.has_fault() { explained_rpm } else { first.top_rpm() }
+  has_slowed = is_well_below(top_rpm, expected_rpm)
 
   // Friction never speeds a fan up, but either fault can slow it down.
-  Condition {
-    bearing: if before.bearing is :faulty { :faulty } else { doubt },
-    filter: if before.filter is :faulty or percent >= 104.0 { :faulty } else { doubt },
+  var condition = if before.has_fault() or is_well_above(top_rpm, first.top_rpm()) {
+    before
+  } else {
+    Condition {}
   }
+
+  if is_well_above(top_rpm, first.top_rpm()) { condition.filter = :faulty }
+  if condition.bearing is :sound and has_slowed { condition.bearing = :suspect }
+  if condition.filter is :sound and (has_slowed or is_well_above(top_rpm, expected_rpm)) {
+    condition.filter = :suspect
+  }
+
+  condition
+}
+
+fn is_well_below(rpm: Rpm, other: Rpm) -> Bool { 100 * rpm <= (100 - changed_percent) * other }
+
+fn is_well_above(rpm: Rpm, other: Rpm) -> Bool {
+  other > 0 and 100 * rpm >= (100 + changed_percent) * other
 }
 
 // Some fans hold one speed over their lowest or highest powers, where the speed says nothing about
@@ -102,5 +140,5 @@ fn compare(first: Curve, bottom: Point, top: Point, point: Point, rpm: u16) -> C
   along = (F64(rpm) - below) / (F64(first.rpm[segment + 1]) - below)
   first_power = F64(power_of(segment)) + along * F64(spacing)
   speed = F64(rpm) / F64(first.top_rpm())
-  Comparison { extra_power: F64(power_of(point)) - first_power, air_load: speed * speed }
+  Comparison { extra_power: F64(power_of(point)) - first_power, speed, air_load: speed * speed }
 }

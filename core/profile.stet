@@ -3,7 +3,7 @@
 import json { Json }
 import ./calibration { Calibration }
 import ./curve { Curve, continued, draft_limit_at, power_of }
-import ./diagnosis { Condition, diagnose }
+import ./diagnosis { Condition, can_tell_apart, diagnose }
 import ./model { Power, Rpm }
 import ./zone { Permille, whole }
 
@@ -29,6 +29,8 @@ pub data Profile {
   condition: Condition = Condition {},
   // Profiles were once saved without waiting for the fan to come to rest, and those lack this.
   is_start_from_rest: Bool = false,
+  // The top speed that the faults in `condition` account for, or 0 if none has been noted.
+  explained_rpm: Rpm = 0,
 }
 
 pub Profile is Json { is_saved = true }
@@ -70,15 +72,29 @@ pub fn learn(edit profile: Profile, calibration: Calibration) {
   profile.first_start = profile.first_start else calibration.start
   if calibration.start is not none { profile.is_start_from_rest = true }
 
-  if profile.first_curve.top_rpm() > 0 {
-    rise = start_rise(profile)
-    profile.condition = diagnose(profile.first_curve, measured, rise, profile.condition)
-  }
+  profile.condition = diagnose(
+    profile.first_curve,
+    measured,
+    start_rise(profile),
+    profile.condition,
+    profile.explained_rpm,
+  )
+  profile.explained_rpm = explained_rpm(profile, measured)
 
   // The first sweep may have been cut short. A fan that's still sound can supply the rest.
   if is_sound(profile) {
     profile.first_curve = continued(profile.first_curve, measured)
   }
+}
+
+// This stays put while the faults can't be told apart, so that a slow change still adds up.
+fn explained_rpm(profile: Profile, measured: Curve) -> Rpm {
+  if not profile.condition.has_fault() { return 0 }
+  is_afresh = profile.explained_rpm == 0 or can_tell_apart(profile.first_curve, measured)
+
+  // A filter that goes on clogging accounts for any gain.
+  has_gained = profile.condition.filter is :faulty and measured.top_rpm() > profile.explained_rpm
+  if is_afresh or has_gained { measured.top_rpm() } else { profile.explained_rpm }
 }
 
 // Thresholds that a draft hides stand for as long as the rest of the curve does.
@@ -186,7 +202,11 @@ pub fn repaired(profile: Profile, repair: Repair) -> Profile {
       first_curve: profile.first_curve,
       condition: Condition { ..condition, bearing: :sound },
     }
-    :new_filter => Profile { ..profile, condition: Condition { ..condition, filter: :sound } }
+    :new_filter => Profile {
+      ..profile,
+      condition: Condition { ..condition, filter: :sound },
+      explained_rpm: 0,
+    }
   }
 }
 
