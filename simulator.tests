@@ -52,3 +52,8 @@ test "a rig's counters count pulses, and wrap" {
   count = with Board = edit rig { Board.read_pulses(0) }
   expect count == 533 % 256
 }
+
+test "a very light fan reaches its top speed too" {
+  var fan = Fan { lag_seconds: 0.2 }
+  expect (fan.settled_rpm(255) - 4000.0).abs() < 1.0
+}
