@@ -57,3 +57,11 @@ test "a very light fan reaches its top speed too" {
   var fan = Fan { lag_seconds: 0.2 }
   expect (fan.settled_rpm(255) - 4000.0).abs() < 1.0
 }
+
+type Hundredths = Int where 5 <= it <= 500
+type RunningPower = Int where 70 <= it <= 255
+
+test "a rotor's lag doesn't change where it settles" (lag: Hundredths, power: RunningPower) {
+  var usual = Fan {}, fan = Fan { lag_seconds: F64(lag) / 100.0 }
+  expect (fan.settled_rpm(power) - usual.settled_rpm(power)).abs() < 1.0
+}
