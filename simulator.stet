@@ -9,7 +9,6 @@ import ./fans { Board, CounterBits, Power, PulsesPerTurn }
 
 // Below this speed the bearing begins to stick, and more so the slower it turns.
 const sticking_rpm = 200.0
-const longest_step = 500ms
 
 // Any field may be changed between calls of `advance`, to age or break the fan.
 pub data Fan {
@@ -62,7 +61,10 @@ pub fn Fan.set_power(edit self, power: Power) {
 }
 
 pub fn Fan.advance(edit self, time: Duration) {
-  steps = time.micros().ceil_div(longest_step.micros())
+  // A step that's long beside the rotor's lag would overshoot, and never settle.
+  longest_step = min(@lag_seconds, 1.0) / 2.0
+  steps =
+    (time.float_seconds() / longest_step).ceil().to_int() else panic("a simulated fan has no lag")
   for _ in 0..steps { @step(time.float_seconds() / F64(steps)) }
 }
 
