@@ -9,6 +9,15 @@
   told from a draft by comparing it with another fan of the same model. With no such fan, it's taken
   for a slow one: it isn't reported, and a partner can be stopped beside it, against rule 3. A rated
   speed would close that, but each caller would have to supply it.
+- **Should a starting power alone order a bearing?** A gust can start a fan just as its motor would.
+  If that happens in both searches of its first measurement, a later true figure orders a bearing,
+  against rule 9, until `record_repair`. That was 4% of pairs in three days of random gusts, with
+  calibrations forced often. The alternative is to miss each bearing that only sticks at rest.
+- **Does a new filter show what a sound fan is?** A fan that's first measured behind a dirty filter
+  is called clogged once it has a clean one, until `record_repair(fan, :new_fan)`. Measuring it
+  afresh after each new filter would mend that, but a repair that didn't help would go unseen.
+- **Should a sensor that only answers now and then be ordered?** One reading every nine minutes keeps
+  it off the list, though its zone is at full power nearly all the time.
 - **What if a fan wears while a draft hides its thresholds?** Figures from still air are meant to
   stand, but a stalling power mustn't be lower than the fan's own. They stand for a fan that hasn't
   changed, and the stalling power is raised for one that has (see below).
