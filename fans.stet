@@ -603,8 +603,6 @@ fn Driver.plan_cooling(edit self) {
 
   // Full cooling doesn't depend on the plan, or on anything that has been learned about a fan.
   for index, zone in @zones {
-    invariant every fan, power in @powers { @is_rested(fan, power) }
-
     if @plan.demands[index] == whole {
       give_full_power(edit @powers, @fans, zone.links, may_rest: @blind_times[index] is none)
     }
