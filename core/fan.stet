@@ -323,7 +323,7 @@ pub spec fn Fan.is_kicked_if_stalled(self, power: Power) -> Bool {
   @is_working() or power == 255 or @is_between_kicks()
 }
 
-// It has been seen to stand still, and has had full power since.
+// Its last speed showed it stopped, and this window is a rest between two kicks.
 pub spec fn Fan.is_between_kicks(self) -> Bool {
   @speed is not none and not @is_working() and @stalls.is_between_kicks()
 }
