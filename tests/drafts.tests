@@ -3,7 +3,7 @@
 import fans { Driver, Model, Power, Profile }
 import fans/simulator { Fan }
 import ./makes { Draft, Make, speed_of, starts_at }
-import ./room { Room, day, pair_of, recalibrate, run_until }
+import ./room { Room, day, pair_of, recalibrate, run_until, run_with_nothing_to_bring }
 
 fn set_draft(edit room: Room, rpm: F64) {
   for edit fan in room.rig.fans { fan.draft_rpm = rpm }
@@ -12,13 +12,6 @@ fn set_draft(edit room: Room, rpm: F64) {
 // In still air, these fans stall at 35.
 fn expect_no_false_stall(room: Room) {
   for fan in 0..2 { expect 35 <= (room.driver.profile(fan).stall else 35) <= 55 }
-}
-
-fn run_with_nothing_to_bring(edit room: Room, until: Duration) {
-  while room.now < until {
-    room.step(1s)
-    expect room.faults().is_empty()
-  }
 }
 
 test "fans that turn each other get no false stalling power, and order nothing" {

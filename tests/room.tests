@@ -1,6 +1,7 @@
 // A driver wired to simulated fans, for the other tests.
 
-import fans { Board, Driver, Fault, Link, Model, Reading, Rpm, Zone }
+import fans { Board, Driver, Fault, Link, Model, Profile, Reading, Rpm, Zone }
+import json
 import fans/simulator { Fan, Rig }
 
 pub const day = 24h
@@ -42,6 +43,18 @@ pub fn pair_of(fan: Fan, min_rpm: Rpm) -> Room {
   room
 }
 
+pub const f120 = Model { name: "F120", safe_power: 90 }
+
+// Fans that cool one default zone, at 24 degrees. Unless models are given, each is an `f120`.
+pub fn racks_with(take simulated: List<Fan>, models: [Model] = []) -> Room {
+  zone = Zone { name: "racks", links: List.filled_by(simulated.size, fan => Link { fan }) }
+  sheets = List.filled_by(simulated.size, fan => models.get(fan) else f120)
+  driver = Driver(sheets, [zone]) catch e { panic("{e}") }
+  var room = Room { driver, rig: Rig { fans: simulated }, zones: [zone], degrees: [24] }
+  room.step(0s)
+  room
+}
+
 pub fn Room.tick_with(edit self, readings: [Reading?]) {
   with Board = edit @rig { @driver.tick(@now, readings) }
 }
@@ -64,9 +77,24 @@ pub fn run_until(edit room: Room, time: Duration) {
   while room.now < time { room.step(1s) }
 }
 
+pub fn run_with_nothing_to_bring(edit room: Room, until: Duration) {
+  while room.now < until {
+    room.step(1s)
+    expect room.faults().is_empty()
+  }
+}
+
 // Restoring a fan's own profile brings on a calibration.
 pub fn Room.make_due(edit self) {
   for fan in 0..@rig.fans.size { @driver.restore(fan, @driver.profile(fan)) }
+}
+
+// Saves the profiles as JSON, and restores them into a new driver.
+pub fn Room.restart(edit self, models: [Model]) {
+  saved = json.encode(List.filled_by(models.size, fan => @driver.profile(fan)))
+  @driver = Driver(models, @zones) catch e { panic("{e}") }
+  profiles = json.decode<List<Profile>>(saved) catch e { panic("{e}") }
+  for fan, profile in profiles { @driver.restore(fan, profile) }
 }
 
 pub fn recalibrate(edit room: Room) {
