@@ -1,6 +1,8 @@
 // What's ordered after a new filter has been recorded.
 
+import fans { Model, Part }
 import fans/simulator { Fan }
+import ./makes { Make }
 import ./room { Room, day, f120, racks_with, recalibrate, run_until, run_with_nothing_to_bring }
 
 const filter_report = """
@@ -65,4 +67,48 @@ test "a filter is listed again if its repair made no difference" {
   room.driver.record_repair(0, :new_filter)
   run_until(edit room, room.now + 2h)
   expect "{room.driver.report()}" == filter_report
+}
+
+type Clog = Int where 0 <= it <= 80
+type Wear = Int where 15 <= it <= 45
+type Degrees = Int where 22 <= it <= 40
+
+// The fan is measured again, after a restart.
+fn parts_at(edit room: Room, degrees: Int, model: Model) -> List<Part> {
+  room.degrees[0] = degrees
+  room.restart([model, model])
+  room.run(2h)
+  room.driver.report().parts().map(item => item.part)
+}
+
+// The filter is replaced in any heat. The report is judged by the simulated fan's wear and clog.
+test "whatever its filters have been, a fan with a new one orders only what's wrong with it" (
+  make: Make,
+  slows_when_clogged: Bool,
+  first_clog: Clog,
+  last_clog: Clog,
+  wear: Wear?,
+  degrees: Degrees,
+) {
+  set_time_limit(120s)
+  model = Model { ..f120, min_rpm: make.min_rpm, pulses_per_turn: make.pulses_per_turn }
+  fan = Fan { ..make.in_still_air(), slows_when_clogged }
+  var room = racks_with([Fan { ..fan, clog: F64(first_clog) / 100.0 }, fan], [model, model])
+  _ = parts_at(edit room, 22, model)
+
+  // A filter that's listed though it's about clean would make no difference by being replaced.
+  room.rig.fans[0].clog = F64(max(first_clog, last_clog)) / 100.0
+  room.rig.fans[0].wear = F64(wear else 0)
+  _ = parts_at(edit room, 22, model)
+
+  replace_filter(edit room)
+  bearing: List<Part> = if wear is none { [] } else { [:bearing] }
+  expect parts_at(edit room, degrees, model) == bearing
+  expect parts_at(edit room, 22, model) == bearing
+
+  room.rig.fans[0].wear = 0.0
+  room.driver.record_repair(0, :new_bearing)
+  expect parts_at(edit room, 22, model).is_empty()
+  room.rig.fans[0].clog = 0.6
+  expect parts_at(edit room, 22, model) == [:filter]
 }
