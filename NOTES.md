@@ -13,9 +13,6 @@
   If that happens in both searches of its first measurement, a later true figure orders a bearing,
   against rule 9, until `record_repair`. That was 4% of pairs in three days of random gusts, with
   calibrations forced often. The alternative is to miss each bearing that only sticks at rest.
-- **Does a new filter show what a sound fan is?** A fan that's first measured behind a dirty filter
-  is called clogged once it has a clean one, until `record_repair(fan, :new_fan)`. Measuring it
-  afresh after each new filter would mend that, but a repair that didn't help would go unseen.
 - **Should a sensor that only answers now and then be ordered?** One reading every nine minutes keeps
   it off the list, though its zone is at full power nearly all the time.
 - **What if a fan wears while a draft hides its thresholds?** Figures from still air are meant to
@@ -42,6 +39,7 @@
    draft that begins or ends never puts a part on the list. README.md gives the limits of this and
    of rule 3.
 10. A tick never panics or hangs, since that could leave a fan stopped.
+11. A filter that has really been replaced isn't ordered again until it clogs.
 
 ## Other rules
 - A zone's only working fan never gets less power from calibration than cooling would give it. It
@@ -50,6 +48,10 @@
 - Calibration too keeps to a measured stalling power, from the moment that it finds one. So that
   figure can only rise until the bearing or the whole fan is replaced.
 - Each fan has its own filter, and is sound when it's first measured.
+- A repair has made no difference if the fan's top speed is within 2% of its last one, or its curve
+  has changed by less than half of what counts as a clog. After a new bearing, only the curve counts.
+- A new filter only clears a suspected bearing if the fan gets its speed back, or can be measured
+  low enough to tell.
 - A rotor's lag may be up to 30 seconds. Rules 7 and 8 aren't kept for a heavier one.
 - A starting power that was saved without `is_start_from_rest` may be that of a fan that was still
   moving. `restore` drops one that's within 20 steps of the stalling power, and any blame that it put

@@ -13,6 +13,13 @@ pub data Curve { rpm: [u16; top_point + 1] = [0; top_point + 1] }
 
 pub fn power_of(point: Point) -> Power { point * spacing }
 
+// A curve of which only the top speed is known.
+pub fn top_only(rpm: Rpm) -> Curve {
+  var curve = Curve {}
+  curve.rpm[top_point] = u16(rpm)
+  curve
+}
+
 pub fn Curve.top_rpm(self) -> Rpm { @rpm[top_point] }
 
 // Only its motor can turn a fan faster than this. A draft may reach a tenth of its top speed, and

@@ -10,10 +10,10 @@ import ./model { Rpm, rpm_per_pulse }
 
 // The changes that count as a fault, in steps of power.
 const worn_steps = 8
-const clogged_steps = 15.0
+pub const clogged_steps = 15.0
 
 // A change of top speed that counts, in percent.
-const changed_percent = 4
+pub const changed_percent = 4
 
 // The causes can only be told apart if the air's load differs this much between two points, out of
 // its load at top speed.
@@ -26,7 +26,18 @@ pub data Condition { bearing: Verdict = :sound, filter: Verdict = :sound }
 pub fn Condition.has_fault(self) -> Bool { @bearing is :faulty or @filter is :faulty }
 
 // One point of the new curve, set against the first one.
-type Comparison { extra_power: F64, speed: F64, air_load: F64 }
+pub data Comparison { extra_power: F64, speed: F64, air_load: F64 }
+
+// The first curve rises from `bottom` to `top`, and the new one is set against it at `lowest` and
+// at `top`.
+pub data Overlap {
+  bottom: Point,
+  lowest: Point,
+  top: Point,
+  slow: Comparison,
+  fast: Comparison,
+  is_unchanged: Bool,
+} where bottom < top
 
 // `start_rise` is how much the starting power has gone up, which only friction can cause.
 // `explained_rpm` is the top speed that the faults in `before` account for, or 0 if that isn't
@@ -45,10 +56,10 @@ pub fn diagnose(
 }
 
 // Whether the curves share enough of their range to tell the two faults apart.
-pub fn can_tell_apart(first: Curve, latest: Curve) -> Bool { from_shape(first, latest) is not none }
+pub fn can_tell_apart(first: Curve, latest: Curve) -> Bool { overlap_of(first, latest) is not none }
 
 // Returns none if the two curves share too little of their range.
-fn from_shape(whole_first: Curve, whole_latest: Curve) -> Condition? {
+pub fn overlap_of(whole_first: Curve, whole_latest: Curve) -> Overlap? {
   // A draft may have come or gone, so the points that one could have raised are left out.
   limit = whole_first.draft_limit()
   (first, latest) = (whole_first.above(limit), whole_latest.above(limit))
@@ -58,16 +69,21 @@ fn from_shape(whole_first: Curve, whole_latest: Curve) -> Condition? {
 
   slow = compare(first, bottom, top, lowest, latest.rpm[lowest])
   fast = compare(first, bottom, top, top, latest.rpm[top])
-  spread = fast.air_load - slow.air_load
-  if spread < least_spread { return none }
+  if fast.air_load - slow.air_load < least_spread { return none }
 
   // Telling the causes apart magnifies noise, which can be two pulses in a heavy fan.
   is_unchanged = [lowest, top].all(
     point => (Int(latest.rpm[point]) - Int(first.rpm[point])).abs() <= 2 * rpm_per_pulse
   )
-  if is_unchanged { return Condition {} }
+  Overlap { bottom, lowest, top, slow, fast, is_unchanged }
+}
 
-  air = (fast.extra_power - slow.extra_power) / spread
+fn from_shape(first: Curve, latest: Curve) -> Condition? {
+  overlap = try overlap_of(first, latest)
+  if overlap.is_unchanged { return Condition {} }
+
+  (slow, fast) = (overlap.slow, overlap.fast)
+  air = (fast.extra_power - slow.extra_power) / (fast.air_load - slow.air_load)
   friction = slow.extra_power - air * slow.air_load
 
   // A worn bearing also drags somewhat more at speed, which would pass for air.
@@ -106,7 +122,7 @@ fn from_top_speed(first: Curve, latest: Curve, before: Condition, explained_rpm:
   condition
 }
 
-fn is_well_below(rpm: Rpm, other: Rpm) -> Bool { 100 * rpm <= (100 - changed_percent) * other }
+pub fn is_well_below(rpm: Rpm, other: Rpm) -> Bool { 100 * rpm <= (100 - changed_percent) * other }
 
 fn is_well_above(rpm: Rpm, other: Rpm) -> Bool {
   other > 0 and 100 * rpm >= (100 + changed_percent) * other
@@ -129,16 +145,22 @@ fn rises_after(curve: Curve, point: Point) -> Bool {
   Int(curve.rpm[point + 1]) - Int(curve.rpm[point]) > curve.top_rpm() / 64
 }
 
-// A speed outside the first curve's rising part is read from a straight line through its end.
 fn compare(first: Curve, bottom: Point, top: Point, point: Point, rpm: u16) -> Comparison {
   require bottom < top
 
-  var segment = bottom
-  while segment + 1 < top and first.rpm[segment + 1] < rpm { segment += 1 }
-
-  below = F64(first.rpm[segment])
-  along = (F64(rpm) - below) / (F64(first.rpm[segment + 1]) - below)
-  first_power = F64(power_of(segment)) + along * F64(spacing)
   speed = F64(rpm) / F64(first.top_rpm())
-  Comparison { extra_power: F64(power_of(point)) - first_power, speed, air_load: speed * speed }
+  extra_power = F64(power_of(point)) - power_along(first, bottom, top, rpm)
+  Comparison { extra_power, speed, air_load: speed * speed }
+}
+
+// The power for a speed. One outside the rising part is read from a straight line through its end.
+pub fn power_along(curve: Curve, bottom: Point, top: Point, rpm: Rpm) -> F64 {
+  require bottom < top
+
+  var segment = bottom
+  while segment + 1 < top and curve.rpm[segment + 1] < rpm { segment += 1 }
+
+  below = F64(curve.rpm[segment])
+  along = (F64(rpm) - below) / (F64(curve.rpm[segment + 1]) - below)
+  F64(power_of(segment)) + along * F64(spacing)
 }

@@ -2,8 +2,9 @@
 
 import json { Json }
 import ./calibration { Calibration }
-import ./curve { Curve, continued, draft_limit_at, power_of }
-import ./diagnosis { Condition, can_tell_apart, diagnose }
+import ./curve { Curve, continued, draft_limit_at, power_of, top_only }
+import ./diagnosis { Condition, Verdict, can_tell_apart, diagnose, is_well_below }
+import ./filter { behind_clean_filter, has_same_filter, wear_between }
 import ./model { Power, Rpm }
 import ./zone { Permille, whole }
 
@@ -23,7 +24,8 @@ pub data Profile {
   // The lowest power at which the fan starts from rest.
   start: Power? = none,
   curve: Curve = Curve {},
-  // How the fan was when it was first measured, and taken to be sound.
+  // How the fan was when it was first measured, and taken to be sound. A new filter replaces the
+  // first one's share in that curve.
   first_start: Power? = none,
   first_curve: Curve = Curve {},
   condition: Condition = Condition {},
@@ -31,6 +33,15 @@ pub data Profile {
   is_start_from_rest: Bool = false,
   // The top speed that the faults in `condition` account for, or 0 if none has been noted.
   explained_rpm: Rpm = 0,
+  // The points that the last calibration measured. Below them, `curve` is a guess.
+  measured: Curve = Curve {},
+  // The repairs since then. A filter that was replaced leaves the verdict that it had.
+  has_new_bearing: Bool = false,
+  replaced_filter: Verdict? = none,
+  // The top speed behind a new filter that `first_curve` doesn't allow for yet, or else 0.
+  clean_rpm: Rpm = 0,
+  // The steps of power that wear cost when it could last be told from dust.
+  wear: Int = 0,
 }
 
 pub Profile is Json { is_saved = true }
@@ -61,6 +72,11 @@ pub fn learn(edit profile: Profile, calibration: Calibration) {
 
   if calibration.is_in_draft { review_thresholds(edit profile, measured) }
 
+  note_repairs(edit profile, measured)
+  profile.measured = measured
+  redraw_first_curve(edit profile)
+  profile.wear = wear_between(profile.first_curve, measured) else profile.wear
+
   // Once the stall is found, any lower points of the old curve may be ones where the fan now stops.
   is_whole = calibration.stall is not none
   profile.curve = if is_whole { measured } else { continued(measured, profile.curve) }
@@ -72,19 +88,61 @@ pub fn learn(edit profile: Profile, calibration: Calibration) {
   profile.first_start = profile.first_start else calibration.start
   if calibration.start is not none { profile.is_start_from_rest = true }
 
-  profile.condition = diagnose(
-    profile.first_curve,
-    measured,
-    start_rise(profile),
-    profile.condition,
-    profile.explained_rpm,
-  )
+  profile.condition = condition_of(profile)
   profile.explained_rpm = explained_rpm(profile, measured)
+  if not is_sound(profile) { return }
 
-  // The first sweep may have been cut short. A fan that's still sound can supply the rest.
-  if is_sound(profile) {
+  // The first sweep may have been cut short. A fan that's still sound can supply the rest. If it
+  // has a new filter, and that sweep is too short ever to be redrawn, it supplies all of it.
+  if profile.clean_rpm == 0 {
     profile.first_curve = continued(profile.first_curve, measured)
+  } else if not can_tell_apart(profile.first_curve, profile.first_curve) {
+    profile.first_curve = measured
+    profile.clean_rpm = 0
   }
+}
+
+// Takes the first measurement after any repairs. A new filter is clean, unless it changed nothing.
+fn note_repairs(edit profile: Profile, measured: Curve) {
+  has_new_bearing = replace(edit profile.has_new_bearing, false)
+  if profile.replaced_filter.take() is some(verdict) {
+    // Where wear can't be told from dust, a routine change of filter mustn't excuse any.
+    must_differ = verdict is not :sound or not can_tell_apart(profile.first_curve, measured)
+    if must_differ and has_same_filter(last_measured(profile), measured, has_new_bearing) {
+      profile.condition.filter = verdict
+    } else {
+      profile.clean_rpm = measured.top_rpm()
+    }
+  } else if has_new_bearing and profile.clean_rpm > 0 and profile.condition.filter is :sound {
+    // That speed was measured with the old bearing.
+    profile.clean_rpm = measured.top_rpm()
+  }
+}
+
+// Allows for a new filter, as soon as enough has been measured to keep the wear apart from it.
+fn redraw_first_curve(edit profile: Profile) {
+  if profile.clean_rpm == 0 { return }
+  clean =
+    behind_clean_filter(profile.first_curve, profile.measured, profile.clean_rpm, profile.wear)
+  profile.first_curve = clean else return
+  profile.clean_rpm = 0
+}
+
+// A profile from an older version doesn't say which points were measured, but its top one was.
+pub fn last_measured(profile: Profile) -> Curve {
+  if profile.measured.top_rpm() > 0 { profile.measured } else { top_only(profile.curve.top_rpm()) }
+}
+
+// Until the first curve allows for a new filter, the fan is judged by its top speed behind that.
+fn condition_of(profile: Profile) -> Condition {
+  (first, latest, before) = (profile.first_curve, profile.measured, profile.condition)
+  sound = if profile.clean_rpm == 0 { first } else { top_only(profile.clean_rpm) }
+  var condition = diagnose(sound, latest, start_rise(profile), before, profile.explained_rpm)
+
+  // A new filter only clears a suspected bearing by giving the fan its speed back.
+  is_still_slow = profile.clean_rpm > 0 and is_well_below(latest.top_rpm(), first.top_rpm())
+  if is_still_slow and condition.bearing is :sound { condition.bearing = before.bearing }
+  condition
 }
 
 // This stays put while the faults can't be told apart, so that a slow change still adds up.
@@ -201,11 +259,16 @@ pub fn repaired(profile: Profile, repair: Repair) -> Profile {
       curve: profile.first_curve,
       first_curve: profile.first_curve,
       condition: Condition { ..condition, bearing: :sound },
+      measured: last_measured(profile),
+      has_new_bearing: true,
+      replaced_filter: profile.replaced_filter,
+      clean_rpm: profile.clean_rpm,
     }
     :new_filter => Profile {
       ..profile,
       condition: Condition { ..condition, filter: :sound },
       explained_rpm: 0,
+      replaced_filter: profile.replaced_filter else condition.filter,
     }
   }
 }

@@ -1,6 +1,6 @@
 // What's ordered after a new filter has been recorded.
 
-import fans { Model, Part }
+import fans { Curve, Fault, Model, Part, Profile, Repair }
 import fans/simulator { Fan }
 import ./makes { Make }
 import ./room { Room, day, f120, racks_with, recalibrate, run_until, run_with_nothing_to_bring }
@@ -111,4 +111,102 @@ test "whatever its filters have been, a fan with a new one orders only what's wr
   expect parts_at(edit room, 22, model).is_empty()
   room.rig.fans[0].clog = 0.6
   expect parts_at(edit room, 22, model) == [:filter]
+}
+
+// A lone fan in a hot zone, of which only the top speed can be measured.
+fn hot_room(fan: Fan) -> Room {
+  var room = racks_with([fan])
+  room.degrees[0] = 40
+  run_until(edit room, 1h)
+  room
+}
+
+test "a fan that can't be slowed is judged by its top speed behind the new filter" {
+  slows_when_clogged = each(false, true)
+  var room = hot_room(Fan { clog: 0.6, slows_when_clogged })
+  replace_filter(edit room)
+  run_with_nothing_to_bring(edit room, day)
+  room.rig.fans[0].clog = 0.6
+  recalibrate(edit room)
+  expected: List<Fault> = if slows_when_clogged {
+    [:maybe_worn, :maybe_clogged]
+  } else {
+    [:clogged]
+  }
+
+  for _ in 0..2 {
+    expect room.faults() == expected
+    room.driver.record_repair(0, :new_filter)
+    run_until(edit room, room.now + 1h)
+  }
+
+  // A suspected bearing is cleared once the fan has been measured.
+  replace_filter(edit room)
+  run_until(edit room, room.now + 10m)
+  run_with_nothing_to_bring(edit room, room.now + day)
+}
+
+test "and routine changes of its filter don't excuse its wear" {
+  var room = hot_room(Fan {})
+  for wear in [5.0, 10.0, 15.0] {
+    room.rig.fans[0].wear = wear
+    recalibrate(edit room)
+    replace_filter(edit room)
+    run_until(edit room, room.now + 1h)
+  }
+
+  expect room.faults().has(:maybe_worn)
+}
+
+test "what happens between a new filter in the heat and a full measurement isn't taken as clean" {
+  (wear, clog, expected) =
+    each((40.0, 0.0, [Fault.worn][..]), (20.0, 0.6, [Fault.worn, :clogged][..]))
+  var room =
+    racks_with([Fan { clog: each(0.0, 0.6), slows_when_clogged: each(false, true) }, Fan {}])
+  run_until(edit room, 1h)
+  room.rig.fans[0].wear = 20.0
+  room.rig.fans[0].clog = 0.7
+  recalibrate(edit room)
+  room.degrees[0] = 40
+  replace_filter(edit room)
+  run_until(edit room, room.now + 1h)
+  expect room.faults() == [:worn]
+
+  room.rig.fans[0].wear = wear
+  room.rig.fans[0].clog = clog
+  room.degrees[0] = 24
+  recalibrate(edit room)
+  expect room.faults() == expected
+}
+
+// At top speed, this wear and this clog cancel out.
+test "a new bearing on the same visit hides neither a real new filter nor a false one" {
+  (is_real, degrees) = each((true, 24), (true, 40), (false, 24))
+  var room = racks_with([Fan { clog: each(0.0, 0.2) }, Fan {}])
+  run_until(edit room, 1h)
+  room.rig.fans[0].wear = 25.0
+  room.rig.fans[0].clog = 0.7
+  recalibrate(edit room)
+  expect room.faults() == [:worn, :clogged]
+
+  room.degrees[0] = degrees
+  room.rig.fans[0].wear = 0.0
+  if is_real { room.rig.fans[0].clog = 0.0 }
+  for repair in each([Repair.new_bearing, :new_filter], [Repair.new_filter, :new_bearing]) {
+    room.driver.record_repair(0, repair)
+  }
+
+  run_until(edit room, room.now + 1h)
+  expect room.faults() == if is_real { [] } else { [:clogged] }
+}
+
+test "a profile from before the last measurement was saved still shows a false repair" {
+  var room = racks_with([Fan {}, Fan {}])
+  run_until(edit room, 1h)
+  room.rig.fans[0].clog = 0.6
+  recalibrate(edit room)
+  room.driver.restore(0, Profile { ..room.driver.profile(0), measured: Curve {} })
+  room.driver.record_repair(0, :new_filter)
+  run_until(edit room, room.now + 1h)
+  expect room.faults() == [:clogged]
 }

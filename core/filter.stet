@@ -1,0 +1,98 @@
+// Works out what a new filter has done to a fan's curve, apart from what its bearing has.
+//
+// A filter costs power by the square of the speed, and wear costs half as much again at top speed
+// as at rest. Both are in steps of power, and a speed is a share of the earlier curve's top speed.
+
+import ./curve { Curve, Point, power_of }
+import ./diagnosis { Overlap, changed_percent, clogged_steps, overlap_of, power_along }
+import ./model { Rpm, full_power }
+
+type Change { wear: F64, air: F64 }
+
+// Whether the curves differ by less than half of what counts as a clog. A new bearing can make up
+// for a new filter at top speed, so that alone then says nothing.
+pub fn has_same_filter(before: Curve, after: Curve, has_new_bearing: Bool) -> Bool {
+  if not has_new_bearing and is_near(before.top_rpm(), after.top_rpm()) { return true }
+  overlap = overlap_of(before, after) else return false
+  overlap.is_unchanged or change_between(before, after, overlap).air.abs() < clogged_steps / 2.0
+}
+
+// The steps of power that wear has added, if enough has been measured to tell.
+pub fn wear_between(first: Curve, latest: Curve) -> Int? {
+  change_between(first, latest, try overlap_of(first, latest)).wear.round().to_int()
+}
+
+// Returns the first curve as it would have been behind a clean filter, or none if too little has
+// been measured to tell. When that filter was new, the fan had a top speed of `clean_rpm`, and at
+// least `earlier_wear`.
+pub fn behind_clean_filter(
+  first: Curve,
+  latest: Curve,
+  clean_rpm: Rpm,
+  earlier_wear: Int,
+) -> Curve? {
+  overlap = try overlap_of(first, latest)
+  var change = change_between(first, latest, overlap)
+  if is_near(clean_rpm, latest.top_rpm()) {
+    if overlap.is_unchanged { return first }
+  } else {
+    // The fan has changed since. New wear may account for that, and the rest is new dust.
+    speed = speed_of(clean_rpm, first)
+    extra_power = F64(full_power) - power_for(first, overlap, clean_rpm)
+    least = (extra_power - change.wear * drag_at(speed)) / (speed * speed)
+    most = (extra_power - F64(earlier_wear) * drag_at(speed)) / (speed * speed)
+    change.air = max(least, min(change.air, most))
+  }
+
+  var clean = first
+  for point in overlap.bottom..=overlap.top {
+    clean.rpm[point] = u16(rpm_with_air(first, overlap, point, change.air))
+  }
+
+  clean
+}
+
+fn is_near(rpm: Rpm, other: Rpm) -> Bool { 200 * (rpm - other).abs() < changed_percent * rpm }
+
+fn speed_of(rpm: Rpm, curve: Curve) -> F64 { F64(rpm) / F64(curve.top_rpm()) }
+
+fn drag_at(speed: F64) -> F64 { 1.0 + speed / 2.0 }
+
+fn change_between(before: Curve, after: Curve, overlap: Overlap) -> Change {
+  slow = F64(power_of(overlap.lowest)) - power_for(before, overlap, after.rpm[overlap.lowest])
+  fast = F64(power_of(overlap.top)) - power_for(before, overlap, after.rpm[overlap.top])
+  (slow_drag, fast_drag) = (drag_at(overlap.slow.speed), drag_at(overlap.fast.speed))
+  air = (fast * slow_drag - slow * fast_drag)
+    / (overlap.fast.air_load * slow_drag - overlap.slow.air_load * fast_drag)
+  Change { wear: (slow - air * overlap.slow.air_load) / slow_drag, air }
+}
+
+// The speed at a point if the air cost this much more. No filter halves or doubles it.
+fn rpm_with_air(curve: Curve, overlap: Overlap, point: Point, air: F64) -> Rpm {
+  var low: Rpm = curve.rpm[point] / 2
+  var high: Rpm = min(2 * Int(curve.rpm[point]), 65_535)
+  while low < high {
+    middle = (low + high) / 2
+    speed = speed_of(middle, curve)
+    power = power_for(curve, overlap, middle) + air * speed * speed
+    if power >= F64(power_of(point)) { high = middle } else { low = middle + 1 }
+  }
+
+  low
+}
+
+// A new filter can take a fan well past the end of its curve, where a straight line would be out by
+// enough to pass for wear. So that's read from a parabola through the curve's ends and its middle.
+fn power_for(curve: Curve, overlap: Overlap, rpm: Rpm) -> F64 {
+  (bottom, top) = (overlap.bottom, overlap.top)
+  middle = (bottom + top) / 2
+  if middle == bottom or curve.rpm[bottom] <= rpm <= curve.rpm[top] {
+    return power_along(curve, bottom, top, rpm)
+  }
+
+  (low, mid, high) = (F64(curve.rpm[bottom]), F64(curve.rpm[middle]), F64(curve.rpm[top]))
+  low_slope = F64(power_of(middle) - power_of(bottom)) / (mid - low)
+  high_slope = F64(power_of(top) - power_of(middle)) / (high - mid)
+  bend = (high_slope - low_slope) / (high - low)
+  F64(power_of(top)) + (F64(rpm) - high) * (high_slope + bend * (F64(rpm) - mid))
+}
