@@ -26,4 +26,6 @@ pub data Model {
   max_rpm: Rpm = 20_000,
   // A power at which the fan is sure to keep turning. It's used until the real one is measured.
   safe_power: Power = full_power,
-} where 0 < min_rpm < max_rpm
+  // Its speed at full power, give or take a quarter. This tells a dead motor from a slow fan.
+  rated_rpm: Rpm? = none,
+} where 0 < min_rpm < max_rpm and min_rpm < (rated_rpm else max_rpm) <= max_rpm

@@ -1,0 +1,53 @@
+// Fans whose models give a rated speed, and that have no other fan of their model beside them.
+
+import fans { Condition, Model, Profile, Rpm, Verdict }
+import fans/simulator { Fan }
+import ./room { Room, day, f120, racks_with, run_until, run_with_nothing_to_bring }
+
+const dead_f80_report = """
+  Bring:
+    1 x fan (F80)
+  Because:
+    fan 1 (F80) doesn't turn when kicked, or gives no pulses
+  """
+
+const dead_f80 = Fan { top_rpm: 3000.0, is_motor_dead: true, draft_rpm: 250.0 }
+
+fn models(rated_rpm: Rpm?) -> List<Model> {
+  [Model { ..f120, rated_rpm: 4000 }, Model { name: "F80", safe_power: 90, rated_rpm }]
+}
+
+fn expect_found_dead(edit room: Room, time: Duration) {
+  began = room.now
+  while room.now < began + time {
+    room.step(1s)
+    if room.now >= 10s { expect room.rig.fans[0].rpm >= 100.0 }
+    if room.now >= began + 10m { expect "{room.driver.report()}" == dead_f80_report }
+  }
+}
+
+test "a rated motor that's dead from the start, in a draft, is reported and isn't counted on" {
+  var room = racks_with([Fan {}, dead_f80], models(3000))
+  expect_found_dead(edit room, day)
+}
+
+test "even if a saved profile took the draft for its top speed" {
+  var room = racks_with([Fan {}, dead_f80], models(none))
+  run_until(edit room, 2h)
+  expect 240 <= room.driver.profile(1).first_curve.top_rpm() <= 260
+
+  // A draft that had risen would have been put down to the filter.
+  filter = each(Verdict.sound, :faulty)
+  room.driver.restore(1, Profile { ..room.driver.profile(1), condition: Condition { filter } })
+  room.restart(models(3000))
+  expect_found_dead(edit room, 2h)
+
+  room.rig.fans[1] = Fan { top_rpm: 3000.0 }
+  run_until(edit room, room.now + 2h)
+  expect room.faults().is_empty() and room.driver.profile(1).first_curve.top_rpm() > 2950
+}
+
+test "a sound fan within a quarter of its rating orders nothing" {
+  var room = racks_with([Fan {}, Fan { top_rpm: 3000.0 }], models(each(2400, 4000)))
+  run_with_nothing_to_bring(edit room, day)
+}
