@@ -84,10 +84,13 @@ pub spec fn Fan.is_working(self) -> Bool {
 pub spec fn Fan.is_surely_working(self) -> Bool { @is_working() and @is_too_fast_for_a_draft() }
 
 // NOTES.md puts this at more than 30 rpm above a ninth of its top speed, or else of its model's.
+// Whatever has been measured, a rated fan's top speed may be a quarter above its rating.
 spec fn Fan.is_too_fast_for_a_draft(self) -> Bool {
   own_rpm = max(@profile.curve.rpm[15], @profile.first_curve.rpm[15])
   top_rpm = if own_rpm > 0 { own_rpm } else { @model_top_rpm }
-  @speed is some(rpm) and (rpm - 30) * 9 > top_rpm
+  @speed is some(rpm)
+    and (rpm - 30) * 9 > top_rpm
+    and if @model.rated_rpm is some(rated) { (rpm - 30) * 9 * 4 > rated * 5 }
 }
 
 // A fan that only the air is turning counts as stopped, once that has been found out.
@@ -101,6 +104,11 @@ pub fn Fan.is_stopped(self) -> Bool { @speed is not none and not @is_turning() }
 
 pub fn Fan.is_driven(self) -> Bool {
   claim result == @is_surely_working()
+
+  // No draft passes for the motor of a fan that's within its rating, whatever its profile says.
+  claim every top_rpm: Rpm {
+    if result and 4 * top_rpm <= 5 * (@model.rated_rpm else 0) { 10 * (@speed else 0) > top_rpm }
+  }
 
   @is_turning() and @outruns_draft()
 }

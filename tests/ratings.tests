@@ -2,6 +2,7 @@
 
 import fans { Condition, Model, Profile, Rpm, Verdict }
 import fans/simulator { Fan }
+import ./makes { Draft, Make, speed_of }
 import ./room { Room, day, f120, racks_with, run_until, run_with_nothing_to_bring }
 
 const dead_f80_report = """
@@ -50,4 +51,45 @@ test "even if a saved profile took the draft for its top speed" {
 test "a sound fan within a quarter of its rating orders nothing" {
   var room = racks_with([Fan {}, Fan { top_rpm: 3000.0 }], models(each(2400, 4000)))
   run_with_nothing_to_bring(edit room, day)
+}
+
+// A fan's top speed, in percent of its rating.
+type Percent = Int where 75 <= it <= 125
+type Degrees = Int where 20 <= it <= 35
+
+// A default fan, and a fan of this make in a draft.
+fn rated_pair(make: Make, percent: Percent, draft: Draft) -> (Room, List<Model>) {
+  var sheets = models(make.top_rpm * 100 / percent)
+  sheets[1].min_rpm = make.min_rpm
+  sheets[1].pulses_per_turn = make.pulses_per_turn
+  fan = Fan { ..make.in_still_air(), draft_rpm: speed_of(draft, make) }
+  (racks_with([Fan {}, fan], sheets), sheets)
+}
+
+test "no rated fan that's dead from the start is counted on, whatever was saved of it" (
+  make: Make,
+  percent: Percent,
+  draft: Draft,
+  degrees: Degrees,
+  saved: Profile?,
+) {
+  set_time_limit(120s)
+  var (room, _) = rated_pair(make, percent, draft)
+  room.rig.fans[1].is_motor_dead = true
+  room.degrees[0] = degrees
+  if saved is some(profile) { room.driver.restore(1, profile) }
+  while room.now < 2h {
+    room.step(1s)
+    if room.now >= 10s { expect room.rig.fans[0].rpm >= 100.0 }
+    if room.now >= 10m { expect room.faults().has(:dead) }
+  }
+}
+
+test "no sound one orders anything" (make: Make, percent: Percent, draft: Draft, degrees: Degrees) {
+  set_time_limit(120s)
+  var (room, sheets) = rated_pair(make, percent, draft)
+  room.degrees[0] = degrees
+  run_with_nothing_to_bring(edit room, 2h)
+  room.restart(sheets)
+  run_with_nothing_to_bring(edit room, 4h)
 }
