@@ -5,10 +5,6 @@
   cooling and kicks, and a kick needs two seconds of less power first. Full power wins, so a fan that
   jams while its sensor is dead stands still until the sensor is back, and a new one is ordered. The
   alternative is to rest it as in a hot zone, which would also dip a fan whose tachometer is cut.
-- **Should `Model` give a fan's rated speed?** A motor that's dead before its fan is first measured is
-  told from a draft by comparing it with another fan of the same model. With no such fan, it's taken
-  for a slow one: it isn't reported, and a partner can be stopped beside it, against rule 3. A rated
-  speed would close that, but each caller would have to supply it.
 - **Should a starting power alone order a bearing?** A gust can start a fan just as its motor would.
   If that happens in both searches of its first measurement, a later true figure orders a bearing,
   against rule 9, until `record_repair`. That was 4% of pairs in three days of random gusts, with
@@ -28,7 +24,8 @@
 1. A zone whose temperature is missing or stale has all its fans at full power.
 2. A fan is never set below its measured stalling power, and no tick lowers or erases one that's
    above 0.
-3. Calibration never stops the only fan in a zone whose motor works.
+3. Calibration never stops the only fan in a zone whose motor works. Where a model has no rating,
+   README.md gives the one exception.
 4. A speed is right even if the pulse counter has wrapped. If it can't be known, none is given.
 5. A zone gets the air that its temperature calls for, or else all that its fans can give.
 6. A stalled fan is kicked, unless rule 1 holds it at full power, and is never given up on.
@@ -61,6 +58,9 @@
   the curve and suspected faults of one that a draft could outrun at full power.
 - A draft may turn a fan at up to a tenth of its top speed. A speed that's above a ninth of that, by
   more than 30 rpm, is taken to be the motor's doing. Slower ones play no part in diagnosis.
+- To count as working, a rated fan also has to outrun any draft in a fan that's a quarter faster than
+  its rating. If a saved profile's top speed was no more than that, `restore` drops the profile, but
+  for any stalling power above 0.
 - Where a draft keeps a fan from stalling, no thresholds are recorded, and any from still air stand.
   The fan counts as calibrated, so they're next looked for in a week. A fan that holds one slow speed
   over its lowest powers can't be told from one in a draft.
@@ -99,7 +99,7 @@
   `Model`. If it was measured at no more than a draft's speed beside that, its profile is dropped,
   but for any stalling power above 0. So fans that differ ninefold in speed need different models.
 - While a fan is calibrated, those that share a zone with it run at about a quarter of their top
-  speed or more. It's only slowed while each of its zones has one that's outrunning any draft.
+  speed or more, or three tenths of their rating. It's only slowed while each of its zones has one that's outrunning any draft.
 - After start-up, a stall or a calibration, a fan gets full power until it outruns any draft.
 - A fan is calibrated after two minutes of steady turning from start-up or a repair, and then weekly.
   If a calibration is cut short, or the fan stalls or strays from its curve, the next comes 30

@@ -7,7 +7,7 @@ import ./core/curve
 import ./core/diagnosis
 import ./core/fan { Fan }
 import ./core/model { full_power }
-import ./core/profile { keeps_stall, without_drafts, without_false_starts }
+import ./core/profile { keeps_stall, within_rating, without_drafts, without_false_starts }
 import ./core/report { faults_of }
 import ./core/sharing { Offer, Plan }
 import ./core/tachometer
@@ -300,7 +300,8 @@ pub fn Driver.profile(self, fan: Size) -> Profile { @fans[fan].profile }
 pub fn Driver.restore(edit self, fan: Size, saved: Profile) {
   claim if saved.stall is some(stall) and stall > 0 { @profile(fan).stall == stall }
 
-  @start_over(fan, @fans[fan].with_profile(without_drafts(without_false_starts(saved))))
+  trusted = within_rating(without_drafts(without_false_starts(saved)), @fans[fan].model.rated_rpm)
+  @start_over(fan, @fans[fan].with_profile(trusted))
 }
 
 // The fan that's being calibrated, if any.

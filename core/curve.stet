@@ -26,6 +26,9 @@ pub fn Curve.top_rpm(self) -> Rpm { @rpm[top_point] }
 // the rest allows for an error in that speed, and for one pulse too many in a window.
 pub fn draft_limit_at(top_rpm: Rpm) -> Rpm { top_rpm / 9 + rpm_per_pulse }
 
+// The same for a fan whose top speed may be a quarter above this rating.
+pub fn draft_limit_if_rated(rated_rpm: Rpm) -> Rpm { rated_rpm * 5 / 4 / 9 + rpm_per_pulse }
+
 pub fn Curve.draft_limit(self) -> Rpm { draft_limit_at(@top_rpm()) }
 
 // The same curve, with only the points that are faster than this speed.

@@ -4,7 +4,7 @@
 must not panic
 
 import ./calibration { Calibration, Motion }
-import ./curve { draft_limit_at }
+import ./curve { draft_limit_at, draft_limit_if_rated }
 import ./model { Model, Power, Rpm, full_power, rpm_per_pulse }
 import ./motor { Motor }
 import ./profile {
@@ -116,14 +116,16 @@ pub fn Fan.is_driven(self) -> Bool {
 // Twice the fastest draft leaves room for wear since the curve was measured.
 pub fn Fan.effort_to_outrun_draft(self) -> Permille {
   top_rpm = @profile.curve.top_rpm()
-  if top_rpm == 0 { 0 } else { min(2 * draft_limit(@profile) * whole / top_rpm, whole) }
+  if top_rpm == 0 { 0 } else { min(2 * @fastest_draft() * whole / top_rpm, whole) }
 }
 
 fn Fan.outruns_draft(self) -> Bool { @speed is some(rpm) and rpm > @fastest_draft() }
 
-// Until it has been measured, only another fan of its model can say how fast it should go.
+// Until it has been measured, another fan of its model can say how fast it should go. A rating
+// counts even afterward, so that nothing in a profile can make a draft pass for the motor.
 fn Fan.fastest_draft(self) -> Rpm {
-  if best_rpm(@profile) > 0 { draft_limit(@profile) } else { draft_limit_at(@model_top_rpm) }
+  top_rpm = if best_rpm(@profile) > 0 { best_rpm(@profile) } else { @model_top_rpm }
+  max(draft_limit_at(top_rpm), draft_limit_if_rated(@model.rated_rpm else 0))
 }
 
 // Takes the top speed of a fan of its model. If its own was no more than a draft's beside that, it

@@ -2,7 +2,7 @@
 
 import json { Json }
 import ./calibration { Calibration }
-import ./curve { Curve, continued, draft_limit_at, power_of, top_only }
+import ./curve { Curve, continued, draft_limit_at, draft_limit_if_rated, power_of, top_only }
 import ./diagnosis { Condition, Verdict, can_tell_apart, diagnose, is_well_below }
 import ./filter { behind_clean_filter, has_same_filter, wear_between }
 import ./model { Power, Rpm }
@@ -245,6 +245,18 @@ pub fn without_drafts(saved: Profile) -> Profile {
   }
 
   profile
+}
+
+// A saved profile, less all that was measured if its rating shows that only a draft turned the fan.
+pub fn within_rating(saved: Profile, rated_rpm: Rpm?) -> Profile {
+  limit = draft_limit_if_rated(rated_rpm else return saved)
+
+  // Any fault was judged against the draft.
+  if 0 < saved.first_curve.top_rpm() <= limit {
+    return Profile { ..unmeasured(saved), condition: Condition {} }
+  }
+
+  if 0 < best_rpm(saved) <= limit { unmeasured(saved) } else { saved }
 }
 
 // What still holds after a repair.
