@@ -3,7 +3,7 @@
 import fans { Rpm }
 import fans/simulator { Fan }
 import ./makes { Draft, Make, speed_of }
-import ./room { Room, calibrated, day, new_fans, pair_of, recalibrate, run_until }
+import ./room { Room, calibrated, day, new_fans, pair_of, racks_with, recalibrate, run_until }
 
 const dead_fan_report = """
   Bring:
@@ -314,4 +314,27 @@ test "a tachometer that begins to count far too fast doesn't make other fans loo
   recalibrate(edit room)
   expect room.driver.profile(1).first_curve == first_curve
   expect room.driver.report().findings.all(it => it.place == :fan(0))
+}
+
+test "a motor that dies in service is reported within ten minutes, and its air is made up" {
+  var room = racks_with(new_fans(2))
+  run_until(edit room, 2h)
+  kill(edit room.rig.fans[1], 300.0)
+  degrees = each(24, 29)
+  room.degrees[0] = degrees
+  while room.faults().is_empty() and room.now < 2h + 10m { room.step(1s) }
+  expect "{room.driver.report()}" == dead_fan_report
+  run_until(edit room, room.now + 1m)
+  expect if degrees == 24 { room.air() >= 0.143 } else { room.powers()[0] == 255 }
+}
+
+test "a fan that wear has made as slow as a draft isn't called dead" {
+  var room = racks_with([Fan { draft_rpm: each(0.0, 300.0) }, Fan {}])
+  run_until(edit room, 2h)
+  room.rig.fans[0].wear = each(8.0, 12.0, 40.0)
+  room.degrees[0] = each(24, 29)
+  while room.now < 9h {
+    room.step(1s)
+    expect not room.faults().has(:dead)
+  }
 }

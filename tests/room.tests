@@ -115,6 +115,9 @@ pub fn Room.finish_calibration(edit self) {
   @run(20s)
 }
 
+// The air of a zone that has all the fans, where 1 is what they'd give at full power when new.
+pub fn Room.air(self) -> F64 { @rig.fans.sum(fan => fan.airflow()) / F64(@rig.fans.size) }
+
 pub fn Room.powers(self) -> List<Int> { @rig.fans.map(fan => fan.power) }
 
 pub fn Room.faults(self) -> List<Fault> { @driver.report().findings.map(it => it.fault) }
