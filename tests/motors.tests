@@ -1,9 +1,9 @@
 // Fans whose motors have died, and that a draft keeps turning.
 
-import fans { Rpm }
+import fans { Model, Rpm }
 import fans/simulator { Fan }
 import ./makes { Draft, Make, speed_of }
-import ./room { Room, calibrated, day, new_fans, pair_of, racks_with, recalibrate, run_until }
+import ./room { Room, calibrated, day, f120, new_fans, pair_of, racks_with, recalibrate, run_until }
 
 const dead_fan_report = """
   Bring:
@@ -334,6 +334,64 @@ test "a fan that wear has made as slow as a draft isn't called dead" {
   room.rig.fans[0].wear = each(8.0, 12.0, 40.0)
   room.degrees[0] = each(24, 29)
   while room.now < 9h {
+    room.step(1s)
+    expect not room.faults().has(:dead)
+  }
+}
+
+// From 24 degrees, a default zone asks its fans for over 15% of their top speeds.
+type Warmth = Int where 24 <= it <= 36
+type Minutes = Int where 0 <= it <= 480
+
+// The motor dies at any point in the first eight hours, whether or not it's being calibrated.
+test "any motor that's asked for 15% is found dead in ten minutes, and its air is made up" (
+  make: Make,
+  draft: Draft,
+  degrees: Warmth,
+  minutes: Minutes,
+  victim: FanNumber,
+) {
+  set_time_limit(120s)
+  model = Model {
+    ..f120,
+    min_rpm: make.min_rpm,
+    pulses_per_turn: make.pulses_per_turn,
+    rated_rpm: make.top_rpm,
+  }
+
+  var room = racks_with(List.filled(2, make.in_still_air()), [model, model])
+  room.degrees[0] = degrees
+  run_until(edit room, minutes * 1m)
+  kill(edit room.rig.fans[victim], speed_of(draft, make))
+
+  // A fan that its own calibration has stopped isn't being asked for any speed.
+  var asked_for = 0s
+  while asked_for < 10m {
+    room.step(1s)
+    is_stopped = room.rig.fans[victim].rpm < F64(make.min_rpm + 30)
+    if not (is_stopped and room.driver.calibrating() == victim) { asked_for += 1s }
+  }
+
+  findings = room.driver.report().findings
+  expect findings.map(it => (it.place, it.fault)) == [(:fan(victim), :dead)]
+  expect room.air() >= F64(degrees - 22) / 13.0 - 0.04 or room.powers()[1 - victim] == 255
+}
+
+type Wear = Int where 0 <= it <= 80
+
+test "no fan that's only worn is called dead" (
+  make: Make,
+  draft: Draft?,
+  degrees: Degrees,
+  wear: Wear,
+) {
+  set_time_limit(120s)
+  var room = pair_of(make.in_still_air(), make.min_rpm)
+  run_until(edit room, 2h)
+  room.rig.fans[0].wear = F64(wear)
+  if draft is some(share) { room.rig.fans[0].draft_rpm = speed_of(share, make) }
+  room.degrees[0] = degrees
+  while room.now < 4h {
     room.step(1s)
     expect not room.faults().has(:dead)
   }
