@@ -95,6 +95,9 @@
 - A fan that only the air is turning counts as stopped, once that's found. When a calibration begins,
   each fan that shares a zone with it is checked. One that's slow enough for a draft, then or in the
   next two minutes, gets full power for 8 seconds. A fan's own calibration checks it too.
+- A fan that's asked for 15% of its top speed or more, gives under five sixths of that and is slow
+  enough for a draft gets the same 8 seconds, unless it catches up or outruns any draft within five
+  minutes.
 - A fan that hasn't been measured is judged by the first top speed of the fastest one with an equal
   `Model`. If it was measured at no more than a draft's speed beside that, its profile is dropped,
   but for any stalling power above 0. So fans that differ ninefold in speed need different models.

@@ -23,6 +23,9 @@ const stall_margin = 8
 // The most power that a fan has between kicks, if it's allowed so little.
 const resting_power = full_power / 2
 
+// Below this share of its top speed, a fan's motor adds too little to a draft to be missed.
+const least_telling_effort = 150
+
 // The time between calibrations. It's shorter if the last was cut short or has been put in doubt.
 const routine_wait = 7 * 24h
 const wait_if_spare = 30m
@@ -230,6 +233,21 @@ pub fn Fan.observe(edit self, power: Power, count: u32, elapsed: Duration) {
   }
 
   @motor.note_sample(@is_turning(), @outruns_draft())
+
+  // A calibration that began just after a probe would have only full power to go on.
+  if @motor.note_lag(@is_lagging(power)) { @watch = Watch() }
+}
+
+// Whether a draft could be all that turns it, though this power should turn it clearly faster.
+// Returns none if the power is too low to tell.
+fn Fan.is_lagging(self, power: Power) -> Bool? {
+  if not @is_turning() or @outruns_draft() { return false }
+  effort = @effort_at(power)
+  if effort < least_telling_effort { return none }
+
+  own_rpm = @profile.curve.top_rpm()
+  top_rpm = if own_rpm > 0 { own_rpm } else { max(@model_top_rpm, @model.rated_rpm else 0) }
+  6 * (@speed else 0) * whole < 5 * effort * top_rpm
 }
 
 // Takes a reading of the counter while the fan is being calibrated, when a stop isn't a fault.
@@ -256,6 +274,7 @@ fn Fan.motion_at(self, rpm: Rpm, fastest_draft: Rpm) -> Motion {
 // Returns true if a window has just ended.
 fn Fan.measure(edit self, count: u32, elapsed: Duration) -> Bool {
   @stalls.pass_time(max(elapsed, 0s))
+  @motor.pass_time(max(elapsed, 0s))
   @since_calibration += max(elapsed, 0s)
   match @tachometer.observe(@model, count, elapsed) {
     :pending => return false
