@@ -3,7 +3,7 @@
 
 import fans/simulator { Fan }
 import ./makes { Friction, TopRpm }
-import ./room { Room, calibrated }
+import ./room { Room, calibrated, racks_with, run_until }
 
 type Degrees = Int where 20 <= it <= 30
 type Health = sound | worn | clogged | seized
@@ -69,4 +69,35 @@ test "a worn fan that gives less than was guessed makes up the air once it's mea
   expect room.rig.fans[0].airflow() >= 0.2 - 0.03
   room.run(6h)
   expect not is_short_of_air(room, [0, 1], 21)
+}
+
+const stiff = Fan { friction: 45.0, sticking: 75.0 }
+
+// Makes the zone a degree cooler every ten minutes, up to the end of its time at this temperature.
+fn cool_to(edit room: Room, degrees: Int) {
+  while room.degrees[0] is some(now) and now > degrees {
+    room.degrees[0] = now - 1
+    run_until(edit room, room.now + 10m)
+  }
+}
+
+test "a worn fan gives its air below the measured part of its curve" {
+  var room = racks_with([stiff])
+  room.degrees[0] = 33
+  run_until(edit room, 1h)
+  room.rig.fans[0].wear = 20.0
+  run_until(edit room, 9h)
+  for (degrees, air) in [(27, 0.374), (26, 0.297)] {
+    cool_to(edit room, degrees)
+    expect room.faults() == [:maybe_worn, :maybe_clogged]
+    expect room.air() >= air and room.powers()[0] < 255
+  }
+}
+
+test "so does a sound one" {
+  var room = racks_with([stiff])
+  room.degrees[0] = 31
+  run_until(edit room, 1h)
+  cool_to(edit room, 27)
+  expect room.air() >= 0.374 and room.powers()[0] < 255
 }
