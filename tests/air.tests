@@ -1,9 +1,10 @@
 // Checks the air that the simulated fans really move against what each zone's temperature calls
 // for.
 
+import fans { Model }
 import fans/simulator { Fan }
-import ./makes { Friction, TopRpm }
-import ./room { Room, calibrated, racks_with, run_until }
+import ./makes { Friction, Make, TopRpm }
+import ./room { Room, calibrated, f120, racks_with, run_until }
 
 type Degrees = Int where 20 <= it <= 30
 type Health = sound | worn | clogged | seized
@@ -100,4 +101,51 @@ test "so does a sound one" {
   run_until(edit room, 1h)
   cool_to(edit room, 27)
   expect room.air() >= 0.374 and room.powers()[0] < 255
+}
+
+type Warmth = Int where 22 <= it <= 35
+type Wear = Int where 0 <= it <= 40
+
+fn racks_of(make: Make, count: Size) -> Room {
+  model = Model { ..f120, min_rpm: make.min_rpm, pulses_per_turn: make.pulses_per_turn }
+  racks_with(List.filled(count, make.in_still_air()), List.filled(count, model))
+}
+
+// A default zone needs a thirteenth of its air for each degree over 22. README.md allows 1% less,
+// or 4% for the heaviest rotors.
+fn has_its_air(room: Room) -> Bool {
+  allowance = if room.rig.fans.any(fan => fan.lag_seconds > 10.0) { 0.04 } else { 0.01 }
+  degrees = room.degrees[0] else panic("the zone has a temperature")
+  room.air() >= F64(degrees - 22) / 13.0 - allowance or room.powers().all(power => power == 255)
+}
+
+// The fans are measured when new and again when one is worn, each time as low as the heat allows.
+test "any zone has its air after ten steady minutes, however little of its curves was measured" (
+  make: Make,
+  is_alone: Bool,
+  when_new: Warmth,
+  when_worn: Warmth,
+  wear: Wear,
+  later: [Warmth; 4],
+) {
+  set_time_limit(120s)
+  var room = racks_of(make, if is_alone { 1 } else { 2 })
+  room.degrees[0] = when_new
+  room.run(2h)
+  room.rig.fans[0].wear = F64(wear)
+  room.degrees[0] = when_worn
+  room.make_due()
+  room.run(2h)
+  for degrees in later {
+    room.degrees[0] = degrees
+
+    // A heavy rotor takes a while to pick up its work again after a calibration.
+    var left = 10m
+    while left > 0s {
+      room.step(2s)
+      left = if room.driver.calibrating() is none { left - 2s } else { max(left - 2s, 2m) }
+    }
+
+    expect has_its_air(room)
+  }
 }
