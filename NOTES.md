@@ -14,11 +14,6 @@
 - **What if a fan wears while a draft hides its thresholds?** Figures from still air are meant to
   stand, but a stalling power mustn't be lower than the fan's own. They stand for a fan that hasn't
   changed, and the stalling power is raised for one that has (see below).
-- **Should a guess at a fan's speed err on the slow side?** Below the part of its curve that could be
-  measured, a fan is taken to follow its old curve, or else a straight line. Both can be too hopeful,
-  so a zone can get less air than rule 5 asks until the fan is measured lower: 3% of a worn fan's top
-  speed in one test, and about a tenth if only its top was measured. The zone then warms, and asks
-  for more. The guesses are unchanged, since wear in a draft is judged from the same curve.
 
 ## Rules that must always hold
 1. A zone whose temperature is missing or stale has all its fans at full power.
@@ -119,6 +114,10 @@
 - Wear is taken to cost half as much again at top speed. A bearing that's badly worn and doesn't do
   that can put a filter on the list too, as a suspect.
 - A curve whose ends are both within 60 rpm of the first curve's shows no fault.
+- Below what its last calibration measured, a fan that's slower than its curve gets more power within
+  a few minutes, up to that of the lowest measured point. A surplus is given up slowly, and up to 3
+  steps of it can stay. Until it's measured, it's expected to be as fast as the others of its model.
+- A fan with no fault makes up any speed that it has lost since it was first measured.
 - A fan behind a clogged filter is counted as moving 60% of its air.
 - A sensor is ordered after ten minutes without a temperature, and no longer once one arrives.
 - A restart forgets recent stalls and missing sensors, which are found again if they go on.

@@ -4,16 +4,17 @@
 must not panic
 
 import ./calibration { Calibration, Motion }
-import ./curve { draft_limit_at, draft_limit_if_rated }
+import ./curve { Curve, draft_limit_at, draft_limit_if_rated, power_of, top_only }
 import ./model { Model, Power, Rpm, full_power, rpm_per_pulse }
 import ./motor { Motor }
 import ./profile {
-  Profile, Repair, best_rpm, draft_limit, is_sound, keeps_stall, learn, repaired, strength,
-  unmeasured,
+  Profile, Repair, best_rpm, draft_limit, full_rpm, is_sound, keeps_stall, last_measured, learn,
+  repaired, strength, unmeasured,
 }
 import ./sharing { Offer }
 import ./stalls { Stalls }
 import ./tachometer { Tachometer }
+import ./trim { Trim }
 import ./watch { Watch }
 import ./zone { Permille, whole }
 
@@ -41,6 +42,7 @@ pub type Fan {
   too_low: Power? = none,
   pub readonly watch: Watch = Watch(),
   motor: Motor = Motor(),
+  trim: Trim = Trim(),
   pub readonly profile: Profile = Profile {},
   // The highest first top speed among the fans of its model that have been calibrated since
   // start-up.
@@ -219,7 +221,8 @@ pub fn Fan.observe(edit self, power: Power, count: u32, elapsed: Duration) {
   is_turning = @is_turning()
   @stalls.note_sample(is_turning)
   if is_turning and @speed is some(rpm) {
-    @watch.note_speed(rpm, @profile.curve, draft_limit(@profile))
+    minute = @watch.note_speed(rpm, @profile.curve, draft_limit(@profile))
+    if minute is some(ended) { @trim.learn(ended, @expected_curve(), @trusted_power()) }
   } else {
     @watch = Watch()
   }
@@ -245,7 +248,7 @@ fn Fan.is_lagging(self, power: Power) -> Bool? {
   effort = @effort_at(power)
   if effort < least_telling_effort { return none }
 
-  own_rpm = @profile.curve.top_rpm()
+  own_rpm = full_rpm(@profile)
   top_rpm = if own_rpm > 0 { own_rpm } else { max(@model_top_rpm, @model.rated_rpm else 0) }
   6 * (@speed else 0) * whole < 5 * effort * top_rpm
 }
@@ -329,12 +332,23 @@ pub fn Fan.power_for(self, effort: Permille) -> Power {
   if @is_resting() { return max(min(@floor(), resting_power), @stall_power()) }
   if not @is_turning() or @motor.needs_full_power() { return full_power }
 
-  top_rpm = @profile.curve.top_rpm()
-  if top_rpm == 0 {
-    return max((effort * full_power).ceil_div(whole), @idle_power())
+  by_curve = if @profile.curve.top_rpm() == 0 {
+    (effort * full_power).ceil_div(whole)
+  } else {
+    @profile.curve.power_for((effort * full_rpm(@profile)).ceil_div(whole))
   }
 
-  max(@profile.curve.power_for((effort * top_rpm).ceil_div(whole)), @idle_power())
+  max(@trim.added_to(by_curve, @trusted_power()), @idle_power())
+}
+
+// From this power up, its curve is what the last calibration measured, and not a guess.
+fn Fan.trusted_power(self) -> Power {
+  power_of(last_measured(@profile).lowest_point() else return full_power)
+}
+
+// Until it's measured, it's expected to be as fast as the others of its model.
+fn Fan.expected_curve(self) -> Curve {
+  if @profile.curve.top_rpm() > 0 { @profile.curve } else { top_only(@model_top_rpm) }
 }
 
 pub fn Fan.is_resting(self) -> Bool {
@@ -359,7 +373,8 @@ pub spec fn Fan.is_between_kicks(self) -> Bool {
 
 // Until it has a curve, a fan's speed is taken to be in proportion to its power.
 fn Fan.effort_at(self, power: Power) -> Permille {
-  top_rpm = @profile.curve.top_rpm()
-  if top_rpm == 0 { return power * whole / full_power }
-  min(@profile.curve.rpm_at(power), top_rpm) * whole / top_rpm
+  by_curve = @trim.taken_from(power, @trusted_power())
+  if @profile.curve.top_rpm() == 0 { return by_curve * whole / full_power }
+  top_rpm = full_rpm(@profile)
+  min(@profile.curve.rpm_at(by_curve), top_rpm) * whole / top_rpm
 }

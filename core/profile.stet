@@ -287,6 +287,12 @@ pub fn repaired(profile: Profile, repair: Repair) -> Profile {
 
 pub fn is_sound(profile: Profile) -> Bool { profile.condition == Condition {} }
 
+// The speed that gives all of its `strength`. Wear that's too slight to be a fault isn't counted
+// against that, so the fan has to make it up.
+pub fn full_rpm(profile: Profile) -> Rpm {
+  if is_sound(profile) { best_rpm(profile) } else { profile.curve.top_rpm() }
+}
+
 // The fan's air at full power, out of what it moved when it was sound.
 pub fn strength(profile: Profile) -> Permille {
   if is_sound(profile) { return whole }

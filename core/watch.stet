@@ -19,6 +19,10 @@ type Stretch {
 }
   claim 0 <= @windows <= windows_per_stretch and 0 <= @rpm_sum <= @windows * 65_535
 
+// A stretch's mean speed. The rotor may still have been on its way from a power that it had in the
+// stretch before, so the powers are those of both.
+pub data Minute { rpm: Rpm, least_power: Power, most_power: Power }
+
 pub type Watch {
   stretch: Stretch = Stretch {},
   // The first stretch is left out, since the fan is still coming down from a kick.
@@ -52,32 +56,35 @@ pub fn Watch.note_power(edit self, power: Power) {
   @stretch.most_power = max(@stretch.most_power, power)
 }
 
-// Counts a window in which the fan turned.
-pub fn Watch.note_speed(edit self, rpm: Rpm, curve: Curve, fastest_draft: Rpm) {
+// Counts a window in which the fan turned, and returns the minute that it ends, if any.
+pub fn Watch.note_speed(edit self, rpm: Rpm, curve: Curve, fastest_draft: Rpm) -> Minute? {
   @open = proof_only(Spell { ..@open, speeds: @open.speeds + [rpm] })
   @stretch.windows += 1
   @stretch.rpm_sum += rpm
-  if @stretch.windows < windows_per_stretch { return }
+  if @stretch.windows < windows_per_stretch { return none }
 
   @ended = @open
   @open = proof_only(Spell {})
   ended = replace(edit @stretch, Stretch {})
-  before = replace(edit @last_stretch, ended) else return
+  before = try replace(edit @last_stretch, ended)
   @proven_power = ended.most_power
-  has_strayed = ended.strays_from(curve, before, fastest_draft)
+  minute = Minute {
+    rpm: ended.rpm_sum / windows_per_stretch,
+    least_power: min(ended.least_power, before.least_power),
+    most_power: max(ended.most_power, before.most_power),
+  }
+
+  has_strayed = minute.strays_from(curve, fastest_draft)
   @strays = if has_strayed { min(@strays + 1, strays_to_doubt) } else { 0 }
+  minute
 }
 
 // Whether the fan has stopped following its curve.
 pub fn Watch.has_drifted(self) -> Bool { @strays >= strays_to_doubt }
 
-// The rotor may still be on its way from a power that it had in the stretch before.
-fn Stretch.strays_from(self, curve: Curve, before: Stretch, fastest_draft: Rpm) -> Bool {
-  least_power = min(@least_power, before.least_power)
-  most_power = max(@most_power, before.most_power)
-  if not curve.covers(least_power) { return false }
-  rpm = @rpm_sum / windows_per_stretch
+fn Minute.strays_from(self, curve: Curve, fastest_draft: Rpm) -> Bool {
+  if not curve.covers(@least_power) { return false }
   tolerance = max(curve.top_rpm() / 40, 2 * rpm_per_pulse)
-  fastest = max(curve.rpm_at(most_power) + tolerance, fastest_draft)
-  rpm < curve.rpm_at(least_power) - tolerance or rpm > fastest
+  fastest = max(curve.rpm_at(@most_power) + tolerance, fastest_draft)
+  @rpm < curve.rpm_at(@least_power) - tolerance or @rpm > fastest
 }

@@ -57,8 +57,8 @@ test "each zone gets its air or all that its fans have, even during calibration"
   }
 }
 
-// The fan can't be spared, so the foot of its curve is a guess from the old one (see NOTES.md).
-test "a worn fan that gives less than was guessed makes up the air once it's measured lower" {
+// The fan can't be spared, so the foot of its curve is a guess from the old one.
+test "a worn fan that gives less than was guessed makes up the air" {
   fan = Fan { top_rpm: 2000.0, friction: 15.0, sticking: 45.0 }
   var room = calibrated([[0, 1]], [fan, fan])
   room.rig.fans[0].wear = 30.0
@@ -68,6 +68,8 @@ test "a worn fan that gives less than was guessed makes up the air once it's mea
   room.degrees[0] = 21
   room.run(1m)
   expect room.rig.fans[0].airflow() >= 0.2 - 0.03
+  room.run(9m)
+  expect not is_short_of_air(room, [0, 1], 21)
   room.run(6h)
   expect not is_short_of_air(room, [0, 1], 21)
 }
