@@ -151,3 +151,36 @@ test "any zone has its air after ten steady minutes, however little of its curve
     expect has_its_air(room)
   }
 }
+
+test "a fan that wears long before its next calibration gives its air, and orders just a bearing" {
+  var room = racks_with([Fan {}])
+  room.degrees[0] = each(26, 30)
+  run_until(edit room, 1h)
+  room.rig.fans[0].wear = each(15.0, 50.0)
+  run_until(edit room, 70m)
+  while room.now < 5h + 50m {
+    room.step(1s)
+    expect has_its_air(room)
+  }
+
+  // It has to be measured below the power that its zone needs, to clear its filter.
+  run_until(edit room, 6h + 20m)
+  expect room.faults() == [:worn] and has_its_air(room)
+}
+
+// Only one of the three is calibrated in the first quarter of an hour.
+test "a fan that's still waiting for its first calibration gives its air" {
+  is_one_model = each(false, true)
+  sheets = List.filled_by(3, fan => Model {
+    name: if is_one_model { "F120" } else { "model {fan}" },
+    safe_power: 80,
+  })
+
+  var room = racks_with(List.filled(3, Fan { friction: each(15.0, 50.0), sticking: 75.0 }), sheets)
+  room.degrees[0] = each(22..=30)
+  run_until(edit room, 10m)
+  while room.now < 13m {
+    room.step(1s)
+    expect has_its_air(room)
+  }
+}
