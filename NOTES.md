@@ -1,6 +1,10 @@
 # Notes
 
 ## Open questions
+- **May a zone be short of air for a few minutes, to tell wear from dust?** A fan that can't be
+  spared, and has suddenly slowed within the measured part of its curve, goes back to that curve for
+  three minutes before its next calibration, and until that's over. That bends rule 5. On more power
+  it couldn't be measured as low, and in a warm room a filter would be ordered with its bearing.
 - **May a stopped fan be kicked while its zone has no temperature?** The spec asks for both full
   cooling and kicks, and a kick needs two seconds of less power first. Full power wins, so a fan that
   jams while its sensor is dead stands still until the sensor is back, and a new one is ordered. The
@@ -117,6 +121,10 @@
 - Below what its last calibration measured, a fan that's slower than its curve gets more power within
   a few minutes, up to that of the lowest measured point. A surplus is given up slowly, and up to 3
   steps of it can stay. Until it's measured, it's expected to be as fast as the others of its model.
+- A fan that has strayed from its curve has its power made up at any speed, until three minutes
+  before its six hours are up.
+- After eight minutes with no fan of its model measured, a fan gets its share of the powers above its
+  idle, which is more than it needs.
 - A fan with no fault makes up any speed that it has lost since it was first measured.
 - A fan behind a clogged filter is counted as moving 60% of its air.
 - A sensor is ordered after ten minutes without a temperature, and no longer once one arrives.

@@ -32,6 +32,12 @@ const routine_wait = 7 * 24h
 const wait_if_spare = 30m
 const wait_if_needed = 6h
 
+// Long enough for a fan to show that it runs on a lower power, before a calibration may use that.
+const time_to_prove_power = 3m
+
+// Most fans have been measured by now, and one that hasn't still has time to reach its air.
+const patience_unmeasured = 8m
+
 pub type Fan {
   pub readonly model: Model,
   pub readonly tachometer: Tachometer = Tachometer(),
@@ -49,6 +55,9 @@ pub type Fan {
   model_top_rpm: Rpm = 0,
   since_calibration: Duration = routine_wait,
   is_profile_current: Bool = false,
+  // Whether it has left its curve since its last calibration.
+  has_drifted: Bool = false,
+  time_in_service: Duration = 0s,
 }
   claim @tachometer.shows(@speed, @model)
   claim @watch.ended.is_unbroken(@model) and @watch.open.is_unbroken(@model)
@@ -216,7 +225,9 @@ pub fn Fan.observe(edit self, power: Power, count: u32, elapsed: Duration) {
 
   was_turning = @is_turning()
   @watch.note_power(power)
-  if not @measure(count, elapsed) { return }
+  has_new_speed = @measure(count, elapsed)
+  if @speed is not none { @time_in_service += max(elapsed, 0s) }
+  if not has_new_speed { return }
 
   is_turning = @is_turning()
   @stalls.note_sample(is_turning)
@@ -227,7 +238,11 @@ pub fn Fan.observe(edit self, power: Power, count: u32, elapsed: Duration) {
     @watch = Watch()
   }
 
-  if @watch.has_drifted() { @is_profile_current = false }
+  if @watch.has_drifted() {
+    @is_profile_current = false
+    @has_drifted = true
+  }
+
   if was_turning and @is_stopped() {
     // Whatever stopped it, it may not be able to idle as low as it could.
     @too_low = @idle_power()
@@ -301,6 +316,7 @@ pub fn Fan.end_calibration(edit self, calibration: Calibration, was_below_idle: 
   if calibration.stall is not none { @too_low = none }
   if calibration.suspected_stall() is some(power) { @too_low = max(power, @too_low else power) }
   @since_calibration = 0s
+  @has_drifted = false
   is_finished = calibration.stall is not none or calibration.is_in_draft
   @is_profile_current = is_finished and calibration.curve.top_rpm() > 0
   @watch = Watch()
@@ -319,7 +335,7 @@ pub fn Fan.offer(self) -> Offer {
   if not @is_turning() { return Offer { strength: 0 } }
   Offer {
     strength: strength(@profile),
-    idle: @effort_at(@idle_power()),
+    idle: if @is_unknown() { 0 } else { @effort_at(@idle_power()) },
     is_failing: @stalls.is_frequent() or not is_sound(@profile),
   }
 }
@@ -332,17 +348,34 @@ pub fn Fan.power_for(self, effort: Permille) -> Power {
   if @is_resting() { return max(min(@floor(), resting_power), @stall_power()) }
   if not @is_turning() or @motor.needs_full_power() { return full_power }
 
+  // Each step adds less speed than the last, so this is enough for any fan that turns at its idle.
+  idle = @idle_power()
+  if @is_unknown() { return idle + (effort * (full_power - idle)).ceil_div(whole) }
+
   by_curve = if @profile.curve.top_rpm() == 0 {
     (effort * full_power).ceil_div(whole)
   } else {
     @profile.curve.power_for((effort * full_rpm(@profile)).ceil_div(whole))
   }
 
-  max(@trim.added_to(by_curve, @trusted_power()), @idle_power())
+  max(@trim.added_to(by_curve, @trusted_power()), idle)
+}
+
+// Whether it has gone on too long with nothing to set its speed against.
+fn Fan.is_unknown(self) -> Bool {
+  @time_in_service >= patience_unmeasured
+    and @expected_curve().top_rpm() == 0
+    and @idle_power() < full_power
 }
 
 // From this power up, its curve is what the last calibration measured, and not a guess.
 fn Fan.trusted_power(self) -> Power {
+  // One that has left its curve goes back to it just before it's measured again. On more power, it
+  // couldn't be measured as low, and wear might not be told from dust.
+  if @has_drifted and @since_calibration < wait_if_needed - time_to_prove_power {
+    return full_power
+  }
+
   power_of(last_measured(@profile).lowest_point() else return full_power)
 }
 

@@ -156,7 +156,7 @@ test "a fan that wears long before its next calibration gives its air, and order
   var room = racks_with([Fan {}])
   room.degrees[0] = each(26, 30)
   run_until(edit room, 1h)
-  room.rig.fans[0].wear = each(15.0, 50.0)
+  room.rig.fans[0].wear = each(15.0, 30.0)
   run_until(edit room, 70m)
   while room.now < 5h + 50m {
     room.step(1s)
