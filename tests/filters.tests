@@ -210,3 +210,20 @@ test "a profile from before the last measurement was saved still shows a false r
   run_until(edit room, room.now + 1h)
   expect room.faults() == [:clogged]
 }
+
+// Such a fan is slower than anything in its first curve, which ends at its safe power.
+test "a lone fan's new filter isn't ordered again for a badly worn bearing, but is if it clogs" {
+  var room = racks_with([Fan { clog: each(0.0, 0.3), slows_when_clogged: each(false, true) }])
+  run_until(edit room, 1h)
+  room.rig.fans[0].clog = 0.7
+  recalibrate(edit room)
+  replace_filter(edit room)
+  run_until(edit room, room.now + each(0s, 1h))
+  room.rig.fans[0].wear = each(40.0, 50.0)
+  recalibrate(edit room)
+  expect room.faults() == [:worn]
+
+  room.rig.fans[0].clog = 0.8
+  recalibrate(edit room)
+  expect room.driver.report().parts().map(item => item.part) == [:bearing, :filter]
+}
