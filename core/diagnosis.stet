@@ -9,7 +9,7 @@ import ./curve { Curve, Point, power_of, spacing, top_point }
 import ./model { Rpm, rpm_per_pulse }
 
 // The changes that count as a fault, in steps of power.
-const worn_steps = 8
+pub const worn_steps = 8
 pub const clogged_steps = 15.0
 
 // A change of top speed that counts, in percent.

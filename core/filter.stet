@@ -4,7 +4,7 @@
 // as at rest. Both are in steps of power, and a speed is a share of the earlier curve's top speed.
 
 import ./curve { Curve, Point, power_of }
-import ./diagnosis { Overlap, changed_percent, clogged_steps, overlap_of, power_along }
+import ./diagnosis { Overlap, changed_percent, clogged_steps, overlap_of, power_along, worn_steps }
 import ./model { Rpm, full_power }
 
 type Change { wear: F64, air: F64 }
@@ -22,6 +22,12 @@ pub fn wear_between(first: Curve, latest: Curve) -> Int? {
   change_between(first, latest, try overlap_of(first, latest)).wear.round().to_int()
 }
 
+// Whether enough has been measured to tell that wear accounts for all but a little of the change.
+pub fn is_still_clean(first: Curve, latest: Curve) -> Bool {
+  overlap = overlap_of(first, latest) else return false
+  change_between(first, latest, overlap).air.abs() < clogged_steps
+}
+
 // Returns the first curve as it would have been behind a clean filter, or none if too little has
 // been measured to tell. When that filter was new, the fan had a top speed of `clean_rpm`, and at
 // least `earlier_wear`.
@@ -34,7 +40,8 @@ pub fn behind_clean_filter(
   overlap = try overlap_of(first, latest)
   var change = change_between(first, latest, overlap)
   if is_near(clean_rpm, latest.top_rpm()) {
-    if overlap.is_unchanged { return first }
+    // Noise is best left out of the curve. But wear and a new filter can also cancel out.
+    if overlap.is_unchanged and earlier_wear < worn_steps { return first }
   } else {
     // The fan has changed since. New wear may account for that, and the rest is new dust.
     speed = speed_of(clean_rpm, first)

@@ -4,7 +4,7 @@ import json { Json }
 import ./calibration { Calibration }
 import ./curve { Curve, continued, draft_limit_at, draft_limit_if_rated, power_of, top_only }
 import ./diagnosis { Condition, Verdict, can_tell_apart, diagnose, is_well_below }
-import ./filter { behind_clean_filter, has_same_filter, wear_between }
+import ./filter { behind_clean_filter, has_same_filter, is_still_clean, wear_between }
 import ./model { Power, Rpm }
 import ./zone { Permille, whole }
 
@@ -42,6 +42,8 @@ pub data Profile {
   clean_rpm: Rpm = 0,
   // The steps of power that wear cost when it could last be told from dust.
   wear: Int = 0,
+  // Whether a new filter has ever been taken as clean.
+  has_had_clean_filter: Bool = false,
 }
 
 pub Profile is Json { is_saved = true }
@@ -112,6 +114,7 @@ fn note_repairs(edit profile: Profile, measured: Curve) {
       profile.condition.filter = verdict
     } else {
       profile.clean_rpm = measured.top_rpm()
+      profile.has_had_clean_filter = true
     }
   } else if has_new_bearing and profile.clean_rpm > 0 and profile.condition.filter is :sound {
     // That speed was measured with the old bearing.
@@ -138,6 +141,9 @@ fn condition_of(profile: Profile) -> Condition {
   (first, latest, before) = (profile.first_curve, profile.measured, profile.condition)
   sound = if profile.clean_rpm == 0 { first } else { top_only(profile.clean_rpm) }
   var condition = diagnose(sound, latest, start_rise(profile), before, profile.explained_rpm)
+
+  // Heavy wear can take a fan below its first curve, where diagnosis takes some of it for dust.
+  if profile.has_had_clean_filter and is_still_clean(first, latest) { condition.filter = :sound }
 
   // A new filter only clears a suspected bearing by giving the fan its speed back.
   is_still_slow = profile.clean_rpm > 0 and is_well_below(latest.top_rpm(), first.top_rpm())
@@ -275,6 +281,8 @@ pub fn repaired(profile: Profile, repair: Repair) -> Profile {
       has_new_bearing: true,
       replaced_filter: profile.replaced_filter,
       clean_rpm: profile.clean_rpm,
+      wear: 0,
+      has_had_clean_filter: profile.has_had_clean_filter,
     }
     :new_filter => Profile {
       ..profile,

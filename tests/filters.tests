@@ -227,3 +227,19 @@ test "a lone fan's new filter isn't ordered again for a badly worn bearing, but 
   recalibrate(edit room)
   expect room.driver.report().parts().map(item => item.part) == [:bearing, :filter]
 }
+
+// A sweep found this. In the heat, the two leave the measured speeds within two pulses of the
+// first.
+test "nor is one that makes up for the wear" {
+  fan = Fan { top_rpm: 2246.0, lag_seconds: 1.0, friction: 19.0, slows_when_clogged: true }
+  var room = racks_with([Fan { ..fan, clog: 0.44 }])
+  run_until(edit room, 1h)
+  room.rig.fans[0].wear = 15.0
+  recalibrate(edit room)
+  replace_filter(edit room)
+  for degrees in [30, 22] {
+    room.degrees[0] = degrees
+    recalibrate(edit room)
+    expect room.faults() == [:worn]
+  }
+}
