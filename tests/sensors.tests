@@ -41,3 +41,50 @@ test "a restart forgets its losses" {
   run_to(edit room, 2800)
   expect room.faults().is_empty()
 }
+
+// One tick, and whether it had a temperature.
+type Tick { at: Duration, has_temperature: Bool }
+
+// The reason for ordering the sensor, worked out from all of its ticks.
+fn reason_from(ticks: [Tick]) -> Text? {
+  now = (try ticks.last()).at
+  last_heard = ticks.last_where(tick => tick.has_temperature)?.at else ticks[0].at
+  if now - last_heard >= 10m { return "has no temperature" }
+
+  var losses = 0
+  for index, spell in ticks.chunks_by(tick => tick.has_temperature).list() {
+    if spell[0].has_temperature {
+      if spell[spell.size - 1].at - spell[0].at >= 1h { losses = 0 }
+    } else if index > 0 {
+      losses += 1
+    }
+  }
+
+  if losses >= 5 { "keeps losing its temperature" } else { none }
+}
+
+type Length = one_tick | two_ticks | nine_minutes | ten_minutes | an_hour | just_over_an_hour
+
+table minutes_in(length: Length) -> Int {
+  :one_tick          => 1
+  :two_ticks         => 2
+  :nine_minutes      => 9
+  :ten_minutes       => 10
+  :an_hour           => 60
+  :just_over_an_hour => 61
+}
+
+// There's a tick each minute. The other zone has its temperature throughout.
+test "any sensor is ordered as its history says" (begins_silent: Bool, spells: [Length; 24]) {
+  var room = Room([[0], [0]], new_fans(1)), ticks = List<Tick>()
+  for index, length in spells {
+    has_temperature = (index % 2 == 0) != begins_silent
+    room.degrees[1] = if has_temperature { 22 } else if index % 3 == 0 { -127 } else { none }
+    for _ in 0..minutes_in(length) {
+      room.step(1m)
+      ticks.push(Tick { at: room.now, has_temperature })
+      found = room.driver.report().findings.map(it => "{it.name} {it.fault.label}")
+      expect found == if reason_from(ticks) is some(reason) { ["zone 1 {reason}"] } else { [] }
+    }
+  }
+}
