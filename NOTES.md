@@ -13,8 +13,6 @@
   If that happens in both searches of its first measurement, a later true figure orders a bearing,
   against rule 9, until `record_repair`. That was 4% of pairs in three days of random gusts, with
   calibrations forced often. The alternative is to miss each bearing that only sticks at rest.
-- **Should a sensor that only answers now and then be ordered?** One reading every nine minutes keeps
-  it off the list, though its zone is at full power nearly all the time.
 - **What if a fan wears while a draft hides its thresholds?** Figures from still air are meant to
   stand, but a stalling power mustn't be lower than the fan's own. They stand for a fan that hasn't
   changed, and the stalling power is raised for one that has (see below).
@@ -127,5 +125,8 @@
   idle, which is more than it needs.
 - A fan with no fault makes up any speed that it has lost since it was first measured.
 - A fan behind a clogged filter is counted as moving 60% of its air.
-- A sensor is ordered after ten minutes without a temperature, and no longer once one arrives.
-- A restart forgets recent stalls and missing sensors, which are found again if they go on.
+- A sensor is ordered after ten minutes without a temperature, until one arrives. It's also ordered
+  once its zone has lost its temperature five times with no steady hour in between, until it has had
+  one. A loss is a tick without a temperature after a tick with one, and a steady hour has one at
+  every tick. If both rules apply, the reason given is "has no temperature".
+- A restart forgets recent stalls, and sensors' silences and losses, which are found again if they go on.

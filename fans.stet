@@ -8,7 +8,8 @@ import ./core/diagnosis
 import ./core/fan { Fan }
 import ./core/model { full_power }
 import ./core/profile { keeps_stall, within_rating, without_drafts, without_false_starts }
-import ./core/report { faults_of }
+import ./core/report { fault_of, faults_of }
+import ./core/sensor { Sensor }
 import ./core/sharing { Offer, Plan }
 import ./core/tachometer
 import ./core/zone { demand_of, temperature_of, whole }
@@ -38,9 +39,6 @@ pub type Millicelsius = zone.Millicelsius
 pub type Reading = zone.Reading
 pub type Weight = zone.Weight
 pub type Zone = zone.Zone
-
-// A sensor is only reported after this long, so that one late reading doesn't order a part.
-const sensor_patience = 10m
 
 // The hardware that the driver needs. Fans are numbered from 0, in the order that it was given
 // them.
@@ -74,8 +72,8 @@ type Trial { fan: Size, calibration: Calibration, was_below_idle: Bool = false }
 pub type Driver {
   fans: List<Fan>,
   zones: List<Zone>,
-  // How long each zone has been without a temperature, or none if it has one.
-  blind_times: List<Duration?>,
+  // One for each zone.
+  sensors: List<Sensor>,
   plan: Plan,
   // What the last tick read from each fan, and wrote to it.
   counts: List<u32>,
@@ -85,7 +83,7 @@ pub type Driver {
   // Each tick asks one fan whether it's due for calibration, and they take turns.
   next_candidate: Size = 0,
 }
-  claim @counts.size == @fans.size == @powers.size and @blind_times.size == @zones.size
+  claim @counts.size == @fans.size == @powers.size and @sensors.size == @zones.size
   claim @plan.has_sizes(@fans.size, @zones.size)
   claim every zone in @zones {
     every link in zone.links { link.fan < @fans.size }
@@ -109,7 +107,7 @@ pub fn Driver.new(models: [Model], take zones: List<Zone>) -> Driver fails MapEr
   for index, zone in zones { check_links(index, zone.links, models.size) }
   Driver {
     fans: models.map(model => Fan(model)),
-    blind_times: List.filled(zones.size, none),
+    sensors: List.filled(zones.size, Sensor()),
     plan: Plan(models.size, zones.size),
     counts: List.filled(models.size, 0),
     powers: List.filled(models.size, full_power),
@@ -319,8 +317,8 @@ pub fn Driver.report(self) -> Report {
   }
 
   for index, zone in @zones {
-    if @blind_times[index] is some(time) and time >= sensor_patience {
-      findings.push(Finding { place: :zone(index), name: zone.name, fault: :no_reading })
+    if fault_of(@sensors[index]) is some(fault) {
+      findings.push(Finding { place: :zone(index), name: zone.name, fault })
     }
   }
 
@@ -418,18 +416,14 @@ fn Driver.read_temperatures(edit self, now: Duration, elapsed: Duration, reading
   }
 
   claim every index, zone in @zones {
-    lacks_temperature(zone, index, readings, now) == (@blind_times[index] is not none)
+    lacks_temperature(zone, index, readings, now) != @sensors[index].has_temperature
   }
 
   for index, zone in @zones {
     reading = if index < readings.size { readings[index] } else { none }
     temperature = temperature_of(zone, reading, now)
     @plan.demands[index] = demand_of(zone, temperature)
-    @blind_times[index] = if temperature is none {
-      (@blind_times[index] else 0s) + max(elapsed, 0s)
-    } else {
-      none
-    }
+    @sensors[index].note_tick(temperature is not none, max(elapsed, 0s))
   }
 }
 
@@ -580,7 +574,8 @@ spec fn Driver.is_at_full_power_or_kicked(self, zone: Zone) -> Bool {
 spec fn Driver.gives_full_cooling(self) -> Bool {
   every index, zone in @zones {
     if @plan.demands[index] == whole {
-      @is_at_full_power_or_kicked(zone) and (@blind_times[index] is none or @is_at_full_power(zone))
+      @is_at_full_power_or_kicked(zone)
+        and (@sensors[index].has_temperature or @is_at_full_power(zone))
     }
   }
 }
@@ -589,7 +584,7 @@ spec fn Driver.is_rested(self, fan: Size, power: Power) -> Bool {
   power < 255
     or not @fans[fan].is_between_kicks()
     or @fans[fan].stall_power() == 255
-    or not every index, zone in @zones { not cools(fan, zone) or @blind_times[index] is none }
+    or not every index, zone in @zones { not cools(fan, zone) or @sensors[index].has_temperature }
 }
 
 fn Driver.plan_cooling(edit self) {
@@ -605,7 +600,7 @@ fn Driver.plan_cooling(edit self) {
   // Full cooling doesn't depend on the plan, or on anything that has been learned about a fan.
   for index, zone in @zones {
     if @plan.demands[index] == whole {
-      give_full_power(edit @powers, @fans, zone.links, may_rest: @blind_times[index] is none)
+      give_full_power(edit @powers, @fans, zone.links, may_rest: @sensors[index].has_temperature)
     }
   }
 }

@@ -2,6 +2,7 @@
 
 import ./diagnosis { Verdict }
 import ./fan { Fan }
+import ./sensor { Sensor }
 
 pub type Part = fan | bearing | filter | sensor
 
@@ -14,6 +15,7 @@ pub table Fault | part: Part | is_certain: Bool | label: Str {
   maybe_worn    | :bearing   | false            | "is slow, and may have a worn bearing"
   maybe_clogged | :filter    | false            | "is slow, and may have a clogged filter"
   no_reading    | :sensor    | true             | "has no temperature"
+  patchy        | :sensor    | true             | "keeps losing its temperature"
 }
 
 // A fan or a zone, by its position in the lists that the driver was given.
@@ -74,6 +76,10 @@ pub fn faults_of(fan: Fan) -> List<Fault> {
   }
 
   [motor, fault_for(condition.filter, :clogged, :maybe_clogged)].filter_map(fault => fault)
+}
+
+pub fn fault_of(sensor: Sensor) -> Fault? {
+  if sensor.is_silent() { :no_reading } else if sensor.is_patchy() { :patchy } else { none }
 }
 
 fn fault_for(verdict: Verdict, if_faulty: Fault, if_suspect: Fault) -> Fault? {
