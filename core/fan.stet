@@ -358,7 +358,7 @@ pub fn Fan.power_for(self, effort: Permille) -> Power {
     @profile.curve.power_for((effort * full_rpm(@profile)).ceil_div(whole))
   }
 
-  max(@trim.added_to(by_curve, @trusted_power()), idle)
+  max(@trim.added_to(by_curve), idle)
 }
 
 // Whether it has gone on too long with nothing to set its speed against.
@@ -406,7 +406,7 @@ pub spec fn Fan.is_between_kicks(self) -> Bool {
 
 // Until it has a curve, a fan's speed is taken to be in proportion to its power.
 fn Fan.effort_at(self, power: Power) -> Permille {
-  by_curve = @trim.taken_from(power, @trusted_power())
+  by_curve = @trim.taken_from(power)
   if @profile.curve.top_rpm() == 0 { return by_curve * whole / full_power }
   top_rpm = full_rpm(@profile)
   min(@profile.curve.rpm_at(by_curve), top_rpm) * whole / top_rpm

@@ -9,22 +9,25 @@ import ./watch { Minute }
 // surplus is only given up by this share at a time, which can't overshoot.
 const surplus_divisor = 4
 
-pub type Trim { steps: Power = 0 }
+pub type Trim {
+  steps: Power = 0,
+  // The curve is known to be right from this power up.
+  trusted: Power = 0,
+}
 
 pub fn Trim.new() -> Trim { Trim {} }
 
-// The power to give where the curve says `power`. It's known to be right from `trusted` up.
-pub fn Trim.added_to(self, power: Power, trusted: Power) -> Power {
-  max(power, min(power + @steps, trusted))
-}
+// The power to give where the curve says `power`.
+pub fn Trim.added_to(self, power: Power) -> Power { max(power, min(power + @steps, @trusted)) }
 
 // Where to read the curve, for the speed that this power really gives.
-pub fn Trim.taken_from(self, power: Power, trusted: Power) -> Power {
-  if power >= trusted { power } else { max(power - @steps, 0) }
+pub fn Trim.taken_from(self, power: Power) -> Power {
+  if power >= @trusted { power } else { max(power - @steps, 0) }
 }
 
 // Only what holds at each of the minute's powers is counted, so a rotor's lag adds little.
 pub fn Trim.learn(edit self, minute: Minute, curve: Curve, trusted: Power) {
+  @trusted = trusted
   if minute.least_power > trusted or minute.rpm >= curve.top_rpm() { return }
 
   // This is the most power for which the curve promises no more than the fan gave.
