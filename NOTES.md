@@ -5,24 +5,13 @@
   spared, and has suddenly slowed within the measured part of its curve, goes back to that curve for
   three minutes before its next calibration, and until that's over. That bends rule 5. On more power
   it couldn't be measured as low, and in a warm room a filter would be ordered with its bearing.
-- **May a stopped fan be kicked while its zone has no temperature?** The spec asks for both full
-  cooling and kicks, and a kick needs two seconds of less power first. Full power wins, so a fan that
-  jams while its sensor is dead stands still until the sensor is back, and a new one is ordered. The
-  alternative is to rest it as in a hot zone, which would also dip a fan whose tachometer is cut.
-- **Should a starting power alone order a bearing?** A gust can start a fan just as its motor would.
-  If that happens in both searches of its first measurement, a later true figure orders a bearing,
-  against rule 9, until `record_repair`. That was 4% of pairs in three days of random gusts, with
-  calibrations forced often. The alternative is to miss each bearing that only sticks at rest.
-- **What if a fan wears while a draft hides its thresholds?** Figures from still air are meant to
-  stand, but a stalling power mustn't be lower than the fan's own. They stand for a fan that hasn't
-  changed, and the stalling power is raised for one that has (see below).
 
 ## Rules that must always hold
 1. A zone whose temperature is missing or stale has all its fans at full power.
 2. A fan is never set below its measured stalling power, and no tick lowers or erases one that's
    above 0.
-3. Calibration never stops the only fan in a zone whose motor works. Where a model has no rating,
-   README.md gives the one exception.
+3. Where models are rated, calibration never stops the only fan in a zone whose motor works. Without
+   a rating, that holds unless a motor is dead from the start.
 4. A speed is right even if the pulse counter has wrapped. If it can't be known, none is given.
 5. A zone gets the air that its temperature calls for, or else all that its fans can give.
 6. A stalled fan is kicked, unless rule 1 holds it at full power, and is never given up on.
@@ -41,7 +30,8 @@
   which is full power if none is given.
 - Calibration too keeps to a measured stalling power, from the moment that it finds one. So that
   figure can only rise until the bearing or the whole fan is replaced.
-- Each fan has its own filter, and is sound when it's first measured.
+- Each fan has its own filter, and is taken to be sound when it's first measured. Its filter then
+  counts as clean until a new one is recorded.
 - A repair has made no difference if the fan's top speed is within 2% of its last one, or its curve
   has changed by less than half of what counts as a clog. After a new bearing, only the curve counts.
 - A new filter only clears a suspected bearing if the fan gets its speed back, or can be measured
@@ -99,7 +89,8 @@
   `Model`. If it was measured at no more than a draft's speed beside that, its profile is dropped,
   but for any stalling power above 0. So fans that differ ninefold in speed need different models.
 - While a fan is calibrated, those that share a zone with it run at about a quarter of their top
-  speed or more, or three tenths of their rating. It's only slowed while each of its zones has one that's outrunning any draft.
+  speed or more, or three tenths of their rating. It's only slowed while each of its zones has one
+  that's outrunning any draft.
 - After start-up, a stall or a calibration, a fan gets full power until it outruns any draft.
 - A fan is calibrated after two minutes of steady turning from start-up or a repair, and then weekly.
   If a calibration is cut short, or the fan stalls or strays from its curve, the next comes 30
@@ -129,4 +120,5 @@
   once its zone has lost its temperature five times with no steady hour in between, until it has had
   one. A loss is a tick without a temperature after a tick with one, and a steady hour has one at
   every tick. If both rules apply, the reason given is "has no temperature".
-- A restart forgets recent stalls, and sensors' silences and losses, which are found again if they go on.
+- A restart forgets recent stalls, and sensors' silences and losses, which are found again if they
+  go on.
