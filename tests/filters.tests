@@ -243,3 +243,13 @@ test "nor is one that makes up for the wear" {
     expect room.faults() == [:worn]
   }
 }
+
+// A generated run found this. Over so short a range, a heavy fan's noise is worth a worn bearing.
+test "a heavy fan's new filter orders no bearing in a warm room" {
+  fan = Fan { top_rpm: 2026.0, lag_seconds: 25.0, friction: 22.0, sticking: 27.9 }
+  model = Model { ..f120, min_rpm: 50 }
+  var room = racks_with([Fan { ..fan, clog: 0.18, slows_when_clogged: true }, fan], [model, model])
+  for _ in 0..2 { _ = parts_at(edit room, 22, model) }
+  replace_filter(edit room)
+  for degrees in [32, 32, 22] { expect parts_at(edit room, degrees, model).is_empty() }
+}
