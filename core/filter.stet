@@ -5,7 +5,7 @@
 
 import ./curve { Curve, Point, power_of }
 import ./diagnosis { Overlap, changed_percent, clogged_steps, overlap_of, power_along, worn_steps }
-import ./model { Rpm, full_power }
+import ./model { Rpm, full_power, rpm_per_pulse }
 
 type Change { wear: F64, air: F64 }
 
@@ -39,6 +39,13 @@ pub fn behind_clean_filter(
 ) -> Curve? {
   overlap = try overlap_of(first, latest)
   var change = change_between(first, latest, overlap)
+
+  // Over a short range, noise can pass for a worn bearing. New wear that it could explain must
+  // wait.
+  noise = wear_in_noise(first, latest, overlap)
+  new_wear = (change.wear - F64(earlier_wear)).abs()
+  if noise >= F64(worn_steps) and F64(worn_steps) / 2.0 <= new_wear <= noise { return none }
+
   if is_near(clean_rpm, latest.top_rpm()) {
     // Noise is best left out of the curve. But wear and a new filter can also cancel out.
     if overlap.is_unchanged and earlier_wear < worn_steps { return first }
@@ -72,6 +79,13 @@ fn change_between(before: Curve, after: Curve, overlap: Overlap) -> Change {
   air = (fast * slow_drag - slow * fast_drag)
     / (overlap.fast.air_load * slow_drag - overlap.slow.air_load * fast_drag)
   Change { wear: (slow - air * overlap.slow.air_load) / slow_drag, air }
+}
+
+// The wear that two pulses too few at the lowest point would pass for.
+fn wear_in_noise(before: Curve, after: Curve, overlap: Overlap) -> F64 {
+  var noisy = after
+  noisy.rpm[overlap.lowest] = u16(max(Int(after.rpm[overlap.lowest]) - 2 * rpm_per_pulse, 0))
+  change_between(before, noisy, overlap).wear - change_between(before, after, overlap).wear
 }
 
 // The speed at a point if the air cost this much more. No filter halves or doubles it.

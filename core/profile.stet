@@ -77,7 +77,9 @@ pub fn learn(edit profile: Profile, calibration: Calibration) {
   note_repairs(edit profile, measured)
   profile.measured = measured
   redraw_first_curve(edit profile)
-  profile.wear = wear_between(profile.first_curve, measured) else profile.wear
+  if profile.clean_rpm == 0 {
+    profile.wear = wear_between(profile.first_curve, measured) else profile.wear
+  }
 
   // Once the stall is found, any lower points of the old curve may be ones where the fan now stops.
   is_whole = calibration.stall is not none
@@ -143,7 +145,7 @@ fn condition_of(profile: Profile) -> Condition {
   var condition = diagnose(sound, latest, start_rise(profile), before, profile.explained_rpm)
 
   // Heavy wear can take a fan below its first curve, where diagnosis takes some of it for dust.
-  if profile.has_had_clean_filter and is_still_clean(first, latest) { condition.filter = :sound }
+  if profile.has_had_clean_filter and is_still_clean(sound, latest) { condition.filter = :sound }
 
   // A new filter only clears a suspected bearing by giving the fan its speed back.
   is_still_slow = profile.clean_rpm > 0 and is_well_below(latest.top_rpm(), first.top_rpm())
