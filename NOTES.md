@@ -1,10 +1,7 @@
 # Notes
 
 ## Open questions
-- **May a zone be short of air for a few minutes, to tell wear from dust?** A fan that can't be
-  spared, and has suddenly slowed within the measured part of its curve, goes back to that curve for
-  three minutes before its next calibration, and until that's over. That bends rule 5. On more power
-  it couldn't be measured as low, and in a warm room a filter would be ordered with its bearing.
+None.
 
 ## Rules that must always hold
 1. A zone whose temperature is missing or stale has all its fans at full power.
@@ -13,7 +10,8 @@
 3. Where models are rated, calibration never stops the only fan in a zone whose motor works. Without
    a rating, that holds unless a motor is dead from the start.
 4. A speed is right even if the pulse counter has wrapped. If it can't be known, none is given.
-5. A zone gets the air that its temperature calls for, or else all that its fans can give.
+5. A zone gets the air that its temperature calls for, or else all that its fans can give. README.md
+   gives the limits of this.
 6. A stalled fan is kicked, unless rule 1 holds it at full power, and is never given up on.
 7. The technician is told to bring the part that failed, and nothing for a sound fan. A fan that
    hasn't changed never puts a part on the list.
@@ -23,6 +21,9 @@
    of rule 3.
 10. A tick never panics or hangs, since that could leave a fan stopped.
 11. A filter that has really been replaced isn't ordered again until it clogs.
+12. A zone is never said to have a spare fan unless it has enough air whichever one fan it loses.
+13. A fan that hasn't changed is never forecast to need a part, whatever the horizon.
+14. A visit plan never leaves out a part that the report lists, or counts one twice.
 
 ## Other rules
 - A zone's only working fan never gets less power from calibration than cooling would give it. It
@@ -122,3 +123,31 @@
   every tick. If both rules apply, the reason given is "has no temperature".
 - A restart forgets recent stalls, and sensors' silences and losses, which are found again if they
   go on.
+
+### The visit plan
+- A plan lists all that the report does. It adds each bearing or filter that, at its measured pace,
+  the report will list within the horizon, that day included. A forecast is for at least 1 day.
+- Forecasts follow the other reasons, soonest first, then by fan, bearing first. They count in the
+  packing list.
+- A part that's already listed, even as a suspect, isn't forecast. Nor is the bearing of a fan that's
+  to be replaced.
+- After three weeks of steady change that would use up a new part within three months, a forecast is
+  right to within a third, plus a week. Where measurements are too few or too rough, there's none.
+- Four weeks without measured change end a forecast. A recorded repair ends it for the parts
+  replaced, and for no other.
+- The pace survives a restart. Only time that the driver runs counts, and a profile may change once
+  an hour to keep it. An old profile has no pace yet.
+- A zone's peak is the highest temperature that it has held or exceeded for ten minutes in a row, in
+  the last day. A shorter spell never counts. One of twenty minutes always does, and is forgotten 24
+  to 25 hours later. A tick without a temperature breaks a spell.
+- A restart forgets the peak, and so does a repair that's recorded for one of the zone's fans.
+- A zone *needs* the air that its peak calls for. It *has* what its fans could give at full power, by
+  weight, as sharing counts them. But a fan counts for nothing while a new one is on the list, and
+  being calibrated or kicked takes nothing off. *Enough* is more than nothing, and no less than any
+  need. Percentages are rounded down, after comparing.
+- A zone gets the first state that fits: "is overheating" if its peak is at or above `hot`, "is short
+  of air" if it hasn't enough, "can't be judged" if it has no peak, "has no spare fan" if losing some
+  one fan would leave it without enough, or else "has a spare fan".
+- A visit is "now" if a zone is overheating or short of air. Otherwise it's "soon" if the plan lists a
+  part for a fan or the sensor of a zone that has no spare fan or can't be judged, "routine" if it
+  lists any part, or else "not needed".
