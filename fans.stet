@@ -7,11 +7,14 @@ import ./core/curve
 import ./core/diagnosis
 import ./core/fan { Fan }
 import ./core/model { full_power }
+import ./core/outlook { outlook_of }
+import ./core/peak { Peak }
 import ./core/profile { keeps_stall, within_rating, without_drafts, without_false_starts }
 import ./core/report { fault_of, faults_of }
 import ./core/sensor { Sensor }
 import ./core/sharing { Offer, Plan }
 import ./core/tachometer
+import ./core/visit { strength_of, urgency_of }
 import ./core/zone { demand_of, temperature_of, whole }
 
 pub type CounterBits = model.CounterBits
@@ -33,6 +36,11 @@ pub type Item = report.Item
 pub type Part = report.Part
 pub type Place = report.Place
 pub type Report = report.Report
+
+pub type Outlook = outlook.Outlook
+pub type Urgency = visit.Urgency
+pub type VisitPlan = visit.VisitPlan
+pub type ZoneState = outlook.ZoneState
 
 pub type Link = zone.Link
 pub type Millicelsius = zone.Millicelsius
@@ -72,8 +80,9 @@ type Trial { fan: Size, calibration: Calibration, was_below_idle: Bool = false }
 pub type Driver {
   fans: List<Fan>,
   zones: List<Zone>,
-  // One for each zone.
+  // One of each for each zone.
   sensors: List<Sensor>,
+  peaks: List<Peak>,
   plan: Plan,
   // What the last tick read from each fan, and wrote to it.
   counts: List<u32>,
@@ -83,7 +92,7 @@ pub type Driver {
   // Each tick asks one fan whether it's due for calibration, and they take turns.
   next_candidate: Size = 0,
 }
-  claim @counts.size == @fans.size == @powers.size and @sensors.size == @zones.size
+  claim @counts.size == @fans.size == @powers.size and @sensors.size == @zones.size == @peaks.size
   claim @plan.has_sizes(@fans.size, @zones.size)
   claim every zone in @zones {
     every link in zone.links { link.fan < @fans.size }
@@ -108,6 +117,7 @@ pub fn Driver.new(models: [Model], take zones: List<Zone>) -> Driver fails MapEr
   Driver {
     fans: models.map(model => Fan(model)),
     sensors: List.filled(zones.size, Sensor()),
+    peaks: List.filled(zones.size, Peak()),
     plan: Plan(models.size, zones.size),
     counts: List.filled(models.size, 0),
     powers: List.filled(models.size, full_power),
@@ -325,12 +335,30 @@ pub fn Driver.report(self) -> Report {
   Report { findings }
 }
 
+// How soon a visit is needed, how each zone stands, and which parts to bring.
+pub fn Driver.visit_plan(self) -> VisitPlan {
+  strengths = @fans.map(fan => strength_of(fan))
+  zones = List.filled_by(
+    @zones.size,
+    index => outlook_of(@zones[index], @peaks[index].temperature(), strengths),
+  )
+
+  findings = @report().findings
+  listed = Set.of(findings.map(finding => finding.place))
+  VisitPlan { urgency: urgency_of(@zones, zones, listed), zones, findings }
+}
+
 // Call this for each part that's fitted to a fan. A new sensor needs no call.
 pub fn Driver.record_repair(edit self, fan: Size, repair: Repair) {
   // A filter has nothing to do with where a fan stalls.
   claim if repair is :new_filter { @keeps_stalls(old @fans) }
 
   @start_over(fan, @fans[fan].after(repair))
+
+  // The fault may be why its zones were warm.
+  for index, zone in @zones {
+    if zone.links.any(link => link.fan == fan) { @peaks[index] = Peak() }
+  }
 }
 
 // A calibration that's under way is dropped, since it began on the fan as it was.
@@ -424,6 +452,7 @@ fn Driver.read_temperatures(edit self, now: Duration, elapsed: Duration, reading
     temperature = temperature_of(zone, reading, now)
     @plan.demands[index] = demand_of(zone, temperature)
     @sensors[index].note_tick(temperature is not none, max(elapsed, 0s))
+    @peaks[index].note_tick(temperature, max(elapsed, 0s))
   }
 }
 

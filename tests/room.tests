@@ -55,6 +55,14 @@ pub fn racks_with(take simulated: List<Fan>, models: [Model] = []) -> Room {
   room
 }
 
+// The visit plan of two sound fans there.
+pub const quiet_plan = """
+  Visit: not needed
+  Zones:
+    zone 0 (racks) has a spare fan (needs 15%, has 100%)
+  Nothing to bring.
+  """
+
 pub fn Room.tick_with(edit self, readings: [Reading?]) {
   with Board = edit @rig { @driver.tick(@now, readings) }
 }

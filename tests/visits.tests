@@ -1,0 +1,170 @@
+// What a visit plan says of each zone, and how soon it wants the visit.
+
+import fans { Driver, Link, Reading, Repair, Zone }
+import fans/simulator { Fan, Rig }
+import ./room { Room, day, f120, new_fans, quiet_plan, racks_with, run_until }
+
+const seized_plan = """
+  Visit: soon
+  Zones:
+    zone 0 (racks) has no spare fan (needs 15%, has 50%)
+  Bring:
+    1 x fan (F120)
+  Because:
+    fan 1 (F120) doesn't turn when kicked, or gives no pulses
+  """
+
+fn Room.plan(self) -> Text { "{@driver.visit_plan()}" }
+
+// The plan's urgency, and the lines for its zones.
+fn Room.outlook(self) -> List<Text> {
+  lines = @plan().lines().map(line => "{line.trim()}")
+  [lines[0]] + lines[2..2 + @zones.size]
+}
+
+// Ticks each second, with the first zone at this temperature.
+fn Room.hold(edit self, millicelsius: Int, time: Duration) {
+  for _ in 0..time / 1s {
+    @rig.advance(1s)
+    @now += 1s
+    @tick_with([Reading { millicelsius, at: @now }])
+  }
+}
+
+test "a sound room needs no visit once it can be judged, even while a fan is calibrated" {
+  var room = racks_with(new_fans(2)), has_stopped = false
+  run_until(edit room, 5m)
+  expect room.outlook() == ["Visit: not needed", "zone 0 (racks) can't be judged (has 100%)"]
+  run_until(edit room, 20m)
+  while room.now < 1h {
+    room.step(1s)
+    expect room.plan() == quiet_plan
+    if room.rig.fans[1].rpm == 0.0 { has_stopped = true }
+  }
+
+  expect has_stopped
+}
+
+test "a warm zone loses its spare fan, and a hot one needs a visit with nothing to bring" {
+  (millicelsius, urgency, state) = each(
+    (28_500, "not needed", "has a spare fan (needs 50%, has 100%)"),
+    (28_501, "not needed", "has no spare fan (needs 50%, has 100%)"),
+    (28_600, "not needed", "has no spare fan (needs 50%, has 100%)"),
+    (34_999, "not needed", "has no spare fan (needs 99%, has 100%)"),
+    (35_000, "now", "is overheating (needs 100%, has 100%)"),
+    (60_000, "now", "is overheating (needs 100%, has 100%)"),
+  )
+
+  var room = racks_with(new_fans(2))
+  run_until(edit room, 1h)
+  room.hold(millicelsius, 1h)
+  expect room.plan() == "Visit: {urgency}\nZones:\n  zone 0 (racks) {state}\nNothing to bring."
+}
+
+fn after_a_seizure_and_a_hot_spell() -> Room {
+  var room = racks_with(new_fans(2))
+  run_until(edit room, 2h)
+  room.rig.fans[1].is_seized = true
+  room.hold(24_000, 1m)
+  expect room.plan() == seized_plan
+  room.hold(33_000, 9m)
+  room.hold(24_000, 1h)
+  expect room.plan() == seized_plan
+  room.hold(33_000, 20m)
+  expect room.outlook() == ["Visit: now", "zone 0 (racks) is short of air (needs 84%, has 50%)"]
+  room
+}
+
+test "a zone with a seized fan is short of air for a day after a hot spell" {
+  var room = after_a_seizure_and_a_hot_spell()
+  room.hold(24_000, 23h)
+  expect room.outlook() == ["Visit: now", "zone 0 (racks) is short of air (needs 84%, has 50%)"]
+  room.hold(24_000, 3h)
+  expect room.plan() == seized_plan
+}
+
+test "or until a new fan is recorded" {
+  var room = after_a_seizure_and_a_hot_spell()
+  room.rig.fans[1] = Fan {}
+  room.driver.record_repair(1, :new_fan)
+  room.hold(24_000, 21m)
+  expect room.plan() == quiet_plan
+}
+
+test "a fan that's being kicked still counts, until it has stalled often enough to be replaced" {
+  var room = racks_with(new_fans(2))
+  run_until(edit room, 1h)
+  for _ in 0..2 {
+    room.rig.fans[0].kicks_to_free = 2
+    for _ in 0..60 {
+      room.step(1s)
+      expect room.plan() == quiet_plan
+    }
+  }
+
+  room.rig.fans[0].kicks_to_free = 1
+  room.hold(24_000, 1m)
+  expect room.outlook() == ["Visit: soon", "zone 0 (racks) has no spare fan (needs 15%, has 50%)"]
+}
+
+// Racks is at 24 degrees, and radio at 26.
+fn racks_and_radio() -> Room {
+  zones: List<Zone> = [
+    Zone { name: "racks", links: [Link { fan: 0 }, Link { fan: 1 }] },
+    Zone { name: "radio", links: [Link { fan: 1, weight: 300 }, Link { fan: 2, weight: 100 }] },
+  ]
+
+  driver = Driver([f120, f120, f120], zones) catch e { panic("{e}") }
+  Room { driver, rig: Rig { fans: new_fans(3) }, zones, degrees: [24, 26] }
+}
+
+test "a part is routine until one of its own fan's zones has no spare" {
+  set_time_limit(120s)
+  var room = racks_and_radio()
+  run_until(edit room, 2h)
+  room.rig.fans[0].clog = 0.6
+  run_until(edit room, 9 * day)
+  expect room.plan() == """
+    Visit: routine
+    Zones:
+      zone 0 (racks) has a spare fan (needs 15%, has 80%)
+      zone 1 (radio) has no spare fan (needs 30%, has 100%)
+    Bring:
+      1 x filter (F120)
+    Because:
+      fan 0 (F120) has a clogged filter
+    """
+
+  room.degrees[0] = 26
+  run_until(edit room, room.now + 20m)
+  expect room.outlook()[..2]
+    == ["Visit: soon", "zone 0 (racks) has no spare fan (needs 30%, has 80%)"]
+}
+
+test "any repair forgets the peaks of that fan's zones alone, and a restart forgets them all" {
+  (fan, judged) = each((0, [false, true]), (1, [false, false]), (2, [true, false]))
+  var room = racks_and_radio()
+  run_until(edit room, 1h)
+  room.driver.record_repair(fan, each(Repair.all))
+  run_until(edit room, room.now + 9m)
+  expect room.driver.visit_plan().zones.map(zone => zone.state is not :unknown) == judged
+  room.restart([f120, f120, f120])
+  expect room.driver.visit_plan().zones.all(zone => zone.state is :unknown)
+}
+
+test "a lone fan is no spare even in a cool zone, and no air is too little even with no peak" {
+  var room = racks_with(new_fans(1))
+  room.degrees[0] = 20
+  run_until(edit room, 1h)
+  expect room.outlook()
+    == ["Visit: not needed", "zone 0 (racks) has no spare fan (needs 0%, has 100%)"]
+
+  room.degrees[0] = none
+  run_until(edit room, room.now + 26h)
+  expect room.outlook() == ["Visit: soon", "zone 0 (racks) can't be judged (has 100%)"]
+  expect room.driver.visit_plan().parts().map(item => item.part) == [:sensor]
+
+  room.rig.fans[0].is_seized = true
+  run_until(edit room, room.now + 1m)
+  expect room.outlook() == ["Visit: now", "zone 0 (racks) is short of air (has 0%)"]
+}
