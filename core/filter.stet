@@ -68,9 +68,9 @@ pub fn behind_clean_filter(
 
 fn is_near(rpm: Rpm, other: Rpm) -> Bool { 200 * (rpm - other).abs() < changed_percent * rpm }
 
-fn speed_of(rpm: Rpm, curve: Curve) -> F64 { F64(rpm) / F64(curve.top_rpm()) }
+pub fn speed_of(rpm: Rpm, curve: Curve) -> F64 { F64(rpm) / F64(curve.top_rpm()) }
 
-fn drag_at(speed: F64) -> F64 { 1.0 + speed / 2.0 }
+pub fn drag_at(speed: F64) -> F64 { 1.0 + speed / 2.0 }
 
 fn change_between(before: Curve, after: Curve, overlap: Overlap) -> Change {
   slow = F64(power_of(overlap.lowest)) - power_for(before, overlap, after.rpm[overlap.lowest])
@@ -111,9 +111,15 @@ fn power_for(curve: Curve, overlap: Overlap, rpm: Rpm) -> F64 {
     return power_along(curve, bottom, top, rpm)
   }
 
+  power_on_parabola(curve, (bottom, middle, top), F64(rpm))
+}
+
+// The power for a speed, on the parabola through three rising points of a curve.
+pub fn power_on_parabola(curve: Curve, points: (Point, Point, Point), rpm: F64) -> F64 {
+  (bottom, middle, top) = points
   (low, mid, high) = (F64(curve.rpm[bottom]), F64(curve.rpm[middle]), F64(curve.rpm[top]))
   low_slope = F64(power_of(middle) - power_of(bottom)) / (mid - low)
   high_slope = F64(power_of(top) - power_of(middle)) / (high - mid)
   bend = (high_slope - low_slope) / (high - low)
-  F64(power_of(top)) + (F64(rpm) - high) * (high_slope + bend * (F64(rpm) - mid))
+  F64(power_of(top)) + (rpm - high) * (high_slope + bend * (rpm - mid))
 }
