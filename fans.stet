@@ -2,6 +2,7 @@
 
 pub module
 
+import ./core/aging
 import ./core/calibration { Calibration }
 import ./core/curve
 import ./core/diagnosis
@@ -14,6 +15,7 @@ import ./core/report { fault_of, faults_of }
 import ./core/sensor { Sensor }
 import ./core/sharing { Offer, Plan }
 import ./core/tachometer
+import ./core/trend
 import ./core/visit { strength_of, urgency_of }
 import ./core/zone { demand_of, temperature_of, whole }
 
@@ -23,11 +25,14 @@ pub type Power = model.Power
 pub type PulsesPerTurn = model.PulsesPerTurn
 pub type Rpm = model.Rpm
 
+pub type Aging = aging.Aging
 pub type Condition = diagnosis.Condition
 pub type Curve = curve.Curve
+pub type Mark = trend.Mark
 pub type Point = curve.Point
 pub type Profile = profile.Profile
 pub type Repair = profile.Repair
+pub type Trend = trend.Trend
 pub type Verdict = diagnosis.Verdict
 
 pub type Fault = report.Fault

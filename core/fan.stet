@@ -58,6 +58,8 @@ pub type Fan {
   // Whether it has left its curve since its last calibration.
   has_drifted: Bool = false,
   time_in_service: Duration = 0s,
+  // The profile counts whole hours. This begins halfway, so that restarts lose no time on average.
+  time_in_hour: Duration = 30m,
 }
   claim @tachometer.shows(@speed, @model)
   claim @watch.ended.is_unbroken(@model) and @watch.open.is_unbroken(@model)
@@ -294,6 +296,7 @@ fn Fan.measure(edit self, count: u32, elapsed: Duration) -> Bool {
   @stalls.pass_time(max(elapsed, 0s))
   @motor.pass_time(max(elapsed, 0s))
   @since_calibration += max(elapsed, 0s)
+  @grow_older(elapsed)
   match @tachometer.observe(@model, count, elapsed) {
     :pending => return false
     :lost => @speed = none
@@ -301,6 +304,14 @@ fn Fan.measure(edit self, count: u32, elapsed: Duration) -> Bool {
   }
 
   true
+}
+
+// The driver wasn't running during a gap of over an hour.
+fn Fan.grow_older(edit self, elapsed: Duration) {
+  if 0s < elapsed <= 1h { @time_in_hour += elapsed }
+  if @time_in_hour < 1h { return }
+  @time_in_hour -= 1h
+  @profile.aging.pass_hour()
 }
 
 pub fn Fan.is_due(self, can_be_spared: Bool) -> Bool {

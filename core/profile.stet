@@ -1,10 +1,12 @@
 // What calibration has learned about a fan.
 
 import json { Json }
+import ./aging { Aging }
 import ./calibration { Calibration }
 import ./curve { Curve, continued, draft_limit_at, draft_limit_if_rated, power_of, top_only }
-import ./diagnosis { Condition, Verdict, can_tell_apart, diagnose, is_well_below }
+import ./diagnosis { Condition, Verdict, can_tell_apart, diagnose, is_well_below, overlap_of }
 import ./filter { behind_clean_filter, has_same_filter, is_still_clean, wear_between }
+import ./fit { fit_between }
 import ./model { Power, Rpm }
 import ./zone { Permille, whole }
 
@@ -44,6 +46,8 @@ pub data Profile {
   wear: Int = 0,
   // Whether a new filter has ever been taken as clean.
   has_had_clean_filter: Bool = false,
+  // The last few weeks' measurements of its bearing and its filter, for forecasts.
+  aging: Aging = Aging {},
 }
 
 pub Profile is Json { is_saved = true }
@@ -94,10 +98,19 @@ pub fn learn(edit profile: Profile, calibration: Calibration) {
 
   profile.condition = condition_of(profile)
   profile.explained_rpm = explained_rpm(profile, measured)
-  if not is_sound(profile) { return }
+  if is_sound(profile) { complete_first_curve(edit profile, measured) }
 
-  // The first sweep may have been cut short. A fan that's still sound can supply the rest. If it
-  // has a new filter, and that sweep is too short ever to be redrawn, it supplies all of it.
+  if calibration.start is not none { profile.aging.note_start(start_rise(profile)) }
+  fit = fit_between(profile.first_curve, measured) else return
+  profile.aging.note_wear(fit)
+
+  // Until the first curve allows for a new filter, the old one's dust is in it.
+  if profile.clean_rpm == 0 { profile.aging.note_dust(fit) }
+}
+
+// The first sweep may have been cut short. A fan that's still sound can supply the rest. If it has
+// a new filter, and that sweep is too short ever to be redrawn, it supplies all of it.
+fn complete_first_curve(edit profile: Profile, measured: Curve) {
   if profile.clean_rpm == 0 {
     profile.first_curve = continued(profile.first_curve, measured)
   } else if not can_tell_apart(profile.first_curve, profile.first_curve) {
@@ -274,6 +287,7 @@ pub fn repaired(profile: Profile, repair: Repair) -> Profile {
     // While its filter is clogged, the new fan gets no first curve to be judged by.
     :new_fan => Profile {
       condition: Condition { filter: if condition.filter is :faulty { :faulty } else { :sound } },
+      aging: profile.aging.with_new_fan(),
     }
     :new_bearing => Profile {
       curve: profile.first_curve,
@@ -285,14 +299,24 @@ pub fn repaired(profile: Profile, repair: Repair) -> Profile {
       clean_rpm: profile.clean_rpm,
       wear: 0,
       has_had_clean_filter: profile.has_had_clean_filter,
+      aging: profile.aging.with_new_bearing(),
     }
     :new_filter => Profile {
       ..profile,
       condition: Condition { ..condition, filter: :sound },
       explained_rpm: 0,
       replaced_filter: profile.replaced_filter else condition.filter,
+      aging: profile.aging.with_new_filter(),
     }
   }
+}
+
+// The days until the bearing is listed at its measured pace, if it has one.
+pub fn bearing_days(profile: Profile) -> Int? {
+  first = profile.first_curve
+  profile.aging.bearing_days(
+    try (overlap_of(first, profile.measured) else overlap_of(first, first))
+  )
 }
 
 pub fn is_sound(profile: Profile) -> Bool { profile.condition == Condition {} }

@@ -31,10 +31,10 @@ pub data Mark { level: i32, noise: u16, hours_ago: u16 = 0 }
 pub data Trend { marks: [Mark?; mark_count] = [none; mark_count] }
 
 // Both are in steps of power. `level` is where that pace has got to by now.
-pub data Pace { level: F64, per_day: F64 }
+internal data Pace { level: F64, per_day: F64 }
 
 // Takes steps of power. Returns none for figures that are too wild to keep.
-pub fn Mark.new(level: F64, noise: F64) -> Mark? {
+internal fn Mark.new(level: F64, noise: F64) -> Mark? {
   Mark {
     level: try i32.of(try (level * 100.0).round().to_int()),
     noise: try u16.of(try (noise * 100.0).ceil().to_int()),
@@ -50,7 +50,7 @@ fn hours_between(earlier: Mark, later: Mark) -> Int {
   Int(earlier.hours_ago) - Int(later.hours_ago)
 }
 
-pub fn Trend.note(edit self, mark: Mark) {
+internal fn Trend.note(edit self, mark: Mark) {
   if @marks[0] is some(newest) {
     if differ(newest, mark) {
       // A change is always kept, but takes the place of a mark that came early.
@@ -68,7 +68,7 @@ pub fn Trend.note(edit self, mark: Mark) {
   @marks[0] = mark
 }
 
-pub fn Trend.pass_hour(edit self) {
+internal fn Trend.pass_hour(edit self) {
   for edit slot in @marks {
     mark = slot else continue
     is_of_use = mark.hours_ago < quiet_hours + most_span_hours
@@ -77,7 +77,7 @@ pub fn Trend.pass_hour(edit self) {
 }
 
 // The latest pace that has been measured, unless it has ended.
-pub fn Trend.pace(self) -> Pace? {
+internal fn Trend.pace(self) -> Pace? {
   newest = try @marks[0]
   for at, slot in @marks {
     last = slot else continue
@@ -135,7 +135,7 @@ fn Trend.hours_at_level(self, at: Size, last: Mark) -> Int {
 }
 
 // The days until a calibration finds that this pace has reached the limit, which is at least 1.
-pub fn Trend.days_until(self, pace: Pace, limit: F64) -> Int? {
+internal fn Trend.days_until(self, pace: Pace, limit: F64) -> Int? {
   claim (result else 1) >= 1
 
   gap = min(hours_between(try @marks[1], try @marks[0]), week_hours)

@@ -1,6 +1,6 @@
 // Fans whose motors have died, and that a draft keeps turning.
 
-import fans { Model, Rpm }
+import fans { Aging, Model, Profile, Rpm, Trend }
 import fans/simulator { Fan }
 import ./makes { Draft, Make, speed_of }
 import ./room { Room, calibrated, day, f120, new_fans, pair_of, racks_with, recalibrate, run_until }
@@ -78,6 +78,14 @@ test "a dead fan with no partner is found by its own weekly calibration" {
   expect "{room.driver.report()}" == dead_fan_report
 }
 
+fn an_hour_later(take trend: Trend) -> Trend {
+  for edit slot in trend.marks {
+    if edit slot is some(mark) { mark.hours_ago += 1 }
+  }
+
+  trend
+}
+
 test "it returns to service if its motor works again, with all that was learned about it" {
   var room = pair_of(Fan {}, 100)
   room.degrees[0] = 22
@@ -85,7 +93,13 @@ test "it returns to service if its motor works again, with all that was learned 
   before = room.driver.profile(1)
   kill(edit room.rig.fans[1], 400.0)
   recalibrate(edit room)
-  expect room.faults() == [:dead] and room.driver.profile(1) == before
+  aging = Aging {
+    wear: an_hour_later(before.aging.wear),
+    sticking: an_hour_later(before.aging.sticking),
+    dust: an_hour_later(before.aging.dust),
+  }
+
+  expect room.faults() == [:dead] and room.driver.profile(1) == Profile { ..before, aging }
   room.rig.fans[1].is_motor_dead = false
   run_until(edit room, room.now + 1m)
   expect room.faults().is_empty()
