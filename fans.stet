@@ -16,7 +16,7 @@ import ./core/sensor { Sensor }
 import ./core/sharing { Offer, Plan }
 import ./core/tachometer
 import ./core/trend
-import ./core/visit { strength_of, urgency_of }
+import ./core/visit { forecasts_for, strength_of, urgency_of }
 import ./core/zone { demand_of, temperature_of, whole }
 
 pub type CounterBits = model.CounterBits
@@ -42,6 +42,7 @@ pub type Part = report.Part
 pub type Place = report.Place
 pub type Report = report.Report
 
+pub type Forecast = visit.Forecast
 pub type Outlook = outlook.Outlook
 pub type Urgency = visit.Urgency
 pub type VisitPlan = visit.VisitPlan
@@ -340,8 +341,9 @@ pub fn Driver.report(self) -> Report {
   Report { findings }
 }
 
-// How soon a visit is needed, how each zone stands, and which parts to bring.
-pub fn Driver.visit_plan(self) -> VisitPlan {
+// How soon a visit is needed, how each zone stands, and which parts to bring. Those include the
+// bearings and filters that the report will list within this many days.
+pub fn Driver.visit_plan(self, horizon_days: Size) -> VisitPlan {
   strengths = @fans.map(fan => strength_of(fan))
   zones = List.filled_by(
     @zones.size,
@@ -349,8 +351,9 @@ pub fn Driver.visit_plan(self) -> VisitPlan {
   )
 
   findings = @report().findings
-  listed = Set.of(findings.map(finding => finding.place))
-  VisitPlan { urgency: urgency_of(@zones, zones, listed), zones, findings }
+  forecasts = forecasts_for(@fans, horizon_days)
+  listed = Set.of(findings.map(it => it.place) + forecasts.map(it => Place.fan(it.fan)))
+  VisitPlan { urgency: urgency_of(@zones, zones, listed), zones, findings, forecasts }
 }
 
 // Call this for each part that's fitted to a fan. A new sensor needs no call.

@@ -29,39 +29,50 @@ pub data Item { part: Part, model: Text?, count: Size }
 
 pub data Report { findings: List<Finding> }
 
+// A part to bring, and why.
+internal data Order { place: Place, name: Text, part: Part, reason: Text }
+
+internal fn Finding.order(self) -> Order {
+  Order { place: @place, name: @name, part: @fault.part, reason: @fault.label }
+}
+
 // Includes the parts that are only suspected, since a second trip costs more than a spare.
-pub fn Report.parts(self) -> List<Item> {
+pub fn Report.parts(self) -> List<Item> { items_for(@findings.map(finding => finding.order())) }
+
+pub Report is Shown {
+  fn text(self) -> Text { text_for(@findings.map(finding => finding.order())) }
+}
+
+internal fn items_for(orders: [Order]) -> List<Item> {
   var counts = Map<(Part, Text?), Int>()
-  for finding in @findings {
-    model: Text? = if finding.place is :fan(_) { finding.name } else { none }
-    counts.increment((finding.fault.part, model))
+  for order in orders {
+    model: Text? = if order.place is :fan(_) { order.name } else { none }
+    counts.increment((order.part, model))
   }
 
   counts.map(((part, model), count) => Item { part, model, count })
 }
 
-pub Report is Shown {
-  fn text(self) -> Text {
-    if @findings.is_empty() { return "Nothing to bring." }
+internal fn text_for(orders: [Order]) -> Text {
+  if orders.is_empty() { return "Nothing to bring." }
 
-    var lines: List<Text> = ["Bring:"]
-    for item in @parts() {
-      model = if item.model is some(name) { " ({name})" } else { "" }
-      lines.push("  {item.count} x {item.part.name}{model}")
-    }
-
-    lines.push("Because:")
-    for finding in @findings {
-      place = match finding.place {
-        :fan(number) => "fan {number}"
-        :zone(number) => "zone {number}"
-      }
-
-      lines.push("  {place} ({finding.name}) {finding.fault.label}")
-    }
-
-    lines.join("\n")
+  var lines: List<Text> = ["Bring:"]
+  for item in items_for(orders) {
+    model = if item.model is some(name) { " ({name})" } else { "" }
+    lines.push("  {item.count} x {item.part.name}{model}")
   }
+
+  lines.push("Because:")
+  for order in orders {
+    place = match order.place {
+      :fan(number) => "fan {number}"
+      :zone(number) => "zone {number}"
+    }
+
+    lines.push("  {place} ({order.name}) {order.reason}")
+  }
+
+  lines.join("\n")
 }
 
 // A new fan comes with a new bearing, but not with a filter.

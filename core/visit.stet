@@ -2,8 +2,8 @@
 
 import ./fan { Fan }
 import ./outlook { Outlook }
-import ./profile { strength }
-import ./report { Finding, Item, Place, Report, faults_of }
+import ./profile { bearing_days, strength }
+import ./report { Finding, Item, Order, Part, Place, faults_of, items_for, text_for }
 import ./zone { Permille, Zone }
 
 pub table Urgency | label: Str {
@@ -13,15 +13,32 @@ pub table Urgency | label: Str {
   not_needed      | "not needed"
 }
 
+// A bearing or a filter that the report will list in about this many days. `name` is the fan's
+// model.
+pub data Forecast { fan: Size, name: Text, part: Part, days: Int }
+
 pub data VisitPlan {
   urgency: Urgency,
   // One for each zone, in order.
   zones: List<Outlook>,
   // All that the report lists.
   findings: List<Finding>,
+  // Soonest first, then by fan, bearing first.
+  forecasts: List<Forecast>,
 }
 
-pub fn VisitPlan.parts(self) -> List<Item> { Report { findings: @findings }.parts() }
+pub fn VisitPlan.parts(self) -> List<Item> { items_for(@orders()) }
+
+fn VisitPlan.orders(self) -> List<Order> {
+  forecasts = @forecasts.map(forecast => Order {
+    place: :fan(forecast.fan),
+    name: forecast.name,
+    part: forecast.part,
+    reason: "will need a {forecast.part.name} in about {forecast.days.with_noun("day", "days")}",
+  })
+
+  @findings.map(finding => finding.order()) + forecasts
+}
 
 pub VisitPlan is Shown {
   fn text(self) -> Text {
@@ -32,14 +49,39 @@ pub VisitPlan is Shown {
       lines.push("  zone {index} ({outlook.name}) {outlook.state.label} ({air})")
     }
 
-    lines.push("{Report { findings: @findings }}")
+    lines.push(text_for(@orders()))
     lines.join("\n")
   }
 }
 
+pub fn forecasts_for(fans: [Fan], horizon_days: Size) -> List<Forecast> {
+  var forecasts = List<Forecast>()
+  for index, fan in fans {
+    for part in [Part.bearing, Part.filter] {
+      if days_until_listed(fan, part) is some(days) and days <= horizon_days {
+        forecasts.push(Forecast { fan: index, name: fan.model.name, part, days })
+      }
+    }
+  }
+
+  forecasts.sorted_by(forecast => forecast.days)
+}
+
+// Returns none for a part that's listed already. A new fan comes with a bearing.
+fn days_until_listed(fan: Fan, part: Part) -> Int? {
+  match part {
+    _ if lists(fan, part) => none
+    :bearing => if lists(fan, :fan) { none } else { bearing_days(fan.profile) }
+    :filter => fan.profile.aging.filter_days()
+    :fan | :sensor => none
+  }
+}
+
+fn lists(fan: Fan, part: Part) -> Bool { faults_of(fan).any(fault => fault.part == part) }
+
 // A fan that's being calibrated or kicked still counts, until a new one is on the list.
 pub fn strength_of(fan: Fan) -> Permille {
-  if faults_of(fan).any(fault => fault.part is :fan) { 0 } else { strength(fan.profile) }
+  if lists(fan, :fan) { 0 } else { strength(fan.profile) }
 }
 
 // `listed` has each fan that the plan lists a part for, and each zone whose sensor it lists.

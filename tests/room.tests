@@ -128,4 +128,6 @@ pub fn Room.air(self) -> F64 { @rig.fans.sum(fan => fan.airflow()) / F64(@rig.fa
 
 pub fn Room.powers(self) -> List<Int> { @rig.fans.map(fan => fan.power) }
 
+pub fn Room.plan(self, horizon_days: Size = 42) -> Text { "{@driver.visit_plan(horizon_days)}" }
+
 pub fn Room.faults(self) -> List<Fault> { @driver.report().findings.map(it => it.fault) }

@@ -14,8 +14,6 @@ const seized_plan = """
     fan 1 (F120) doesn't turn when kicked, or gives no pulses
   """
 
-fn Room.plan(self) -> Text { "{@driver.visit_plan()}" }
-
 // The plan's urgency, and the lines for its zones.
 fn Room.outlook(self) -> List<Text> {
   lines = @plan().lines().map(line => "{line.trim()}")
@@ -147,9 +145,9 @@ test "any repair forgets the peaks of that fan's zones alone, and a restart forg
   run_until(edit room, 1h)
   room.driver.record_repair(fan, each(Repair.all))
   run_until(edit room, room.now + 9m)
-  expect room.driver.visit_plan().zones.map(zone => zone.state is not :unknown) == judged
+  expect room.driver.visit_plan(42).zones.map(zone => zone.state is not :unknown) == judged
   room.restart([f120, f120, f120])
-  expect room.driver.visit_plan().zones.all(zone => zone.state is :unknown)
+  expect room.driver.visit_plan(42).zones.all(zone => zone.state is :unknown)
 }
 
 test "a lone fan is no spare even in a cool zone, and no air is too little even with no peak" {
@@ -162,7 +160,7 @@ test "a lone fan is no spare even in a cool zone, and no air is too little even 
   room.degrees[0] = none
   run_until(edit room, room.now + 26h)
   expect room.outlook() == ["Visit: soon", "zone 0 (racks) can't be judged (has 100%)"]
-  expect room.driver.visit_plan().parts().map(item => item.part) == [:sensor]
+  expect room.driver.visit_plan(42).parts().map(item => item.part) == [:sensor]
 
   room.rig.fans[0].is_seized = true
   run_until(edit room, room.now + 1m)

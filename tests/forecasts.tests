@@ -1,0 +1,136 @@
+// Which bearings and filters a visit plan forecasts, and for when.
+
+import fans { Part, Repair }
+import fans/simulator { Fan }
+import ./room { Room, day, f120, new_fans, quiet_plan, racks_with, run_until }
+
+// Ticks each second, while fan 0 gains this much wear and clog a day.
+fn Room.age(edit self, until: Duration, wear: F64 = 0.0, clog: F64 = 0.0) {
+  while @now < until {
+    @rig.fans[0].wear += wear / day.float_seconds()
+    @rig.fans[0].clog += clog / day.float_seconds()
+    @step(1s)
+  }
+}
+
+fn Room.parts(self, horizon_days: Size = 42) -> List<(Part, Int)> {
+  @driver.visit_plan(horizon_days).parts().map(item => (item.part, item.count))
+}
+
+// The days in the plan's only forecast, which has to be this part of fan 0.
+fn Room.days_until(self, part: Part) -> Int {
+  [forecast] = @driver.visit_plan(42).forecasts else panic("there's one forecast")
+  expect forecast.fan == 0 and forecast.part == part
+  expect @plan() == """
+    Visit: routine
+    Zones:
+      zone 0 (racks) has a spare fan (needs 15%, has 100%)
+    Bring:
+      1 x {part.name} (F120)
+    Because:
+      fan 0 (F120) will need a {part.name} in about {forecast.days} days
+    """
+
+  forecast.days
+}
+
+// Looks each minute, which takes in each stage of a calibration.
+fn Room.stay_quiet(edit self, until: Duration) {
+  while @now < until {
+    expect @plan() == quiet_plan and @plan(1000) == quiet_plan
+    run_until(edit self, @now + 1m)
+  }
+}
+
+test "a sound room needs no visit for 60 days, whatever the horizon" {
+  set_time_limit(240s)
+  var room = racks_with(new_fans(2))
+  run_until(edit room, 20m)
+  room.stay_quiet(60 * day)
+}
+
+test "a bearing that wears steadily is forecast, until the report lists it" {
+  set_time_limit(240s)
+  var room = racks_with(new_fans(2))
+  room.age(22 * day, wear: 0.2)
+  expect "{room.driver.report()}" == "Nothing to bring."
+  days = room.days_until(:bearing)
+  expect 10 <= days <= 28
+  expect room.plan(days) == room.plan()
+  for horizon in [0, 7, days - 1] { expect room.plan(horizon) == quiet_plan }
+
+  room.age(42 * day, wear: 0.2)
+  expect room.plan(1).ends_with("fan 0 (F120) will need a bearing in about 1 day")
+  expect room.plan(0) == quiet_plan
+  room.age(44 * day, wear: 0.2)
+  expect room.parts() == [(:bearing, 1)]
+  expect room.plan().cut_text("Because:\n").1 == "  fan 0 (F120) has a worn bearing"
+}
+
+test "its pace survives a restart each noon" {
+  set_time_limit(120s)
+  var room = racks_with(new_fans(2))
+  for days in 0..22 {
+    room.age(if days == 0 { 12h } else { day }, wear: 0.2)
+    room.restart([f120, f120])
+    room.now = 0s
+  }
+
+  room.age(12h, wear: 0.2)
+  expect 10 <= room.days_until(:bearing) <= 28
+}
+
+test "a filter that clogs steadily is forecast, until a new one is recorded" {
+  set_time_limit(240s)
+  var room = racks_with([Fan { slows_when_clogged: each(false, true) }, Fan {}])
+  room.age(22 * day, clog: 0.005)
+  expect 18 <= room.days_until(:filter) <= 36
+
+  room.rig.fans[0].clog = 0.0
+  room.driver.record_repair(0, :new_filter)
+  while room.now < 60 * day {
+    expect room.parts(1000).is_empty()
+    run_until(edit room, room.now + 10m)
+  }
+}
+
+fn worn_and_dusty() -> Room {
+  var room = racks_with(new_fans(2))
+  room.age(22 * day, wear: 0.2, clog: 0.005)
+  expect room.parts() == [(:bearing, 1), (:filter, 1)]
+  room
+}
+
+test "a repair ends the forecast for the parts replaced, and for no other" {
+  set_time_limit(120s)
+  before = worn_and_dusty()
+  for (repair, left) in [
+    (Repair.new_filter, Part.bearing),
+    (:new_bearing, :filter),
+    (:new_fan, :filter),
+  ] {
+    var room = copy before
+    if left is :bearing { room.rig.fans[0].clog = 0.0 } else { room.rig.fans[0].wear = 0.0 }
+    room.driver.record_repair(0, repair)
+    expect room.parts() == [(left, 1)]
+    run_until(edit room, room.now + 2h)
+    expect room.parts() == [(left, 1)] and room.parts(1000) == [(left, 1)]
+  }
+}
+
+test "a fan that has seized needs no bearing, but its filter is still forecast" {
+  set_time_limit(120s)
+  var room = worn_and_dusty()
+  room.rig.fans[0].is_seized = true
+  run_until(edit room, room.now + 1m)
+  expect room.parts() == [(:fan, 1), (:filter, 1)]
+}
+
+test "wear that came once and stopped isn't forecast four weeks on" {
+  set_time_limit(240s)
+  var room = racks_with(new_fans(2))
+  run_until(edit room, 2h)
+  room.rig.fans[0].wear = 5.0
+  run_until(edit room, 36 * day)
+  room.stay_quiet(60 * day)
+}
