@@ -27,6 +27,7 @@ pub type Rpm = model.Rpm
 
 pub type Aging = aging.Aging
 pub type Condition = diagnosis.Condition
+pub type Countdown = aging.Countdown
 pub type Curve = curve.Curve
 pub type Mark = trend.Mark
 pub type Point = curve.Point

@@ -84,3 +84,27 @@ fn points_around(rpm: Rpm, curve: Curve, overlap: Overlap) -> (Point, Point, Poi
 
   (bottom, (bottom + top) / 2, top)
 }
+
+// The latest curve as it would be after this much more wear and air, in steps of power.
+pub fn projected(first: Curve, latest: Curve, wear: F64, air: F64) -> Curve {
+  shape = overlap_of(first, first) else return latest
+  var curve = latest
+  for edit rpm in curve.rpm {
+    if rpm == 0 { continue }
+    points = points_around(rpm, first, shape)
+    power = power_on_parabola(first, points, F64(rpm))
+    steps_per_rpm = power_on_parabola(first, points, F64(rpm) + 1.0) - power
+
+    // The costs depend on the speed that they lead to, which a few guesses find.
+    var guess = F64(rpm)
+    for _ in 0..3 {
+      speed = guess / F64(first.top_rpm())
+      cost = wear * drag_at(speed) + air * speed * speed
+      guess -= (power_on_parabola(first, points, guess) + cost - power) / steps_per_rpm
+    }
+
+    rpm = u16(guess.round().to_int_clamped(0, 65_535))
+  }
+
+  curve
+}

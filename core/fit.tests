@@ -46,3 +46,12 @@ test "the top of a curve alone gives no fit" {
   expect fit_between(first, curve_of(Fan {}, 13)) is none
   expect fit_between(Curve {}, first) is none
 }
+
+test "a curve that's moved on is the one that the fan comes to have" {
+  (wear, clog, slows_when_clogged) = (each(0.0, 7.0), each(0.0, 0.2), each(false, true))
+  air = 67.5 * if slows_when_clogged { clog } else { -clog }
+  now = Fan { wear: 2.0, clog: 0.05, slows_when_clogged }
+  later = curve_of(Fan { ..now, wear: now.wear + wear, clog: now.clog + clog })
+  moved = projected(curve_of(Fan {}), curve_of(now), wear, air)
+  for point, rpm in later.rpm { expect (Int(moved.rpm[point]) - Int(rpm)).abs() <= 6 }
+}

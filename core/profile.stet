@@ -4,9 +4,10 @@ import json { Json }
 import ./aging { Aging }
 import ./calibration { Calibration }
 import ./curve { Curve, continued, draft_limit_at, draft_limit_if_rated, power_of, top_only }
-import ./diagnosis { Condition, Verdict, can_tell_apart, diagnose, is_well_below, overlap_of }
+import ./diagnosis { Condition, Verdict, can_tell_apart, diagnose, is_well_below }
 import ./filter { behind_clean_filter, has_same_filter, is_still_clean, wear_between }
 import ./fit { fit_between }
+import ./forecast { filter_countdown }
 import ./model { Power, Rpm }
 import ./zone { Permille, whole }
 
@@ -101,11 +102,11 @@ pub fn learn(edit profile: Profile, calibration: Calibration) {
   if is_sound(profile) { complete_first_curve(edit profile, measured) }
 
   if calibration.start is not none { profile.aging.note_start(start_rise(profile)) }
-  fit = fit_between(profile.first_curve, measured) else return
-  profile.aging.note_wear(fit)
 
   // Until the first curve allows for a new filter, the old one's dust is in it.
-  if profile.clean_rpm == 0 { profile.aging.note_dust(fit) }
+  if fit_between(profile.first_curve, measured) is some(fit) {
+    profile.aging.note_curve(measured, fit, shows_dust: profile.clean_rpm == 0)
+  }
 }
 
 // The first sweep may have been cut short. A fan that's still sound can supply the rest. If it has
@@ -152,7 +153,7 @@ pub fn last_measured(profile: Profile) -> Curve {
 }
 
 // Until the first curve allows for a new filter, the fan is judged by its top speed behind that.
-fn condition_of(profile: Profile) -> Condition {
+pub fn condition_of(profile: Profile) -> Condition {
   (first, latest, before) = (profile.first_curve, profile.measured, profile.condition)
   sound = if profile.clean_rpm == 0 { first } else { top_only(profile.clean_rpm) }
   var condition = diagnose(sound, latest, start_rise(profile), before, profile.explained_rpm)
@@ -287,7 +288,7 @@ pub fn repaired(profile: Profile, repair: Repair) -> Profile {
     // While its filter is clogged, the new fan gets no first curve to be judged by.
     :new_fan => Profile {
       condition: Condition { filter: if condition.filter is :faulty { :faulty } else { :sound } },
-      aging: profile.aging.with_new_fan(),
+      aging: Aging { countdown: filter_countdown(profile) },
     }
     :new_bearing => Profile {
       curve: profile.first_curve,
@@ -309,14 +310,6 @@ pub fn repaired(profile: Profile, repair: Repair) -> Profile {
       aging: profile.aging.with_new_filter(),
     }
   }
-}
-
-// The days until the bearing is listed at its measured pace, if it has one.
-pub fn bearing_days(profile: Profile) -> Int? {
-  first = profile.first_curve
-  profile.aging.bearing_days(
-    try (overlap_of(first, profile.measured) else overlap_of(first, first))
-  )
 }
 
 pub fn is_sound(profile: Profile) -> Bool { profile.condition == Condition {} }

@@ -3,7 +3,7 @@
 // A pace needs two changes in a row, the same way, that noise can't explain. One alone may be a
 // sudden change that won't go on, or a change in how the fan was measured.
 
-const hours_per_day = 24
+pub const hours_per_day = 24
 
 // Marks are kept about this far apart, so that those of a fan that's measured often still cover
 // three weeks.
@@ -13,16 +13,14 @@ const spacing_hours = 60
 // Each of the two changes has to take this long.
 const least_hours = 2 * hours_per_day
 
-// Three weeks of steady change always hold two weeks of weekly measurements. A longer span makes
-// up for more noise, but may reach back to before the change began.
+// Three weeks of steady change always hold two weeks of weekly measurements.
 const best_span_hours = 14 * hours_per_day
-const most_span_hours = 24 * hours_per_day
 
 // A pace ends this long after the last change was measured.
 const quiet_hours = 28 * hours_per_day
 
-// A part is listed by the first calibration after it's used up, and they come at least this often.
-const week_hours = 7 * hours_per_day
+// By then a mark is too old to begin any pace that hasn't ended.
+const oldest_hours = 11 * 7 * hours_per_day
 
 // One measurement, and how far out it may be. Both are in hundredths of a step of power.
 pub data Mark { level: i32, noise: u16, hours_ago: u16 = 0 }
@@ -30,8 +28,8 @@ pub data Mark { level: i32, noise: u16, hours_ago: u16 = 0 }
 // The newest mark is first.
 pub data Trend { marks: [Mark?; mark_count] = [none; mark_count] }
 
-// Both are in steps of power. `level` is where that pace has got to by now.
-internal data Pace { level: F64, per_day: F64 }
+// `per_day` is in steps of power.
+internal data Pace { per_day: F64, hours_to_end: Size }
 
 // Takes steps of power. Returns none for figures that are too wild to keep.
 internal fn Mark.new(level: F64, noise: F64) -> Mark? {
@@ -71,32 +69,29 @@ internal fn Trend.note(edit self, mark: Mark) {
 internal fn Trend.pass_hour(edit self) {
   for edit slot in @marks {
     mark = slot else continue
-    is_of_use = mark.hours_ago < quiet_hours + most_span_hours
+    is_of_use = mark.hours_ago < oldest_hours
     slot = if is_of_use { Mark { ..mark, hours_ago: mark.hours_ago + 1 } } else { none }
   }
 }
 
-// The latest pace that has been measured, unless it has ended.
-internal fn Trend.pace(self) -> Pace? {
-  newest = try @marks[0]
+internal fn Trend.is_empty(self) -> Bool { @marks[0] is none }
+
+// The latest pace that has been measured over no more than this many days, unless it has ended.
+internal fn Trend.pace(self, most_days: u8) -> Pace? {
   for at, slot in @marks {
     last = slot else continue
-    first = @start_of_change(at, last) else continue
-    if @hours_at_level(at, last) >= quiet_hours { return none }
-
-    // Later marks were too rough to show a pace, or showed none. They still say where it has got.
-    per_hour = (F64(last.level) - F64(first.level)) / F64(hours_between(first, last))
-    expected = F64(last.level) + per_hour * F64(hours_between(last, newest))
-    (low, high) = (F64(newest.level) - F64(newest.noise), F64(newest.level) + F64(newest.noise))
-    level = max(low, min(expected, high)) + per_hour * F64(newest.hours_ago)
-    return Pace { level: level / 100.0, per_day: per_hour * F64(hours_per_day) / 100.0 }
+    first = @start_of_change(at, last, Int(most_days) * hours_per_day) else continue
+    hours_to_end = quiet_hours - @hours_at_level(at, last)
+    if hours_to_end <= 0 { return none }
+    days = F64(hours_between(first, last)) / F64(hours_per_day)
+    return Pace { per_day: (F64(last.level) - F64(first.level)) / 100.0 / days, hours_to_end }
   }
 
   none
 }
 
 // The best mark to measure a pace from, up to the one at this position.
-fn Trend.start_of_change(self, at: Size, last: Mark) -> Mark? {
+fn Trend.start_of_change(self, at: Size, last: Mark, most_span_hours: Int) -> Mark? {
   proved require at < mark_count
 
   var best: Mark? = none, least_error = most_span_hours
@@ -121,7 +116,7 @@ fn goes_on(first: Mark, middle: Mark, last: Mark) -> Bool {
 }
 
 // How long ago the level of the mark at this position was first measured.
-fn Trend.hours_at_level(self, at: Size, last: Mark) -> Int {
+fn Trend.hours_at_level(self, at: Size, last: Mark) -> Size {
   proved require at < mark_count
 
   var hours = last.hours_ago
@@ -132,13 +127,4 @@ fn Trend.hours_at_level(self, at: Size, last: Mark) -> Int {
   }
 
   hours
-}
-
-// The days until a calibration finds that this pace has reached the limit, which is at least 1.
-internal fn Trend.days_until(self, pace: Pace, limit: F64) -> Int? {
-  claim (result else 1) >= 1
-
-  gap = min(hours_between(try @marks[1], try @marks[0]), week_hours)
-  days = (limit - pace.level) / pace.per_day + F64(gap) / 2.0 / F64(hours_per_day)
-  max(try days.round().to_int(), 1)
 }

@@ -1,3 +1,5 @@
+const week_hours = 7 * hours_per_day
+
 fn Trend.wait(edit self, hours: Int) {
   for _ in 0..hours { @pass_hour() }
 }
@@ -16,24 +18,21 @@ fn weekly(levels: [F64]) -> Trend {
   trend
 }
 
-fn Trend.days_to(self, limit: F64) -> Int? { @days_until(try @pace(), limit) }
+// In hundredths of a step a day.
+fn Trend.rate(self, most_days: u8 = 24) -> Int? {
+  ((try @pace(most_days)).per_day * 100.0).round().to_int()
+}
 
-test "a steady change counts down to half a week after its limit, and stops at 1 day" {
-  sign = each(1.0, -1.0)
-  var trend = weekly([0.0, sign * 1.4, sign * 2.8])
-  trend.wait(12)
-  expect trend.days_to(sign * 6.8) == 23
-  trend.wait(20 * 24)
-  expect trend.days_to(sign * 6.8) == 3
-  trend.wait(7 * 24)
-  expect trend.days_to(sign * 6.8) == 1
+test "a steady change has its pace, either way" {
+  expect weekly([0.0, 1.4, 2.8]).rate() == 20
+  expect weekly([0.0, -1.4, -2.8]).rate() == -20
 }
 
 test "one change is no pace, and nor is one that turns back or could be noise" {
-  expect weekly([0.0, 5.0]).pace() is none
-  expect weekly([0.0, 0.0, 5.0, 5.0]).pace() is none
-  expect weekly([0.0, 2.0, 1.0]).pace() is none
-  expect weekly([0.0, 0.2, 0.4]).pace() is none
+  expect weekly([0.0, 5.0]).rate() is none
+  expect weekly([0.0, 0.0, 5.0, 5.0]).rate() is none
+  expect weekly([0.0, 2.0, 1.0]).rate() is none
+  expect weekly([0.0, 0.2, 0.4]).rate() is none
 }
 
 test "nor is a sudden change that was measured halfway" {
@@ -45,28 +44,28 @@ test "nor is a sudden change that was measured halfway" {
 
   trend.wait(week_hours)
   trend.measure(5.0)
-  expect trend.pace() is none
+  expect trend.rate() is none
 }
 
-test "the pace is that of the last two weeks, or of three where that's too slight" {
-  expect weekly([0.0, 0.0, 0.7, 2.1, 3.5]).days_to(7.4) == 23
-  expect weekly([0.0, 0.14, 0.28, 0.42, 0.56]).pace() is none
-  expect weekly([0.0, 0.15, 0.25, 0.4, 0.63]).days_to(1.0) == 20
+test "the pace is that of the last two weeks, or of as many more as it may and has to take" {
+  expect weekly([0.0, 0.0, 0.7, 2.1, 3.5]).rate() == 20
+  expect weekly([0.0, 0.15, 0.25, 0.4, 0.63]).rate() == 2
+  expect weekly([0.0, 0.14, 0.28, 0.42, 0.56]).rate() is none
+  expect weekly([0.0, 0.14, 0.28, 0.42, 0.56]).rate(28) == 2
 }
 
-test "a rough measurement leaves the pace alone, and a clear one says where the level is" {
+test "a rough measurement leaves the pace alone" {
   var trend = weekly([0.0, 1.4, 2.8])
   trend.wait(week_hours)
-  (level, noise, days) = each((3.0, 2.0, 23), (0.0, 0.1, 43))
-  trend.measure(level, noise)
-  expect trend.days_to(8.05) == days
+  trend.measure(3.0, 2.0)
+  expect trend.rate() == 20
 }
 
 test "a pace ends four weeks after its last change, whether or not it's still measured" {
   var trend = weekly([0.0, 1.4, 2.8, 4.2])
   is_measured = each(false, true)
   for hour in 0..10 * week_hours {
-    expect (trend.pace() is not none) == (hour < 4 * week_hours)
+    expect (trend.rate() is not none) == (hour < 4 * week_hours)
     trend.pass_hour()
     if is_measured and (hour + 1) % week_hours == 0 { trend.measure(4.2) }
   }
@@ -88,7 +87,7 @@ test "however often it's measured, a steady change has its pace, which ends when
     (hour, turn) = (hour + gaps[turn % 4], turn + 1)
   }
 
-  expect trend.pace() is some(pace) and (pace.per_day * 100.0 / F64(per_day) - 1.0).abs() < 0.02
+  expect trend.pace(24) is some(pace) and (pace.per_day * 100.0 / F64(per_day) - 1.0).abs() < 0.02
   var quiet = gaps[(turn + 3) % 4]
   while quiet < 4 * week_hours {
     trend.measure(level, 0.05)
@@ -97,12 +96,12 @@ test "however often it's measured, a steady change has its pace, which ends when
     (quiet, turn) = (quiet + gap, turn + 1)
   }
 
-  expect trend.pace() is none
+  expect trend.rate() is none
 }
 
 test "marks that are of no more use are dropped, so that the profile stops changing" {
   var trend = weekly([0.0, 1.4, 2.8])
-  trend.wait(8 * week_hours)
+  trend.wait(12 * week_hours)
   expect trend == Trend {}
 }
 
@@ -114,5 +113,5 @@ test "a fast change that's measured every hour has a pace" {
     trend.measure(0.45 * F64(hour) / 24.0)
   }
 
-  expect trend.pace() is some(pace) and 0.44 < pace.per_day < 0.46
+  expect trend.pace(24) is some(pace) and 0.44 < pace.per_day < 0.46
 }

@@ -1,8 +1,9 @@
 // How soon the next visit should come, and what it should bring.
 
 import ./fan { Fan }
+import ./forecast { bearing_days, filter_days }
 import ./outlook { Outlook }
-import ./profile { bearing_days, strength }
+import ./profile { strength }
 import ./report { Finding, Item, Order, Part, Place, faults_of, items_for, text_for }
 import ./zone { Permille, Zone }
 
@@ -72,7 +73,7 @@ fn days_until_listed(fan: Fan, part: Part) -> Int? {
   match part {
     _ if lists(fan, part) => none
     :bearing => if lists(fan, :fan) { none } else { bearing_days(fan.profile) }
-    :filter => fan.profile.aging.filter_days()
+    :filter => filter_days(fan.profile)
     :fan | :sensor => none
   }
 }

@@ -118,6 +118,16 @@ test "a repair ends the forecast for the parts replaced, and for no other" {
   }
 }
 
+// The report is the judge. A lone fan's curve is short, and its wear and dust then seem greater.
+test "a forecast is for when the report will list the part, however that judges the fan" {
+  set_time_limit(240s)
+  var room = racks_with([Fan { slows_when_clogged: true }])
+  room.age(30 * day, wear: 0.107, clog: 0.0068)
+  days = room.driver.visit_plan(42).forecasts.first_where(it => it.part is :bearing)?.days
+  while not room.faults().has(:worn) { room.age(room.now + 1h, wear: 0.107, clog: 0.0068) }
+  expect days is some(forecast) and (30 + forecast - room.now / day).abs() <= 3
+}
+
 test "a fan that has seized needs no bearing, but its filter is still forecast" {
   set_time_limit(120s)
   var room = worn_and_dusty()

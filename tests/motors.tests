@@ -94,6 +94,8 @@ test "it returns to service if its motor works again, with all that was learned 
   kill(edit room.rig.fans[1], 400.0)
   recalibrate(edit room)
   aging = Aging {
+    ..before.aging,
+    curve_hours_ago: before.aging.curve_hours_ago + 1,
     wear: an_hour_later(before.aging.wear),
     sticking: an_hour_later(before.aging.sticking),
     dust: an_hour_later(before.aging.dust),
