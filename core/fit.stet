@@ -11,8 +11,10 @@ import ./model { Rpm }
 // A light rotor's speeds are good to about this much.
 const least_noise_rpm = 5.0
 
-// A heavy one's errors lean the same way, so they're larger than their scatter about the fit.
-const noise_per_scatter = 3.0
+// Counting whole pulses scatters any fan's points about the fit. What scatter there is beyond that
+// is a heavy rotor's, whose errors lean the same way, and so are larger than they look.
+const counting_scatter_rpm = 1.25
+const noise_per_scatter = 4.0
 
 // All are in steps of power. Air is negative for a fan that speeds up as it clogs.
 pub data Fit { wear: F64, wear_noise: F64, air: F64, air_noise: F64 }
@@ -49,7 +51,8 @@ pub fn fit_between(first: Curve, latest: Curve) -> Fit? {
     air_per_rpm += ((drags * load - both * drag) / determinant * steps_per_rpm).powi(2)
   }
 
-  noise_rpm = max(least_noise_rpm, noise_per_scatter * (misses / F64(spare_points)).sqrt())
+  scatter = (misses / F64(spare_points)).sqrt()
+  noise_rpm = max(least_noise_rpm, noise_per_scatter * (scatter - counting_scatter_rpm))
   Fit {
     wear,
     wear_noise: noise_rpm * wear_per_rpm.sqrt(),

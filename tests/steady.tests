@@ -1,0 +1,218 @@
+// Forecasts over many weeks, for fans of any make. Idle time is skipped, so the driver is only
+// ticked for a few minutes of each hour, and through each calibration.
+
+import fans { Model, Part, Repair }
+import fans/simulator { Fan }
+import ./makes { Draft, Make, speed_of }
+import ./room { Room, day, f120, new_fans, quiet_plan, racks_with }
+
+// What a fan gains in a day.
+type Change { wear: F64 = 0.0, clog: F64 = 0.0, sticking: F64 = 0.0 }
+
+// Each fan changes as its entry says. A gap of an hour is the longest that counts as running.
+fn Room.pass(edit self, time: Duration, changes: [Change] = []) {
+  until = @now + time
+  while @now < until {
+    began = @now
+    @run(if began.round_down(6h) == began { 4m } else { 6s })
+    while @driver.calibrating() is not none { @step(2s) }
+    @now = @now.round_up(1h)
+    days = (@now - began).float_seconds() / day.float_seconds()
+    for index, change in changes {
+      edit fan = @rig.fans[index]
+      fan.wear += change.wear * days
+      fan.clog += change.clog * days
+      fan.sticking += change.sticking * days
+    }
+  }
+}
+
+fn Room.forecasts(self) -> List<(Int, Part)> {
+  @driver.visit_plan(1_000_000).forecasts.map(it => (it.fan, it.part))
+}
+
+fn Room.days_until(self, part: Part) -> Int? {
+  @driver.visit_plan(1_000_000).forecasts.first_where(it => it.part == part)?.days
+}
+
+fn Room.lists(self, part: Part) -> Bool { @faults().any(fault => fault.part == part) }
+
+fn room_of(make: Make, fan: Fan, is_lone: Bool) -> (Room, List<Model>) {
+  model = Model {
+    ..f120,
+    safe_power: 120,
+    min_rpm: make.min_rpm,
+    pulses_per_turn: make.pulses_per_turn,
+  }
+
+  count = if is_lone { 1 } else { 2 }
+  models = List.filled(count, model)
+  (racks_with(List.filled(count, fan), models), models)
+}
+
+type Degrees = Int where 20 <= it <= 36
+
+// Each spell is three days, and begins with a calibration.
+type Spell { degrees: Degrees, draft: Draft?, repair: Repair? }
+
+test "a fan that hasn't changed is never forecast to need a part" (
+  make: Make,
+  is_lone: Bool,
+  spells: [Spell; 8],
+) {
+  set_time_limit(240s)
+  var (room, models) = room_of(make, make.in_still_air(), is_lone)
+  for spell in spells {
+    room.degrees[0] = spell.degrees
+    room.rig.fans[0].draft_rpm = spell.draft.map(draft => speed_of(draft, make)) else 0.0
+    if spell.repair is some(repair) { room.driver.record_repair(0, repair) }
+    room.restart(models)
+    room.pass(3 * day)
+    expect room.forecasts().is_empty()
+  }
+}
+
+type Life = Int where 30 <= it <= 90
+type QuietDays = Int where 0 <= it <= 13
+
+// The report is the judge, in a fan that has one pace from three weeks before the first forecast.
+test "a light fan's forecast is right to within a third, plus a week" (
+  make: Make,
+  is_lone: Bool,
+  slows_when_clogged: Bool,
+  is_dust: Bool,
+  life: Life,
+  quiet_days: QuietDays,
+) {
+  set_time_limit(240s)
+  fan = Fan { ..make.in_still_air(), lag_seconds: F64(1 + make.lag / 7), slows_when_clogged }
+  var (room, _) = room_of(make, fan, is_lone)
+  (part, change): (Part, Change) = if is_dust {
+    (:filter, Change { clog: 50.0 / (255.0 - fan.friction) / F64(life) })
+  } else {
+    (:bearing, Change { wear: 7.5 / F64(life) })
+  }
+
+  room.pass(quiet_days * day)
+  room.pass(21 * day, [change])
+  var forecasts = List<Int?>()
+  while not room.lists(part) {
+    expect room.forecasts().all(it => it == (0, part))
+    forecasts.push(room.days_until(part))
+    room.pass(day, [change])
+  }
+
+  // The part was listed during the last of those days.
+  for passed, forecast in forecasts {
+    left = forecasts.size - passed
+    if forecast is some(days) { expect 2 * (left - 1) - 21 <= 3 * days <= 4 * left + 21 }
+  }
+}
+
+test "a default fan has a forecast after three weeks of even the slowest such change" {
+  set_time_limit(120s)
+  (part, change) =
+    each((Part.bearing, Change { wear: 0.085 }), (Part.filter, Change { clog: 0.0025 }))
+  var room = racks_with(new_fans(each(1, 2)))
+  room.pass(each(0, 4) * day)
+  room.pass(21 * day, [change])
+  expect room.forecasts() == [(0, part)]
+}
+
+test "a bearing that only sticks at rest is forecast from its starting power" {
+  var room = racks_with(new_fans(2)), change = Change { sticking: 0.2 }
+  room.pass(22 * day, [change])
+  expect room.days_until(:bearing) is some(days) and 10 <= days <= 28
+  room.pass(22 * day, [change])
+  expect room.faults() == [:worn]
+}
+
+test "forecasts follow the other reasons, soonest first, then by fan, bearing first" {
+  var room = racks_with(new_fans(4))
+  room.pass(22 * day, [Change { wear: 0.15 }, Change { wear: 0.2, clog: 0.005 }])
+
+  // Fan 2 is given fan 1's history, so that their days are the same.
+  room.driver.restore(2, room.driver.profile(1))
+  room.rig.fans[3].is_seized = true
+  room.run(1m)
+  expect room.forecasts()
+    == [(1, :bearing), (2, :bearing), (1, :filter), (2, :filter), (0, :bearing)]
+  expect room.plan().contains("""
+    Bring:
+      1 x fan (F120)
+      3 x bearing (F120)
+      2 x filter (F120)
+    Because:
+      fan 3 (F120) doesn't turn when kicked, or gives no pulses
+      fan 1 (F120) will need a bearing in about
+    """)
+}
+
+test "a part that's only forecast brings the visit forward if its zone has no spare fan" {
+  var room = racks_with(new_fans(1))
+  room.pass(22 * day, [Change { wear: 0.2 }])
+  room.run(20m)
+  expect room.driver.visit_plan(42).urgency is :soon
+  expect room.driver.visit_plan(0).urgency is :not_needed
+}
+
+test "a part that's listed as a suspect isn't forecast too" {
+  var room = racks_with([Fan { slows_when_clogged: true }])
+  room.pass(22 * day, [Change { wear: 0.2, clog: 0.005 }])
+  expect room.forecasts() == [(0, :bearing), (0, :filter)]
+  room.degrees[0] = 40
+  room.pass(day)
+  expect room.faults() == [:maybe_worn, :maybe_clogged] and room.forecasts().is_empty()
+}
+
+test "four weeks without measured change end a forecast" {
+  (count, ending) = each((2, "stops"), (1, "stops"), (2, "seizes"), (2, "is replaced"))
+  var room = racks_with(new_fans(count))
+  room.pass(23 * day, [Change { clog: 0.005 }])
+  room.make_due()
+  room.pass(1h)
+  if ending == "seizes" { room.rig.fans[0].is_seized = true }
+  if ending == "is replaced" { room.driver.record_repair(0, :new_fan) }
+  room.pass(14 * day)
+  expect room.forecasts() == [(0, :filter)]
+  room.pass(14 * day)
+  expect room.forecasts().is_empty()
+}
+
+test "a bearing keeps its pace through weekly new filters, and a filter through new bearings" {
+  (repair, part) = each((Repair.new_filter, Part.bearing), (Repair.new_bearing, Part.filter))
+  var room = racks_with(new_fans(2))
+  for _ in 0..3 {
+    room.pass(7 * day, [Change { wear: 0.2, clog: 0.005 }])
+    if part is :bearing { room.rig.fans[0].clog = 0.0 } else { room.rig.fans[0].wear = 0.0 }
+    room.driver.record_repair(0, repair)
+  }
+
+  room.pass(day)
+  expect room.forecasts() == [(0, part)]
+  expect room.days_until(part) is some(days) and 12 <= days <= 28
+}
+
+// The report judges that filter by the new fan's first measurement, and lists it on day 71.
+test "a new fan takes over its filter's forecast, until it has a pace of its own" {
+  var room = racks_with(new_fans(2)), change = Change { clog: 0.005 }
+  room.pass(22 * day, [change])
+  before = room.days_until(:filter) else panic("the filter is forecast")
+  room.driver.record_repair(0, :new_fan)
+  room.pass(10 * day, [change])
+  expect room.days_until(:filter) == before - 10
+  room.pass(12 * day, [change])
+  expect room.days_until(:filter) is some(days) and 18 <= days <= 36
+}
+
+test "a new filter ends a forecast that a new fan took over" {
+  var room = racks_with(new_fans(2))
+  room.pass(22 * day, [Change { clog: 0.005 }])
+  room.rig.fans[0] = Fan {}
+  for repair in each([Repair.new_fan, :new_filter], [Repair.new_filter, :new_fan]) {
+    room.driver.record_repair(0, repair)
+  }
+
+  room.run(21m)
+  expect room.plan(1000) == quiet_plan
+}
