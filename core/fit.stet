@@ -14,7 +14,11 @@ const least_noise_rpm = 5.0
 // Counting whole pulses scatters any fan's points about the fit. What scatter there is beyond that
 // is a heavy rotor's, whose errors lean the same way, and so are larger than they look.
 const counting_scatter_rpm = 1.25
-const noise_per_scatter = 4.0
+const noise_per_scatter = 3.0
+
+// The fewer the points, the more of those errors the fit takes in. They count double with this many
+// to spare.
+const few_points = 4.0
 
 // All are in steps of power. Air is negative for a fan that speeds up as it clogs.
 pub data Fit { wear: F64, wear_noise: F64, air: F64, air_noise: F64 }
@@ -52,7 +56,8 @@ pub fn fit_between(first: Curve, latest: Curve) -> Fit? {
   }
 
   scatter = (misses / F64(spare_points)).sqrt()
-  noise_rpm = max(least_noise_rpm, noise_per_scatter * (scatter - counting_scatter_rpm))
+  unseen = 1.0 + few_points / F64(spare_points)
+  noise_rpm = max(least_noise_rpm, noise_per_scatter * unseen * (scatter - counting_scatter_rpm))
   Fit {
     wear,
     wear_noise: noise_rpm * wear_per_rpm.sqrt(),
