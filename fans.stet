@@ -8,7 +8,7 @@ import ./core/curve
 import ./core/diagnosis
 import ./core/fan { Fan }
 import ./core/model { full_power }
-import ./core/outlook { outlook_of }
+import ./core/outlook { has_enough, outlook_of }
 import ./core/peak { Peak }
 import ./core/profile { keeps_stall, within_rating, without_drafts, without_false_starts }
 import ./core/report { fault_of, faults_of }
@@ -16,7 +16,7 @@ import ./core/sensor { Sensor }
 import ./core/sharing { Offer, Plan }
 import ./core/tachometer
 import ./core/trend
-import ./core/visit { forecasts_for, strength_of, urgency_of }
+import ./core/visit { forecasts_for, has_no_repeats, strength_of, urgency_of }
 import ./core/zone { demand_of, temperature_of, whole }
 
 pub type CounterBits = model.CounterBits
@@ -325,6 +325,11 @@ pub fn Driver.calibrating(self) -> Size? { @trial?.fan }
 // What's wrong now, and which parts would mend it.
 pub fn Driver.report(self) -> Report {
   claim never panics
+  claim every finding in result.findings {
+    if finding.place is :fan(fan) {
+      fan < @fans.size and faults_of(@fans[fan]).has(finding.fault)
+    }
+  }
 
   var findings = List<Finding>()
   for index, fan in @fans {
@@ -345,6 +350,31 @@ pub fn Driver.report(self) -> Report {
 // How soon a visit is needed, how each zone stands, and which parts to bring. Those include the
 // bearings and filters that the report will list within this many days.
 pub fn Driver.visit_plan(self, horizon_days: Size) -> VisitPlan {
+  claim never panics
+
+  // A zone is never said to have a spare fan unless it has enough air whichever one fan it loses.
+  claim result.zones.size == @zones.size
+  claim every index, zone in @zones {
+    if result.zones[index].state is :spare_fan {
+      peak = @peaks[index].temperature()
+      strengths = @fans.map(fan => strength_of(fan))
+      peak is not none and every lost in zone.links { has_enough(zone, peak, strengths, lost) }
+    }
+  }
+
+  // The plan never leaves out a part that the report lists, or counts one twice.
+  claim result.findings == @report().findings
+  claim every forecast in result.forecasts {
+    every finding in result.findings {
+      if finding.place == :fan(forecast.fan) {
+        part = finding.fault.part
+        part != forecast.part and not (part is :fan and forecast.part is :bearing)
+      }
+    }
+  }
+
+  claim has_no_repeats(result.forecasts)
+
   strengths = @fans.map(fan => strength_of(fan))
   zones = List.filled_by(
     @zones.size,

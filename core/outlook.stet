@@ -18,6 +18,19 @@ pub data Outlook { name: Text, state: ZoneState, needs_percent: Int?, has_percen
 // `strengths` has what each fan counts for at full power.
 pub fn outlook_of(zone: Zone, peak: Millicelsius?, strengths: [Permille]) -> Outlook {
   proved require every link in zone.links { link.fan < strengths.size }
+  claim (result.state is :overheating) == (peak is some(held) and held >= zone.hot)
+  claim if result.state is not :overheating {
+    (result.state is :short_of_air) != has_enough(zone, peak, strengths, none)
+  }
+
+  claim if result.state is not :overheating | :short_of_air {
+    (result.state is :unknown) == (peak is none)
+  }
+
+  claim if result.state is :spare_fan | :no_spare_fan {
+    (result.state is :spare_fan)
+      == every lost in zone.links { has_enough(zone, peak, strengths, lost) }
+  }
 
   weight = zone.links.sum(link => link.weight)
   air = zone.links.sum(link => air_from(link, strengths))
@@ -39,6 +52,20 @@ pub fn outlook_of(zone: Zone, peak: Millicelsius?, strengths: [Permille]) -> Out
     needs_percent: peak.map(held => demand_of(zone, held) * 100 / whole),
     has_percent: if air == 0 { 0 } else { air * 100 / (weight * whole) },
   }
+}
+
+// Whether the zone has some air, and no less than its peak calls for, even without a fan that's
+// lost.
+pub spec fn has_enough(
+  zone: Zone,
+  peak: Millicelsius?,
+  strengths: [Permille],
+  lost: Link?,
+) -> Bool {
+  all = zone.links.sum(link => link.weight * (strengths.get(link.fan) else 0))
+  air = all - if lost is some(link) { link.weight * (strengths.get(link.fan) else 0) } else { 0 }
+  most = 1000 * zone.links.sum(link => link.weight)
+  air > 0 and if peak is some(held) { air * (zone.hot - zone.cool) >= most * (held - zone.cool) }
 }
 
 fn air_from(link: Link, strengths: [Permille]) -> Int { link.weight * strengths[link.fan] }

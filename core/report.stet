@@ -44,8 +44,12 @@ pub Report is Shown {
 }
 
 internal fn items_for(orders: [Order]) -> List<Item> {
+  claim result.sum(item => item.count) == orders.size
+
   var counts = Map<(Part, Text?), Int>()
-  for order in orders {
+  for done, order in orders {
+    invariant counts.values().sum() == done
+
     model: Text? = if order.place is :fan(_) { order.name } else { none }
     counts.increment((order.part, model))
   }

@@ -78,6 +78,11 @@ internal fn Trend.is_empty(self) -> Bool { @marks[0] is none }
 
 // The latest pace that has been measured over no more than this many days, unless it has ended.
 internal fn Trend.pace(self, most_days: u8) -> Pace? {
+  // Noise alone never makes a pace.
+  claim every level: i32 {
+    if @is_within_noise_of(level) { result is none }
+  }
+
   for at, slot in @marks {
     last = slot else continue
     first = @start_of_change(at, last, Int(most_days) * hours_per_day) else continue
@@ -88,6 +93,12 @@ internal fn Trend.pace(self, most_days: u8) -> Pace? {
   }
 
   none
+}
+
+spec fn Trend.is_within_noise_of(self, level: Int) -> Bool {
+  every slot in @marks {
+    if slot is some(mark) { level - mark.noise <= mark.level <= level + mark.noise }
+  }
 }
 
 // The best mark to measure a pace from, up to the one at this position.

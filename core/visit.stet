@@ -56,25 +56,50 @@ pub VisitPlan is Shown {
 }
 
 pub fn forecasts_for(fans: [Fan], horizon_days: Size) -> List<Forecast> {
+  claim every forecast in result {
+    is_new(forecast, fans) and 1 <= forecast.days <= horizon_days
+  }
+
+  claim has_no_repeats(result)
+
   var forecasts = List<Forecast>()
   for index, fan in fans {
-    for part in [Part.bearing, Part.filter] {
-      if days_until_listed(fan, part) is some(days) and days <= horizon_days {
-        forecasts.push(Forecast { fan: index, name: fan.model.name, part, days })
-      }
+    invariant every forecast in forecasts {
+      forecast.fan < index and is_new(forecast, fans) and 1 <= forecast.days <= horizon_days
+    }
+
+    invariant has_no_repeats(forecasts)
+
+    // A new fan comes with a bearing.
+    name = fan.model.name
+    bearing = if lists(fan, :bearing) or lists(fan, :fan) {
+      none
+    } else {
+      bearing_days(fan.profile)
+    }
+
+    if bearing is some(days) and days <= horizon_days {
+      forecasts.push(Forecast { fan: index, name, part: :bearing, days })
+    }
+
+    filter = if lists(fan, :filter) { none } else { filter_days(fan.profile) }
+    if filter is some(days) and days <= horizon_days {
+      forecasts.push(Forecast { fan: index, name, part: :filter, days })
     }
   }
 
   forecasts.sorted_by(forecast => forecast.days)
 }
 
-// Returns none for a part that's listed already. A new fan comes with a bearing.
-fn days_until_listed(fan: Fan, part: Part) -> Int? {
-  match part {
-    _ if lists(fan, part) => none
-    :bearing => if lists(fan, :fan) { none } else { bearing_days(fan.profile) }
-    :filter => filter_days(fan.profile)
-    :fan | :sensor => none
+spec fn is_new(forecast: Forecast, fans: [Fan]) -> Bool {
+  forecast.fan < fans.size and every fault in faults_of(fans[forecast.fan]) {
+    fault.part != forecast.part and not (fault.part is :fan and forecast.part is :bearing)
+  }
+}
+
+pub spec fn has_no_repeats(forecasts: [Forecast]) -> Bool {
+  every fan: Int, part: Part {
+    forecasts.count(it => it.fan == fan and it.part == part) <= 1
   }
 }
 
