@@ -112,7 +112,9 @@ fn Trend.start_of_change(self, at: Size, last: Mark, most_span_hours: Int) -> Ma
     error = (span - best_span_hours).abs()
     if span > most_span_hours or error >= least_error { continue }
     if @marks[at + 1..start].any(slot => slot is some(middle) and goes_on(first, middle, last)) {
-      (best, least_error) = (first, error)
+      next = @marks[start - 1] else first
+      is_too_early = span > best_span_hours and begins_later(first, next, last)
+      (best, least_error) = (if is_too_early { next } else { first }, error)
     }
   }
 
@@ -124,6 +126,13 @@ fn goes_on(first: Mark, middle: Mark, last: Mark) -> Bool {
     and differ(middle, last)
     and (first.level < middle.level) == (middle.level < last.level)
     and min(hours_between(first, middle), hours_between(middle, last)) >= least_hours
+}
+
+// Whether less than half of its share of the change came between these two marks.
+fn begins_later(first: Mark, next: Mark, last: Mark) -> Bool {
+  (early, whole) = (F64(next.level) - F64(first.level), F64(last.level) - F64(first.level))
+  share = F64(hours_between(first, next)) / F64(hours_between(first, last))
+  early / whole < share / 2.0 and hours_between(next, last) >= least_hours
 }
 
 // How long ago the level of the mark at this position was first measured.

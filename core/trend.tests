@@ -54,6 +54,17 @@ test "the pace is that of the last two weeks, or of as many more as it may and h
   expect weekly([0.0, 0.14, 0.28, 0.42, 0.56]).rate(28) == 2
 }
 
+// A generated run found this. It takes three weeks to show two clear changes.
+test "a pace leaves out a week before the change began" {
+  var trend = Trend {}
+  for (level, noise) in [(0.0, 0.49), (0.1, 1.29), (-2.18, 0.94), (-4.51, 0.85)] {
+    trend.wait(week_hours)
+    trend.measure(level, noise)
+  }
+
+  expect trend.rate() == -33
+}
+
 test "a rough measurement leaves the pace alone" {
   var trend = weekly([0.0, 1.4, 2.8])
   trend.wait(week_hours)
