@@ -323,7 +323,7 @@ pub fn Fan.is_due(self, can_be_spared: Bool) -> Bool {
 pub fn Fan.end_calibration(edit self, calibration: Calibration, was_below_idle: Bool) {
   claim @only_forgets(old self, was_below_idle)
 
-  learn(edit @profile, calibration)
+  learn(edit @profile, calibration, @model.pulses_per_turn)
   if calibration.stall is not none { @too_low = none }
   if calibration.suspected_stall() is some(power) { @too_low = max(power, @too_low else power) }
   @since_calibration = 0s

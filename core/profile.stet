@@ -8,7 +8,7 @@ import ./diagnosis { Condition, Verdict, can_tell_apart, diagnose, is_well_below
 import ./filter { behind_clean_filter, has_same_filter, is_still_clean, wear_between }
 import ./fit { fit_between }
 import ./forecast { filter_countdown }
-import ./model { Power, Rpm }
+import ./model { Power, PulsesPerTurn, Rpm }
 import ./zone { Permille, whole }
 
 // Speed doesn't show how much air gets through a clogged filter, so this is a guess. If it's
@@ -20,6 +20,9 @@ const false_start_steps = 20
 
 // A curve that has moved by this many steps of power has changed by more than noise.
 const moved_steps = 3
+
+// In a slower fan with one pulse a turn, noise can move the day that a part is listed by weeks.
+const least_rpm_to_forecast = 5000
 
 pub data Profile {
   // The highest power at which the turning fan stops.
@@ -66,7 +69,7 @@ pub spec fn keeps_stall(before: Profile, after: Profile) -> Bool {
 }
 
 // Takes in what a calibration measured, whether or not it got to the end.
-pub fn learn(edit profile: Profile, calibration: Calibration) {
+pub fn learn(edit profile: Profile, calibration: Calibration, pulses_per_turn: PulsesPerTurn) {
   claim if calibration.keeps_to(old profile.stall else 0) { keeps_stall(old profile, profile) }
 
   // A stalling power that has been found isn't thrown away.
@@ -101,6 +104,7 @@ pub fn learn(edit profile: Profile, calibration: Calibration) {
   profile.explained_rpm = explained_rpm(profile, measured)
   if is_sound(profile) { complete_first_curve(edit profile, measured) }
 
+  if pulses_per_turn == 1 and best_rpm(profile) < least_rpm_to_forecast { return }
   if calibration.start is not none { profile.aging.note_start(start_rise(profile)) }
 
   // Until the first curve allows for a new filter, the old one's dust is in it.

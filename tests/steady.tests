@@ -75,8 +75,24 @@ test "a fan that hasn't changed is never forecast to need a part" (
 type Life = Int where 30 <= it <= 90
 type QuietDays = Int where 0 <= it <= 13
 
-// The report is the judge, in a fan that has one pace from three weeks before the first forecast.
-test "a light fan's forecast is right to within a third, plus a week" (
+test "a default fan's forecast is right to within a third, plus a week" {
+  set_time_limit(240s)
+  make = Make {
+    top_rpm: 4000,
+    lag: 2,
+    friction: 30,
+    extra_at_rest: 300,
+    pulses_per_turn: 2,
+    min_rpm: 100,
+  }
+
+  (is_dust, slows_when_clogged) = each((false, false), (true, false), (true, true))
+  fan = Fan { slows_when_clogged }
+  check_forecasts(make, fan, each(false, true), is_dust, each(30, 45, 60, 75, 90), each(0, 3), 7)
+}
+
+// Noise can move the report's own day by a calibration. README.md gives that as a limit.
+test "any light fan's is within three days more" (
   make: Make,
   is_lone: Bool,
   slows_when_clogged: Bool,
@@ -86,6 +102,40 @@ test "a light fan's forecast is right to within a third, plus a week" (
 ) {
   set_time_limit(240s)
   fan = Fan { ..make.in_still_air(), lag_seconds: F64(1 + make.lag / 7), slows_when_clogged }
+  check_forecasts(make, fan, is_lone, is_dust, life, quiet_days, 10)
+}
+
+// Longer runs of that test found these, each of which missed the week by a day or more.
+test "and so are these fans'" {
+  (top_rpm, pulses_per_turn, lag, friction, extra_at_rest, is_dust, life, quiet_days) = each(
+    (2744, 1, 1, 31, 282, true, 46, 7),
+    (2922, 1, 1, 32, 65, false, 90, 0),
+    (2194, 1, 4, 15, 73, false, 68, 0),
+    (2000, 1, 1, 23, 249, false, 47, 0),
+    (4073, 1, 1, 29, 215, false, 66, 0),
+    (2000, 2, 1, 46, 80, false, 57, 2),
+    (2905, 2, 3, 15, 89, false, 81, 0),
+    (4000, 2, 1, 15, 237, false, 89, 2),
+    (4715, 2, 1, 29, 199, false, 79, 1),
+    (5789, 2, 3, 29, 58, false, 63, 9),
+    (3500, 1, 4, 30, 255, false, 79, 0),
+    (2981, 3, 1, 28, 51, false, 63, 0),
+  )
+
+  make = Make { top_rpm, lag, friction, extra_at_rest, pulses_per_turn, min_rpm: 50 }
+  check_forecasts(make, make.in_still_air(), false, is_dust, life, quiet_days, 10)
+}
+
+// The report is the judge, in a fan that has one pace from three weeks before the first forecast.
+fn check_forecasts(
+  make: Make,
+  fan: Fan,
+  is_lone: Bool,
+  is_dust: Bool,
+  life: Life,
+  quiet_days: QuietDays,
+  slack: Int,
+) {
   var (room, _) = room_of(make, fan, is_lone)
   (part, change): (Part, Change) = if is_dust {
     (:filter, Change { clog: 50.0 / (255.0 - fan.friction) / F64(life) })
@@ -105,8 +155,26 @@ test "a light fan's forecast is right to within a third, plus a week" (
   // The part was listed during the last of those days.
   for passed, forecast in forecasts {
     left = forecasts.size - passed
-    if forecast is some(days) { expect 2 * (left - 1) - 21 <= 3 * days <= 4 * left + 21 }
+    if forecast is some(days) {
+      expect 2 * (left - 1) - 3 * slack <= 3 * days <= 4 * left + 3 * slack
+    }
   }
+}
+
+test "a fan with one pulse a turn is too rough to forecast under 5,000 rpm" {
+  top_rpm = each(4900, 5100)
+  make = Make {
+    top_rpm,
+    lag: 2,
+    friction: 30,
+    extra_at_rest: 300,
+    pulses_per_turn: 1,
+    min_rpm: 100,
+  }
+
+  var (room, _) = room_of(make, make.in_still_air(), false)
+  room.pass(23 * day, [Change { wear: 0.25 }])
+  expect room.forecasts().is_empty() == (top_rpm == 4900)
 }
 
 test "a default fan has a forecast after three weeks of even the slowest such change" {
