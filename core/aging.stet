@@ -15,21 +15,24 @@ pub data Aging {
   // The rise of the starting power, which alone shows a bearing that only sticks at rest.
   sticking: Trend = Trend {},
   dust: Trend = Trend {},
-  // The last measurement that told wear from dust, which forecasts begin from.
+  // The last curve that added to those, which forecasts begin from.
   curve: Curve = Curve {},
   curve_hours_ago: u16 = 0,
   countdown: Countdown? = none,
 }
 
-internal fn Aging.note_curve(edit self, curve: Curve, fit: Fit, shows_dust: Bool) {
+// Takes what a calibration measured. `start_rise` is none if it found no starting power.
+internal fn Aging.note(edit self, curve: Curve, start_rise: Int?, fit: Fit?, shows_dust: Bool) {
+  if start_rise is none and fit is none { return }
   @curve = curve
   @curve_hours_ago = 0
-  if Mark(fit.wear, fit.wear_noise) is some(mark) { @wear.note(mark) }
-  if shows_dust and Mark(fit.air, fit.air_noise) is some(mark) { @dust.note(mark) }
-}
+  if start_rise is some(rise) and Mark(F64(rise), start_noise) is some(mark) {
+    @sticking.note(mark)
+  }
 
-internal fn Aging.note_start(edit self, rise: Int) {
-  if Mark(F64(rise), start_noise) is some(mark) { @sticking.note(mark) }
+  found = fit else return
+  if Mark(found.wear, found.wear_noise) is some(mark) { @wear.note(mark) }
+  if shows_dust and Mark(found.air, found.air_noise) is some(mark) { @dust.note(mark) }
 }
 
 // Once all that it holds is out of date, this changes nothing.

@@ -105,12 +105,13 @@ pub fn learn(edit profile: Profile, calibration: Calibration, pulses_per_turn: P
   if is_sound(profile) { complete_first_curve(edit profile, measured) }
 
   if pulses_per_turn == 1 and best_rpm(profile) < least_rpm_to_forecast { return }
-  if calibration.start is not none { profile.aging.note_start(start_rise(profile)) }
-
-  // Until the first curve allows for a new filter, the old one's dust is in it.
-  if fit_between(profile.first_curve, measured) is some(fit) {
-    profile.aging.note_curve(measured, fit, shows_dust: profile.clean_rpm == 0)
-  }
+  profile.aging.note(
+    measured,
+    calibration.start.map(_ => start_rise(profile)),
+    fit_between(profile.first_curve, measured),
+    // Until the first curve allows for a new filter, the old one's dust is in it.
+    shows_dust: profile.clean_rpm == 0,
+  )
 }
 
 // The first sweep may have been cut short. A fan that's still sound can supply the rest. If it has

@@ -284,3 +284,15 @@ test "a new filter ends a forecast that a new fan took over" {
   room.run(21m)
   expect room.plan(1000) == quiet_plan
 }
+
+// Such a fan has no first curve to be judged by.
+test "a new fan behind a clogged filter has its bearing forecast by its starting power" {
+  var room = racks_with(new_fans(2))
+  room.pass(1h)
+  room.rig.fans[0].clog = 0.6
+  room.pass(8 * day)
+  room.driver.record_repair(0, :new_fan)
+  room.pass(23 * day, [Change { sticking: 0.2 }])
+  expect room.faults() == [:clogged]
+  expect room.days_until(:bearing) is some(days) and 10 <= days <= 28
+}
