@@ -1,7 +1,13 @@
 # Notes
 
 ## Open questions
-None.
+- **May a forecast miss "a third, plus a week" now and then?** The report's own day moves with noise
+  and with the weather, so no rule for what's too rough removes every miss. README.md gives how
+  often. For now such forecasts are made, since a part that comes early costs little.
+- **What should a filter's forecast say after a new fan?** The report then judges that filter from
+  the new fan's first measurement, and lists it later than it would have. For now the old forecast
+  goes on counting down, as the filter is as dirty as it was, until the new fan has a pace of its own
+  or four weeks have passed without measured change. Meanwhile it's earlier than the report.
 
 ## Rules that must always hold
 1. A zone whose temperature is missing or stale has all its fans at full power.
@@ -134,9 +140,10 @@ None.
 - After three weeks of steady change that would use up a new part within three months, a forecast is
   right to within a third, plus a week. Where measurements are too few or too rough, there's none.
 - Four weeks without measured change end a forecast. A recorded repair ends it for the parts
-  replaced, and for no other.
+  replaced, and for no other. A new fan replaces the bearing, but not the filter.
 - The pace survives a restart. Only time that the driver runs counts, and a profile may change once
-  an hour to keep it. An old profile has no pace yet.
+  an hour to keep it. An old profile has no pace yet. Each run of the driver counts to the nearest
+  hour, and a gap of over an hour between ticks doesn't count.
 - A zone's peak is the highest temperature that it has held or exceeded for ten minutes in a row, in
   the last day. A shorter spell never counts. One of twenty minutes always does, and is forgotten 24
   to 25 hours later. A tick without a temperature breaks a spell.
@@ -144,7 +151,7 @@ None.
 - A zone *needs* the air that its peak calls for. It *has* what its fans could give at full power, by
   weight, as sharing counts them. But a fan counts for nothing while a new one is on the list, and
   being calibrated or kicked takes nothing off. *Enough* is more than nothing, and no less than any
-  need. Percentages are rounded down, after comparing.
+  need. Percentages are rounded down, after comparing, which goes by the exact temperature.
 - A zone gets the first state that fits: "is overheating" if its peak is at or above `hot`, "is short
   of air" if it hasn't enough, "can't be judged" if it has no peak, "has no spare fan" if losing some
   one fan would leave it without enough, or else "has a spare fan".
