@@ -1,13 +1,7 @@
 # Notes
 
 ## Open questions
-- **May a forecast miss "a third, plus a week" now and then?** The report's own day moves with noise
-  and with the weather, so no rule for what's too rough removes every miss. README.md gives how
-  often. For now such forecasts are made, since a part that comes early costs little.
-- **What should a filter's forecast say after a new fan?** The report then judges that filter from
-  the new fan's first measurement, and lists it later than it would have. For now the old forecast
-  goes on counting down, as the filter is as dirty as it was, until the new fan has a pace of its own
-  or four weeks have passed without measured change. Meanwhile it's earlier than the report.
+None.
 
 ## Rules that must always hold
 1. A zone whose temperature is missing or stale has all its fans at full power.
@@ -138,9 +132,12 @@
 - A part that's already listed, even as a suspect, isn't forecast. Nor is the bearing of a fan that's
   to be replaced.
 - After three weeks of steady change that would use up a new part within three months, a forecast is
-  right to within a third, plus a week. Where measurements are too few or too rough, there's none.
+  right to within a third, plus a week, but for the misses that README.md gives as a limit. Where
+  measurements are too few or too rough, there's none.
 - Four weeks without measured change end a forecast. A recorded repair ends it for the parts
   replaced, and for no other. A new fan replaces the bearing, but not the filter.
+- After a new fan, its filter's forecast goes on counting down, until the new fan has a pace of its
+  own or four weeks have passed without measured change. Meanwhile it's earlier than the report.
 - The pace survives a restart. Only time that the driver runs counts, and a profile may change once
   an hour to keep it. An old profile has no pace yet. Each run of the driver counts to the nearest
   hour, and a gap of over an hour between ticks doesn't count.
