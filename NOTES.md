@@ -1,7 +1,9 @@
 # Notes
 
 ## Open questions
-None.
+- **Should a hold ever win over rules 1, 2, 5 or 6?** The ticket says that a held fan gets its power,
+  from 0 to 255, and names none of them. For now they win, as "Holds" says below. So a hold can't keep
+  a fan stopped, and a held fan can speed up without warning while its filter is out.
 
 ## Rules that must always hold
 1. A zone whose temperature is missing or stale has all its fans at full power.
@@ -24,6 +26,7 @@ None.
 12. A zone is never said to have a spare fan unless it has enough air whichever one fan it loses.
 13. A fan that hasn't changed is never forecast to need a part, whatever the horizon.
 14. A visit plan never leaves out a part that the report lists, or counts one twice.
+15. A hold never outlasts its time, even if nobody releases it.
 
 ## Other rules
 - A zone's only working fan never gets less power from calibration than cooling would give it. It
@@ -123,6 +126,30 @@ None.
   every tick. If both rules apply, the reason given is "has no temperature".
 - A restart forgets recent stalls, and sensors' silences and losses, which are found again if they
   go on.
+
+### Holds
+- A held fan gets its power from the next tick, even below its idle or its `safe_power`. The minutes
+  count from that tick, and it's back in service at the first tick at or after their end. A tick at
+  which the clock has gone back counts as no time.
+- A time outside 1 to 60 minutes is refused, and nothing changes. A new hold replaces the fan's old
+  one. A recorded repair or a `restore` releases that fan, and a restart forgets all holds.
+- The other fans of its zones count the air that it gives. The visit plan takes nothing off for a hold.
+- Where a rule that must always hold needs it, a held fan gets more. It's still held, and its time
+  runs on.
+  - Rule 1: it gets full power while one of its zones has no temperature.
+  - Rule 2: if it's held at or below its measured stalling power, it idles instead.
+  - Rule 5: if a zone would be short of air with all its other fans at full power, its held fans make
+    up just what's missing, slowest first. At `hot`, that's full power. A fan that isn't known to be
+    turning counts for nothing, as for a few seconds after its repair.
+  - Rule 6: it's kicked if it isn't known to be turning. Once it has stalled, it gets at least its
+    idle for the rest of that hold. One that's far too slow for five minutes still gets the 8 seconds
+    of full power that find a dead motor.
+- A stall isn't counted against a fan that's held below its idle, or in the two or three minutes
+  after that (rule 7). Only one stall is excused for each hold.
+- A held fan isn't calibrated. A calibration that's under way is cut short, and one that's due waits
+  until the fan has been back in service for two minutes.
+- A held fan isn't sped up or checked for a partner's calibration. That partner is only spared if its
+  zones have enough air with the held fan as it is.
 
 ### The visit plan
 - A plan lists all that the report does. It adds each bearing or filter that, at its measured pace,
