@@ -347,7 +347,7 @@ pub fn Fan.offer(self) -> Offer {
   Offer {
     strength: strength(@profile),
     idle: if @is_unknown() { 0 } else { @effort_at(@idle_power()) },
-    is_failing: @stalls.is_frequent() or not is_sound(@profile),
+    role: if @stalls.is_frequent() or not is_sound(@profile) { :failing } else { :sound },
   }
 }
 

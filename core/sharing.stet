@@ -9,9 +9,19 @@ import ./zone { Link, Permille, Zone, most_links, whole }
 // A failing fan trails the sound ones by half its range. So it idles until they're at half speed,
 // and only reaches full speed when they can give no more.
 const failing_lag = whole / 2
-const top_level = whole + failing_lag
+
+// A held fan only speeds up once all the others, sound or failing, can give no more.
+const held_lag = whole + failing_lag
+const top_level = whole + held_lag
 
 type Level = Int where 0 <= it <= top_level
+
+// How far a fan's speed trails the level.
+pub table Role | lag: Level {
+  sound        | 0
+  failing      | failing_lag
+  held         | held_lag
+}
 
 // What one fan can do for its zones.
 pub data Offer {
@@ -19,7 +29,7 @@ pub data Offer {
   strength: Permille = whole,
   // Its speed at the least power that it may have, out of its top speed.
   idle: Permille = 0,
-  is_failing: Bool = false,
+  role: Role = :sound,
 }
 
 // The caller fills in the offers and the demands, and then calls `solve`, which allocates nothing.
@@ -221,7 +231,4 @@ fn air_needed(links: [Link], demand: Permille) -> Int {
   links.sum(link => link.weight) * whole * demand
 }
 
-fn Offer.effort_at(self, level: Level) -> Permille {
-  lag = if @is_failing { failing_lag } else { 0 }
-  (level - lag).clamp(@idle, whole)
-}
+fn Offer.effort_at(self, level: Level) -> Permille { (level - @role.lag).clamp(@idle, whole) }

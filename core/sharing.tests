@@ -25,10 +25,24 @@ test "a dead fan's work goes to its partner, which spares the next one along" {
 }
 
 test "a failing fan idles until the sound ones are working hard" {
-  offers = [Offer { is_failing: true, idle: 100 }, sound]
+  offers = [Offer { role: :failing, idle: 100 }, sound]
   expect efforts(offers, [zone_of([0, 1])], [300]) == [100, 500]
   expect efforts(offers, [zone_of([0, 1])], [750]) == [500, 1000]
   expect efforts(offers, [zone_of([0, 1])], [1000]) == [1000, 1000]
+}
+
+test "a held fan's air is counted, and it only speeds up when the others can give no more" {
+  offers = [Offer { role: :held, idle: 200 }, Offer { role: each(:sound, :failing) }]
+  expect efforts(offers, [zone_of([0, 1])], [50]) == [200, 0]
+  expect efforts(offers, [zone_of([0, 1])], [300]) == [200, 400]
+  expect efforts(offers, [zone_of([0, 1])], [600]) == [200, 1000]
+  expect efforts(offers, [zone_of([0, 1])], [700]) == [400, 1000]
+}
+
+test "the slower of two held fans speeds up first" {
+  offers = [Offer { role: :held, idle: 200 }, Offer { role: :held, idle: 500 }]
+  expect efforts(offers, [zone_of([0, 1])], [400]) == [300, 500]
+  expect efforts(offers, [zone_of([0, 1])], [600]) == [600, 600]
 }
 
 test "a fan that cools no zone idles" {
@@ -71,24 +85,29 @@ test "a zone gets what it needs, or all that its fans have" (offers: [Offer; 5],
 // The plain version lowers all the fans a step at a time. When the next step would leave a zone
 // short, that zone's fans stay where they are.
 fn plainly_planned(offers: [Offer; 5], needs: [Need]) -> List<Int> {
-  var speeds = [1000; 5], is_held = [false; 5]
-  for level in reverse 0..1500 {
+  var speeds = [1000; 5], is_settled = [false; 5]
+  for level in reverse 0..2500 {
     for need in needs {
-      if need.is_met(offers, lowered(offers, speeds, is_held, level)) { continue }
-      for link in need.zone().links { is_held[link.fan] = true }
+      if need.is_met(offers, lowered(offers, speeds, is_settled, level)) { continue }
+      for link in need.zone().links { is_settled[link.fan] = true }
     }
 
-    speeds = lowered(offers, speeds, is_held, level)
+    speeds = lowered(offers, speeds, is_settled, level)
   }
 
   copy speeds[..]
 }
 
-fn lowered(offers: [Offer; 5], speeds: [Int; 5], is_held: [Bool; 5], level: Int) -> [Int; 5] {
+fn lowered(offers: [Offer; 5], speeds: [Int; 5], is_settled: [Bool; 5], level: Int) -> [Int; 5] {
   var result = speeds
   for fan, offer in offers {
-    wanted = if offer.is_failing { level - 500 } else { level }
-    if not is_held[fan] { result[fan] = max(offer.idle, min(wanted, 1000)) }
+    wanted = match offer.role {
+      :sound => level
+      :failing => level - 500
+      :held => level - 1500
+    }
+
+    if not is_settled[fan] { result[fan] = max(offer.idle, min(wanted, 1000)) }
   }
 
   result
