@@ -7,6 +7,7 @@ import ./core/calibration { Calibration }
 import ./core/curve
 import ./core/diagnosis
 import ./core/fan { Fan }
+import ./core/hold { Hold, Minutes, most_minutes }
 import ./core/model { full_power }
 import ./core/outlook { has_enough, outlook_of }
 import ./core/peak { Peak }
@@ -77,6 +78,17 @@ pub MapError is Shown {
       :no_fans(index) => "zone {index} has no fans"
       :unknown_fan(index, number) => "zone {index} lists fan {number}, which doesn't exist"
       :repeated_fan(index, number) => "zone {index} lists fan {number} twice"
+    }
+  }
+}
+
+// Why a hold was refused.
+pub type HoldError = bad_time(minutes: Int)
+
+pub HoldError is Shown {
+  fn text(self) -> Text {
+    match self {
+      :bad_time(minutes) => "a hold lasts from 1 to {most_minutes} minutes, not {minutes}"
     }
   }
 }
@@ -322,6 +334,18 @@ pub fn Driver.restore(edit self, fan: Size, saved: Profile) {
 // The fan that's being calibrated, if any.
 pub fn Driver.calibrating(self) -> Size? { @trial?.fan }
 
+// Gives the fan this power from the next tick, for 1 to 60 minutes, in place of any hold that it
+// has. It still gets more if its zones can't do without that, or to keep it turning.
+pub fn Driver.hold(edit self, fan: Size, power: Power, minutes: Int) fails HoldError {
+  time = Minutes.of(minutes) else fail :bad_time(minutes)
+  @fans[fan].begin_hold(Hold(power, time))
+}
+
+pub fn Driver.is_held(self, fan: Size) -> Bool { @fans[fan].hold is not none }
+
+// Ends the fan's hold early, if it has one.
+pub fn Driver.release(edit self, fan: Size) { @fans[fan].release() }
+
 // What's wrong now, and which parts would mend it.
 pub fn Driver.report(self) -> Report {
   claim never panics
@@ -387,7 +411,8 @@ pub fn Driver.visit_plan(self, horizon_days: Size) -> VisitPlan {
   VisitPlan { urgency: urgency_of(@zones, zones, listed), zones, findings, forecasts }
 }
 
-// Call this for each part that's fitted to a fan. A new sensor needs no call.
+// Call this for each part that's fitted to a fan, which also releases it. A new sensor needs no
+// call.
 pub fn Driver.record_repair(edit self, fan: Size, repair: Repair) {
   // A filter has nothing to do with where a fan stalls.
   claim if repair is :new_filter { @keeps_stalls(old @fans) }
@@ -456,6 +481,7 @@ fn Driver.decide(edit self, now: Duration, elapsed: Duration, readings: [Reading
   claim never allocates
   claim @only_forgets(old self)
 
+  for edit fan in @fans { fan.count_down_hold(elapsed) }
   @read_temperatures(now, elapsed, readings)
   @share_top_speed()
   for index, fan in @fans { @plan.offers[index] = fan.offer() }

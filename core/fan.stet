@@ -5,6 +5,7 @@ must not panic
 
 import ./calibration { Calibration, Motion }
 import ./curve { Curve, draft_limit_at, draft_limit_if_rated, power_of, top_only }
+import ./hold { Hold }
 import ./model { Model, Power, Rpm, full_power, rpm_per_pulse }
 import ./motor { Motor }
 import ./profile {
@@ -60,6 +61,7 @@ pub type Fan {
   time_in_service: Duration = 0s,
   // The profile counts whole hours. This begins halfway, so that restarts lose no time on average.
   time_in_hour: Duration = 30m,
+  pub readonly hold: Hold? = none,
 }
   claim @tachometer.shows(@speed, @model)
   claim @watch.ended.is_unbroken(@model) and @watch.open.is_unbroken(@model)
@@ -342,13 +344,40 @@ pub fn Fan.end_calibration(edit self, calibration: Calibration, was_below_idle: 
   if not @outruns_draft() { @motor.doubt() }
 }
 
+pub fn Fan.begin_hold(edit self, hold: Hold) { @hold = hold }
+
+pub fn Fan.count_down_hold(edit self, elapsed: Duration) {
+  before = @hold else return
+  @hold = before.after(elapsed) else return @release()
+}
+
+pub fn Fan.release(edit self) { @hold = none }
+
+// What its hold gives it while it turns. It idles instead of having a power that would stall it.
+fn Fan.held_power(self) -> Power? {
+  power = (try @hold).power
+  would_stall = @profile.stall is some(stall) and power <= stall
+  if would_stall { @idle_power() } else { power }
+}
+
 pub fn Fan.offer(self) -> Offer {
   if not @is_turning() { return Offer { strength: 0 } }
+  if @held_power() is some(power) {
+    return Offer { strength: strength(@profile), idle: @counted_effort(power), role: :held }
+  }
+
   Offer {
     strength: strength(@profile),
-    idle: if @is_unknown() { 0 } else { @effort_at(@idle_power()) },
+    idle: @counted_effort(@idle_power()),
     role: if @stalls.is_frequent() or not is_sound(@profile) { :failing } else { :sound },
   }
+}
+
+// The share of its top speed that its zones can count on at this power.
+fn Fan.counted_effort(self, power: Power) -> Permille {
+  if not @is_unknown() { return @effort_at(power) }
+  idle = @idle_power()
+  max(power - idle, 0) * whole / (full_power - idle)
 }
 
 // The power for a share of its top speed. A fan that isn't known to be turning is kicked.
@@ -359,6 +388,11 @@ pub fn Fan.power_for(self, effort: Permille) -> Power {
   if @is_resting() { return max(min(@floor(), resting_power), @stall_power()) }
   if not @is_turning() or @motor.needs_full_power() { return full_power }
 
+  held = @held_power() else return max(@power_to_reach(effort), @idle_power())
+  if effort <= @counted_effort(held) { held } else { max(@power_to_reach(effort), held) }
+}
+
+fn Fan.power_to_reach(self, effort: Permille) -> Power {
   // Each step adds less speed than the last, so this is enough for any fan that turns at its idle.
   idle = @idle_power()
   if @is_unknown() { return idle + (effort * (full_power - idle)).ceil_div(whole) }
@@ -369,7 +403,7 @@ pub fn Fan.power_for(self, effort: Permille) -> Power {
     @profile.curve.power_for((effort * full_rpm(@profile)).ceil_div(whole))
   }
 
-  max(@trim.added_to(by_curve), idle)
+  @trim.added_to(by_curve)
 }
 
 // Whether it has gone on too long with nothing to set its speed against.

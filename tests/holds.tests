@@ -1,0 +1,208 @@
+// Fans that a technician holds at a chosen power.
+
+import fans { Model, Power, Repair }
+import fans/simulator { Fan }
+import ./room { Room, calibrated, f120, new_fans, racks_with, run_with_nothing_to_bring }
+
+const rated = Model { ..f120, rated_rpm: 4000 }
+
+// Default fans that have cooled a default zone at 26 degrees for two hours.
+fn warm_racks(count: Size = 2) -> Room {
+  var room = racks_with(new_fans(count), List.filled(count, rated))
+  room.degrees[0] = 26
+  room.wait(2h)
+  room
+}
+
+fn Room.wait(edit self, time: Duration) { run_with_nothing_to_bring(edit self, @now + time) }
+
+// Ticks each second, and fan 0 has to be held at this power each time.
+fn Room.expect_held(edit self, power: Power, time: Duration) {
+  for _ in 0..time / 1s {
+    @wait(1s)
+    expect @powers()[0] == power and @driver.is_held(0) and @driver.calibrating() != 0
+  }
+}
+
+fn Room.expect_back_in_service(edit self) {
+  expect not @driver.is_held(0) and not @driver.is_held(1)
+  @wait(1m)
+  expect @powers() == [76, 76]
+}
+
+const warm_plan = """
+  Visit: not needed
+  Zones:
+    zone 0 (racks) has a spare fan (needs 30%, has 100%)
+  Nothing to bring.
+  """
+
+test "a fan is held slow for just its time, and its partner makes up the air" {
+  var room = warm_racks()
+  room.driver.hold(0, 60, 10)
+  expect room.driver.is_held(0) and room.powers() == [76, 76]
+  room.expect_held(60, 1m)
+  expect 860 <= (room.driver.rpm(0) else 0) <= 890 and 91 <= room.powers()[1] <= 94
+  expect room.plan() == warm_plan
+  room.expect_held(60, 9m)
+  room.wait(1s)
+  expect room.powers() == [76, 76]
+  room.expect_back_in_service()
+}
+
+test "a fan that's held fast lets its partner idle, until it's released" {
+  var room = warm_racks()
+  room.driver.hold(0, 200, 60)
+  room.expect_held(200, 1m)
+  expect 3295 <= (room.driver.rpm(0) else 0) <= 3325 and room.powers()[1] == 43
+  room.driver.release(1)
+  room.expect_held(200, 1s)
+  expect room.powers()[1] == 43
+  room.driver.release(0)
+  room.expect_back_in_service()
+}
+
+test "a new hold replaces the old one" {
+  var room = warm_racks()
+  room.driver.hold(0, 60, 30)
+  room.expect_held(60, 5m)
+  room.driver.hold(0, 70, 1)
+  room.expect_held(70, 1m)
+  room.wait(1s)
+  room.expect_back_in_service()
+}
+
+test "a time outside 1 to 60 minutes is refused, and changes nothing" {
+  var room = warm_racks()
+  room.driver.hold(0, 60, 10)
+  room.expect_held(60, 1m)
+  expect room.driver.hold(0, 200, 0) fails :bad_time(0)
+  expect room.driver.hold(0, 200, 61) fails :bad_time(61)
+  expect room.driver.hold(1, 200, -1) fails :bad_time(-1)
+  room.expect_held(60, 9m)
+  room.wait(1s)
+  room.expect_back_in_service()
+}
+
+test "several fans may be held, each for its own time" {
+  var room = warm_racks()
+  room.driver.hold(0, 60, 5)
+  room.driver.hold(1, 120, 10)
+  for _ in 0..300 {
+    room.wait(1s)
+    expect room.powers() == [60, 120]
+  }
+
+  room.wait(1m)
+  expect not room.driver.is_held(0) and room.driver.is_held(1)
+  expect 43 <= room.powers()[0] <= 45 and room.powers()[1] == 120
+  room.wait(5m)
+  expect room.powers() == [76, 76]
+}
+
+test "a new filter releases its fan" {
+  var room = warm_racks()
+  room.driver.hold(0, 60, 30)
+  room.expect_held(60, 5m)
+  room.driver.record_repair(0, :new_filter)
+  room.expect_back_in_service()
+}
+
+test "so does any repair, and it releases no other fan" {
+  var room = warm_racks()
+  room.driver.hold(0, 200, 30)
+  room.driver.hold(1, 60, 30)
+  room.driver.record_repair(1, each(Repair.all))
+  expect not room.driver.is_held(1)
+  room.expect_held(200, 30m)
+}
+
+test "a restart forgets all holds" {
+  var room = warm_racks()
+  room.driver.hold(0, 60, 30)
+  room.expect_held(60, 5m)
+  room.restart([rated, rated])
+  room.expect_back_in_service()
+}
+
+test "the minutes count from the next tick, however late that or any other comes" {
+  var room = warm_racks()
+  room.driver.hold(0, 60, 1)
+  room.step(each(0s, 90s, 2h))
+  room.step(59_999ms)
+  expect room.driver.is_held(0)
+  room.step(each(1ms, 2h))
+  expect not room.driver.is_held(0)
+}
+
+test "a clock that goes back doesn't lengthen a hold" {
+  var room = warm_racks()
+  room.driver.hold(0, 60, 2)
+  room.expect_held(60, 61s)
+  room.step(-24h)
+  room.wait(59s)
+  expect room.powers()[0] == 60
+  room.wait(1s)
+  room.expect_back_in_service()
+}
+
+test "a held fan gets full power while its zone is hot or has no temperature" {
+  var room = warm_racks()
+  room.driver.hold(0, 60, 3)
+  room.expect_held(60, 1m)
+  room.degrees[0] = each(none, 35)
+  room.expect_held(255, 1m)
+  room.degrees[0] = 26
+  room.expect_held(60, 1m)
+  room.wait(1s)
+  room.expect_back_in_service()
+}
+
+test "a held fan makes up just the air that its partner can't" {
+  var room = warm_racks()
+  room.driver.hold(0, 60, 10)
+  room.degrees[0] = 29
+  room.expect_held(60, 1m)
+  expect (room.air() - 7.0 / 13.0).abs() < 0.01
+  room.degrees[0] = 32
+  room.wait(1m)
+  expect room.powers()[1] == 255 and (room.air() - 10.0 / 13.0).abs() < 0.01
+  room.degrees[0] = 26
+  room.expect_held(60, 1m)
+}
+
+test "a held fan takes over from a partner that has seized" {
+  var room = warm_racks()
+  room.driver.hold(0, 60, 10)
+  room.rig.fans[1].is_seized = true
+  room.run(1m)
+  expect (room.air() - 4.0 / 13.0).abs() < 0.01 and room.faults() == [:dead]
+}
+
+test "a zone gets its air even if all its fans are held slow" {
+  count = each(1, 2)
+  var room = warm_racks(count)
+  for fan in 0..count { room.driver.hold(fan, 50, 20) }
+  room.wait(10m)
+  expect (room.air() - 4.0 / 13.0).abs() < 0.01
+}
+
+test "each of a held fan's zones counts its air" {
+  var room = calibrated([[0, 1], [0, 2]], new_fans(3))
+  room.degrees = [24, 25]
+  room.driver.hold(0, 60, 10)
+  room.expect_held(60, 1m)
+  air = room.rig.fans.map(fan => fan.airflow())
+  expect (air[0] + air[1] - 0.8).abs() < 0.02 and (air[0] + air[2] - 1.0).abs() < 0.02
+}
+
+test "a fan may be held below its idle, but idles instead of stalling" {
+  (asked, given) = each((42, 42), (36, 36), (35, 43), (34, 43), (0, 43))
+  var room = warm_racks()
+  expect room.driver.profile(0).stall == 35
+  room.driver.hold(0, asked, 60)
+  room.expect_held(given, 1h)
+  expect room.air() > 4.0 / 13.0 - 0.01
+  room.wait(1s)
+  room.expect_back_in_service()
+}
