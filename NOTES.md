@@ -139,8 +139,8 @@
   - Rule 1: it gets full power while one of its zones has no temperature.
   - Rule 2: if it's held at or below its measured stalling power, it idles instead.
   - Rule 5: if a zone would be short of air with all its other fans at full power, its held fans make
-    up just what's missing, slowest first. At `hot`, that's full power. A fan that isn't known to be
-    turning counts for nothing, as for a few seconds after its repair.
+    up just what's missing, slowest first. At `hot`, that's full power. Beside a held fan, one that
+    has just been repaired or calibrated counts as turning until its next speed is known.
   - Rule 6: it's kicked if it isn't known to be turning. Once it has stalled, it gets at least its
     idle for the rest of that hold. One that's far too slow for five minutes still gets the 8 seconds
     of full power that find a dead motor.

@@ -338,6 +338,7 @@ pub fn Driver.calibrating(self) -> Size? { @trial?.fan }
 // has. It still gets more if its zones can't do without that, or to keep it turning.
 pub fn Driver.hold(edit self, fan: Size, power: Power, minutes: Int) fails HoldError {
   time = Minutes.of(minutes) else fail :bad_time(minutes)
+  if @calibrating() == fan { @end_trial() }
   @fans[fan].begin_hold(Hold(power, time))
 }
 
@@ -484,9 +485,27 @@ fn Driver.decide(edit self, now: Duration, elapsed: Duration, readings: [Reading
   for edit fan in @fans { fan.count_down_hold(elapsed) }
   @read_temperatures(now, elapsed, readings)
   @share_top_speed()
-  for index, fan in @fans { @plan.offers[index] = fan.offer() }
+  for index, fan in @fans {
+    @plan.offers[index] = if @counts_on(index) { fan.offer() } else { Offer { strength: 0 } }
+  }
+
   if @trial is none { @consider_calibrating() }
   @choose_powers()
+}
+
+// After a repair or a calibration, a fan is on full power until it's seen to turn. That's no reason
+// to overrule a partner's hold, so beside one it counts until its next speed says otherwise.
+fn Driver.counts_on(self, fan: Size) -> Bool {
+  @fans[fan].is_turning() or (not @fans[fan].stalls.has_missed() and @has_held_partner(fan))
+}
+
+fn Driver.has_held_partner(self, fan: Size) -> Bool {
+  for zone in @zones {
+    if not zone.links.any(link => link.fan == fan) { continue }
+    if zone.links.any(link => link.fan != fan and @is_held(link.fan)) { return true }
+  }
+
+  false
 }
 
 // Deciding adds nothing to a fan's history, though a calibration that ends may clear it.
@@ -607,7 +626,7 @@ fn Driver.speed_up_partners(edit self, fan: Size) {
     if not zone.links.any(link => link.fan == fan) { continue }
     for link in zone.links {
       edit offer = @plan.offers[link.fan]
-      if link.fan != fan {
+      if link.fan != fan and offer.role is not :held {
         offer.idle = max(offer.idle, @fans[link.fan].effort_to_outrun_draft())
       }
     }

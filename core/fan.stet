@@ -160,7 +160,10 @@ pub fn Fan.compare_with(edit self, top_rpm: Rpm) {
 }
 
 // Finds out whether the motor works, within about two minutes. A slow fan is settled in seconds.
-pub fn Fan.check_motor(edit self) { @motor.begin_check() }
+// That takes full power, so a held fan is left alone.
+pub fn Fan.check_motor(edit self) {
+  if @hold is none { @motor.begin_check() }
+}
 
 // The least power that calibration may give it.
 pub fn Fan.stall_power(self) -> Power { @profile.stall else 0 }
@@ -319,7 +322,7 @@ fn Fan.grow_older(edit self, elapsed: Duration) {
 pub fn Fan.is_due(self, can_be_spared: Bool) -> Bool {
   retry_wait = if can_be_spared { wait_if_spare } else { wait_if_needed }
   wait = if @is_profile_current { routine_wait } else { retry_wait }
-  @watch.proven_power is not none and @since_calibration >= wait
+  @hold is none and @watch.proven_power is not none and @since_calibration >= wait
 }
 
 pub fn Fan.end_calibration(edit self, calibration: Calibration, was_below_idle: Bool) {
@@ -344,14 +347,21 @@ pub fn Fan.end_calibration(edit self, calibration: Calibration, was_below_idle: 
   if not @outruns_draft() { @motor.doubt() }
 }
 
-pub fn Fan.begin_hold(edit self, hold: Hold) { @hold = hold }
+pub fn Fan.begin_hold(edit self, hold: Hold) {
+  // A check that began in a hold is of a fan that seems dead, so a new hold doesn't put that off.
+  if @hold is none { @motor.drop_check() }
+  @hold = hold
+}
 
 pub fn Fan.count_down_hold(edit self, elapsed: Duration) {
   before = @hold else return
   @hold = before.after(elapsed) else return @release()
 }
 
-pub fn Fan.release(edit self) { @hold = none }
+pub fn Fan.release(edit self) {
+  // A calibration that began at once would have only the held power to go on.
+  if @hold.take() is not none { @watch = Watch() }
+}
 
 // What its hold gives it while it turns. It idles instead of having a power that would stall it.
 fn Fan.held_power(self) -> Power? {
@@ -360,8 +370,8 @@ fn Fan.held_power(self) -> Power? {
   if would_stall { @idle_power() } else { power }
 }
 
+// What it can do for its zones while it turns.
 pub fn Fan.offer(self) -> Offer {
-  if not @is_turning() { return Offer { strength: 0 } }
   if @held_power() is some(power) {
     return Offer { strength: strength(@profile), idle: @counted_effort(power), role: :held }
   }

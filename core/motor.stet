@@ -31,6 +31,8 @@ pub fn Motor.doubt(edit self) { @is_in_doubt = true }
 // The fan has to stay fast, or else become fast on full power. It still counts until it has failed.
 pub fn Motor.begin_check(edit self) { @check = :watching(0) }
 
+pub fn Motor.drop_check(edit self) { @check = none }
+
 pub fn Motor.needs_full_power(self) -> Bool { @check is some(:probing(_)) }
 
 pub fn Motor.pass_time(edit self, elapsed: Duration) {

@@ -72,13 +72,16 @@ pub fn Plan.effort(self, fan: Size) -> Permille {
   @offers[fan].effort_at(@fan_levels[fan] else 0)
 }
 
-// Whether a zone's other fans could meet its demand without this one.
+// Whether a zone's other fans could meet its demand without this one, and with no hold overruled.
 pub fn Plan.can_do_without(self, fan: Size, links: [Link], demand: Permille) -> Bool {
   proved require @knows(links)
 
-  most =
-    links.sum(link => if link.fan == fan { 0 } else { link.weight * @offers[link.fan].strength })
-  most * whole >= air_needed(links, demand)
+  most = links.sum(link => {
+    offer = @offers[link.fan]
+    if link.fan == fan { 0 } else { link.weight * offer.strength * offer.effort_at(held_lag) }
+  })
+
+  most >= air_needed(links, demand)
 }
 
 pub fn Plan.solve(edit self, zones: [Zone]) {

@@ -49,6 +49,8 @@ pub fn Stalls.note_stall(edit self) {
   @since_last = 0s
 }
 
+pub fn Stalls.has_missed(self) -> Bool { @misses > 0 }
+
 pub fn Stalls.is_dead(self) -> Bool { @misses > quick_misses }
 
 pub fn Stalls.is_frequent(self) -> Bool { @recent >= stalls_to_distrust }

@@ -206,3 +206,145 @@ test "a fan may be held below its idle, but idles instead of stalling" {
   room.wait(1s)
   room.expect_back_in_service()
 }
+
+fn Room.wait_for_calibration(edit self, fan: Size) {
+  began = @now
+  while @driver.calibrating() != fan {
+    @wait(1s)
+    expect @now - began < 1h
+  }
+}
+
+// Only a full calibration brings a fan to rest, and none follows it for a week.
+fn Room.expect_full_calibration(edit self, fan: Size, time: Duration) {
+  var has_rested = false
+  for _ in 0..time / 1s {
+    @wait(1s)
+    if @driver.calibrating() == fan and @rig.fans[fan].rpm == 0.0 { has_rested = true }
+  }
+
+  expect has_rested and @driver.profile(fan).stall == 35
+  for _ in 0..3600 {
+    @wait(1s)
+    expect @driver.calibrating() != fan
+  }
+}
+
+test "a hold cuts a weekly calibration short, and it's done in full afterward" {
+  var room = warm_racks()
+  room.wait(7 * 24h - room.now)
+  room.wait_for_calibration(0)
+  room.wait(10s)
+  room.driver.hold(0, 200, 5)
+  room.expect_held(200, 5m)
+  room.expect_full_calibration(0, 115m)
+}
+
+// Returns a room in which this fan's calibration has just begun.
+fn calibrating(fan: Size) -> Room {
+  var room = warm_racks()
+  room.driver.restore(fan, room.driver.profile(fan))
+  room.wait_for_calibration(fan)
+  room
+}
+
+test "neither a refused hold nor a needless release disturbs a calibration" {
+  var room = warm_racks(1)
+  room.make_due()
+  room.wait_for_calibration(0)
+  var twin = copy room
+  expect room.driver.hold(0, 60, 0) fails :bad_time(0)
+  room.driver.release(0)
+  for _ in 0..600 {
+    room.wait(1s)
+    twin.wait(1s)
+    expect room.powers() == twin.powers()
+  }
+}
+
+test "a fan that calibration has stopped is kicked before it's held below its starting power" {
+  var room = calibrating(0)
+  while room.driver.rpm(0) != 0 { room.wait(1s) }
+  room.driver.hold(0, 50, 5)
+  room.expect_held(255, 2s)
+  room.wait(4s)
+  room.expect_held(50, 4m)
+  expect room.rig.fans[0].rpm > 500.0
+}
+
+test "a calibration that falls due waits for the hold, and the other fan's doesn't" {
+  var room = warm_racks()
+  room.make_due()
+  room.wait(10s)
+  room.driver.hold(0, 200, 60)
+  var has_rested = false
+  for _ in 0..3600 {
+    room.expect_held(200, 1s)
+    if room.rig.fans[1].rpm == 0.0 { has_rested = true }
+  }
+
+  expect has_rested
+  room.wait(1s)
+  room.expect_back_in_service()
+  room.expect_full_calibration(0, 20m)
+}
+
+// It can only be measured down to a power that it has just run on.
+test "a lone fan's wear is still told from dust after a hold at full power" {
+  var room = warm_racks(1)
+  room.rig.fans[0].wear = 20.0
+  room.make_due()
+  room.driver.hold(0, 255, 10)
+  room.run(30m)
+  expect room.faults() == [:worn]
+}
+
+test "a calibration doesn't count on more air than a held fan gives" {
+  power = each(40, 60, 120)
+  var room = warm_racks()
+  room.driver.restore(1, room.driver.profile(1))
+  room.wait(10s)
+  room.driver.hold(0, power, 20)
+  room.expect_held(power, 15s)
+  for _ in 15..1200 {
+    room.expect_held(power, 1s)
+    expect room.air() > 4.0 / 13.0 - 0.01
+  }
+
+  room.expect_full_calibration(1, 1h)
+}
+
+test "a partner's repair doesn't disturb a slow hold" {
+  var room = warm_racks()
+  room.driver.hold(0, 60, 30)
+  room.expect_held(60, 1m)
+  room.driver.record_repair(1, each(Repair.all))
+  room.expect_held(60, 29m)
+}
+
+test "but a new fan that doesn't turn is only counted on until its first speed" {
+  var room = warm_racks()
+  room.driver.hold(0, 60, 30)
+  room.rig.fans[1] = Fan { is_seized: true }
+  room.driver.record_repair(1, :new_fan)
+  room.wait(3s)
+  expect room.powers()[0] > 130
+}
+
+test "a hold ends a partner's calibration that was counting on the fan" {
+  var room = calibrating(1)
+  while room.driver.rpm(1) != 0 { room.wait(1s) }
+  room.driver.hold(0, 40, 10)
+  room.wait(10s)
+  expect room.driver.calibrating() is none
+  room.expect_held(40, 9m)
+  expect room.air() > 4.0 / 13.0 - 0.01
+}
+
+test "a slow held fan is neither sped up nor checked for a calibration that has just begun" {
+  var room = warm_racks(3)
+  room.driver.restore(1, room.driver.profile(1))
+  room.wait_for_calibration(1)
+  room.driver.hold(0, 40, 20)
+  room.expect_held(40, 20m)
+}
