@@ -144,8 +144,8 @@
   - Rule 6: it's kicked if it isn't known to be turning. Once it has stalled, it gets at least its
     idle for the rest of that hold. One that's far too slow for five minutes still gets the 8 seconds
     of full power that find a dead motor.
-- A stall isn't counted against a fan that's held below its idle, or in the two or three minutes
-  after that (rule 7). Only one stall is excused for each hold.
+- A stall isn't counted against a fan that's held below its idle, or in the two minutes after that
+  (rule 7). Only one stall is excused for each hold.
 - A held fan isn't calibrated. A calibration that's under way is cut short, and one that's due waits
   until the fan has been back in service for two minutes.
 - A held fan isn't sped up or checked for a partner's calibration. That partner is only spared if its

@@ -62,6 +62,7 @@ pub type Fan {
   // The profile counts whole hours. This begins halfway, so that restarts lose no time on average.
   time_in_hour: Duration = 30m,
   pub readonly hold: Hold? = none,
+  has_stalled_in_hold: Bool = false,
 }
   claim @tachometer.shows(@speed, @model)
   claim @watch.ended.is_unbroken(@model) and @watch.open.is_unbroken(@model)
@@ -250,17 +251,21 @@ pub fn Fan.observe(edit self, power: Power, count: u32, elapsed: Duration) {
     @has_drifted = true
   }
 
-  if was_turning and @is_stopped() {
-    // Whatever stopped it, it may not be able to idle as low as it could.
-    @too_low = @idle_power()
-    @stalls.note_stall()
-    @is_profile_current = false
-  }
-
+  if was_turning and @is_stopped() { @note_stall() }
   @motor.note_sample(@is_turning(), @outruns_draft())
 
   // A calibration that began just after a probe would have only full power to go on.
   if @motor.note_lag(@is_lagging(power)) { @watch = Watch() }
+}
+
+fn Fan.note_stall(edit self) {
+  @has_stalled_in_hold = @hold is not none
+  if @stalls.take_excuse() { return }
+
+  // Whatever stopped it, it may not be able to idle as low as it could.
+  @too_low = @idle_power()
+  @stalls.note_stall()
+  @is_profile_current = false
 }
 
 // Whether a draft could be all that turns it, though this power should turn it clearly faster.
@@ -351,11 +356,13 @@ pub fn Fan.begin_hold(edit self, hold: Hold) {
   // A check that began in a hold is of a fan that seems dead, so a new hold doesn't put that off.
   if @hold is none { @motor.drop_check() }
   @hold = hold
+  @has_stalled_in_hold = false
 }
 
 pub fn Fan.count_down_hold(edit self, elapsed: Duration) {
   before = @hold else return
   @hold = before.after(elapsed) else return @release()
+  if @held_power() is some(power) and power < @idle_power() { @stalls.excuse_next() }
 }
 
 pub fn Fan.release(edit self) {
@@ -367,7 +374,7 @@ pub fn Fan.release(edit self) {
 fn Fan.held_power(self) -> Power? {
   power = (try @hold).power
   would_stall = @profile.stall is some(stall) and power <= stall
-  if would_stall { @idle_power() } else { power }
+  if would_stall or @has_stalled_in_hold { max(power, @idle_power()) } else { power }
 }
 
 // What it can do for its zones while it turns.

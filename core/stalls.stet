@@ -17,6 +17,9 @@ const most_misses = quick_misses + windows_per_slow_kick
 const stalls_to_distrust = 3
 const quiet_time = 7 * 24h
 
+// A heavy rotor that has had too little power can still be on its way to a stop this much later.
+const time_to_recover = 2m
+
 type Misses = Int where 0 <= it <= most_misses
 type StallCount = Int where 0 <= it <= stalls_to_distrust
 
@@ -25,6 +28,7 @@ pub type Stalls {
   misses: Misses = 0,
   recent: StallCount = 0,
   since_last: Duration = 0s,
+  excused_for: Duration = 0s,
 }
 
 pub fn Stalls.new() -> Stalls { Stalls {} }
@@ -32,7 +36,14 @@ pub fn Stalls.new() -> Stalls { Stalls {} }
 pub fn Stalls.pass_time(edit self, elapsed: Duration) {
   @since_last += elapsed
   if @since_last >= quiet_time { @recent = 0 }
+  if @excused_for > 0s { @excused_for -= elapsed }
 }
+
+// The fan is on a power that may be too low, so if it soon stalls, that isn't its fault.
+pub fn Stalls.excuse_next(edit self) { @excused_for = time_to_recover }
+
+// Returns whether a stall that has just happened is excused.
+pub fn Stalls.take_excuse(edit self) -> Bool { replace(edit @excused_for, 0s) > 0s }
 
 pub fn Stalls.note_sample(edit self, is_turning: Bool) {
   @misses = if is_turning {

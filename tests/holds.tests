@@ -348,3 +348,86 @@ test "a slow held fan is neither sped up nor checked for a calibration that has 
   room.driver.hold(0, 40, 20)
   room.expect_held(40, 20m)
 }
+
+test "a held fan that jams is kicked, and goes back to its held power" {
+  var room = warm_racks()
+  room.driver.hold(0, 60, 10)
+  room.rig.fans[0].kicks_to_free = each(1, 2)
+  room.wait(30s)
+  room.expect_held(60, 9m)
+  expect room.rig.fans[0].rpm > 800.0
+}
+
+test "a held fan that seizes is reported, and its partner takes over" {
+  var room = warm_racks()
+  room.driver.hold(0, each(0, 40, 60, 255), 10)
+  room.wait(1m)
+  room.rig.fans[0].is_seized = true
+  room.run(40s)
+  expect room.faults() == [:dead] and room.air() > 4.0 / 13.0 - 0.01
+}
+
+test "so is one whose motor dies in a draft, however often its hold is renewed" {
+  var room = warm_racks()
+  room.rig.fans[0].is_motor_dead = true
+  room.rig.fans[0].draft_rpm = 300.0
+  for _ in 0..600 {
+    room.driver.hold(0, 60, 1)
+    room.step(1s)
+  }
+
+  expect room.faults() == [:dead] and room.air() > 4.0 / 13.0 - 0.01
+}
+
+fn Room.jam(edit self, times: Size) {
+  for _ in 0..times {
+    @rig.fans[0].kicks_to_free = 1
+    @run(1m)
+  }
+}
+
+test "so is one that keeps stalling, though a hold below its idle excuses one stall" {
+  (power, stalls) = each((60, 3), (40, 4))
+  var room = warm_racks()
+  room.driver.hold(0, power, 10)
+  room.jam(stalls - 1)
+  expect room.faults().is_empty()
+  room.jam(1)
+  expect room.faults() == [:stalling]
+}
+
+test "that excuse ends two minutes after the hold" {
+  var room = warm_racks()
+  room.driver.hold(0, 40, 1)
+  room.wait(3m)
+  room.jam(3)
+  expect room.faults() == [:stalling]
+}
+
+// A lone fan's stalling power is never measured.
+test "holds that stop a sound fan order nothing, and leave its idle as it was" {
+  var room = warm_racks(1)
+  room.degrees[0] = 20
+  for _ in 0..5 {
+    room.driver.hold(0, 0, 5)
+    room.expect_held(0, 2s)
+    room.wait(18s)
+    room.expect_held(90, 4m)
+    room.wait(1m)
+    expect room.powers() == [90] and room.rig.fans[0].rpm > 1500.0
+  }
+}
+
+test "nor is a stall counted that only shows once the hold has ended" {
+  seconds = each(1..=6)
+  var room = warm_racks(1)
+  room.degrees[0] = 20
+  room.rig.fans[0].sticking = 95.0
+  for _ in 0..5 {
+    room.driver.hold(0, 0, 5)
+    room.wait(seconds * 1s)
+    room.driver.release(0)
+    room.wait(1m)
+    expect room.powers() == [90] and room.rig.fans[0].rpm > 1500.0
+  }
+}
