@@ -140,7 +140,9 @@
   - Rule 2: if it's held at or below its measured stalling power, it idles instead.
   - Rule 5: if a zone would be short of air with all its other fans at full power, its held fans make
     up just what's missing, slowest first. At `hot`, that's full power. Beside a held fan, one that
-    has just been repaired or calibrated counts as turning until its next speed is known.
+    has just been repaired or calibrated counts as turning until its next speed is known. A held fan
+    that has been raised for two minutes, and is still slow enough for a draft, gets at least its idle
+    for the rest of that hold.
   - Rule 6: it's kicked if it isn't known to be turning. Once it has stalled, it gets at least its
     idle for the rest of that hold. One that's far too slow for five minutes still gets the 8 seconds
     of full power that find a dead motor.

@@ -62,7 +62,8 @@ pub type Fan {
   // The profile counts whole hours. This begins halfway, so that restarts lose no time on average.
   time_in_hour: Duration = 30m,
   pub readonly hold: Hold? = none,
-  has_stalled_in_hold: Bool = false,
+  // Whether its held power may not keep it turning. It then gets at least its idle.
+  is_hold_in_doubt: Bool = false,
 }
   claim @tachometer.shows(@speed, @model)
   claim @watch.ended.is_unbroken(@model) and @watch.open.is_unbroken(@model)
@@ -241,7 +242,10 @@ pub fn Fan.observe(edit self, power: Power, count: u32, elapsed: Duration) {
   @stalls.note_sample(is_turning)
   if is_turning and @speed is some(rpm) {
     minute = @watch.note_speed(rpm, @profile.curve, draft_limit(@profile))
-    if minute is some(ended) { @trim.learn(ended, @expected_curve(), @trusted_power()) }
+    if minute is some(ended) {
+      @trim.learn(ended, @expected_curve(), @trusted_power())
+      if @may_hide_stall(ended.least_power) { @is_hold_in_doubt = true }
+    }
   } else {
     @watch = Watch()
   }
@@ -258,8 +262,15 @@ pub fn Fan.observe(edit self, power: Power, count: u32, elapsed: Duration) {
   if @motor.note_lag(@is_lagging(power)) { @watch = Watch() }
 }
 
+// Whether its zones need more than its held power, and a draft could be all that turns it on this
+// one.
+fn Fan.may_hide_stall(self, power: Power) -> Bool {
+  if @hold?.has_begun != true { return false }
+  @held_power() is some(held) and held < power < @idle_power() and not @outruns_draft()
+}
+
 fn Fan.note_stall(edit self) {
-  @has_stalled_in_hold = @hold is not none
+  @is_hold_in_doubt = @hold is not none
   if @stalls.take_excuse() { return }
 
   // Whatever stopped it, it may not be able to idle as low as it could.
@@ -356,7 +367,7 @@ pub fn Fan.begin_hold(edit self, hold: Hold) {
   // A check that began in a hold is of a fan that seems dead, so a new hold doesn't put that off.
   if @hold is none { @motor.drop_check() }
   @hold = hold
-  @has_stalled_in_hold = false
+  @is_hold_in_doubt = false
 }
 
 pub fn Fan.count_down_hold(edit self, elapsed: Duration) {
@@ -374,7 +385,7 @@ pub fn Fan.release(edit self) {
 fn Fan.held_power(self) -> Power? {
   power = (try @hold).power
   would_stall = @profile.stall is some(stall) and power <= stall
-  if would_stall or @has_stalled_in_hold { max(power, @idle_power()) } else { power }
+  if would_stall or @is_hold_in_doubt { max(power, @idle_power()) } else { power }
 }
 
 // What it can do for its zones while it turns.

@@ -431,3 +431,29 @@ test "nor is a stall counted that only shows once the hold has ended" {
     expect room.powers() == [90] and room.rig.fans[0].rpm > 1500.0
   }
 }
+
+test "a lone fan that's held too low to run gives its zone's air, though a draft hides its stall" {
+  fan = Fan { top_rpm: 9672.0, friction: 43.0, sticking: 70.0, draft_rpm: 609.0 }
+  var room = racks_with([fan], [Model { name: "F120", safe_power: 120, rated_rpm: 9672 }])
+  room.degrees[0] = 32
+  room.wait(1h)
+  room.degrees[0] = 23
+  room.driver.hold(0, 22, 60)
+  room.wait(10m)
+  for _ in 0..3000 {
+    room.wait(1s)
+    expect room.air() > 1.0 / 13.0 - 0.01 and room.powers() == [120]
+  }
+}
+
+test "a slow fan isn't taken to have been raised because its last hold was higher" {
+  var before = warm_racks()
+  before.driver.hold(0, 42, 10)
+  before.wait(3m)
+  for _ in 0..60 {
+    before.wait(1s)
+    var room = copy before
+    room.driver.hold(0, 38, 1)
+    room.expect_held(38, 1m)
+  }
+}

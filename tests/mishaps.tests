@@ -1,6 +1,7 @@
 // Runs a room through generated mishaps, and checks the rules against the simulated fans
 // themselves, not against what the driver believes about them.
 
+import fans { Power }
 import ./room { Room, new_fans }
 
 type FanNumber = Int where 0 <= it < 4
@@ -8,6 +9,7 @@ type ZoneNumber = Int where 0 <= it < 3
 type Degrees = Int where 18 <= it <= 32
 type Wear = Int where 0 <= it <= 40
 type Seconds = Int where 0 <= it <= 600
+type Minutes = Int where 1 <= it <= 60
 
 type Mishap =
   | heat(ZoneNumber, Degrees)
@@ -18,6 +20,8 @@ type Mishap =
   | wear(FanNumber, Wear)
   | clog(FanNumber)
   | reset_counter(FanNumber)
+  | hold(FanNumber, Power, Minutes)
+  | release(FanNumber)
 
 const map: List<List<Size>> = [[0, 1], [1, 2], [2, 3, 0]]
 
@@ -31,6 +35,8 @@ fn suffer(edit room: Room, mishap: Mishap) {
     :wear(fan, wear) => room.rig.fans[fan].wear = F64(wear)
     :clog(fan) => room.rig.fans[fan].clog = 0.6
     :reset_counter(fan) => room.rig.fans[fan].counter = 0
+    :hold(fan, power, minutes) => room.driver.hold(fan, power, minutes)
+    :release(fan) => room.driver.release(fan)
   }
 }
 
