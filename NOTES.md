@@ -151,7 +151,8 @@
 - A held fan isn't calibrated. A calibration that's under way is cut short, and one that's due waits
   until the fan has been back in service for two minutes.
 - A held fan isn't sped up or checked for a partner's calibration. That partner is only spared if its
-  zones have enough air with the held fan as it is.
+  zones have enough air with the held fan as it is. A fan that's held within 7 steps of its stalling
+  power, or below its `safe_power` if that isn't known, doesn't count as another working one (rule 3).
 
 ### The visit plan
 - A plan lists all that the report does. It adds each bearing or filter that, at its measured pace,

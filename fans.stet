@@ -122,6 +122,8 @@ pub type Driver {
       and trial.calibration.keeps_to(@fans[trial.fan].stall_power())
       and not @fans[trial.fan].stalls.is_between_kicks()
   }
+  // A held fan isn't calibrated.
+  claim if @trial is some(trial) { @fans[trial.fan].hold is none }
   claim every pub method { identical(@zones, old @zones) }
   // Only the caller can lower or erase a measured stalling power.
   claim every method except [restore, record_repair, start_over] { @keeps_stalls(old @fans) }
@@ -195,6 +197,10 @@ pub fn Driver.tick(edit self, now: Duration, readings: [Reading?]) uses Board {
     if @may_rest(fan, readings, now) { power < 255 }
   }
 
+  // A hold lasts for just its time, and its fan only gets less than its power between kicks.
+  claim @has_counted_down(old @fans, now - (old @last_tick else now))
+  claim every fan, power in @powers { @fans[fan].gets_its_hold(power) }
+
   // Each fan's counter is read once, into its entry in `counts`. That and the clock extend the
   // history that `rpm` is claimed to agree with.
   claim Board.read_pulses.calls.map(call => Int(call.args.fan)) == range_list(0, @fans.size)
@@ -258,6 +264,25 @@ spec fn Driver.keeps_stalls(self, before: [Fan]) -> Bool {
     and every index, fan in before { keeps_stall(fan.profile, @profile(index)) }
 }
 
+// A hold's time runs from its first tick, and it ends at the first tick that uses that up. No tick
+// makes a hold, or changes its power.
+spec fn Driver.has_counted_down(self, before: [Fan], elapsed: Duration) -> Bool {
+  @fans.size == before.size
+    and every index, fan in before { is_counted_down(fan.hold, @fans[index].hold, elapsed) }
+}
+
+spec fn is_counted_down(before: Hold?, after: Hold?, elapsed: Duration) -> Bool {
+  was = before else return after is none
+  left = if was.has_begun and elapsed > 0s { was.left - elapsed } else { was.left }
+  hold = after else return left <= 0s
+  left > 0s and hold.left == left and hold.has_begun and hold.power == was.power
+}
+
+spec fn Driver.keeps_holds(self, before: [Fan], except: Size?) -> Bool {
+  @fans.size == before.size
+    and every index, fan in before { except == index or @fans[index].hold == fan.hold }
+}
+
 // Only the end of a fan's own calibration starts its history afresh.
 spec fn Driver.has_counted(
   self,
@@ -286,7 +311,8 @@ spec fn Driver.has_watched(self, fan: Size, before: Fan, power: Power, on_trial:
 
 // A fan keeps to its floor, and under calibration to a power that it's known to run on, unless
 // each of its zones has another fan that only its motor could be turning, and that's at or above
-// its own floor. One that has already stopped in service may go lower between kicks.
+// its own floor. One that has already stopped in service may go lower between kicks, and one that's
+// held may go as low as its hold.
 spec fn Driver.leaves_zones_cooled(self, fan: Size, power: Power) -> Bool {
   is_sure_to_run = power == 255 or (@fans[fan].is_working() and @fans[fan].has_run_on(power))
   is_safe = @fans[fan].may_have_in_service(power) and (@calibrating() != fan or is_sure_to_run)
@@ -337,6 +363,18 @@ pub fn Driver.calibrating(self) -> Size? { @trial?.fan }
 // Gives the fan this power from the next tick, for 1 to 60 minutes, in place of any hold that it
 // has. It still gets more if its zones can't do without that, or to keep it turning.
 pub fn Driver.hold(edit self, fan: Size, power: Power, minutes: Int) fails HoldError {
+  require fan < @fans.size
+  claim succeeds == (1 <= minutes <= 60)
+  claim if fails { identical(self, old self) }
+  claim if succeeds {
+    @fans[fan].hold is some(held)
+      and held.power == power
+      and held.left == minutes * 1m
+      and not held.has_begun
+  }
+
+  claim @keeps_holds(old @fans, except: fan)
+
   time = Minutes.of(minutes) else fail :bad_time(minutes)
   if @calibrating() == fan { @end_trial() }
   @fans[fan].begin_hold(Hold(power, time))
@@ -345,7 +383,12 @@ pub fn Driver.hold(edit self, fan: Size, power: Power, minutes: Int) fails HoldE
 pub fn Driver.is_held(self, fan: Size) -> Bool { @fans[fan].hold is not none }
 
 // Ends the fan's hold early, if it has one.
-pub fn Driver.release(edit self, fan: Size) { @fans[fan].release() }
+pub fn Driver.release(edit self, fan: Size) {
+  claim not @is_held(fan) and @keeps_holds(old @fans, except: fan)
+  claim if not old @is_held(fan) { identical(self, old self) }
+
+  @fans[fan].release()
+}
 
 // What's wrong now, and which parts would mend it.
 pub fn Driver.report(self) -> Report {
@@ -417,6 +460,7 @@ pub fn Driver.visit_plan(self, horizon_days: Size) -> VisitPlan {
 pub fn Driver.record_repair(edit self, fan: Size, repair: Repair) {
   // A filter has nothing to do with where a fan stalls.
   claim if repair is :new_filter { @keeps_stalls(old @fans) }
+  claim not @is_held(fan) and @keeps_holds(old @fans, except: fan)
 
   @start_over(fan, @fans[fan].after(repair))
 
@@ -434,6 +478,7 @@ fn Driver.start_over(edit self, index: Size, take fan: Fan) {
 
 fn Driver.observe_all(edit self, elapsed: Duration) {
   claim never allocates
+  claim @keeps_holds(old @fans, except: none)
   claim every fan, before in old @fans { @has_counted(fan, before, elapsed, old @calibrating()) }
   claim every fan, before in old @fans {
     @has_watched(fan, before, (old @powers)[fan], old @calibrating())
@@ -481,8 +526,9 @@ fn Driver.observe(edit self, fan: Size, elapsed: Duration) {
 fn Driver.decide(edit self, now: Duration, elapsed: Duration, readings: [Reading?]) {
   claim never allocates
   claim @only_forgets(old self)
+  claim @has_counted_down(old @fans, elapsed)
 
-  for edit fan in @fans { fan.count_down_hold(elapsed) }
+  @count_down_holds(elapsed)
   @read_temperatures(now, elapsed, readings)
   @share_top_speed()
   for index, fan in @fans {
@@ -491,6 +537,13 @@ fn Driver.decide(edit self, now: Duration, elapsed: Duration, readings: [Reading
 
   if @trial is none { @consider_calibrating() }
   @choose_powers()
+}
+
+fn Driver.count_down_holds(edit self, elapsed: Duration) {
+  claim @only_forgets(old self)
+  claim @has_counted_down(old @fans, elapsed)
+
+  for edit fan in @fans { fan.count_down_hold(elapsed) }
 }
 
 // After a repair or a calibration, a fan is on full power until it's seen to turn. That's no reason
@@ -600,13 +653,17 @@ fn Driver.can_spare(self, fan: Size) -> Bool {
   true
 }
 
-// Whether each of the fan's zones has another that only its motor could be turning.
+// Whether each of the fan's zones has another that only its motor could be turning, and that no
+// hold might stop.
 fn Driver.has_driven_partners(self, fan: Size) -> Bool {
   claim if result {
     every zone in @zones {
       if cools(fan, zone) {
         zone.links.any(
-          link => link.fan != fan and link.fan < @fans.size and @fans[link.fan].is_surely_working()
+          link => link.fan != fan
+            and link.fan < @fans.size
+            and @fans[link.fan].is_surely_working()
+            and not @fans[link.fan].is_held_below_floor()
         )
       }
     }
@@ -614,7 +671,12 @@ fn Driver.has_driven_partners(self, fan: Size) -> Bool {
 
   for zone in @zones {
     if not zone.links.any(link => link.fan == fan) { continue }
-    if not zone.links.any(link => link.fan != fan and @fans[link.fan].is_driven()) { return false }
+    has_another = zone.links.any(
+      link => link.fan != fan
+        and @fans[link.fan].is_driven()
+        and not @fans[link.fan].is_held_below_floor()
+    )
+    if not has_another { return false }
   }
 
   true
@@ -634,6 +696,7 @@ fn Driver.speed_up_partners(edit self, fan: Size) {
 }
 
 fn Driver.choose_powers(edit self) {
+  claim every fan, power in @powers { @fans[fan].gets_its_hold(power) }
   claim @kicks_stalled_fans()
   claim every fan, power in @powers { @is_rested(fan, power) }
   claim @only_forgets(old self)
@@ -705,6 +768,7 @@ fn Driver.plan_cooling(edit self) {
   claim @gives_full_cooling()
   claim every fan, power in @powers { @fans[fan].may_have_in_service(power) }
   claim every fan, power in @powers { @fans[fan].is_kicked_if_stalled(power) }
+  claim every fan, power in @powers { @fans[fan].gets_its_hold(power) }
   claim every fan, power in @powers { @is_rested(fan, power) }
 
   @plan.solve(@zones)

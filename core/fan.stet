@@ -170,7 +170,7 @@ pub fn Fan.check_motor(edit self) {
 // The least power that calibration may give it.
 pub fn Fan.stall_power(self) -> Power { @profile.stall else 0 }
 
-// The least power that it may have outside calibration, unless it has stopped.
+// The least power that it may have outside calibration, unless it has stopped or is held.
 pub fn Fan.floor(self) -> Power {
   claim if @profile.stall is some(stall) {
     result > stall or result == full_power
@@ -388,6 +388,8 @@ fn Fan.held_power(self) -> Power? {
   if would_stall or @is_hold_in_doubt { max(power, @idle_power()) } else { power }
 }
 
+pub fn Fan.is_held_below_floor(self) -> Bool { @held_power() is some(power) and power < @floor() }
+
 // What it can do for its zones while it turns.
 pub fn Fan.offer(self) -> Offer {
   if @held_power() is some(power) {
@@ -410,7 +412,7 @@ fn Fan.counted_effort(self, power: Power) -> Permille {
 
 // The power for a share of its top speed. A fan that isn't known to be turning is kicked.
 pub fn Fan.power_for(self, effort: Permille) -> Power {
-  claim @may_have_in_service(result) and @is_kicked_if_stalled(result)
+  claim @may_have_in_service(result) and @is_kicked_if_stalled(result) and @gets_its_hold(result)
   claim if @is_between_kicks() and @stall_power() < 255 { result < 255 }
 
   if @is_resting() { return max(min(@floor(), resting_power), @stall_power()) }
@@ -464,7 +466,17 @@ pub fn Fan.is_resting(self) -> Bool {
 }
 
 pub spec fn Fan.may_have_in_service(self, power: Power) -> Bool {
-  power >= @floor() or (@is_between_kicks() and power >= @stall_power())
+  power >= @floor() or @may_be_held_at(power) or (@is_between_kicks() and power >= @stall_power())
+}
+
+// A hold may take a fan below its floor, but never down to a measured stalling power.
+spec fn Fan.may_be_held_at(self, power: Power) -> Bool {
+  hold = @hold else return false
+  @is_held_below_floor() and power >= hold.power > (@profile.stall else -1)
+}
+
+pub spec fn Fan.gets_its_hold(self, power: Power) -> Bool {
+  power >= (@hold?.power else 0) or @is_between_kicks()
 }
 
 // Full power is only let up between kicks, which `observe` claims is for one window at a time.

@@ -341,6 +341,19 @@ test "a hold ends a partner's calibration that was counting on the fan" {
   expect room.air() > 4.0 / 13.0 - 0.01
 }
 
+test "so does one that might stop the fan, even where no air is needed" {
+  var room = racks_with(new_fans(2), [rated, rated])
+  room.degrees[0] = 20
+  while room.driver.calibrating() is none { room.wait(1s) }
+  first = room.driver.calibrating() else panic("a calibration has begun")
+  while room.driver.rpm(first) != 0 { room.wait(1s) }
+  room.driver.hold(1 - first, 0, 10)
+  for _ in 0..600 {
+    room.wait(1s)
+    expect room.driver.calibrating() is none and room.rig.fans.any(fan => fan.rpm >= 100.0)
+  }
+}
+
 test "a slow held fan is neither sped up nor checked for a calibration that has just begun" {
   var room = warm_racks(3)
   room.driver.restore(1, room.driver.profile(1))
