@@ -29,6 +29,7 @@
 15. A hold never outlasts its time, even if nobody releases it.
 
 ## Other rules
+"Holds" says where a held fan differs from these.
 - A zone's only working fan never gets less power from calibration than cooling would give it. It
   learns only the upper part of its curve, and keeps above the `safe_power` from its data sheet,
   which is full power if none is given.
