@@ -55,6 +55,14 @@ pub fn racks_with(take simulated: List<Fan>, models: [Model] = []) -> Room {
   room
 }
 
+pub const rated_f120 = Model { ..f120, rated_rpm: 4000 }
+
+// The same, with each a `rated_f120`.
+pub fn rated_racks(take simulated: List<Fan>) -> Room {
+  models = List.filled(simulated.size, rated_f120)
+  racks_with(simulated, models)
+}
+
 // The visit plan of two sound fans there.
 pub const quiet_plan = """
   Visit: not needed

@@ -2,7 +2,7 @@
 
 import fans { Driver, Link, Reading, Repair, Zone }
 import fans/simulator { Fan, Rig }
-import ./room { Room, day, f120, new_fans, quiet_plan, racks_with, run_until }
+import ./room { Room, day, f120, new_fans, quiet_plan, racks_with, rated_racks, run_until }
 
 const seized_plan = """
   Visit: soon
@@ -165,4 +165,49 @@ test "a lone fan is no spare even in a cool zone, and no air is too little even 
   room.rig.fans[0].is_seized = true
   run_until(edit room, room.now + 1m)
   expect room.outlook() == ["Visit: now", "zone 0 (racks) is short of air (has 0%)"]
+}
+
+test "a sensor that misses a reading now and then doesn't hide the heat" {
+  (degrees, urgency, state) = each(
+    (45, "now", "is overheating (needs 100%, has 100%)"),
+    (30, "soon", "has no spare fan (needs 61%, has 100%)"),
+  )
+
+  period = each(540, 60)
+  var room = rated_racks(new_fans(2))
+  run_until(edit room, 3h)
+  for second in 0..12 * 3600 {
+    room.degrees[0] = if second % period == 0 { none } else { degrees }
+    room.step(1s)
+  }
+
+  expect room.plan() == """
+    Visit: {urgency}
+    Zones:
+      zone 0 (racks) {state}
+    Bring:
+      1 x sensor
+    Because:
+      zone 0 (racks) keeps losing its temperature
+    """
+}
+
+test "a short loss of temperature neither breaks a hot spell nor adds to it" {
+  (spells, spell, loss, urgency, state) = each(
+    (2, 4m, 5m, "not needed", "has a spare fan (needs 15%, has 100%)"),
+    (2, 9m, 11m, "not needed", "has a spare fan (needs 15%, has 100%)"),
+    (3, 9m, 5m, "now", "is overheating (needs 100%, has 100%)"),
+  )
+
+  var room = rated_racks(new_fans(2))
+  run_until(edit room, 3h)
+  room.hold(45_000, spell)
+  for _ in 1..spells {
+    room.degrees[0] = none
+    run_until(edit room, room.now + loss)
+    room.hold(45_000, spell)
+  }
+
+  room.hold(24_000, 1h)
+  expect room.outlook() == ["Visit: {urgency}", "zone 0 (racks) {state}"]
 }
