@@ -174,7 +174,9 @@
   hour, and a gap of over an hour between ticks doesn't count.
 - A zone's peak is the highest temperature that it has held or exceeded for ten minutes in a row, in
   the last day. A shorter spell never counts. One of twenty minutes always does, and is forgotten 24
-  to 25 hours later. A tick without a temperature breaks a spell.
+  to 25 hours later. A loss of temperature that's shorter than ten minutes doesn't break a spell, and
+  its time doesn't count toward one. A loss of ten minutes or more breaks it. The time since the last
+  tick is lost if this tick has no temperature, or if it ends a loss and is ten minutes late.
 - A restart forgets the peak, and so does a repair that's recorded for one of the zone's fans.
 - A zone *needs* the air that its peak calls for. It *has* what its fans could give at full power, by
   weight, as sharing counts them. But a fan counts for nothing while a new one is on the list, and
