@@ -1,6 +1,6 @@
 // A driver wired to simulated fans, for the other tests.
 
-import fans { Board, Driver, Fault, Link, Model, Profile, Reading, Rpm, Zone }
+import fans { Board, Driver, Fault, Link, Model, Part, Profile, Reading, Rpm, Zone }
 import json
 import fans/simulator { Fan, Rig }
 
@@ -139,3 +139,6 @@ pub fn Room.powers(self) -> List<Int> { @rig.fans.map(fan => fan.power) }
 pub fn Room.plan(self, horizon_days: Size = 42) -> Text { "{@driver.visit_plan(horizon_days)}" }
 
 pub fn Room.faults(self) -> List<Fault> { @driver.report().findings.map(it => it.fault) }
+
+// The parts that the report lists, suspects included.
+pub fn Room.listed(self) -> List<Part> { @faults().map(fault => fault.part) }
