@@ -1,6 +1,7 @@
 // Fans that hold one speed over their lowest or highest powers.
 
 import fans { Part, Power }
+import fans/simulator { Fan }
 import ./room { Room, day, new_fans, rated_racks, week }
 
 // A room whose board keeps each fan's power between two limits.
@@ -60,4 +61,35 @@ test "so does one with another least power" {
   expect dusty.parts_with(0, 0.6) == [:filter]
   for wear in 1..=6 { expect limited.parts_with(wear, 0.0).is_empty() }
   for wear in [9, 10, 15, 20] { expect limited.parts_with(wear, 0.0) == [:bearing] }
+}
+
+type Least = Int where 0 <= it <= 90
+type Most = Int where 200 <= it <= 255
+type Degrees = Int where 22 <= it <= 28
+type Slight = Int where 1 <= it <= 4
+type Worn = Int where 10 <= it <= 25
+
+test "wherever its speed levels off, a fan orders what's wrong with it and no more" (
+  least: Least,
+  most: Most,
+  is_alone: Bool,
+  slows_when_clogged: Bool,
+  begins_dusty: Bool,
+  degrees: Degrees,
+  slight: Slight,
+  worn: Worn,
+) {
+  set_time_limit(120s)
+  fan = Fan { slows_when_clogged, clog: if begins_dusty { 0.3 } else { 0.0 } }
+  room = rated_racks(List.filled(if is_alone { 1 } else { 2 }, fan))
+  var limited = Limited { room: Room { ..room, degrees: [degrees] }, least, most }
+  limited.run(1h)
+  limited.room.driver.record_repair(0, :new_filter)
+  expect limited.parts_with(0, 0.0).is_empty()
+
+  var dusty = copy limited
+  expect dusty.parts_with(0, 0.1).is_empty()
+  expect dusty.parts_with(0, 0.6) == [:filter]
+  expect limited.parts_with(slight, 0.0).is_empty()
+  expect limited.parts_with(worn, 0.0) == [:bearing]
 }
