@@ -111,6 +111,8 @@
   by a further 4%, and stays on the list until the fan can be measured lower.
 - Wear is taken to cost half as much again at top speed. A bearing that's badly worn and doesn't do
   that can put a filter on the list too, as a suspect.
+- Where a fan holds one speed over its lowest or highest powers, those points of its curve play no
+  part in diagnosis. With a least power of up to 90, it gets the same parts as any other fan.
 - A curve whose ends are both within 60 rpm of the first curve's shows no fault.
 - Below what its last calibration measured, a fan that's slower than its curve gets more power within
   a few minutes, up to that of the lowest measured point. A surplus is given up slowly, and up to 3

@@ -129,20 +129,33 @@ fn is_well_above(rpm: Rpm, other: Rpm) -> Bool {
 }
 
 // Some fans hold one speed over their lowest or highest powers, where the speed says nothing about
-// the power. Returns the ends of the highest run of points over which the speed keeps rising.
+// the power. Returns the ends of the highest run of points that's clear of those.
 fn rising_part(curve: Curve) -> (Point, Point)? {
   lowest = try curve.lowest_point()
+  least_rise = curve.top_rpm() / 64
   var top: Point = top_point
-  while top > lowest and not rises_after(curve, top - 1) { top -= 1 }
+  while top > lowest and rise_after(curve, top - 1) <= least_rise { top -= 1 }
   var bottom = top
-  while bottom > lowest and rises_after(curve, bottom - 1) { bottom -= 1 }
+  while bottom > lowest and rise_after(curve, bottom - 1) > least_rise { bottom -= 1 }
+
+  // A flat usually ends between two points, so the run's end is still on it. If no other point is,
+  // that shows in how little the speed rises there.
+  if top - bottom >= 2 {
+    (first, second) = (rise_after(curve, bottom), rise_after(curve, bottom + 1))
+    (last, before_last) = (rise_after(curve, top - 1), rise_after(curve, top - 2))
+    if bottom > lowest or first < second - max(second / 8, rpm_per_pulse) { bottom += 1 }
+
+    // Any curve is least steep at the top, and a heavy rotor's seems even less so.
+    if top < top_point or last < before_last - max(before_last / 3, rpm_per_pulse) { top -= 1 }
+  }
+
   if bottom < top { (bottom, top) } else { none }
 }
 
-fn rises_after(curve: Curve, point: Point) -> Bool {
+fn rise_after(curve: Curve, point: Point) -> Int {
   require point < top_point
 
-  Int(curve.rpm[point + 1]) - Int(curve.rpm[point]) > curve.top_rpm() / 64
+  Int(curve.rpm[point + 1]) - Int(curve.rpm[point])
 }
 
 fn compare(first: Curve, bottom: Point, top: Point, point: Point, rpm: u16) -> Comparison {

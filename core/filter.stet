@@ -59,8 +59,8 @@ pub fn behind_clean_filter(
   }
 
   var clean = first
-  for point in overlap.bottom..=overlap.top {
-    clean.rpm[point] = u16(rpm_with_air(first, overlap, point, change.air))
+  for edit rpm in clean.rpm {
+    if rpm > first.draft_limit() { rpm = u16(rpm_with_air(first, overlap, rpm, change.air)) }
   }
 
   clean
@@ -88,15 +88,16 @@ fn wear_in_noise(before: Curve, after: Curve, overlap: Overlap) -> F64 {
   change_between(before, noisy, overlap).wear - change_between(before, after, overlap).wear
 }
 
-// The speed at a point if the air cost this much more. No filter halves or doubles it.
-fn rpm_with_air(curve: Curve, overlap: Overlap, point: Point, air: F64) -> Rpm {
-  var low: Rpm = curve.rpm[point] / 2
-  var high: Rpm = min(2 * Int(curve.rpm[point]), 65_535)
+// What a speed would become if the air cost this much more. No filter halves or doubles it.
+fn rpm_with_air(curve: Curve, overlap: Overlap, rpm: Rpm, air: F64) -> Rpm {
+  given = power_for(curve, overlap, rpm)
+  var low: Rpm = rpm / 2
+  var high: Rpm = min(2 * rpm, 65_535)
   while low < high {
     middle = (low + high) / 2
     speed = speed_of(middle, curve)
     power = power_for(curve, overlap, middle) + air * speed * speed
-    if power >= F64(power_of(point)) { high = middle } else { low = middle + 1 }
+    if power >= given { high = middle } else { low = middle + 1 }
   }
 
   low
