@@ -60,3 +60,44 @@ test "a new filter doesn't excuse the wear of a fan that was fitted behind a clo
   room.replace_bearing()
   room.keep_listing([], day)
 }
+
+// Returns a room that was first measured at 33 degrees, and is now at 24.
+fn after_a_warm_start(fan: Fan) -> Room {
+  var room = rated_racks([fan, Fan {}])
+  room.degrees[0] = 33
+  room.pass(8h)
+  room.degrees[0] = 24
+  room
+}
+
+test "a clog doesn't hide the wear of a fan that was first measured in a warm room" {
+  set_time_limit(240s)
+  var room = after_a_warm_start(Fan {})
+  room.rig.fans[0].wear = 20.0
+  room.pass(8 * day)
+  if each(false, true) { room.reboot() }
+  room.rig.fans[0].clog = 0.6
+  room.keep_listing([:bearing, :filter], 8 * day + 3 * week)
+  room.replace_bearing()
+  room.replace_filter()
+  room.keep_listing([], 8 * day)
+}
+
+test "but a new filter that gives such a fan its speed back clears both suspects" {
+  set_time_limit(120s)
+  var room = after_a_warm_start(Fan { slows_when_clogged: true })
+  room.rig.fans[0].clog = 0.6
+  room.pass(8 * day)
+  room.replace_filter()
+  room.pass(1h)
+  room.keep_listing([], 8 * day)
+}
+
+test "and a sound fan orders nothing when a long heat ends" {
+  set_time_limit(240s)
+  var room = rated_racks(new_fans(2))
+  room.degrees[0] = each(33, 36)
+  room.keep_listing([], 4 * week)
+  room.degrees[0] = 24
+  room.keep_listing([], 3 * week)
+}
