@@ -142,11 +142,13 @@ fn rising_part(curve: Curve) -> (Point, Point)? {
   // that shows in how little the speed rises there.
   if top - bottom >= 2 {
     (first, second) = (rise_after(curve, bottom), rise_after(curve, bottom + 1))
-    (last, before_last) = (rise_after(curve, top - 1), rise_after(curve, top - 2))
-    if bottom > lowest or first < second - max(second / 8, rpm_per_pulse) { bottom += 1 }
 
-    // Any curve is least steep at the top, and a heavy rotor's seems even less so.
-    if top < top_point or last < before_last - max(before_last / 3, rpm_per_pulse) { top -= 1 }
+    // Any curve is least steep at the top. A heavy rotor can read high just below it, which adds to
+    // the rise before.
+    last = rise_after(curve, top - 1)
+    usual = min(rise_after(curve, top - 2), rise_after(curve, max(top - 3, bottom)))
+    if bottom > lowest or first < second - max(second / 8, rpm_per_pulse) { bottom += 1 }
+    if top < top_point or last < usual - max(usual / 3, rpm_per_pulse) { top -= 1 }
   }
 
   if bottom < top { (bottom, top) } else { none }

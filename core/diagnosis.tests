@@ -54,6 +54,14 @@ test "a fan that holds its speed at both ends isn't blamed for noise there" {
   expect diagnose(flat, noisy, 0, sound) == sound
 }
 
+test "a heavy rotor that reads high just below its top speed isn't taken to level off there" {
+  heavy = Curve {
+    rpm: [0, 0, 0, 0, 0, 0, 4005, 4687, 5317, 5910, 6465, 7005, 7507, 7995, 8550, 8895],
+  }
+
+  expect overlap_of(heavy, heavy)?.top == top_point
+}
+
 test "a fan whose curve hasn't changed is sound" (curve: Curve) {
   if curve.top_rpm() > 0 { expect diagnose(curve, curve, 0, sound) == sound }
 }
