@@ -1,8 +1,10 @@
 // A worn bearing stays on the list, whatever becomes of its filter.
 
-import fans { Part }
+import fans { Model, Part, Profile }
+import json
 import fans/simulator { Fan }
-import ./room { Room, day, new_fans, rated_f120, rated_racks, run_until, week }
+import ./makes { Make }
+import ./room { Room, day, f120, new_fans, racks_with, rated_f120, rated_racks, run_until, week }
 
 fn Room.pass(edit self, time: Duration) { run_until(edit self, @now + time) }
 
@@ -100,4 +102,156 @@ test "and a sound fan orders nothing when a long heat ends" {
   room.keep_listing([], 4 * week)
   room.degrees[0] = 24
   room.keep_listing([], 3 * week)
+}
+
+// The fans are measured again, after a restart.
+fn Room.listed_at(edit self, degrees: Int, model: Model = rated_f120) -> List<Part> {
+  @degrees[0] = degrees
+  @restart(List.filled(@rig.fans.size, model))
+  @run(2h)
+  @listed()
+}
+
+type Degrees = Int where 22 <= it <= 40
+type Wear = Int where 12 <= it <= 35
+type Dust = Int where 5 <= it <= 80
+type Event = gather_dust(Dust) | replace_filter | nothing
+
+// The simulated fan is the judge. It may be first measured in any heat, and behind a clogged
+// filter.
+test "once a fan has been measured low, no dust or new filter takes its worn bearing off the list" (
+  make: Make,
+  slows_when_clogged: Bool,
+  is_alone: Bool,
+  is_fitted_behind_clog: Bool,
+  first_degrees: Degrees,
+  wears_before_low: Bool,
+  wear: Wear,
+  wear_degrees: Degrees,
+  events: [(Event, Degrees); 4],
+) {
+  set_time_limit(120s)
+  model = Model { ..f120, min_rpm: make.min_rpm, pulses_per_turn: make.pulses_per_turn }
+  fan = Fan { ..make.in_still_air(), slows_when_clogged }
+  var room = racks_with(List.filled(if is_alone { 1 } else { 2 }, fan), [model, model])
+  if is_fitted_behind_clog {
+    _ = room.listed_at(22, model)
+    room.rig.fans[0].clog = 0.6
+    expect room.listed_at(22, model).has(:filter)
+    room.driver.record_repair(0, :new_fan)
+  }
+
+  _ = room.listed_at(first_degrees, model)
+  if wears_before_low { room.rig.fans[0].wear = F64(wear) }
+  var was_listed = room.listed_at(22, model).has(:bearing)
+  room.rig.fans[0].wear = F64(wear)
+  if room.listed_at(wear_degrees, model).has(:bearing) { was_listed = true }
+  if not was_listed { return }
+
+  for (event, degrees) in events {
+    match event {
+      :gather_dust(dust) => room.rig.fans[0].clog = max(room.rig.fans[0].clog, F64(dust) / 100.0)
+      :replace_filter => room.replace_filter()
+      :nothing => {}
+    }
+
+    // A worn fan that keeps stalling is to be replaced whole, bearing and all.
+    parts = room.listed_at(degrees, model)
+    expect parts.has(:bearing) or parts.has(:fan)
+    expect room.driver.profile(0).condition.bearing is not :sound
+  }
+
+  // README.md says that noise can order a sound part for a heavy rotor whose first curve is short.
+  if make.lag > 15 and first_degrees > 22 { return }
+  room.replace_bearing()
+  room.replace_filter()
+  expect room.listed_at(22, model).is_empty()
+}
+
+// A generated run found this. The first curve is too short to allow for the new filter.
+test "nor does it matter if that measurement was only just low enough" {
+  model = Model { ..f120, min_rpm: 50 }
+  fan = Fan { top_rpm: 2211.0, lag_seconds: 1.0, friction: 23.0, sticking: 32.2 }
+  var room = racks_with([fan], [model])
+  _ = room.listed_at(22, model)
+  room.rig.fans[0].clog = 0.6
+  _ = room.listed_at(22, model)
+  room.driver.record_repair(0, :new_fan)
+  _ = room.listed_at(28, model)
+  room.rig.fans[0].wear = 12.0
+  expect room.listed_at(22, model) == [:bearing, :filter]
+  room.replace_filter()
+  expect room.listed_at(22, model) == [:bearing]
+  room.replace_bearing()
+  room.replace_filter()
+  expect room.listed_at(22, model).is_empty()
+  room.rig.fans[0].wear = 12.0
+  expect room.listed_at(22, model) == [:bearing]
+}
+
+test "dust that gives a worn fan its top speed back doesn't clear it while the room stays hot" {
+  var room = rated_racks(new_fans(2))
+  _ = room.listed_at(24)
+  room.rig.fans[0].wear = 20.0
+  expect room.listed_at(40) == [:bearing, :filter]
+  room.rig.fans[0].clog = 0.5
+  expect room.listed_at(40) == [:bearing, :filter]
+}
+
+test "later change is judged from the first low measurement, whatever had cancelled out by then" {
+  var room = rated_racks(new_fans(each(1, 2)))
+  _ = room.listed_at(each(33, 40))
+  room.rig.fans[0].wear = 20.0
+  room.rig.fans[0].clog = each(0.0, 0.3, 0.45, 0.6, 0.8)
+  _ = room.listed_at(22)
+  room.rig.fans[0].wear = 32.0
+  _ = room.listed_at(22)
+  expect room.faults().has(:worn)
+}
+
+test "a new bearing isn't judged by a first curve that has the old one's wear in it" {
+  var room = rated_racks(new_fans(each(1, 2)))
+  _ = room.listed_at(33)
+  room.rig.fans[0].wear = 20.0
+  expect room.listed_at(22) == [:bearing, :filter]
+  room.rig.fans[0].wear = 0.0
+
+  // A drag that passes by itself is just like a new bearing that nobody records.
+  if each(true, false) { room.driver.record_repair(0, :new_bearing) }
+  expect room.listed_at(22).is_empty()
+  room.rig.fans[0].wear = 10.0
+  expect room.listed_at(22) == [:bearing]
+}
+
+// The last version saved these of a worn fan, less their forecasts.
+const saved_after_warm_start = """
+  \{"stall":56,"start":81,"first_start":81,"is_start_from_rest":true,
+  "curve":\{"rpm":[0,0,0,0,525,941,1308,1635,1942,2227,2493,2745,2985,3210,3435,3645]},
+  "measured":\{"rpm":[0,0,0,0,525,941,1308,1635,1942,2227,2493,2745,2985,3210,3435,3645]},
+  "first_curve":\{"rpm":[0,0,0,0,0,0,0,0,0,0,0,0,0,3585,3795,3997]},
+  "condition":\{"bearing":"suspect","filter":"suspect"}}
+  """
+
+const saved_behind_clog = """
+  \{"curve":\{"rpm":[0,0,0,0,0,0,866,1263,1631,1976,2298,2606,2902,3180,3453,3712]},
+  "measured":\{"rpm":[0,0,0,0,0,0,866,1263,1631,1976,2298,2606,2902,3180,3453,3712]},
+  "condition":\{"bearing":"suspect","filter":"faulty"},"explained_rpm":4605}
+  """
+
+test "a profile that was saved earlier keeps its worn bearing too" {
+  (saved, wear) = each((saved_after_warm_start, 20.0), (saved_behind_clog, 40.0))
+  var room = rated_racks([Fan { wear, clog: 0.6 }, Fan {}])
+  room.driver.restore(0, json.decode<Profile>(saved))
+  expect room.listed() == [:bearing, :filter]
+  degrees = each(24, 40)
+  for _ in 0..2 {
+    expect room.listed_at(degrees) == [:bearing, :filter]
+    room.replace_filter()
+    expect room.listed_at(degrees) == [:bearing]
+    room.rig.fans[0].clog = 0.6
+  }
+
+  room.replace_bearing()
+  room.replace_filter()
+  expect room.listed_at(24).is_empty()
 }
