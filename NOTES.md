@@ -1,9 +1,7 @@
 # Notes
 
 ## Open questions
-- **Should a hold ever win over rules 1, 2, 5 or 6?** The ticket says that a held fan gets its power,
-  from 0 to 255, and names none of them. For now they win, as "Holds" says below. So a hold can't keep
-  a fan stopped, and a held fan can speed up without warning while its filter is out.
+None.
 
 ## Rules that must always hold
 1. A zone whose temperature is missing or stale has all its fans at full power.
@@ -26,7 +24,10 @@
 12. A zone is never said to have a spare fan unless it has enough air whichever one fan it loses.
 13. A fan that hasn't changed is never forecast to need a part, whatever the horizon.
 14. A visit plan never leaves out a part that the report lists, or counts one twice.
-15. A hold never outlasts its time, even if nobody releases it.
+15. A hold never outlasts its time, even if nobody releases it. Nor does it win over rules 1, 2, 5
+    or 6.
+16. Once a fan has been measured low enough to tell wear from dust, neither dust nor a new filter takes
+    its worn bearing off the list. README.md gives the limits of this.
 
 ## Other rules
 "Holds" says where a held fan differs from these.
@@ -39,8 +40,15 @@
   counts as clean until a new one is recorded.
 - A repair has made no difference if the fan's top speed is within 2% of its last one, or its curve
   has changed by less than half of what counts as a clog. After a new bearing, only the curve counts.
-- A new filter only clears a suspected bearing if the fan gets its speed back, or can be measured
-  low enough to tell.
+- Later change is judged from the first measurement that gets low enough to tell wear from dust, even
+  if parts are listed at that time. Those stay listed until they're replaced. But two suspects are
+  both cleared if either repair gives the fan its speed back, or if its drag is measured to have gone.
+  After a new bearing, the next measurement that gets low enough takes that one's place.
+- A new filter only clears a suspected bearing if the fan gets back to within 3% of its sound speed
+  (4% if it has never been measured low), or can be measured low enough to tell. A fan that was fitted
+  behind a clogged filter has no sound speed until it has had a clean one.
+- In a fan that has been measured low, a listed bearing is otherwise only cleared by a new one, or by
+  a measurement of under 6 steps of wear, allowing for noise. Regaining its top speed isn't enough.
 - A rotor's lag may be up to 30 seconds. Rules 7 and 8 aren't kept for a heavier one.
 - A starting power that was saved without `is_start_from_rest` may be that of a fan that was still
   moving. `restore` drops one that's within 20 steps of the stalling power, and any blame that it put

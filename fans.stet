@@ -11,7 +11,9 @@ import ./core/hold { Hold, Minutes, most_minutes }
 import ./core/model { full_power }
 import ./core/outlook { has_enough, outlook_of }
 import ./core/peak { Peak }
-import ./core/profile { keeps_stall, within_rating, without_drafts, without_false_starts }
+import ./core/profile {
+  first_rpm, keeps_stall, take_low_curve, within_rating, without_drafts, without_false_starts,
+}
 import ./core/report { fault_of, faults_of }
 import ./core/sensor { Sensor }
 import ./core/sharing { Offer, Plan }
@@ -353,7 +355,11 @@ pub fn Driver.profile(self, fan: Size) -> Profile { @fans[fan].profile }
 pub fn Driver.restore(edit self, fan: Size, saved: Profile) {
   claim if saved.stall is some(stall) and stall > 0 { @profile(fan).stall == stall }
 
-  trusted = within_rating(without_drafts(without_false_starts(saved)), @fans[fan].model.rated_rpm)
+  var trusted =
+    within_rating(without_drafts(without_false_starts(saved)), @fans[fan].model.rated_rpm)
+
+  // An older version left a faulty fan with its short first curve.
+  take_low_curve(edit trusted)
   @start_over(fan, @fans[fan].with_profile(trusted))
 }
 
@@ -601,8 +607,8 @@ fn Driver.share_top_speed(edit self) {
   trial = @trial else return
 
   // A tachometer that has since begun to count noise mustn't make the others look dead.
-  first_rpm = @fans[trial.fan].profile.first_curve.top_rpm()
-  top_rpm = if first_rpm > 0 { first_rpm } else { trial.calibration.curve.top_rpm() }
+  own_rpm = first_rpm(@fans[trial.fan].profile)
+  top_rpm = if own_rpm > 0 { own_rpm } else { trial.calibration.curve.top_rpm() }
   for index in 0..@fans.size {
     if @fans[index].model == @fans[trial.fan].model { @fans[index].compare_with(top_rpm) }
   }

@@ -25,6 +25,15 @@ pub data Condition { bearing: Verdict = :sound, filter: Verdict = :sound }
 
 pub fn Condition.has_fault(self) -> Bool { @bearing is :faulty or @filter is :faulty }
 
+// Each part's worse verdict.
+pub fn worse_of(one: Condition, other: Condition) -> Condition {
+  Condition { bearing: worse(one.bearing, other.bearing), filter: worse(one.filter, other.filter) }
+}
+
+fn worse(one: Verdict, other: Verdict) -> Verdict {
+  if one is :sound or other is :faulty { other } else { one }
+}
+
 // One point of the new curve, set against the first one.
 pub data Comparison { extra_power: F64, speed: F64, air_load: F64 }
 
@@ -41,7 +50,7 @@ pub data Overlap {
 
 // `start_rise` is how much the starting power has gone up, which only friction can cause.
 // `explained_rpm` is the top speed that the faults in `before` account for, or 0 if that isn't
-// known. The first curve is empty for a fan that has never been measured while sound.
+// known. The first curve is empty for a fan that has none to be judged by yet.
 pub fn diagnose(
   first: Curve,
   latest: Curve,

@@ -106,7 +106,8 @@ pub spec fn Fan.is_surely_working(self) -> Bool { @is_working() and @is_too_fast
 // NOTES.md puts this at more than 30 rpm above a ninth of its top speed, or else of its model's.
 // Whatever has been measured, a rated fan's top speed may be a quarter above its rating.
 spec fn Fan.is_too_fast_for_a_draft(self) -> Bool {
-  own_rpm = max(@profile.curve.rpm[15], @profile.first_curve.rpm[15])
+  first_rpm = if @profile.sound_rpm > 0 { @profile.sound_rpm } else { @profile.first_curve.rpm[15] }
+  own_rpm = max(@profile.curve.rpm[15], first_rpm)
   top_rpm = if own_rpm > 0 { own_rpm } else { @model_top_rpm }
   @speed is some(rpm)
     and (rpm - 30) * 9 > top_rpm

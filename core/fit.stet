@@ -66,6 +66,11 @@ pub fn fit_between(first: Curve, latest: Curve) -> Fit? {
   }
 }
 
+// The most wear that noise leaves room for, in steps of power.
+pub fn most_wear(first: Curve, latest: Curve) -> F64? {
+  fit_between(first, latest).map(fit => fit.wear + 2.0 * fit.wear_noise)
+}
+
 fn sample_at(point: Point, first: Curve, latest: Curve, overlap: Overlap) -> Sample {
   rpm: Rpm = latest.rpm[point]
   speed = speed_of(rpm, first)

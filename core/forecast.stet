@@ -5,7 +5,7 @@ import ./aging { Aging, Countdown }
 import ./diagnosis { Condition, can_tell_apart }
 import ./fit { projected }
 import ./model { full_power }
-import ./profile { Profile, condition_of }
+import ./profile { Profile, awaits_measuring, condition_of }
 import ./trend { hours_per_day }
 
 // A longer span makes up for more noise, but may reach back to before the change began. A starting
@@ -73,7 +73,7 @@ fn conditions_after(days: Int, profile: Profile, paces: Paces) -> [Condition; 2]
   aging = profile.aging
   since = F64(days) + F64(aging.curve_hours_ago) / F64(hours_per_day)
   whole = condition_after(since, Profile { ..profile, measured: aging.curve, clean_rpm: 0 }, paces)
-  is_repaired = profile.has_new_bearing or profile.replaced_filter is not none
+  is_repaired = awaits_measuring(profile)
   if is_repaired or can_tell_apart(profile.first_curve, profile.measured) { return [whole, whole] }
   [whole, condition_after(F64(days), profile, paces)]
 }

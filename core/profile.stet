@@ -4,9 +4,11 @@ import json { Json }
 import ./aging { Aging }
 import ./calibration { Calibration }
 import ./curve { Curve, continued, draft_limit_at, draft_limit_if_rated, power_of, top_only }
-import ./diagnosis { Condition, Verdict, can_tell_apart, diagnose, is_well_below }
+import ./diagnosis {
+  Condition, Verdict, can_tell_apart, diagnose, is_well_below, overlap_of, worse_of,
+}
 import ./filter { behind_clean_filter, has_same_filter, is_still_clean, wear_between }
-import ./fit { fit_between }
+import ./fit { fit_between, most_wear }
 import ./forecast { filter_countdown }
 import ./model { Power, PulsesPerTurn, Rpm }
 import ./zone { Permille, whole }
@@ -21,6 +23,13 @@ const false_start_steps = 20
 // A curve that has moved by this many steps of power has changed by more than noise.
 const moved_steps = 3
 
+// Dust can move a measurement of wear by a step or two. So this many steps keep a bearing listed,
+// and it takes this many fewer to show that its wear has gone.
+const clear_wear_steps = 6.0
+
+// Wear that counts as a fault costs more than this percentage of a fan's top speed.
+const least_worn_percent = 3
+
 // In a slower fan with one pulse a turn, noise can move the day that a part is listed by weeks.
 const least_rpm_to_forecast = 5000
 
@@ -30,8 +39,8 @@ pub data Profile {
   // The lowest power at which the fan starts from rest.
   start: Power? = none,
   curve: Curve = Curve {},
-  // How the fan was when it was first measured, and taken to be sound. A new filter replaces the
-  // first one's share in that curve.
+  // How the fan was when it was first measured, which later change is judged from. A new filter
+  // replaces the first one's share in that curve.
   first_start: Power? = none,
   first_curve: Curve = Curve {},
   condition: Condition = Condition {},
@@ -52,6 +61,10 @@ pub data Profile {
   has_had_clean_filter: Bool = false,
   // The last few weeks' measurements of its bearing and its filter, for forecasts.
   aging: Aging = Aging {},
+  // The faults that were already listed when `first_curve` was measured, and so don't show against
+  // it. With them goes the top speed that the fan had while it was sound, or 0 if that isn't known.
+  first_condition: Condition = Condition {},
+  sound_rpm: Rpm = 0,
 }
 
 pub Profile is Json { is_saved = true }
@@ -89,6 +102,8 @@ pub fn learn(edit profile: Profile, calibration: Calibration, pulses_per_turn: P
     profile.wear = wear_between(profile.first_curve, measured) else profile.wear
   }
 
+  review_first_condition(edit profile)
+
   // Once the stall is found, any lower points of the old curve may be ones where the fan now stops.
   is_whole = calibration.stall is not none
   profile.curve = if is_whole { measured } else { continued(measured, profile.curve) }
@@ -103,6 +118,7 @@ pub fn learn(edit profile: Profile, calibration: Calibration, pulses_per_turn: P
   profile.condition = condition_of(profile)
   profile.explained_rpm = explained_rpm(profile, measured)
   if is_sound(profile) { complete_first_curve(edit profile, measured) }
+  take_low_curve(edit profile)
 
   if pulses_per_turn == 1 and best_rpm(profile) < least_rpm_to_forecast { return }
   profile.aging.note(
@@ -114,15 +130,74 @@ pub fn learn(edit profile: Profile, calibration: Calibration, pulses_per_turn: P
   )
 }
 
-// The first sweep may have been cut short. A fan that's still sound can supply the rest. If it has
-// a new filter, and that sweep is too short ever to be redrawn, it supplies all of it.
+// The first sweep may have been cut short. A fan that's still sound can supply the rest. If that
+// sweep is too short to tell wear from dust, the fan supplies all of it after a new filter, or if
+// it has sped up. Moved down to meet the old points, the new ones would hide later wear.
 fn complete_first_curve(edit profile: Profile, measured: Curve) {
-  if profile.clean_rpm == 0 {
+  has_gained = measured.top_rpm() > profile.first_curve.top_rpm() and is_low(measured)
+  if is_too_short(profile.first_curve, measured) and (profile.clean_rpm > 0 or has_gained) {
+    start_from(edit profile, measured, Condition {}, 0)
+  } else if profile.clean_rpm == 0 {
     profile.first_curve = continued(profile.first_curve, measured)
-  } else if not can_tell_apart(profile.first_curve, profile.first_curve) {
-    profile.first_curve = measured
-    profile.clean_rpm = 0
   }
+}
+
+// A fan with a part on the list is judged from the first measurement that's low enough to tell wear
+// from dust, if its first curve isn't. What's listed by then stays listed.
+pub fn take_low_curve(edit profile: Profile) {
+  if is_sound(profile) or awaits_measuring(profile) { return }
+  (first, measured) = (profile.first_curve, profile.measured)
+  if is_low(measured) and is_too_short(first, measured) {
+    start_from(edit profile, measured, profile.condition, speed_when_sound(profile))
+  } else if profile.clean_rpm == 0 and overlap_of(first, measured)?.is_unchanged == true {
+    // It hasn't changed since, so it can supply the rest as a sound fan does.
+    profile.first_curve = continued(first, measured)
+  }
+}
+
+// Later change is judged from this curve.
+fn start_from(edit profile: Profile, curve: Curve, condition: Condition, sound_rpm: Rpm) {
+  profile.first_curve = curve
+  profile.first_condition = condition
+  profile.sound_rpm = sound_rpm
+  profile.clean_rpm = 0
+  profile.wear = 0
+}
+
+// Whether a curve goes low enough to tell wear from dust.
+fn is_low(curve: Curve) -> Bool { can_tell_apart(curve, curve) }
+
+// A first curve that's only just low enough no longer is once the fan has slowed.
+fn is_too_short(first: Curve, measured: Curve) -> Bool {
+  goes_lower = is_low(measured) and (measured.lowest_point() else 0) < (first.lowest_point() else 0)
+  not is_low(first) or (goes_lower and not can_tell_apart(first, measured))
+}
+
+// Whether it has been repaired since it was last measured.
+pub fn awaits_measuring(profile: Profile) -> Bool {
+  profile.has_new_bearing or profile.replaced_filter is not none
+}
+
+fn review_first_condition(edit profile: Profile) {
+  // The drag that slowed the fan may have passed, or nobody recorded its new bearing.
+  has_eased = profile.first_condition.bearing is not :sound
+    and has_speed_back(profile, profile.measured)
+    and most_wear(profile.first_curve, profile.measured) is some(wear)
+    and wear <= -clear_wear_steps
+  if has_eased { drop_first_curve(edit profile) }
+
+  if profile.first_condition == Condition {} { profile.sound_rpm = 0 }
+}
+
+// Any wear in a faulty fan's first curve would hide as much in its next bearing. That leaves the
+// earlier top speed to judge a listed filter by. A clean one needn't match that speed.
+fn drop_first_curve(edit profile: Profile) {
+  is_clean = (profile.replaced_filter else profile.condition.filter) is :sound
+  profile.first_curve = top_only(if is_clean { 0 } else { profile.sound_rpm })
+  profile.first_condition = Condition {}
+  profile.sound_rpm = 0
+  profile.wear = 0
+  profile.condition.bearing = :sound
 }
 
 // Takes the first measurement after any repairs. A new filter is clean, unless it changed nothing.
@@ -134,13 +209,36 @@ fn note_repairs(edit profile: Profile, measured: Curve) {
     if must_differ and has_same_filter(last_measured(profile), measured, has_new_bearing) {
       profile.condition.filter = verdict
     } else {
+      if has_speed_back(profile, measured) { clear_suspected_bearing(edit profile) }
       profile.clean_rpm = measured.top_rpm()
       profile.has_had_clean_filter = true
     }
-  } else if has_new_bearing and profile.clean_rpm > 0 and profile.condition.filter is :sound {
+  }
+
+  if has_new_bearing and profile.clean_rpm > 0 and profile.condition.filter is :sound {
     // That speed was measured with the old bearing.
     profile.clean_rpm = measured.top_rpm()
   }
+}
+
+// The fan's top speed while it had no faults, or 0 if that isn't known.
+fn speed_when_sound(profile: Profile) -> Rpm {
+  if profile.first_condition == Condition {} {
+    profile.first_curve.top_rpm()
+  } else {
+    profile.sound_rpm
+  }
+}
+
+fn has_speed_back(profile: Profile, measured: Curve) -> Bool {
+  sound_rpm = speed_when_sound(profile)
+  least = (100 - least_worn_percent) * max(sound_rpm, profile.clean_rpm)
+  sound_rpm > 0 and 100 * measured.top_rpm() > least
+}
+
+fn clear_suspected_bearing(edit profile: Profile) {
+  if profile.condition.bearing is :suspect { profile.condition.bearing = :sound }
+  if profile.first_condition.bearing is :suspect { profile.first_condition.bearing = :sound }
 }
 
 // Allows for a new filter, as soon as enough has been measured to keep the wear apart from it.
@@ -149,6 +247,7 @@ fn redraw_first_curve(edit profile: Profile) {
   clean =
     behind_clean_filter(profile.first_curve, profile.measured, profile.clean_rpm, profile.wear)
   profile.first_curve = clean else return
+  profile.first_condition.filter = :sound
   profile.clean_rpm = 0
 }
 
@@ -166,10 +265,27 @@ pub fn condition_of(profile: Profile) -> Condition {
   // Heavy wear can take a fan below its first curve, where diagnosis takes some of it for dust.
   if profile.has_had_clean_filter and is_still_clean(sound, latest) { condition.filter = :sound }
 
-  // A new filter only clears a suspected bearing by giving the fan its speed back.
-  is_still_slow = profile.clean_rpm > 0 and is_well_below(latest.top_rpm(), first.top_rpm())
-  if is_still_slow and condition.bearing is :sound { condition.bearing = before.bearing }
-  condition
+  // A bearing stays listed until it's shown to be sound. With no telling, so does its filter.
+  if condition.bearing is :sound and before.bearing is not :sound {
+    if most_wear(sound, latest) is some(wear) {
+      if wear >= clear_wear_steps { condition.bearing = before.bearing }
+    } else if may_hide_wear(profile) {
+      condition = worse_of(condition, before)
+    }
+  }
+
+  // Faults that are in the first curve can't show against it. A new filter has ended the old one's.
+  var earlier = profile.first_condition
+  if profile.clean_rpm > 0 { earlier.filter = :sound }
+  worse_of(condition, earlier)
+}
+
+// Dust can give a worn fan its top speed back. So a fan that has been measured low has to be again
+// before its bearing is cleared. Any other stays suspect if a new filter may have left it slow.
+fn may_hide_wear(profile: Profile) -> Bool {
+  sound_rpm = profile.first_curve.top_rpm()
+  is_slow = sound_rpm == 0 or is_well_below(profile.measured.top_rpm(), sound_rpm)
+  is_low(profile.first_curve) or (profile.clean_rpm > 0 and is_slow)
 }
 
 // This stays put while the faults can't be told apart, so that a slow change still adds up.
@@ -215,10 +331,13 @@ fn start_rise(profile: Profile) -> Int {
   if profile.start is some(now) and profile.first_start is some(then) { now - then } else { 0 }
 }
 
-// The higher of the fan's first and latest top speeds, or 0 if it has never been measured.
-pub fn best_rpm(profile: Profile) -> Rpm {
-  max(profile.first_curve.top_rpm(), profile.curve.top_rpm())
+// The fan's first top speed, or 0 if it has none.
+pub fn first_rpm(profile: Profile) -> Rpm {
+  if profile.sound_rpm > 0 { profile.sound_rpm } else { profile.first_curve.top_rpm() }
 }
+
+// The higher of the fan's first and latest top speeds, or 0 if it has never been measured.
+pub fn best_rpm(profile: Profile) -> Rpm { max(first_rpm(profile), profile.curve.top_rpm()) }
 
 // Only its motor can turn the fan faster than this. A draft doesn't weaken as the fan wears.
 pub fn draft_limit(profile: Profile) -> Rpm { draft_limit_at(best_rpm(profile)) }
@@ -290,23 +409,12 @@ pub fn within_rating(saved: Profile, rated_rpm: Rpm?) -> Profile {
 pub fn repaired(profile: Profile, repair: Repair) -> Profile {
   condition = profile.condition
   match repair {
-    // While its filter is clogged, the new fan gets no first curve to be judged by.
+    // A new fan doesn't come with a filter.
     :new_fan => Profile {
       condition: Condition { filter: if condition.filter is :faulty { :faulty } else { :sound } },
       aging: Aging { countdown: filter_countdown(profile) },
     }
-    :new_bearing => Profile {
-      curve: profile.first_curve,
-      first_curve: profile.first_curve,
-      condition: Condition { ..condition, bearing: :sound },
-      measured: last_measured(profile),
-      has_new_bearing: true,
-      replaced_filter: profile.replaced_filter,
-      clean_rpm: profile.clean_rpm,
-      wear: 0,
-      has_had_clean_filter: profile.has_had_clean_filter,
-      aging: profile.aging.with_new_bearing(),
-    }
+    :new_bearing => with_new_bearing(profile)
     :new_filter => Profile {
       ..profile,
       condition: Condition { ..condition, filter: :sound },
@@ -315,6 +423,26 @@ pub fn repaired(profile: Profile, repair: Repair) -> Profile {
       aging: profile.aging.with_new_filter(),
     }
   }
+}
+
+fn with_new_bearing(before: Profile) -> Profile {
+  var profile = Profile {
+    curve: before.first_curve,
+    first_curve: before.first_curve,
+    condition: Condition { ..before.condition, bearing: :sound },
+    measured: last_measured(before),
+    has_new_bearing: true,
+    replaced_filter: before.replaced_filter,
+    clean_rpm: before.clean_rpm,
+    wear: 0,
+    has_had_clean_filter: before.has_had_clean_filter,
+    aging: before.aging.with_new_bearing(),
+    first_condition: before.first_condition,
+    sound_rpm: before.sound_rpm,
+  }
+
+  if profile.first_condition != Condition {} { drop_first_curve(edit profile) }
+  profile
 }
 
 pub fn is_sound(profile: Profile) -> Bool { profile.condition == Condition {} }
@@ -330,7 +458,6 @@ pub fn strength(profile: Profile) -> Permille {
   if is_sound(profile) { return whole }
 
   most = if profile.condition.filter is :faulty { clogged_strength } else { whole }
-  first_rpm = profile.first_curve.top_rpm()
-  rpm = profile.curve.top_rpm()
-  if rpm < first_rpm { most * rpm / first_rpm } else { most }
+  (rpm, first) = (profile.curve.top_rpm(), first_rpm(profile))
+  if rpm < first { most * rpm / first } else { most }
 }
