@@ -28,6 +28,7 @@ None.
     or 6.
 16. Once a fan has been measured low enough to tell wear from dust, neither dust nor a new filter takes
     its worn bearing off the list. README.md gives the limits of this.
+17. Restarts an hour or more apart never make a fan lose its turn at calibration for good.
 
 ## Other rules
 "Holds" says where a held fan differs from these.
@@ -108,6 +109,9 @@ None.
 - A fan is calibrated after two minutes of steady turning from start-up or a repair, and then weekly.
   If a calibration is cut short, or the fan stalls or strays from its curve, the next comes 30
   minutes after the last, or 6 hours if the fan can't be spared.
+- Of the fans that are due, one that has been repaired goes first, and then the one whose last turn
+  was longest ago. That order survives a restart. The others wait up to three minutes for such a fan
+  to start. A calibration that a restart cuts off isn't a turn, unless it was the first of its run.
 - A calibration that has held one power for an hour, without the speed settling, is cut short.
 - A stop during calibration only counts as the stalling power once single steps have found it, and
   the fan has restarted without a kick. If calibration is cut short in between, the fan idles above it.

@@ -110,8 +110,9 @@ pub type Driver {
   powers: List<Power>,
   last_tick: Duration? = none,
   trial: Trial? = none,
-  // Each tick asks one fan whether it's due for calibration, and they take turns.
+  // Each tick asks one fan whether it's due for calibration.
   next_candidate: Size = 0,
+  has_had_trial: Bool = false,
 }
   claim @counts.size == @fans.size == @powers.size and @sensors.size == @zones.size == @peaks.size
   claim @plan.has_sizes(@fans.size, @zones.size)
@@ -619,13 +620,42 @@ fn Driver.consider_calibrating(edit self) {
   claim if old @trial is none and @trial is some(trial) { not trial.was_below_idle }
 
   if @fans.is_empty() { return }
-  fan = @next_candidate
-  @next_candidate = (fan + 1) % @fans.size
-  if @fans[fan].is_due(@can_spare(fan)) {
-    calibration = Calibration(@fans[fan].stall_power(), @fans[fan].profile.start)
-    @trial = Trial { fan, calibration }
-    @check_partners(fan)
+  candidate = @next_candidate
+  @next_candidate = (candidate + 1) % @fans.size
+  if not @fans[candidate].is_due(@can_spare(candidate)) { return }
+  fan = @first_in_line(candidate)
+  if not @fans[fan].is_due(@can_spare(fan)) { return }
+
+  // A calibration that a restart cuts off doesn't count as a turn, so that fan begins the next run.
+  // But one that has had a whole run does, or a fan that never finishes would hold up the rest.
+  if not replace(edit @has_had_trial, true) { @count_turn(fan) }
+  calibration = Calibration(@fans[fan].stall_power(), @fans[fan].profile.start)
+  @trial = Trial { fan, calibration }
+  @check_partners(fan)
+}
+
+// The candidate gives way to whichever fan has waited longest, if that's due or is about to be.
+fn Driver.first_in_line(self, candidate: Size) -> Size {
+  proved require candidate < @fans.size
+  claim result < @fans.size
+
+  var first = candidate
+  for index, fan in @fans {
+    is_waiting = fan.is_due(false) or fan.is_starting()
+    if is_waiting and fan.profile.turn < @fans[first].profile.turn { first = index }
   }
+
+  first
+}
+
+// Only a made-up profile could bring the numbers to their end.
+fn Driver.count_turn(edit self, fan: Size) {
+  proved require fan < @fans.size
+  claim @has_same_histories(old @fans)
+
+  var latest: u32 = 0
+  for other in @fans { latest = max(latest, other.profile.turn) }
+  @fans[fan].note_turn(latest.saturating_add(1))
 }
 
 // A partner that only the air is turning would cut each calibration short, so it's found out now.
@@ -741,6 +771,7 @@ fn Driver.end_trial(edit self) {
 
   trial = @trial.take() else return
   @fans[trial.fan].end_calibration(trial.calibration, trial.was_below_idle)
+  @count_turn(trial.fan)
 }
 
 spec fn Driver.is_at_full_power(self, zone: Zone) -> Bool {

@@ -65,6 +65,9 @@ pub data Profile {
   // it. With them goes the top speed that the fan had while it was sound, or 0 if that isn't known.
   first_condition: Condition = Condition {},
   sound_rpm: Rpm = 0,
+  // The number of its last turn at calibration, among all the driver's fans. The lowest goes next,
+  // and a repair puts it back to 0.
+  turn: u32 = 0,
 }
 
 pub Profile is Json { is_saved = true }
@@ -349,6 +352,7 @@ pub fn unmeasured(profile: Profile) -> Profile {
   Profile {
     ..repaired(profile, :new_fan),
     stall: if profile.stall == 0 { none } else { profile.stall },
+    turn: profile.turn,
   }
 }
 
@@ -421,6 +425,7 @@ pub fn repaired(profile: Profile, repair: Repair) -> Profile {
       explained_rpm: 0,
       replaced_filter: profile.replaced_filter else condition.filter,
       aging: profile.aging.with_new_filter(),
+      turn: 0,
     }
   }
 }
@@ -439,6 +444,7 @@ fn with_new_bearing(before: Profile) -> Profile {
     aging: before.aging.with_new_bearing(),
     first_condition: before.first_condition,
     sound_rpm: before.sound_rpm,
+    turn: 0,
   }
 
   if profile.first_condition != Condition {} { drop_first_curve(edit profile) }
