@@ -628,7 +628,7 @@ fn Driver.consider_calibrating(edit self) {
 
   // A calibration that a restart cuts off doesn't count as a turn, so that fan begins the next run.
   // But one that has had a whole run does, or a fan that never finishes would hold up the rest.
-  if not replace(edit @has_had_trial, true) { @count_turn(fan) }
+  if not replace(edit @has_had_trial, true) { @fans[fan].note_turn(@next_turn()) }
   calibration = Calibration(@fans[fan].stall_power(), @fans[fan].profile.start)
   @trial = Trial { fan, calibration }
   @check_partners(fan)
@@ -649,13 +649,10 @@ fn Driver.first_in_line(self, candidate: Size) -> Size {
 }
 
 // Only a made-up profile could bring the numbers to their end.
-fn Driver.count_turn(edit self, fan: Size) {
-  proved require fan < @fans.size
-  claim @has_same_histories(old @fans)
-
+fn Driver.next_turn(self) -> u32 {
   var latest: u32 = 0
-  for other in @fans { latest = max(latest, other.profile.turn) }
-  @fans[fan].note_turn(latest.saturating_add(1))
+  for fan in @fans { latest = max(latest, fan.profile.turn) }
+  latest.saturating_add(1)
 }
 
 // A partner that only the air is turning would cut each calibration short, so it's found out now.
@@ -770,8 +767,8 @@ fn Driver.end_trial(edit self) {
   claim @only_forgets(old self)
 
   trial = @trial.take() else return
+  @fans[trial.fan].note_turn(@next_turn())
   @fans[trial.fan].end_calibration(trial.calibration, trial.was_below_idle)
-  @count_turn(trial.fan)
 }
 
 spec fn Driver.is_at_full_power(self, zone: Zone) -> Bool {
