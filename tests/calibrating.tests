@@ -206,6 +206,20 @@ test "a sound fan that's heavy or slow isn't calibrated over and over" {
   expect calibrations_in(edit room, 24h) == 1
 }
 
+// A generated run found this. The lowest point of its curve is where it has almost stuck.
+test "nor is one that idles just above a bend in its curve" {
+  fan = Fan {
+    top_rpm: 2000.0,
+    lag_seconds: 1.0,
+    friction: 23.0,
+    sticking: 33.4,
+    pulses_per_turn: 1,
+  }
+
+  var room = pair_of(fan, 50)
+  expect calibrations_in(edit room, 24h) == 1
+}
+
 type Degrees = Int where 20 <= it <= 28
 
 test "any sound fan's curve is true, and it's then left alone at any load" (
