@@ -85,6 +85,9 @@ pub fn Watch.has_drifted(self) -> Bool { @strays >= strays_to_doubt }
 fn Minute.strays_from(self, curve: Curve, fastest_draft: Rpm) -> Bool {
   if not curve.covers(@least_power) { return false }
   tolerance = max(curve.top_rpm() / 40, 2 * rpm_per_pulse)
-  fastest = max(curve.rpm_at(@most_power) + tolerance, fastest_draft)
+
+  // A curve bends sharply where the fan is about to stick, so a line up from there runs too low.
+  expected = max(curve.rpm_at(@most_power), curve.above(fastest_draft).rpm_at(@most_power))
+  fastest = max(expected + tolerance, fastest_draft)
   @rpm < curve.rpm_at(@least_power) - tolerance or @rpm > fastest
 }
