@@ -1,6 +1,6 @@
 import fans { Driver, Link, Model, Reading, Zone }
 import fans/simulator { Fan }
-import ./room { Room, model, new_fans }
+import ./room { Room, model, new_fans, racks_with, rated_f120, rated_racks, run_until }
 
 // Two zones that share their middle fan.
 fn overlapping() -> Room {
@@ -45,6 +45,22 @@ test "speeds stay right while the counters wrap again and again" {
   }
 }
 
+test "a speed stays right while a 32-bit counter wraps" {
+  first_count: u32 = 4_294_960_000
+  fan = Fan { counter_bits: 32, counter: first_count }
+  wide = Model { ..rated_f120, counter_bits: 32 }
+  var room = racks_with([fan, fan], [wide, wide])
+  room.degrees[0] = 35
+  run_until(edit room, 29s)
+  expect room.rig.fans[0].counter > first_count
+  while room.now < 2m {
+    room.step(1s)
+    expect room.driver.rpm(0) is some(rpm) and (rpm - 4000).abs() <= 15
+  }
+
+  expect room.rig.fans[0].counter < first_count
+}
+
 test "after a long pause, or a clock that goes back, speeds are unknown and fans run hard" {
   var room = overlapping()
   room.step(each(10m, -5s))
@@ -62,6 +78,22 @@ test "a map with a mistake is refused" {
     0,
     0,
   )
+}
+
+test "a refused map's error says what the mistake is" {
+  (links, message): (List<Link>, Str) = each(
+    ([], "zone 1 has no fans"),
+    ([Link { fan: 2 }], "zone 1 lists fan 2, which doesn't exist"),
+    ([Link { fan: 0 }, Link { fan: 0 }], "zone 1 lists fan 0 twice"),
+  )
+
+  racks = Zone { name: "racks", links: [Link { fan: 0 }, Link { fan: 1 }] }
+  var printed = ""
+  _ = Driver([rated_f120, rated_f120], [racks, Zone { name: "radio", links }]) catch e {
+    printed = "{e}"
+  }
+
+  expect printed == message
 }
 
 test "the narrowest counter sets the longest tick" {

@@ -1,6 +1,6 @@
 // Fans that a technician holds at a chosen power.
 
-import fans { Model, Power, Repair }
+import fans { HoldError, Model, Power, Repair }
 import fans/simulator { Fan }
 import ./room { Room, calibrated, f120, new_fans, racks_with, run_with_nothing_to_bring }
 
@@ -84,6 +84,10 @@ test "a time outside 1 to 60 minutes is refused, and changes nothing" {
   room.expect_back_in_service()
 }
 
+test "a refused hold's error says which times are allowed" {
+  expect "{HoldError.bad_time(61)}" == "a hold lasts from 1 to 60 minutes, not 61"
+}
+
 test "several fans may be held, each for its own time" {
   var room = warm_racks()
   room.driver.hold(0, 60, 5)
@@ -115,6 +119,17 @@ test "so does any repair, and it releases no other fan" {
   room.driver.record_repair(1, each(Repair.all))
   expect not room.driver.is_held(1)
   room.expect_held(200, 30m)
+}
+
+test "restoring a profile releases its fan, and no other" {
+  var room = warm_racks()
+  room.driver.hold(0, 60, 30)
+  room.driver.hold(1, 200, 30)
+  room.wait(1m)
+  room.driver.restore(0, room.driver.profile(0))
+  expect not room.driver.is_held(0) and room.driver.is_held(1)
+  room.wait(1m)
+  expect room.powers() == [43, 200]
 }
 
 test "a restart forgets all holds" {

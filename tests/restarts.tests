@@ -1,6 +1,6 @@
 import fans { Condition, Profile }
 import json
-import ./room { Room, calibrated, new_fans }
+import ./room { Room, calibrated, new_fans, rated_racks, run_until }
 
 test "wear is still found after a restart, from the saved profiles" {
   var before = calibrated([[0, 1]], new_fans(2))
@@ -12,6 +12,17 @@ test "wear is still found after a restart, from the saved profiles" {
   expect room.driver.profile(1) == before.driver.profile(1)
   room.run(30m)
   expect room.faults() == [:worn]
+}
+
+test "a lower stalling power that's restored stands until the fan is measured again" {
+  var room = rated_racks(new_fans(2))
+  run_until(edit room, 2h)
+  expect room.driver.profile(0).stall == 35
+  room.driver.restore(0, Profile { ..room.driver.profile(0), stall: 30 })
+  expect room.driver.profile(0).stall == 30
+  run_until(edit room, 3h)
+  expect room.driver.profile(0).stall == 35
+  expect "{room.driver.report()}" == "Nothing to bring."
 }
 
 test "a profile reads back the same" (profile: Profile) {

@@ -1,8 +1,10 @@
 // What a visit plan says of each zone, and how soon it wants the visit.
 
-import fans { Driver, Link, Reading, Repair, Zone }
+import fans { Driver, Link, Model, Reading, Repair, Zone }
 import fans/simulator { Fan, Rig }
-import ./room { Room, day, f120, new_fans, quiet_plan, racks_with, rated_racks, run_until }
+import ./room {
+  Room, day, f120, new_fans, quiet_plan, racks_with, rated_f120, rated_racks, run_until,
+}
 
 const seized_plan = """
   Visit: soon
@@ -210,4 +212,47 @@ test "a short loss of temperature neither breaks a hot spell nor adds to it" {
 
   room.hold(24_000, 1h)
   expect room.outlook() == ["Visit: {urgency}", "zone 0 (racks) {state}"]
+}
+
+test "fans of different models are counted apart" {
+  f80 = Model { ..rated_f120, name: "F80" }
+  var room = racks_with(new_fans(4), [rated_f120, f80, rated_f120, f80])
+  run_until(edit room, 2h)
+  for fan in 0..3 { room.rig.fans[fan].is_seized = true }
+  run_until(edit room, room.now + 1m)
+  expect room.plan() == """
+    Visit: soon
+    Zones:
+      zone 0 (racks) has no spare fan (needs 15%, has 25%)
+    Bring:
+      2 x fan (F120)
+      1 x fan (F80)
+    Because:
+      fan 0 (F120) doesn't turn when kicked, or gives no pulses
+      fan 1 (F80) doesn't turn when kicked, or gives no pulses
+      fan 2 (F120) doesn't turn when kicked, or gives no pulses
+    """
+}
+
+test "a fan in no zone idles through full cooling, and replacing it is routine" {
+  zone = Zone { name: "racks", links: [Link { fan: 0 }, Link { fan: 1 }] }
+  driver = Driver(List.filled(3, rated_f120), [zone])
+  var room = Room { driver, rig: Rig { fans: new_fans(3) }, zones: [zone], degrees: [24] }
+  run_until(edit room, 2h)
+  room.degrees[0] = none
+  room.step(1s)
+  expect room.powers() == [255, 255, 43]
+
+  room.degrees[0] = 24
+  room.rig.fans[2].is_seized = true
+  run_until(edit room, room.now + 1m)
+  expect room.plan() == """
+    Visit: routine
+    Zones:
+      zone 0 (racks) has a spare fan (needs 15%, has 100%)
+    Bring:
+      1 x fan (F120)
+    Because:
+      fan 2 (F120) doesn't turn when kicked, or gives no pulses
+    """
 }
