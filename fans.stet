@@ -11,9 +11,7 @@ import ./core/hold { Hold, Minutes, most_minutes }
 import ./core/model { full_power }
 import ./core/outlook { has_enough, outlook_of }
 import ./core/peak { Peak }
-import ./core/profile {
-  first_rpm, keeps_stall, take_low_curve, within_rating, without_drafts, without_false_starts,
-}
+import ./core/profile { first_rpm, keeps_stall }
 import ./core/report { fault_of, faults_of }
 import ./core/sensor { Sensor }
 import ./core/sharing { Offer, Plan }
@@ -356,12 +354,7 @@ pub fn Driver.profile(self, fan: Size) -> Profile { @fans[fan].profile }
 pub fn Driver.restore(edit self, fan: Size, saved: Profile) {
   claim if saved.stall is some(stall) and stall > 0 { @profile(fan).stall == stall }
 
-  var trusted =
-    within_rating(without_drafts(without_false_starts(saved)), @fans[fan].model.rated_rpm)
-
-  // An older version left a faulty fan with its short first curve.
-  take_low_curve(edit trusted)
-  @start_over(fan, @fans[fan].with_profile(trusted))
+  @start_over(fan, @fans[fan].restored_from(saved))
 }
 
 // The fan that's being calibrated, if any.

@@ -6,6 +6,7 @@ must not panic
 import ./calibration { Calibration, Motion }
 import ./curve { Curve, draft_limit_at, draft_limit_if_rated, power_of, top_only }
 import ./hold { Hold }
+import ./mending { mended }
 import ./model { Model, Power, Rpm, full_power, rpm_per_pulse }
 import ./motor { Motor }
 import ./profile {
@@ -81,10 +82,14 @@ pub fn Fan.new(take model: Model) -> Fan {
 }
 
 // Starts afresh with this profile, and with what's known of its model.
-pub fn Fan.with_profile(self, profile: Profile) -> Fan {
+fn Fan.with_profile(self, profile: Profile) -> Fan {
   claim result.motor.is_in_doubt
 
   Fan { model: @model, model_top_rpm: @model_top_rpm, profile }
+}
+
+pub fn Fan.restored_from(self, saved: Profile) -> Fan {
+  @with_profile(mended(saved, @model.rated_rpm))
 }
 
 pub fn Fan.after(self, repair: Repair) -> Fan {
