@@ -11,7 +11,7 @@ import ./core/hold { Hold, Minutes, most_minutes }
 import ./core/model { full_power }
 import ./core/outlook { has_enough, outlook_of }
 import ./core/peak { Peak }
-import ./core/profile { first_rpm, keeps_stall }
+import ./core/profile { earliest_top_rpm, keeps_stall }
 import ./core/report { fault_of, faults_of }
 import ./core/sensor { Sensor }
 import ./core/sharing { Offer, Plan }
@@ -601,7 +601,7 @@ fn Driver.share_top_speed(edit self) {
   trial = @trial else return
 
   // A tachometer that has since begun to count noise mustn't make the others look dead.
-  own_rpm = first_rpm(@fans[trial.fan].profile)
+  own_rpm = earliest_top_rpm(@fans[trial.fan].profile)
   top_rpm = if own_rpm > 0 { own_rpm } else { trial.calibration.curve.top_rpm() }
   for index in 0..@fans.size {
     if @fans[index].model == @fans[trial.fan].model { @fans[index].compare_with(top_rpm) }

@@ -10,8 +10,8 @@ import ./mending { mended }
 import ./model { Model, Power, Rpm, full_power, rpm_per_pulse }
 import ./motor { Motor }
 import ./profile {
-  Profile, Repair, best_rpm, draft_limit, full_rpm, is_sound, keeps_stall, last_measured, learn,
-  repaired, strength, unmeasured,
+  Profile, Repair, draft_limit, highest_top_rpm, is_sound, keeps_stall, last_measured, learn,
+  repaired, rpm_at_full_effort, strength, unmeasured,
 }
 import ./sharing { Offer }
 import ./stalls { Stalls }
@@ -150,7 +150,7 @@ fn Fan.outruns_draft(self) -> Bool { @speed is some(rpm) and rpm > @fastest_draf
 // Until it has been measured, another fan of its model can say how fast it should go. A rating
 // counts even afterward, so that nothing in a profile can make a draft pass for the motor.
 fn Fan.fastest_draft(self) -> Rpm {
-  top_rpm = if best_rpm(@profile) > 0 { best_rpm(@profile) } else { @model_top_rpm }
+  top_rpm = if highest_top_rpm(@profile) > 0 { highest_top_rpm(@profile) } else { @model_top_rpm }
   max(draft_limit_at(top_rpm), draft_limit_if_rated(@model.rated_rpm else 0))
 }
 
@@ -161,7 +161,7 @@ pub fn Fan.compare_with(edit self, top_rpm: Rpm) {
   claim @stall_power() == old @stall_power()
 
   @model_top_rpm = max(@model_top_rpm, top_rpm)
-  if 0 < best_rpm(@profile) <= draft_limit_at(top_rpm) {
+  if 0 < highest_top_rpm(@profile) <= draft_limit_at(top_rpm) {
     @profile = unmeasured(@profile)
     @since_calibration = routine_wait
   }
@@ -292,7 +292,7 @@ fn Fan.is_lagging(self, power: Power) -> Bool? {
   effort = @effort_at(power)
   if effort < least_telling_effort { return none }
 
-  own_rpm = full_rpm(@profile)
+  own_rpm = rpm_at_full_effort(@profile)
   top_rpm = if own_rpm > 0 { own_rpm } else { max(@model_top_rpm, @model.rated_rpm else 0) }
   6 * (@speed else 0) * whole < 5 * effort * top_rpm
 }
@@ -443,7 +443,7 @@ fn Fan.power_to_reach(self, effort: Permille) -> Power {
   by_curve = if @profile.curve.top_rpm() == 0 {
     (effort * full_power).ceil_div(whole)
   } else {
-    @profile.curve.power_for((effort * full_rpm(@profile)).ceil_div(whole))
+    @profile.curve.power_for((effort * rpm_at_full_effort(@profile)).ceil_div(whole))
   }
 
   @trim.added_to(by_curve)
@@ -506,6 +506,6 @@ pub spec fn Fan.is_between_kicks(self) -> Bool {
 fn Fan.effort_at(self, power: Power) -> Permille {
   by_curve = @trim.taken_from(power)
   if @profile.curve.top_rpm() == 0 { return by_curve * whole / full_power }
-  top_rpm = full_rpm(@profile)
+  top_rpm = rpm_at_full_effort(@profile)
   min(@profile.curve.rpm_at(by_curve), top_rpm) * whole / top_rpm
 }

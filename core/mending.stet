@@ -4,7 +4,7 @@
 import ./curve { draft_limit_if_rated }
 import ./diagnosis { Condition, diagnose }
 import ./model { Rpm }
-import ./profile { Profile, best_rpm, draft_limit, take_low_curve, unmeasured }
+import ./profile { Profile, draft_limit, highest_top_rpm, take_low_curve, unmeasured }
 
 // A fan that isn't at rest picks up within about this many steps of its stalling power.
 const false_start_steps = 20
@@ -67,5 +67,5 @@ fn within_rating(saved: Profile, rated_rpm: Rpm?) -> Profile {
     return Profile { ..unmeasured(saved), condition: Condition {} }
   }
 
-  if 0 < best_rpm(saved) <= limit { unmeasured(saved) } else { saved }
+  if 0 < highest_top_rpm(saved) <= limit { unmeasured(saved) } else { saved }
 }

@@ -120,7 +120,7 @@ pub fn learn(edit profile: Profile, calibration: Calibration, pulses_per_turn: P
   if is_sound(profile) { complete_first_curve(edit profile, measured) }
   take_low_curve(edit profile)
 
-  if pulses_per_turn == 1 and best_rpm(profile) < least_rpm_to_forecast { return }
+  if pulses_per_turn == 1 and highest_top_rpm(profile) < least_rpm_to_forecast { return }
   profile.aging.note(
     measured,
     calibration.start.map(_ => start_rise(profile)),
@@ -148,7 +148,7 @@ pub fn take_low_curve(edit profile: Profile) {
   if is_sound(profile) or awaits_measuring(profile) { return }
   (first, measured) = (profile.first_curve, profile.measured)
   if is_low(measured) and is_too_short(first, measured) {
-    start_from(edit profile, measured, profile.condition, speed_when_sound(profile))
+    start_from(edit profile, measured, profile.condition, known_sound_rpm(profile) else 0)
   } else if profile.clean_rpm == 0 and overlap_of(first, measured)?.is_unchanged == true {
     // It hasn't changed since, so it can supply the rest as a sound fan does.
     profile.first_curve = continued(first, measured)
@@ -221,19 +221,17 @@ fn note_repairs(edit profile: Profile, measured: Curve) {
   }
 }
 
-// The fan's top speed while it had no faults, or 0 if that isn't known.
-fn speed_when_sound(profile: Profile) -> Rpm {
-  if profile.first_condition == Condition {} {
-    profile.first_curve.top_rpm()
-  } else {
-    profile.sound_rpm
-  }
+// The fan's top speed while it had no faults. One that was fitted behind a clogged filter has none.
+fn known_sound_rpm(profile: Profile) -> Rpm? {
+  was_sound = profile.first_condition == Condition {}
+  rpm = if was_sound { profile.first_curve.top_rpm() } else { profile.sound_rpm }
+  if rpm > 0 { rpm } else { none }
 }
 
 fn has_speed_back(profile: Profile, measured: Curve) -> Bool {
-  sound_rpm = speed_when_sound(profile)
+  sound_rpm = known_sound_rpm(profile) else return false
   least = (100 - least_worn_percent) * max(sound_rpm, profile.clean_rpm)
-  sound_rpm > 0 and 100 * measured.top_rpm() > least
+  100 * measured.top_rpm() > least
 }
 
 fn clear_suspected_bearing(edit profile: Profile) {
@@ -331,16 +329,18 @@ fn start_rise(profile: Profile) -> Int {
   if profile.start is some(now) and profile.first_start is some(then) { now - then } else { 0 }
 }
 
-// The fan's first top speed, or 0 if it has none.
-pub fn first_rpm(profile: Profile) -> Rpm {
+// The oldest top speed that's on record, whether or not the fan was sound then, or 0 if none is.
+pub fn earliest_top_rpm(profile: Profile) -> Rpm {
   if profile.sound_rpm > 0 { profile.sound_rpm } else { profile.first_curve.top_rpm() }
 }
 
-// The higher of the fan's first and latest top speeds, or 0 if it has never been measured.
-pub fn best_rpm(profile: Profile) -> Rpm { max(first_rpm(profile), profile.curve.top_rpm()) }
+// The higher of the fan's earliest and latest top speeds, or 0 if it has never been measured.
+pub fn highest_top_rpm(profile: Profile) -> Rpm {
+  max(earliest_top_rpm(profile), profile.curve.top_rpm())
+}
 
 // Only its motor can turn the fan faster than this. A draft doesn't weaken as the fan wears.
-pub fn draft_limit(profile: Profile) -> Rpm { draft_limit_at(best_rpm(profile)) }
+pub fn draft_limit(profile: Profile) -> Rpm { draft_limit_at(highest_top_rpm(profile)) }
 
 // What's left of a profile that was measured while only a draft turned the fan.
 pub fn unmeasured(profile: Profile) -> Profile {
@@ -399,8 +399,8 @@ pub fn is_sound(profile: Profile) -> Bool { profile.condition == Condition {} }
 
 // The speed that gives all of its `strength`. Wear that's too slight to be a fault isn't counted
 // against that, so the fan has to make it up.
-pub fn full_rpm(profile: Profile) -> Rpm {
-  if is_sound(profile) { best_rpm(profile) } else { profile.curve.top_rpm() }
+pub fn rpm_at_full_effort(profile: Profile) -> Rpm {
+  if is_sound(profile) { highest_top_rpm(profile) } else { profile.curve.top_rpm() }
 }
 
 // The fan's air at full power, out of what it moved when it was sound.
@@ -408,6 +408,6 @@ pub fn strength(profile: Profile) -> Permille {
   if is_sound(profile) { return whole }
 
   most = if profile.condition.filter is :faulty { clogged_strength } else { whole }
-  (rpm, first) = (profile.curve.top_rpm(), first_rpm(profile))
-  if rpm < first { most * rpm / first } else { most }
+  (latest, earliest) = (profile.curve.top_rpm(), earliest_top_rpm(profile))
+  if latest < earliest { most * latest / earliest } else { most }
 }
