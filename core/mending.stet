@@ -1,10 +1,11 @@
 // Mends what older versions got wrong in a saved profile. A profile doesn't say which version wrote
 // it, so each mistake is known by the figures that it left.
 
+import ./baseline { complete_baseline }
 import ./curve { draft_limit_if_rated }
 import ./diagnosis { Condition, diagnose }
 import ./model { Rpm }
-import ./profile { Profile, draft_limit, highest_top_rpm, take_low_curve, unmeasured }
+import ./profile { Profile, awaits_measuring, draft_limit, highest_top_rpm, is_sound, unmeasured }
 
 // A fan that isn't at rest picks up within about this many steps of its stalling power.
 const false_start_steps = 20
@@ -13,7 +14,7 @@ pub fn mended(saved: Profile, rated_rpm: Rpm?) -> Profile {
   var profile = within_rating(without_drafts(without_false_starts(saved)), rated_rpm)
 
   // An older version left a faulty fan with its short first curve.
-  take_low_curve(edit profile)
+  if not is_sound(profile) and not awaits_measuring(profile) { complete_baseline(edit profile) }
   profile
 }
 

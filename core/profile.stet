@@ -2,12 +2,14 @@
 
 import json { Json }
 import ./aging { Aging }
+import ./baseline {
+  awaits_redrawing, baseline_curve, baseline_faults, clear_wear_steps, complete_baseline,
+  correct_baseline, drop_baseline, is_low, review_suspected_bearing, take_as_clean,
+}
 import ./calibration { Calibration }
 import ./curve { Curve, continued, draft_limit_at, power_of, top_only }
-import ./diagnosis {
-  Condition, Verdict, can_tell_apart, diagnose, is_well_below, overlap_of, worse_of,
-}
-import ./filter { behind_clean_filter, has_same_filter, is_still_clean, wear_between }
+import ./diagnosis { Condition, Verdict, can_tell_apart, diagnose, is_well_below, worse_of }
+import ./filter { has_same_filter, is_still_clean }
 import ./fit { fit_between, most_wear }
 import ./forecast { filter_countdown }
 import ./model { Power, PulsesPerTurn, Rpm }
@@ -19,13 +21,6 @@ const clogged_strength = 600
 
 // A curve that has moved by this many steps of power has changed by more than noise.
 const moved_steps = 3
-
-// Dust can move a measurement of wear by a step or two. So this many steps keep a bearing listed,
-// and it takes this many fewer to show that its wear has gone.
-const clear_wear_steps = 6.0
-
-// Wear that counts as a fault costs more than this percentage of a fan's top speed.
-const least_worn_percent = 3
 
 // In a slower fan with one pulse a turn, noise can move the day that a part is listed by weeks.
 const least_rpm_to_forecast = 5000
@@ -97,12 +92,7 @@ pub fn learn(edit profile: Profile, calibration: Calibration, pulses_per_turn: P
 
   note_repairs(edit profile, measured)
   profile.measured = measured
-  redraw_first_curve(edit profile)
-  if profile.clean_rpm == 0 {
-    profile.wear = wear_between(profile.first_curve, measured) else profile.wear
-  }
-
-  review_first_condition(edit profile)
+  correct_baseline(edit profile)
 
   // Once the stall is found, any lower points of the old curve may be ones where the fan now stops.
   is_whole = calibration.stall is not none
@@ -117,87 +107,20 @@ pub fn learn(edit profile: Profile, calibration: Calibration, pulses_per_turn: P
 
   profile.condition = condition_of(profile)
   profile.explained_rpm = explained_rpm(profile, measured)
-  if is_sound(profile) { complete_first_curve(edit profile, measured) }
-  take_low_curve(edit profile)
+  complete_baseline(edit profile)
 
   if pulses_per_turn == 1 and highest_top_rpm(profile) < least_rpm_to_forecast { return }
   profile.aging.note(
     measured,
     calibration.start.map(_ => start_rise(profile)),
     fit_between(profile.first_curve, measured),
-    // Until the first curve allows for a new filter, the old one's dust is in it.
-    shows_dust: profile.clean_rpm == 0,
+    shows_dust: not awaits_redrawing(profile),
   )
-}
-
-// The first sweep may have been cut short. A fan that's still sound can supply the rest. If that
-// sweep is too short to tell wear from dust, the fan supplies all of it after a new filter, or if
-// it has sped up. Moved down to meet the old points, the new ones would hide later wear.
-fn complete_first_curve(edit profile: Profile, measured: Curve) {
-  has_gained = measured.top_rpm() > profile.first_curve.top_rpm() and is_low(measured)
-  if is_too_short(profile.first_curve, measured) and (profile.clean_rpm > 0 or has_gained) {
-    start_from(edit profile, measured, Condition {}, 0)
-  } else if profile.clean_rpm == 0 {
-    profile.first_curve = continued(profile.first_curve, measured)
-  }
-}
-
-// A fan with a part on the list is judged from the first measurement that's low enough to tell wear
-// from dust, if its first curve isn't. What's listed by then stays listed.
-pub fn take_low_curve(edit profile: Profile) {
-  if is_sound(profile) or awaits_measuring(profile) { return }
-  (first, measured) = (profile.first_curve, profile.measured)
-  if is_low(measured) and is_too_short(first, measured) {
-    start_from(edit profile, measured, profile.condition, known_sound_rpm(profile) else 0)
-  } else if profile.clean_rpm == 0 and overlap_of(first, measured)?.is_unchanged == true {
-    // It hasn't changed since, so it can supply the rest as a sound fan does.
-    profile.first_curve = continued(first, measured)
-  }
-}
-
-// Later change is judged from this curve.
-fn start_from(edit profile: Profile, curve: Curve, condition: Condition, sound_rpm: Rpm) {
-  profile.first_curve = curve
-  profile.first_condition = condition
-  profile.sound_rpm = sound_rpm
-  profile.clean_rpm = 0
-  profile.wear = 0
-}
-
-// Whether a curve goes low enough to tell wear from dust.
-fn is_low(curve: Curve) -> Bool { can_tell_apart(curve, curve) }
-
-// A first curve that's only just low enough no longer is once the fan has slowed.
-fn is_too_short(first: Curve, measured: Curve) -> Bool {
-  goes_lower = is_low(measured) and (measured.lowest_point() else 0) < (first.lowest_point() else 0)
-  not is_low(first) or (goes_lower and not can_tell_apart(first, measured))
 }
 
 // Whether it has been repaired since it was last measured.
 pub fn awaits_measuring(profile: Profile) -> Bool {
   profile.has_new_bearing or profile.replaced_filter is not none
-}
-
-fn review_first_condition(edit profile: Profile) {
-  // The drag that slowed the fan may have passed, or nobody recorded its new bearing.
-  has_eased = profile.first_condition.bearing is not :sound
-    and has_speed_back(profile, profile.measured)
-    and most_wear(profile.first_curve, profile.measured) is some(wear)
-    and wear <= -clear_wear_steps
-  if has_eased { drop_first_curve(edit profile) }
-
-  if profile.first_condition == Condition {} { profile.sound_rpm = 0 }
-}
-
-// Any wear in a faulty fan's first curve would hide as much in its next bearing. That leaves the
-// earlier top speed to judge a listed filter by. A clean one needn't match that speed.
-fn drop_first_curve(edit profile: Profile) {
-  is_clean = (profile.replaced_filter else profile.condition.filter) is :sound
-  profile.first_curve = top_only(if is_clean { 0 } else { profile.sound_rpm })
-  profile.first_condition = Condition {}
-  profile.sound_rpm = 0
-  profile.wear = 0
-  profile.condition.bearing = :sound
 }
 
 // Takes the first measurement after any repairs. A new filter is clean, unless it changed nothing.
@@ -209,44 +132,16 @@ fn note_repairs(edit profile: Profile, measured: Curve) {
     if must_differ and has_same_filter(last_measured(profile), measured, has_new_bearing) {
       profile.condition.filter = verdict
     } else {
-      if has_speed_back(profile, measured) { clear_suspected_bearing(edit profile) }
-      profile.clean_rpm = measured.top_rpm()
+      review_suspected_bearing(edit profile, measured)
+      take_as_clean(edit profile, measured)
       profile.has_had_clean_filter = true
     }
   }
 
-  if has_new_bearing and profile.clean_rpm > 0 and profile.condition.filter is :sound {
+  if has_new_bearing and awaits_redrawing(profile) and profile.condition.filter is :sound {
     // That speed was measured with the old bearing.
-    profile.clean_rpm = measured.top_rpm()
+    take_as_clean(edit profile, measured)
   }
-}
-
-// The fan's top speed while it had no faults. One that was fitted behind a clogged filter has none.
-fn known_sound_rpm(profile: Profile) -> Rpm? {
-  was_sound = profile.first_condition == Condition {}
-  rpm = if was_sound { profile.first_curve.top_rpm() } else { profile.sound_rpm }
-  if rpm > 0 { rpm } else { none }
-}
-
-fn has_speed_back(profile: Profile, measured: Curve) -> Bool {
-  sound_rpm = known_sound_rpm(profile) else return false
-  least = (100 - least_worn_percent) * max(sound_rpm, profile.clean_rpm)
-  100 * measured.top_rpm() > least
-}
-
-fn clear_suspected_bearing(edit profile: Profile) {
-  if profile.condition.bearing is :suspect { profile.condition.bearing = :sound }
-  if profile.first_condition.bearing is :suspect { profile.first_condition.bearing = :sound }
-}
-
-// Allows for a new filter, as soon as enough has been measured to keep the wear apart from it.
-fn redraw_first_curve(edit profile: Profile) {
-  if profile.clean_rpm == 0 { return }
-  clean =
-    behind_clean_filter(profile.first_curve, profile.measured, profile.clean_rpm, profile.wear)
-  profile.first_curve = clean else return
-  profile.first_condition.filter = :sound
-  profile.clean_rpm = 0
 }
 
 // A profile from an older version doesn't say which points were measured, but its top one was.
@@ -254,10 +149,8 @@ pub fn last_measured(profile: Profile) -> Curve {
   if profile.measured.top_rpm() > 0 { profile.measured } else { top_only(profile.curve.top_rpm()) }
 }
 
-// Until the first curve allows for a new filter, the fan is judged by its top speed behind that.
 pub fn condition_of(profile: Profile) -> Condition {
-  (first, latest, before) = (profile.first_curve, profile.measured, profile.condition)
-  sound = if profile.clean_rpm == 0 { first } else { top_only(profile.clean_rpm) }
+  (sound, latest, before) = (baseline_curve(profile), profile.measured, profile.condition)
   var condition = diagnose(sound, latest, start_rise(profile), before, profile.explained_rpm)
 
   // Heavy wear can take a fan below its first curve, where diagnosis takes some of it for dust.
@@ -272,10 +165,7 @@ pub fn condition_of(profile: Profile) -> Condition {
     }
   }
 
-  // Faults that are in the first curve can't show against it. A new filter has ended the old one's.
-  var earlier = profile.first_condition
-  if profile.clean_rpm > 0 { earlier.filter = :sound }
-  worse_of(condition, earlier)
+  worse_of(condition, baseline_faults(profile))
 }
 
 // Dust can give a worn fan its top speed back. So a fan that has been measured low has to be again
@@ -283,7 +173,7 @@ pub fn condition_of(profile: Profile) -> Condition {
 fn may_hide_wear(profile: Profile) -> Bool {
   sound_rpm = profile.first_curve.top_rpm()
   is_slow = sound_rpm == 0 or is_well_below(profile.measured.top_rpm(), sound_rpm)
-  is_low(profile.first_curve) or (profile.clean_rpm > 0 and is_slow)
+  is_low(profile.first_curve) or (awaits_redrawing(profile) and is_slow)
 }
 
 // This stays put while the faults can't be told apart, so that a slow change still adds up.
@@ -391,7 +281,7 @@ fn with_new_bearing(before: Profile) -> Profile {
     turn: 0,
   }
 
-  if profile.first_condition != Condition {} { drop_first_curve(edit profile) }
+  if profile.first_condition != Condition {} { drop_baseline(edit profile) }
   profile
 }
 
