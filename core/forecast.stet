@@ -4,8 +4,9 @@
 import ./aging { Aging, Countdown }
 import ./diagnosis { Condition, can_tell_apart }
 import ./fit { projected }
+import ./judgment { condition_of }
 import ./model { full_power }
-import ./profile { Profile, awaits_measuring, condition_of }
+import ./profile { Profile, awaits_measuring }
 import ./trend { hours_per_day }
 
 // A longer span makes up for more noise, but may reach back to before the change began. A starting

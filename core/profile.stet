@@ -3,15 +3,16 @@
 import json { Json }
 import ./aging { Aging }
 import ./baseline {
-  awaits_redrawing, baseline_curve, baseline_faults, clear_wear_steps, complete_baseline,
-  correct_baseline, drop_baseline, is_low, review_suspected_bearing, take_as_clean,
+  awaits_redrawing, complete_baseline, correct_baseline, drop_baseline, review_suspected_bearing,
+  take_as_clean,
 }
 import ./calibration { Calibration }
 import ./curve { Curve, continued, draft_limit_at, power_of, top_only }
-import ./diagnosis { Condition, Verdict, can_tell_apart, diagnose, is_well_below, worse_of }
-import ./filter { has_same_filter, is_still_clean }
-import ./fit { fit_between, most_wear }
+import ./diagnosis { Condition, Verdict, can_tell_apart }
+import ./filter { has_same_filter }
+import ./fit { fit_between }
 import ./forecast { filter_countdown }
+import ./judgment { judge }
 import ./model { Power, PulsesPerTurn, Rpm }
 import ./zone { Permille, whole }
 
@@ -105,8 +106,7 @@ pub fn learn(edit profile: Profile, calibration: Calibration, pulses_per_turn: P
   profile.first_start = profile.first_start else calibration.start
   if calibration.start is not none { profile.is_start_from_rest = true }
 
-  profile.condition = condition_of(profile)
-  profile.explained_rpm = explained_rpm(profile, measured)
+  judge(edit profile)
   complete_baseline(edit profile)
 
   if pulses_per_turn == 1 and highest_top_rpm(profile) < least_rpm_to_forecast { return }
@@ -149,43 +149,6 @@ pub fn last_measured(profile: Profile) -> Curve {
   if profile.measured.top_rpm() > 0 { profile.measured } else { top_only(profile.curve.top_rpm()) }
 }
 
-pub fn condition_of(profile: Profile) -> Condition {
-  (sound, latest, before) = (baseline_curve(profile), profile.measured, profile.condition)
-  var condition = diagnose(sound, latest, start_rise(profile), before, profile.explained_rpm)
-
-  // Heavy wear can take a fan below its first curve, where diagnosis takes some of it for dust.
-  if profile.has_had_clean_filter and is_still_clean(sound, latest) { condition.filter = :sound }
-
-  // A bearing stays listed until it's shown to be sound. With no telling, so does its filter.
-  if condition.bearing is :sound and before.bearing is not :sound {
-    if most_wear(sound, latest) is some(wear) {
-      if wear >= clear_wear_steps { condition.bearing = before.bearing }
-    } else if may_hide_wear(profile) {
-      condition = worse_of(condition, before)
-    }
-  }
-
-  worse_of(condition, baseline_faults(profile))
-}
-
-// Dust can give a worn fan its top speed back. So a fan that has been measured low has to be again
-// before its bearing is cleared. Any other stays suspect if a new filter may have left it slow.
-fn may_hide_wear(profile: Profile) -> Bool {
-  sound_rpm = profile.first_curve.top_rpm()
-  is_slow = sound_rpm == 0 or is_well_below(profile.measured.top_rpm(), sound_rpm)
-  is_low(profile.first_curve) or (awaits_redrawing(profile) and is_slow)
-}
-
-// This stays put while the faults can't be told apart, so that a slow change still adds up.
-fn explained_rpm(profile: Profile, measured: Curve) -> Rpm {
-  if not profile.condition.has_fault() { return 0 }
-  is_afresh = profile.explained_rpm == 0 or can_tell_apart(profile.first_curve, measured)
-
-  // A filter that goes on clogging accounts for any gain.
-  has_gained = profile.condition.filter is :faulty and measured.top_rpm() > profile.explained_rpm
-  if is_afresh or has_gained { measured.top_rpm() } else { profile.explained_rpm }
-}
-
 // Thresholds that a draft hides stand for as long as the rest of the curve does.
 fn review_thresholds(edit profile: Profile, measured: Curve) {
   stall = profile.stall else return
@@ -215,7 +178,8 @@ fn extra_power(before: Curve, now: Curve, limit: Rpm) -> Int {
   slow.clamp(min(fast, 0), max(fast, 0))
 }
 
-fn start_rise(profile: Profile) -> Int {
+// How far its starting power has risen since it was first measured.
+pub fn start_rise(profile: Profile) -> Int {
   if profile.start is some(now) and profile.first_start is some(then) { now - then } else { 0 }
 }
 
