@@ -12,6 +12,7 @@ import ./core/model { full_power }
 import ./core/outlook { has_enough, outlook_of }
 import ./core/peak { Peak }
 import ./core/profile { earliest_top_rpm, keeps_stall }
+import ./core/repair
 import ./core/report { fault_of, faults_of }
 import ./core/sensor { Sensor }
 import ./core/sharing { Offer, Plan }
@@ -33,7 +34,7 @@ pub type Curve = curve.Curve
 pub type Mark = trend.Mark
 pub type Point = curve.Point
 pub type Profile = profile.Profile
-pub type Repair = profile.Repair
+pub type Repair = repair.Repair
 pub type Trend = trend.Trend
 pub type Verdict = diagnosis.Verdict
 

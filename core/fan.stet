@@ -10,9 +10,10 @@ import ./mending { mended }
 import ./model { Model, Power, Rpm, full_power, rpm_per_pulse }
 import ./motor { Motor }
 import ./profile {
-  Profile, Repair, draft_limit, highest_top_rpm, is_sound, keeps_stall, last_measured, learn,
-  repaired, rpm_at_full_effort, strength, unmeasured,
+  Profile, draft_limit, highest_top_rpm, is_sound, keeps_stall, last_measured, learn,
+  rpm_at_full_effort, strength,
 }
+import ./repair { Repair, repaired, unmeasured }
 import ./sharing { Offer }
 import ./stalls { Stalls }
 import ./tachometer { Tachometer }

@@ -6,7 +6,8 @@ import ./diagnosis { Condition, can_tell_apart }
 import ./fit { projected }
 import ./judgment { condition_of }
 import ./model { full_power }
-import ./profile { Profile, awaits_measuring }
+import ./profile { Profile }
+import ./repair { awaits_measuring }
 import ./trend { hours_per_day }
 
 // A longer span makes up for more noise, but may reach back to before the change began. A starting

@@ -5,7 +5,8 @@ import ./baseline { complete_baseline }
 import ./curve { draft_limit_if_rated }
 import ./diagnosis { Condition, diagnose }
 import ./model { Rpm }
-import ./profile { Profile, awaits_measuring, draft_limit, highest_top_rpm, is_sound, unmeasured }
+import ./profile { Profile, draft_limit, highest_top_rpm, is_sound }
+import ./repair { awaits_measuring, unmeasured }
 
 // A fan that isn't at rest picks up within about this many steps of its stalling power.
 const false_start_steps = 20

@@ -2,18 +2,14 @@
 
 import json { Json }
 import ./aging { Aging }
-import ./baseline {
-  awaits_redrawing, complete_baseline, correct_baseline, drop_baseline, review_suspected_bearing,
-  take_as_clean,
-}
+import ./baseline { awaits_redrawing, complete_baseline, correct_baseline }
 import ./calibration { Calibration }
 import ./curve { Curve, continued, draft_limit_at, power_of, top_only }
-import ./diagnosis { Condition, Verdict, can_tell_apart }
-import ./filter { has_same_filter }
+import ./diagnosis { Condition, Verdict }
 import ./fit { fit_between }
-import ./forecast { filter_countdown }
 import ./judgment { judge }
 import ./model { Power, PulsesPerTurn, Rpm }
+import ./repair { check_repairs }
 import ./zone { Permille, whole }
 
 // Speed doesn't show how much air gets through a clogged filter, so this is a guess. If it's
@@ -65,8 +61,6 @@ pub data Profile {
 
 pub Profile is Json { is_saved = true }
 
-pub type Repair = new_fan | new_bearing | new_filter
-
 // Whether a measured stalling power is still there afterward, and no lower. One of 0 forbids
 // nothing.
 pub spec fn keeps_stall(before: Profile, after: Profile) -> Bool {
@@ -91,7 +85,7 @@ pub fn learn(edit profile: Profile, calibration: Calibration, pulses_per_turn: P
 
   if calibration.is_in_draft { review_thresholds(edit profile, measured) }
 
-  note_repairs(edit profile, measured)
+  check_repairs(edit profile, measured)
   profile.measured = measured
   correct_baseline(edit profile)
 
@@ -116,32 +110,6 @@ pub fn learn(edit profile: Profile, calibration: Calibration, pulses_per_turn: P
     fit_between(profile.first_curve, measured),
     shows_dust: not awaits_redrawing(profile),
   )
-}
-
-// Whether it has been repaired since it was last measured.
-pub fn awaits_measuring(profile: Profile) -> Bool {
-  profile.has_new_bearing or profile.replaced_filter is not none
-}
-
-// Takes the first measurement after any repairs. A new filter is clean, unless it changed nothing.
-fn note_repairs(edit profile: Profile, measured: Curve) {
-  has_new_bearing = replace(edit profile.has_new_bearing, false)
-  if profile.replaced_filter.take() is some(verdict) {
-    // Where wear can't be told from dust, a routine change of filter mustn't excuse any.
-    must_differ = verdict is not :sound or not can_tell_apart(profile.first_curve, measured)
-    if must_differ and has_same_filter(last_measured(profile), measured, has_new_bearing) {
-      profile.condition.filter = verdict
-    } else {
-      review_suspected_bearing(edit profile, measured)
-      take_as_clean(edit profile, measured)
-      profile.has_had_clean_filter = true
-    }
-  }
-
-  if has_new_bearing and awaits_redrawing(profile) and profile.condition.filter is :sound {
-    // That speed was measured with the old bearing.
-    take_as_clean(edit profile, measured)
-  }
 }
 
 // A profile from an older version doesn't say which points were measured, but its top one was.
@@ -195,59 +163,6 @@ pub fn highest_top_rpm(profile: Profile) -> Rpm {
 
 // Only its motor can turn the fan faster than this. A draft doesn't weaken as the fan wears.
 pub fn draft_limit(profile: Profile) -> Rpm { draft_limit_at(highest_top_rpm(profile)) }
-
-// What's left of a profile that was measured while only a draft turned the fan.
-pub fn unmeasured(profile: Profile) -> Profile {
-  claim keeps_stall(profile, result) and (result.stall else 0) == (profile.stall else 0)
-
-  Profile {
-    ..repaired(profile, :new_fan),
-    stall: if profile.stall == 0 { none } else { profile.stall },
-    turn: profile.turn,
-  }
-}
-
-// What still holds after a repair.
-pub fn repaired(profile: Profile, repair: Repair) -> Profile {
-  condition = profile.condition
-  match repair {
-    // A new fan doesn't come with a filter.
-    :new_fan => Profile {
-      condition: Condition { filter: if condition.filter is :faulty { :faulty } else { :sound } },
-      aging: Aging { countdown: filter_countdown(profile) },
-    }
-    :new_bearing => with_new_bearing(profile)
-    :new_filter => Profile {
-      ..profile,
-      condition: Condition { ..condition, filter: :sound },
-      explained_rpm: 0,
-      replaced_filter: profile.replaced_filter else condition.filter,
-      aging: profile.aging.with_new_filter(),
-      turn: 0,
-    }
-  }
-}
-
-fn with_new_bearing(before: Profile) -> Profile {
-  var profile = Profile {
-    curve: before.first_curve,
-    first_curve: before.first_curve,
-    condition: Condition { ..before.condition, bearing: :sound },
-    measured: last_measured(before),
-    has_new_bearing: true,
-    replaced_filter: before.replaced_filter,
-    clean_rpm: before.clean_rpm,
-    wear: 0,
-    has_had_clean_filter: before.has_had_clean_filter,
-    aging: before.aging.with_new_bearing(),
-    first_condition: before.first_condition,
-    sound_rpm: before.sound_rpm,
-    turn: 0,
-  }
-
-  if profile.first_condition != Condition {} { drop_baseline(edit profile) }
-  profile
-}
 
 pub fn is_sound(profile: Profile) -> Bool { profile.condition == Condition {} }
 
