@@ -6,12 +6,13 @@ must not panic
 import ./calibration { Calibration, Motion }
 import ./curve { Curve, draft_limit_at, draft_limit_if_rated, power_of, top_only }
 import ./hold { Hold }
+import ./learning { learn }
 import ./mending { mended }
 import ./model { Model, Power, Rpm, full_power, rpm_per_pulse }
 import ./motor { Motor }
 import ./profile {
-  Profile, draft_limit, highest_top_rpm, is_sound, keeps_stall, last_measured, learn,
-  rpm_at_full_effort, strength,
+  Profile, draft_limit, highest_top_rpm, is_sound, keeps_stall, last_measured, rpm_at_full_effort,
+  strength,
 }
 import ./repair { Repair, repaired, unmeasured }
 import ./sharing { Offer }

@@ -1,27 +1,24 @@
-// What calibration has learned about a fan.
+// What calibration has learned about a fan, as it's saved, and the figures that follow from that.
+//
+// Other modules change it:
+// - learning.stet takes in a calibration, and calls the next three in the right order.
+// - repair.stet allows for new parts.
+// - baseline.stet keeps up what the fan is judged against.
+// - judgment.stet decides which parts are listed.
+// - mending.stet corrects what an older version saved.
 
 import json { Json }
 import ./aging { Aging }
-import ./baseline { awaits_redrawing, complete_baseline, correct_baseline }
-import ./calibration { Calibration }
-import ./curve { Curve, continued, draft_limit_at, power_of, top_only }
+import ./curve { Curve, draft_limit_at, top_only }
 import ./diagnosis { Condition, Verdict }
-import ./fit { fit_between }
-import ./judgment { judge }
-import ./model { Power, PulsesPerTurn, Rpm }
-import ./repair { check_repairs }
+import ./model { Power, Rpm }
 import ./zone { Permille, whole }
 
 // Speed doesn't show how much air gets through a clogged filter, so this is a guess. If it's
 // wrong, the zone's temperature makes up the difference.
 const clogged_strength = 600
 
-// A curve that has moved by this many steps of power has changed by more than noise.
-const moved_steps = 3
-
-// In a slower fan with one pulse a turn, noise can move the day that a part is listed by weeks.
-const least_rpm_to_forecast = 5000
-
+// Callers read these fields and save them as JSON, so their names and types have to stay.
 pub data Profile {
   // The highest power at which the turning fan stops.
   stall: Power? = none,
@@ -71,79 +68,9 @@ pub spec fn keeps_stall(before: Profile, after: Profile) -> Bool {
   }
 }
 
-// Takes in what a calibration measured, whether or not it got to the end.
-pub fn learn(edit profile: Profile, calibration: Calibration, pulses_per_turn: PulsesPerTurn) {
-  claim if calibration.keeps_to(old profile.stall else 0) { keeps_stall(old profile, profile) }
-
-  // A stalling power that has been found isn't thrown away.
-  claim if calibration.stall is some(found) and calibration.curve.top_rpm() > 0 {
-    profile.stall == found
-  }
-
-  measured = calibration.curve
-  if measured.top_rpm() == 0 { return }
-
-  if calibration.is_in_draft { review_thresholds(edit profile, measured) }
-
-  check_repairs(edit profile, measured)
-  profile.measured = measured
-  correct_baseline(edit profile)
-
-  // Once the stall is found, any lower points of the old curve may be ones where the fan now stops.
-  is_whole = calibration.stall is not none
-  profile.curve = if is_whole { measured } else { continued(measured, profile.curve) }
-  profile.stall = calibration.stall else profile.stall
-
-  // An old starting power says nothing about a fan that now turns where it used to stall.
-  if calibration.would_not_stop { profile.start = none }
-  profile.start = calibration.start else profile.start
-  profile.first_start = profile.first_start else calibration.start
-  if calibration.start is not none { profile.is_start_from_rest = true }
-
-  judge(edit profile)
-  complete_baseline(edit profile)
-
-  if pulses_per_turn == 1 and highest_top_rpm(profile) < least_rpm_to_forecast { return }
-  profile.aging.note(
-    measured,
-    calibration.start.map(_ => start_rise(profile)),
-    fit_between(profile.first_curve, measured),
-    shows_dust: not awaits_redrawing(profile),
-  )
-}
-
 // A profile from an older version doesn't say which points were measured, but its top one was.
 pub fn last_measured(profile: Profile) -> Curve {
   if profile.measured.top_rpm() > 0 { profile.measured } else { top_only(profile.curve.top_rpm()) }
-}
-
-// Thresholds that a draft hides stand for as long as the rest of the curve does.
-fn review_thresholds(edit profile: Profile, measured: Curve) {
-  stall = profile.stall else return
-  limit = max(draft_limit(profile), measured.draft_limit())
-  lowest = measured.above(limit).lowest_point() else return
-  rise = extra_power(profile.curve, measured, limit)
-
-  // Slow wear only shows against the first curve. The starting power says how much of it there was
-  // when the thresholds were measured, and it costs a little more at speed.
-  known_wear = max(start_rise(profile), 0) * 9 / 8
-  slow_rise = extra_power(profile.first_curve, measured, limit) - known_wear
-  if max(rise, slow_rise) >= moved_steps {
-    profile.stall = max(stall, power_of(lowest))
-  } else if rise <= -moved_steps {
-    profile.start = none
-  }
-}
-
-// How much more power the fan now needs at low speed. One point of a heavy fan's curve can be a few
-// steps out, so only what also shows at three times that speed is counted.
-fn extra_power(before: Curve, now: Curve, limit: Rpm) -> Int {
-  require 3 * limit <= 65_535
-
-  if before.top_rpm() <= limit { return 0 }
-  slow = now.above(limit).power_for(limit) - before.above(limit).power_for(limit)
-  fast = now.power_for(3 * limit) - before.power_for(3 * limit)
-  slow.clamp(min(fast, 0), max(fast, 0))
 }
 
 // How far its starting power has risen since it was first measured.
