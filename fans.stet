@@ -4,6 +4,7 @@ pub module
 
 import ./core/aging
 import ./core/calibration { Calibration }
+import ./core/clock { time_passed }
 import ./core/curve
 import ./core/diagnosis
 import ./core/fan { Fan }
@@ -19,7 +20,7 @@ import ./core/sharing { Offer, Plan }
 import ./core/tachometer
 import ./core/trend
 import ./core/visit { forecasts_for, has_no_repeats, strength_of, urgency_of }
-import ./core/zone { demand_of, temperature_of, whole }
+import ./core/zone { demand_of, lists_fan, temperature_of, whole }
 
 pub type CounterBits = model.CounterBits
 pub type Model = model.Model
@@ -467,7 +468,7 @@ pub fn Driver.record_repair(edit self, fan: Size, repair: Repair) {
 
   // The fault may be why its zones were warm.
   for index, zone in @zones {
-    if zone.links.any(link => link.fan == fan) { @peaks[index] = Peak() }
+    if lists_fan(zone, fan) { @peaks[index] = Peak() }
   }
 }
 
@@ -555,7 +556,7 @@ fn Driver.counts_on(self, fan: Size) -> Bool {
 
 fn Driver.has_held_partner(self, fan: Size) -> Bool {
   for zone in @zones {
-    if not zone.links.any(link => link.fan == fan) { continue }
+    if not lists_fan(zone, fan) { continue }
     if zone.links.any(link => link.fan != fan and @is_held(link.fan)) { return true }
   }
 
@@ -585,12 +586,13 @@ fn Driver.read_temperatures(edit self, now: Duration, elapsed: Duration, reading
     lacks_temperature(zone, index, readings, now) != @sensors[index].has_temperature
   }
 
+  passed = time_passed(elapsed)
   for index, zone in @zones {
     reading = if index < readings.size { readings[index] } else { none }
     temperature = temperature_of(zone, reading, now)
     @plan.demands[index] = demand_of(zone, temperature)
-    @sensors[index].note_tick(temperature is not none, max(elapsed, 0s))
-    @peaks[index].note_tick(temperature, max(elapsed, 0s))
+    @sensors[index].note_tick(temperature is not none, passed)
+    @peaks[index].note_tick(temperature, passed)
   }
 }
 
@@ -654,7 +656,7 @@ fn Driver.check_partners(edit self, fan: Size) {
   claim @has_same_histories(old @fans)
 
   for zone in @zones {
-    if not zone.links.any(link => link.fan == fan) { continue }
+    if not lists_fan(zone, fan) { continue }
     for link in zone.links {
       if link.fan != fan { @fans[link.fan].check_motor() }
     }
@@ -670,7 +672,7 @@ fn Driver.can_spare(self, fan: Size) -> Bool {
   }
 
   for index, zone in @zones {
-    if not zone.links.any(link => link.fan == fan) { continue }
+    if not lists_fan(zone, fan) { continue }
     demand = @plan.demands[index]
     has_another = zone.links.any(link => link.fan != fan and @fans[link.fan].is_turning())
     if demand == whole or not has_another { return false }
@@ -697,7 +699,7 @@ fn Driver.has_driven_partners(self, fan: Size) -> Bool {
   }
 
   for zone in @zones {
-    if not zone.links.any(link => link.fan == fan) { continue }
+    if not lists_fan(zone, fan) { continue }
     has_another = zone.links.any(
       link => link.fan != fan
         and @fans[link.fan].is_driven()
@@ -712,7 +714,7 @@ fn Driver.has_driven_partners(self, fan: Size) -> Bool {
 // A motor that dies only shows at once if it has been keeping its fan faster than any draft.
 fn Driver.speed_up_partners(edit self, fan: Size) {
   for zone in @zones {
-    if not zone.links.any(link => link.fan == fan) { continue }
+    if not lists_fan(zone, fan) { continue }
     for link in zone.links {
       edit offer = @plan.offers[link.fan]
       if link.fan != fan and offer.role is not :held {

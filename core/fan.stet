@@ -4,6 +4,7 @@
 must not panic
 
 import ./calibration { Calibration, Motion }
+import ./clock { time_passed }
 import ./curve { Curve, draft_limit_at, draft_limit_if_rated, power_of, top_only }
 import ./hold { Hold }
 import ./learning { learn }
@@ -243,7 +244,7 @@ pub fn Fan.observe(edit self, power: Power, count: u32, elapsed: Duration) {
   was_turning = @is_turning()
   @watch.note_power(power)
   has_new_speed = @measure(count, elapsed)
-  if @speed is not none { @time_in_service += max(elapsed, 0s) }
+  if @speed is not none { @time_in_service += time_passed(elapsed) }
   if not has_new_speed { return }
 
   is_turning = @is_turning()
@@ -322,10 +323,9 @@ fn Fan.motion_at(self, rpm: Rpm, fastest_draft: Rpm) -> Motion {
 
 // Returns true if a window has just ended.
 fn Fan.measure(edit self, count: u32, elapsed: Duration) -> Bool {
-  @stalls.pass_time(max(elapsed, 0s))
-  @motor.pass_time(max(elapsed, 0s))
-  @since_calibration += max(elapsed, 0s)
-  @grow_older(elapsed)
+  @pass_time(time_passed(elapsed))
+
+  // The tachometer has to see a clock that has gone back, since that spoils its window.
   match @tachometer.observe(@model, count, elapsed) {
     :pending => return false
     :lost => @speed = none
@@ -335,9 +335,16 @@ fn Fan.measure(edit self, count: u32, elapsed: Duration) -> Bool {
   true
 }
 
+fn Fan.pass_time(edit self, passed: Duration) {
+  @stalls.pass_time(passed)
+  @motor.pass_time(passed)
+  @since_calibration += passed
+  @grow_older(passed)
+}
+
 // The driver wasn't running during a gap of over an hour.
-fn Fan.grow_older(edit self, elapsed: Duration) {
-  if 0s < elapsed <= 1h { @time_in_hour += elapsed }
+fn Fan.grow_older(edit self, passed: Duration) {
+  if passed <= 1h { @time_in_hour += passed }
   if @time_in_hour < 1h { return }
   @time_in_hour -= 1h
   @profile.aging.pass_hour()

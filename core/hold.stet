@@ -1,5 +1,6 @@
 // A power that a technician has chosen for a fan, for a limited time.
 
+import ./clock { time_passed }
 import ./model { Power }
 
 pub type Minutes = Int where 1 <= it <= most_minutes
@@ -17,6 +18,6 @@ pub fn Hold.new(power: Power, minutes: Minutes) -> Hold { Hold { power, left: mi
 
 // What's left of it at a tick that comes this long after the last.
 pub fn Hold.after(self, elapsed: Duration) -> Hold? {
-  used = if @has_begun { max(elapsed, 0s) } else { 0s }
+  used = if @has_begun { time_passed(elapsed) } else { 0s }
   if used >= @left { none } else { Hold { power: @power, left: @left - used, has_begun: true } }
 }

@@ -27,6 +27,8 @@ pub data Zone {
   max_age: Duration = 30s,
 } where cool < hot and links.size <= most_links
 
+pub fn lists_fan(zone: Zone, fan: Size) -> Bool { zone.links.any(link => link.fan == fan) }
+
 // `at` is when the sensor was read, on the clock that the driver is given.
 pub data Reading { millicelsius: Int, at: Duration }
 
