@@ -95,8 +95,12 @@ pub HoldError is Shown {
   }
 }
 
-// Only one fan is calibrated at a time, so two can never count on each other.
-type Trial { fan: Size, calibration: Calibration, was_below_idle: Bool = false }
+type CalibrationUnderway {
+  fan: Size,
+  calibration: Calibration,
+  // Whether it has given the fan so little power that it may be stopping.
+  was_below_idle: Bool = false,
+}
 
 pub type Driver {
   fans: List<Fan>,
@@ -109,10 +113,12 @@ pub type Driver {
   counts: List<u32>,
   powers: List<Power>,
   last_tick: Duration? = none,
-  trial: Trial? = none,
+  // Only one fan is calibrated at a time, so two can never count on each other.
+  underway: CalibrationUnderway? = none,
   // Each tick asks one fan whether it's due for calibration.
   next_candidate: Size = 0,
-  has_had_trial: Bool = false,
+  // Whether any calibration has begun since start-up.
+  has_begun_calibrating: Bool = false,
 }
   claim @counts.size == @fans.size == @powers.size and @sensors.size == @zones.size == @peaks.size
   claim @plan.has_sizes(@fans.size, @zones.size)
@@ -120,13 +126,13 @@ pub type Driver {
     every link in zone.links { link.fan < @fans.size }
   }
   claim @next_candidate < max(@fans.size, 1)
-  claim if @trial is some(trial) {
-    trial.fan < @fans.size
-      and trial.calibration.keeps_to(@fans[trial.fan].stall_power())
-      and not @fans[trial.fan].stalls.is_between_kicks()
+  claim if @underway is some(underway) {
+    underway.fan < @fans.size
+      and underway.calibration.keeps_to(@fans[underway.fan].stall_power())
+      and not @fans[underway.fan].stalls.is_between_kicks()
   }
   // A held fan isn't calibrated.
-  claim if @trial is some(trial) { @fans[trial.fan].hold is none }
+  claim if @underway is some(underway) { @fans[underway.fan].hold is none }
   claim every pub method { identical(@zones, old @zones) }
   // Only the caller can lower or erase a measured stalling power.
   claim every method except [restore, record_repair, start_over] { @keeps_stalls(old @fans) }
@@ -292,20 +298,20 @@ spec fn Driver.has_counted(
   fan: Size,
   before: Fan,
   elapsed: Duration,
-  on_trial: Size?,
+  calibrating: Size?,
 ) -> Bool {
   if fan >= @fans.size or @fans[fan].model != before.model { return false }
   tachometer = @fans[fan].tachometer
   tachometer.follows(before.tachometer, @counts[fan], elapsed)
-    or (on_trial == fan and tachometer.is_blank())
+    or (calibrating == fan and tachometer.is_blank())
 }
 
 // What a fan is known to run on comes from the powers that it was given in service, and the speeds
 // that it had. That may be forgotten, but is never made up.
-spec fn Driver.has_watched(self, fan: Size, before: Fan, power: Power, on_trial: Size?) -> Bool {
+spec fn Driver.has_watched(self, fan: Size, before: Fan, power: Power, calibrating: Size?) -> Bool {
   if fan >= @fans.size { return false }
   @fans[fan].watch.is_blank()
-    or if on_trial == fan {
+    or if calibrating == fan {
       identical(@fans[fan].watch, before.watch)
     } else {
       @fans[fan].has_noted(before, power)
@@ -360,7 +366,7 @@ pub fn Driver.restore(edit self, fan: Size, saved: Profile) {
 }
 
 // The fan that's being calibrated, if any.
-pub fn Driver.calibrating(self) -> Size? { @trial?.fan }
+pub fn Driver.calibrating(self) -> Size? { @underway?.fan }
 
 // Gives the fan this power from the next tick, for 1 to 60 minutes, in place of any hold that it
 // has. It still gets more if its zones can't do without that, or to keep it turning.
@@ -378,7 +384,7 @@ pub fn Driver.hold(edit self, fan: Size, power: Power, minutes: Int) fails HoldE
   claim @keeps_holds(old @fans, except: fan)
 
   time = Minutes.of(minutes) else fail :bad_time(minutes)
-  if @calibrating() == fan { @end_trial() }
+  if @calibrating() == fan { @end_calibration() }
   @fans[fan].begin_hold(Hold(power, time))
 }
 
@@ -474,7 +480,7 @@ pub fn Driver.record_repair(edit self, fan: Size, repair: Repair) {
 
 // A calibration that's under way is dropped, since it began on the fan as it was.
 fn Driver.start_over(edit self, index: Size, take fan: Fan) {
-  if @calibrating() == index { @trial = none }
+  if @calibrating() == index { @underway = none }
   @fans[index] = fan
 }
 
@@ -486,11 +492,11 @@ fn Driver.observe_all(edit self, elapsed: Duration) {
     @has_watched(fan, before, (old @powers)[fan], old @calibrating())
   }
 
-  claim @trial is none or @calibrating() == old @calibrating()
+  claim @underway is none or @calibrating() == old @calibrating()
 
   for fan in 0..@fans.size {
     invariant @fans.size == (old @fans).size
-      and (@trial is none or @calibrating() == old @calibrating())
+      and (@underway is none or @calibrating() == old @calibrating())
     invariant every done in 0..fan {
       @has_counted(done, (old @fans)[done], elapsed, old @calibrating())
     }
@@ -499,8 +505,8 @@ fn Driver.observe_all(edit self, elapsed: Duration) {
       @has_watched(done, (old @fans)[done], (old @powers)[done], old @calibrating())
     }
 
-    invariant if old @calibrating() is some(on_trial) and on_trial >= fan {
-      @calibrating() == on_trial
+    invariant if old @calibrating() is some(calibrating) and calibrating >= fan {
+      @calibrating() == calibrating
     }
 
     invariant every later in fan..@fans.size { identical(@fans[later], (old @fans)[later]) }
@@ -514,12 +520,12 @@ fn Driver.observe(edit self, fan: Size, elapsed: Duration) {
   claim @has_counted(fan, (old @fans)[fan], elapsed, old @calibrating())
   claim @has_watched(fan, (old @fans)[fan], (old @powers)[fan], old @calibrating())
   claim every other, before in old @fans { other == fan or identical(@fans[other], before) }
-  claim @calibrating() == old @calibrating() or (old @calibrating() == fan and @trial is none)
+  claim @calibrating() == old @calibrating() or (old @calibrating() == fan and @underway is none)
 
   count = @counts[fan]
-  if edit @trial is some(trial) and trial.fan == fan {
-    @fans[fan].observe_for(edit trial.calibration, count, elapsed)
-    if trial.calibration.is_done() or @fans[fan].speed is none { @end_trial() }
+  if edit @underway is some(underway) and underway.fan == fan {
+    @fans[fan].observe_for(edit underway.calibration, count, elapsed)
+    if underway.calibration.is_done() or @fans[fan].speed is none { @end_calibration() }
   } else {
     @fans[fan].observe(@powers[fan], count, elapsed)
   }
@@ -537,7 +543,7 @@ fn Driver.decide(edit self, now: Duration, elapsed: Duration, readings: [Reading
     @plan.offers[index] = if @counts_on(index) { fan.offer() } else { Offer { strength: 0 } }
   }
 
-  if @trial is none { @consider_calibrating() }
+  if @underway is none { @consider_calibrating() }
   @choose_powers()
 }
 
@@ -570,7 +576,7 @@ spec fn Driver.only_forgets(self, before: Driver) -> Bool {
 }
 
 spec fn Driver.has_slowed(self, fan: Int) -> Bool {
-  @trial is some(trial) and trial.fan == fan and trial.was_below_idle
+  @underway is some(underway) and underway.fan == fan and underway.was_below_idle
 }
 
 spec fn Driver.has_same_histories(self, before: [Fan]) -> Bool {
@@ -601,32 +607,40 @@ fn Driver.read_temperatures(edit self, now: Duration, elapsed: Duration, reading
 fn Driver.share_top_speed(edit self) {
   claim @has_same_histories(old @fans)
 
-  trial = @trial else return
+  underway = @underway else return
 
   // A tachometer that has since begun to count noise mustn't make the others look dead.
-  own_rpm = earliest_top_rpm(@fans[trial.fan].profile)
-  top_rpm = if own_rpm > 0 { own_rpm } else { trial.calibration.curve.top_rpm() }
+  own_rpm = earliest_top_rpm(@fans[underway.fan].profile)
+  top_rpm = if own_rpm > 0 { own_rpm } else { underway.calibration.curve.top_rpm() }
   for index in 0..@fans.size {
-    if @fans[index].model == @fans[trial.fan].model { @fans[index].compare_with(top_rpm) }
+    if @fans[index].model == @fans[underway.fan].model { @fans[index].compare_with(top_rpm) }
   }
 }
 
 fn Driver.consider_calibrating(edit self) {
   claim @has_same_histories(old @fans)
-  claim if old @trial is none and @trial is some(trial) { not trial.was_below_idle }
+  claim if old @underway is none and @underway is some(underway) { not underway.was_below_idle }
 
   if @fans.is_empty() { return }
   candidate = @next_candidate
   @next_candidate = (candidate + 1) % @fans.size
   if not @fans[candidate].is_due(@can_spare(candidate)) { return }
   fan = @first_in_line(candidate)
-  if not @fans[fan].is_due(@can_spare(fan)) { return }
+  if @fans[fan].is_due(@can_spare(fan)) { @begin_calibration(fan) }
+}
 
-  // A calibration that a restart cuts off doesn't count as a turn, so that fan begins the next run.
-  // But one that has had a whole run does, or a fan that never finishes would hold up the rest.
-  if not replace(edit @has_had_trial, true) { @fans[fan].note_turn(@next_turn()) }
+fn Driver.begin_calibration(edit self, fan: Size) {
+  proved require fan < @fans.size
+  proved require @fans[fan].hold is none and not @fans[fan].stalls.is_between_kicks()
+
+  // A fan keeps its place in line until its calibration ends, so one that a restart cuts off begins
+  // the next run. But the first of a run gives up its place at once, or a fan that never finishes
+  // would hold up the rest.
+  is_first_of_run = not replace(edit @has_begun_calibrating, true)
+  if is_first_of_run { @send_to_back_of_line(fan) }
+
   calibration = Calibration(@fans[fan].stall_power(), @fans[fan].profile.start)
-  @trial = Trial { fan, calibration }
+  @underway = CalibrationUnderway { fan, calibration }
   @check_partners(fan)
 }
 
@@ -637,18 +651,22 @@ fn Driver.first_in_line(self, candidate: Size) -> Size {
 
   var first = candidate
   for index, fan in @fans {
-    is_waiting = fan.is_due(false) or fan.is_starting()
+    is_waiting = fan.is_due(false) or fan.is_about_to_be_due()
     if is_waiting and fan.profile.turn < @fans[first].profile.turn { first = index }
   }
 
   first
 }
 
-// Only a made-up profile could bring the numbers to their end.
-fn Driver.next_turn(self) -> u32 {
-  var latest: u32 = 0
-  for fan in @fans { latest = max(latest, fan.profile.turn) }
-  latest.saturating_add(1)
+// The line is in order of the profiles' `turn`, so that it survives a restart.
+fn Driver.send_to_back_of_line(edit self, fan: Size) {
+  proved require fan < @fans.size
+
+  var last: u32 = 0
+  for other in @fans { last = max(last, other.profile.turn) }
+
+  // Only a made-up profile could bring the numbers to their end.
+  @fans[fan].set_turn(last.saturating_add(1))
 }
 
 // A partner that only the air is turning would cut each calibration short, so it's found out now.
@@ -734,21 +752,21 @@ fn Driver.choose_powers(edit self) {
   claim every fan, power in @powers { power >= @fans[fan].stall_power() }
   claim every fan, power in @powers { @leaves_zones_cooled(fan, power) }
 
-  index = @trial?.fan else return @plan_cooling()
+  index = @underway?.fan else return @plan_cooling()
   @speed_up_partners(index)
   is_spared = @can_spare(index) and @has_driven_partners(index)
   if is_spared { @plan.offers[index] = Offer { strength: 0 } }
   @plan_cooling()
 
-  edit trial = @trial else panic("planning leaves the trial alone")
+  edit underway = @underway else panic("planning leaves the calibration alone")
   fan = @fans[index]
-  power = trial.calibration.power
+  power = underway.calibration.power
   if may_calibrate_at(power, fan, is_spared, @powers[index]) {
     @powers[index] = power
-    if power < fan.idle_power() { trial.was_below_idle = true }
+    if power < fan.idle_power() { underway.was_below_idle = true }
   } else {
     @powers[index] = full_power
-    @end_trial()
+    @end_calibration()
   }
 }
 
@@ -759,12 +777,12 @@ fn may_calibrate_at(power: Power, fan: Fan, is_spared: Bool, cooling_power: Powe
   fan.is_turning() and power >= cooling_power and power >= fan.proven_power()
 }
 
-fn Driver.end_trial(edit self) {
+fn Driver.end_calibration(edit self) {
   claim @only_forgets(old self)
 
-  trial = @trial.take() else return
-  @fans[trial.fan].note_turn(@next_turn())
-  @fans[trial.fan].end_calibration(trial.calibration, trial.was_below_idle)
+  underway = @underway.take() else return
+  @send_to_back_of_line(underway.fan)
+  @fans[underway.fan].end_calibration(underway.calibration, underway.was_below_idle)
 }
 
 spec fn Driver.is_at_full_power(self, zone: Zone) -> Bool {

@@ -356,12 +356,13 @@ pub fn Fan.is_due(self, can_be_spared: Bool) -> Bool {
   @hold is none and @watch.proven_power is not none and @since_calibration >= wait
 }
 
-// Whether it has only just started, and is about to be due.
-pub fn Fan.is_starting(self) -> Bool {
+// A fan that has only just come into service is due as soon as it has shown a power that it runs
+// on.
+pub fn Fan.is_about_to_be_due(self) -> Bool {
   @hold is none and @is_turning() and @time_in_service < time_to_prove_power
 }
 
-pub fn Fan.note_turn(edit self, turn: u32) { @profile.turn = turn }
+pub fn Fan.set_turn(edit self, turn: u32) { @profile.turn = turn }
 
 pub fn Fan.end_calibration(edit self, calibration: Calibration, was_below_idle: Bool) {
   claim @only_forgets(old self, was_below_idle)
