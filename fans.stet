@@ -16,7 +16,7 @@ import ./core/profile { earliest_top_rpm, keeps_stall }
 import ./core/repair
 import ./core/report { fault_of, faults_of }
 import ./core/sensor { Sensor }
-import ./core/sharing { Offer, Plan }
+import ./core/sharing { Offer, Planner }
 import ./core/tachometer
 import ./core/trend
 import ./core/visit { forecasts_for, has_no_repeats, strength_of, urgency_of }
@@ -108,7 +108,7 @@ pub type Driver {
   // One of each for each zone.
   sensors: List<Sensor>,
   peaks: List<Peak>,
-  plan: Plan,
+  planner: Planner,
   // What the last tick read from each fan, and wrote to it.
   counts: List<u32>,
   powers: List<Power>,
@@ -121,7 +121,7 @@ pub type Driver {
   has_begun_calibrating: Bool = false,
 }
   claim @counts.size == @fans.size == @powers.size and @sensors.size == @zones.size == @peaks.size
-  claim @plan.has_sizes(@fans.size, @zones.size)
+  claim @planner.has_sizes(@fans.size, @zones.size)
   claim every zone in @zones {
     every link in zone.links { link.fan < @fans.size }
   }
@@ -148,7 +148,7 @@ pub fn Driver.new(models: [Model], take zones: List<Zone>) -> Driver fails MapEr
     fans: models.map(model => Fan(model)),
     sensors: List.filled(zones.size, Sensor()),
     peaks: List.filled(zones.size, Peak()),
-    plan: Plan(models.size, zones.size),
+    planner: Planner(models.size, zones.size),
     counts: List.filled(models.size, 0),
     powers: List.filled(models.size, full_power),
     zones,
@@ -540,7 +540,7 @@ fn Driver.decide(edit self, now: Duration, elapsed: Duration, readings: [Reading
   @read_temperatures(now, elapsed, readings)
   @share_top_speed()
   for index, fan in @fans {
-    @plan.offers[index] = if @counts_on(index) { fan.offer() } else { Offer { strength: 0 } }
+    @planner.offers[index] = if @counts_on(index) { fan.offer() } else { Offer { strength: 0 } }
   }
 
   if @underway is none { @consider_calibrating() }
@@ -585,7 +585,7 @@ spec fn Driver.has_same_histories(self, before: [Fan]) -> Bool {
 
 fn Driver.read_temperatures(edit self, now: Duration, elapsed: Duration, readings: [Reading?]) {
   claim every index, zone in @zones {
-    if needs_full_cooling(zone, index, readings, now) { @plan.demands[index] == whole }
+    if needs_full_cooling(zone, index, readings, now) { @planner.demands[index] == whole }
   }
 
   claim every index, zone in @zones {
@@ -596,7 +596,7 @@ fn Driver.read_temperatures(edit self, now: Duration, elapsed: Duration, reading
   for index, zone in @zones {
     reading = if index < readings.size { readings[index] } else { none }
     temperature = temperature_of(zone, reading, now)
-    @plan.demands[index] = demand_of(zone, temperature)
+    @planner.demands[index] = demand_of(zone, temperature)
     @sensors[index].note_tick(temperature is not none, passed)
     @peaks[index].note_tick(temperature, passed)
   }
@@ -685,16 +685,16 @@ fn Driver.check_partners(edit self, fan: Size) {
 fn Driver.can_spare(self, fan: Size) -> Bool {
   claim if result {
     every index, zone in @zones {
-      if cools(fan, zone) { @plan.demands[index] < whole }
+      if cools(fan, zone) { @planner.demands[index] < whole }
     }
   }
 
   for index, zone in @zones {
     if not lists_fan(zone, fan) { continue }
-    demand = @plan.demands[index]
+    demand = @planner.demands[index]
     has_another = zone.links.any(link => link.fan != fan and @fans[link.fan].is_turning())
     if demand == whole or not has_another { return false }
-    if not @plan.can_do_without(fan, zone.links, demand) { return false }
+    if not @planner.can_do_without(fan, zone.links, demand) { return false }
   }
 
   true
@@ -734,7 +734,7 @@ fn Driver.speed_up_partners(edit self, fan: Size) {
   for zone in @zones {
     if not lists_fan(zone, fan) { continue }
     for link in zone.links {
-      edit offer = @plan.offers[link.fan]
+      edit offer = @planner.offers[link.fan]
       if link.fan != fan and offer.role is not :held {
         offer.idle = max(offer.idle, @fans[link.fan].effort_to_outrun_draft())
       }
@@ -747,7 +747,7 @@ fn Driver.choose_powers(edit self) {
   claim @kicks_stalled_fans()
   claim every fan, power in @powers { @is_rested(fan, power) }
   claim @only_forgets(old self)
-  claim @plan.demands == old @plan.demands
+  claim @planner.demands == old @planner.demands
   claim @gives_full_cooling()
   claim every fan, power in @powers { power >= @fans[fan].stall_power() }
   claim every fan, power in @powers { @leaves_zones_cooled(fan, power) }
@@ -755,7 +755,7 @@ fn Driver.choose_powers(edit self) {
   index = @underway?.fan else return @plan_cooling()
   @speed_up_partners(index)
   is_spared = @can_spare(index) and @has_driven_partners(index)
-  if is_spared { @plan.offers[index] = Offer { strength: 0 } }
+  if is_spared { @planner.offers[index] = Offer { strength: 0 } }
   @plan_cooling()
 
   edit underway = @underway else panic("planning leaves the calibration alone")
@@ -797,7 +797,7 @@ spec fn Driver.is_at_full_power_or_kicked(self, zone: Zone) -> Bool {
 
 spec fn Driver.gives_full_cooling(self) -> Bool {
   every index, zone in @zones {
-    if @plan.demands[index] == whole {
+    if @planner.demands[index] == whole {
       @is_at_full_power_or_kicked(zone)
         and (@sensors[index].has_temperature or @is_at_full_power(zone))
     }
@@ -812,19 +812,21 @@ spec fn Driver.is_rested(self, fan: Size, power: Power) -> Bool {
 }
 
 fn Driver.plan_cooling(edit self) {
-  claim @plan.demands == old @plan.demands
+  claim @planner.demands == old @planner.demands
   claim @gives_full_cooling()
   claim every fan, power in @powers { @fans[fan].may_have_in_service(power) }
   claim every fan, power in @powers { @fans[fan].is_kicked_if_stalled(power) }
   claim every fan, power in @powers { @fans[fan].gets_its_hold(power) }
   claim every fan, power in @powers { @is_rested(fan, power) }
 
-  @plan.solve(@zones)
-  for index, fan in @fans { @powers[index] = fan.power_for(@plan.effort(index)) }
+  @planner.solve(@zones)
+  for index, fan in @fans {
+    @powers[index] = fan.power_in_service(@planner.effort(index))
+  }
 
   // Full cooling doesn't depend on the plan, or on anything that has been learned about a fan.
   for index, zone in @zones {
-    if @plan.demands[index] == whole {
+    if @planner.demands[index] == whole {
       give_full_power(edit @powers, @fans, zone.links, may_rest: @sensors[index].has_temperature)
     }
   }

@@ -94,7 +94,7 @@ type Repeats = Int where 0 <= it <= most_repeats
 type Windows = Int where 0 <= it <= most_windows
 
 // The samples that have come since the power last changed.
-type Hold {
+type Dwell {
   windows: Windows = 0,
   rpm_sum: Int = 0,
   // Those in a row, up to the latest, in which the fan was still.
@@ -121,10 +121,10 @@ pub type Calibration {
   lowest: Power,
   last_start: Power?,
   repeats: Repeats = 0,
-  // How long the sweep holds each power, at least.
+  // How long the sweep dwells at each power, at least.
   least_windows: Windows = 0,
   stage: Stage = :sweep(top_point),
-  hold: Hold = Hold {},
+  dwell: Dwell = Dwell {},
   descent: Descent = Descent(),
 }
 
@@ -164,8 +164,8 @@ pub fn Calibration.observe(edit self, motion: Motion) {
     if (old self).keeps_to(least) { @keeps_to(least) }
   }
 
-  if @hold.windows == most_windows { return @enter(:done, full_power) }
-  @hold.add(motion)
+  if @dwell.windows == most_windows { return @enter(:done, full_power) }
+  @dwell.add(motion)
   if @is_gust(motion) { return @blame_draft(motion.rpm()) }
 
   match @stage {
@@ -196,7 +196,7 @@ fn Calibration.sweep(edit self, point: Point, motion: Motion) {
     return @enter(:restart(resume_at), full_power)
   }
 
-  rpm = @hold.settled_speed(motion.rpm(), @curve.top_rpm()) else return
+  rpm = @dwell.settled_speed(motion.rpm(), @curve.top_rpm()) else return
   if not @has_waited() { return }
   if point == top_point {
     if motion is :slow(_) { return @enter(:done, full_power) }
@@ -218,12 +218,12 @@ fn Calibration.sweep(edit self, point: Point, motion: Motion) {
 // Called whenever the fan seems settled. It only gets slower to respond as its speed falls, so the
 // wait at one point goes for those below it too.
 fn Calibration.has_waited(edit self) -> Bool {
-  if not @hold.has_seemed_settled and @hold.windows > windows_if_light {
-    @least_windows = max(@least_windows, min(2 * @hold.windows, most_windows_if_heavy))
+  if not @dwell.has_seemed_settled and @dwell.windows > windows_if_light {
+    @least_windows = max(@least_windows, min(2 * @dwell.windows, most_windows_if_heavy))
   }
 
-  @hold.has_seemed_settled = true
-  @hold.windows >= @least_windows
+  @dwell.has_seemed_settled = true
+  @dwell.windows >= @least_windows
 }
 
 // A slow speed that the curve doesn't lead to is a draft's, and is left out.
@@ -233,10 +233,10 @@ fn Calibration.record(edit self, point: Point, motion: Motion, rpm: Rpm) {
 
 fn Calibration.restart(edit self, resume_at: Power, is_turning: Bool) {
   // A fan that has only just broken free could stop again at a power that would keep it going.
-  if is_turning and @hold.windows >= windows_to_start {
+  if is_turning and @dwell.windows >= windows_to_start {
     @descent = Descent()
     @enter(:find_stall, resume_at)
-  } else if @hold.windows >= windows_to_restart {
+  } else if @dwell.windows >= windows_to_restart {
     @enter(:done, full_power)
   }
 }
@@ -245,7 +245,7 @@ fn Calibration.find_stall(edit self, motion: Motion) {
   if motion.is_stalled() { return @enter(:coast, @power) }
   if @power <= @lowest { return @wait_for_stall(motion) }
 
-  rpm = @hold.settled_speed(motion.rpm(), @curve.top_rpm()) else return
+  rpm = @dwell.settled_speed(motion.rpm(), @curve.top_rpm()) else return
   if @levels_off(motion, rpm) { return @blame_draft(rpm) }
 
   // The draft that hid a point from the sweep may have ended since.
@@ -256,8 +256,8 @@ fn Calibration.find_stall(edit self, motion: Motion) {
 
 // The fan still turns at the least that it may be given.
 fn Calibration.wait_for_stall(edit self, motion: Motion) {
-  if @hold.windows < windows_to_stall { return }
-  is_out_of_patience = @hold.windows >= patience_in_repeat * windows_to_stall
+  if @dwell.windows < windows_to_stall { return }
+  is_out_of_patience = @dwell.windows >= patience_in_repeat * windows_to_stall
   if motion is :turning(_) {
     if @repeats == 0 {
       @would_not_stop = true
@@ -275,9 +275,9 @@ fn Calibration.wait_for_stall(edit self, motion: Motion) {
 }
 
 fn Calibration.level_since(self) -> Power? {
-  require @hold.windows > 0
+  require @dwell.windows > 0
 
-  @descent.level_since(@hold.rpm_sum / @hold.windows, @curve.top_rpm())
+  @descent.level_since(@dwell.rpm_sum / @dwell.windows, @curve.top_rpm())
 }
 
 fn Calibration.levels_off(edit self, motion: Motion, settled_rpm: Rpm) -> Bool {
@@ -291,10 +291,10 @@ fn Calibration.blame_draft(edit self, rpm: Rpm) {
 }
 
 fn Calibration.check_motor(edit self, is_turning: Bool) {
-  if is_turning and @hold.windows >= windows_to_start {
+  if is_turning and @dwell.windows >= windows_to_start {
     @is_in_draft = true
     @enter(:done, full_power)
-  } else if @hold.windows >= windows_to_restart {
+  } else if @dwell.windows >= windows_to_restart {
     // There's no telling when the motor died, or which points it spoiled.
     @curve = Curve {}
     @enter(:done, full_power)
@@ -308,12 +308,12 @@ fn Calibration.coast(edit self, motion: Motion) {
   stopped_at = @power
   start_to_repeat = if @repeats > 0 { @last_start } else { none }
   patience = if start_to_repeat is none { 1 } else { patience_in_repeat }
-  if start_to_repeat is some(start) and @hold.still_windows >= windows_to_rest_in_repeat {
+  if start_to_repeat is some(start) and @dwell.still_windows >= windows_to_rest_in_repeat {
     @power = max(stopped_at, start - steps_early - 1)
     @step_up(:find_start(stopped_at))
-  } else if @hold.still_windows >= windows_to_rest {
+  } else if @dwell.still_windows >= windows_to_rest {
     @step_up(:find_start(stopped_at))
-  } else if motion is not :still and @hold.windows > patience * windows_per_minute {
+  } else if motion is not :still and @dwell.windows > patience * windows_per_minute {
     // In a draft that's close to its least speed, a fan seems to stall whenever a window is short
     // of a pulse. It really stalled higher up, when it first got down to that speed.
     if @level_since() is some(power) {
@@ -327,7 +327,7 @@ fn Calibration.coast(edit self, motion: Motion) {
 fn Calibration.find_start(edit self, stopped_at: Power, motion: Motion) {
   if motion is not :still {
     @enter(:confirm_start(stopped_at, 0), @power)
-  } else if @hold.windows >= windows_to_start {
+  } else if @dwell.windows >= windows_to_start {
     @step_up(:find_start(stopped_at))
   }
 }
@@ -336,17 +336,17 @@ fn Calibration.confirm_start(edit self, stopped_at: Power, last_sum: Int, motion
   match motion {
     :turning(_) | :slow(_) => @end_search(stopped_at, @power)
     :creeping(_) => @creep(stopped_at, last_sum)
-    :still => if @hold.still_windows >= windows_to_rest_again { @step_up(:find_start(stopped_at)) }
+    :still => if @dwell.still_windows >= windows_to_rest_again { @step_up(:find_start(stopped_at)) }
   }
 }
 
 // A heavy fan can be slow to reach its least speed, so it gets a step more each minute. If its
 // motor is turning it, and not a draft, each minute is then faster than the last.
 fn Calibration.creep(edit self, stopped_at: Power, last_sum: Int) {
-  if @hold.windows < windows_per_minute { return }
+  if @dwell.windows < windows_per_minute { return }
 
-  if @hold.rpm_sum > last_sum {
-    @step_up(:confirm_start(stopped_at, @hold.rpm_sum))
+  if @dwell.rpm_sum > last_sum {
+    @step_up(:confirm_start(stopped_at, @dwell.rpm_sum))
   } else {
     @step_up(:confirm_stall(stopped_at))
   }
@@ -355,7 +355,7 @@ fn Calibration.creep(edit self, stopped_at: Power, last_sum: Int) {
 fn Calibration.confirm_stall(edit self, stopped_at: Power, motion: Motion) {
   if not motion.is_stalled() {
     @end_search(stopped_at, none)
-  } else if @hold.windows >= windows_to_start {
+  } else if @dwell.windows >= windows_to_start {
     @step_up(:confirm_stall(stopped_at))
   }
 }
@@ -400,10 +400,10 @@ fn Calibration.finish(edit self, stall: Power) {
 fn Calibration.enter(edit self, stage: Stage, power: Power) {
   @stage = stage
   @power = power
-  @hold = Hold {}
+  @dwell = Dwell {}
 }
 
-fn Hold.add(edit self, motion: Motion) {
+fn Dwell.add(edit self, motion: Motion) {
   require @windows < most_windows
 
   @block[@windows % windows_per_block] = motion.rpm()
@@ -414,7 +414,7 @@ fn Hold.add(edit self, motion: Motion) {
 
 // Takes the latest window's speed, and returns the fan's if it has stopped changing. `top_rpm` is 0
 // until that has been measured.
-fn Hold.settled_speed(edit self, rpm: Rpm, top_rpm: Rpm) -> Rpm? {
+fn Dwell.settled_speed(edit self, rpm: Rpm, top_rpm: Rpm) -> Rpm? {
   if @windows % windows_per_block != 0 { return none }
 
   block = @block.sum() / windows_per_block

@@ -110,7 +110,7 @@ fn swept_to(power: Power) -> Calibration {
   calibration
 }
 
-fn Calibration.hold_at(edit self, motion: Motion) {
+fn Calibration.dwell_at(edit self, motion: Motion) {
   power = @power
   while @power == power and not @is_done() { @observe(motion) }
 }
@@ -119,8 +119,8 @@ test "a slow speed is left out if it's above the line of the curve, and so are t
   // The line gives 965 rpm at power 51.
   (rpm, expected) = each((995, [0, 700, 995]), (996, [0, 0, 0]))
   var calibration = swept_to(51)
-  calibration.hold_at(:slow(rpm))
-  calibration.hold_at(:slow(700))
+  calibration.dwell_at(:slow(rpm))
+  calibration.dwell_at(:slow(700))
   expect calibration.power == 17 and calibration.curve.rpm[1..4].map(it => Int(it)) == expected
 }
 

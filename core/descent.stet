@@ -11,13 +11,10 @@ const steps_to_slow = 2
 // A steady fan's windows can differ by a pulse, so a gust has to add more than that.
 const gust_rpm = rpm_per_pulse + 10
 
-type Mark { power: Power, rpm: Rpm }
+// A step at which the fan was clearly slower than before.
+type Fall { power: Power, rpm: Rpm }
 
-pub type Descent {
-  // The last step at which the fan was clearly slower than before.
-  last_fall: Mark? = none,
-  slowest: Rpm? = none,
-}
+pub type Descent { last_fall: Fall? = none, slowest: Rpm? = none }
 
 pub fn Descent.new() -> Descent { Descent {} }
 
@@ -30,11 +27,11 @@ pub fn Descent.speeds_up(edit self, rpm: Rpm) -> Bool {
 
 // Takes the speed at which the fan has settled, and returns true if less power no longer slows it.
 pub fn Descent.levels_off(edit self, power: Power, rpm: Rpm, top_rpm: Rpm) -> Bool {
-  if @last_fall is some(mark) and rpm > mark.rpm - top_rpm / 256 {
-    return mark.power - power >= steps_to_slow
+  if @last_fall is some(fall) and rpm > fall.rpm - top_rpm / 256 {
+    return fall.power - power >= steps_to_slow
   }
 
-  @last_fall = Mark { power, rpm }
+  @last_fall = Fall { power, rpm }
   false
 }
 
@@ -44,6 +41,6 @@ pub fn Descent.settled_rpm(self) -> Rpm? { @last_fall?.rpm }
 // The power at which the fan had already settled at this speed, if it had. The mean of a minute or
 // more has little noise, so one step is enough to tell.
 pub fn Descent.level_since(self, mean_rpm: Rpm, top_rpm: Rpm) -> Power? {
-  mark = try @last_fall
-  if mean_rpm > mark.rpm - top_rpm / 512 { mark.power } else { none }
+  fall = try @last_fall
+  if mean_rpm > fall.rpm - top_rpm / 512 { fall.power } else { none }
 }

@@ -434,7 +434,7 @@ fn Fan.counted_effort(self, power: Power) -> Permille {
 }
 
 // The power for a share of its top speed. A fan that isn't known to be turning is kicked.
-pub fn Fan.power_for(self, effort: Permille) -> Power {
+pub fn Fan.power_in_service(self, effort: Permille) -> Power {
   claim @may_have_in_service(result) and @is_kicked_if_stalled(result) and @gets_its_hold(result)
   claim if @is_between_kicks() and @stall_power() < 255 { result < 255 }
 

@@ -52,7 +52,7 @@ pub fn behind_clean_filter(
   } else {
     // The fan has changed since. New wear may account for that, and the rest is new dust.
     speed = speed_of(clean_rpm, first)
-    extra_power = F64(full_power) - power_for(first, overlap, clean_rpm)
+    extra_power = F64(full_power) - extended_power(first, overlap, clean_rpm)
     least = (extra_power - change.wear * drag_at(speed)) / (speed * speed)
     most = (extra_power - F64(earlier_wear) * drag_at(speed)) / (speed * speed)
     change.air = max(least, min(change.air, most))
@@ -73,8 +73,8 @@ pub fn speed_of(rpm: Rpm, curve: Curve) -> F64 { F64(rpm) / F64(curve.top_rpm())
 pub fn drag_at(speed: F64) -> F64 { 1.0 + speed / 2.0 }
 
 fn change_between(before: Curve, after: Curve, overlap: Overlap) -> Change {
-  slow = F64(power_of(overlap.lowest)) - power_for(before, overlap, after.rpm[overlap.lowest])
-  fast = F64(power_of(overlap.top)) - power_for(before, overlap, after.rpm[overlap.top])
+  slow = F64(power_of(overlap.lowest)) - extended_power(before, overlap, after.rpm[overlap.lowest])
+  fast = F64(power_of(overlap.top)) - extended_power(before, overlap, after.rpm[overlap.top])
   (slow_drag, fast_drag) = (drag_at(overlap.slow.speed), drag_at(overlap.fast.speed))
   air = (fast * slow_drag - slow * fast_drag)
     / (overlap.fast.air_load * slow_drag - overlap.slow.air_load * fast_drag)
@@ -90,13 +90,13 @@ fn wear_in_noise(before: Curve, after: Curve, overlap: Overlap) -> F64 {
 
 // What a speed would become if the air cost this much more. No filter halves or doubles it.
 fn rpm_with_air(curve: Curve, overlap: Overlap, rpm: Rpm, air: F64) -> Rpm {
-  given = power_for(curve, overlap, rpm)
+  given = extended_power(curve, overlap, rpm)
   var low: Rpm = rpm / 2
   var high: Rpm = min(2 * rpm, 65_535)
   while low < high {
     middle = (low + high) / 2
     speed = speed_of(middle, curve)
-    power = power_for(curve, overlap, middle) + air * speed * speed
+    power = extended_power(curve, overlap, middle) + air * speed * speed
     if power >= given { high = middle } else { low = middle + 1 }
   }
 
@@ -105,7 +105,7 @@ fn rpm_with_air(curve: Curve, overlap: Overlap, rpm: Rpm, air: F64) -> Rpm {
 
 // A new filter can take a fan well past the end of its curve, where a straight line would be out by
 // enough to pass for wear. So that's read from a parabola through the curve's ends and its middle.
-fn power_for(curve: Curve, overlap: Overlap, rpm: Rpm) -> F64 {
+fn extended_power(curve: Curve, overlap: Overlap, rpm: Rpm) -> F64 {
   (bottom, top) = (overlap.bottom, overlap.top)
   middle = (bottom + top) / 2
   if middle == bottom or curve.rpm[bottom] <= rpm <= curve.rpm[top] {

@@ -33,7 +33,7 @@ pub data Offer {
 }
 
 // The caller fills in the offers and the demands, and then calls `solve`, which allocates nothing.
-pub type Plan {
+pub type Planner {
   pub offers: List<Offer>,
   // The air that each zone needs, out of what its fans would give if all were sound.
   pub demands: List<Permille>,
@@ -42,10 +42,10 @@ pub type Plan {
   zone_bounds: List<Level?>,
 }
 
-pub fn Plan.new(fan_count: Size, zone_count: Size) -> Plan {
+pub fn Planner.new(fan_count: Size, zone_count: Size) -> Planner {
   claim result.has_sizes(fan_count, zone_count)
 
-  Plan {
+  Planner {
     offers: List.filled(fan_count, Offer {}),
     demands: List.filled(zone_count, whole),
     fan_levels: List.filled(fan_count, none),
@@ -53,19 +53,19 @@ pub fn Plan.new(fan_count: Size, zone_count: Size) -> Plan {
   }
 }
 
-pub spec fn Plan.has_sizes(self, fan_count: Int, zone_count: Int) -> Bool {
+pub spec fn Planner.has_sizes(self, fan_count: Int, zone_count: Int) -> Bool {
   @offers.size == fan_count == @fan_levels.size and @demands.size == zone_count == @zone_bounds.size
 }
 
 // Whether these are links of a zone that it can plan for.
-spec fn Plan.knows(self, links: [Link]) -> Bool {
+spec fn Planner.knows(self, links: [Link]) -> Bool {
   @fan_levels.size == @offers.size
     and links.size <= most_links
     and every link in links { link.fan < @offers.size }
 }
 
 // The speed that the last `solve` gave a fan, out of its top speed.
-pub fn Plan.effort(self, fan: Size) -> Permille {
+pub fn Planner.effort(self, fan: Size) -> Permille {
   proved require fan < @offers.size and fan < @fan_levels.size
   claim result == @speed_of(fan, 0)
 
@@ -73,7 +73,7 @@ pub fn Plan.effort(self, fan: Size) -> Permille {
 }
 
 // Whether a zone's other fans could meet its demand without this one, and with no hold overruled.
-pub fn Plan.can_do_without(self, fan: Size, links: [Link], demand: Permille) -> Bool {
+pub fn Planner.can_do_without(self, fan: Size, links: [Link], demand: Permille) -> Bool {
   proved require @knows(links)
 
   most = links.sum(link => {
@@ -84,7 +84,7 @@ pub fn Plan.can_do_without(self, fan: Size, links: [Link], demand: Permille) -> 
   most >= air_needed(links, demand)
 }
 
-pub fn Plan.solve(edit self, zones: [Zone]) {
+pub fn Planner.solve(edit self, zones: [Zone]) {
   proved require @has_sizes(@offers.size, zones.size), every zone in zones { @knows(zone.links) }
   claim @has_sizes(@offers.size, zones.size)
   claim terminates
@@ -144,31 +144,31 @@ fn settle(edit levels: [Level?], links: [Link], level: Level) {
 }
 
 // The speed of a fan, if those that aren't settled are put at this level.
-pub spec fn Plan.speed_of(self, fan: Size, level: Level) -> Int {
+pub spec fn Planner.speed_of(self, fan: Size, level: Level) -> Int {
   if fan >= @offers.size or fan >= @fan_levels.size { return 0 }
   @offers[fan].effort_at(@fan_levels[fan] else level)
 }
 
-spec fn Plan.air_from(self, link: Link, level: Level) -> Int {
+spec fn Planner.air_from(self, link: Link, level: Level) -> Int {
   link.weight * (@offers.get(link.fan)?.strength else 0) * @speed_of(link.fan, level)
 }
 
 // Whether a zone's fans then meet its demand, or are all at top speed.
-pub spec fn Plan.serves(self, links: [Link], demand: Permille, level: Level) -> Bool {
+pub spec fn Planner.serves(self, links: [Link], demand: Permille, level: Level) -> Bool {
   links.sum(link => @air_from(link, level)) >= links.sum(link => link.weight) * 1000 * demand
     or every link in links { @speed_of(link.fan, level) == 1000 }
 }
 
 // A zone that's waiting would be served at its bound, and any other is served already.
-spec fn Plan.is_on_course(self, zone: Int, links: [Link]) -> Bool {
+spec fn Planner.is_on_course(self, zone: Int, links: [Link]) -> Bool {
   0 <= zone < min(@demands.size, @zone_bounds.size)
     and @serves(links, @demands[zone], @zone_bounds[zone] else 0)
 }
 
 proof fn more_effort_serves(
-  before: Plan,
+  before: Planner,
   from: Level,
-  after: Plan,
+  after: Planner,
   to: Level,
   links: [Link],
   demand: Permille,
@@ -183,7 +183,7 @@ proof fn more_effort_serves(
   sum_le(links, link => before.air_from(link, from), link => after.air_from(link, to))
 }
 
-fn Plan.neediest_zone(self) -> (Size, Level)? {
+fn Planner.neediest_zone(self) -> (Size, Level)? {
   claim if result is some((index, level)) {
     index < @zone_bounds.size and @zone_bounds[index] == level
   }
@@ -201,7 +201,7 @@ fn Plan.neediest_zone(self) -> (Size, Level)? {
 }
 
 // The least level, up to `bound`, at which a zone's unsettled fans make up what it needs.
-fn Plan.level_needed(self, links: [Link], demand: Permille, bound: Level) -> Level {
+fn Planner.level_needed(self, links: [Link], demand: Permille, bound: Level) -> Level {
   proved require @knows(links)
   claim result <= bound
   claim if @serves(links, demand, bound) { @serves(links, demand, result) }
@@ -218,7 +218,7 @@ fn Plan.level_needed(self, links: [Link], demand: Permille, bound: Level) -> Lev
   low
 }
 
-fn Plan.air_at(self, links: [Link], level: Level) -> Int {
+fn Planner.air_at(self, links: [Link], level: Level) -> Int {
   proved require @knows(links)
   claim result == links.sum(link => @air_from(link, level))
 

@@ -1,11 +1,11 @@
 fn zone_of(fans: [Size]) -> Zone { Zone { name: "zone", links: fans.map(fan => Link { fan }) } }
 
 fn efforts(offers: [Offer], zones: [Zone], demands: [Permille]) -> List<Int> {
-  var plan = Plan(offers.size, zones.size)
-  plan.offers = copy offers
-  plan.demands = copy demands
-  plan.solve(zones)
-  List.filled_by(offers.size, fan => plan.effort(fan))
+  var planner = Planner(offers.size, zones.size)
+  planner.offers = copy offers
+  planner.demands = copy demands
+  planner.solve(zones)
+  List.filled_by(offers.size, fan => planner.effort(fan))
 }
 
 const sound = Offer {}
