@@ -2,7 +2,7 @@
 
 pub module
 
-part driver/specs
+part driver/line, driver/partners, driver/specs
 
 import ./core/aging
 import ./core/calibration { Calibration }
@@ -95,13 +95,6 @@ pub HoldError is Shown {
       :bad_time(minutes) => "a hold lasts from 1 to {most_minutes} minutes, not {minutes}"
     }
   }
-}
-
-type CalibrationUnderway {
-  fan: Size,
-  calibration: Calibration,
-  // Whether it has given the fan so little power that it may be stopping.
-  was_below_idle: Bool = false,
 }
 
 pub type Driver {
@@ -465,15 +458,6 @@ fn Driver.counts_on(self, fan: Size) -> Bool {
   @fans[fan].is_turning() or (not @fans[fan].stalls.has_missed() and @has_held_partner(fan))
 }
 
-fn Driver.has_held_partner(self, fan: Size) -> Bool {
-  for zone in @zones {
-    if not lists_fan(zone, fan) { continue }
-    if zone.links.any(link => link.fan != fan and @is_held(link.fan)) { return true }
-  }
-
-  false
-}
-
 fn Driver.read_temperatures(edit self, now: Duration, elapsed: Duration, readings: [Reading?]) {
   claim every index, zone in @zones {
     if needs_full_cooling(zone, index, readings, now) { @planner.demands[index] == whole }
@@ -505,131 +489,6 @@ fn Driver.share_top_speed(edit self) {
   top_rpm = if own_rpm > 0 { own_rpm } else { underway.calibration.curve.top_rpm() }
   for index in 0..@fans.size {
     if @fans[index].model == @fans[underway.fan].model { @fans[index].compare_with(top_rpm) }
-  }
-}
-
-fn Driver.consider_calibrating(edit self) {
-  claim @has_same_histories(old @fans)
-  claim if old @underway is none and @underway is some(underway) { not underway.was_below_idle }
-
-  if @fans.is_empty() { return }
-  candidate = @next_candidate
-  @next_candidate = (candidate + 1) % @fans.size
-  if not @fans[candidate].is_due(@can_spare(candidate)) { return }
-  fan = @first_in_line(candidate)
-  if @fans[fan].is_due(@can_spare(fan)) { @begin_calibration(fan) }
-}
-
-fn Driver.begin_calibration(edit self, fan: Size) {
-  proved require fan < @fans.size
-  proved require @fans[fan].hold is none and not @fans[fan].stalls.is_between_kicks()
-
-  // A fan keeps its place in line until its calibration ends, so one that a restart cuts off begins
-  // the next run. But the first of a run gives up its place at once, or a fan that never finishes
-  // would hold up the rest.
-  is_first_of_run = not replace(edit @has_begun_calibrating, true)
-  if is_first_of_run { @send_to_back_of_line(fan) }
-
-  calibration = Calibration(@fans[fan].stall_power(), @fans[fan].profile.start)
-  @underway = CalibrationUnderway { fan, calibration }
-  @check_partners(fan)
-}
-
-// The candidate gives way to whichever fan has waited longest, if that's due or is about to be.
-fn Driver.first_in_line(self, candidate: Size) -> Size {
-  proved require candidate < @fans.size
-  claim result < @fans.size
-
-  var first = candidate
-  for index, fan in @fans {
-    is_waiting = fan.is_due(false) or fan.is_about_to_be_due()
-    if is_waiting and fan.profile.turn < @fans[first].profile.turn { first = index }
-  }
-
-  first
-}
-
-// The line is in order of the profiles' `turn`, so that it survives a restart.
-fn Driver.send_to_back_of_line(edit self, fan: Size) {
-  proved require fan < @fans.size
-
-  var last: u32 = 0
-  for other in @fans { last = max(last, other.profile.turn) }
-
-  // Only a made-up profile could bring the numbers to their end.
-  @fans[fan].set_turn(last.saturating_add(1))
-}
-
-// A partner that only the air is turning would cut each calibration short, so it's found out now.
-fn Driver.check_partners(edit self, fan: Size) {
-  claim @has_same_histories(old @fans)
-
-  for zone in @zones {
-    if not lists_fan(zone, fan) { continue }
-    for link in zone.links {
-      if link.fan != fan { @fans[link.fan].check_motor() }
-    }
-  }
-}
-
-// Whether each of the fan's zones has another that's working, and can get enough air without it.
-fn Driver.can_spare(self, fan: Size) -> Bool {
-  claim if result {
-    every index, zone in @zones {
-      if cools(fan, zone) { @planner.demands[index] < whole }
-    }
-  }
-
-  for index, zone in @zones {
-    if not lists_fan(zone, fan) { continue }
-    demand = @planner.demands[index]
-    has_another = zone.links.any(link => link.fan != fan and @fans[link.fan].is_turning())
-    if demand == whole or not has_another { return false }
-    if not @planner.can_do_without(fan, zone.links, demand) { return false }
-  }
-
-  true
-}
-
-// Whether each of the fan's zones has another that only its motor could be turning, and that no
-// hold might stop.
-fn Driver.has_driven_partners(self, fan: Size) -> Bool {
-  claim if result {
-    every zone in @zones {
-      if cools(fan, zone) {
-        zone.links.any(
-          link => link.fan != fan
-            and link.fan < @fans.size
-            and @fans[link.fan].is_surely_working()
-            and not @fans[link.fan].is_held_below_floor()
-        )
-      }
-    }
-  }
-
-  for zone in @zones {
-    if not lists_fan(zone, fan) { continue }
-    has_another = zone.links.any(
-      link => link.fan != fan
-        and @fans[link.fan].is_driven()
-        and not @fans[link.fan].is_held_below_floor()
-    )
-    if not has_another { return false }
-  }
-
-  true
-}
-
-// A motor that dies only shows at once if it has been keeping its fan faster than any draft.
-fn Driver.speed_up_partners(edit self, fan: Size) {
-  for zone in @zones {
-    if not lists_fan(zone, fan) { continue }
-    for link in zone.links {
-      edit offer = @planner.offers[link.fan]
-      if link.fan != fan and offer.role is not :held {
-        offer.idle = max(offer.idle, @fans[link.fan].effort_to_outrun_draft())
-      }
-    }
   }
 }
 
@@ -666,14 +525,6 @@ fn Driver.choose_powers(edit self) {
 fn may_calibrate_at(power: Power, fan: Fan, is_spared: Bool, cooling_power: Power) -> Bool {
   if is_spared { return power >= fan.stall_power() }
   fan.is_turning() and power >= cooling_power and power >= fan.proven_power()
-}
-
-fn Driver.end_calibration(edit self) {
-  claim @only_forgets(old self)
-
-  underway = @underway.take() else return
-  @send_to_back_of_line(underway.fan)
-  @fans[underway.fan].end_calibration(underway.calibration, underway.was_below_idle)
 }
 
 fn Driver.plan_cooling(edit self) {
