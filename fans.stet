@@ -1,8 +1,11 @@
 // A driver for the fans of a room that nobody visits for weeks. README.md shows how to use it.
+//
+// This file has all that a caller can use. Its parts in driver/ do the work of a tick, and the
+// modules in core/ each have one subject.
 
 pub module
 
-part driver/line, driver/partners, driver/specs
+part driver/line, driver/partners, driver/powers, driver/specs, driver/tick
 
 import ./core/aging
 import ./core/calibration { Calibration }
@@ -221,25 +224,6 @@ pub fn Driver.tick(edit self, now: Duration, readings: [Reading?]) uses Board {
   write_powers(@powers)
 }
 
-fn read_counts(edit counts: [u32]) {
-  claim Board.read_pulses.calls.map(call => Int(call.args.fan)) == range_list(0, counts.size)
-  claim Board.read_pulses.calls.map(call => call.result else 0) == counts
-
-  for fan in 0..counts.size {
-    invariant Board.read_pulses.calls.map(call => call.result else 0) == counts[..fan]
-
-    counts[fan] = Board.read_pulses(fan)
-  }
-}
-
-// Unchanged powers are written too, in case a register has been reset.
-fn write_powers(powers: [Power]) {
-  claim Board.write_power.calls.map(call => Int(call.args.fan)) == range_list(0, powers.size)
-  claim Board.write_power.calls.map(call => call.args.power) == powers
-
-  for fan, power in powers { Board.write_power(fan, power) }
-}
-
 // Ticks have to come at least this often, or a counter could go all the way around between them.
 // If one is late, the fans that it affects run at full power until their speeds are known again.
 pub fn Driver.longest_tick(self) -> Duration? {
@@ -380,188 +364,4 @@ pub fn Driver.record_repair(edit self, fan: Size, repair: Repair) {
 fn Driver.start_over(edit self, index: Size, take fan: Fan) {
   if @calibrating() == index { @underway = none }
   @fans[index] = fan
-}
-
-fn Driver.observe_all(edit self, elapsed: Duration) {
-  claim never allocates
-  claim @keeps_holds(old @fans, except: none)
-  claim every fan, before in old @fans { @has_counted(fan, before, elapsed, old @calibrating()) }
-  claim every fan, before in old @fans {
-    @has_watched(fan, before, (old @powers)[fan], old @calibrating())
-  }
-
-  claim @underway is none or @calibrating() == old @calibrating()
-
-  for fan in 0..@fans.size {
-    invariant @fans.size == (old @fans).size
-      and (@underway is none or @calibrating() == old @calibrating())
-    invariant every done in 0..fan {
-      @has_counted(done, (old @fans)[done], elapsed, old @calibrating())
-    }
-
-    invariant every done in 0..fan {
-      @has_watched(done, (old @fans)[done], (old @powers)[done], old @calibrating())
-    }
-
-    invariant if old @calibrating() is some(calibrating) and calibrating >= fan {
-      @calibrating() == calibrating
-    }
-
-    invariant every later in fan..@fans.size { identical(@fans[later], (old @fans)[later]) }
-
-    @observe(fan, elapsed)
-  }
-}
-
-fn Driver.observe(edit self, fan: Size, elapsed: Duration) {
-  proved require fan < @fans.size
-  claim @has_counted(fan, (old @fans)[fan], elapsed, old @calibrating())
-  claim @has_watched(fan, (old @fans)[fan], (old @powers)[fan], old @calibrating())
-  claim every other, before in old @fans { other == fan or identical(@fans[other], before) }
-  claim @calibrating() == old @calibrating() or (old @calibrating() == fan and @underway is none)
-
-  count = @counts[fan]
-  if edit @underway is some(underway) and underway.fan == fan {
-    @fans[fan].observe_for(edit underway.calibration, count, elapsed)
-    if underway.calibration.is_done() or @fans[fan].speed is none { @end_calibration() }
-  } else {
-    @fans[fan].observe(@powers[fan], count, elapsed)
-  }
-}
-
-fn Driver.decide(edit self, now: Duration, elapsed: Duration, readings: [Reading?]) {
-  claim never allocates
-  claim @only_forgets(old self)
-  claim @has_counted_down(old @fans, elapsed)
-
-  @count_down_holds(elapsed)
-  @read_temperatures(now, elapsed, readings)
-  @share_top_speed()
-  for index, fan in @fans {
-    @planner.offers[index] = if @counts_on(index) { fan.offer() } else { Offer { strength: 0 } }
-  }
-
-  if @underway is none { @consider_calibrating() }
-  @choose_powers()
-}
-
-fn Driver.count_down_holds(edit self, elapsed: Duration) {
-  claim @only_forgets(old self)
-  claim @has_counted_down(old @fans, elapsed)
-
-  for edit fan in @fans { fan.count_down_hold(elapsed) }
-}
-
-// After a repair or a calibration, a fan is on full power until it's seen to turn. That's no reason
-// to overrule a partner's hold, so beside one it counts until its next speed says otherwise.
-fn Driver.counts_on(self, fan: Size) -> Bool {
-  @fans[fan].is_turning() or (not @fans[fan].stalls.has_missed() and @has_held_partner(fan))
-}
-
-fn Driver.read_temperatures(edit self, now: Duration, elapsed: Duration, readings: [Reading?]) {
-  claim every index, zone in @zones {
-    if needs_full_cooling(zone, index, readings, now) { @planner.demands[index] == whole }
-  }
-
-  claim every index, zone in @zones {
-    lacks_temperature(zone, index, readings, now) != @sensors[index].has_temperature
-  }
-
-  passed = time_passed(elapsed)
-  for index, zone in @zones {
-    reading = if index < readings.size { readings[index] } else { none }
-    temperature = temperature_of(zone, reading, now)
-    @planner.demands[index] = demand_of(zone, temperature)
-    @sensors[index].note_tick(temperature is not none, passed)
-    @peaks[index].note_tick(temperature, passed)
-  }
-}
-
-// A calibration measures the top speed first, so the fans of that model have it before any is
-// slowed.
-fn Driver.share_top_speed(edit self) {
-  claim @has_same_histories(old @fans)
-
-  underway = @underway else return
-
-  // A tachometer that has since begun to count noise mustn't make the others look dead.
-  own_rpm = earliest_top_rpm(@fans[underway.fan].profile)
-  top_rpm = if own_rpm > 0 { own_rpm } else { underway.calibration.curve.top_rpm() }
-  for index in 0..@fans.size {
-    if @fans[index].model == @fans[underway.fan].model { @fans[index].compare_with(top_rpm) }
-  }
-}
-
-fn Driver.choose_powers(edit self) {
-  claim every fan, power in @powers { @fans[fan].gets_its_hold(power) }
-  claim @kicks_stalled_fans()
-  claim every fan, power in @powers { @is_rested(fan, power) }
-  claim @only_forgets(old self)
-  claim @planner.demands == old @planner.demands
-  claim @gives_full_cooling()
-  claim every fan, power in @powers { power >= @fans[fan].stall_power() }
-  claim every fan, power in @powers { @leaves_zones_cooled(fan, power) }
-
-  index = @underway?.fan else return @plan_cooling()
-  @speed_up_partners(index)
-  is_spared = @can_spare(index) and @has_driven_partners(index)
-  if is_spared { @planner.offers[index] = Offer { strength: 0 } }
-  @plan_cooling()
-
-  edit underway = @underway else panic("planning leaves the calibration alone")
-  fan = @fans[index]
-  power = underway.calibration.power
-  if may_calibrate_at(power, fan, is_spared, @powers[index]) {
-    @powers[index] = power
-    if power < fan.idle_power() { underway.was_below_idle = true }
-  } else {
-    @powers[index] = full_power
-    @end_calibration()
-  }
-}
-
-// A fan that can't be spared is still measured, but only at powers that cool enough and that it's
-// known to run on.
-fn may_calibrate_at(power: Power, fan: Fan, is_spared: Bool, cooling_power: Power) -> Bool {
-  if is_spared { return power >= fan.stall_power() }
-  fan.is_turning() and power >= cooling_power and power >= fan.proven_power()
-}
-
-fn Driver.plan_cooling(edit self) {
-  claim @planner.demands == old @planner.demands
-  claim @gives_full_cooling()
-  claim every fan, power in @powers { @fans[fan].may_have_in_service(power) }
-  claim every fan, power in @powers { @fans[fan].is_kicked_if_stalled(power) }
-  claim every fan, power in @powers { @fans[fan].gets_its_hold(power) }
-  claim every fan, power in @powers { @is_rested(fan, power) }
-
-  @planner.solve(@zones)
-  for index, fan in @fans {
-    @powers[index] = fan.power_in_service(@planner.effort(index))
-  }
-
-  // Full cooling doesn't depend on the plan, or on anything that has been learned about a fan.
-  for index, zone in @zones {
-    if @planner.demands[index] == whole {
-      give_full_power(edit @powers, @fans, zone.links, may_rest: @sensors[index].has_temperature)
-    }
-  }
-}
-
-fn give_full_power(edit powers: [Power], fans: [Fan], links: [Link], may_rest: Bool) {
-  proved require powers.size == fans.size
-  claim every link in links {
-    link.fan < powers.size
-      and (powers[link.fan] == 255 or (may_rest and fans[link.fan].is_between_kicks()))
-  }
-
-  claim every fan, was in old powers { powers[fan] == was or powers[fan] == 255 }
-  claim every fan, was in old powers {
-    powers[fan] == was
-      or (links.any(link => link.fan == fan) and not (may_rest and fans[fan].is_between_kicks()))
-  }
-
-  for link in links {
-    if not (may_rest and fans[link.fan].is_resting()) { powers[link.fan] = full_power }
-  }
 }
