@@ -10,10 +10,11 @@
 // `clean_rpm` and `wear` are what a redrawing needs to know.
 
 import ./curve { Curve, continued, top_only }
-import ./diagnosis { Condition, can_tell_apart, overlap_of }
+import ./diagnosis { Condition }
 import ./filter { behind_clean_filter, wear_between }
 import ./fit { most_wear }
 import ./model { Rpm }
+import ./overlap { can_tell_apart, overlap_of }
 import ./profile { Profile, is_sound }
 
 // Dust can move a measurement of wear by a step or two. So this many steps keep a bearing listed,

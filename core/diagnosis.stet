@@ -1,12 +1,12 @@
 // Tells a worn bearing from a clogged filter, by comparing a fan's curve with its first one.
 //
-// The measure is how much more power the fan now needs for the same speed. A bearing's friction
-// costs about the same at any speed. Air costs power by the square of the speed, so a filter makes
-// little difference to a slow fan. Most fans need less power when they have less air to move, but
-// some need more, so a change either way counts.
+// physics.stet says how they differ, and which other modules tell them apart. A change in the air's
+// cost counts either way.
 
-import ./curve { Curve, Point, power_of, spacing, top_point }
-import ./model { Rpm, rpm_per_pulse }
+import ./curve { Curve }
+import ./model { Rpm }
+import ./overlap { overlap_of }
+import ./physics { drag_taken_for_air, extra_drag_at_top }
 
 // The changes that count as a fault, in steps of power.
 pub const worn_steps = 8
@@ -14,10 +14,6 @@ pub const clogged_steps = 15.0
 
 // A change of top speed that counts, in percent.
 pub const changed_percent = 4
-
-// The causes can only be told apart if the air's load differs this much between two points, out of
-// its load at top speed.
-const least_spread = 0.3
 
 pub type Verdict = sound | suspect | faulty
 
@@ -33,20 +29,6 @@ pub fn worse_of(one: Condition, other: Condition) -> Condition {
 fn worse(one: Verdict, other: Verdict) -> Verdict {
   if one is :sound or other is :faulty { other } else { one }
 }
-
-// One point of the new curve, set against the first one.
-pub data Comparison { extra_power: F64, speed: F64, air_load: F64 }
-
-// The first curve rises from `bottom` to `top`, and the new one is set against it at `lowest` and
-// at `top`.
-pub data Overlap {
-  bottom: Point,
-  lowest: Point,
-  top: Point,
-  slow: Comparison,
-  fast: Comparison,
-  is_unchanged: Bool,
-} where bottom < top
 
 // `start_rise` is how much the starting power has gone up, which only friction can cause.
 // `explained_rpm` is the top speed that the faults in `before` account for, or 0 if that isn't
@@ -64,29 +46,6 @@ pub fn diagnose(
   condition
 }
 
-// Whether the curves share enough of their range to tell the two faults apart.
-pub fn can_tell_apart(first: Curve, latest: Curve) -> Bool { overlap_of(first, latest) is not none }
-
-// Returns none if the two curves share too little of their range.
-pub fn overlap_of(whole_first: Curve, whole_latest: Curve) -> Overlap? {
-  // A draft may have come or gone, so the points that one could have raised are left out.
-  limit = whole_first.draft_limit()
-  (first, latest) = (whole_first.above(limit), whole_latest.above(limit))
-  (bottom, top) = try rising_part(first)
-  lowest = max(bottom, try latest.lowest_point())
-  if lowest >= top { return none }
-
-  slow = compare(first, bottom, top, lowest, latest.rpm[lowest])
-  fast = compare(first, bottom, top, top, latest.rpm[top])
-  if fast.air_load - slow.air_load < least_spread { return none }
-
-  // Telling the causes apart magnifies noise, which can be two pulses in a heavy fan.
-  is_unchanged = [lowest, top].all(
-    point => (Int(latest.rpm[point]) - Int(first.rpm[point])).abs() <= 2 * rpm_per_pulse
-  )
-  Overlap { bottom, lowest, top, slow, fast, is_unchanged }
-}
-
 fn from_shape(first: Curve, latest: Curve) -> Condition? {
   overlap = try overlap_of(first, latest)
   if overlap.is_unchanged { return Condition {} }
@@ -96,11 +55,11 @@ fn from_shape(first: Curve, latest: Curve) -> Condition? {
   friction = slow.extra_power - air * slow.air_load
 
   // A worn bearing also drags somewhat more at speed, which would pass for air.
-  is_clogged = air <= -clogged_steps or air >= clogged_steps + max(friction, 0.0) / 2.0
+  wear = max(friction, 0.0)
+  is_clogged = air <= -clogged_steps or air >= clogged_steps + extra_drag_at_top(wear)
 
-  // That allowance can hide a clog, and so can the drag itself. If the friction is half as much
-  // again at top speed, this is how much of it has passed for air.
-  drag = max(friction, 0.0) / (2.0 * (slow.speed + fast.speed) + slow.speed * fast.speed)
+  // That allowance can hide a clog, and so can the drag itself.
+  drag = drag_taken_for_air(wear, slow.speed, fast.speed)
   may_be_clogged = (air - drag).abs() >= clogged_steps
   Condition {
     bearing: if friction >= F64(worn_steps) { :faulty } else { :sound },
@@ -135,56 +94,4 @@ pub fn is_well_below(rpm: Rpm, other: Rpm) -> Bool { 100 * rpm <= (100 - changed
 
 fn is_well_above(rpm: Rpm, other: Rpm) -> Bool {
   other > 0 and 100 * rpm >= (100 + changed_percent) * other
-}
-
-// Some fans hold one speed over their lowest or highest powers, where the speed says nothing about
-// the power. Returns the ends of the highest run of points that's clear of those.
-fn rising_part(curve: Curve) -> (Point, Point)? {
-  lowest = try curve.lowest_point()
-  least_rise = curve.top_rpm() / 64
-  var top: Point = top_point
-  while top > lowest and rise_after(curve, top - 1) <= least_rise { top -= 1 }
-  var bottom = top
-  while bottom > lowest and rise_after(curve, bottom - 1) > least_rise { bottom -= 1 }
-
-  // A flat usually ends between two points, so the run's end is still on it. If no other point is,
-  // that shows in how little the speed rises there.
-  if top - bottom >= 2 {
-    (first, second) = (rise_after(curve, bottom), rise_after(curve, bottom + 1))
-
-    // Any curve is least steep at the top. A heavy rotor can read high just below it, which adds to
-    // the rise before.
-    last = rise_after(curve, top - 1)
-    usual = min(rise_after(curve, top - 2), rise_after(curve, max(top - 3, bottom)))
-    if bottom > lowest or first < second - max(second / 8, rpm_per_pulse) { bottom += 1 }
-    if top < top_point or last < usual - max(usual / 3, rpm_per_pulse) { top -= 1 }
-  }
-
-  if bottom < top { (bottom, top) } else { none }
-}
-
-fn rise_after(curve: Curve, point: Point) -> Int {
-  require point < top_point
-
-  Int(curve.rpm[point + 1]) - Int(curve.rpm[point])
-}
-
-fn compare(first: Curve, bottom: Point, top: Point, point: Point, rpm: u16) -> Comparison {
-  require bottom < top
-
-  speed = F64(rpm) / F64(first.top_rpm())
-  extra_power = F64(power_of(point)) - power_along(first, bottom, top, rpm)
-  Comparison { extra_power, speed, air_load: speed * speed }
-}
-
-// The power for a speed. One outside the rising part is read from a straight line through its end.
-pub fn power_along(curve: Curve, bottom: Point, top: Point, rpm: Rpm) -> F64 {
-  require bottom < top
-
-  var segment = bottom
-  while segment + 1 < top and curve.rpm[segment + 1] < rpm { segment += 1 }
-
-  below = F64(curve.rpm[segment])
-  along = (F64(rpm) - below) / (F64(curve.rpm[segment + 1]) - below)
-  F64(power_of(segment)) + along * F64(spacing)
 }

@@ -1,3 +1,5 @@
+import ./curve { Point, top_point }
+
 // These curves don't come from the simulator. Power is friction plus air, and nothing else.
 fn curve_of(friction: F64, air: F64, lowest: Point = 0) -> Curve {
   var curve = Curve {}

@@ -1,11 +1,12 @@
 // Works out what a new filter has done to a fan's curve, apart from what its bearing has.
 //
-// A filter costs power by the square of the speed, and wear costs half as much again at top speed
-// as at rest. Both are in steps of power, and a speed is a share of the earlier curve's top speed.
+// Wear and air are in steps of power, as physics.stet explains.
 
-import ./curve { Curve, Point, power_of }
-import ./diagnosis { Overlap, changed_percent, clogged_steps, overlap_of, power_along, worn_steps }
+import ./curve { Curve, power_of }
+import ./diagnosis { changed_percent, clogged_steps, worn_steps }
 import ./model { Rpm, full_power, rpm_per_pulse }
+import ./overlap { Overlap, overlap_of }
+import ./physics { air_cost, air_load_at, drag_at, power_along, power_on_parabola, speed_of }
 
 type Change { wear: F64, air: F64 }
 
@@ -53,8 +54,8 @@ pub fn behind_clean_filter(
     // The fan has changed since. New wear may account for that, and the rest is new dust.
     speed = speed_of(clean_rpm, first)
     extra_power = F64(full_power) - extended_power(first, overlap, clean_rpm)
-    least = (extra_power - change.wear * drag_at(speed)) / (speed * speed)
-    most = (extra_power - F64(earlier_wear) * drag_at(speed)) / (speed * speed)
+    least = (extra_power - change.wear * drag_at(speed)) / air_load_at(speed)
+    most = (extra_power - F64(earlier_wear) * drag_at(speed)) / air_load_at(speed)
     change.air = max(least, min(change.air, most))
   }
 
@@ -67,10 +68,6 @@ pub fn behind_clean_filter(
 }
 
 fn is_near(rpm: Rpm, other: Rpm) -> Bool { 200 * (rpm - other).abs() < changed_percent * rpm }
-
-pub fn speed_of(rpm: Rpm, curve: Curve) -> F64 { F64(rpm) / F64(curve.top_rpm()) }
-
-pub fn drag_at(speed: F64) -> F64 { 1.0 + speed / 2.0 }
 
 fn change_between(before: Curve, after: Curve, overlap: Overlap) -> Change {
   slow = F64(power_of(overlap.lowest)) - extended_power(before, overlap, after.rpm[overlap.lowest])
@@ -96,7 +93,7 @@ fn rpm_with_air(curve: Curve, overlap: Overlap, rpm: Rpm, air: F64) -> Rpm {
   while low < high {
     middle = (low + high) / 2
     speed = speed_of(middle, curve)
-    power = extended_power(curve, overlap, middle) + air * speed * speed
+    power = extended_power(curve, overlap, middle) + air_cost(air, speed)
     if power >= given { high = middle } else { low = middle + 1 }
   }
 
@@ -113,14 +110,4 @@ fn extended_power(curve: Curve, overlap: Overlap, rpm: Rpm) -> F64 {
   }
 
   power_on_parabola(curve, (bottom, middle, top), F64(rpm))
-}
-
-// The power for a speed, on the parabola through three rising points of a curve.
-pub fn power_on_parabola(curve: Curve, points: (Point, Point, Point), rpm: F64) -> F64 {
-  (bottom, middle, top) = points
-  (low, mid, high) = (F64(curve.rpm[bottom]), F64(curve.rpm[middle]), F64(curve.rpm[top]))
-  low_slope = F64(power_of(middle) - power_of(bottom)) / (mid - low)
-  high_slope = F64(power_of(top) - power_of(middle)) / (high - mid)
-  bend = (high_slope - low_slope) / (high - low)
-  F64(power_of(top)) + (rpm - high) * (high_slope + bend * (rpm - mid))
 }

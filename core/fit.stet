@@ -1,12 +1,12 @@
 // Measures how far a fan's wear and dust have got, long before either counts as a fault.
 //
 // Diagnosis goes by the two ends of a curve, which is too rough for a few weeks' change. This fits
-// the same two costs as core/filter.stet to all of its points, by least squares.
+// the two costs in physics.stet to all of its points, by least squares.
 
 import ./curve { Curve, Point, power_of }
-import ./diagnosis { Overlap, overlap_of }
-import ./filter { drag_at, power_on_parabola, speed_of }
 import ./model { Rpm }
+import ./overlap { Overlap, overlap_of }
+import ./physics { air_cost, air_load_at, drag_at, power_on_parabola, speed_of }
 
 // A light rotor's speeds are good to about this much.
 const least_noise_rpm = 5.0
@@ -78,7 +78,7 @@ fn sample_at(point: Point, first: Curve, latest: Curve, overlap: Overlap) -> Sam
   power = power_on_parabola(first, points, F64(rpm))
   Sample {
     drag: drag_at(speed),
-    load: speed * speed,
+    load: air_load_at(speed),
     extra_power: F64(power_of(point)) - power,
     steps_per_rpm: power_on_parabola(first, points, F64(rpm) + 1.0) - power,
   }
@@ -112,7 +112,7 @@ pub fn projected(first: Curve, latest: Curve, wear: F64, air: F64) -> Curve {
     var guess = F64(rpm)
     for _ in 0..3 {
       speed = guess / F64(first.top_rpm())
-      cost = wear * drag_at(speed) + air * speed * speed
+      cost = wear * drag_at(speed) + air_cost(air, speed)
       guess -= (power_on_parabola(first, points, guess) + cost - power) / steps_per_rpm
     }
 

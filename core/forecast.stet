@@ -2,10 +2,11 @@
 // measured paces, and asks the report's own diagnosis, so that the two agree on what's a fault.
 
 import ./aging { Aging, Countdown }
-import ./diagnosis { Condition, can_tell_apart }
+import ./diagnosis { Condition }
 import ./fit { projected }
 import ./judgment { condition_of }
 import ./model { full_power }
+import ./overlap { can_tell_apart }
 import ./profile { Profile }
 import ./repair { awaits_measuring }
 import ./trend { hours_per_day }

@@ -1,10 +1,11 @@
 // Decides which of a fan's parts are listed, from its latest measurement and its history.
 
 import ./baseline { awaits_redrawing, baseline_curve, baseline_faults, clear_wear_steps, is_low }
-import ./diagnosis { Condition, can_tell_apart, diagnose, is_well_below, worse_of }
+import ./diagnosis { Condition, diagnose, is_well_below, worse_of }
 import ./filter { is_still_clean }
 import ./fit { most_wear }
 import ./model { Rpm }
+import ./overlap { can_tell_apart }
 import ./profile { Profile, start_rise }
 
 pub fn judge(edit profile: Profile) {

@@ -3,9 +3,10 @@
 import ./aging { Aging }
 import ./baseline { awaits_redrawing, drop_baseline, review_suspected_bearing, take_as_clean }
 import ./curve { Curve }
-import ./diagnosis { Condition, can_tell_apart }
+import ./diagnosis { Condition }
 import ./filter { has_same_filter }
 import ./forecast { filter_countdown }
+import ./overlap { can_tell_apart }
 import ./profile { Profile, keeps_stall, last_measured }
 
 pub type Repair = new_fan | new_bearing | new_filter
