@@ -4,9 +4,10 @@
 // A draft that ends looks like a stall, and one that begins looks like a start. So a threshold only
 // counts once it has been found twice, either in the last calibration or by repeating the search.
 
+import ./clock { rpm_per_pulse, window_time, windows_per_minute }
 import ./curve { Curve, Point, power_of, spacing, top_point }
 import ./descent { Descent }
-import ./model { Power, Rpm, full_power, rpm_per_pulse }
+import ./model { Power, Rpm, full_power }
 
 // Speeds are averaged in blocks, and a fan has settled when two in a row agree. One that never does
 // is taken at its last block, after about a minute, unless it's still closing in on its speed from
@@ -15,7 +16,9 @@ const windows_per_block = 4
 const most_blocks = 8
 const windows_to_restart = 8
 const windows_to_start = 2
-const windows_per_minute = 30
+
+// The most that one pulse is worth in a block's speed.
+const block_rpm_per_pulse = rpm_per_pulse.ceil_div(windows_per_block)
 
 // A heavy rotor changes speed so slowly that it seems settled well before it is. In the sweep, one
 // that takes longer than this to seem so is given as long again, up to about two minutes in all.
@@ -46,7 +49,7 @@ const steps_late = 2
 
 // A repeat rests the fan briefly, so that gusts which come at a steady pace don't meet it at the
 // same power again. It waits longer for the fan to stop, since it has only just had full power.
-const windows_to_rest_in_repeat = 5
+const windows_to_rest_in_repeat = 10s / window_time
 const patience_in_repeat = 3
 
 // What a fan did in one window. One that's below its least speed has stopped cooling, but may be
@@ -420,9 +423,9 @@ fn Dwell.settled_speed(edit self, rpm: Rpm, top_rpm: Rpm) -> Rpm? {
   block = @block.sum() / windows_per_block
   previous = try replace(edit @last_block, block)
 
-  // Two blocks of a steady fan can differ by a pulse, which is up to 8 rpm.
+  // Two blocks of a steady fan can differ by a pulse.
   gain = block - previous
-  is_steady = gain.abs() <= 8 + block / 200
+  is_steady = gain.abs() <= block_rpm_per_pulse + block / 200
 
   // A heavy fan can gain that little while it's still well short of its top speed, and so can one
   // whose motor dies on the way up.

@@ -1,4 +1,14 @@
-// How the driver counts time by its caller's clock.
+// How the driver counts time: by its caller's clock, and in the windows that speeds are measured
+// over.
+
+// The tachometer counts pulses for at least this long. The claims in history.stet and fan.stet give
+// it, and the figures that follow from it, as plain numbers, so they fail if it's changed.
+pub const window_time = 2s
+
+pub const windows_per_minute = 1m / window_time
+
+// The most that one pulse is worth in a measured speed, which is a whole turn in each window.
+pub const rpm_per_pulse = windows_per_minute
 
 // The time that counts, out of what has elapsed on the clock since the last tick. If the clock has
 // gone back, there's no telling how much has really passed. That counts as none, since winding the

@@ -1,6 +1,7 @@
 // A fan's speed at 16 evenly spaced powers, in 32 bytes.
 
-import ./model { Power, Rpm, full_power, rpm_per_pulse }
+import ./clock { rpm_per_pulse }
+import ./model { Power, Rpm, full_power }
 
 // A position in the table. Point 0 is no power, and `top_point` is full power.
 pub type Point = Int where 0 <= it <= top_point

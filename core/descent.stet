@@ -3,7 +3,8 @@
 // A step of power is worth about a 120th of the top speed to a fan that its motor is turning, and
 // nothing to one that the air is.
 
-import ./model { Power, Rpm, rpm_per_pulse }
+import ./clock { rpm_per_pulse }
+import ./model { Power, Rpm }
 
 // One step can be lost in the noise.
 const steps_to_slow = 2

@@ -4,12 +4,12 @@
 must not panic
 
 import ./calibration { Calibration, Motion }
-import ./clock { time_passed }
+import ./clock { rpm_per_pulse, time_passed }
 import ./curve { Curve, draft_limit_at, draft_limit_if_rated, power_of, top_only }
 import ./hold { Hold }
 import ./learning { learn }
 import ./mending { mended }
-import ./model { Model, Power, Rpm, full_power, rpm_per_pulse }
+import ./model { Model, Power, Rpm, full_power }
 import ./motor { Motor }
 import ./profile {
   Profile, draft_limit, highest_top_rpm, is_sound, keeps_stall, last_measured, rpm_at_full_effort,

@@ -2,9 +2,10 @@
 //
 // Wear and air are in steps of power, as physics.stet explains.
 
+import ./clock { rpm_per_pulse }
 import ./curve { Curve, power_of }
 import ./diagnosis { changed_percent, clogged_steps, worn_steps }
-import ./model { Rpm, full_power, rpm_per_pulse }
+import ./model { Rpm, full_power }
 import ./overlap { Overlap, overlap_of }
 import ./physics { air_cost, air_load_at, drag_at, power_along, power_on_parabola, speed_of }
 

@@ -8,9 +8,6 @@ pub const full_power = 255
 // Turns per minute. A speed curve stores each speed in 16 bits.
 pub type Rpm = Int where 0 <= it <= 65_535
 
-// The most that one pulse is worth in a measured speed.
-pub const rpm_per_pulse = 30
-
 pub type PulsesPerTurn = Int where 1 <= it <= 255
 pub type CounterBits = Int where 1 <= it <= 32
 

@@ -2,11 +2,13 @@
 //
 // A fan is called fast here if it's turning faster than a draft could turn it.
 
+import ./clock { window_time }
+
 // A heavy rotor coasts for over a minute after its motor dies, so being fast only counts after two.
-const windows_to_coast = 60
+const windows_to_coast = 2m / window_time
 
 // At full power, this is long enough for the heaviest rotor to become fast.
-const windows_to_probe = 4
+const windows_to_probe = 8s / window_time
 
 // A fan that's far too slow is probed after this long. A worn one has usually been measured again
 // by then, and a dead one is still reported within ten minutes.

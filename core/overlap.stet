@@ -1,7 +1,7 @@
 // Finds the range over which a fan's latest curve can be set against an earlier one.
 
+import ./clock { rpm_per_pulse }
 import ./curve { Curve, Point, power_of, top_point }
-import ./model { rpm_per_pulse }
 import ./physics { air_load_at, power_along }
 
 // The causes can only be told apart if the air's load differs this much between two points, out of

@@ -1,12 +1,14 @@
 // Keeps track of a fan's stalls in service, and times the kicks that restart it.
 
+import ./clock { window_time }
+
 // A kick is full power. Between kicks the fan rests for one window, so that the next is a jolt.
-const windows_per_kick = 4
+const windows_per_kick = 8s / window_time
 const quick_kicks = 3
 
 // After the quick kicks, one comes about every ten minutes. The fan is at full power in between,
 // since it may only be its tachometer that has failed.
-const windows_per_slow_kick = 300
+const windows_per_slow_kick = 10m / window_time
 
 // A fan that misses more samples than this has had its quick kicks. The count then goes around with
 // the slow ones.

@@ -1,10 +1,8 @@
 // Turns the readings of a pulse counter, which wraps, into speeds.
 
+import ./clock { window_time }
 import ./history { Gap, is_speed_over, is_unreadable, micros_in, pulses_in }
 import ./model { CounterBits, Model, Rpm }
-
-// Pulses are counted for at least this long. With two a turn, one pulse is then worth 15 rpm.
-pub const window = 2s
 
 const micros_per_minute = 60_000_000
 
@@ -25,7 +23,7 @@ pub type Tachometer {
   pub readonly open: ProofOnly<List<Gap>> = proof_only([]),
 }
   claim if @last_count is none { @is_blank() }
-  claim 0 <= @pulses < 1 << 32 and 0 <= @micros < window.micros()
+  claim 0 <= @pulses < 1 << 32 and 0 <= @micros < window_time.micros()
 
 pub fn Tachometer.new() -> Tachometer { Tachometer {} }
 
@@ -93,8 +91,8 @@ pub fn Tachometer.observe(edit self, model: Model, count: u32, elapsed: Duration
 
   pulses = @pulses + pulses_between(previous, count, model.counter_bits)
   micros = @micros + elapsed.micros()
-  if pulses > most_pulses(model, max(micros, window.micros())) { return @close(:lost) }
-  if micros < window.micros() {
+  if pulses > most_pulses(model, max(micros, window_time.micros())) { return @close(:lost) }
+  if micros < window_time.micros() {
     (@pulses, @micros) = (pulses, micros)
     return :pending
   }
@@ -135,7 +133,7 @@ pub proof fn wrapping_is_harmless(earlier: u32, later: u32, bits: CounterBits, p
 
 // This rounds up, since a window can catch a pulse at each of its ends.
 fn most_pulses(model: Model, micros: Int) -> Int {
-  proved require 0 <= micros <= window.micros() + longest_gap(model).micros()
+  proved require 0 <= micros <= window_time.micros() + longest_gap(model).micros()
 
   (model.max_rpm * model.pulses_per_turn * micros).ceil_div(micros_per_minute)
 }

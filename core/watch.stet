@@ -1,10 +1,11 @@
 // Follows a fan that's turning in service, in stretches of about a minute.
 
+import ./clock { rpm_per_pulse, windows_per_minute }
 import ./curve { Curve }
 import ./history { Spell }
-import ./model { Power, Rpm, full_power, rpm_per_pulse }
+import ./model { Power, Rpm, full_power }
 
-const windows_per_stretch = 30
+const windows_per_stretch = windows_per_minute
 
 // One stretch can be off the curve just because the rotor lags behind a change of power.
 const strays_to_doubt = 3
