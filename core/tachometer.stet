@@ -53,24 +53,8 @@ pub spec fn Tachometer.shows(self, speed: Rpm?, model: Model) -> Bool {
 
 // Takes the counter's value, `elapsed` after the last one.
 pub fn Tachometer.observe(edit self, model: Model, count: u32, elapsed: Duration) -> Sample {
-  // A speed is the window's pulses over its time, and never spans a gap that could hide a wrap.
-  claim @last_count == count
-  claim if result is :speed(rpm) {
-    old @last_count is some(earlier)
-      and 0s <= elapsed <= longest_gap(model)
-      and rpm
-        == (old @pulses + pulses_between(earlier, count, model.counter_bits)) * 60_000_000
-          / ((old @micros + elapsed.micros()) * model.pulses_per_turn)
-  }
-
-  claim if result is :pending and old @last_count is some(earlier) {
-    0s <= elapsed <= longest_gap(model)
-      and @pulses == old @pulses + pulses_between(earlier, count, model.counter_bits)
-      and @micros == old @micros + elapsed.micros()
-  }
-
-  claim result is :pending or (@pulses == 0 and @micros == 0)
-
+  // The reading is added to the history, and any speed is the one that the history gives.
+  // `no_pulse_is_lost`, in history.stet, shows that this counts the real pulses through a wrap.
   claim @follows(old self, count, elapsed)
   claim every speed: Rpm? {
     if (old self).shows(speed, model) {
@@ -81,6 +65,10 @@ pub fn Tachometer.observe(edit self, model: Model, count: u32, elapsed: Duration
       }
     }
   }
+
+  // Those two allow a window to end unannounced, or an old speed to be given again. Callers count
+  // samples to time their kicks and calibrations, so there has to be just one for each window.
+  claim (result is :pending) == (old @last_count is none or not @open.is_empty())
 
   previous = replace(edit @last_count, count) else return :pending
   spec gap = Gap { earlier: previous, later: count, micros: elapsed.micros() }
@@ -121,14 +109,6 @@ pub fn longest_gap(model: Model) -> Duration {
 
 fn pulses_between(earlier: u32, later: u32, bits: CounterBits) -> Int {
   Int(later -% earlier) & ((1 << bits) - 1)
-}
-
-// However the counter wraps, and whatever is in the bits above it, no pulse is lost or made up.
-pub proof fn wrapping_is_harmless(earlier: u32, later: u32, bits: CounterBits, pulses: Int) {
-  require 0 <= pulses < 1 << bits
-  require Int(later) % (1 << bits) == (Int(earlier) + pulses) % (1 << bits)
-
-  claim pulses_between(earlier, later, bits) == pulses
 }
 
 // This rounds up, since a window can catch a pulse at each of its ends.
