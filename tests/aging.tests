@@ -1,6 +1,6 @@
 import fans { Condition, Verdict }
 import fans/simulator { Fan }
-import ./room { Room, calibrated, new_fans, recalibrate }
+import ./room { Room, calibrated, new_fans }
 
 fn verdict(is_faulty: Bool) -> Verdict {
   if is_faulty { :faulty } else { :sound }
@@ -16,7 +16,7 @@ test "wear and clogging are told apart, in a fan with a partner and in one witho
   room.rig.fans[0].wear = wear
   room.rig.fans[0].clog = clog
   room.degrees.fill(24)
-  room.run(7h)
+  room.run_for(7h, tick: 2s)
   expected = Condition { bearing: verdict(wear > 0.0), filter: verdict(clog > 0.0) }
   expect room.driver.profile(0).condition == expected
   expect room.driver.profile(1).condition == Condition {}
@@ -26,7 +26,7 @@ test "a fan that leaves its curve is measured again within the hour, and then sp
   var room = calibrated([[0, 1]], new_fans(2))
   room.degrees[0] = 23
   room.rig.fans[0].wear = 15.0
-  room.run(1h)
+  room.run_for(1h, tick: 2s)
   expect room.driver.profile(0).condition.bearing == :faulty
   expect room.rig.fans[0].airflow() < 0.15
   expect 0.58 < room.rig.fans.sum(fan => fan.airflow()) < 0.7
@@ -36,10 +36,10 @@ test "changes of temperature alone don't set off a calibration" {
   var room = calibrated([[0, 1]], [Fan { lag_seconds: 5.0 }, Fan {}])
 
   // The changes can fall anywhere in the minutes by which a fan is watched.
-  room.run(each(0..30) * 2s)
+  room.run_for(each(0..30) * 2s, tick: 2s)
   for minute in 0..120 {
     room.degrees[0] = 20 + minute * 7 % 11
-    room.run(1m)
+    room.run_for(1m, tick: 2s)
     expect room.driver.calibrating() is none
   }
 }
@@ -51,24 +51,24 @@ test "a clog that doesn't show at idle is found by the weekly calibration" {
   for _ in 0..(6 * 24h) / 1m { room.step(1m) }
   expect room.driver.profile(0).condition == Condition {}
   for _ in 0..23h / 1m { room.step(1m) }
-  room.run(2h)
+  room.run_for(2h, tick: 2s)
   expect room.driver.profile(0).condition == Condition { filter: :faulty }
 }
 
 test "a first curve that was cut short by heat is completed later" {
   var room = Room([[0, 1]], new_fans(2))
   room.degrees[0] = 29
-  room.run(20m)
+  room.run_for(20m, tick: 2s)
   expect room.driver.profile(0).first_curve.lowest_point() == 14
   room.degrees[0] = 22
-  room.run(1h)
+  room.run_for(1h, tick: 2s)
   expect room.driver.profile(0).first_curve.lowest_point() == 3
 }
 
 test "a badly worn bearing orders no filter" {
   var room = calibrated([[0, 1]], new_fans(2))
   room.rig.fans[0].wear = each(45.0, 60.0, 75.0)
-  room.run(2h)
+  room.run_for(2h, tick: 2s)
   expect room.faults() == [:worn]
 }
 
@@ -98,15 +98,15 @@ test "a fan that hasn't changed since it was cleared orders nothing, whatever it
   var room = calibrated([[0, 1]], new_fans(2))
   room.rig.fans[0].wear = F64(wear)
   room.rig.fans[0].clog = if was_clogged { 0.6 } else { 0.0 }
-  recalibrate(edit room)
+  room.recalibrate()
   room.rig.fans[0].wear = 0.0
   room.rig.fans[0].clog = 0.0
-  recalibrate(edit room)
-  if not room.faults().is_empty() { recalibrate(edit room) }
+  room.recalibrate()
+  if not room.faults().is_empty() { room.recalibrate() }
   for degrees in later {
     expect room.faults().is_empty()
     room.degrees[0] = degrees
-    recalibrate(edit room)
+    room.recalibrate()
   }
 
   expect room.faults().is_empty()

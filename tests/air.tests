@@ -4,7 +4,7 @@
 import fans { Model }
 import fans/simulator { Fan }
 import ./makes { Friction, Make, TopRpm }
-import ./room { Room, calibrated, f120, racks_with, run_until }
+import ./room { Room, calibrated, f120, racks_with }
 
 type Degrees = Int where 20 <= it <= 30
 type Health = sound | worn | clogged | seized
@@ -39,7 +39,7 @@ test "each zone gets its air or all that its fans have, even during calibration"
 
   room.degrees.fill(20)
   room.make_due()
-  room.run(90m)
+  room.run_for(90m, tick: 2s)
 
   for fan, unit in units { room.rig.fans[fan].is_seized = unit.health is :seized }
   for zone in 0..3 { room.degrees[zone] = degrees[zone] }
@@ -64,13 +64,13 @@ test "a worn fan that gives less than was guessed makes up the air" {
   room.rig.fans[0].wear = 30.0
   room.rig.fans[1].is_seized = true
   room.make_due()
-  room.run(90m)
+  room.run_for(90m, tick: 2s)
   room.degrees[0] = 21
-  room.run(1m)
+  room.run_for(1m, tick: 2s)
   expect room.rig.fans[0].airflow() >= 0.2 - 0.03
-  room.run(9m)
+  room.run_for(9m, tick: 2s)
   expect not is_short_of_air(room, [0, 1], 21)
-  room.run(6h)
+  room.run_for(6h, tick: 2s)
   expect not is_short_of_air(room, [0, 1], 21)
 }
 
@@ -80,16 +80,16 @@ const stiff = Fan { friction: 45.0, sticking: 75.0 }
 fn cool_to(edit room: Room, degrees: Int) {
   while room.degrees[0] is some(now) and now > degrees {
     room.degrees[0] = now - 1
-    run_until(edit room, room.now + 10m)
+    room.run_for(10m)
   }
 }
 
 test "a worn fan gives its air below the measured part of its curve" {
   var room = racks_with([stiff])
   room.degrees[0] = 33
-  run_until(edit room, 1h)
+  room.run_until(1h)
   room.rig.fans[0].wear = 20.0
-  run_until(edit room, 9h)
+  room.run_until(9h)
   for (degrees, air) in [(27, 0.374), (26, 0.297)] {
     cool_to(edit room, degrees)
     expect room.faults() == [:maybe_worn, :maybe_clogged]
@@ -100,7 +100,7 @@ test "a worn fan gives its air below the measured part of its curve" {
 test "so does a sound one" {
   var room = racks_with([stiff])
   room.degrees[0] = 31
-  run_until(edit room, 1h)
+  room.run_until(1h)
   cool_to(edit room, 27)
   expect room.air() >= 0.374 and room.powers()[0] < 255
 }
@@ -133,11 +133,11 @@ test "any zone has its air after ten steady minutes, however little of its curve
   set_time_limit(120s)
   var room = racks_of(make, if is_alone { 1 } else { 2 })
   room.degrees[0] = when_new
-  room.run(2h)
+  room.run_for(2h, tick: 2s)
   room.rig.fans[0].wear = F64(wear)
   room.degrees[0] = when_worn
   room.make_due()
-  room.run(2h)
+  room.run_for(2h, tick: 2s)
   for degrees in later {
     room.degrees[0] = degrees
 
@@ -155,16 +155,16 @@ test "any zone has its air after ten steady minutes, however little of its curve
 test "a fan that wears long before its next calibration gives its air, and orders just a bearing" {
   var room = racks_with([Fan {}])
   room.degrees[0] = each(26, 30)
-  run_until(edit room, 1h)
+  room.run_until(1h)
   room.rig.fans[0].wear = each(15.0, 30.0)
-  run_until(edit room, 70m)
+  room.run_until(70m)
   while room.now < 5h + 50m {
     room.step(1s)
     expect has_its_air(room)
   }
 
   // It has to be measured below the power that its zone needs, to clear its filter.
-  run_until(edit room, 6h + 20m)
+  room.run_until(6h + 20m)
   expect room.faults() == [:worn] and has_its_air(room)
 }
 
@@ -178,7 +178,7 @@ test "a fan that's still waiting for its first calibration gives its air" {
 
   var room = racks_with(List.filled(3, Fan { friction: each(15.0, 50.0), sticking: 75.0 }), sheets)
   room.degrees[0] = each(22..=30)
-  run_until(edit room, 10m)
+  room.run_until(10m)
   while room.now < 13m {
     room.step(1s)
     expect has_its_air(room)

@@ -53,7 +53,7 @@ test "any holds last just their time, order nothing, and leave every fan turning
     expect plan.forecasts.is_empty() and plan.zones[0].has_percent == 100
   }
 
-  room.run(62m)
+  room.run_for(62m, tick: 2s)
   expect room.faults() == []
   for index, fan in room.rig.fans {
     expect fan.rpm > 0.0 or fan.power == 255 or room.driver.calibrating() == index
@@ -71,9 +71,9 @@ test "a zone has its air with any fan held, and the hold only gives way to full 
   set_time_limit(120s)
   var room = racks_of(make, count, none)
   room.degrees[0] = degrees
-  room.run(begins_after * 4s)
+  room.run_for(begins_after * 4s, tick: 2s)
   room.driver.hold(0, power, 60)
-  room.run(10m)
+  room.run_for(10m, tick: 2s)
 
   var quiet = 0s
   for _ in 0..1200 {

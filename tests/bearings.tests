@@ -4,9 +4,7 @@ import fans { Model, Part, Profile }
 import json
 import fans/simulator { Fan }
 import ./makes { Make }
-import ./room { Room, day, f120, new_fans, racks_with, rated_f120, rated_racks, run_until, week }
-
-fn Room.pass(edit self, time: Duration) { run_until(edit self, @now + time) }
+import ./room { Room, day, f120, new_fans, racks_with, rated_f120, rated_racks, week }
 
 fn Room.reboot(edit self) { @restart(List.filled(@rig.fans.size, rated_f120)) }
 
@@ -23,7 +21,7 @@ fn Room.replace_bearing(edit self) {
 // Looks each minute.
 fn Room.keep_listing(edit self, parts: [Part], time: Duration) {
   for _ in 0..time / 1m {
-    @pass(1m)
+    @run_for(1m)
     expect @listed() == parts
   }
 }
@@ -40,20 +38,20 @@ test "a new filter doesn't excuse the wear of a fan that was fitted behind a clo
 
   var room = rated_racks(new_fans(count))
   room.degrees[0] = degrees
-  room.pass(3h)
+  room.run_for(3h)
   room.rig.fans[0].clog = 0.6
-  room.pass(8 * day)
+  room.run_for(8 * day)
   room.rig.fans[0].is_seized = true
-  room.pass(1h)
+  room.run_for(1h)
   room.rig.fans[0] = Fan { clog: 0.6 }
   room.driver.record_repair(0, :new_fan)
-  room.pass(day)
+  room.run_for(day)
   for hour in 1..=4 * week / 1h {
     room.rig.fans[0].wear = wear * F64(hour) / F64(4 * week / 1h)
-    room.pass(1h)
+    room.run_for(1h)
   }
 
-  room.pass(day)
+  room.run_for(day)
   bearing: List<Part> = if wear > 0.0 { [:bearing] } else { [] }
   expect room.listed() == bearing + [:filter]
   if restarts { room.reboot() }
@@ -67,7 +65,7 @@ test "a new filter doesn't excuse the wear of a fan that was fitted behind a clo
 fn after_a_warm_start(fan: Fan) -> Room {
   var room = rated_racks([fan, Fan {}])
   room.degrees[0] = 33
-  room.pass(8h)
+  room.run_for(8h)
   room.degrees[0] = 24
   room
 }
@@ -76,7 +74,7 @@ test "a clog doesn't hide the wear of a fan that was first measured in a warm ro
   set_time_limit(240s)
   var room = after_a_warm_start(Fan {})
   room.rig.fans[0].wear = 20.0
-  room.pass(8 * day)
+  room.run_for(8 * day)
   if each(false, true) { room.reboot() }
   room.rig.fans[0].clog = 0.6
   room.keep_listing([:bearing, :filter], 8 * day + 3 * week)
@@ -89,9 +87,9 @@ test "but a new filter that gives such a fan its speed back clears both suspects
   set_time_limit(120s)
   var room = after_a_warm_start(Fan { slows_when_clogged: true })
   room.rig.fans[0].clog = 0.6
-  room.pass(8 * day)
+  room.run_for(8 * day)
   room.replace_filter()
-  room.pass(1h)
+  room.run_for(1h)
   room.keep_listing([], 8 * day)
 }
 
@@ -108,7 +106,7 @@ test "and a sound fan orders nothing when a long heat ends" {
 fn Room.listed_at(edit self, degrees: Int, model: Model = rated_f120) -> List<Part> {
   @degrees[0] = degrees
   @restart(List.filled(@rig.fans.size, model))
-  @run(2h)
+  @run_for(2h, tick: 2s)
   @listed()
 }
 

@@ -1,7 +1,7 @@
 import fans { Driver, Model, Profile }
 import fans/simulator { Fan }
 import ./makes { Make }
-import ./room { Room, calibrated, new_fans, pair_of, recalibrate }
+import ./room { Room, calibrated, new_fans, pair_of }
 
 test "each fan's own thresholds and curve are learned" {
   lag_seconds = each(1.0, 2.0, 5.0)
@@ -27,20 +27,20 @@ test "each fan's own thresholds and curve are learned" {
 test "a measured fan idles just above its stalling power" {
   var room = calibrated([[0, 1]], new_fans(2))
   room.degrees[0] = 10
-  room.run(1m)
+  room.run_for(1m, tick: 2s)
   expect room.powers() == [43, 43]
 }
 
 test "fans of different makes turn at the share of top speed that's asked for" {
   var room = calibrated([[0, 1]], [Fan {}, Fan { top_rpm: 9000.0, friction: 60.0, sticking: 90.0 }])
   room.degrees[0] = 26
-  room.run(1m)
+  room.run_for(1m, tick: 2s)
   expect room.rig.fans.all(fan => 0.59 < fan.airflow() < 0.61)
 }
 
 test "a fan that's alone in any of its zones is never stopped, but its upper curve is learned" {
   var room = Room([[0, 1], [1]], new_fans(2))
-  room.run(10s)
+  room.run_for(10s, tick: 2s)
   while room.now < 7h {
     room.step(2s)
     expect room.powers()[1] >= 102
@@ -105,17 +105,17 @@ test "a stopped fan is restarted as soon as it's needed" {
   room.step(2s)
   expect room.driver.calibrating() is none
   expect room.powers()[stopped] == 255
-  room.run(20s)
+  room.run_for(20s, tick: 2s)
   expect room.rig.fans[stopped].rpm > 1000.0
 }
 
 test "a calibration that was cut short is tried again" {
   var room = Room([[0, 1]], new_fans(2))
   room.degrees[0] = 28
-  room.run(1h)
+  room.run_for(1h, tick: 2s)
   expect room.driver.profile(0).stall is none
   room.degrees[0] = 22
-  room.run(1h)
+  room.run_for(1h, tick: 2s)
   expect room.driver.profile(0).stall == 35
 }
 
@@ -123,7 +123,7 @@ test "grit during a sweep isn't taken for the stalling power" {
   var room = Room([[0, 1]], new_fans(2))
   while room.driver.calibrating() is none { room.step(2s) }
   fan = room.driver.calibrating() else panic("a fan is being calibrated")
-  room.run(1m)
+  room.run_for(1m, tick: 2s)
   room.rig.fans[fan].kicks_to_free = 1
   room.finish_calibration()
   expect room.driver.profile(fan).stall == 35
@@ -149,10 +149,10 @@ test "nor is grit that stops the fan again as soon as it has restarted" {
   while room.powers()[fan] == 255 { room.step(2s) }
   for _ in 0..2 {
     room.rig.fans[fan].kicks_to_free = 1
-    room.run(8s)
+    room.run_for(8s, tick: 2s)
   }
 
-  room.run(1h)
+  room.run_for(1h, tick: 2s)
   expect room.driver.profile(fan).stall == 35
   expect room.faults().is_empty()
 }
@@ -161,11 +161,11 @@ test "a fan stays above the power that stopped it, even if its calibration is th
   var room = Room([[0, 1]], List.filled(2, Fan { wear: 80.0 }))
   for fan in 0..2 { room.driver.restore(fan, Profile { stall: 100 }) }
   room.degrees[0] = 25
-  room.run(1m)
+  room.run_for(1m, tick: 2s)
   run_until_at_rest(edit room)
   fan = room.driver.calibrating() else panic("a fan is being calibrated")
   room.degrees[0] = none
-  room.run(20s)
+  room.run_for(20s, tick: 2s)
   room.degrees[0] = 10
   room.step(2s)
   expect room.driver.profile(fan).stall == 100 and room.powers()[fan] == 117 + 8
@@ -182,7 +182,7 @@ test "a stopped fan whose counter turns to noise isn't left stopped" {
 test "a curve keeps no point at which the fan now stalls" {
   var room = calibrated([[0, 1]], new_fans(2))
   room.rig.fans[0].wear = 17.0
-  recalibrate(edit room)
+  room.recalibrate()
   expect room.driver.profile(0).stall == 53 and room.driver.profile(0).curve.lowest_point() == 4
 }
 
@@ -247,7 +247,7 @@ test "any sound fan's curve is true, and it's then left alone at any load" (
 
 fn drop_pulses(edit room: Room, time: Duration) {
   room.rig.fans[0].is_tachometer_cut = true
-  room.run(time)
+  room.run_for(time, tick: 2s)
   room.rig.fans[0].is_tachometer_cut = false
 }
 
@@ -262,11 +262,11 @@ fn being_calibrated_again() -> Room {
 test "a tachometer that drops out twice leaves no false stalling power" {
   var room = being_calibrated_again()
   for _ in 0..2 {
-    room.run(1m)
+    room.run_for(1m, tick: 2s)
     drop_pulses(edit room, 4s)
   }
 
-  room.run(3h)
+  room.run_for(3h, tick: 2s)
   expect room.driver.profile(0).stall == 35
 }
 
@@ -280,7 +280,7 @@ test "no passing stop leaves a stalling power at which the fan runs well" (
   set_time_limit(120s)
   var room = being_calibrated_again(), powers_in_stops = List<Set<Int>>()
   for (pause, outage, is_held) in stops {
-    room.run(pause * 1s)
+    room.run_for(pause * 1s, tick: 2s)
     room.rig.fans[0].is_seized = is_held
     var powers = Set.of([room.powers()[0]])
     for _ in 0..outage / 2 {
@@ -292,7 +292,7 @@ test "no passing stop leaves a stalling power at which the fan runs well" (
     room.rig.fans[0].is_seized = false
   }
 
-  room.run(3h)
+  room.run_for(3h, tick: 2s)
   stall = room.driver.profile(0).stall else panic("it was measured before")
 
   // A fan that stops at one power in both searches can't be told from one that stalls there.

@@ -1,11 +1,11 @@
 import fans { Driver, Link, Model, Reading, Zone }
 import fans/simulator { Fan }
-import ./room { Room, model, new_fans, racks_with, rated_f120, rated_racks, run_until }
+import ./room { Room, model, new_fans, racks_with, rated_f120 }
 
 // Two zones that share their middle fan.
 fn overlapping() -> Room {
   var room = Room([[0, 1], [1, 2]], new_fans(3))
-  room.run(10s)
+  room.run_for(10s, tick: 2s)
   room
 }
 
@@ -51,7 +51,7 @@ test "a speed stays right while a 32-bit counter wraps" {
   wide = Model { ..rated_f120, counter_bits: 32 }
   var room = racks_with([fan, fan], [wide, wide])
   room.degrees[0] = 35
-  run_until(edit room, 29s)
+  room.run_until(29s)
   expect room.rig.fans[0].counter > first_count
   while room.now < 2m {
     room.step(1s)
@@ -66,7 +66,7 @@ test "after a long pause, or a clock that goes back, speeds are unknown and fans
   room.step(each(10m, -5s))
   expect room.driver.rpm(0) is none
   expect room.powers() == [255, 255, 255]
-  room.run(10s)
+  room.run_for(10s, tick: 2s)
   expect room.powers()[2] == 102
 }
 
@@ -106,15 +106,15 @@ test "a clock that goes back puts off neither a calibration nor a sensor's repor
 
   // It's too hot for the first calibrations to get far.
   room.degrees = [29, none]
-  room.run(9m)
+  room.run_for(9m, tick: 2s)
   room.step(-24h)
   room.degrees[0] = 22
-  room.run(1h)
+  room.run_for(1h, tick: 2s)
   expect room.faults() == [:no_reading] and room.driver.profile(0).stall == 35
 }
 
 test "a room with no fans can be ticked" {
   var room = Room([], [])
-  room.run(10s)
+  room.run_for(10s, tick: 2s)
   expect room.faults().is_empty() and room.driver.longest_tick() is none
 }

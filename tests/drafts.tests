@@ -3,7 +3,7 @@
 import fans { Driver, Model, Power, Profile }
 import fans/simulator { Fan }
 import ./makes { Draft, Make, speed_of, starts_at }
-import ./room { Room, day, pair_of, recalibrate, run_until, run_with_nothing_to_bring }
+import ./room { Room, day, pair_of }
 
 fn set_draft(edit room: Room, rpm: F64) {
   for edit fan in room.rig.fans { fan.draft_rpm = rpm }
@@ -23,7 +23,7 @@ test "fans that turn each other get no false stalling power, and order nothing" 
       room.rig.fans[fan].draft_rpm = 0.08 * room.rig.fans[1 - fan].rpm
     }
 
-    run_with_nothing_to_bring(edit room, room.now + 1s)
+    room.run_faultless_for(1s)
     if room.now == 1h { expect_no_false_stall(room) }
   }
 }
@@ -32,12 +32,12 @@ test "nor do fans whose draft ends" {
   set_time_limit(120s)
   var room = pair_of(Fan { draft_rpm: each(160.0, 400.0) }, 100)
   room.degrees[0] = 22
-  run_with_nothing_to_bring(edit room, 1h)
+  room.run_faultless_until(1h)
   expect_no_false_stall(room)
   expect room.powers().all(power => power > 35)
-  run_with_nothing_to_bring(edit room, 2h)
+  room.run_faultless_until(2h)
   set_draft(edit room, 0.0)
-  run_with_nothing_to_bring(edit room, 9 * day)
+  room.run_faultless_until(9 * day)
 
   // The next calibration was in still air.
   expect room.driver.profile(0).stall == 35 and room.driver.profile(0).start == 61
@@ -64,9 +64,9 @@ test "a fan in a draft is calibrated once, and its curve is learned" {
 test "thresholds from still air stand when a draft comes" {
   set_time_limit(120s)
   var room = pair_of(Fan {}, 100)
-  run_with_nothing_to_bring(edit room, 2h)
+  room.run_faultless_until(2h)
   set_draft(edit room, 400.0)
-  run_with_nothing_to_bring(edit room, 9 * day)
+  room.run_faultless_until(9 * day)
   for fan in 0..2 {
     expect room.driver.profile(fan).stall == 35 and room.driver.profile(fan).start == 61
   }
@@ -74,49 +74,49 @@ test "thresholds from still air stand when a draft comes" {
 
 test "so does what they said of the bearing" {
   var room = pair_of(Fan {}, 100)
-  run_until(edit room, 1h)
+  room.run_until(1h)
   room.rig.fans[1].sticking = 85.0
-  recalibrate(edit room)
+  room.recalibrate()
   set_draft(edit room, each(160.0, 400.0))
-  recalibrate(edit room)
+  room.recalibrate()
   expect room.faults() == [:worn]
 }
 
 test "a bearing that wears in a draft is ordered, and its old stalling power doesn't stand" {
   var room = pair_of(Fan {}, 100)
-  run_until(edit room, 1h)
+  room.run_until(1h)
   set_draft(edit room, each(160.0, 400.0))
   room.rig.fans[0].wear = 25.0
-  recalibrate(edit room)
+  room.recalibrate()
 
   // In still air it would now stall at 61.
   expect room.driver.profile(0).stall is some(stall) and 61 <= stall <= 85
   set_draft(edit room, 0.0)
   room.degrees[0] = 20
-  run_until(edit room, room.now + 1m)
+  room.run_for(1m)
   expect room.rig.fans[0].rpm > 200.0 and room.faults() == [:worn]
 }
 
 test "nor does it stand for long if the wear is gradual" {
   set_time_limit(120s)
   var room = pair_of(Fan {}, 100)
-  run_until(edit room, 1h)
+  room.run_until(1h)
   set_draft(edit room, 400.0)
   for wear in 1..=25 {
     room.rig.fans[0].wear = F64(wear)
-    recalibrate(edit room)
+    room.recalibrate()
     expect (room.driver.profile(0).stall else 0) + 3 >= 35 + wear
   }
 }
 
 test "but it does if the wear was measured in still air" {
   var room = pair_of(Fan {}, 100)
-  run_until(edit room, 1h)
+  room.run_until(1h)
   room.rig.fans[0].wear = each(5.0, 15.0, 25.0, 40.0)
-  recalibrate(edit room)
+  room.recalibrate()
   before = room.driver.profile(0)
   set_draft(edit room, 400.0)
-  recalibrate(edit room)
+  room.recalibrate()
   after = room.driver.profile(0)
   expect (after.stall, after.start, after.condition)
     == (before.stall, before.start, before.condition)
@@ -124,13 +124,13 @@ test "but it does if the wear was measured in still air" {
 
 test "a bearing that frees itself is cleared, even if the fan is then slow enough for a draft" {
   var room = pair_of(Fan {}, 100)
-  run_until(edit room, 1h)
+  room.run_until(1h)
   room.rig.fans[0].wear = 8.0
-  recalibrate(edit room)
+  room.recalibrate()
   expect room.faults() == [:worn]
   room.rig.fans[0].wear = 0.0
   for _ in 0..2 {
-    recalibrate(edit room)
+    room.recalibrate()
     expect room.faults().is_empty()
   }
 }
@@ -138,7 +138,7 @@ test "a bearing that frees itself is cleared, even if the fan is then slow enoug
 test "a draft that turns a fan faster than its curve says doesn't bring on a calibration" {
   var room = pair_of(Fan { top_rpm: 12_000.0, friction: 14.0 }, 100)
   room.degrees[0] = 20
-  run_until(edit room, 1h)
+  room.run_until(1h)
   room.rig.fans[0].draft_rpm = 1200.0
   while room.now < 3h {
     room.step(1s)
@@ -232,7 +232,7 @@ fn expect_no_harm_from(draft: Draft, make: Make) {
   // The draft moves to the other room.
   set_draft(edit drafty, 0.0)
   drafty.degrees[0] = 20
-  run_with_nothing_to_bring(edit drafty, drafty.now + 1h)
+  drafty.run_faultless_for(1h)
   calibrate_first_again(edit drafty)
   set_draft(edit still, draft_rpm)
   calibrate_first_again(edit still)
@@ -314,7 +314,7 @@ test "nor does one that's just below a high least speed" {
   }
 
   var room = pair_of(Fan { ..fan, draft_rpm: 297.0 }, 299)
-  run_with_nothing_to_bring(edit room, 2h)
+  room.run_faultless_until(2h)
   expect (room.driver.profile(0).stall else 63) >= 62
 }
 
@@ -399,7 +399,7 @@ test "no draft that begins or ends gives any fan a false threshold" (
   }
 
   room.degrees[0] = 20
-  run_with_nothing_to_bring(edit room, room.now + 1h)
+  room.run_faultless_for(1h)
   calibrate_first_again(edit room)
 }
 
@@ -417,7 +417,7 @@ test "a heavy fan with few pulses isn't called clogged" {
   calibrate_first(edit still)
   _ = first_profile(edit room, 12.006, 0s, still.now - 6s)
   room.degrees[0] = 20
-  run_with_nothing_to_bring(edit room, room.now + 1h)
+  room.run_faultless_for(1h)
   calibrate_first_again(edit room)
 }
 

@@ -3,7 +3,7 @@
 import fans { Curve, Fault, Model, Part, Profile, Repair }
 import fans/simulator { Fan }
 import ./makes { Make }
-import ./room { Room, day, f120, racks_with, recalibrate, run_until, run_with_nothing_to_bring }
+import ./room { Room, day, f120, racks_with }
 
 const filter_report = """
   Bring:
@@ -21,51 +21,51 @@ test "a new filter shows what clean is, and later clogs are judged from that aft
   set_time_limit(180s)
   (first, last, slows_when_clogged) = each((0.6, 0.6, false), (0.6, 0.6, true), (0.3, 0.8, false))
   var room = racks_with([Fan { clog: first, slows_when_clogged }, Fan {}])
-  run_until(edit room, 2h)
+  room.run_until(2h)
   room.rig.fans[0].clog = last
-  run_until(edit room, 8 * day)
+  room.run_until(8 * day)
   replace_filter(edit room)
-  run_with_nothing_to_bring(edit room, 16 * day)
+  room.run_faultless_until(16 * day)
 
   room.restart([f120, f120])
   room.rig.fans[0].clog = 0.6
-  run_until(edit room, 24 * day)
+  room.run_until(24 * day)
   expect "{room.driver.report()}" == filter_report
 }
 
 test "wear from before and after a new filter adds up" {
   set_time_limit(120s)
   var room = racks_with([Fan { clog: 0.6 }, Fan {}])
-  run_until(edit room, 2h)
+  room.run_until(2h)
   room.rig.fans[0].wear = 5.0
-  run_until(edit room, room.now + 8 * day)
+  room.run_for(8 * day)
   replace_filter(edit room)
-  run_with_nothing_to_bring(edit room, room.now + 2h)
+  room.run_faultless_for(2h)
   room.rig.fans[0].wear = 10.0
-  run_until(edit room, room.now + 8 * day)
+  room.run_for(8 * day)
   expect room.faults() == [:worn]
 }
 
 test "so it does in a lone fan, which has no starting power to show it" {
   var room = racks_with([Fan { clog: 0.6, slows_when_clogged: each(false, true) }])
-  run_until(edit room, 1h)
+  room.run_until(1h)
   room.rig.fans[0].wear = 5.0
   replace_filter(edit room)
-  run_with_nothing_to_bring(edit room, 2h)
+  room.run_faultless_until(2h)
   room.rig.fans[0].wear = 10.0
-  recalibrate(edit room)
+  room.recalibrate()
   expect room.faults() == [:worn]
 }
 
 test "a filter is listed again if its repair made no difference" {
   set_time_limit(120s)
   var room = racks_with([Fan {}, Fan {}])
-  run_until(edit room, 2h)
+  room.run_until(2h)
   room.rig.fans[0].clog = 0.6
-  run_until(edit room, room.now + 8 * day)
+  room.run_for(8 * day)
   expect "{room.driver.report()}" == filter_report
   room.driver.record_repair(0, :new_filter)
-  run_until(edit room, room.now + 2h)
+  room.run_for(2h)
   expect "{room.driver.report()}" == filter_report
 }
 
@@ -77,7 +77,7 @@ type Degrees = Int where 22 <= it <= 40
 fn parts_at(edit room: Room, degrees: Int, model: Model) -> List<Part> {
   room.degrees[0] = degrees
   room.restart([model, model])
-  room.run(2h)
+  room.run_for(2h, tick: 2s)
   room.driver.report().parts().map(item => item.part)
 }
 
@@ -117,7 +117,7 @@ test "whatever its filters have been, a fan with a new one orders only what's wr
 fn hot_room(fan: Fan) -> Room {
   var room = racks_with([fan])
   room.degrees[0] = 40
-  run_until(edit room, 1h)
+  room.run_until(1h)
   room
 }
 
@@ -125,9 +125,9 @@ test "a fan that can't be slowed is judged by its top speed behind the new filte
   slows_when_clogged = each(false, true)
   var room = hot_room(Fan { clog: 0.6, slows_when_clogged })
   replace_filter(edit room)
-  run_with_nothing_to_bring(edit room, day)
+  room.run_faultless_until(day)
   room.rig.fans[0].clog = 0.6
-  recalibrate(edit room)
+  room.recalibrate()
   expected: List<Fault> = if slows_when_clogged {
     [:maybe_worn, :maybe_clogged]
   } else {
@@ -137,22 +137,22 @@ test "a fan that can't be slowed is judged by its top speed behind the new filte
   for _ in 0..2 {
     expect room.faults() == expected
     room.driver.record_repair(0, :new_filter)
-    run_until(edit room, room.now + 1h)
+    room.run_for(1h)
   }
 
   // A suspected bearing is cleared once the fan has been measured.
   replace_filter(edit room)
-  run_until(edit room, room.now + 10m)
-  run_with_nothing_to_bring(edit room, room.now + day)
+  room.run_for(10m)
+  room.run_faultless_for(day)
 }
 
 test "and routine changes of its filter don't excuse its wear" {
   var room = hot_room(Fan {})
   for wear in [5.0, 10.0, 15.0] {
     room.rig.fans[0].wear = wear
-    recalibrate(edit room)
+    room.recalibrate()
     replace_filter(edit room)
-    run_until(edit room, room.now + 1h)
+    room.run_for(1h)
   }
 
   expect room.faults().has(:maybe_worn)
@@ -163,19 +163,19 @@ test "what happens between a new filter in the heat and a full measurement isn't
     each((40.0, 0.0, [Fault.worn][..]), (20.0, 0.6, [Fault.worn, :clogged][..]))
   var room =
     racks_with([Fan { clog: each(0.0, 0.6), slows_when_clogged: each(false, true) }, Fan {}])
-  run_until(edit room, 1h)
+  room.run_until(1h)
   room.rig.fans[0].wear = 20.0
   room.rig.fans[0].clog = 0.7
-  recalibrate(edit room)
+  room.recalibrate()
   room.degrees[0] = 40
   replace_filter(edit room)
-  run_until(edit room, room.now + 1h)
+  room.run_for(1h)
   expect room.faults() == [:worn]
 
   room.rig.fans[0].wear = wear
   room.rig.fans[0].clog = clog
   room.degrees[0] = 24
-  recalibrate(edit room)
+  room.recalibrate()
   expect room.faults() == expected
 }
 
@@ -183,10 +183,10 @@ test "what happens between a new filter in the heat and a full measurement isn't
 test "a new bearing on the same visit hides neither a real new filter nor a false one" {
   (is_real, degrees) = each((true, 24), (true, 40), (false, 24))
   var room = racks_with([Fan { clog: each(0.0, 0.2) }, Fan {}])
-  run_until(edit room, 1h)
+  room.run_until(1h)
   room.rig.fans[0].wear = 25.0
   room.rig.fans[0].clog = 0.7
-  recalibrate(edit room)
+  room.recalibrate()
   expect room.faults() == [:worn, :clogged]
 
   room.degrees[0] = degrees
@@ -196,35 +196,35 @@ test "a new bearing on the same visit hides neither a real new filter nor a fals
     room.driver.record_repair(0, repair)
   }
 
-  run_until(edit room, room.now + 1h)
+  room.run_for(1h)
   expect room.faults() == if is_real { [] } else { [:clogged] }
 }
 
 test "a profile from before the last measurement was saved still shows a false repair" {
   var room = racks_with([Fan {}, Fan {}])
-  run_until(edit room, 1h)
+  room.run_until(1h)
   room.rig.fans[0].clog = 0.6
-  recalibrate(edit room)
+  room.recalibrate()
   room.driver.restore(0, Profile { ..room.driver.profile(0), measured: Curve {} })
   room.driver.record_repair(0, :new_filter)
-  run_until(edit room, room.now + 1h)
+  room.run_for(1h)
   expect room.faults() == [:clogged]
 }
 
 // Such a fan is slower than anything in its first curve, which ends at its safe power.
 test "a lone fan's new filter isn't ordered again for a badly worn bearing, but is if it clogs" {
   var room = racks_with([Fan { clog: each(0.0, 0.3), slows_when_clogged: each(false, true) }])
-  run_until(edit room, 1h)
+  room.run_until(1h)
   room.rig.fans[0].clog = 0.7
-  recalibrate(edit room)
+  room.recalibrate()
   replace_filter(edit room)
-  run_until(edit room, room.now + each(0s, 1h))
+  room.run_for(each(0s, 1h))
   room.rig.fans[0].wear = each(40.0, 50.0)
-  recalibrate(edit room)
+  room.recalibrate()
   expect room.faults() == [:worn]
 
   room.rig.fans[0].clog = 0.8
-  recalibrate(edit room)
+  room.recalibrate()
   expect room.driver.report().parts().map(item => item.part) == [:bearing, :filter]
 }
 
@@ -233,13 +233,13 @@ test "a lone fan's new filter isn't ordered again for a badly worn bearing, but 
 test "nor is one that makes up for the wear" {
   fan = Fan { top_rpm: 2246.0, lag_seconds: 1.0, friction: 19.0, slows_when_clogged: true }
   var room = racks_with([Fan { ..fan, clog: 0.44 }])
-  run_until(edit room, 1h)
+  room.run_until(1h)
   room.rig.fans[0].wear = 15.0
-  recalibrate(edit room)
+  room.recalibrate()
   replace_filter(edit room)
   for degrees in [30, 22] {
     room.degrees[0] = degrees
-    recalibrate(edit room)
+    room.recalibrate()
     expect room.faults() == [:worn]
   }
 }

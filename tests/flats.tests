@@ -7,7 +7,7 @@ import ./room { Room, day, new_fans, rated_racks, week }
 // A room whose board keeps each fan's power between two limits.
 type Limited { room: Room, least: Power = 0, most: Power = 255 }
 
-fn Limited.run(edit self, time: Duration) {
+fn Limited.run_for(edit self, time: Duration) {
   for _ in 0..time / 1s {
     for edit fan in @room.rig.fans { fan.power = fan.power.clamp(@least, @most) }
     @room.step(1s)
@@ -22,7 +22,7 @@ fn Limited.age(edit self, wear: F64, clog: F64) -> List<List<Part>> {
     share = min(F64(minute) / F64(4 * week / 1m), 1.0)
     @room.rig.fans[0].wear = share * wear
     @room.rig.fans[0].clog = share * clog
-    @run(1m)
+    @run_for(1m)
     if lists.last() != @room.listed() { lists.push(@room.listed()) }
   }
 
@@ -39,7 +39,7 @@ test "a fan that never runs below a quarter of its power orders just the part th
   )
 
   var limited = Limited { room: rated_racks(new_fans(2)), least: 64 }
-  limited.run(3h)
+  limited.run_for(3h)
   expect limited.age(wear, clog) == expected
   if wear == 10.0 {
     expect limited.room.driver.visit_plan(42).zones[0].has_percent == 97
@@ -50,13 +50,13 @@ fn Limited.parts_with(edit self, wear: Int, clog: F64) -> List<Part> {
   @room.rig.fans[0].wear = F64(wear)
   @room.rig.fans[0].clog = clog
   @room.make_due()
-  @run(1h)
+  @run_for(1h)
   @room.listed()
 }
 
 test "so does one with another least power" {
   var limited = Limited { room: rated_racks(new_fans(2)), least: each(45, 51, 60, 77, 80, 90) }
-  limited.run(3h)
+  limited.run_for(3h)
   var dusty = copy limited
   expect dusty.parts_with(0, 0.6) == [:filter]
   for wear in 1..=6 { expect limited.parts_with(wear, 0.0).is_empty() }
@@ -83,7 +83,7 @@ test "wherever its speed levels off, a fan orders what's wrong with it and no mo
   fan = Fan { slows_when_clogged, clog: if begins_dusty { 0.3 } else { 0.0 } }
   room = rated_racks(List.filled(if is_alone { 1 } else { 2 }, fan))
   var limited = Limited { room: Room { ..room, degrees: [degrees] }, least, most }
-  limited.run(1h)
+  limited.run_for(1h)
   limited.room.driver.record_repair(0, :new_filter)
   expect limited.parts_with(0, 0.0).is_empty()
 

@@ -2,7 +2,7 @@
 
 import fans { Part, Repair }
 import fans/simulator { Fan }
-import ./room { Room, day, f120, new_fans, quiet_plan, racks_with, run_until }
+import ./room { Room, day, f120, new_fans, quiet_plan, racks_with }
 
 // Ticks each second, while fan 0 gains this much wear and clog a day.
 fn Room.age(edit self, until: Duration, wear: F64 = 0.0, clog: F64 = 0.0) {
@@ -38,14 +38,14 @@ fn Room.days_until(self, part: Part) -> Int {
 fn Room.stay_quiet(edit self, until: Duration) {
   while @now < until {
     expect @plan() == quiet_plan and @plan(1000) == quiet_plan
-    run_until(edit self, @now + 1m)
+    @run_for(1m)
   }
 }
 
 test "a sound room needs no visit for 60 days, whatever the horizon" {
   set_time_limit(240s)
   var room = racks_with(new_fans(2))
-  run_until(edit room, 20m)
+  room.run_until(20m)
   room.stay_quiet(60 * day)
 }
 
@@ -90,7 +90,7 @@ test "a filter that clogs steadily is forecast, until a new one is recorded" {
   room.driver.record_repair(0, :new_filter)
   while room.now < 60 * day {
     expect room.parts(1000).is_empty()
-    run_until(edit room, room.now + 10m)
+    room.run_for(10m)
   }
 }
 
@@ -113,7 +113,7 @@ test "a repair ends the forecast for the parts replaced, and for no other" {
     if left is :bearing { room.rig.fans[0].clog = 0.0 } else { room.rig.fans[0].wear = 0.0 }
     room.driver.record_repair(0, repair)
     expect room.parts() == [(left, 1)]
-    run_until(edit room, room.now + 2h)
+    room.run_for(2h)
     expect room.parts() == [(left, 1)] and room.parts(1000) == [(left, 1)]
   }
 }
@@ -132,15 +132,15 @@ test "a fan that has seized needs no bearing, but its filter is still forecast" 
   set_time_limit(120s)
   var room = worn_and_dusty()
   room.rig.fans[0].is_seized = true
-  run_until(edit room, room.now + 1m)
+  room.run_for(1m)
   expect room.parts() == [(:fan, 1), (:filter, 1)]
 }
 
 test "wear that came once and stopped isn't forecast four weeks on" {
   set_time_limit(240s)
   var room = racks_with(new_fans(2))
-  run_until(edit room, 2h)
+  room.run_until(2h)
   room.rig.fans[0].wear = 5.0
-  run_until(edit room, 36 * day)
+  room.run_until(36 * day)
   room.stay_quiet(60 * day)
 }

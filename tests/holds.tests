@@ -2,7 +2,7 @@
 
 import fans { HoldError, Model, Power, Repair }
 import fans/simulator { Fan }
-import ./room { Room, calibrated, f120, new_fans, racks_with, run_with_nothing_to_bring }
+import ./room { Room, calibrated, f120, new_fans, racks_with }
 
 const rated = Model { ..f120, rated_rpm: 4000 }
 
@@ -10,23 +10,21 @@ const rated = Model { ..f120, rated_rpm: 4000 }
 fn warm_racks(count: Size = 2) -> Room {
   var room = racks_with(new_fans(count), List.filled(count, rated))
   room.degrees[0] = 26
-  room.wait(2h)
+  room.run_faultless_for(2h)
   room
 }
-
-fn Room.wait(edit self, time: Duration) { run_with_nothing_to_bring(edit self, @now + time) }
 
 // Ticks each second, and fan 0 has to be held at this power each time.
 fn Room.expect_held(edit self, power: Power, time: Duration) {
   for _ in 0..time / 1s {
-    @wait(1s)
+    @run_faultless_for(1s)
     expect @powers()[0] == power and @driver.is_held(0) and @driver.calibrating() != 0
   }
 }
 
 fn Room.expect_back_in_service(edit self) {
   expect not @driver.is_held(0) and not @driver.is_held(1)
-  @wait(1m)
+  @run_faultless_for(1m)
   expect @powers() == [76, 76]
 }
 
@@ -45,7 +43,7 @@ test "a fan is held slow for just its time, and its partner makes up the air" {
   expect 860 <= (room.driver.rpm(0) else 0) <= 890 and 91 <= room.powers()[1] <= 94
   expect room.plan() == warm_plan
   room.expect_held(60, 9m)
-  room.wait(1s)
+  room.run_faultless_for(1s)
   expect room.powers() == [76, 76]
   room.expect_back_in_service()
 }
@@ -68,7 +66,7 @@ test "a new hold replaces the old one" {
   room.expect_held(60, 5m)
   room.driver.hold(0, 70, 1)
   room.expect_held(70, 1m)
-  room.wait(1s)
+  room.run_faultless_for(1s)
   room.expect_back_in_service()
 }
 
@@ -80,7 +78,7 @@ test "a time outside 1 to 60 minutes is refused, and changes nothing" {
   expect room.driver.hold(0, 200, 61) fails :bad_time(61)
   expect room.driver.hold(1, 200, -1) fails :bad_time(-1)
   room.expect_held(60, 9m)
-  room.wait(1s)
+  room.run_faultless_for(1s)
   room.expect_back_in_service()
 }
 
@@ -93,14 +91,14 @@ test "several fans may be held, each for its own time" {
   room.driver.hold(0, 60, 5)
   room.driver.hold(1, 120, 10)
   for _ in 0..300 {
-    room.wait(1s)
+    room.run_faultless_for(1s)
     expect room.powers() == [60, 120]
   }
 
-  room.wait(1m)
+  room.run_faultless_for(1m)
   expect not room.driver.is_held(0) and room.driver.is_held(1)
   expect 43 <= room.powers()[0] <= 45 and room.powers()[1] == 120
-  room.wait(5m)
+  room.run_faultless_for(5m)
   expect room.powers() == [76, 76]
 }
 
@@ -125,10 +123,10 @@ test "restoring a profile releases its fan, and no other" {
   var room = warm_racks()
   room.driver.hold(0, 60, 30)
   room.driver.hold(1, 200, 30)
-  room.wait(1m)
+  room.run_faultless_for(1m)
   room.driver.restore(0, room.driver.profile(0))
   expect not room.driver.is_held(0) and room.driver.is_held(1)
-  room.wait(1m)
+  room.run_faultless_for(1m)
   expect room.powers() == [43, 200]
 }
 
@@ -155,9 +153,9 @@ test "a clock that goes back doesn't lengthen a hold" {
   room.driver.hold(0, 60, 2)
   room.expect_held(60, 61s)
   room.step(-24h)
-  room.wait(59s)
+  room.run_faultless_for(59s)
   expect room.powers()[0] == 60
-  room.wait(1s)
+  room.run_faultless_for(1s)
   room.expect_back_in_service()
 }
 
@@ -169,7 +167,7 @@ test "a held fan gets full power while its zone is hot or has no temperature" {
   room.expect_held(255, 1m)
   room.degrees[0] = 26
   room.expect_held(60, 1m)
-  room.wait(1s)
+  room.run_faultless_for(1s)
   room.expect_back_in_service()
 }
 
@@ -180,7 +178,7 @@ test "a held fan makes up just the air that its partner can't" {
   room.expect_held(60, 1m)
   expect (room.air() - 7.0 / 13.0).abs() < 0.01
   room.degrees[0] = 32
-  room.wait(1m)
+  room.run_faultless_for(1m)
   expect room.powers()[1] == 255 and (room.air() - 10.0 / 13.0).abs() < 0.01
   room.degrees[0] = 26
   room.expect_held(60, 1m)
@@ -190,7 +188,7 @@ test "a held fan takes over from a partner that has seized" {
   var room = warm_racks()
   room.driver.hold(0, 60, 10)
   room.rig.fans[1].is_seized = true
-  room.run(1m)
+  room.run_for(1m, tick: 2s)
   expect (room.air() - 4.0 / 13.0).abs() < 0.01 and room.faults() == [:dead]
 }
 
@@ -198,7 +196,7 @@ test "a zone gets its air even if all its fans are held slow" {
   count = each(1, 2)
   var room = warm_racks(count)
   for fan in 0..count { room.driver.hold(fan, 50, 20) }
-  room.wait(10m)
+  room.run_faultless_for(10m)
   expect (room.air() - 4.0 / 13.0).abs() < 0.01
 }
 
@@ -218,14 +216,14 @@ test "a fan may be held below its idle, but idles instead of stalling" {
   room.driver.hold(0, asked, 60)
   room.expect_held(given, 1h)
   expect room.air() > 4.0 / 13.0 - 0.01
-  room.wait(1s)
+  room.run_faultless_for(1s)
   room.expect_back_in_service()
 }
 
 fn Room.wait_for_calibration(edit self, fan: Size) {
   began = @now
   while @driver.calibrating() != fan {
-    @wait(1s)
+    @run_faultless_for(1s)
     expect @now - began < 1h
   }
 }
@@ -234,22 +232,22 @@ fn Room.wait_for_calibration(edit self, fan: Size) {
 fn Room.expect_full_calibration(edit self, fan: Size, time: Duration) {
   var has_rested = false
   for _ in 0..time / 1s {
-    @wait(1s)
+    @run_faultless_for(1s)
     if @driver.calibrating() == fan and @rig.fans[fan].rpm == 0.0 { has_rested = true }
   }
 
   expect has_rested and @driver.profile(fan).stall == 35
   for _ in 0..3600 {
-    @wait(1s)
+    @run_faultless_for(1s)
     expect @driver.calibrating() != fan
   }
 }
 
 test "a hold cuts a weekly calibration short, and it's done in full afterward" {
   var room = warm_racks()
-  room.wait(7 * 24h - room.now)
+  room.run_faultless_for(7 * 24h - room.now)
   room.wait_for_calibration(0)
-  room.wait(10s)
+  room.run_faultless_for(10s)
   room.driver.hold(0, 200, 5)
   room.expect_held(200, 5m)
   room.expect_full_calibration(0, 115m)
@@ -271,18 +269,18 @@ test "neither a refused hold nor a needless release disturbs a calibration" {
   expect room.driver.hold(0, 60, 0) fails :bad_time(0)
   room.driver.release(0)
   for _ in 0..600 {
-    room.wait(1s)
-    twin.wait(1s)
+    room.run_faultless_for(1s)
+    twin.run_faultless_for(1s)
     expect room.powers() == twin.powers()
   }
 }
 
 test "a fan that calibration has stopped is kicked before it's held below its starting power" {
   var room = calibrating(0)
-  while room.driver.rpm(0) != 0 { room.wait(1s) }
+  while room.driver.rpm(0) != 0 { room.run_faultless_for(1s) }
   room.driver.hold(0, 50, 5)
   room.expect_held(255, 2s)
-  room.wait(4s)
+  room.run_faultless_for(4s)
   room.expect_held(50, 4m)
   expect room.rig.fans[0].rpm > 500.0
 }
@@ -290,7 +288,7 @@ test "a fan that calibration has stopped is kicked before it's held below its st
 test "a calibration that falls due waits for the hold, and the other fan's doesn't" {
   var room = warm_racks()
   room.make_due()
-  room.wait(10s)
+  room.run_faultless_for(10s)
   room.driver.hold(0, 200, 60)
   var has_rested = false
   for _ in 0..3600 {
@@ -299,7 +297,7 @@ test "a calibration that falls due waits for the hold, and the other fan's doesn
   }
 
   expect has_rested
-  room.wait(1s)
+  room.run_faultless_for(1s)
   room.expect_back_in_service()
   room.expect_full_calibration(0, 20m)
 }
@@ -310,7 +308,7 @@ test "a lone fan's wear is still told from dust after a hold at full power" {
   room.rig.fans[0].wear = 20.0
   room.make_due()
   room.driver.hold(0, 255, 10)
-  room.run(30m)
+  room.run_for(30m, tick: 2s)
   expect room.faults() == [:worn]
 }
 
@@ -318,7 +316,7 @@ test "a calibration doesn't count on more air than a held fan gives" {
   power = each(40, 60, 120)
   var room = warm_racks()
   room.driver.restore(1, room.driver.profile(1))
-  room.wait(10s)
+  room.run_faultless_for(10s)
   room.driver.hold(0, power, 20)
   room.expect_held(power, 15s)
   for _ in 15..1200 {
@@ -342,15 +340,15 @@ test "but a new fan that doesn't turn is only counted on until its first speed" 
   room.driver.hold(0, 60, 30)
   room.rig.fans[1] = Fan { is_seized: true }
   room.driver.record_repair(1, :new_fan)
-  room.wait(3s)
+  room.run_faultless_for(3s)
   expect room.powers()[0] > 130
 }
 
 test "a hold ends a partner's calibration that was counting on the fan" {
   var room = calibrating(1)
-  while room.driver.rpm(1) != 0 { room.wait(1s) }
+  while room.driver.rpm(1) != 0 { room.run_faultless_for(1s) }
   room.driver.hold(0, 40, 10)
-  room.wait(10s)
+  room.run_faultless_for(10s)
   expect room.driver.calibrating() is none
   room.expect_held(40, 9m)
   expect room.air() > 4.0 / 13.0 - 0.01
@@ -359,12 +357,12 @@ test "a hold ends a partner's calibration that was counting on the fan" {
 test "so does one that might stop the fan, even where no air is needed" {
   var room = racks_with(new_fans(2), [rated, rated])
   room.degrees[0] = 20
-  while room.driver.calibrating() is none { room.wait(1s) }
+  while room.driver.calibrating() is none { room.run_faultless_for(1s) }
   first = room.driver.calibrating() else panic("a calibration has begun")
-  while room.driver.rpm(first) != 0 { room.wait(1s) }
+  while room.driver.rpm(first) != 0 { room.run_faultless_for(1s) }
   room.driver.hold(1 - first, 0, 10)
   for _ in 0..600 {
-    room.wait(1s)
+    room.run_faultless_for(1s)
     expect room.driver.calibrating() is none and room.rig.fans.any(fan => fan.rpm >= 100.0)
   }
 }
@@ -381,7 +379,7 @@ test "a held fan that jams is kicked, and goes back to its held power" {
   var room = warm_racks()
   room.driver.hold(0, 60, 10)
   room.rig.fans[0].kicks_to_free = each(1, 2)
-  room.wait(30s)
+  room.run_faultless_for(30s)
   room.expect_held(60, 9m)
   expect room.rig.fans[0].rpm > 800.0
 }
@@ -389,9 +387,9 @@ test "a held fan that jams is kicked, and goes back to its held power" {
 test "a held fan that seizes is reported, and its partner takes over" {
   var room = warm_racks()
   room.driver.hold(0, each(0, 40, 60, 255), 10)
-  room.wait(1m)
+  room.run_faultless_for(1m)
   room.rig.fans[0].is_seized = true
-  room.run(40s)
+  room.run_for(40s, tick: 2s)
   expect room.faults() == [:dead] and room.air() > 4.0 / 13.0 - 0.01
 }
 
@@ -410,7 +408,7 @@ test "so is one whose motor dies in a draft, however often its hold is renewed" 
 fn Room.jam(edit self, times: Size) {
   for _ in 0..times {
     @rig.fans[0].kicks_to_free = 1
-    @run(1m)
+    @run_for(1m, tick: 2s)
   }
 }
 
@@ -427,7 +425,7 @@ test "so is one that keeps stalling, though a hold below its idle excuses one st
 test "that excuse ends two minutes after the hold" {
   var room = warm_racks()
   room.driver.hold(0, 40, 1)
-  room.wait(3m)
+  room.run_faultless_for(3m)
   room.jam(3)
   expect room.faults() == [:stalling]
 }
@@ -439,9 +437,9 @@ test "holds that stop a sound fan order nothing, and leave its idle as it was" {
   for _ in 0..5 {
     room.driver.hold(0, 0, 5)
     room.expect_held(0, 2s)
-    room.wait(18s)
+    room.run_faultless_for(18s)
     room.expect_held(90, 4m)
-    room.wait(1m)
+    room.run_faultless_for(1m)
     expect room.powers() == [90] and room.rig.fans[0].rpm > 1500.0
   }
 }
@@ -453,9 +451,9 @@ test "nor is a stall counted that only shows once the hold has ended" {
   room.rig.fans[0].sticking = 95.0
   for _ in 0..5 {
     room.driver.hold(0, 0, 5)
-    room.wait(seconds * 1s)
+    room.run_faultless_for(seconds * 1s)
     room.driver.release(0)
-    room.wait(1m)
+    room.run_faultless_for(1m)
     expect room.powers() == [90] and room.rig.fans[0].rpm > 1500.0
   }
 }
@@ -464,12 +462,12 @@ test "a lone fan that's held too low to run gives its zone's air, though a draft
   fan = Fan { top_rpm: 9672.0, friction: 43.0, sticking: 70.0, draft_rpm: 609.0 }
   var room = racks_with([fan], [Model { name: "F120", safe_power: 120, rated_rpm: 9672 }])
   room.degrees[0] = 32
-  room.wait(1h)
+  room.run_faultless_for(1h)
   room.degrees[0] = 23
   room.driver.hold(0, 22, 60)
-  room.wait(10m)
+  room.run_faultless_for(10m)
   for _ in 0..3000 {
-    room.wait(1s)
+    room.run_faultless_for(1s)
     expect room.air() > 1.0 / 13.0 - 0.01 and room.powers() == [120]
   }
 }
@@ -477,9 +475,9 @@ test "a lone fan that's held too low to run gives its zone's air, though a draft
 test "a slow fan isn't taken to have been raised because its last hold was higher" {
   var before = warm_racks()
   before.driver.hold(0, 42, 10)
-  before.wait(3m)
+  before.run_faultless_for(3m)
   for _ in 0..60 {
-    before.wait(1s)
+    before.run_faultless_for(1s)
     var room = copy before
     room.driver.hold(0, 38, 1)
     room.expect_held(38, 1m)

@@ -3,7 +3,7 @@
 import fans { Aging, Model, Profile, Rpm, Trend }
 import fans/simulator { Fan }
 import ./makes { Draft, Make, speed_of }
-import ./room { Room, calibrated, day, f120, new_fans, pair_of, racks_with, recalibrate, run_until }
+import ./room { Room, calibrated, day, f120, new_fans, pair_of, racks_with }
 
 const dead_fan_report = """
   Bring:
@@ -21,7 +21,7 @@ test "the partner of a fan that only the air turns isn't stopped, and one new fa
   set_time_limit(120s)
   var room = pair_of(Fan {}, 100)
   room.degrees[0] = 22
-  run_until(edit room, 2h)
+  room.run_until(2h)
   kill(edit room.rig.fans[1], 160.0)
   while room.now < 9 * day {
     room.step(1s)
@@ -34,7 +34,7 @@ test "the partner of a fan that only the air turns isn't stopped, and one new fa
 test "nor is it when the dead fan speeds up with its partner" {
   var room = pair_of(Fan {}, 100)
   room.degrees[0] = each(22, 27)
-  run_until(edit room, 1h)
+  room.run_until(1h)
   room.rig.fans[1].is_motor_dead = true
   room.driver.restore(0, room.driver.profile(0))
   while room.now < 2h {
@@ -52,7 +52,7 @@ test "a sound partner that's idling is settled by a few seconds of full power at
   var room = pair_of(Fan { draft_rpm: each(0.0, 400.0), lag_seconds }, 100)
   room.rig.fans[1].draft_rpm = 0.0
   room.degrees[0] = 20
-  run_until(edit room, 80m)
+  room.run_until(80m)
   room.finish_calibration()
   room.rig.fans[1].draft_rpm = room.rig.fans[0].draft_rpm
   room.driver.restore(0, room.driver.profile(0))
@@ -72,9 +72,9 @@ test "a dead fan with no partner is found by its own weekly calibration" {
   set_time_limit(120s)
   var room = Room([[0], [1]], [Fan {}, Fan {}])
   room.degrees.fill(each(20, 25, 30))
-  room.run(1h)
+  room.run_for(1h, tick: 2s)
   kill(edit room.rig.fans[1], 400.0)
-  room.run(7 * day)
+  room.run_for(7 * day, tick: 2s)
   expect "{room.driver.report()}" == dead_fan_report
 }
 
@@ -89,10 +89,10 @@ fn an_hour_later(take trend: Trend) -> Trend {
 test "it returns to service if its motor works again, with all that was learned about it" {
   var room = pair_of(Fan {}, 100)
   room.degrees[0] = 22
-  run_until(edit room, 1h)
+  room.run_until(1h)
   before = room.driver.profile(1)
   kill(edit room.rig.fans[1], 400.0)
-  recalibrate(edit room)
+  room.recalibrate()
   aging = Aging {
     ..before.aging,
     curve_hours_ago: before.aging.curve_hours_ago + 1,
@@ -103,23 +103,23 @@ test "it returns to service if its motor works again, with all that was learned 
 
   expect room.faults() == [:dead] and room.driver.profile(1) == Profile { ..before, aging }
   room.rig.fans[1].is_motor_dead = false
-  run_until(edit room, room.now + 1m)
+  room.run_for(1m)
   expect room.faults().is_empty()
 
   // It idles once its partner's overdue calibration, and its own, are over.
   expect room.driver.calibrating() == 0
-  run_until(edit room, room.now + 1h)
+  room.run_for(1h)
   expect room.faults().is_empty() and room.powers()[1] == 43
 }
 
 test "a draft that comes and goes doesn't take a dead fan off the list" {
   var room = pair_of(Fan {}, 100)
-  run_until(edit room, 1h)
+  room.run_until(1h)
   room.rig.fans[1].is_motor_dead = true
-  run_until(edit room, room.now + 1m)
+  room.run_for(1m)
   for minute in 0..60 {
     room.rig.fans[1].draft_rpm = if minute % 10 < 5 { 400.0 } else { 0.0 }
-    run_until(edit room, room.now + 1m)
+    room.run_for(1m)
     expect room.faults() == [:dead]
   }
 }
@@ -144,9 +144,9 @@ test "a motor that dies on the way to its top speed orders no filter" {
   }
 
   var room = about_to_calibrate(fan, 50, 32)
-  run_until(edit room, room.now + each(270..300) * 1s)
+  room.run_for(each(270..300) * 1s)
   kill(edit room.rig.fans[0], each(0.0, 160.0))
-  run_until(edit room, room.now + 5m)
+  room.run_for(5m)
   expect room.faults() == [:dead]
 }
 
@@ -163,9 +163,9 @@ test "nor does a heavy one that dies as it gets close" {
   var room = about_to_calibrate(fan, 50, 20)
   while room.driver.calibrating() is none { room.step(1s) }
   victim = room.driver.calibrating() else panic("a fan is being calibrated")
-  run_until(edit room, room.now + each(40..200) * 1s)
+  room.run_for(each(40..200) * 1s)
   kill(edit room.rig.fans[victim], 0.0)
-  run_until(edit room, room.now + 30m)
+  room.run_for(30m)
   expect room.faults() == [:dead]
 }
 
@@ -185,7 +185,7 @@ test "whenever any motor dies, its partner keeps turning and just a fan is order
   set_time_limit(120s)
   var room = about_to_calibrate(make.in_still_air(), make.min_rpm, degrees)
   partner = 1 - victim
-  run_until(edit room, room.now + seconds * 1s)
+  room.run_for(seconds * 1s)
   kill(edit room.rig.fans[victim], speed_of(draft, make))
 
   // A calibration that's already under way gives way within two windows of the rotor's slowing.
@@ -196,7 +196,7 @@ test "whenever any motor dies, its partner keeps turning and just a fan is order
     room.step(1s)
   }
 
-  run_until(edit room, room.now + 1m)
+  room.run_for(1m)
 
   for second in 0..5400 {
     if second == 2700 { room.driver.restore(partner, room.driver.profile(partner)) }
@@ -237,7 +237,7 @@ test "a fan isn't left stopped for a partner whose motor has died since it was c
   var room = about_to_calibrate(Fan {}, 100, each(20, 24))
   while room.driver.calibrating() is none { room.step(1s) }
   fan = room.driver.calibrating() else panic("a fan is being calibrated")
-  run_until(edit room, room.now + 3m)
+  room.run_for(3m)
   kill(edit room.rig.fans[1 - fan], 300.0)
   for _ in 0..1800 {
     room.step(1s)
@@ -247,7 +247,7 @@ test "a fan isn't left stopped for a partner whose motor has died since it was c
 
 // The dead fan is all that should be ordered. That can wait six hours for its next calibration.
 fn expect_found_dead(edit room: Room, victim: Size, min_rpm: Rpm) {
-  run_until(edit room, room.now + 1m)
+  room.run_for(1m)
   for _ in 0..7h / 2s {
     room.step(2s)
     expect room.rig.fans[1 - victim].rpm >= F64(min_rpm)
@@ -308,7 +308,7 @@ fn expect_found_and_mended(
 ) {
   var room = pair_of(make.in_still_air(), make.min_rpm)
   room.degrees[0] = degrees
-  run_until(edit room, dies_at)
+  room.run_until(dies_at)
   kill(edit room.rig.fans[victim], speed_of(draft, make))
   while room.rig.fans[victim].rpm > speed_of(draft, make) { room.step(1s) }
   expect_found_dead(edit room, victim, make.min_rpm)
@@ -316,7 +316,7 @@ fn expect_found_and_mended(
   room.rig.fans[victim].is_motor_dead = false
   room.rig.fans[victim].draft_rpm = 0.0
   room.degrees[0] = 22
-  run_until(edit room, room.now + 2h)
+  room.run_for(2h)
 
   // A draft that hovers at the least speed can have shown it stopping three times.
   expect room.faults().all(fault => fault is :stalling)
@@ -327,26 +327,26 @@ test "a tachometer that begins to count far too fast doesn't make other fans loo
   var room = calibrated([[0, 1]], List.filled(2, Fan { top_rpm: 2000.0 }))
   first_curve = room.driver.profile(1).first_curve
   room.rig.fans[0].pulses_per_turn = 19
-  recalibrate(edit room)
+  room.recalibrate()
   expect room.driver.profile(1).first_curve == first_curve
   expect room.driver.report().findings.all(it => it.place == :fan(0))
 }
 
 test "a motor that dies in service is reported within ten minutes, and its air is made up" {
   var room = racks_with(new_fans(2))
-  run_until(edit room, 2h)
+  room.run_until(2h)
   kill(edit room.rig.fans[1], 300.0)
   degrees = each(24, 29)
   room.degrees[0] = degrees
   while room.faults().is_empty() and room.now < 2h + 10m { room.step(1s) }
   expect "{room.driver.report()}" == dead_fan_report
-  run_until(edit room, room.now + 1m)
+  room.run_for(1m)
   expect if degrees == 24 { room.air() >= 0.143 } else { room.powers()[0] == 255 }
 }
 
 test "a fan that wear has made as slow as a draft isn't called dead" {
   var room = racks_with([Fan { draft_rpm: each(0.0, 300.0) }, Fan {}])
-  run_until(edit room, 2h)
+  room.run_until(2h)
   room.rig.fans[0].wear = each(8.0, 12.0, 40.0)
   room.degrees[0] = each(24, 29)
   while room.now < 9h {
@@ -377,7 +377,7 @@ test "any motor that's asked for 15% is found dead in ten minutes, and its air i
 
   var room = racks_with(List.filled(2, make.in_still_air()), [model, model])
   room.degrees[0] = degrees
-  run_until(edit room, minutes * 1m)
+  room.run_until(minutes * 1m)
   kill(edit room.rig.fans[victim], speed_of(draft, make))
 
   // A fan that its own calibration has stopped isn't being asked for any speed.
@@ -403,7 +403,7 @@ test "no fan that's only worn is called dead" (
 ) {
   set_time_limit(120s)
   var room = pair_of(make.in_still_air(), make.min_rpm)
-  run_until(edit room, 2h)
+  room.run_until(2h)
   room.rig.fans[0].wear = F64(wear)
   if draft is some(share) { room.rig.fans[0].draft_rpm = speed_of(share, make) }
   room.degrees[0] = degrees

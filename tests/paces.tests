@@ -2,7 +2,7 @@
 
 import fans { Profile }
 import json
-import ./room { Room, day, f120, new_fans, racks_with, run_until }
+import ./room { Room, day, f120, new_fans, racks_with }
 
 fn Room.hours_since_measured(self) -> Int {
   (@driver.profile(0).aging.wear.marks[0] else panic("the fan has been measured")).hours_ago
@@ -10,7 +10,7 @@ fn Room.hours_since_measured(self) -> Int {
 
 test "between calibrations, a profile changes once an hour" {
   var room = racks_with(new_fans(2)), changes = 0
-  run_until(edit room, 1h)
+  room.run_until(1h)
   while room.now < 25h {
     before = room.driver.profile(0)
     room.step(1s)
@@ -22,11 +22,11 @@ test "between calibrations, a profile changes once an hour" {
 
 test "only time that the driver runs counts, whatever the clock does" {
   var room = racks_with(new_fans(2))
-  run_until(edit room, 10h)
+  room.run_until(10h)
   expect room.hours_since_measured() == 10
   room.now += each(30 * day, -30 * day)
   if each(false, true) { room.restart([f120, f120]) }
-  run_until(edit room, room.now + 10h)
+  room.run_for(10h)
   expect room.hours_since_measured() == 20
 }
 

@@ -3,7 +3,7 @@
 import fans { Condition, Model, Profile, Rpm, Verdict }
 import fans/simulator { Fan }
 import ./makes { Draft, Make, speed_of }
-import ./room { Room, day, f120, racks_with, run_until, run_with_nothing_to_bring }
+import ./room { Room, day, f120, racks_with }
 
 const dead_f80_report = """
   Bring:
@@ -34,7 +34,7 @@ test "a rated motor that's dead from the start, in a draft, is reported and isn'
 
 test "even if a saved profile took the draft for its top speed" {
   var room = racks_with([Fan {}, dead_f80], models(none))
-  run_until(edit room, 2h)
+  room.run_until(2h)
   expect 240 <= room.driver.profile(1).first_curve.top_rpm() <= 260
 
   // A draft that had risen would have been put down to the filter.
@@ -44,13 +44,13 @@ test "even if a saved profile took the draft for its top speed" {
   expect_found_dead(edit room, 2h)
 
   room.rig.fans[1] = Fan { top_rpm: 3000.0 }
-  run_until(edit room, room.now + 2h)
+  room.run_for(2h)
   expect room.faults().is_empty() and room.driver.profile(1).first_curve.top_rpm() > 2950
 }
 
 test "a sound fan within a quarter of its rating orders nothing" {
   var room = racks_with([Fan {}, Fan { top_rpm: 3000.0 }], models(each(2400, 4000)))
-  run_with_nothing_to_bring(edit room, day)
+  room.run_faultless_until(day)
 }
 
 // A fan's top speed, in percent of its rating.
@@ -89,7 +89,7 @@ test "no sound one orders anything" (make: Make, percent: Percent, draft: Draft,
   set_time_limit(120s)
   var (room, sheets) = rated_pair(make, percent, draft)
   room.degrees[0] = degrees
-  run_with_nothing_to_bring(edit room, 2h)
+  room.run_faultless_until(2h)
   room.restart(sheets)
-  run_with_nothing_to_bring(edit room, 4h)
+  room.run_faultless_until(4h)
 }

@@ -1,7 +1,7 @@
 import fans { Driver, Item, Model, Part }
 import fans/simulator { Fan }
 import ./makes { Make }
-import ./room { Room, calibrated, new_fans, pair_of, recalibrate }
+import ./room { Room, calibrated, new_fans, pair_of }
 
 test "a sound room needs nothing, even while its fans are stopped for calibration" {
   var room = Room([[0, 1], [1, 2]], new_fans(3))
@@ -20,7 +20,7 @@ test "each fault is put down to its own part, and like parts are counted togethe
   room.rig.fans[2].clog = 0.5
   room.rig.fans[3].is_seized = true
   room.degrees = [24, none]
-  room.run(2h)
+  room.run_for(2h, tick: 2s)
   expect room.driver.report().parts()[1] == Item { part: :filter, model: "F120", count: 2 }
   expect "{room.driver.report()}" == """
     Bring:
@@ -41,19 +41,19 @@ test "a fan that dies needs no bearing, but still needs its filter" {
   var room = calibrated([[0, 1]], new_fans(2))
   room.rig.fans[0].wear = 25.0
   room.rig.fans[0].clog = 0.6
-  room.run(1h)
+  room.run_for(1h, tick: 2s)
   expect room.faults() == [:worn, :clogged]
   room.rig.fans[0].is_seized = true
-  room.run(1m)
+  room.run_for(1m, tick: 2s)
   expect room.faults() == [:dead, :clogged]
 }
 
 test "a slow fan that can never be slowed further needs both parts" {
   var room = Room([[0]], new_fans(1))
   room.degrees[0] = 40
-  room.run(10m)
+  room.run_for(10m, tick: 2s)
   room.rig.fans[0].wear = 20.0
-  room.run(7h)
+  room.run_for(7h, tick: 2s)
   expect room.faults() == [:maybe_worn, :maybe_clogged]
 }
 
@@ -62,7 +62,7 @@ test "one jam orders nothing, but three order a fan" {
   for _ in 0..3 {
     expect room.faults().is_empty()
     room.rig.fans[0].kicks_to_free = 1
-    room.run(1m)
+    room.run_for(1m, tick: 2s)
   }
 
   expect room.faults() == [:stalling]
@@ -82,9 +82,9 @@ test "a counter that returns noise is reported as that" {
 test "a sensor is reported after ten minutes, until it comes back" {
   var room = Room([[0]], new_fans(1))
   room.degrees[0] = each(none, -127)
-  room.run(9m)
+  room.run_for(9m, tick: 2s)
   expect room.faults().is_empty()
-  room.run(2m)
+  room.run_for(2m, tick: 2s)
   expect room.faults() == [:no_reading]
   room.degrees[0] = 22
   room.step(2s)
@@ -96,31 +96,31 @@ fn Room.parts(self) -> Set<Part> { Set.of(@driver.report().parts().map(item => i
 test "a clogged filter stays on the list when the bearing wears badly" {
   var room = calibrated([[0, 1]], new_fans(2))
   room.rig.fans[0].clog = 0.5
-  recalibrate(edit room)
+  room.recalibrate()
   room.rig.fans[0].wear = 60.0
-  recalibrate(edit room)
+  room.recalibrate()
   expect room.parts() == Set.of([Part.bearing, Part.filter])
 }
 
 test "a bearing that wears behind a clogged filter is ordered, even if the fan can't be slowed" {
   var room = Room([[0]], new_fans(1))
   room.driver = Driver([Model { name: "unknown" }], room.zones)
-  room.run(1h)
+  room.run_for(1h, tick: 2s)
   room.rig.fans[0].clog = 0.6
-  room.run(7h)
+  room.run_for(7h, tick: 2s)
   room.rig.fans[0].wear = 80.0
-  room.run(7h)
+  room.run_for(7h, tick: 2s)
   expect room.parts() == Set.of([Part.bearing, Part.filter])
 }
 
 test "or if it's a new fan, which has never had a clean filter" {
   var room = calibrated([[0, 1]], new_fans(2))
   room.rig.fans[0].clog = 0.6
-  recalibrate(edit room)
+  room.recalibrate()
   room.driver.record_repair(0, :new_fan)
-  room.run(1h)
+  room.run_for(1h, tick: 2s)
   room.rig.fans[0].wear = 40.0
-  recalibrate(edit room)
+  room.recalibrate()
   expect room.faults() == [:worn, :clogged]
 }
 
@@ -140,14 +140,14 @@ test "neither fault hides the other, in any fan" (
   set_time_limit(120s)
   var room = pair_of(Fan { ..make.in_still_air(), slows_when_clogged }, make.min_rpm)
   room.degrees[0] = 22
-  room.run(2h)
+  room.run_for(2h, tick: 2s)
   for step in 0..=3 {
     share = F64(step) / 3.0
     room.rig.fans[0].wear = F64(wear) * if wears_first { 1.0 } else { share }
     room.rig.fans[0].clog = F64(clog) / 100.0 * if wears_first { share } else { 1.0 }
     if step == 1 { room.degrees[0] = degrees }
     room.make_due()
-    room.run(2h)
+    room.run_for(2h, tick: 2s)
   }
 
   // A new fan comes with a bearing.

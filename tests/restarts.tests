@@ -1,6 +1,6 @@
 import fans { Condition, Profile }
 import json
-import ./room { Room, calibrated, new_fans, rated_racks, run_until }
+import ./room { Room, calibrated, new_fans, rated_racks }
 
 test "wear is still found after a restart, from the saved profiles" {
   var before = calibrated([[0, 1]], new_fans(2))
@@ -10,17 +10,17 @@ test "wear is still found after a restart, from the saved profiles" {
   room.rig.fans[1].wear = 15.0
   for fan, profile in json.decode<List<Profile>>(saved) { room.driver.restore(fan, profile) }
   expect room.driver.profile(1) == before.driver.profile(1)
-  room.run(30m)
+  room.run_for(30m, tick: 2s)
   expect room.faults() == [:worn]
 }
 
 test "a lower stalling power that's restored stands until the fan is measured again" {
   var room = rated_racks(new_fans(2))
-  run_until(edit room, 2h)
+  room.run_until(2h)
   expect room.driver.profile(0).stall == 35
   room.driver.restore(0, Profile { ..room.driver.profile(0), stall: 30 })
   expect room.driver.profile(0).stall == 30
-  run_until(edit room, 3h)
+  room.run_until(3h)
   expect room.driver.profile(0).stall == 35
   expect "{room.driver.report()}" == "Nothing to bring."
 }
@@ -70,9 +70,9 @@ test "a dead fan that was saved as a slow one orders just a fan" {
   room.rig.fans[1].is_motor_dead = true
   room.rig.fans[1].draft_rpm = 160.0
   room.driver.restore(1, saved)
-  room.run(1m)
+  room.run_for(1m, tick: 2s)
   expect room.faults() == [:dead]
   room.rig.fans[1].is_motor_dead = false
-  room.run(1m)
+  room.run_for(1m, tick: 2s)
   expect room.faults().is_empty() and room.powers()[1] < 100
 }

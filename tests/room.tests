@@ -85,20 +85,25 @@ pub fn Room.step(edit self, time: Duration) {
   })))
 }
 
-pub fn Room.run(edit self, time: Duration) {
-  for _ in 0..time / 2s { @step(2s) }
+// Ticks for this long. A longer tick makes a long test cheaper.
+pub fn Room.run_for(edit self, time: Duration, tick: Duration = 1s) {
+  for _ in 0..time / tick { @step(tick) }
 }
 
-pub fn run_until(edit room: Room, time: Duration) {
-  while room.now < time { room.step(1s) }
+// Ticks each second, until the clock gets to this time.
+pub fn Room.run_until(edit self, end: Duration) {
+  while @now < end { @step(1s) }
 }
 
-pub fn run_with_nothing_to_bring(edit room: Room, until: Duration) {
-  while room.now < until {
-    room.step(1s)
-    expect room.faults().is_empty()
+// The same, and the report has to be empty at each tick.
+pub fn Room.run_faultless_until(edit self, end: Duration) {
+  while @now < end {
+    @step(1s)
+    expect @faults().is_empty()
   }
 }
+
+pub fn Room.run_faultless_for(edit self, time: Duration) { @run_faultless_until(@now + time) }
 
 // Restoring a fan's own profile brings on a calibration.
 pub fn Room.make_due(edit self) {
@@ -113,22 +118,22 @@ pub fn Room.restart(edit self, models: [Model]) {
   for fan, profile in profiles { @driver.restore(fan, profile) }
 }
 
-pub fn recalibrate(edit room: Room) {
-  room.make_due()
-  run_until(edit room, room.now + 1h)
+pub fn Room.recalibrate(edit self) {
+  @make_due()
+  @run_for(1h)
 }
 
 // Returns a room whose fans have each had a calibration.
 pub fn calibrated(map: [List<Size>], take simulated: List<Fan>) -> Room {
   var room = Room(map, simulated)
-  room.run(room.rig.fans.size * 15m)
+  room.run_for(room.rig.fans.size * 15m, tick: 2s)
   room.finish_calibration()
   room
 }
 
 pub fn Room.finish_calibration(edit self) {
   while @driver.calibrating() is not none { @step(2s) }
-  @run(20s)
+  @run_for(20s, tick: 2s)
 }
 
 // The air of a zone that has all the fans, where 1 is what they'd give at full power when new.

@@ -11,7 +11,7 @@ const patchy_report = """
   """
 
 // Ticks each second. The sensor is read every nine minutes, and from second 2,700 at every tick.
-fn run_to(edit room: Room, last: Int) {
+fn run_patchy_to_second(edit room: Room, last: Int) {
   while room.now < last * 1s {
     room.rig.advance(1s)
     room.now += 1s
@@ -22,23 +22,23 @@ fn run_to(edit room: Room, last: Int) {
 
 test "a sensor that only answers now and then is ordered, until it has had a steady hour" {
   var room = racks_with(new_fans(2))
-  run_to(edit room, 2190)
+  run_patchy_to_second(edit room, 2190)
   expect "{room.driver.report()}" == "Nothing to bring."
   for second in [2191, 6290] {
-    run_to(edit room, second)
+    run_patchy_to_second(edit room, second)
     expect "{room.driver.report()}" == patchy_report
   }
 
-  run_to(edit room, 6310)
+  run_patchy_to_second(edit room, 6310)
   expect "{room.driver.report()}" == "Nothing to bring."
 }
 
 test "a restart forgets its losses" {
   var room = racks_with(new_fans(2))
-  run_to(edit room, 2200)
+  run_patchy_to_second(edit room, 2200)
   expect "{room.driver.report()}" == patchy_report
   room.restart([f120, f120])
-  run_to(edit room, 2800)
+  run_patchy_to_second(edit room, 2800)
   expect room.faults().is_empty()
 }
 

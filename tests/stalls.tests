@@ -4,16 +4,16 @@ import ./room { Room, calibrated, new_fans, week }
 fn pair_at(degrees: Int) -> Room {
   var room = Room([[0, 1]], new_fans(2))
   room.degrees[0] = degrees
-  room.run(10s)
+  room.run_for(10s, tick: 2s)
   room
 }
 
 test "a jammed fan is kicked until it's free, and its partner covers for it meanwhile" {
   var room = pair_at(25)
   room.rig.fans[0].kicks_to_free = each(1, 2, 3, 4)
-  room.run(2s)
+  room.run_for(2s, tick: 2s)
   expect room.powers() == [255, 255]
-  room.run(30s)
+  room.run_for(30s, tick: 2s)
   expect room.rig.fans[0].rpm > 1000.0
   expect room.powers().all(power => power < 200)
 }
@@ -21,9 +21,9 @@ test "a jammed fan is kicked until it's free, and its partner covers for it mean
 test "a fan that outlasts the quick kicks is still tried" {
   var room = pair_at(25)
   room.rig.fans[0].kicks_to_free = 6
-  room.run(5m)
+  room.run_for(5m, tick: 2s)
   expect room.driver.rpm(0) == 0
-  room.run(20m)
+  room.run_for(20m, tick: 2s)
   expect room.rig.fans[0].rpm > 1000.0
 }
 
@@ -50,7 +50,7 @@ test "a fan that can no longer idle is given more power until it can" {
   var room = Room([[0]], new_fans(1))
   room.degrees[0] = 20
   room.rig.fans[0].wear = 85.0
-  room.run(10m)
+  room.run_for(10m, tick: 2s)
   for _ in 0..100 {
     room.step(2s)
     expect room.rig.fans[0].rpm > 200.0 and room.powers() == [126]
@@ -61,7 +61,7 @@ test "a fan that keeps stalling is spared" {
   var room = pair_at(25)
   for _ in 0..3 {
     room.rig.fans[0].kicks_to_free = 1
-    room.run(20s)
+    room.run_for(20s, tick: 2s)
   }
 
   room.degrees[0] = 27
@@ -72,7 +72,7 @@ test "a fan that keeps stalling is spared" {
 test "a fan can still be kicked after stalls have raised its idle to full power" {
   var room = Room([[0]], new_fans(1))
   for _ in 0..25 {
-    room.run(40s)
+    room.run_for(40s, tick: 2s)
     expect room.rig.fans[0].rpm > 200.0
     room.rig.fans[0].kicks_to_free = 1
   }
@@ -83,7 +83,7 @@ test "a fan can still be kicked after stalls have raised its idle to full power"
 fn jam(edit room: Room, times: Int) {
   for _ in 0..times {
     room.rig.fans[0].kicks_to_free = 1
-    room.run(1m)
+    room.run_for(1m, tick: 2s)
   }
 }
 
@@ -92,7 +92,7 @@ test "a stall raises a fan's idle until it has been measured again, within the h
   room.degrees[0] = 10
   jam(edit room, 2)
   expect room.powers() == [59, 43]
-  room.run(1h)
+  room.run_for(1h, tick: 2s)
   expect room.powers() == [43, 43]
 }
 
@@ -101,7 +101,7 @@ test "a new filter doesn't excuse a fan's stalls" {
   room.degrees[0] = 10
   jam(edit room, 3)
   room.driver.record_repair(0, :new_filter)
-  room.run(20s)
+  room.run_for(20s, tick: 2s)
   expect room.faults() == [:stalling] and room.powers()[0] == 67
 }
 
@@ -110,14 +110,14 @@ test "a quiet week does" {
   jam(edit room, 3)
   while room.now < week { room.step(1m) }
   expect room.faults() == [:stalling]
-  room.run(1h)
+  room.run_for(1h, tick: 2s)
   expect room.faults().is_empty()
 }
 
 test "a jammed fan is kicked even if its data sheet gives no safe power" {
   var room = Room([[0]], new_fans(1))
   room.driver = Driver([Model { name: "unknown" }], room.zones)
-  room.run(10m)
+  room.run_for(10m, tick: 2s)
   jam(edit room, 1)
   expect room.rig.fans[0].rpm > 1000.0 and room.faults().is_empty()
 }
@@ -145,10 +145,10 @@ test "any jammed fan is freed, whatever is known of it and however hot its zone 
   room.driver = Driver([sheet, sheet], room.zones)
   room.driver.restore(0, Profile { stall })
   room.degrees.fill(degrees)
-  room.run(seconds * 1s)
+  room.run_for(seconds * 1s, tick: 2s)
   room.rig.fans[0].kicks_to_free = kicks
 
   // A calibration may first look for its start, and the later kicks are ten minutes apart.
-  room.run(45m)
+  room.run_for(45m, tick: 2s)
   expect room.rig.fans[0].kicks_to_free == 0
 }

@@ -4,7 +4,7 @@ import fans { Power, Profile }
 import json
 import fans/simulator { Fan }
 import ./makes { Make, starts_at }
-import ./room { Room, day, pair_of, recalibrate, run_until, week }
+import ./room { Room, day, pair_of, week }
 
 fn heavy(lag_seconds: F64) -> Fan { Fan { top_rpm: 9000.0, lag_seconds } }
 
@@ -25,26 +25,26 @@ fn expect_learned_without_a_false_start(room: Room) {
 test "a heavy fan keeps its starting power for five weeks, and is never called worn" {
   set_time_limit(300s)
   var room = pair_of(heavy(6.0), 200)
-  run_until(edit room, 1h)
+  room.run_until(1h)
   while room.now < 5 * week + 2h {
     expect has_true_start(room, 0) and has_true_start(room, 1)
     expect room.faults().is_empty()
-    run_until(edit room, room.now + 5m)
+    room.run_for(5m)
   }
 }
 
 test "a heavier fan is at rest before its starting power is sought" {
   var room = pair_of(heavy(10.0), 200)
-  run_until(edit room, 90m)
+  room.run_until(90m)
   expect has_true_start(room, 0) and has_true_start(room, 1)
 }
 
 test "a heavy fan's bearing is found when it begins to stick" {
   set_time_limit(120s)
   var room = pair_of(heavy(10.0), 200)
-  run_until(edit room, day)
+  room.run_until(day)
   room.rig.fans[1].sticking = 85.0
-  run_until(edit room, 9 * day)
+  room.run_until(9 * day)
   expect "{room.driver.report()}" == """
     Bring:
       1 x bearing (F120)
@@ -56,7 +56,7 @@ test "a heavy fan's bearing is found when it begins to stick" {
 test "a fan that keeps turning below its least speed gets no false starting power" {
   set_time_limit(120s)
   var room = pair_of(Fan {}, each(300, 200))
-  run_until(edit room, 1h)
+  room.run_until(1h)
   expect_learned_without_a_false_start(room)
   while room.now < 1h + 6 * day {
     room.step(1s)
@@ -66,13 +66,13 @@ test "a fan that keeps turning below its least speed gets no false starting powe
 
 test "nor does a fan in a draft" {
   var room = pair_of(Fan { draft_rpm: 60.0 }, 100)
-  run_until(edit room, 1h)
+  room.run_until(1h)
   expect_learned_without_a_false_start(room)
 }
 
 test "a light fan in still air is measured exactly" {
   var room = pair_of(Fan {}, 100)
-  run_until(edit room, 1h)
+  room.run_until(1h)
   for fan in 0..2 {
     expect room.driver.profile(fan).stall == 35 and room.driver.profile(fan).start == 61
   }
@@ -80,36 +80,36 @@ test "a light fan in still air is measured exactly" {
 
 test "a draft leaves the last starting power standing, and what it said of the bearing" {
   var room = pair_of(Fan { top_rpm: 9000.0 }, 100)
-  run_until(edit room, 1h)
+  room.run_until(1h)
   room.rig.fans[1].sticking = 85.0
-  recalibrate(edit room)
+  room.recalibrate()
   for edit fan in room.rig.fans { fan.draft_rpm = 60.0 }
-  recalibrate(edit room)
+  room.recalibrate()
   expect room.driver.profile(0).start == 61 and room.driver.profile(1).start == 86
   expect room.driver.report().findings.map(it => (it.place, it.fault)) == [(:fan(1), :worn)]
 }
 
 test "a bearing that has freed itself isn't judged by its old starting power" {
   var room = pair_of(Fan {}, 100)
-  run_until(edit room, 1h)
+  room.run_until(1h)
   room.rig.fans[0].wear = 25.0
-  recalibrate(edit room)
+  room.recalibrate()
   expect room.faults() == [:worn]
   room.rig.fans[0].wear = 0.0
-  recalibrate(edit room)
+  room.recalibrate()
   expect room.faults().is_empty()
 }
 
 test "nor is it ordered again when a later calibration is cut short" {
   var room = pair_of(Fan {}, 100)
-  run_until(edit room, 1h)
+  room.run_until(1h)
   for wear in [25.0, 0.0] {
     room.rig.fans[0].wear = wear
-    recalibrate(edit room)
+    room.recalibrate()
   }
 
   room.degrees[0] = 31
-  recalibrate(edit room)
+  room.recalibrate()
   expect room.faults().is_empty()
 }
 
@@ -138,7 +138,7 @@ test "nor does the slowest draft, in a fan that starts soon after it stalls" {
   }
 
   var room = pair_of(Fan { ..fan, draft_rpm: 1.0, part_pulse: F64(each(0..20)) / 20.0 }, 50)
-  run_until(edit room, 1h)
+  room.run_until(1h)
   expect room.driver.profile(0).start is none and room.driver.profile(1).start is none
 }
 
@@ -146,7 +146,7 @@ test "one stray pulse neither counts as a start nor prevents one from being meas
   var room = pair_of(Fan {}, 100)
   while room.rig.fans[0].power != 55 or room.rig.fans[0].rpm > 0.0 { room.step(1s) }
   room.rig.fans[0].counter += 1
-  run_until(edit room, 1h)
+  room.run_until(1h)
   expect room.driver.profile(0).start == 61
 }
 
@@ -171,8 +171,8 @@ test "a fan that's slow to reach its least speed isn't taken for one in a draft"
 test "a very heavy fan isn't called clogged" {
   var room = pair_of(Fan { top_rpm: 2000.0, lag_seconds: 28.0 }, 100)
   for _ in 0..4 {
-    run_until(edit room, room.now + 1h)
-    recalibrate(edit room)
+    room.run_for(1h)
+    room.recalibrate()
     expect room.faults().is_empty()
   }
 }
@@ -192,7 +192,7 @@ test "a false starting power that was saved doesn't order a bearing" {
   var room = pair_of(heavy(6.0), 200)
   room.driver.restore(0, early_profile(33, 33, "sound"))
   room.driver.restore(1, early_profile(33, 62, "faulty"))
-  run_until(edit room, 1h)
+  room.run_until(1h)
   expect room.faults().is_empty()
 }
 
@@ -208,7 +208,7 @@ test "whatever was saved early on, a profile's starting powers are true once it'
     profile = room.driver.profile(0)
     expect (profile.start else 61) >= 61 and (profile.first_start else 61) >= 61
     expect room.faults().is_empty()
-    run_until(edit room, 1h)
+    room.run_until(1h)
   }
 }
 
@@ -217,15 +217,15 @@ test "a true starting power that was saved early on still shows a bearing that s
   saved = each(early_profile(61, 61, "sound"), early_profile(61, 86, "faulty"))
   room.driver.restore(0, saved)
   expect room.driver.profile(0) == saved
-  run_until(edit room, 1h)
+  room.run_until(1h)
   expect room.faults() == [:worn]
 }
 
 test "a bearing that its curve shows to be worn stays on the list without its starting powers" {
   var room = pair_of(Fan {}, 100)
-  run_until(edit room, 1h)
+  room.run_until(1h)
   room.rig.fans[0].wear = 25.0
-  recalibrate(edit room)
+  room.recalibrate()
   room.driver.restore(0, Profile { ..room.driver.profile(0), is_start_from_rest: false })
   expect room.driver.profile(0).first_start is none and room.faults() == [:worn]
 }
@@ -241,10 +241,10 @@ test "a heavy fan with few pulses isn't called worn in a hot room" {
   }
 
   var room = pair_of(fan, 100)
-  run_until(edit room, 90m)
+  room.run_until(90m)
   for degrees in [30, 31, 32, 31, 32] {
     room.degrees[0] = degrees
-    recalibrate(edit room)
+    room.recalibrate()
     expect room.faults().is_empty()
   }
 }
@@ -291,7 +291,7 @@ test "any sound fan orders nothing, and gets a true starting power if it can res
 
   // Only the first calibration is free of a stalling power that it has to keep to.
   for _ in 0..3 {
-    run_until(edit room, room.now + 2h)
+    room.run_for(2h)
     expect room.faults().is_empty()
 
     for fan in 0..2 {

@@ -10,11 +10,11 @@ import ./room { Room, day, f120, new_fans, quiet_plan, racks_with }
 type Change { wear: F64 = 0.0, clog: F64 = 0.0, sticking: F64 = 0.0 }
 
 // Each fan changes as its entry says. A gap of an hour is the longest that counts as running.
-fn Room.pass(edit self, time: Duration, changes: [Change] = []) {
+fn Room.fast_forward(edit self, time: Duration, changes: [Change] = []) {
   until = @now + time
   while @now < until {
     began = @now
-    @run(if began.round_down(6h) == began { 4m } else { 6s })
+    @run_for(if began.round_down(6h) == began { 4m } else { 6s }, tick: 2s)
     while @driver.calibrating() is not none { @step(2s) }
     @now = @now.round_up(1h)
     days = (@now - began).float_seconds() / day.float_seconds()
@@ -67,7 +67,7 @@ test "a fan that hasn't changed is never forecast to need a part" (
     room.rig.fans[0].draft_rpm = spell.draft.map(draft => speed_of(draft, make)) else 0.0
     if spell.repair is some(repair) { room.driver.record_repair(0, repair) }
     room.restart(models)
-    room.pass(3 * day)
+    room.fast_forward(3 * day)
     expect room.forecasts().is_empty()
   }
 }
@@ -143,13 +143,13 @@ fn check_forecasts(
     (:bearing, Change { wear: 7.5 / F64(life) })
   }
 
-  room.pass(quiet_days * day)
-  room.pass(21 * day, [change])
+  room.fast_forward(quiet_days * day)
+  room.fast_forward(21 * day, [change])
   var forecasts = List<Int?>()
   while not room.lists(part) {
     expect room.forecasts().all(it => it == (0, part))
     forecasts.push(room.days_until(part))
-    room.pass(day, [change])
+    room.fast_forward(day, [change])
   }
 
   // The part was listed during the last of those days.
@@ -173,7 +173,7 @@ test "a fan with one pulse a turn is too rough to forecast under 5,000 rpm" {
   }
 
   var (room, _) = room_of(make, make.in_still_air(), false)
-  room.pass(23 * day, [Change { wear: 0.25 }])
+  room.fast_forward(23 * day, [Change { wear: 0.25 }])
   expect room.forecasts().is_empty() == (top_rpm == 4900)
 }
 
@@ -182,27 +182,27 @@ test "a default fan has a forecast after three weeks of even the slowest such ch
   (part, change) =
     each((Part.bearing, Change { wear: 0.085 }), (Part.filter, Change { clog: 0.0025 }))
   var room = racks_with(new_fans(each(1, 2)))
-  room.pass(each(0, 4) * day)
-  room.pass(21 * day, [change])
+  room.fast_forward(each(0, 4) * day)
+  room.fast_forward(21 * day, [change])
   expect room.forecasts() == [(0, part)]
 }
 
 test "a bearing that only sticks at rest is forecast from its starting power" {
   var room = racks_with(new_fans(2)), change = Change { sticking: 0.2 }
-  room.pass(22 * day, [change])
+  room.fast_forward(22 * day, [change])
   expect room.days_until(:bearing) is some(days) and 10 <= days <= 28
-  room.pass(22 * day, [change])
+  room.fast_forward(22 * day, [change])
   expect room.faults() == [:worn]
 }
 
 test "forecasts follow the other reasons, soonest first, then by fan, bearing first" {
   var room = racks_with(new_fans(4))
-  room.pass(22 * day, [Change { wear: 0.15 }, Change { wear: 0.2, clog: 0.005 }])
+  room.fast_forward(22 * day, [Change { wear: 0.15 }, Change { wear: 0.2, clog: 0.005 }])
 
   // Fan 2 is given fan 1's history, so that their days are the same.
   room.driver.restore(2, room.driver.profile(1))
   room.rig.fans[3].is_seized = true
-  room.run(1m)
+  room.run_for(1m, tick: 2s)
   expect room.forecasts()
     == [(1, :bearing), (2, :bearing), (1, :filter), (2, :filter), (0, :bearing)]
   expect room.plan().contains("""
@@ -218,32 +218,32 @@ test "forecasts follow the other reasons, soonest first, then by fan, bearing fi
 
 test "a part that's only forecast brings the visit forward if its zone has no spare fan" {
   var room = racks_with(new_fans(1))
-  room.pass(22 * day, [Change { wear: 0.2 }])
-  room.run(20m)
+  room.fast_forward(22 * day, [Change { wear: 0.2 }])
+  room.run_for(20m, tick: 2s)
   expect room.driver.visit_plan(42).urgency is :soon
   expect room.driver.visit_plan(0).urgency is :not_needed
 }
 
 test "a part that's listed as a suspect isn't forecast too" {
   var room = racks_with([Fan { slows_when_clogged: true }])
-  room.pass(22 * day, [Change { wear: 0.2, clog: 0.005 }])
+  room.fast_forward(22 * day, [Change { wear: 0.2, clog: 0.005 }])
   expect room.forecasts() == [(0, :bearing), (0, :filter)]
   room.degrees[0] = 40
-  room.pass(day)
+  room.fast_forward(day)
   expect room.faults() == [:maybe_worn, :maybe_clogged] and room.forecasts().is_empty()
 }
 
 test "four weeks without measured change end a forecast" {
   (count, ending) = each((2, "stops"), (1, "stops"), (2, "seizes"), (2, "is replaced"))
   var room = racks_with(new_fans(count))
-  room.pass(23 * day, [Change { clog: 0.005 }])
+  room.fast_forward(23 * day, [Change { clog: 0.005 }])
   room.make_due()
-  room.pass(1h)
+  room.fast_forward(1h)
   if ending == "seizes" { room.rig.fans[0].is_seized = true }
   if ending == "is replaced" { room.driver.record_repair(0, :new_fan) }
-  room.pass(14 * day)
+  room.fast_forward(14 * day)
   expect room.forecasts() == [(0, :filter)]
-  room.pass(14 * day)
+  room.fast_forward(14 * day)
   expect room.forecasts().is_empty()
 }
 
@@ -251,12 +251,12 @@ test "a bearing keeps its pace through weekly new filters, and a filter through 
   (repair, part) = each((Repair.new_filter, Part.bearing), (Repair.new_bearing, Part.filter))
   var room = racks_with(new_fans(2))
   for _ in 0..3 {
-    room.pass(7 * day, [Change { wear: 0.2, clog: 0.005 }])
+    room.fast_forward(7 * day, [Change { wear: 0.2, clog: 0.005 }])
     if part is :bearing { room.rig.fans[0].clog = 0.0 } else { room.rig.fans[0].wear = 0.0 }
     room.driver.record_repair(0, repair)
   }
 
-  room.pass(day)
+  room.fast_forward(day)
   expect room.forecasts() == [(0, part)]
   expect room.days_until(part) is some(days) and 12 <= days <= 28
 }
@@ -264,35 +264,35 @@ test "a bearing keeps its pace through weekly new filters, and a filter through 
 // The report judges that filter by the new fan's first measurement, and lists it on day 71.
 test "a new fan takes over its filter's forecast, until it has a pace of its own" {
   var room = racks_with(new_fans(2)), change = Change { clog: 0.005 }
-  room.pass(22 * day, [change])
+  room.fast_forward(22 * day, [change])
   before = room.days_until(:filter) else panic("the filter is forecast")
   room.driver.record_repair(0, :new_fan)
-  room.pass(10 * day, [change])
+  room.fast_forward(10 * day, [change])
   expect room.days_until(:filter) == before - 10
-  room.pass(12 * day, [change])
+  room.fast_forward(12 * day, [change])
   expect room.days_until(:filter) is some(days) and 18 <= days <= 36
 }
 
 test "a new filter ends a forecast that a new fan took over" {
   var room = racks_with(new_fans(2))
-  room.pass(22 * day, [Change { clog: 0.005 }])
+  room.fast_forward(22 * day, [Change { clog: 0.005 }])
   room.rig.fans[0] = Fan {}
   for repair in each([Repair.new_fan, :new_filter], [Repair.new_filter, :new_fan]) {
     room.driver.record_repair(0, repair)
   }
 
-  room.run(21m)
+  room.run_for(21m, tick: 2s)
   expect room.plan(1000) == quiet_plan
 }
 
 // Such a fan has no first curve to be judged by.
 test "a new fan behind a clogged filter has its bearing forecast by its starting power" {
   var room = racks_with(new_fans(2))
-  room.pass(1h)
+  room.fast_forward(1h)
   room.rig.fans[0].clog = 0.6
-  room.pass(8 * day)
+  room.fast_forward(8 * day)
   room.driver.record_repair(0, :new_fan)
-  room.pass(23 * day, [Change { sticking: 0.2 }])
+  room.fast_forward(23 * day, [Change { sticking: 0.2 }])
   expect room.faults() == [:clogged]
   expect room.days_until(:bearing) is some(days) and 10 <= days <= 28
 }

@@ -2,7 +2,7 @@
 
 import fans { Place, Repair }
 import fans/simulator { Fan }
-import ./room { Room, day, new_fans, rated_f120, rated_racks, run_until }
+import ./room { Room, day, new_fans, rated_f120, rated_racks }
 
 // Restarts the driver and runs it for this long. Returns the fans whose calibrations got to an end.
 fn Room.run_once(edit self, time: Duration) -> List<Int> {
@@ -22,7 +22,7 @@ test "regular restarts leave no fan uncalibrated for eight days" {
   (count, failing, period) = each((6, 5, 1h), (32, 22, 6h), (128, 110, day))
   var room = rated_racks(new_fans(count)), calibrated = Set<Int>()
   room.degrees[0] = 26
-  run_until(edit room, 3 * day)
+  room.run_until(3 * day)
   room.rig.fans[failing].wear = 20.0
   room.rig.fans[failing].clog = 0.6
   while calibrated.size < count {
@@ -77,6 +77,6 @@ test "a fan that has been repaired is measured ahead of those that are waiting" 
   _ = room.run_once(5h)
   last = room.run_once(30m).last() else panic("two fans have been calibrated")
   room.driver.record_repair(last, each(Repair.all))
-  run_until(edit room, room.now + 15m)
+  room.run_for(15m)
   expect room.driver.calibrating() == last
 }

@@ -2,9 +2,7 @@
 
 import fans { Driver, Link, Model, Reading, Repair, Zone }
 import fans/simulator { Fan, Rig }
-import ./room {
-  Room, day, f120, new_fans, quiet_plan, racks_with, rated_f120, rated_racks, run_until,
-}
+import ./room { Room, day, f120, new_fans, quiet_plan, racks_with, rated_f120, rated_racks }
 
 const seized_plan = """
   Visit: soon
@@ -23,7 +21,7 @@ fn Room.outlook(self) -> List<Text> {
 }
 
 // Ticks each second, with the first zone at this temperature.
-fn Room.hold(edit self, millicelsius: Int, time: Duration) {
+fn Room.run_at(edit self, millicelsius: Int, time: Duration) {
   for _ in 0..time / 1s {
     @rig.advance(1s)
     @now += 1s
@@ -33,9 +31,9 @@ fn Room.hold(edit self, millicelsius: Int, time: Duration) {
 
 test "a sound room needs no visit once it can be judged, even while a fan is calibrated" {
   var room = racks_with(new_fans(2)), has_stopped = false
-  run_until(edit room, 5m)
+  room.run_until(5m)
   expect room.outlook() == ["Visit: not needed", "zone 0 (racks) can't be judged (has 100%)"]
-  run_until(edit room, 20m)
+  room.run_until(20m)
   while room.now < 1h {
     room.step(1s)
     expect room.plan() == quiet_plan
@@ -56,30 +54,30 @@ test "a warm zone loses its spare fan, and a hot one needs a visit with nothing 
   )
 
   var room = racks_with(new_fans(2))
-  run_until(edit room, 1h)
-  room.hold(millicelsius, 1h)
+  room.run_until(1h)
+  room.run_at(millicelsius, 1h)
   expect room.plan() == "Visit: {urgency}\nZones:\n  zone 0 (racks) {state}\nNothing to bring."
 }
 
 fn after_a_seizure_and_a_hot_spell() -> Room {
   var room = racks_with(new_fans(2))
-  run_until(edit room, 2h)
+  room.run_until(2h)
   room.rig.fans[1].is_seized = true
-  room.hold(24_000, 1m)
+  room.run_at(24_000, 1m)
   expect room.plan() == seized_plan
-  room.hold(33_000, 9m)
-  room.hold(24_000, 1h)
+  room.run_at(33_000, 9m)
+  room.run_at(24_000, 1h)
   expect room.plan() == seized_plan
-  room.hold(33_000, 20m)
+  room.run_at(33_000, 20m)
   expect room.outlook() == ["Visit: now", "zone 0 (racks) is short of air (needs 84%, has 50%)"]
   room
 }
 
 test "a zone with a seized fan is short of air for a day after a hot spell" {
   var room = after_a_seizure_and_a_hot_spell()
-  room.hold(24_000, 23h)
+  room.run_at(24_000, 23h)
   expect room.outlook() == ["Visit: now", "zone 0 (racks) is short of air (needs 84%, has 50%)"]
-  room.hold(24_000, 3h)
+  room.run_at(24_000, 3h)
   expect room.plan() == seized_plan
 }
 
@@ -87,13 +85,13 @@ test "or until a new fan is recorded" {
   var room = after_a_seizure_and_a_hot_spell()
   room.rig.fans[1] = Fan {}
   room.driver.record_repair(1, :new_fan)
-  room.hold(24_000, 21m)
+  room.run_at(24_000, 21m)
   expect room.plan() == quiet_plan
 }
 
 test "a fan that's being kicked still counts, until it has stalled often enough to be replaced" {
   var room = racks_with(new_fans(2))
-  run_until(edit room, 1h)
+  room.run_until(1h)
   for _ in 0..2 {
     room.rig.fans[0].kicks_to_free = 2
     for _ in 0..60 {
@@ -103,7 +101,7 @@ test "a fan that's being kicked still counts, until it has stalled often enough 
   }
 
   room.rig.fans[0].kicks_to_free = 1
-  room.hold(24_000, 1m)
+  room.run_at(24_000, 1m)
   expect room.outlook() == ["Visit: soon", "zone 0 (racks) has no spare fan (needs 15%, has 50%)"]
 }
 
@@ -121,9 +119,9 @@ fn racks_and_radio() -> Room {
 test "a part is routine until one of its own fan's zones has no spare" {
   set_time_limit(120s)
   var room = racks_and_radio()
-  run_until(edit room, 2h)
+  room.run_until(2h)
   room.rig.fans[0].clog = 0.6
-  run_until(edit room, 9 * day)
+  room.run_until(9 * day)
   expect room.plan() == """
     Visit: routine
     Zones:
@@ -136,7 +134,7 @@ test "a part is routine until one of its own fan's zones has no spare" {
     """
 
   room.degrees[0] = 26
-  run_until(edit room, room.now + 20m)
+  room.run_for(20m)
   expect room.outlook()[..2]
     == ["Visit: soon", "zone 0 (racks) has no spare fan (needs 30%, has 80%)"]
 }
@@ -144,9 +142,9 @@ test "a part is routine until one of its own fan's zones has no spare" {
 test "any repair forgets the peaks of that fan's zones alone, and a restart forgets them all" {
   (fan, judged) = each((0, [false, true]), (1, [false, false]), (2, [true, false]))
   var room = racks_and_radio()
-  run_until(edit room, 1h)
+  room.run_until(1h)
   room.driver.record_repair(fan, each(Repair.all))
-  run_until(edit room, room.now + 9m)
+  room.run_for(9m)
   expect room.driver.visit_plan(42).zones.map(zone => zone.state is not :unknown) == judged
   room.restart([f120, f120, f120])
   expect room.driver.visit_plan(42).zones.all(zone => zone.state is :unknown)
@@ -155,17 +153,17 @@ test "any repair forgets the peaks of that fan's zones alone, and a restart forg
 test "a lone fan is no spare even in a cool zone, and no air is too little even with no peak" {
   var room = racks_with(new_fans(1))
   room.degrees[0] = 20
-  run_until(edit room, 1h)
+  room.run_until(1h)
   expect room.outlook()
     == ["Visit: not needed", "zone 0 (racks) has no spare fan (needs 0%, has 100%)"]
 
   room.degrees[0] = none
-  run_until(edit room, room.now + 26h)
+  room.run_for(26h)
   expect room.outlook() == ["Visit: soon", "zone 0 (racks) can't be judged (has 100%)"]
   expect room.driver.visit_plan(42).parts().map(item => item.part) == [:sensor]
 
   room.rig.fans[0].is_seized = true
-  run_until(edit room, room.now + 1m)
+  room.run_for(1m)
   expect room.outlook() == ["Visit: now", "zone 0 (racks) is short of air (has 0%)"]
 }
 
@@ -177,7 +175,7 @@ test "a sensor that misses a reading now and then doesn't hide the heat" {
 
   period = each(540, 60)
   var room = rated_racks(new_fans(2))
-  run_until(edit room, 3h)
+  room.run_until(3h)
   for second in 0..12 * 3600 {
     room.degrees[0] = if second % period == 0 { none } else { degrees }
     room.step(1s)
@@ -202,24 +200,24 @@ test "a short loss of temperature neither breaks a hot spell nor adds to it" {
   )
 
   var room = rated_racks(new_fans(2))
-  run_until(edit room, 3h)
-  room.hold(45_000, spell)
+  room.run_until(3h)
+  room.run_at(45_000, spell)
   for _ in 1..spells {
     room.degrees[0] = none
-    run_until(edit room, room.now + loss)
-    room.hold(45_000, spell)
+    room.run_for(loss)
+    room.run_at(45_000, spell)
   }
 
-  room.hold(24_000, 1h)
+  room.run_at(24_000, 1h)
   expect room.outlook() == ["Visit: {urgency}", "zone 0 (racks) {state}"]
 }
 
 test "fans of different models are counted apart" {
   f80 = Model { ..rated_f120, name: "F80" }
   var room = racks_with(new_fans(4), [rated_f120, f80, rated_f120, f80])
-  run_until(edit room, 2h)
+  room.run_until(2h)
   for fan in 0..3 { room.rig.fans[fan].is_seized = true }
-  run_until(edit room, room.now + 1m)
+  room.run_for(1m)
   expect room.plan() == """
     Visit: soon
     Zones:
@@ -238,14 +236,14 @@ test "a fan in no zone idles through full cooling, and replacing it is routine" 
   zone = Zone { name: "racks", links: [Link { fan: 0 }, Link { fan: 1 }] }
   driver = Driver(List.filled(3, rated_f120), [zone])
   var room = Room { driver, rig: Rig { fans: new_fans(3) }, zones: [zone], degrees: [24] }
-  run_until(edit room, 2h)
+  room.run_until(2h)
   room.degrees[0] = none
   room.step(1s)
   expect room.powers() == [255, 255, 43]
 
   room.degrees[0] = 24
   room.rig.fans[2].is_seized = true
-  run_until(edit room, room.now + 1m)
+  room.run_for(1m)
   expect room.plan() == """
     Visit: routine
     Zones:
