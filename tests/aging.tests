@@ -1,6 +1,6 @@
 import fans { Condition, Verdict }
 import fans/simulator { Fan }
-import ./room { Room, calibrated, new_fans }
+import ./room { new_fans, ten_degree_room }
 
 fn verdict(is_faulty: Bool) -> Verdict {
   if is_faulty { :faulty } else { :sound }
@@ -11,7 +11,7 @@ test "wear and clogging are told apart, in a fan with a partner and in one witho
   clog = each(0.0, 0.6)
   fan = Fan { slows_when_clogged: each(false, true), lag_seconds: each(1.0, 4.0) }
   map: List<List<Size>> = if each(false, true) { [[0], [1]] } else { [[0, 1]] }
-  var room = calibrated(map, [fan, fan])
+  var room = ten_degree_room(map, [fan, fan]).calibrated()
 
   room.rig.fans[0].wear = wear
   room.rig.fans[0].clog = clog
@@ -23,7 +23,7 @@ test "wear and clogging are told apart, in a fan with a partner and in one witho
 }
 
 test "a fan that leaves its curve is measured again within the hour, and then spared" {
-  var room = calibrated([[0, 1]], new_fans(2))
+  var room = ten_degree_room([[0, 1]], new_fans(2)).calibrated()
   room.degrees[0] = 23
   room.rig.fans[0].wear = 15.0
   room.run_for(1h, tick: 2s)
@@ -33,7 +33,7 @@ test "a fan that leaves its curve is measured again within the hour, and then sp
 }
 
 test "changes of temperature alone don't set off a calibration" {
-  var room = calibrated([[0, 1]], [Fan { lag_seconds: 5.0 }, Fan {}])
+  var room = ten_degree_room([[0, 1]], [Fan { lag_seconds: 5.0 }, Fan {}]).calibrated()
 
   // The changes can fall anywhere in the minutes by which a fan is watched.
   room.run_for(each(0..30) * 2s, tick: 2s)
@@ -45,7 +45,7 @@ test "changes of temperature alone don't set off a calibration" {
 }
 
 test "a clog that doesn't show at idle is found by the weekly calibration" {
-  var room = calibrated([[0, 1]], new_fans(2))
+  var room = ten_degree_room([[0, 1]], new_fans(2)).calibrated()
   room.degrees[0] = 10
   room.rig.fans[0].clog = 0.5
   for _ in 0..(6 * 24h) / 1m { room.step(1m) }
@@ -56,7 +56,7 @@ test "a clog that doesn't show at idle is found by the weekly calibration" {
 }
 
 test "a first curve that was cut short by heat is completed later" {
-  var room = Room([[0, 1]], new_fans(2))
+  var room = ten_degree_room([[0, 1]], new_fans(2))
   room.degrees[0] = 29
   room.run_for(20m, tick: 2s)
   expect room.driver.profile(0).first_curve.lowest_point() == 14
@@ -66,7 +66,7 @@ test "a first curve that was cut short by heat is completed later" {
 }
 
 test "a badly worn bearing orders no filter" {
-  var room = calibrated([[0, 1]], new_fans(2))
+  var room = ten_degree_room([[0, 1]], new_fans(2)).calibrated()
   room.rig.fans[0].wear = each(45.0, 60.0, 75.0)
   room.run_for(2h, tick: 2s)
   expect room.faults() == [:worn]
@@ -74,7 +74,7 @@ test "a badly worn bearing orders no filter" {
 
 test "a calibration that's cut short is retried in 30 minutes, or 6 hours if the fan is needed" {
   (degrees, wait) = each((22, 30m), (29, 6h))
-  var room = Room([[0, 1]], new_fans(2))
+  var room = ten_degree_room([[0, 1]], new_fans(2))
   room.degrees[0] = 29
   while room.driver.calibrating() != 0 { room.step(1s) }
   while room.driver.calibrating() == 0 { room.step(1s) }
@@ -95,7 +95,7 @@ test "a fan that hasn't changed since it was cleared orders nothing, whatever it
   later: [Degrees; 3],
 ) {
   set_time_limit(120s)
-  var room = calibrated([[0, 1]], new_fans(2))
+  var room = ten_degree_room([[0, 1]], new_fans(2)).calibrated()
   room.rig.fans[0].wear = F64(wear)
   room.rig.fans[0].clog = if was_clogged { 0.6 } else { 0.0 }
   room.recalibrate()

@@ -4,7 +4,7 @@
 import fans { Model }
 import fans/simulator { Fan }
 import ./makes { Friction, Make, TopRpm }
-import ./room { Room, calibrated, f120, racks_with }
+import ./room { Room, default_room, f120, ten_degree_room }
 
 type Degrees = Int where 20 <= it <= 30
 type Health = sound | worn | clogged | seized
@@ -29,7 +29,7 @@ test "each zone gets its air or all that its fans have, even during calibration"
   degrees: [Degrees; 3],
 ) {
   set_time_limit(120s)
-  var room = calibrated(map, units[..].map(unit => unit.when_new()))
+  var room = ten_degree_room(map, units[..].map(unit => unit.when_new())).calibrated()
 
   // Each fan's whole curve is measured as it is now, while it still has partners.
   for fan, unit in units {
@@ -60,7 +60,7 @@ test "each zone gets its air or all that its fans have, even during calibration"
 // The fan can't be spared, so the foot of its curve is a guess from the old one.
 test "a worn fan that gives less than was guessed makes up the air" {
   fan = Fan { top_rpm: 2000.0, friction: 15.0, sticking: 45.0 }
-  var room = calibrated([[0, 1]], [fan, fan])
+  var room = ten_degree_room([[0, 1]], [fan, fan]).calibrated()
   room.rig.fans[0].wear = 30.0
   room.rig.fans[1].is_seized = true
   room.make_due()
@@ -85,7 +85,7 @@ fn cool_to(edit room: Room, degrees: Int) {
 }
 
 test "a worn fan gives its air below the measured part of its curve" {
-  var room = racks_with([stiff])
+  var room = default_room([stiff])
   room.degrees[0] = 33
   room.run_until(1h)
   room.rig.fans[0].wear = 20.0
@@ -98,7 +98,7 @@ test "a worn fan gives its air below the measured part of its curve" {
 }
 
 test "so does a sound one" {
-  var room = racks_with([stiff])
+  var room = default_room([stiff])
   room.degrees[0] = 31
   room.run_until(1h)
   cool_to(edit room, 27)
@@ -110,7 +110,7 @@ type Wear = Int where 0 <= it <= 40
 
 fn racks_of(make: Make, count: Size) -> Room {
   model = Model { ..f120, min_rpm: make.min_rpm, pulses_per_turn: make.pulses_per_turn }
-  racks_with(List.filled(count, make.in_still_air()), List.filled(count, model))
+  default_room(List.filled(count, make.in_still_air()), [model])
 }
 
 // A default zone needs a thirteenth of its air for each degree over 22. README.md allows 1% less,
@@ -153,7 +153,7 @@ test "any zone has its air after ten steady minutes, however little of its curve
 }
 
 test "a fan that wears long before its next calibration gives its air, and orders just a bearing" {
-  var room = racks_with([Fan {}])
+  var room = default_room([Fan {}])
   room.degrees[0] = each(26, 30)
   room.run_until(1h)
   room.rig.fans[0].wear = each(15.0, 30.0)
@@ -176,7 +176,8 @@ test "a fan that's still waiting for its first calibration gives its air" {
     safe_power: 80,
   })
 
-  var room = racks_with(List.filled(3, Fan { friction: each(15.0, 50.0), sticking: 75.0 }), sheets)
+  var room =
+    default_room(List.filled(3, Fan { friction: each(15.0, 50.0), sticking: 75.0 }), sheets)
   room.degrees[0] = each(22..=30)
   room.run_until(10m)
   while room.now < 13m {

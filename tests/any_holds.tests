@@ -3,7 +3,7 @@
 
 import fans { Model, Power }
 import ./makes { Draft, Make, speed_of }
-import ./room { Room, racks_with }
+import ./room { Room, default_room }
 
 type Count = Int where 1 <= it <= 3
 type Minutes = Int where 1 <= it <= 60
@@ -24,7 +24,7 @@ fn racks_of(make: Make, count: Count, draft: Draft?) -> Room {
 
   var fan = make.in_still_air()
   if draft is some(share) { fan.draft_rpm = speed_of(share, make) }
-  racks_with(List.filled(count, fan), List.filled(count, model))
+  default_room(List.filled(count, fan), [model])
 }
 
 test "any holds last just their time, order nothing, and leave every fan turning" (

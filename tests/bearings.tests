@@ -4,9 +4,7 @@ import fans { Model, Part, Profile }
 import json
 import fans/simulator { Fan }
 import ./makes { Make }
-import ./room { Room, day, f120, new_fans, racks_with, rated_f120, rated_racks, week }
-
-fn Room.reboot(edit self) { @restart(List.filled(@rig.fans.size, rated_f120)) }
+import ./room { Room, day, default_room, f120, new_fans, rated_f120, week }
 
 fn Room.replace_filter(edit self) {
   @rig.fans[0].clog = 0.0
@@ -36,7 +34,7 @@ test "a new filter doesn't excuse the wear of a fan that was fitted behind a clo
     (1, 24, 0.0, false),
   )
 
-  var room = rated_racks(new_fans(count))
+  var room = default_room(new_fans(count), [rated_f120])
   room.degrees[0] = degrees
   room.run_for(3h)
   room.rig.fans[0].clog = 0.6
@@ -54,7 +52,7 @@ test "a new filter doesn't excuse the wear of a fan that was fitted behind a clo
   room.run_for(day)
   bearing: List<Part> = if wear > 0.0 { [:bearing] } else { [] }
   expect room.listed() == bearing + [:filter]
-  if restarts { room.reboot() }
+  if restarts { room.restart() }
   room.replace_filter()
   room.keep_listing(bearing, 3 * week + 1h)
   room.replace_bearing()
@@ -63,7 +61,7 @@ test "a new filter doesn't excuse the wear of a fan that was fitted behind a clo
 
 // Returns a room that was first measured at 33 degrees, and is now at 24.
 fn after_a_warm_start(fan: Fan) -> Room {
-  var room = rated_racks([fan, Fan {}])
+  var room = default_room([fan, Fan {}], [rated_f120])
   room.degrees[0] = 33
   room.run_for(8h)
   room.degrees[0] = 24
@@ -75,7 +73,7 @@ test "a clog doesn't hide the wear of a fan that was first measured in a warm ro
   var room = after_a_warm_start(Fan {})
   room.rig.fans[0].wear = 20.0
   room.run_for(8 * day)
-  if each(false, true) { room.reboot() }
+  if each(false, true) { room.restart() }
   room.rig.fans[0].clog = 0.6
   room.keep_listing([:bearing, :filter], 8 * day + 3 * week)
   room.replace_bearing()
@@ -95,7 +93,7 @@ test "but a new filter that gives such a fan its speed back clears both suspects
 
 test "and a sound fan orders nothing when a long heat ends" {
   set_time_limit(240s)
-  var room = rated_racks(new_fans(2))
+  var room = default_room(new_fans(2), [rated_f120])
   room.degrees[0] = each(33, 36)
   room.keep_listing([], 4 * week)
   room.degrees[0] = 24
@@ -103,9 +101,9 @@ test "and a sound fan orders nothing when a long heat ends" {
 }
 
 // The fans are measured again, after a restart.
-fn Room.listed_at(edit self, degrees: Int, model: Model = rated_f120) -> List<Part> {
+fn Room.listed_at(edit self, degrees: Int) -> List<Part> {
   @degrees[0] = degrees
-  @restart(List.filled(@rig.fans.size, model))
+  @restart()
   @run_for(2h, tick: 2s)
   @listed()
 }
@@ -131,19 +129,19 @@ test "once a fan has been measured low, no dust or new filter takes its worn bea
   set_time_limit(120s)
   model = Model { ..f120, min_rpm: make.min_rpm, pulses_per_turn: make.pulses_per_turn }
   fan = Fan { ..make.in_still_air(), slows_when_clogged }
-  var room = racks_with(List.filled(if is_alone { 1 } else { 2 }, fan), [model, model])
+  var room = default_room(List.filled(if is_alone { 1 } else { 2 }, fan), [model])
   if is_fitted_behind_clog {
-    _ = room.listed_at(22, model)
+    _ = room.listed_at(22)
     room.rig.fans[0].clog = 0.6
-    expect room.listed_at(22, model).has(:filter)
+    expect room.listed_at(22).has(:filter)
     room.driver.record_repair(0, :new_fan)
   }
 
-  _ = room.listed_at(first_degrees, model)
+  _ = room.listed_at(first_degrees)
   if wears_before_low { room.rig.fans[0].wear = F64(wear) }
-  var was_listed = room.listed_at(22, model).has(:bearing)
+  var was_listed = room.listed_at(22).has(:bearing)
   room.rig.fans[0].wear = F64(wear)
-  if room.listed_at(wear_degrees, model).has(:bearing) { was_listed = true }
+  if room.listed_at(wear_degrees).has(:bearing) { was_listed = true }
   if not was_listed { return }
 
   for (event, degrees) in events {
@@ -154,7 +152,7 @@ test "once a fan has been measured low, no dust or new filter takes its worn bea
     }
 
     // A worn fan that keeps stalling is to be replaced whole, bearing and all.
-    parts = room.listed_at(degrees, model)
+    parts = room.listed_at(degrees)
     expect parts.has(:bearing) or parts.has(:fan)
     expect room.driver.profile(0).condition.bearing is not :sound
   }
@@ -163,32 +161,32 @@ test "once a fan has been measured low, no dust or new filter takes its worn bea
   if make.lag > 15 and first_degrees > 22 { return }
   room.replace_bearing()
   room.replace_filter()
-  expect room.listed_at(22, model).is_empty()
+  expect room.listed_at(22).is_empty()
 }
 
 // A generated run found this. The first curve is too short to allow for the new filter.
 test "nor does it matter if that measurement was only just low enough" {
   model = Model { ..f120, min_rpm: 50 }
   fan = Fan { top_rpm: 2211.0, lag_seconds: 1.0, friction: 23.0, sticking: 32.2 }
-  var room = racks_with([fan], [model])
-  _ = room.listed_at(22, model)
+  var room = default_room([fan], [model])
+  _ = room.listed_at(22)
   room.rig.fans[0].clog = 0.6
-  _ = room.listed_at(22, model)
+  _ = room.listed_at(22)
   room.driver.record_repair(0, :new_fan)
-  _ = room.listed_at(28, model)
+  _ = room.listed_at(28)
   room.rig.fans[0].wear = 12.0
-  expect room.listed_at(22, model) == [:bearing, :filter]
+  expect room.listed_at(22) == [:bearing, :filter]
   room.replace_filter()
-  expect room.listed_at(22, model) == [:bearing]
+  expect room.listed_at(22) == [:bearing]
   room.replace_bearing()
   room.replace_filter()
-  expect room.listed_at(22, model).is_empty()
+  expect room.listed_at(22).is_empty()
   room.rig.fans[0].wear = 12.0
-  expect room.listed_at(22, model) == [:bearing]
+  expect room.listed_at(22) == [:bearing]
 }
 
 test "dust that gives a worn fan its top speed back doesn't clear it while the room stays hot" {
-  var room = rated_racks(new_fans(2))
+  var room = default_room(new_fans(2), [rated_f120])
   _ = room.listed_at(24)
   room.rig.fans[0].wear = 20.0
   expect room.listed_at(40) == [:bearing, :filter]
@@ -197,7 +195,7 @@ test "dust that gives a worn fan its top speed back doesn't clear it while the r
 }
 
 test "later change is judged from the first low measurement, whatever had cancelled out by then" {
-  var room = rated_racks(new_fans(each(1, 2)))
+  var room = default_room(new_fans(each(1, 2)), [rated_f120])
   _ = room.listed_at(each(33, 40))
   room.rig.fans[0].wear = 20.0
   room.rig.fans[0].clog = each(0.0, 0.3, 0.45, 0.6, 0.8)
@@ -208,7 +206,7 @@ test "later change is judged from the first low measurement, whatever had cancel
 }
 
 test "a new bearing isn't judged by a first curve that has the old one's wear in it" {
-  var room = rated_racks(new_fans(each(1, 2)))
+  var room = default_room(new_fans(each(1, 2)), [rated_f120])
   _ = room.listed_at(33)
   room.rig.fans[0].wear = 20.0
   expect room.listed_at(22) == [:bearing, :filter]
@@ -238,7 +236,7 @@ const saved_behind_clog = """
 
 test "a profile that was saved earlier keeps its worn bearing too" {
   (saved, wear) = each((saved_after_warm_start, 20.0), (saved_behind_clog, 40.0))
-  var room = rated_racks([Fan { wear, clog: 0.6 }, Fan {}])
+  var room = default_room([Fan { wear, clog: 0.6 }, Fan {}], [rated_f120])
   room.driver.restore(0, json.decode<Profile>(saved))
   expect room.listed() == [:bearing, :filter]
   degrees = each(24, 40)

@@ -1,13 +1,13 @@
 import fans { Driver, Model, Profile }
 import fans/simulator { Fan }
 import ./makes { Make }
-import ./room { Room, calibrated, new_fans, pair_of }
+import ./room { Room, new_fans, pair_safe_at_120, ten_degree_room }
 
 test "each fan's own thresholds and curve are learned" {
   lag_seconds = each(1.0, 2.0, 5.0)
   stiff = Fan { top_rpm: 9000.0, friction: 50.0, sticking: 95.0, lag_seconds }
   simulated = [Fan { lag_seconds }, stiff]
-  room = calibrated([[0, 1]], simulated)
+  room = ten_degree_room([[0, 1]], simulated).calibrated()
 
   // The fans really stall at 35 and 52, and start at 61 and 96. A slow rotor answers a bit late.
   for fan, (stall, start) in [(35, 61), (52, 96)] {
@@ -25,21 +25,24 @@ test "each fan's own thresholds and curve are learned" {
 }
 
 test "a measured fan idles just above its stalling power" {
-  var room = calibrated([[0, 1]], new_fans(2))
+  var room = ten_degree_room([[0, 1]], new_fans(2)).calibrated()
   room.degrees[0] = 10
   room.run_for(1m, tick: 2s)
   expect room.powers() == [43, 43]
 }
 
 test "fans of different makes turn at the share of top speed that's asked for" {
-  var room = calibrated([[0, 1]], [Fan {}, Fan { top_rpm: 9000.0, friction: 60.0, sticking: 90.0 }])
+  var room = ten_degree_room(
+    [[0, 1]],
+    [Fan {}, Fan { top_rpm: 9000.0, friction: 60.0, sticking: 90.0 }],
+  ).calibrated()
   room.degrees[0] = 26
   room.run_for(1m, tick: 2s)
   expect room.rig.fans.all(fan => 0.59 < fan.airflow() < 0.61)
 }
 
 test "a fan that's alone in any of its zones is never stopped, but its upper curve is learned" {
-  var room = Room([[0, 1], [1]], new_fans(2))
+  var room = ten_degree_room([[0, 1], [1]], new_fans(2))
   room.run_for(10s, tick: 2s)
   while room.now < 7h {
     room.step(2s)
@@ -52,7 +55,7 @@ test "a fan that's alone in any of its zones is never stopped, but its upper cur
 }
 
 test "a lone fan that's too worn for its data sheet isn't stopped by calibration either" {
-  var room = Room([[0]], [Fan { wear: 85.0 }])
+  var room = ten_degree_room([[0]], [Fan { wear: 85.0 }])
   while room.now < 7h {
     room.step(2s)
     if room.driver.calibrating() is not none { expect room.rig.fans[0].rpm > 200.0 }
@@ -62,7 +65,7 @@ test "a lone fan that's too worn for its data sheet isn't stopped by calibration
 }
 
 test "a dead partner doesn't count as another fan" {
-  var room = Room([[0, 1]], [Fan {}, Fan { is_seized: true }])
+  var room = ten_degree_room([[0, 1]], [Fan {}, Fan { is_seized: true }])
   room.degrees[0] = 10
   while room.now < 1h {
     room.step(2s)
@@ -83,7 +86,7 @@ fn run_until_at_rest(edit room: Room) {
 }
 
 fn pair_with_one_stopped() -> Room {
-  var room = Room([[0, 1]], new_fans(2))
+  var room = ten_degree_room([[0, 1]], new_fans(2))
   run_until_at_rest(edit room)
   room
 }
@@ -110,7 +113,7 @@ test "a stopped fan is restarted as soon as it's needed" {
 }
 
 test "a calibration that was cut short is tried again" {
-  var room = Room([[0, 1]], new_fans(2))
+  var room = ten_degree_room([[0, 1]], new_fans(2))
   room.degrees[0] = 28
   room.run_for(1h, tick: 2s)
   expect room.driver.profile(0).stall is none
@@ -120,7 +123,7 @@ test "a calibration that was cut short is tried again" {
 }
 
 test "grit during a sweep isn't taken for the stalling power" {
-  var room = Room([[0, 1]], new_fans(2))
+  var room = ten_degree_room([[0, 1]], new_fans(2))
   while room.driver.calibrating() is none { room.step(2s) }
   fan = room.driver.calibrating() else panic("a fan is being calibrated")
   room.run_for(1m, tick: 2s)
@@ -130,8 +133,7 @@ test "grit during a sweep isn't taken for the stalling power" {
 }
 
 test "with no safe power on its data sheet, only a fan that can be measured ever slows down" {
-  var room = Room([[0, 1], [2]], new_fans(3))
-  room.driver = Driver(List.filled(3, Model { name: "unknown" }), room.zones)
+  var room = ten_degree_room([[0, 1], [2]], new_fans(3), [Model { name: "unknown" }])
   room.degrees.fill(10)
   while room.now < 1h {
     room.step(2s)
@@ -143,7 +145,7 @@ test "with no safe power on its data sheet, only a fan that can be measured ever
 
 // A generated run found this. The fan was left at full power for good, with no way to kick it.
 test "nor is grit that stops the fan again as soon as it has restarted" {
-  var room = Room([[0, 1]], new_fans(2))
+  var room = ten_degree_room([[0, 1]], new_fans(2))
   while room.driver.calibrating() is none { room.step(2s) }
   fan = room.driver.calibrating() else panic("a fan is being calibrated")
   while room.powers()[fan] == 255 { room.step(2s) }
@@ -158,7 +160,7 @@ test "nor is grit that stops the fan again as soon as it has restarted" {
 }
 
 test "a fan stays above the power that stopped it, even if its calibration is then cut short" {
-  var room = Room([[0, 1]], List.filled(2, Fan { wear: 80.0 }))
+  var room = ten_degree_room([[0, 1]], List.filled(2, Fan { wear: 80.0 }))
   for fan in 0..2 { room.driver.restore(fan, Profile { stall: 100 }) }
   room.degrees[0] = 25
   room.run_for(1m, tick: 2s)
@@ -180,7 +182,7 @@ test "a stopped fan whose counter turns to noise isn't left stopped" {
 }
 
 test "a curve keeps no point at which the fan now stalls" {
-  var room = calibrated([[0, 1]], new_fans(2))
+  var room = ten_degree_room([[0, 1]], new_fans(2)).calibrated()
   room.rig.fans[0].wear = 17.0
   room.recalibrate()
   expect room.driver.profile(0).stall == 53 and room.driver.profile(0).curve.lowest_point() == 4
@@ -202,7 +204,7 @@ fn calibrations_in(edit room: Room, time: Duration) -> Int {
 test "a sound fan that's heavy or slow isn't calibrated over and over" {
   heavy = Fan { top_rpm: 9819.0, lag_seconds: 29.0, friction: 43.0, sticking: 93.0 }
   slow = Fan { top_rpm: 1104.0, lag_seconds: 5.0, friction: 49.0, sticking: 65.0 }
-  var room = pair_of(each(heavy, slow), 100)
+  var room = pair_safe_at_120(each(heavy, slow))
   expect calibrations_in(edit room, 24h) == 1
 }
 
@@ -216,7 +218,7 @@ test "nor is one that idles just above a bend in its curve" {
     pulses_per_turn: 1,
   }
 
-  var room = pair_of(fan, 50)
+  var room = pair_safe_at_120(fan, min_rpm: 50)
   expect calibrations_in(edit room, 24h) == 1
 }
 
@@ -227,7 +229,7 @@ test "any sound fan's curve is true, and it's then left alone at any load" (
   degrees: Degrees,
 ) {
   set_time_limit(120s)
-  var room = pair_of(make.in_still_air(), make.min_rpm)
+  var room = pair_safe_at_120(make.in_still_air(), make.min_rpm)
   expect calibrations_in(edit room, 3h) == 1
 
   // A rotor that's about to stick is left out, since the least drag then counts for much.
@@ -253,7 +255,7 @@ fn drop_pulses(edit room: Room, time: Duration) {
 
 // Returns a pair of measured fans, just as fan 0's next calibration begins.
 fn being_calibrated_again() -> Room {
-  var room = calibrated([[0, 1]], new_fans(2))
+  var room = ten_degree_room([[0, 1]], new_fans(2)).calibrated()
   room.driver.restore(0, room.driver.profile(0))
   while room.driver.calibrating() != 0 { room.step(2s) }
   room

@@ -1,16 +1,18 @@
 import fans { Driver, Link, Model, Reading, Zone }
 import fans/simulator { Fan }
-import ./room { Room, model, new_fans, racks_with, rated_f120 }
+import ./room {
+  Room, default_room, default_zone, f120, f120_safe_at_102, new_fans, rated_f120, ten_degree_room,
+}
 
 // Two zones that share their middle fan.
 fn overlapping() -> Room {
-  var room = Room([[0, 1], [1, 2]], new_fans(3))
+  var room = ten_degree_room([[0, 1], [1, 2]], new_fans(3))
   room.run_for(10s, tick: 2s)
   room
 }
 
 test "fans get full power until they're seen to turn" {
-  var room = Room([[0, 1]], new_fans(2))
+  var room = ten_degree_room([[0, 1]], new_fans(2))
   room.step(0s)
   expect room.powers() == [255, 255]
   expect room.driver.rpm(0) is none
@@ -35,8 +37,11 @@ test "so does one whose temperature is stale, or left off the list" {
 }
 
 test "speeds stay right while the counters wrap again and again" {
-  var room = Room([[0]], [Fan { counter_bits: 8 }])
-  room.driver = Driver([Model { ..model, counter_bits: 8, max_rpm: 6000 }], room.zones)
+  var room = ten_degree_room(
+    [[0]],
+    [Fan { counter_bits: 8 }],
+    [Model { ..f120_safe_at_102, counter_bits: 8, max_rpm: 6000 }],
+  )
   room.degrees[0] = 30
   expect room.driver.longest_tick() == 1275ms
   for second in 0..600 {
@@ -49,7 +54,7 @@ test "a speed stays right while a 32-bit counter wraps" {
   first_count: u32 = 4_294_960_000
   fan = Fan { counter_bits: 32, counter: first_count }
   wide = Model { ..rated_f120, counter_bits: 32 }
-  var room = racks_with([fan, fan], [wide, wide])
+  var room = default_room([fan, fan], [wide])
   room.degrees[0] = 35
   room.run_until(29s)
   expect room.rig.fans[0].counter > first_count
@@ -72,12 +77,9 @@ test "after a long pause, or a clock that goes back, speeds are unknown and fans
 
 test "a map with a mistake is refused" {
   zone = Zone { name: "racks", links: [Link { fan: 0 }] }
-  expect Driver([model], [zone, Zone { ..zone, links: [] }]) fails :no_fans(1)
+  expect Driver([f120], [zone, Zone { ..zone, links: [] }]) fails :no_fans(1)
   expect Driver([], [zone]) fails :unknown_fan(0, 0)
-  expect Driver([model], [Zone { ..zone, links: zone.links + zone.links }]) fails :repeated_fan(
-    0,
-    0,
-  )
+  expect Driver([f120], [Zone { ..zone, links: zone.links + zone.links }]) fails :repeated_fan(0, 0)
 }
 
 test "a refused map's error says what the mistake is" {
@@ -87,22 +89,20 @@ test "a refused map's error says what the mistake is" {
     ([Link { fan: 0 }, Link { fan: 0 }], "zone 1 lists fan 0 twice"),
   )
 
-  racks = Zone { name: "racks", links: [Link { fan: 0 }, Link { fan: 1 }] }
+  zones: List<Zone> = [default_zone(2), Zone { name: "radio", links }]
   var printed = ""
-  _ = Driver([rated_f120, rated_f120], [racks, Zone { name: "radio", links }]) catch e {
-    printed = "{e}"
-  }
+  _ = Driver([rated_f120, rated_f120], zones) catch e { printed = "{e}" }
 
   expect printed == message
 }
 
 test "the narrowest counter sets the longest tick" {
-  narrow = Model { ..model, counter_bits: 8, max_rpm: 6000 }
-  expect Driver([model, narrow, model], []).longest_tick() == 1275ms
+  narrow = Model { ..f120, counter_bits: 8, max_rpm: 6000 }
+  expect Driver([f120, narrow, f120], []).longest_tick() == 1275ms
 }
 
 test "a clock that goes back puts off neither a calibration nor a sensor's report" {
-  var room = Room([[0, 1], [2]], new_fans(3))
+  var room = ten_degree_room([[0, 1], [2]], new_fans(3))
 
   // It's too hot for the first calibrations to get far.
   room.degrees = [29, none]
@@ -114,7 +114,7 @@ test "a clock that goes back puts off neither a calibration nor a sensor's repor
 }
 
 test "a room with no fans can be ticked" {
-  var room = Room([], [])
+  var room = ten_degree_room([], [])
   room.run_for(10s, tick: 2s)
   expect room.faults().is_empty() and room.driver.longest_tick() is none
 }

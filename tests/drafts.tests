@@ -3,7 +3,7 @@
 import fans { Driver, Model, Power, Profile }
 import fans/simulator { Fan }
 import ./makes { Draft, Make, speed_of, starts_at }
-import ./room { Room, day, pair_of }
+import ./room { Room, day, default_zone, f120_safe_at_120, pair_safe_at_120 }
 
 fn set_draft(edit room: Room, rpm: F64) {
   for edit fan in room.rig.fans { fan.draft_rpm = rpm }
@@ -16,7 +16,7 @@ fn expect_no_false_stall(room: Room) {
 
 test "fans that turn each other get no false stalling power, and order nothing" {
   set_time_limit(120s)
-  var room = pair_of(Fan {}, 100)
+  var room = pair_safe_at_120(Fan {})
   while room.now < 9 * day {
     room.degrees[0] = if room.now < 2h { 27 } else { 21 }
     for fan in 0..2 {
@@ -30,7 +30,7 @@ test "fans that turn each other get no false stalling power, and order nothing" 
 
 test "nor do fans whose draft ends" {
   set_time_limit(120s)
-  var room = pair_of(Fan { draft_rpm: each(160.0, 400.0) }, 100)
+  var room = pair_safe_at_120(Fan { draft_rpm: each(160.0, 400.0) })
   room.degrees[0] = 22
   room.run_faultless_until(1h)
   expect_no_false_stall(room)
@@ -45,7 +45,7 @@ test "nor do fans whose draft ends" {
 
 test "a fan in a draft is calibrated once, and its curve is learned" {
   set_time_limit(120s)
-  var room = pair_of(Fan { draft_rpm: 400.0 }, 100), calibrations = [0, 0]
+  var room = pair_safe_at_120(Fan { draft_rpm: 400.0 }), calibrations = [0, 0]
   while room.now < 6 * day {
     before = room.driver.calibrating()
     room.step(1s)
@@ -63,7 +63,7 @@ test "a fan in a draft is calibrated once, and its curve is learned" {
 
 test "thresholds from still air stand when a draft comes" {
   set_time_limit(120s)
-  var room = pair_of(Fan {}, 100)
+  var room = pair_safe_at_120(Fan {})
   room.run_faultless_until(2h)
   set_draft(edit room, 400.0)
   room.run_faultless_until(9 * day)
@@ -73,7 +73,7 @@ test "thresholds from still air stand when a draft comes" {
 }
 
 test "so does what they said of the bearing" {
-  var room = pair_of(Fan {}, 100)
+  var room = pair_safe_at_120(Fan {})
   room.run_until(1h)
   room.rig.fans[1].sticking = 85.0
   room.recalibrate()
@@ -83,7 +83,7 @@ test "so does what they said of the bearing" {
 }
 
 test "a bearing that wears in a draft is ordered, and its old stalling power doesn't stand" {
-  var room = pair_of(Fan {}, 100)
+  var room = pair_safe_at_120(Fan {})
   room.run_until(1h)
   set_draft(edit room, each(160.0, 400.0))
   room.rig.fans[0].wear = 25.0
@@ -99,7 +99,7 @@ test "a bearing that wears in a draft is ordered, and its old stalling power doe
 
 test "nor does it stand for long if the wear is gradual" {
   set_time_limit(120s)
-  var room = pair_of(Fan {}, 100)
+  var room = pair_safe_at_120(Fan {})
   room.run_until(1h)
   set_draft(edit room, 400.0)
   for wear in 1..=25 {
@@ -110,7 +110,7 @@ test "nor does it stand for long if the wear is gradual" {
 }
 
 test "but it does if the wear was measured in still air" {
-  var room = pair_of(Fan {}, 100)
+  var room = pair_safe_at_120(Fan {})
   room.run_until(1h)
   room.rig.fans[0].wear = each(5.0, 15.0, 25.0, 40.0)
   room.recalibrate()
@@ -123,7 +123,7 @@ test "but it does if the wear was measured in still air" {
 }
 
 test "a bearing that frees itself is cleared, even if the fan is then slow enough for a draft" {
-  var room = pair_of(Fan {}, 100)
+  var room = pair_safe_at_120(Fan {})
   room.run_until(1h)
   room.rig.fans[0].wear = 8.0
   room.recalibrate()
@@ -136,7 +136,7 @@ test "a bearing that frees itself is cleared, even if the fan is then slow enoug
 }
 
 test "a draft that turns a fan faster than its curve says doesn't bring on a calibration" {
-  var room = pair_of(Fan { top_rpm: 12_000.0, friction: 14.0 }, 100)
+  var room = pair_safe_at_120(Fan { top_rpm: 12_000.0, friction: 14.0 })
   room.degrees[0] = 20
   room.run_until(1h)
   room.rig.fans[0].draft_rpm = 1200.0
@@ -204,8 +204,8 @@ test "nor does a slow one, in which a heavy fan's searches never agree" {
 fn expect_no_harm_from(draft: Draft, make: Make) {
   draft_rpm = speed_of(draft, make)
   hides_stall = draft_rpm >= F64(make.min_rpm + 30)
-  var still = pair_of(make.in_still_air(), make.min_rpm)
-  var drafty = pair_of(Fan { ..make.in_still_air(), draft_rpm }, make.min_rpm)
+  var still = pair_safe_at_120(make.in_still_air(), make.min_rpm)
+  var drafty = pair_safe_at_120(Fan { ..make.in_still_air(), draft_rpm }, make.min_rpm)
   calibrate_first(edit still)
   calibrate_first(edit drafty)
   truth = still.driver.profile(0)
@@ -259,7 +259,7 @@ fn first_profile(edit room: Room, rpm: F64, from: Duration, until: Duration) -> 
 test "a draft that ends during a calibration leaves no false stalling power" {
   set_time_limit(120s)
   (from, rpm) = each((0s, 160.0), (0s, 400.0), (9m, 160.0))
-  var room = pair_of(Fan {}, 100)
+  var room = pair_safe_at_120(Fan {})
   profile = first_profile(edit room, rpm, from, each(30..100) * 8s)
   expect (profile.stall else 35) == 35
 }
@@ -268,7 +268,7 @@ test "one that begins isn't taken for a start, and orders no bearing later" {
   set_time_limit(120s)
   (rpm, length) = each((60.0, 1h), (400.0, 1h), (400.0, 5s))
   from = each(36..50) * 20s
-  var room = pair_of(Fan {}, 100)
+  var room = pair_safe_at_120(Fan {})
   expect (first_profile(edit room, rpm, from, from + length).start else 61) == 61
   calibrate_first_again(edit room)
   expect room.driver.profile(0).start == 61
@@ -277,7 +277,7 @@ test "one that begins isn't taken for a start, and orders no bearing later" {
 test "gusts give no false thresholds" {
   set_time_limit(120s)
   (rpm, gust, lull) = (each(160.0, 400.0), each(10, 60), each(10, 50, 80))
-  var room = pair_of(Fan {}, 100)
+  var room = pair_safe_at_120(Fan {})
   for second in 0..3600 {
     set_draft(edit room, if second % (gust + lull) < gust { rpm } else { 0.0 })
     room.step(1s)
@@ -297,7 +297,7 @@ test "nor does a draft that only just keeps a heavy fan above its least speed" {
     pulses_per_turn: 1,
   }
 
-  var room = pair_of(Fan { ..fan, draft_rpm: 86.1 }, 61)
+  var room = pair_safe_at_120(Fan { ..fan, draft_rpm: 86.1 }, min_rpm: 61)
   calibrate_first(edit room)
   expect (room.driver.profile(0).stall else 21) >= 21
     and not room.driver.profile(0).curve.covers(17)
@@ -313,7 +313,7 @@ test "nor does one that's just below a high least speed" {
     pulses_per_turn: 1,
   }
 
-  var room = pair_of(Fan { ..fan, draft_rpm: 297.0 }, 299)
+  var room = pair_safe_at_120(Fan { ..fan, draft_rpm: 297.0 }, min_rpm: 299)
   room.run_faultless_until(2h)
   expect (room.driver.profile(0).stall else 63) >= 62
 }
@@ -327,7 +327,7 @@ test "no draft hides how far wear has raised a stalling power" (
   wear: Wear,
 ) {
   set_time_limit(120s)
-  var room = pair_of(make.in_still_air(), make.min_rpm)
+  var room = pair_safe_at_120(make.in_still_air(), make.min_rpm)
   calibrate_first(edit room)
   set_draft(edit room, speed_of(draft, make))
   room.rig.fans[0].wear = F64(wear)
@@ -368,7 +368,7 @@ test "nor does one that hovers at the least speed" {
     ),
   )
 
-  var room = pair_of(fan, min_rpm)
+  var room = pair_safe_at_120(fan, min_rpm)
   calibrate_first(edit room)
   set_draft(edit room, draft_rpm)
   room.rig.fans[0].wear = wear
@@ -388,7 +388,7 @@ test "no draft that begins or ends gives any fan a false threshold" (
   ends: Seconds?,
 ) {
   set_time_limit(120s)
-  var still = pair_of(make.in_still_air(), make.min_rpm), room = copy still
+  var still = pair_safe_at_120(make.in_still_air(), make.min_rpm), room = copy still
   calibrate_first(edit still)
   from = if begins is some(seconds) { still.now - seconds * 1s } else { 0s }
   until = if ends is some(seconds) { still.now - seconds * 1s } else { day }
@@ -413,7 +413,7 @@ test "a heavy fan with few pulses isn't called clogged" {
     pulses_per_turn: 1,
   }
 
-  var still = pair_of(fan, 50), room = copy still
+  var still = pair_safe_at_120(fan, min_rpm: 50), room = copy still
   calibrate_first(edit still)
   _ = first_profile(edit room, 12.006, 0s, still.now - 6s)
   room.degrees[0] = 20
@@ -423,10 +423,8 @@ test "a heavy fan with few pulses isn't called clogged" {
 
 // The draft holds the fan at 850 rpm at power 34, and ends during the next step of the sweep.
 test "a draft that ends during a calibration doesn't leave its speed in the curve" {
-  var room = pair_of(Fan {}, 100), calibrations = 0
-  room.driver = Driver(List.filled(2, Model { name: "F120", safe_power: 120 }), room.zones)
-  room.rig.fans = [Fan { top_rpm: 9000.0 }, Fan {}]
-  room.degrees[0] = 22
+  simulated: List<Fan> = [Fan { top_rpm: 9000.0 }, Fan {}]
+  var room = Room([default_zone(2)], simulated, [f120_safe_at_120], degrees: 22), calibrations = 0
   lull = each(450s, 460s)
   while room.now < day {
     room.rig.fans[0].draft_rpm = if lull <= room.now < lull + 15m { 0.0 } else { 850.0 }
@@ -455,7 +453,7 @@ test "no draft leaves its speed in a curve, however the calibration ends" (
   other: Draft,
 ) {
   set_time_limit(120s)
-  var still = pair_of(make.in_still_air(), make.min_rpm)
+  var still = pair_safe_at_120(make.in_still_air(), make.min_rpm)
   if each(false, true) {
     calibrate_first(edit still)
     still.driver.restore(0, still.driver.profile(0))

@@ -3,7 +3,7 @@
 import fans { Curve, Fault, Model, Part, Profile, Repair }
 import fans/simulator { Fan }
 import ./makes { Make }
-import ./room { Room, day, f120, racks_with }
+import ./room { Room, day, default_room, f120 }
 
 const filter_report = """
   Bring:
@@ -20,14 +20,14 @@ fn replace_filter(edit room: Room) {
 test "a new filter shows what clean is, and later clogs are judged from that after a restart" {
   set_time_limit(180s)
   (first, last, slows_when_clogged) = each((0.6, 0.6, false), (0.6, 0.6, true), (0.3, 0.8, false))
-  var room = racks_with([Fan { clog: first, slows_when_clogged }, Fan {}])
+  var room = default_room([Fan { clog: first, slows_when_clogged }, Fan {}])
   room.run_until(2h)
   room.rig.fans[0].clog = last
   room.run_until(8 * day)
   replace_filter(edit room)
   room.run_faultless_until(16 * day)
 
-  room.restart([f120, f120])
+  room.restart()
   room.rig.fans[0].clog = 0.6
   room.run_until(24 * day)
   expect "{room.driver.report()}" == filter_report
@@ -35,7 +35,7 @@ test "a new filter shows what clean is, and later clogs are judged from that aft
 
 test "wear from before and after a new filter adds up" {
   set_time_limit(120s)
-  var room = racks_with([Fan { clog: 0.6 }, Fan {}])
+  var room = default_room([Fan { clog: 0.6 }, Fan {}])
   room.run_until(2h)
   room.rig.fans[0].wear = 5.0
   room.run_for(8 * day)
@@ -47,7 +47,7 @@ test "wear from before and after a new filter adds up" {
 }
 
 test "so it does in a lone fan, which has no starting power to show it" {
-  var room = racks_with([Fan { clog: 0.6, slows_when_clogged: each(false, true) }])
+  var room = default_room([Fan { clog: 0.6, slows_when_clogged: each(false, true) }])
   room.run_until(1h)
   room.rig.fans[0].wear = 5.0
   replace_filter(edit room)
@@ -59,7 +59,7 @@ test "so it does in a lone fan, which has no starting power to show it" {
 
 test "a filter is listed again if its repair made no difference" {
   set_time_limit(120s)
-  var room = racks_with([Fan {}, Fan {}])
+  var room = default_room([Fan {}, Fan {}])
   room.run_until(2h)
   room.rig.fans[0].clog = 0.6
   room.run_for(8 * day)
@@ -74,9 +74,9 @@ type Wear = Int where 15 <= it <= 45
 type Degrees = Int where 22 <= it <= 40
 
 // The fan is measured again, after a restart.
-fn parts_at(edit room: Room, degrees: Int, model: Model) -> List<Part> {
+fn parts_at(edit room: Room, degrees: Int) -> List<Part> {
   room.degrees[0] = degrees
-  room.restart([model, model])
+  room.restart()
   room.run_for(2h, tick: 2s)
   room.driver.report().parts().map(item => item.part)
 }
@@ -93,29 +93,29 @@ test "whatever its filters have been, a fan with a new one orders only what's wr
   set_time_limit(120s)
   model = Model { ..f120, min_rpm: make.min_rpm, pulses_per_turn: make.pulses_per_turn }
   fan = Fan { ..make.in_still_air(), slows_when_clogged }
-  var room = racks_with([Fan { ..fan, clog: F64(first_clog) / 100.0 }, fan], [model, model])
-  _ = parts_at(edit room, 22, model)
+  var room = default_room([Fan { ..fan, clog: F64(first_clog) / 100.0 }, fan], [model])
+  _ = parts_at(edit room, 22)
 
   // A filter that's listed though it's about clean would make no difference by being replaced.
   room.rig.fans[0].clog = F64(max(first_clog, last_clog)) / 100.0
   room.rig.fans[0].wear = F64(wear else 0)
-  _ = parts_at(edit room, 22, model)
+  _ = parts_at(edit room, 22)
 
   replace_filter(edit room)
   bearing: List<Part> = if wear is none { [] } else { [:bearing] }
-  expect parts_at(edit room, degrees, model) == bearing
-  expect parts_at(edit room, 22, model) == bearing
+  expect parts_at(edit room, degrees) == bearing
+  expect parts_at(edit room, 22) == bearing
 
   room.rig.fans[0].wear = 0.0
   room.driver.record_repair(0, :new_bearing)
-  expect parts_at(edit room, 22, model).is_empty()
+  expect parts_at(edit room, 22).is_empty()
   room.rig.fans[0].clog = 0.6
-  expect parts_at(edit room, 22, model) == [:filter]
+  expect parts_at(edit room, 22) == [:filter]
 }
 
 // A lone fan in a hot zone, of which only the top speed can be measured.
 fn hot_room(fan: Fan) -> Room {
-  var room = racks_with([fan])
+  var room = default_room([fan])
   room.degrees[0] = 40
   room.run_until(1h)
   room
@@ -162,7 +162,7 @@ test "what happens between a new filter in the heat and a full measurement isn't
   (wear, clog, expected) =
     each((40.0, 0.0, [Fault.worn][..]), (20.0, 0.6, [Fault.worn, :clogged][..]))
   var room =
-    racks_with([Fan { clog: each(0.0, 0.6), slows_when_clogged: each(false, true) }, Fan {}])
+    default_room([Fan { clog: each(0.0, 0.6), slows_when_clogged: each(false, true) }, Fan {}])
   room.run_until(1h)
   room.rig.fans[0].wear = 20.0
   room.rig.fans[0].clog = 0.7
@@ -182,7 +182,7 @@ test "what happens between a new filter in the heat and a full measurement isn't
 // At top speed, this wear and this clog cancel out.
 test "a new bearing on the same visit hides neither a real new filter nor a false one" {
   (is_real, degrees) = each((true, 24), (true, 40), (false, 24))
-  var room = racks_with([Fan { clog: each(0.0, 0.2) }, Fan {}])
+  var room = default_room([Fan { clog: each(0.0, 0.2) }, Fan {}])
   room.run_until(1h)
   room.rig.fans[0].wear = 25.0
   room.rig.fans[0].clog = 0.7
@@ -201,7 +201,7 @@ test "a new bearing on the same visit hides neither a real new filter nor a fals
 }
 
 test "a profile from before the last measurement was saved still shows a false repair" {
-  var room = racks_with([Fan {}, Fan {}])
+  var room = default_room([Fan {}, Fan {}])
   room.run_until(1h)
   room.rig.fans[0].clog = 0.6
   room.recalibrate()
@@ -213,7 +213,7 @@ test "a profile from before the last measurement was saved still shows a false r
 
 // Such a fan is slower than anything in its first curve, which ends at its safe power.
 test "a lone fan's new filter isn't ordered again for a badly worn bearing, but is if it clogs" {
-  var room = racks_with([Fan { clog: each(0.0, 0.3), slows_when_clogged: each(false, true) }])
+  var room = default_room([Fan { clog: each(0.0, 0.3), slows_when_clogged: each(false, true) }])
   room.run_until(1h)
   room.rig.fans[0].clog = 0.7
   room.recalibrate()
@@ -232,7 +232,7 @@ test "a lone fan's new filter isn't ordered again for a badly worn bearing, but 
 // first.
 test "nor is one that makes up for the wear" {
   fan = Fan { top_rpm: 2246.0, lag_seconds: 1.0, friction: 19.0, slows_when_clogged: true }
-  var room = racks_with([Fan { ..fan, clog: 0.44 }])
+  var room = default_room([Fan { ..fan, clog: 0.44 }])
   room.run_until(1h)
   room.rig.fans[0].wear = 15.0
   room.recalibrate()
@@ -248,8 +248,8 @@ test "nor is one that makes up for the wear" {
 test "a heavy fan's new filter orders no bearing in a warm room" {
   fan = Fan { top_rpm: 2026.0, lag_seconds: 25.0, friction: 22.0, sticking: 27.9 }
   model = Model { ..f120, min_rpm: 50 }
-  var room = racks_with([Fan { ..fan, clog: 0.18, slows_when_clogged: true }, fan], [model, model])
-  for _ in 0..2 { _ = parts_at(edit room, 22, model) }
+  var room = default_room([Fan { ..fan, clog: 0.18, slows_when_clogged: true }, fan], [model])
+  for _ in 0..2 { _ = parts_at(edit room, 22) }
   replace_filter(edit room)
-  for degrees in [32, 32, 22] { expect parts_at(edit room, degrees, model).is_empty() }
+  for degrees in [32, 32, 22] { expect parts_at(edit room, degrees).is_empty() }
 }

@@ -2,7 +2,7 @@
 
 import fans { Part, Power }
 import fans/simulator { Fan }
-import ./room { Room, day, new_fans, rated_racks, week }
+import ./room { Room, day, default_room, new_fans, rated_f120, week }
 
 // A room whose board keeps each fan's power between two limits.
 type Limited { room: Room, least: Power = 0, most: Power = 255 }
@@ -38,7 +38,7 @@ test "a fan that never runs below a quarter of its power orders just the part th
     (0.0, 0.6, [[], [:filter]]),
   )
 
-  var limited = Limited { room: rated_racks(new_fans(2)), least: 64 }
+  var limited = Limited { room: default_room(new_fans(2), [rated_f120]), least: 64 }
   limited.run_for(3h)
   expect limited.age(wear, clog) == expected
   if wear == 10.0 {
@@ -55,7 +55,11 @@ fn Limited.parts_with(edit self, wear: Int, clog: F64) -> List<Part> {
 }
 
 test "so does one with another least power" {
-  var limited = Limited { room: rated_racks(new_fans(2)), least: each(45, 51, 60, 77, 80, 90) }
+  var limited = Limited {
+    room: default_room(new_fans(2), [rated_f120]),
+    least: each(45, 51, 60, 77, 80, 90),
+  }
+
   limited.run_for(3h)
   var dusty = copy limited
   expect dusty.parts_with(0, 0.6) == [:filter]
@@ -81,7 +85,7 @@ test "wherever its speed levels off, a fan orders what's wrong with it and no mo
 ) {
   set_time_limit(120s)
   fan = Fan { slows_when_clogged, clog: if begins_dusty { 0.3 } else { 0.0 } }
-  room = rated_racks(List.filled(if is_alone { 1 } else { 2 }, fan))
+  room = default_room(List.filled(if is_alone { 1 } else { 2 }, fan), [rated_f120])
   var limited = Limited { room: Room { ..room, degrees: [degrees] }, least, most }
   limited.run_for(1h)
   limited.room.driver.record_repair(0, :new_filter)

@@ -2,7 +2,7 @@
 
 import fans { Part, Repair }
 import fans/simulator { Fan }
-import ./room { Room, day, f120, new_fans, quiet_plan, racks_with }
+import ./room { Room, day, default_room, new_fans, quiet_plan }
 
 // Ticks each second, while fan 0 gains this much wear and clog a day.
 fn Room.age(edit self, until: Duration, wear: F64 = 0.0, clog: F64 = 0.0) {
@@ -44,14 +44,14 @@ fn Room.stay_quiet(edit self, until: Duration) {
 
 test "a sound room needs no visit for 60 days, whatever the horizon" {
   set_time_limit(240s)
-  var room = racks_with(new_fans(2))
+  var room = default_room(new_fans(2))
   room.run_until(20m)
   room.stay_quiet(60 * day)
 }
 
 test "a bearing that wears steadily is forecast, until the report lists it" {
   set_time_limit(240s)
-  var room = racks_with(new_fans(2))
+  var room = default_room(new_fans(2))
   room.age(22 * day, wear: 0.2)
   expect "{room.driver.report()}" == "Nothing to bring."
   days = room.days_until(:bearing)
@@ -69,10 +69,10 @@ test "a bearing that wears steadily is forecast, until the report lists it" {
 
 test "its pace survives a restart each noon" {
   set_time_limit(120s)
-  var room = racks_with(new_fans(2))
+  var room = default_room(new_fans(2))
   for days in 0..22 {
     room.age(if days == 0 { 12h } else { day }, wear: 0.2)
-    room.restart([f120, f120])
+    room.restart()
     room.now = 0s
   }
 
@@ -82,7 +82,7 @@ test "its pace survives a restart each noon" {
 
 test "a filter that clogs steadily is forecast, until a new one is recorded" {
   set_time_limit(240s)
-  var room = racks_with([Fan { slows_when_clogged: each(false, true) }, Fan {}])
+  var room = default_room([Fan { slows_when_clogged: each(false, true) }, Fan {}])
   room.age(22 * day, clog: 0.005)
   expect 18 <= room.days_until(:filter) <= 36
 
@@ -95,7 +95,7 @@ test "a filter that clogs steadily is forecast, until a new one is recorded" {
 }
 
 fn worn_and_dusty() -> Room {
-  var room = racks_with(new_fans(2))
+  var room = default_room(new_fans(2))
   room.age(22 * day, wear: 0.2, clog: 0.005)
   expect room.parts() == [(:bearing, 1), (:filter, 1)]
   room
@@ -121,7 +121,7 @@ test "a repair ends the forecast for the parts replaced, and for no other" {
 // The report is the judge. A lone fan's curve is short, and its wear and dust then seem greater.
 test "a forecast is for when the report will list the part, however that judges the fan" {
   set_time_limit(240s)
-  var room = racks_with([Fan { slows_when_clogged: true }])
+  var room = default_room([Fan { slows_when_clogged: true }])
   room.age(30 * day, wear: 0.107, clog: 0.0068)
   days = room.driver.visit_plan(42).forecasts.first_where(it => it.part is :bearing)?.days
   while not room.faults().has(:worn) { room.age(room.now + 1h, wear: 0.107, clog: 0.0068) }
@@ -138,7 +138,7 @@ test "a fan that has seized needs no bearing, but its filter is still forecast" 
 
 test "wear that came once and stopped isn't forecast four weeks on" {
   set_time_limit(240s)
-  var room = racks_with(new_fans(2))
+  var room = default_room(new_fans(2))
   room.run_until(2h)
   room.rig.fans[0].wear = 5.0
   room.run_until(36 * day)

@@ -2,13 +2,11 @@
 
 import fans { HoldError, Model, Power, Repair }
 import fans/simulator { Fan }
-import ./room { Room, calibrated, f120, new_fans, racks_with }
-
-const rated = Model { ..f120, rated_rpm: 4000 }
+import ./room { Room, default_room, new_fans, rated_f120, ten_degree_room }
 
 // Default fans that have cooled a default zone at 26 degrees for two hours.
 fn warm_racks(count: Size = 2) -> Room {
-  var room = racks_with(new_fans(count), List.filled(count, rated))
+  var room = default_room(new_fans(count), [rated_f120])
   room.degrees[0] = 26
   room.run_faultless_for(2h)
   room
@@ -134,7 +132,7 @@ test "a restart forgets all holds" {
   var room = warm_racks()
   room.driver.hold(0, 60, 30)
   room.expect_held(60, 5m)
-  room.restart([rated, rated])
+  room.restart()
   room.expect_back_in_service()
 }
 
@@ -201,7 +199,7 @@ test "a zone gets its air even if all its fans are held slow" {
 }
 
 test "each of a held fan's zones counts its air" {
-  var room = calibrated([[0, 1], [0, 2]], new_fans(3))
+  var room = ten_degree_room([[0, 1], [0, 2]], new_fans(3)).calibrated()
   room.degrees = [24, 25]
   room.driver.hold(0, 60, 10)
   room.expect_held(60, 1m)
@@ -355,7 +353,7 @@ test "a hold ends a partner's calibration that was counting on the fan" {
 }
 
 test "so does one that might stop the fan, even where no air is needed" {
-  var room = racks_with(new_fans(2), [rated, rated])
+  var room = default_room(new_fans(2), [rated_f120])
   room.degrees[0] = 20
   while room.driver.calibrating() is none { room.run_faultless_for(1s) }
   first = room.driver.calibrating() else panic("a calibration has begun")
@@ -460,7 +458,7 @@ test "nor is a stall counted that only shows once the hold has ended" {
 
 test "a lone fan that's held too low to run gives its zone's air, though a draft hides its stall" {
   fan = Fan { top_rpm: 9672.0, friction: 43.0, sticking: 70.0, draft_rpm: 609.0 }
-  var room = racks_with([fan], [Model { name: "F120", safe_power: 120, rated_rpm: 9672 }])
+  var room = default_room([fan], [Model { name: "F120", safe_power: 120, rated_rpm: 9672 }])
   room.degrees[0] = 32
   room.run_faultless_for(1h)
   room.degrees[0] = 23

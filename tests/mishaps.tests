@@ -2,7 +2,7 @@
 // themselves, not against what the driver believes about them.
 
 import fans { Power }
-import ./room { Room, new_fans }
+import ./room { Room, new_fans, ten_degree_room }
 
 type FanNumber = Int where 0 <= it < 4
 type ZoneNumber = Int where 0 <= it < 3
@@ -43,7 +43,7 @@ fn suffer(edit room: Room, mishap: Mishap) {
 fn is_still(room: Room, fan: Size) -> Bool { room.rig.fans[fan].rpm == 0.0 }
 
 test "the rules hold through any run of mishaps" (mishaps: [(Seconds, Mishap); 12]) {
-  var room = Room(map, new_fans(4)), still_ticks = [0; 3]
+  var room = ten_degree_room(map, new_fans(4)), still_ticks = [0; 3]
   for (seconds, mishap) in mishaps {
     suffer(edit room, mishap)
     for _ in 0..=seconds {

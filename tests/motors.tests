@@ -3,7 +3,7 @@
 import fans { Aging, Model, Profile, Rpm, Trend }
 import fans/simulator { Fan }
 import ./makes { Draft, Make, speed_of }
-import ./room { Room, calibrated, day, f120, new_fans, pair_of, racks_with }
+import ./room { Room, day, default_room, f120, new_fans, pair_safe_at_120, ten_degree_room }
 
 const dead_fan_report = """
   Bring:
@@ -19,7 +19,7 @@ fn kill(edit fan: Fan, draft_rpm: F64) {
 
 test "the partner of a fan that only the air turns isn't stopped, and one new fan is ordered" {
   set_time_limit(120s)
-  var room = pair_of(Fan {}, 100)
+  var room = pair_safe_at_120(Fan {})
   room.degrees[0] = 22
   room.run_until(2h)
   kill(edit room.rig.fans[1], 160.0)
@@ -32,7 +32,7 @@ test "the partner of a fan that only the air turns isn't stopped, and one new fa
 }
 
 test "nor is it when the dead fan speeds up with its partner" {
-  var room = pair_of(Fan {}, 100)
+  var room = pair_safe_at_120(Fan {})
   room.degrees[0] = each(22, 27)
   room.run_until(1h)
   room.rig.fans[1].is_motor_dead = true
@@ -49,7 +49,7 @@ test "nor is it when the dead fan speeds up with its partner" {
 test "a sound partner that's idling is settled by a few seconds of full power at most" {
   // A light one is outrunning any draft by the first window of its check.
   (lag_seconds, check_time) = each((2.0, 0s), (30.0, 8s))
-  var room = pair_of(Fan { draft_rpm: each(0.0, 400.0), lag_seconds }, 100)
+  var room = pair_safe_at_120(Fan { draft_rpm: each(0.0, 400.0), lag_seconds })
   room.rig.fans[1].draft_rpm = 0.0
   room.degrees[0] = 20
   room.run_until(80m)
@@ -70,7 +70,7 @@ test "a sound partner that's idling is settled by a few seconds of full power at
 
 test "a dead fan with no partner is found by its own weekly calibration" {
   set_time_limit(120s)
-  var room = Room([[0], [1]], [Fan {}, Fan {}])
+  var room = ten_degree_room([[0], [1]], [Fan {}, Fan {}])
   room.degrees.fill(each(20, 25, 30))
   room.run_for(1h, tick: 2s)
   kill(edit room.rig.fans[1], 400.0)
@@ -87,7 +87,7 @@ fn an_hour_later(take trend: Trend) -> Trend {
 }
 
 test "it returns to service if its motor works again, with all that was learned about it" {
-  var room = pair_of(Fan {}, 100)
+  var room = pair_safe_at_120(Fan {})
   room.degrees[0] = 22
   room.run_until(1h)
   before = room.driver.profile(1)
@@ -113,7 +113,7 @@ test "it returns to service if its motor works again, with all that was learned 
 }
 
 test "a draft that comes and goes doesn't take a dead fan off the list" {
-  var room = pair_of(Fan {}, 100)
+  var room = pair_safe_at_120(Fan {})
   room.run_until(1h)
   room.rig.fans[1].is_motor_dead = true
   room.run_for(1m)
@@ -126,7 +126,7 @@ test "a draft that comes and goes doesn't take a dead fan off the list" {
 
 // Two fans that have been measured once, and will each be again after two minutes.
 fn about_to_calibrate(fan: Fan, min_rpm: Rpm, degrees: Int) -> Room {
-  var room = pair_of(fan, min_rpm)
+  var room = pair_safe_at_120(fan, min_rpm)
   while [0, 1].any(index => room.driver.profile(index).stall is none) { room.step(1s) }
   room.degrees[0] = degrees
   for index in 0..2 { room.driver.restore(index, room.driver.profile(index)) }
@@ -210,7 +210,7 @@ test "whenever any motor dies, its partner keeps turning and just a fan is order
 
 test "every partner is checked, in each of a fan's zones" {
   map: List<List<Size>> = if each(false, true) { [[0, 1, 2]] } else { [[0, 1], [0, 2]] }
-  var room = calibrated(map, new_fans(3))
+  var room = ten_degree_room(map, new_fans(3)).calibrated()
   room.degrees.fill(20)
   if map.size == 1 { kill(edit room.rig.fans[1], 160.0) }
   kill(edit room.rig.fans[2], 160.0)
@@ -258,14 +258,14 @@ fn expect_found_dead(edit room: Room, victim: Size, min_rpm: Rpm) {
 }
 
 test "a motor that's dead before its fan is first measured is found" {
-  var room = pair_of(Fan {}, 100)
+  var room = pair_safe_at_120(Fan {})
   victim = each(0, 1)
   kill(edit room.rig.fans[victim], 300.0)
   expect_found_dead(edit room, victim, 100)
 }
 
 test "so is one in a fan that has just been fitted" {
-  var room = calibrated([[0, 1]], new_fans(2))
+  var room = ten_degree_room([[0, 1]], new_fans(2)).calibrated()
   kill(edit room.rig.fans[1], 300.0)
   room.driver.record_repair(1, :new_fan)
   room.driver.restore(0, room.driver.profile(0))
@@ -306,7 +306,7 @@ fn expect_found_and_mended(
   victim: Size,
   dies_at: Duration,
 ) {
-  var room = pair_of(make.in_still_air(), make.min_rpm)
+  var room = pair_safe_at_120(make.in_still_air(), make.min_rpm)
   room.degrees[0] = degrees
   room.run_until(dies_at)
   kill(edit room.rig.fans[victim], speed_of(draft, make))
@@ -324,7 +324,7 @@ fn expect_found_and_mended(
 }
 
 test "a tachometer that begins to count far too fast doesn't make other fans look dead" {
-  var room = calibrated([[0, 1]], List.filled(2, Fan { top_rpm: 2000.0 }))
+  var room = ten_degree_room([[0, 1]], List.filled(2, Fan { top_rpm: 2000.0 })).calibrated()
   first_curve = room.driver.profile(1).first_curve
   room.rig.fans[0].pulses_per_turn = 19
   room.recalibrate()
@@ -333,7 +333,7 @@ test "a tachometer that begins to count far too fast doesn't make other fans loo
 }
 
 test "a motor that dies in service is reported within ten minutes, and its air is made up" {
-  var room = racks_with(new_fans(2))
+  var room = default_room(new_fans(2))
   room.run_until(2h)
   kill(edit room.rig.fans[1], 300.0)
   degrees = each(24, 29)
@@ -345,7 +345,7 @@ test "a motor that dies in service is reported within ten minutes, and its air i
 }
 
 test "a fan that wear has made as slow as a draft isn't called dead" {
-  var room = racks_with([Fan { draft_rpm: each(0.0, 300.0) }, Fan {}])
+  var room = default_room([Fan { draft_rpm: each(0.0, 300.0) }, Fan {}])
   room.run_until(2h)
   room.rig.fans[0].wear = each(8.0, 12.0, 40.0)
   room.degrees[0] = each(24, 29)
@@ -375,7 +375,7 @@ test "any motor that's asked for 15% is found dead in ten minutes, and its air i
     rated_rpm: make.top_rpm,
   }
 
-  var room = racks_with(List.filled(2, make.in_still_air()), [model, model])
+  var room = default_room(List.filled(2, make.in_still_air()), [model])
   room.degrees[0] = degrees
   room.run_until(minutes * 1m)
   kill(edit room.rig.fans[victim], speed_of(draft, make))
@@ -402,7 +402,7 @@ test "no fan that's only worn is called dead" (
   wear: Wear,
 ) {
   set_time_limit(120s)
-  var room = pair_of(make.in_still_air(), make.min_rpm)
+  var room = pair_safe_at_120(make.in_still_air(), make.min_rpm)
   room.run_until(2h)
   room.rig.fans[0].wear = F64(wear)
   if draft is some(share) { room.rig.fans[0].draft_rpm = speed_of(share, make) }

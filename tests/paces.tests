@@ -2,14 +2,14 @@
 
 import fans { Profile }
 import json
-import ./room { Room, day, f120, new_fans, racks_with }
+import ./room { Room, day, default_room, new_fans }
 
 fn Room.hours_since_measured(self) -> Int {
   (@driver.profile(0).aging.wear.marks[0] else panic("the fan has been measured")).hours_ago
 }
 
 test "between calibrations, a profile changes once an hour" {
-  var room = racks_with(new_fans(2)), changes = 0
+  var room = default_room(new_fans(2)), changes = 0
   room.run_until(1h)
   while room.now < 25h {
     before = room.driver.profile(0)
@@ -21,11 +21,11 @@ test "between calibrations, a profile changes once an hour" {
 }
 
 test "only time that the driver runs counts, whatever the clock does" {
-  var room = racks_with(new_fans(2))
+  var room = default_room(new_fans(2))
   room.run_until(10h)
   expect room.hours_since_measured() == 10
   room.now += each(30 * day, -30 * day)
-  if each(false, true) { room.restart([f120, f120]) }
+  if each(false, true) { room.restart() }
   room.run_for(10h)
   expect room.hours_since_measured() == 20
 }

@@ -3,7 +3,7 @@
 import fans { Condition, Model, Profile, Rpm, Verdict }
 import fans/simulator { Fan }
 import ./makes { Draft, Make, speed_of }
-import ./room { Room, day, f120, racks_with }
+import ./room { Room, day, default_room, rated_f120 }
 
 const dead_f80_report = """
   Bring:
@@ -15,7 +15,7 @@ const dead_f80_report = """
 const dead_f80 = Fan { top_rpm: 3000.0, is_motor_dead: true, draft_rpm: 250.0 }
 
 fn models(rated_rpm: Rpm?) -> List<Model> {
-  [Model { ..f120, rated_rpm: 4000 }, Model { name: "F80", safe_power: 90, rated_rpm }]
+  [rated_f120, Model { name: "F80", safe_power: 90, rated_rpm }]
 }
 
 fn expect_found_dead(edit room: Room, time: Duration) {
@@ -28,19 +28,20 @@ fn expect_found_dead(edit room: Room, time: Duration) {
 }
 
 test "a rated motor that's dead from the start, in a draft, is reported and isn't counted on" {
-  var room = racks_with([Fan {}, dead_f80], models(3000))
+  var room = default_room([Fan {}, dead_f80], models(3000))
   expect_found_dead(edit room, day)
 }
 
 test "even if a saved profile took the draft for its top speed" {
-  var room = racks_with([Fan {}, dead_f80], models(none))
+  var room = default_room([Fan {}, dead_f80], models(none))
   room.run_until(2h)
   expect 240 <= room.driver.profile(1).first_curve.top_rpm() <= 260
 
   // A draft that had risen would have been put down to the filter.
   filter = each(Verdict.sound, :faulty)
   room.driver.restore(1, Profile { ..room.driver.profile(1), condition: Condition { filter } })
-  room.restart(models(3000))
+  room.models = models(3000)
+  room.restart()
   expect_found_dead(edit room, 2h)
 
   room.rig.fans[1] = Fan { top_rpm: 3000.0 }
@@ -49,7 +50,7 @@ test "even if a saved profile took the draft for its top speed" {
 }
 
 test "a sound fan within a quarter of its rating orders nothing" {
-  var room = racks_with([Fan {}, Fan { top_rpm: 3000.0 }], models(each(2400, 4000)))
+  var room = default_room([Fan {}, Fan { top_rpm: 3000.0 }], models(each(2400, 4000)))
   room.run_faultless_until(day)
 }
 
@@ -58,12 +59,12 @@ type Percent = Int where 75 <= it <= 125
 type Degrees = Int where 20 <= it <= 35
 
 // A default fan, and a fan of this make in a draft.
-fn rated_pair(make: Make, percent: Percent, draft: Draft) -> (Room, List<Model>) {
+fn rated_pair(make: Make, percent: Percent, draft: Draft) -> Room {
   var sheets = models(make.top_rpm * 100 / percent)
   sheets[1].min_rpm = make.min_rpm
   sheets[1].pulses_per_turn = make.pulses_per_turn
   fan = Fan { ..make.in_still_air(), draft_rpm: speed_of(draft, make) }
-  (racks_with([Fan {}, fan], sheets), sheets)
+  default_room([Fan {}, fan], sheets)
 }
 
 test "no rated fan that's dead from the start is counted on, whatever was saved of it" (
@@ -74,7 +75,7 @@ test "no rated fan that's dead from the start is counted on, whatever was saved 
   saved: Profile?,
 ) {
   set_time_limit(120s)
-  var (room, _) = rated_pair(make, percent, draft)
+  var room = rated_pair(make, percent, draft)
   room.rig.fans[1].is_motor_dead = true
   room.degrees[0] = degrees
   if saved is some(profile) { room.driver.restore(1, profile) }
@@ -87,9 +88,9 @@ test "no rated fan that's dead from the start is counted on, whatever was saved 
 
 test "no sound one orders anything" (make: Make, percent: Percent, draft: Draft, degrees: Degrees) {
   set_time_limit(120s)
-  var (room, sheets) = rated_pair(make, percent, draft)
+  var room = rated_pair(make, percent, draft)
   room.degrees[0] = degrees
   room.run_faultless_until(2h)
-  room.restart(sheets)
+  room.restart()
   room.run_faultless_until(4h)
 }

@@ -1,8 +1,8 @@
 import fans/simulator { Fan }
-import ./room { Room, calibrated, new_fans }
+import ./room { Room, new_fans, ten_degree_room }
 
 fn worn_and_clogged() -> Room {
-  var room = calibrated([[0, 1]], new_fans(2))
+  var room = ten_degree_room([[0, 1]], new_fans(2)).calibrated()
   room.rig.fans[0].wear = 25.0
   room.rig.fans[0].clog = 0.6
   room.run_for(1h, tick: 2s)
@@ -51,7 +51,7 @@ test "a new fan isn't judged by the old one, or by how it ran behind a clogged f
 }
 
 test "a repair ends that fan's calibration" {
-  var room = Room([[0, 1]], new_fans(2))
+  var room = ten_degree_room([[0, 1]], new_fans(2))
   room.run_for(5m, tick: 2s)
   fan = room.driver.calibrating() else panic("a fan is being calibrated")
   room.driver.record_repair(fan, :new_fan)

@@ -1,10 +1,10 @@
 import fans { Driver, Item, Model, Part }
 import fans/simulator { Fan }
 import ./makes { Make }
-import ./room { Room, calibrated, new_fans, pair_of }
+import ./room { Room, new_fans, pair_safe_at_120, ten_degree_room }
 
 test "a sound room needs nothing, even while its fans are stopped for calibration" {
-  var room = Room([[0, 1], [1, 2]], new_fans(3))
+  var room = ten_degree_room([[0, 1], [1, 2]], new_fans(3))
   while room.now < 1h {
     room.step(2s)
     expect room.faults().is_empty()
@@ -14,7 +14,7 @@ test "a sound room needs nothing, even while its fans are stopped for calibratio
 }
 
 test "each fault is put down to its own part, and like parts are counted together" {
-  var room = calibrated([[0, 1, 2, 3, 4, 5], [5]], new_fans(6))
+  var room = ten_degree_room([[0, 1, 2, 3, 4, 5], [5]], new_fans(6)).calibrated()
   room.rig.fans[0].wear = 20.0
   room.rig.fans[1].clog = 0.6
   room.rig.fans[2].clog = 0.5
@@ -38,7 +38,7 @@ test "each fault is put down to its own part, and like parts are counted togethe
 }
 
 test "a fan that dies needs no bearing, but still needs its filter" {
-  var room = calibrated([[0, 1]], new_fans(2))
+  var room = ten_degree_room([[0, 1]], new_fans(2)).calibrated()
   room.rig.fans[0].wear = 25.0
   room.rig.fans[0].clog = 0.6
   room.run_for(1h, tick: 2s)
@@ -49,7 +49,7 @@ test "a fan that dies needs no bearing, but still needs its filter" {
 }
 
 test "a slow fan that can never be slowed further needs both parts" {
-  var room = Room([[0]], new_fans(1))
+  var room = ten_degree_room([[0]], new_fans(1))
   room.degrees[0] = 40
   room.run_for(10m, tick: 2s)
   room.rig.fans[0].wear = 20.0
@@ -58,7 +58,7 @@ test "a slow fan that can never be slowed further needs both parts" {
 }
 
 test "one jam orders nothing, but three order a fan" {
-  var room = calibrated([[0, 1]], new_fans(2))
+  var room = ten_degree_room([[0, 1]], new_fans(2)).calibrated()
   for _ in 0..3 {
     expect room.faults().is_empty()
     room.rig.fans[0].kicks_to_free = 1
@@ -69,7 +69,7 @@ test "one jam orders nothing, but three order a fan" {
 }
 
 test "a counter that returns noise is reported as that" {
-  var room = Room([[0]], new_fans(1))
+  var room = ten_degree_room([[0]], new_fans(1))
   for _ in 0..30 {
     room.rig.fans[0].counter += 30_000
     room.step(2s)
@@ -80,7 +80,7 @@ test "a counter that returns noise is reported as that" {
 }
 
 test "a sensor is reported after ten minutes, until it comes back" {
-  var room = Room([[0]], new_fans(1))
+  var room = ten_degree_room([[0]], new_fans(1))
   room.degrees[0] = each(none, -127)
   room.run_for(9m, tick: 2s)
   expect room.faults().is_empty()
@@ -94,7 +94,7 @@ test "a sensor is reported after ten minutes, until it comes back" {
 fn Room.parts(self) -> Set<Part> { Set.of(@driver.report().parts().map(item => item.part)) }
 
 test "a clogged filter stays on the list when the bearing wears badly" {
-  var room = calibrated([[0, 1]], new_fans(2))
+  var room = ten_degree_room([[0, 1]], new_fans(2)).calibrated()
   room.rig.fans[0].clog = 0.5
   room.recalibrate()
   room.rig.fans[0].wear = 60.0
@@ -103,8 +103,7 @@ test "a clogged filter stays on the list when the bearing wears badly" {
 }
 
 test "a bearing that wears behind a clogged filter is ordered, even if the fan can't be slowed" {
-  var room = Room([[0]], new_fans(1))
-  room.driver = Driver([Model { name: "unknown" }], room.zones)
+  var room = ten_degree_room([[0]], new_fans(1), [Model { name: "unknown" }])
   room.run_for(1h, tick: 2s)
   room.rig.fans[0].clog = 0.6
   room.run_for(7h, tick: 2s)
@@ -114,7 +113,7 @@ test "a bearing that wears behind a clogged filter is ordered, even if the fan c
 }
 
 test "or if it's a new fan, which has never had a clean filter" {
-  var room = calibrated([[0, 1]], new_fans(2))
+  var room = ten_degree_room([[0, 1]], new_fans(2)).calibrated()
   room.rig.fans[0].clog = 0.6
   room.recalibrate()
   room.driver.record_repair(0, :new_fan)
@@ -138,7 +137,7 @@ test "neither fault hides the other, in any fan" (
   degrees: Degrees,
 ) {
   set_time_limit(120s)
-  var room = pair_of(Fan { ..make.in_still_air(), slows_when_clogged }, make.min_rpm)
+  var room = pair_safe_at_120(Fan { ..make.in_still_air(), slows_when_clogged }, make.min_rpm)
   room.degrees[0] = 22
   room.run_for(2h, tick: 2s)
   for step in 0..=3 {

@@ -1,12 +1,12 @@
 import fans { Condition, Profile }
 import json
-import ./room { Room, calibrated, new_fans, rated_racks }
+import ./room { default_room, new_fans, rated_f120, ten_degree_room }
 
 test "wear is still found after a restart, from the saved profiles" {
-  var before = calibrated([[0, 1]], new_fans(2))
+  var before = ten_degree_room([[0, 1]], new_fans(2)).calibrated()
   saved = json.encode([before.driver.profile(0), before.driver.profile(1)])
 
-  var room = Room([[0, 1]], new_fans(2))
+  var room = ten_degree_room([[0, 1]], new_fans(2))
   room.rig.fans[1].wear = 15.0
   for fan, profile in json.decode<List<Profile>>(saved) { room.driver.restore(fan, profile) }
   expect room.driver.profile(1) == before.driver.profile(1)
@@ -15,7 +15,7 @@ test "wear is still found after a restart, from the saved profiles" {
 }
 
 test "a lower stalling power that's restored stands until the fan is measured again" {
-  var room = rated_racks(new_fans(2))
+  var room = default_room(new_fans(2), [rated_f120])
   room.run_until(2h)
   expect room.driver.profile(0).stall == 35
   room.driver.restore(0, Profile { ..room.driver.profile(0), stall: 30 })
@@ -34,7 +34,7 @@ test "a power that no register can hold is refused" {
 }
 
 test "any profile that can be restored is safe to run on" (profile: Profile, degrees: u8) {
-  var room = Room([[0, 1]], new_fans(2))
+  var room = ten_degree_room([[0, 1]], new_fans(2))
   room.driver.restore(0, profile)
   room.degrees[0] = 18 + Int(degrees) % 14
   while room.now < 15m {
@@ -45,13 +45,13 @@ test "any profile that can be restored is safe to run on" (profile: Profile, deg
 
 // What the last version saved of a default fan that was first measured in a draft.
 fn saved_in_draft(rpm: u16) -> Profile {
-  var curve = calibrated([[0, 1]], new_fans(2)).driver.profile(0).curve
+  var curve = ten_degree_room([[0, 1]], new_fans(2)).calibrated().driver.profile(0).curve
   for edit speed in curve.rpm { speed = max(speed, rpm) }
   Profile { stall: 0, curve, first_curve: curve }
 }
 
 test "a stalling power of 0 that a draft left in a saved profile orders no fan" {
-  var room = Room([[0, 1]], new_fans(2))
+  var room = ten_degree_room([[0, 1]], new_fans(2))
   saved = saved_in_draft(each(105, 160, 400))
   for fan in 0..2 { room.driver.restore(fan, saved) }
   room.degrees[0] = 20
@@ -63,7 +63,7 @@ test "a stalling power of 0 that a draft left in a saved profile orders no fan" 
 }
 
 test "a dead fan that was saved as a slow one orders just a fan" {
-  var room = calibrated([[0, 1]], new_fans(2))
+  var room = ten_degree_room([[0, 1]], new_fans(2)).calibrated()
   var saved = room.driver.profile(1)
   saved.curve.rpm.fill(160)
   saved.condition = Condition { bearing: :suspect, filter: :suspect }

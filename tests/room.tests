@@ -7,19 +7,66 @@ import fans/simulator { Fan, Rig }
 pub const day = 24h
 pub const week = 7 * day
 
-pub const model = Model { name: "F120", safe_power: 102 }
+// The data sheet of the simulator's default fan. The others differ from it just as their names say.
+pub const f120 = Model { name: "F120", safe_power: 90 }
+pub const rated_f120 = Model { ..f120, rated_rpm: 4000 }
+pub const f120_safe_at_102 = Model { ..f120, safe_power: 102 }
+pub const f120_safe_at_120 = Model { ..f120, safe_power: 120 }
 
 pub data Room {
   driver: Driver,
   rig: Rig,
+  models: List<Model>,
   zones: List<Zone>,
   // What each zone's sensor says, in degrees, or none if it's silent.
   degrees: List<Int?>,
   now: Duration = 0s,
 }
 
-// Each zone lists its fans, and needs a tenth of their air for each degree over 20.
-pub fn Room.new(map: [List<Size>], take simulated: List<Fan>) -> Room {
+// Takes one model for all the fans, or one for each.
+pub fn Room.new(
+  take zones: List<Zone>,
+  take simulated: List<Fan>,
+  sheets: [Model],
+  degrees: Int,
+) -> Room {
+  models = if sheets.size == 1 { List.filled(simulated.size, sheets[0]) } else { copy sheets }
+  Room {
+    driver: Driver(models, zones) catch e { panic("{e}") },
+    rig: Rig { fans: simulated },
+    degrees: List.filled(zones.size, degrees),
+    models,
+    zones,
+  }
+}
+
+pub fn new_fans(count: Size) -> List<Fan> { List.filled(count, Fan {}) }
+
+// It needs a thirteenth of its fans' air for each degree over 22, and so is hot at 35.
+pub fn default_zone(fan_count: Size) -> Zone {
+  Zone { name: "racks", links: List.filled_by(fan_count, fan => Link { fan }) }
+}
+
+// All the fans cool one default zone, which is at 24 degrees. The driver has had its first tick.
+pub fn default_room(take simulated: List<Fan>, models: [Model] = [f120]) -> Room {
+  var room = Room([default_zone(simulated.size)], simulated, models, degrees: 24)
+  room.step(0s)
+  room
+}
+
+// A `default_room` of two like fans, whose safe power is high enough for any `Make`.
+pub fn pair_safe_at_120(fan: Fan, min_rpm: Rpm = 100) -> Room {
+  model = Model { ..f120_safe_at_120, min_rpm, pulses_per_turn: fan.pulses_per_turn }
+  default_room([fan, fan], [model])
+}
+
+// Each zone lists its fans. It needs a tenth of their air for each degree over 20, and so is hot at
+// 30. All begin at 22 degrees.
+pub fn ten_degree_room(
+  map: [List<Size>],
+  take simulated: List<Fan>,
+  models: [Model] = [f120_safe_at_102],
+) -> Room {
   zones = List.filled_by(map.size, index => Zone {
     name: "zone {index}",
     links: map[index].map(fan => Link { fan }),
@@ -27,43 +74,10 @@ pub fn Room.new(map: [List<Size>], take simulated: List<Fan>) -> Room {
     hot: 30_000,
   })
 
-  driver = Driver(List.filled(simulated.size, model), zones) catch e { panic("{e}") }
-  Room { driver, rig: Rig { fans: simulated }, zones, degrees: List.filled(map.size, 22) }
+  Room(zones, simulated, models, degrees: 22)
 }
 
-pub fn new_fans(count: Size) -> List<Fan> { List.filled(count, Fan {}) }
-
-// Two like fans in a default zone at 24 degrees.
-pub fn pair_of(fan: Fan, min_rpm: Rpm) -> Room {
-  sheet = Model { name: "F120", safe_power: 120, min_rpm, pulses_per_turn: fan.pulses_per_turn }
-  zone = Zone { name: "racks", links: [Link { fan: 0 }, Link { fan: 1 }] }
-  driver = Driver([sheet, sheet], [zone]) catch e { panic("{e}") }
-  var room = Room { driver, rig: Rig { fans: [fan, fan] }, zones: [zone], degrees: [24] }
-  room.step(0s)
-  room
-}
-
-pub const f120 = Model { name: "F120", safe_power: 90 }
-
-// Fans that cool one default zone, at 24 degrees. Unless models are given, each is an `f120`.
-pub fn racks_with(take simulated: List<Fan>, models: [Model] = []) -> Room {
-  zone = Zone { name: "racks", links: List.filled_by(simulated.size, fan => Link { fan }) }
-  sheets = List.filled_by(simulated.size, fan => models.get(fan) else f120)
-  driver = Driver(sheets, [zone]) catch e { panic("{e}") }
-  var room = Room { driver, rig: Rig { fans: simulated }, zones: [zone], degrees: [24] }
-  room.step(0s)
-  room
-}
-
-pub const rated_f120 = Model { ..f120, rated_rpm: 4000 }
-
-// The same, with each a `rated_f120`.
-pub fn rated_racks(take simulated: List<Fan>) -> Room {
-  models = List.filled(simulated.size, rated_f120)
-  racks_with(simulated, models)
-}
-
-// The visit plan of two sound fans there.
+// The visit plan of a `default_room` with two sound fans.
 pub const quiet_plan = """
   Visit: not needed
   Zones:
@@ -111,9 +125,9 @@ pub fn Room.make_due(edit self) {
 }
 
 // Saves the profiles as JSON, and restores them into a new driver.
-pub fn Room.restart(edit self, models: [Model]) {
-  saved = json.encode(List.filled_by(models.size, fan => @driver.profile(fan)))
-  @driver = Driver(models, @zones) catch e { panic("{e}") }
+pub fn Room.restart(edit self) {
+  saved = json.encode(List.filled_by(@models.size, fan => @driver.profile(fan)))
+  @driver = Driver(@models, @zones) catch e { panic("{e}") }
   profiles = json.decode<List<Profile>>(saved) catch e { panic("{e}") }
   for fan, profile in profiles { @driver.restore(fan, profile) }
 }
@@ -123,12 +137,11 @@ pub fn Room.recalibrate(edit self) {
   @run_for(1h)
 }
 
-// Returns a room whose fans have each had a calibration.
-pub fn calibrated(map: [List<Size>], take simulated: List<Fan>) -> Room {
-  var room = Room(map, simulated)
-  room.run_for(room.rig.fans.size * 15m, tick: 2s)
-  room.finish_calibration()
-  room
+// Returns the room once each of its fans has had a calibration.
+pub fn Room.calibrated(take self) -> Room {
+  @run_for(@rig.fans.size * 15m, tick: 2s)
+  @finish_calibration()
+  self
 }
 
 pub fn Room.finish_calibration(edit self) {

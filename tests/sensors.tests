@@ -1,7 +1,7 @@
 // When a zone's sensor is ordered.
 
 import fans { Reading }
-import ./room { Room, f120, new_fans, racks_with }
+import ./room { Room, default_room, new_fans, ten_degree_room }
 
 const patchy_report = """
   Bring:
@@ -21,7 +21,7 @@ fn run_patchy_to_second(edit room: Room, last: Int) {
 }
 
 test "a sensor that only answers now and then is ordered, until it has had a steady hour" {
-  var room = racks_with(new_fans(2))
+  var room = default_room(new_fans(2))
   run_patchy_to_second(edit room, 2190)
   expect "{room.driver.report()}" == "Nothing to bring."
   for second in [2191, 6290] {
@@ -34,10 +34,10 @@ test "a sensor that only answers now and then is ordered, until it has had a ste
 }
 
 test "a restart forgets its losses" {
-  var room = racks_with(new_fans(2))
+  var room = default_room(new_fans(2))
   run_patchy_to_second(edit room, 2200)
   expect "{room.driver.report()}" == patchy_report
-  room.restart([f120, f120])
+  room.restart()
   run_patchy_to_second(edit room, 2800)
   expect room.faults().is_empty()
 }
@@ -76,7 +76,7 @@ table minutes_in(length: Length) -> Int {
 
 // There's a tick each minute. The other zone has its temperature throughout.
 test "any sensor is ordered as its history says" (begins_silent: Bool, spells: [Length; 24]) {
-  var room = Room([[0], [0]], new_fans(1)), ticks = List<Tick>()
+  var room = ten_degree_room([[0], [0]], new_fans(1)), ticks = List<Tick>()
   for index, length in spells {
     has_temperature = (index % 2 == 0) != begins_silent
     room.degrees[1] = if has_temperature { 22 } else if index % 3 == 0 { -127 } else { none }

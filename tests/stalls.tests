@@ -1,8 +1,8 @@
 import fans { Driver, Model, Power, Profile }
-import ./room { Room, calibrated, new_fans, week }
+import ./room { Room, f120, new_fans, ten_degree_room, week }
 
 fn pair_at(degrees: Int) -> Room {
-  var room = Room([[0, 1]], new_fans(2))
+  var room = ten_degree_room([[0, 1]], new_fans(2))
   room.degrees[0] = degrees
   room.run_for(10s, tick: 2s)
   room
@@ -47,7 +47,7 @@ test "a fan in a zone with no temperature isn't rested between kicks" {
 }
 
 test "a fan that can no longer idle is given more power until it can" {
-  var room = Room([[0]], new_fans(1))
+  var room = ten_degree_room([[0]], new_fans(1))
   room.degrees[0] = 20
   room.rig.fans[0].wear = 85.0
   room.run_for(10m, tick: 2s)
@@ -70,7 +70,7 @@ test "a fan that keeps stalling is spared" {
 }
 
 test "a fan can still be kicked after stalls have raised its idle to full power" {
-  var room = Room([[0]], new_fans(1))
+  var room = ten_degree_room([[0]], new_fans(1))
   for _ in 0..25 {
     room.run_for(40s, tick: 2s)
     expect room.rig.fans[0].rpm > 200.0
@@ -88,7 +88,7 @@ fn jam(edit room: Room, times: Int) {
 }
 
 test "a stall raises a fan's idle until it has been measured again, within the hour" {
-  var room = calibrated([[0, 1]], new_fans(2))
+  var room = ten_degree_room([[0, 1]], new_fans(2)).calibrated()
   room.degrees[0] = 10
   jam(edit room, 2)
   expect room.powers() == [59, 43]
@@ -97,7 +97,7 @@ test "a stall raises a fan's idle until it has been measured again, within the h
 }
 
 test "a new filter doesn't excuse a fan's stalls" {
-  var room = calibrated([[0, 1]], new_fans(2))
+  var room = ten_degree_room([[0, 1]], new_fans(2)).calibrated()
   room.degrees[0] = 10
   jam(edit room, 3)
   room.driver.record_repair(0, :new_filter)
@@ -106,7 +106,7 @@ test "a new filter doesn't excuse a fan's stalls" {
 }
 
 test "a quiet week does" {
-  var room = calibrated([[0, 1]], new_fans(2))
+  var room = ten_degree_room([[0, 1]], new_fans(2)).calibrated()
   jam(edit room, 3)
   while room.now < week { room.step(1m) }
   expect room.faults() == [:stalling]
@@ -115,8 +115,7 @@ test "a quiet week does" {
 }
 
 test "a jammed fan is kicked even if its data sheet gives no safe power" {
-  var room = Room([[0]], new_fans(1))
-  room.driver = Driver([Model { name: "unknown" }], room.zones)
+  var room = ten_degree_room([[0]], new_fans(1), [Model { name: "unknown" }])
   room.run_for(10m, tick: 2s)
   jam(edit room, 1)
   expect room.rig.fans[0].rpm > 1000.0 and room.faults().is_empty()
@@ -140,9 +139,8 @@ test "any jammed fan is freed, whatever is known of it and however hot its zone 
   kicks: Kicks,
   seconds: Seconds,
 ) {
-  var room = Room(each([[0], [1]], [[0, 1]]), new_fans(2))
-  sheet = Model { name: "F120", safe_power: safe_power else 255 }
-  room.driver = Driver([sheet, sheet], room.zones)
+  model = Model { ..f120, safe_power: safe_power else 255 }
+  var room = ten_degree_room(each([[0], [1]], [[0, 1]]), new_fans(2), [model])
   room.driver.restore(0, Profile { stall })
   room.degrees.fill(degrees)
   room.run_for(seconds * 1s, tick: 2s)

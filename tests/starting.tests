@@ -4,7 +4,7 @@ import fans { Power, Profile }
 import json
 import fans/simulator { Fan }
 import ./makes { Make, starts_at }
-import ./room { Room, day, pair_of, week }
+import ./room { Room, day, pair_safe_at_120, week }
 
 fn heavy(lag_seconds: F64) -> Fan { Fan { top_rpm: 9000.0, lag_seconds } }
 
@@ -24,7 +24,7 @@ fn expect_learned_without_a_false_start(room: Room) {
 
 test "a heavy fan keeps its starting power for five weeks, and is never called worn" {
   set_time_limit(300s)
-  var room = pair_of(heavy(6.0), 200)
+  var room = pair_safe_at_120(heavy(6.0), min_rpm: 200)
   room.run_until(1h)
   while room.now < 5 * week + 2h {
     expect has_true_start(room, 0) and has_true_start(room, 1)
@@ -34,14 +34,14 @@ test "a heavy fan keeps its starting power for five weeks, and is never called w
 }
 
 test "a heavier fan is at rest before its starting power is sought" {
-  var room = pair_of(heavy(10.0), 200)
+  var room = pair_safe_at_120(heavy(10.0), min_rpm: 200)
   room.run_until(90m)
   expect has_true_start(room, 0) and has_true_start(room, 1)
 }
 
 test "a heavy fan's bearing is found when it begins to stick" {
   set_time_limit(120s)
-  var room = pair_of(heavy(10.0), 200)
+  var room = pair_safe_at_120(heavy(10.0), min_rpm: 200)
   room.run_until(day)
   room.rig.fans[1].sticking = 85.0
   room.run_until(9 * day)
@@ -55,7 +55,7 @@ test "a heavy fan's bearing is found when it begins to stick" {
 
 test "a fan that keeps turning below its least speed gets no false starting power" {
   set_time_limit(120s)
-  var room = pair_of(Fan {}, each(300, 200))
+  var room = pair_safe_at_120(Fan {}, min_rpm: each(300, 200))
   room.run_until(1h)
   expect_learned_without_a_false_start(room)
   while room.now < 1h + 6 * day {
@@ -65,13 +65,13 @@ test "a fan that keeps turning below its least speed gets no false starting powe
 }
 
 test "nor does a fan in a draft" {
-  var room = pair_of(Fan { draft_rpm: 60.0 }, 100)
+  var room = pair_safe_at_120(Fan { draft_rpm: 60.0 })
   room.run_until(1h)
   expect_learned_without_a_false_start(room)
 }
 
 test "a light fan in still air is measured exactly" {
-  var room = pair_of(Fan {}, 100)
+  var room = pair_safe_at_120(Fan {})
   room.run_until(1h)
   for fan in 0..2 {
     expect room.driver.profile(fan).stall == 35 and room.driver.profile(fan).start == 61
@@ -79,7 +79,7 @@ test "a light fan in still air is measured exactly" {
 }
 
 test "a draft leaves the last starting power standing, and what it said of the bearing" {
-  var room = pair_of(Fan { top_rpm: 9000.0 }, 100)
+  var room = pair_safe_at_120(Fan { top_rpm: 9000.0 })
   room.run_until(1h)
   room.rig.fans[1].sticking = 85.0
   room.recalibrate()
@@ -90,7 +90,7 @@ test "a draft leaves the last starting power standing, and what it said of the b
 }
 
 test "a bearing that has freed itself isn't judged by its old starting power" {
-  var room = pair_of(Fan {}, 100)
+  var room = pair_safe_at_120(Fan {})
   room.run_until(1h)
   room.rig.fans[0].wear = 25.0
   room.recalibrate()
@@ -101,7 +101,7 @@ test "a bearing that has freed itself isn't judged by its old starting power" {
 }
 
 test "nor is it ordered again when a later calibration is cut short" {
-  var room = pair_of(Fan {}, 100)
+  var room = pair_safe_at_120(Fan {})
   room.run_until(1h)
   for wear in [25.0, 0.0] {
     room.rig.fans[0].wear = wear
@@ -115,7 +115,7 @@ test "nor is it ordered again when a later calibration is cut short" {
 
 test "a draft that comes and goes, or barely turns the fan, gives no false starting power" {
   (draft_rpm, lull) = each((60.0, 20), (60.0, 50), (60.0, 80), (0.5, 0), (2.0, 0))
-  var room = pair_of(Fan {}, 100)
+  var room = pair_safe_at_120(Fan {})
   for second in 0..3600 {
     for edit fan in room.rig.fans {
       fan.draft_rpm = if second % (lull + 10) < 10 { draft_rpm } else { 0.0 }
@@ -137,13 +137,16 @@ test "nor does the slowest draft, in a fan that starts soon after it stalls" {
     pulses_per_turn: 1,
   }
 
-  var room = pair_of(Fan { ..fan, draft_rpm: 1.0, part_pulse: F64(each(0..20)) / 20.0 }, 50)
+  var room = pair_safe_at_120(
+    Fan { ..fan, draft_rpm: 1.0, part_pulse: F64(each(0..20)) / 20.0 },
+    min_rpm: 50,
+  )
   room.run_until(1h)
   expect room.driver.profile(0).start is none and room.driver.profile(1).start is none
 }
 
 test "one stray pulse neither counts as a start nor prevents one from being measured" {
-  var room = pair_of(Fan {}, 100)
+  var room = pair_safe_at_120(Fan {})
   while room.rig.fans[0].power != 55 or room.rig.fans[0].rpm > 0.0 { room.step(1s) }
   room.rig.fans[0].counter += 1
   room.run_until(1h)
@@ -160,7 +163,7 @@ test "a fan that's slow to reach its least speed isn't taken for one in a draft"
     pulses_per_turn: 1,
   }
 
-  var room = pair_of(fan, 50)
+  var room = pair_safe_at_120(fan, min_rpm: 50)
   while room.rig.fans[0].power != 21 or room.rig.fans[0].rpm == 0.0 { room.step(1s) }
   room.rig.fans[0].part_pulse = 0.999
   room.finish_calibration()
@@ -169,7 +172,7 @@ test "a fan that's slow to reach its least speed isn't taken for one in a draft"
 
 // A generated run found this. The top speed depended on how fast the fan had been going before.
 test "a very heavy fan isn't called clogged" {
-  var room = pair_of(Fan { top_rpm: 2000.0, lag_seconds: 28.0 }, 100)
+  var room = pair_safe_at_120(Fan { top_rpm: 2000.0, lag_seconds: 28.0 })
   for _ in 0..4 {
     room.run_for(1h)
     room.recalibrate()
@@ -189,7 +192,7 @@ fn early_profile(first_start: Power, start: Power, bearing: Str) -> Profile {
 }
 
 test "a false starting power that was saved doesn't order a bearing" {
-  var room = pair_of(heavy(6.0), 200)
+  var room = pair_safe_at_120(heavy(6.0), min_rpm: 200)
   room.driver.restore(0, early_profile(33, 33, "sound"))
   room.driver.restore(1, early_profile(33, 62, "faulty"))
   room.run_until(1h)
@@ -201,7 +204,7 @@ test "a false starting power that was saved doesn't order a bearing" {
 test "whatever was saved early on, a profile's starting powers are true once it's restored" {
   first_start = each(33, 40, 51, 61, 62)
   start = each(33, 40, 51, 61, 62)
-  var room = pair_of(heavy(6.0), 200)
+  var room = pair_safe_at_120(heavy(6.0), min_rpm: 200)
   bearing = if start - first_start >= 8 { "faulty" } else { "sound" }
   room.driver.restore(0, early_profile(first_start, start, bearing))
   for _ in 0..2 {
@@ -213,7 +216,7 @@ test "whatever was saved early on, a profile's starting powers are true once it'
 }
 
 test "a true starting power that was saved early on still shows a bearing that sticks" {
-  var room = pair_of(Fan { ..heavy(6.0), sticking: 85.0 }, 200)
+  var room = pair_safe_at_120(Fan { ..heavy(6.0), sticking: 85.0 }, min_rpm: 200)
   saved = each(early_profile(61, 61, "sound"), early_profile(61, 86, "faulty"))
   room.driver.restore(0, saved)
   expect room.driver.profile(0) == saved
@@ -222,7 +225,7 @@ test "a true starting power that was saved early on still shows a bearing that s
 }
 
 test "a bearing that its curve shows to be worn stays on the list without its starting powers" {
-  var room = pair_of(Fan {}, 100)
+  var room = pair_safe_at_120(Fan {})
   room.run_until(1h)
   room.rig.fans[0].wear = 25.0
   room.recalibrate()
@@ -240,7 +243,7 @@ test "a heavy fan with few pulses isn't called worn in a hot room" {
     pulses_per_turn: 1,
   }
 
-  var room = pair_of(fan, 100)
+  var room = pair_safe_at_120(fan)
   room.run_until(90m)
   for degrees in [30, 31, 32, 31, 32] {
     room.degrees[0] = degrees
@@ -256,7 +259,7 @@ test "any fan's top speed is right, however fast it was going before" (
   make: Make,
   degrees: Degrees,
 ) {
-  var room = pair_of(make.in_still_air(), make.min_rpm)
+  var room = pair_safe_at_120(make.in_still_air(), make.min_rpm)
   room.degrees[0] = degrees
   while room.driver.profile(0).curve.top_rpm() == 0 { room.step(1s) }
 
@@ -287,7 +290,7 @@ test "any sound fan orders nothing, and gets a true starting power if it can res
   set_time_limit(120s)
   draft_rpm = F64(((draft else 0) * make.min_rpm).ceil_div(100))
   simulated = Fan { ..make.in_still_air(), draft_rpm }
-  var room = pair_of(simulated, make.min_rpm)
+  var room = pair_safe_at_120(simulated, make.min_rpm)
 
   // Only the first calibration is free of a stalling power that it has to keep to.
   for _ in 0..3 {

@@ -4,7 +4,7 @@
 import fans { Model, Part, Repair }
 import fans/simulator { Fan }
 import ./makes { Draft, Make, speed_of }
-import ./room { Room, day, f120, new_fans, quiet_plan, racks_with }
+import ./room { Room, day, default_room, f120, new_fans, quiet_plan }
 
 // What a fan gains in a day.
 type Change { wear: F64 = 0.0, clog: F64 = 0.0, sticking: F64 = 0.0 }
@@ -37,7 +37,7 @@ fn Room.days_until(self, part: Part) -> Int? {
 
 fn Room.lists(self, part: Part) -> Bool { @faults().any(fault => fault.part == part) }
 
-fn room_of(make: Make, fan: Fan, is_lone: Bool) -> (Room, List<Model>) {
+fn room_of(make: Make, fan: Fan, is_lone: Bool) -> Room {
   model = Model {
     ..f120,
     safe_power: 120,
@@ -45,9 +45,7 @@ fn room_of(make: Make, fan: Fan, is_lone: Bool) -> (Room, List<Model>) {
     pulses_per_turn: make.pulses_per_turn,
   }
 
-  count = if is_lone { 1 } else { 2 }
-  models = List.filled(count, model)
-  (racks_with(List.filled(count, fan), models), models)
+  default_room(List.filled(if is_lone { 1 } else { 2 }, fan), [model])
 }
 
 type Degrees = Int where 20 <= it <= 36
@@ -61,12 +59,12 @@ test "a fan that hasn't changed is never forecast to need a part" (
   spells: [Spell; 8],
 ) {
   set_time_limit(240s)
-  var (room, models) = room_of(make, make.in_still_air(), is_lone)
+  var room = room_of(make, make.in_still_air(), is_lone)
   for spell in spells {
     room.degrees[0] = spell.degrees
     room.rig.fans[0].draft_rpm = spell.draft.map(draft => speed_of(draft, make)) else 0.0
     if spell.repair is some(repair) { room.driver.record_repair(0, repair) }
-    room.restart(models)
+    room.restart()
     room.fast_forward(3 * day)
     expect room.forecasts().is_empty()
   }
@@ -136,7 +134,7 @@ fn check_forecasts(
   quiet_days: QuietDays,
   slack: Int,
 ) {
-  var (room, _) = room_of(make, fan, is_lone)
+  var room = room_of(make, fan, is_lone)
   (part, change): (Part, Change) = if is_dust {
     (:filter, Change { clog: 50.0 / (255.0 - fan.friction) / F64(life) })
   } else {
@@ -172,7 +170,7 @@ test "a fan with one pulse a turn is too rough to forecast under 5,000 rpm" {
     min_rpm: 100,
   }
 
-  var (room, _) = room_of(make, make.in_still_air(), false)
+  var room = room_of(make, make.in_still_air(), false)
   room.fast_forward(23 * day, [Change { wear: 0.25 }])
   expect room.forecasts().is_empty() == (top_rpm == 4900)
 }
@@ -181,14 +179,14 @@ test "a default fan has a forecast after three weeks of even the slowest such ch
   set_time_limit(120s)
   (part, change) =
     each((Part.bearing, Change { wear: 0.085 }), (Part.filter, Change { clog: 0.0025 }))
-  var room = racks_with(new_fans(each(1, 2)))
+  var room = default_room(new_fans(each(1, 2)))
   room.fast_forward(each(0, 4) * day)
   room.fast_forward(21 * day, [change])
   expect room.forecasts() == [(0, part)]
 }
 
 test "a bearing that only sticks at rest is forecast from its starting power" {
-  var room = racks_with(new_fans(2)), change = Change { sticking: 0.2 }
+  var room = default_room(new_fans(2)), change = Change { sticking: 0.2 }
   room.fast_forward(22 * day, [change])
   expect room.days_until(:bearing) is some(days) and 10 <= days <= 28
   room.fast_forward(22 * day, [change])
@@ -196,7 +194,7 @@ test "a bearing that only sticks at rest is forecast from its starting power" {
 }
 
 test "forecasts follow the other reasons, soonest first, then by fan, bearing first" {
-  var room = racks_with(new_fans(4))
+  var room = default_room(new_fans(4))
   room.fast_forward(22 * day, [Change { wear: 0.15 }, Change { wear: 0.2, clog: 0.005 }])
 
   // Fan 2 is given fan 1's history, so that their days are the same.
@@ -217,7 +215,7 @@ test "forecasts follow the other reasons, soonest first, then by fan, bearing fi
 }
 
 test "a part that's only forecast brings the visit forward if its zone has no spare fan" {
-  var room = racks_with(new_fans(1))
+  var room = default_room(new_fans(1))
   room.fast_forward(22 * day, [Change { wear: 0.2 }])
   room.run_for(20m, tick: 2s)
   expect room.driver.visit_plan(42).urgency is :soon
@@ -225,7 +223,7 @@ test "a part that's only forecast brings the visit forward if its zone has no sp
 }
 
 test "a part that's listed as a suspect isn't forecast too" {
-  var room = racks_with([Fan { slows_when_clogged: true }])
+  var room = default_room([Fan { slows_when_clogged: true }])
   room.fast_forward(22 * day, [Change { wear: 0.2, clog: 0.005 }])
   expect room.forecasts() == [(0, :bearing), (0, :filter)]
   room.degrees[0] = 40
@@ -235,7 +233,7 @@ test "a part that's listed as a suspect isn't forecast too" {
 
 test "four weeks without measured change end a forecast" {
   (count, ending) = each((2, "stops"), (1, "stops"), (2, "seizes"), (2, "is replaced"))
-  var room = racks_with(new_fans(count))
+  var room = default_room(new_fans(count))
   room.fast_forward(23 * day, [Change { clog: 0.005 }])
   room.make_due()
   room.fast_forward(1h)
@@ -249,7 +247,7 @@ test "four weeks without measured change end a forecast" {
 
 test "a bearing keeps its pace through weekly new filters, and a filter through new bearings" {
   (repair, part) = each((Repair.new_filter, Part.bearing), (Repair.new_bearing, Part.filter))
-  var room = racks_with(new_fans(2))
+  var room = default_room(new_fans(2))
   for _ in 0..3 {
     room.fast_forward(7 * day, [Change { wear: 0.2, clog: 0.005 }])
     if part is :bearing { room.rig.fans[0].clog = 0.0 } else { room.rig.fans[0].wear = 0.0 }
@@ -263,7 +261,7 @@ test "a bearing keeps its pace through weekly new filters, and a filter through 
 
 // The report judges that filter by the new fan's first measurement, and lists it on day 71.
 test "a new fan takes over its filter's forecast, until it has a pace of its own" {
-  var room = racks_with(new_fans(2)), change = Change { clog: 0.005 }
+  var room = default_room(new_fans(2)), change = Change { clog: 0.005 }
   room.fast_forward(22 * day, [change])
   before = room.days_until(:filter) else panic("the filter is forecast")
   room.driver.record_repair(0, :new_fan)
@@ -274,7 +272,7 @@ test "a new fan takes over its filter's forecast, until it has a pace of its own
 }
 
 test "a new filter ends a forecast that a new fan took over" {
-  var room = racks_with(new_fans(2))
+  var room = default_room(new_fans(2))
   room.fast_forward(22 * day, [Change { clog: 0.005 }])
   room.rig.fans[0] = Fan {}
   for repair in each([Repair.new_fan, :new_filter], [Repair.new_filter, :new_fan]) {
@@ -287,7 +285,7 @@ test "a new filter ends a forecast that a new fan took over" {
 
 // Such a fan has no first curve to be judged by.
 test "a new fan behind a clogged filter has its bearing forecast by its starting power" {
-  var room = racks_with(new_fans(2))
+  var room = default_room(new_fans(2))
   room.fast_forward(1h)
   room.rig.fans[0].clog = 0.6
   room.fast_forward(8 * day)

@@ -2,11 +2,11 @@
 
 import fans { Place, Repair }
 import fans/simulator { Fan }
-import ./room { Room, day, new_fans, rated_f120, rated_racks }
+import ./room { Room, day, default_room, new_fans, rated_f120 }
 
 // Restarts the driver and runs it for this long. Returns the fans whose calibrations got to an end.
 fn Room.run_once(edit self, time: Duration) -> List<Int> {
-  @restart(List.filled(@rig.fans.size, rated_f120))
+  @restart()
   var finished = List<Int>()
   for _ in 0..time / 1s {
     before = @driver.calibrating()
@@ -20,7 +20,7 @@ fn Room.run_once(edit self, time: Duration) -> List<Int> {
 test "regular restarts leave no fan uncalibrated for eight days" {
   set_time_limit(400s)
   (count, failing, period) = each((6, 5, 1h), (32, 22, 6h), (128, 110, day))
-  var room = rated_racks(new_fans(count)), calibrated = Set<Int>()
+  var room = default_room(new_fans(count), [rated_f120]), calibrated = Set<Int>()
   room.degrees[0] = 26
   room.run_until(3 * day)
   room.rig.fans[failing].wear = 20.0
@@ -54,7 +54,7 @@ test "whatever the other fans are, restarts an hour or more apart cost none its 
   minutes: Minutes,
 ) {
   set_time_limit(120s)
-  var room = rated_racks(kinds[..count].map(kind => fan_of(kind)))
+  var room = default_room(kinds[..count].map(kind => fan_of(kind)), [rated_f120])
   room.degrees[0] = 22
   for _ in 0..2 {
     var waiting = Set<Int>()
@@ -73,7 +73,7 @@ test "whatever the other fans are, restarts an hour or more apart cost none its 
 }
 
 test "a fan that has been repaired is measured ahead of those that are waiting" {
-  var room = rated_racks(new_fans(16))
+  var room = default_room(new_fans(16), [rated_f120])
   _ = room.run_once(5h)
   last = room.run_once(30m).last() else panic("two fans have been calibrated")
   room.driver.record_repair(last, each(Repair.all))

@@ -2,7 +2,7 @@
 
 import fans { Driver, Link, Model, Reading, Repair, Zone }
 import fans/simulator { Fan, Rig }
-import ./room { Room, day, f120, new_fans, quiet_plan, racks_with, rated_f120, rated_racks }
+import ./room { Room, day, default_room, default_zone, f120, new_fans, quiet_plan, rated_f120 }
 
 const seized_plan = """
   Visit: soon
@@ -30,7 +30,7 @@ fn Room.run_at(edit self, millicelsius: Int, time: Duration) {
 }
 
 test "a sound room needs no visit once it can be judged, even while a fan is calibrated" {
-  var room = racks_with(new_fans(2)), has_stopped = false
+  var room = default_room(new_fans(2)), has_stopped = false
   room.run_until(5m)
   expect room.outlook() == ["Visit: not needed", "zone 0 (racks) can't be judged (has 100%)"]
   room.run_until(20m)
@@ -53,14 +53,14 @@ test "a warm zone loses its spare fan, and a hot one needs a visit with nothing 
     (60_000, "now", "is overheating (needs 100%, has 100%)"),
   )
 
-  var room = racks_with(new_fans(2))
+  var room = default_room(new_fans(2))
   room.run_until(1h)
   room.run_at(millicelsius, 1h)
   expect room.plan() == "Visit: {urgency}\nZones:\n  zone 0 (racks) {state}\nNothing to bring."
 }
 
 fn after_a_seizure_and_a_hot_spell() -> Room {
-  var room = racks_with(new_fans(2))
+  var room = default_room(new_fans(2))
   room.run_until(2h)
   room.rig.fans[1].is_seized = true
   room.run_at(24_000, 1m)
@@ -90,7 +90,7 @@ test "or until a new fan is recorded" {
 }
 
 test "a fan that's being kicked still counts, until it has stalled often enough to be replaced" {
-  var room = racks_with(new_fans(2))
+  var room = default_room(new_fans(2))
   room.run_until(1h)
   for _ in 0..2 {
     room.rig.fans[0].kicks_to_free = 2
@@ -107,13 +107,11 @@ test "a fan that's being kicked still counts, until it has stalled often enough 
 
 // Racks is at 24 degrees, and radio at 26.
 fn racks_and_radio() -> Room {
-  zones: List<Zone> = [
-    Zone { name: "racks", links: [Link { fan: 0 }, Link { fan: 1 }] },
-    Zone { name: "radio", links: [Link { fan: 1, weight: 300 }, Link { fan: 2, weight: 100 }] },
-  ]
-
-  driver = Driver([f120, f120, f120], zones) catch e { panic("{e}") }
-  Room { driver, rig: Rig { fans: new_fans(3) }, zones, degrees: [24, 26] }
+  links: List<Link> = [Link { fan: 1, weight: 300 }, Link { fan: 2, weight: 100 }]
+  zones: List<Zone> = [default_zone(2), Zone { name: "radio", links }]
+  var room = Room(zones, new_fans(3), [f120], degrees: 24)
+  room.degrees[1] = 26
+  room
 }
 
 test "a part is routine until one of its own fan's zones has no spare" {
@@ -146,12 +144,12 @@ test "any repair forgets the peaks of that fan's zones alone, and a restart forg
   room.driver.record_repair(fan, each(Repair.all))
   room.run_for(9m)
   expect room.driver.visit_plan(42).zones.map(zone => zone.state is not :unknown) == judged
-  room.restart([f120, f120, f120])
+  room.restart()
   expect room.driver.visit_plan(42).zones.all(zone => zone.state is :unknown)
 }
 
 test "a lone fan is no spare even in a cool zone, and no air is too little even with no peak" {
-  var room = racks_with(new_fans(1))
+  var room = default_room(new_fans(1))
   room.degrees[0] = 20
   room.run_until(1h)
   expect room.outlook()
@@ -174,7 +172,7 @@ test "a sensor that misses a reading now and then doesn't hide the heat" {
   )
 
   period = each(540, 60)
-  var room = rated_racks(new_fans(2))
+  var room = default_room(new_fans(2), [rated_f120])
   room.run_until(3h)
   for second in 0..12 * 3600 {
     room.degrees[0] = if second % period == 0 { none } else { degrees }
@@ -199,7 +197,7 @@ test "a short loss of temperature neither breaks a hot spell nor adds to it" {
     (3, 9m, 5m, "now", "is overheating (needs 100%, has 100%)"),
   )
 
-  var room = rated_racks(new_fans(2))
+  var room = default_room(new_fans(2), [rated_f120])
   room.run_until(3h)
   room.run_at(45_000, spell)
   for _ in 1..spells {
@@ -214,7 +212,7 @@ test "a short loss of temperature neither breaks a hot spell nor adds to it" {
 
 test "fans of different models are counted apart" {
   f80 = Model { ..rated_f120, name: "F80" }
-  var room = racks_with(new_fans(4), [rated_f120, f80, rated_f120, f80])
+  var room = default_room(new_fans(4), [rated_f120, f80, rated_f120, f80])
   room.run_until(2h)
   for fan in 0..3 { room.rig.fans[fan].is_seized = true }
   room.run_for(1m)
@@ -233,9 +231,7 @@ test "fans of different models are counted apart" {
 }
 
 test "a fan in no zone idles through full cooling, and replacing it is routine" {
-  zone = Zone { name: "racks", links: [Link { fan: 0 }, Link { fan: 1 }] }
-  driver = Driver(List.filled(3, rated_f120), [zone])
-  var room = Room { driver, rig: Rig { fans: new_fans(3) }, zones: [zone], degrees: [24] }
+  var room = Room([default_zone(2)], new_fans(3), [rated_f120], degrees: 24)
   room.run_until(2h)
   room.degrees[0] = none
   room.step(1s)
