@@ -4,7 +4,7 @@
 import fans { Model }
 import fans/simulator { Fan }
 import ./makes { Friction, Make, TopRpm }
-import ./room { Room, default_room, f120, ten_degree_room }
+import ./room { Room, default_room, ten_degree_room }
 
 type Degrees = Int where 20 <= it <= 30
 type Health = sound | worn | clogged | seized
@@ -108,11 +108,6 @@ test "so does a sound one" {
 type Warmth = Int where 22 <= it <= 35
 type Wear = Int where 0 <= it <= 40
 
-fn racks_of(make: Make, count: Size) -> Room {
-  model = Model { ..f120, min_rpm: make.min_rpm, pulses_per_turn: make.pulses_per_turn }
-  default_room(List.filled(count, make.in_still_air()), [model])
-}
-
 // A default zone needs a thirteenth of its air for each degree over 22. README.md allows 1% less,
 // or 4% for the heaviest rotors.
 fn has_its_air(room: Room) -> Bool {
@@ -131,7 +126,8 @@ test "any zone has its air after ten steady minutes, however little of its curve
   later: [Warmth; 4],
 ) {
   set_time_limit(120s)
-  var room = racks_of(make, if is_alone { 1 } else { 2 })
+  count = if is_alone { 1 } else { 2 }
+  var room = default_room(List.filled(count, make.in_still_air()), [make.model()])
   room.degrees[0] = when_new
   room.run_for(2h, tick: 2s)
   room.rig.fans[0].wear = F64(wear)

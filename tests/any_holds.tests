@@ -3,7 +3,7 @@
 
 import fans { Model, Power }
 import ./makes { Draft, Make, speed_of }
-import ./room { Room, default_room }
+import ./room { Room, default_room, f120_safe_at_120 }
 
 type Count = Int where 1 <= it <= 3
 type Minutes = Int where 1 <= it <= 60
@@ -13,18 +13,10 @@ type Degrees = Int where 20 <= it <= 35
 // A hold, the temperature that comes with it, and the time until the next.
 data Request { fan: u8, power: Power, minutes: Minutes, degrees: Degrees, seconds: Seconds }
 
-fn racks_of(make: Make, count: Count, draft: Draft?) -> Room {
-  model = Model {
-    name: "F120",
-    safe_power: 120,
-    min_rpm: make.min_rpm,
-    pulses_per_turn: make.pulses_per_turn,
-    rated_rpm: make.top_rpm,
-  }
-
+fn room_in_draft(make: Make, count: Count, draft: Draft?) -> Room {
   var fan = make.in_still_air()
   if draft is some(share) { fan.draft_rpm = speed_of(share, make) }
-  default_room(List.filled(count, fan), [model])
+  default_room(List.filled(count, fan), [make.rated_model(f120_safe_at_120)])
 }
 
 test "any holds last just their time, order nothing, and leave every fan turning" (
@@ -34,7 +26,7 @@ test "any holds last just their time, order nothing, and leave every fan turning
   requests: [Request; 8],
 ) {
   set_time_limit(120s)
-  var room = racks_of(make, count, draft), ends = List.filled(count, 0s)
+  var room = room_in_draft(make, count, draft), ends = List.filled(count, 0s)
   for request in requests {
     held = Int(request.fan) % count
     room.driver.hold(held, request.power, request.minutes)
@@ -69,7 +61,7 @@ test "a zone has its air with any fan held, and the hold only gives way to full 
   degrees: Degrees,
 ) {
   set_time_limit(120s)
-  var room = racks_of(make, count, none)
+  var room = room_in_draft(make, count, none)
   room.degrees[0] = degrees
   room.run_for(begins_after * 4s, tick: 2s)
   room.driver.hold(0, power, 60)

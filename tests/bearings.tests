@@ -6,16 +6,6 @@ import fans/simulator { Fan }
 import ./makes { Make }
 import ./room { Room, day, default_room, f120, new_fans, rated_f120, week }
 
-fn Room.replace_filter(edit self) {
-  @rig.fans[0].clog = 0.0
-  @driver.record_repair(0, :new_filter)
-}
-
-fn Room.replace_bearing(edit self) {
-  @rig.fans[0].wear = 0.0
-  @driver.record_repair(0, :new_bearing)
-}
-
 // Looks each minute.
 fn Room.keep_listing(edit self, parts: [Part], time: Duration) {
   for _ in 0..time / 1m {
@@ -100,14 +90,6 @@ test "and a sound fan orders nothing when a long heat ends" {
   room.keep_listing([], 3 * week)
 }
 
-// The fans are measured again, after a restart.
-fn Room.listed_at(edit self, degrees: Int) -> List<Part> {
-  @degrees[0] = degrees
-  @restart()
-  @run_for(2h, tick: 2s)
-  @listed()
-}
-
 type Degrees = Int where 22 <= it <= 40
 type Wear = Int where 12 <= it <= 35
 type Dust = Int where 5 <= it <= 80
@@ -127,9 +109,8 @@ test "once a fan has been measured low, no dust or new filter takes its worn bea
   events: [(Event, Degrees); 4],
 ) {
   set_time_limit(120s)
-  model = Model { ..f120, min_rpm: make.min_rpm, pulses_per_turn: make.pulses_per_turn }
   fan = Fan { ..make.in_still_air(), slows_when_clogged }
-  var room = default_room(List.filled(if is_alone { 1 } else { 2 }, fan), [model])
+  var room = default_room(List.filled(if is_alone { 1 } else { 2 }, fan), [make.model()])
   if is_fitted_behind_clog {
     _ = room.listed_at(22)
     room.rig.fans[0].clog = 0.6

@@ -275,15 +275,15 @@ test "a tachometer that drops out twice leaves no false stalling power" {
 type Pause = Int where 0 <= it <= 600
 type Outage = Int where 2 <= it <= 300
 
-// Each comes after a pause, and either holds the rotor or only loses its pulses.
+// Each comes after a pause, and either stops the rotor or only loses its pulses.
 test "no passing stop leaves a stalling power at which the fan runs well" (
   stops: [(Pause, Outage, Bool); 3],
 ) {
   set_time_limit(120s)
   var room = being_calibrated_again(), powers_in_stops = List<Set<Int>>()
-  for (pause, outage, is_held) in stops {
+  for (pause, outage, is_seized) in stops {
     room.run_for(pause * 1s, tick: 2s)
-    room.rig.fans[0].is_seized = is_held
+    room.rig.fans[0].is_seized = is_seized
     var powers = Set.of([room.powers()[0]])
     for _ in 0..outage / 2 {
       drop_pulses(edit room, 2s)

@@ -12,11 +12,6 @@ const filter_report = """
     fan 0 (F120) has a clogged filter
   """
 
-fn replace_filter(edit room: Room) {
-  room.rig.fans[0].clog = 0.0
-  room.driver.record_repair(0, :new_filter)
-}
-
 test "a new filter shows what clean is, and later clogs are judged from that after a restart" {
   set_time_limit(180s)
   (first, last, slows_when_clogged) = each((0.6, 0.6, false), (0.6, 0.6, true), (0.3, 0.8, false))
@@ -24,7 +19,7 @@ test "a new filter shows what clean is, and later clogs are judged from that aft
   room.run_until(2h)
   room.rig.fans[0].clog = last
   room.run_until(8 * day)
-  replace_filter(edit room)
+  room.replace_filter()
   room.run_faultless_until(16 * day)
 
   room.restart()
@@ -39,7 +34,7 @@ test "wear from before and after a new filter adds up" {
   room.run_until(2h)
   room.rig.fans[0].wear = 5.0
   room.run_for(8 * day)
-  replace_filter(edit room)
+  room.replace_filter()
   room.run_faultless_for(2h)
   room.rig.fans[0].wear = 10.0
   room.run_for(8 * day)
@@ -50,7 +45,7 @@ test "so it does in a lone fan, which has no starting power to show it" {
   var room = default_room([Fan { clog: 0.6, slows_when_clogged: each(false, true) }])
   room.run_until(1h)
   room.rig.fans[0].wear = 5.0
-  replace_filter(edit room)
+  room.replace_filter()
   room.run_faultless_until(2h)
   room.rig.fans[0].wear = 10.0
   room.recalibrate()
@@ -73,14 +68,6 @@ type Clog = Int where 0 <= it <= 80
 type Wear = Int where 15 <= it <= 45
 type Degrees = Int where 22 <= it <= 40
 
-// The fan is measured again, after a restart.
-fn parts_at(edit room: Room, degrees: Int) -> List<Part> {
-  room.degrees[0] = degrees
-  room.restart()
-  room.run_for(2h, tick: 2s)
-  room.driver.report().parts().map(item => item.part)
-}
-
 // The filter is replaced in any heat. The report is judged by the simulated fan's wear and clog.
 test "whatever its filters have been, a fan with a new one orders only what's wrong with it" (
   make: Make,
@@ -91,26 +78,24 @@ test "whatever its filters have been, a fan with a new one orders only what's wr
   degrees: Degrees,
 ) {
   set_time_limit(120s)
-  model = Model { ..f120, min_rpm: make.min_rpm, pulses_per_turn: make.pulses_per_turn }
   fan = Fan { ..make.in_still_air(), slows_when_clogged }
-  var room = default_room([Fan { ..fan, clog: F64(first_clog) / 100.0 }, fan], [model])
-  _ = parts_at(edit room, 22)
+  var room = default_room([Fan { ..fan, clog: F64(first_clog) / 100.0 }, fan], [make.model()])
+  _ = room.listed_at(22)
 
   // A filter that's listed though it's about clean would make no difference by being replaced.
   room.rig.fans[0].clog = F64(max(first_clog, last_clog)) / 100.0
   room.rig.fans[0].wear = F64(wear else 0)
-  _ = parts_at(edit room, 22)
+  _ = room.listed_at(22)
 
-  replace_filter(edit room)
+  room.replace_filter()
   bearing: List<Part> = if wear is none { [] } else { [:bearing] }
-  expect parts_at(edit room, degrees) == bearing
-  expect parts_at(edit room, 22) == bearing
+  expect room.listed_at(degrees) == bearing
+  expect room.listed_at(22) == bearing
 
-  room.rig.fans[0].wear = 0.0
-  room.driver.record_repair(0, :new_bearing)
-  expect parts_at(edit room, 22).is_empty()
+  room.replace_bearing()
+  expect room.listed_at(22).is_empty()
   room.rig.fans[0].clog = 0.6
-  expect parts_at(edit room, 22) == [:filter]
+  expect room.listed_at(22) == [:filter]
 }
 
 // A lone fan in a hot zone, of which only the top speed can be measured.
@@ -124,7 +109,7 @@ fn hot_room(fan: Fan) -> Room {
 test "a fan that can't be slowed is judged by its top speed behind the new filter" {
   slows_when_clogged = each(false, true)
   var room = hot_room(Fan { clog: 0.6, slows_when_clogged })
-  replace_filter(edit room)
+  room.replace_filter()
   room.run_faultless_until(day)
   room.rig.fans[0].clog = 0.6
   room.recalibrate()
@@ -141,7 +126,7 @@ test "a fan that can't be slowed is judged by its top speed behind the new filte
   }
 
   // A suspected bearing is cleared once the fan has been measured.
-  replace_filter(edit room)
+  room.replace_filter()
   room.run_for(10m)
   room.run_faultless_for(day)
 }
@@ -151,7 +136,7 @@ test "and routine changes of its filter don't excuse its wear" {
   for wear in [5.0, 10.0, 15.0] {
     room.rig.fans[0].wear = wear
     room.recalibrate()
-    replace_filter(edit room)
+    room.replace_filter()
     room.run_for(1h)
   }
 
@@ -168,7 +153,7 @@ test "what happens between a new filter in the heat and a full measurement isn't
   room.rig.fans[0].clog = 0.7
   room.recalibrate()
   room.degrees[0] = 40
-  replace_filter(edit room)
+  room.replace_filter()
   room.run_for(1h)
   expect room.faults() == [:worn]
 
@@ -217,7 +202,7 @@ test "a lone fan's new filter isn't ordered again for a badly worn bearing, but 
   room.run_until(1h)
   room.rig.fans[0].clog = 0.7
   room.recalibrate()
-  replace_filter(edit room)
+  room.replace_filter()
   room.run_for(each(0s, 1h))
   room.rig.fans[0].wear = each(40.0, 50.0)
   room.recalibrate()
@@ -225,7 +210,7 @@ test "a lone fan's new filter isn't ordered again for a badly worn bearing, but 
 
   room.rig.fans[0].clog = 0.8
   room.recalibrate()
-  expect room.driver.report().parts().map(item => item.part) == [:bearing, :filter]
+  expect room.parts_to_bring() == [:bearing, :filter]
 }
 
 // A sweep found this. In the heat, the two leave the measured speeds within two pulses of the
@@ -236,7 +221,7 @@ test "nor is one that makes up for the wear" {
   room.run_until(1h)
   room.rig.fans[0].wear = 15.0
   room.recalibrate()
-  replace_filter(edit room)
+  room.replace_filter()
   for degrees in [30, 22] {
     room.degrees[0] = degrees
     room.recalibrate()
@@ -249,7 +234,7 @@ test "a heavy fan's new filter orders no bearing in a warm room" {
   fan = Fan { top_rpm: 2026.0, lag_seconds: 25.0, friction: 22.0, sticking: 27.9 }
   model = Model { ..f120, min_rpm: 50 }
   var room = default_room([Fan { ..fan, clog: 0.18, slows_when_clogged: true }, fan], [model])
-  for _ in 0..2 { _ = parts_at(edit room, 22) }
-  replace_filter(edit room)
-  for degrees in [32, 32, 22] { expect parts_at(edit room, degrees).is_empty() }
+  for _ in 0..2 { _ = room.listed_at(22) }
+  room.replace_filter()
+  for degrees in [32, 32, 22] { expect room.listed_at(degrees).is_empty() }
 }

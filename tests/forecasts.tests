@@ -13,12 +13,12 @@ fn Room.age(edit self, until: Duration, wear: F64 = 0.0, clog: F64 = 0.0) {
   }
 }
 
-fn Room.parts(self, horizon_days: Size = 42) -> List<(Part, Int)> {
+fn Room.planned_parts(self, horizon_days: Size = 42) -> List<(Part, Int)> {
   @driver.visit_plan(horizon_days).parts().map(item => (item.part, item.count))
 }
 
-// The days in the plan's only forecast, which has to be this part of fan 0.
-fn Room.days_until(self, part: Part) -> Int {
+// Checks the whole plan, whose only forecast has to be this part of fan 0, and returns its days.
+fn Room.days_in_routine_plan(self, part: Part) -> Int {
   [forecast] = @driver.visit_plan(42).forecasts else panic("there's one forecast")
   expect forecast.fan == 0 and forecast.part == part
   expect @plan() == """
@@ -54,7 +54,7 @@ test "a bearing that wears steadily is forecast, until the report lists it" {
   var room = default_room(new_fans(2))
   room.age(22 * day, wear: 0.2)
   expect "{room.driver.report()}" == "Nothing to bring."
-  days = room.days_until(:bearing)
+  days = room.days_in_routine_plan(:bearing)
   expect 10 <= days <= 28
   expect room.plan(days) == room.plan()
   for horizon in [0, 7, days - 1] { expect room.plan(horizon) == quiet_plan }
@@ -63,7 +63,7 @@ test "a bearing that wears steadily is forecast, until the report lists it" {
   expect room.plan(1).ends_with("fan 0 (F120) will need a bearing in about 1 day")
   expect room.plan(0) == quiet_plan
   room.age(44 * day, wear: 0.2)
-  expect room.parts() == [(:bearing, 1)]
+  expect room.planned_parts() == [(:bearing, 1)]
   expect room.plan().cut_text("Because:\n").1 == "  fan 0 (F120) has a worn bearing"
 }
 
@@ -77,19 +77,18 @@ test "its pace survives a restart each noon" {
   }
 
   room.age(12h, wear: 0.2)
-  expect 10 <= room.days_until(:bearing) <= 28
+  expect 10 <= room.days_in_routine_plan(:bearing) <= 28
 }
 
 test "a filter that clogs steadily is forecast, until a new one is recorded" {
   set_time_limit(240s)
   var room = default_room([Fan { slows_when_clogged: each(false, true) }, Fan {}])
   room.age(22 * day, clog: 0.005)
-  expect 18 <= room.days_until(:filter) <= 36
+  expect 18 <= room.days_in_routine_plan(:filter) <= 36
 
-  room.rig.fans[0].clog = 0.0
-  room.driver.record_repair(0, :new_filter)
+  room.replace_filter()
   while room.now < 60 * day {
-    expect room.parts(1000).is_empty()
+    expect room.planned_parts(1000).is_empty()
     room.run_for(10m)
   }
 }
@@ -97,7 +96,7 @@ test "a filter that clogs steadily is forecast, until a new one is recorded" {
 fn worn_and_dusty() -> Room {
   var room = default_room(new_fans(2))
   room.age(22 * day, wear: 0.2, clog: 0.005)
-  expect room.parts() == [(:bearing, 1), (:filter, 1)]
+  expect room.planned_parts() == [(:bearing, 1), (:filter, 1)]
   room
 }
 
@@ -112,9 +111,9 @@ test "a repair ends the forecast for the parts replaced, and for no other" {
     var room = copy before
     if left is :bearing { room.rig.fans[0].clog = 0.0 } else { room.rig.fans[0].wear = 0.0 }
     room.driver.record_repair(0, repair)
-    expect room.parts() == [(left, 1)]
+    expect room.planned_parts() == [(left, 1)]
     room.run_for(2h)
-    expect room.parts() == [(left, 1)] and room.parts(1000) == [(left, 1)]
+    expect room.planned_parts() == [(left, 1)] and room.planned_parts(1000) == [(left, 1)]
   }
 }
 
@@ -133,7 +132,7 @@ test "a fan that has seized needs no bearing, but its filter is still forecast" 
   var room = worn_and_dusty()
   room.rig.fans[0].is_seized = true
   room.run_for(1m)
-  expect room.parts() == [(:fan, 1), (:filter, 1)]
+  expect room.planned_parts() == [(:fan, 1), (:filter, 1)]
 }
 
 test "wear that came once and stopped isn't forecast four weeks on" {

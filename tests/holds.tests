@@ -403,13 +403,6 @@ test "so is one whose motor dies in a draft, however often its hold is renewed" 
   expect room.faults() == [:dead] and room.air() > 4.0 / 13.0 - 0.01
 }
 
-fn Room.jam(edit self, times: Size) {
-  for _ in 0..times {
-    @rig.fans[0].kicks_to_free = 1
-    @run_for(1m, tick: 2s)
-  }
-}
-
 test "so is one that keeps stalling, though a hold below its idle excuses one stall" {
   (power, stalls) = each((60, 3), (40, 4))
   var room = warm_racks()

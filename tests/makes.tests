@@ -1,7 +1,8 @@
 // The makes of fan that generated tests draw from.
 
-import fans { Power }
+import fans { Model, Power }
 import fans/simulator { Fan }
+import ./room { f120 }
 
 pub type TopRpm = Int where 2000 <= it <= 12_000
 pub type LagSeconds = Int where 1 <= it <= 30
@@ -27,6 +28,16 @@ pub fn Make.in_still_air(self) -> Fan {
     sticking: F64(@friction) + F64(@extra_at_rest) / 10.0,
     pulses_per_turn: @pulses_per_turn,
   }
+}
+
+// Its data sheet, which takes its name, its safe power and any rating from `base`.
+pub fn Make.model(self, base: Model = f120) -> Model {
+  Model { ..base, min_rpm: @min_rpm, pulses_per_turn: @pulses_per_turn }
+}
+
+// The same, rated at its true top speed.
+pub fn Make.rated_model(self, base: Model = f120) -> Model {
+  Model { ..@model(base), rated_rpm: @top_rpm }
 }
 
 pub fn starts_at(make: Make, power: Power) -> Bool {

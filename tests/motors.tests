@@ -3,7 +3,7 @@
 import fans { Aging, Model, Profile, Rpm, Trend }
 import fans/simulator { Fan }
 import ./makes { Draft, Make, speed_of }
-import ./room { Room, day, default_room, f120, new_fans, pair_safe_at_120, ten_degree_room }
+import ./room { Room, day, default_room, new_fans, pair_safe_at_120, ten_degree_room }
 
 const dead_fan_report = """
   Bring:
@@ -368,14 +368,7 @@ test "any motor that's asked for 15% is found dead in ten minutes, and its air i
   victim: FanNumber,
 ) {
   set_time_limit(120s)
-  model = Model {
-    ..f120,
-    min_rpm: make.min_rpm,
-    pulses_per_turn: make.pulses_per_turn,
-    rated_rpm: make.top_rpm,
-  }
-
-  var room = default_room(List.filled(2, make.in_still_air()), [model])
+  var room = default_room(List.filled(2, make.in_still_air()), [make.rated_model()])
   room.degrees[0] = degrees
   room.run_until(minutes * 1m)
   kill(edit room.rig.fans[victim], speed_of(draft, make))

@@ -12,13 +12,12 @@ const dead_f80_report = """
     fan 1 (F80) doesn't turn when kicked, or gives no pulses
   """
 
+const f80 = Model { name: "F80", safe_power: 90 }
 const dead_f80 = Fan { top_rpm: 3000.0, is_motor_dead: true, draft_rpm: 250.0 }
 
-fn models(rated_rpm: Rpm?) -> List<Model> {
-  [rated_f120, Model { name: "F80", safe_power: 90, rated_rpm }]
-}
+fn models(rated_rpm: Rpm?) -> List<Model> { [rated_f120, Model { ..f80, rated_rpm }] }
 
-fn expect_found_dead(edit room: Room, time: Duration) {
+fn expect_f80_reported(edit room: Room, time: Duration) {
   began = room.now
   while room.now < began + time {
     room.step(1s)
@@ -29,7 +28,7 @@ fn expect_found_dead(edit room: Room, time: Duration) {
 
 test "a rated motor that's dead from the start, in a draft, is reported and isn't counted on" {
   var room = default_room([Fan {}, dead_f80], models(3000))
-  expect_found_dead(edit room, day)
+  expect_f80_reported(edit room, day)
 }
 
 test "even if a saved profile took the draft for its top speed" {
@@ -42,7 +41,7 @@ test "even if a saved profile took the draft for its top speed" {
   room.driver.restore(1, Profile { ..room.driver.profile(1), condition: Condition { filter } })
   room.models = models(3000)
   room.restart()
-  expect_found_dead(edit room, 2h)
+  expect_f80_reported(edit room, 2h)
 
   room.rig.fans[1] = Fan { top_rpm: 3000.0 }
   room.run_for(2h)
@@ -60,11 +59,9 @@ type Degrees = Int where 20 <= it <= 35
 
 // A default fan, and a fan of this make in a draft.
 fn rated_pair(make: Make, percent: Percent, draft: Draft) -> Room {
-  var sheets = models(make.top_rpm * 100 / percent)
-  sheets[1].min_rpm = make.min_rpm
-  sheets[1].pulses_per_turn = make.pulses_per_turn
+  model = make.model(Model { ..f80, rated_rpm: make.top_rpm * 100 / percent })
   fan = Fan { ..make.in_still_air(), draft_rpm: speed_of(draft, make) }
-  default_room([Fan {}, fan], sheets)
+  default_room([Fan {}, fan], [rated_f120, model])
 }
 
 test "no rated fan that's dead from the start is counted on, whatever was saved of it" (

@@ -13,8 +13,7 @@ fn worn_and_clogged() -> Room {
 
 test "a new bearing clears its fault, and lets the fan idle lower again" {
   var room = worn_and_clogged()
-  room.rig.fans[0].wear = 0.0
-  room.driver.record_repair(0, :new_bearing)
+  room.replace_bearing()
   expect room.faults() == [:clogged]
   room.run_for(20m, tick: 2s)
   expect room.faults() == [:clogged]
@@ -23,8 +22,7 @@ test "a new bearing clears its fault, and lets the fan idle lower again" {
 
 test "a new filter clears its fault" {
   var room = worn_and_clogged()
-  room.rig.fans[0].clog = 0.0
-  room.driver.record_repair(0, :new_filter)
+  room.replace_filter()
   expect room.faults() == [:worn]
   room.run_for(20m, tick: 2s)
   expect room.faults() == [:worn]
@@ -44,8 +42,7 @@ test "a new fan isn't judged by the old one, or by how it ran behind a clogged f
   room.run_for(20m, tick: 2s)
   expect room.faults() == [:clogged]
 
-  room.rig.fans[0].clog = 0.0
-  room.driver.record_repair(0, :new_filter)
+  room.replace_filter()
   room.run_for(2h, tick: 2s)
   expect room.faults().is_empty()
 }

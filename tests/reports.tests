@@ -1,7 +1,7 @@
 import fans { Driver, Item, Model, Part }
 import fans/simulator { Fan }
 import ./makes { Make }
-import ./room { Room, new_fans, pair_safe_at_120, ten_degree_room }
+import ./room { new_fans, pair_safe_at_120, ten_degree_room }
 
 test "a sound room needs nothing, even while its fans are stopped for calibration" {
   var room = ten_degree_room([[0, 1], [1, 2]], new_fans(3))
@@ -91,15 +91,13 @@ test "a sensor is reported after ten minutes, until it comes back" {
   expect room.faults().is_empty()
 }
 
-fn Room.parts(self) -> Set<Part> { Set.of(@driver.report().parts().map(item => item.part)) }
-
 test "a clogged filter stays on the list when the bearing wears badly" {
   var room = ten_degree_room([[0, 1]], new_fans(2)).calibrated()
   room.rig.fans[0].clog = 0.5
   room.recalibrate()
   room.rig.fans[0].wear = 60.0
   room.recalibrate()
-  expect room.parts() == Set.of([Part.bearing, Part.filter])
+  expect room.parts_to_bring() == [:bearing, :filter]
 }
 
 test "a bearing that wears behind a clogged filter is ordered, even if the fan can't be slowed" {
@@ -109,7 +107,7 @@ test "a bearing that wears behind a clogged filter is ordered, even if the fan c
   room.run_for(7h, tick: 2s)
   room.rig.fans[0].wear = 80.0
   room.run_for(7h, tick: 2s)
-  expect room.parts() == Set.of([Part.bearing, Part.filter])
+  expect room.parts_to_bring() == [:bearing, :filter]
 }
 
 test "or if it's a new fan, which has never had a clean filter" {
@@ -150,6 +148,6 @@ test "neither fault hides the other, in any fan" (
   }
 
   // A new fan comes with a bearing.
-  parts = room.parts()
+  parts = room.parts_to_bring()
   expect parts.has(:filter) and (parts.has(:bearing) or parts.has(:fan))
 }

@@ -149,6 +149,24 @@ pub fn Room.finish_calibration(edit self) {
   @run_for(20s, tick: 2s)
 }
 
+// These three act on fan 0.
+pub fn Room.replace_filter(edit self) {
+  @rig.fans[0].clog = 0.0
+  @driver.record_repair(0, :new_filter)
+}
+
+pub fn Room.replace_bearing(edit self) {
+  @rig.fans[0].wear = 0.0
+  @driver.record_repair(0, :new_bearing)
+}
+
+pub fn Room.jam(edit self, times: Size) {
+  for _ in 0..times {
+    @rig.fans[0].kicks_to_free = 1
+    @run_for(1m, tick: 2s)
+  }
+}
+
 // The air of a zone that has all the fans, where 1 is what they'd give at full power when new.
 pub fn Room.air(self) -> F64 { @rig.fans.sum(fan => fan.airflow()) / F64(@rig.fans.size) }
 
@@ -160,3 +178,15 @@ pub fn Room.faults(self) -> List<Fault> { @driver.report().findings.map(it => it
 
 // The parts that the report lists, suspects included.
 pub fn Room.listed(self) -> List<Part> { @faults().map(fault => fault.part) }
+
+// The parts on the report's packing list, which has one line for like parts.
+pub fn Room.parts_to_bring(self) -> List<Part> { @driver.report().parts().map(item => item.part) }
+
+// What's listed once the fans have been measured again, after a restart at this temperature.
+pub fn Room.listed_at(edit self, degrees: Int) -> List<Part> {
+  @degrees[0] = degrees
+  @restart()
+  @run_for(2h, tick: 2s)
+  expect Set.of(@parts_to_bring()) == Set.of(@listed())
+  @listed()
+}

@@ -80,17 +80,10 @@ test "a fan can still be kicked after stalls have raised its idle to full power"
   expect room.powers() == [255]
 }
 
-fn jam(edit room: Room, times: Int) {
-  for _ in 0..times {
-    room.rig.fans[0].kicks_to_free = 1
-    room.run_for(1m, tick: 2s)
-  }
-}
-
 test "a stall raises a fan's idle until it has been measured again, within the hour" {
   var room = ten_degree_room([[0, 1]], new_fans(2)).calibrated()
   room.degrees[0] = 10
-  jam(edit room, 2)
+  room.jam(2)
   expect room.powers() == [59, 43]
   room.run_for(1h, tick: 2s)
   expect room.powers() == [43, 43]
@@ -99,7 +92,7 @@ test "a stall raises a fan's idle until it has been measured again, within the h
 test "a new filter doesn't excuse a fan's stalls" {
   var room = ten_degree_room([[0, 1]], new_fans(2)).calibrated()
   room.degrees[0] = 10
-  jam(edit room, 3)
+  room.jam(3)
   room.driver.record_repair(0, :new_filter)
   room.run_for(20s, tick: 2s)
   expect room.faults() == [:stalling] and room.powers()[0] == 67
@@ -107,7 +100,7 @@ test "a new filter doesn't excuse a fan's stalls" {
 
 test "a quiet week does" {
   var room = ten_degree_room([[0, 1]], new_fans(2)).calibrated()
-  jam(edit room, 3)
+  room.jam(3)
   while room.now < week { room.step(1m) }
   expect room.faults() == [:stalling]
   room.run_for(1h, tick: 2s)
@@ -117,13 +110,13 @@ test "a quiet week does" {
 test "a jammed fan is kicked even if its data sheet gives no safe power" {
   var room = ten_degree_room([[0]], new_fans(1), [Model { name: "unknown" }])
   room.run_for(10m, tick: 2s)
-  jam(edit room, 1)
+  room.jam(1)
   expect room.rig.fans[0].rpm > 1000.0 and room.faults().is_empty()
 }
 
 test "so is one in a hot zone, where it's needed most" {
   var room = pair_at(31)
-  jam(edit room, 1)
+  room.jam(1)
   expect room.rig.fans[0].rpm > 1000.0 and room.faults().is_empty()
 }
 

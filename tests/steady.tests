@@ -4,7 +4,7 @@
 import fans { Model, Part, Repair }
 import fans/simulator { Fan }
 import ./makes { Draft, Make, speed_of }
-import ./room { Room, day, default_room, f120, new_fans, quiet_plan }
+import ./room { Room, day, default_room, f120_safe_at_120, new_fans, quiet_plan }
 
 // What a fan gains in a day.
 type Change { wear: F64 = 0.0, clog: F64 = 0.0, sticking: F64 = 0.0 }
@@ -31,21 +31,12 @@ fn Room.forecasts(self) -> List<(Int, Part)> {
   @driver.visit_plan(1_000_000).forecasts.map(it => (it.fan, it.part))
 }
 
-fn Room.days_until(self, part: Part) -> Int? {
+fn Room.forecast_days(self, part: Part) -> Int? {
   @driver.visit_plan(1_000_000).forecasts.first_where(it => it.part == part)?.days
 }
 
-fn Room.lists(self, part: Part) -> Bool { @faults().any(fault => fault.part == part) }
-
 fn room_of(make: Make, fan: Fan, is_lone: Bool) -> Room {
-  model = Model {
-    ..f120,
-    safe_power: 120,
-    min_rpm: make.min_rpm,
-    pulses_per_turn: make.pulses_per_turn,
-  }
-
-  default_room(List.filled(if is_lone { 1 } else { 2 }, fan), [model])
+  default_room(List.filled(if is_lone { 1 } else { 2 }, fan), [make.model(f120_safe_at_120)])
 }
 
 type Degrees = Int where 20 <= it <= 36
@@ -144,9 +135,9 @@ fn check_forecasts(
   room.fast_forward(quiet_days * day)
   room.fast_forward(21 * day, [change])
   var forecasts = List<Int?>()
-  while not room.lists(part) {
+  while not room.listed().has(part) {
     expect room.forecasts().all(it => it == (0, part))
-    forecasts.push(room.days_until(part))
+    forecasts.push(room.forecast_days(part))
     room.fast_forward(day, [change])
   }
 
@@ -188,7 +179,7 @@ test "a default fan has a forecast after three weeks of even the slowest such ch
 test "a bearing that only sticks at rest is forecast from its starting power" {
   var room = default_room(new_fans(2)), change = Change { sticking: 0.2 }
   room.fast_forward(22 * day, [change])
-  expect room.days_until(:bearing) is some(days) and 10 <= days <= 28
+  expect room.forecast_days(:bearing) is some(days) and 10 <= days <= 28
   room.fast_forward(22 * day, [change])
   expect room.faults() == [:worn]
 }
@@ -256,19 +247,19 @@ test "a bearing keeps its pace through weekly new filters, and a filter through 
 
   room.fast_forward(day)
   expect room.forecasts() == [(0, part)]
-  expect room.days_until(part) is some(days) and 12 <= days <= 28
+  expect room.forecast_days(part) is some(days) and 12 <= days <= 28
 }
 
 // The report judges that filter by the new fan's first measurement, and lists it on day 71.
 test "a new fan takes over its filter's forecast, until it has a pace of its own" {
   var room = default_room(new_fans(2)), change = Change { clog: 0.005 }
   room.fast_forward(22 * day, [change])
-  before = room.days_until(:filter) else panic("the filter is forecast")
+  before = room.forecast_days(:filter) else panic("the filter is forecast")
   room.driver.record_repair(0, :new_fan)
   room.fast_forward(10 * day, [change])
-  expect room.days_until(:filter) == before - 10
+  expect room.forecast_days(:filter) == before - 10
   room.fast_forward(12 * day, [change])
-  expect room.days_until(:filter) is some(days) and 18 <= days <= 36
+  expect room.forecast_days(:filter) is some(days) and 18 <= days <= 36
 }
 
 test "a new filter ends a forecast that a new fan took over" {
@@ -292,5 +283,5 @@ test "a new fan behind a clogged filter has its bearing forecast by its starting
   room.driver.record_repair(0, :new_fan)
   room.fast_forward(23 * day, [Change { sticking: 0.2 }])
   expect room.faults() == [:clogged]
-  expect room.days_until(:bearing) is some(days) and 10 <= days <= 28
+  expect room.forecast_days(:bearing) is some(days) and 10 <= days <= 28
 }
