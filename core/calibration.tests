@@ -75,7 +75,7 @@ test "a fan that never settles is still measured" {
   expect calibration.curve.top_rpm() == 9150
 }
 
-test "one whose speed only ever swings is given up on after an hour" {
+test "a fan whose speed only ever swings is given up on after an hour" {
   var calibration = Calibration(0)
   for window in 0..1800 {
     // It leaps up once, and then seems to be closing in and coasting by turns.

@@ -70,7 +70,7 @@ test "a fan whose curve hasn't changed is sound" (curve: Curve) {
 
 type Noise = Int where -60 <= it <= 60
 
-test "so is a slow one whose speeds are only out by two pulses" (
+test "a slow fan whose speeds are only out by two pulses is sound" (
   noise: [Noise; 16],
   lowest: Point,
 ) {

@@ -11,7 +11,7 @@ test "a spell of under ten minutes never counts, wherever it falls" {
   expect peak.temperature() == 24_000
 }
 
-test "one of twenty minutes is kept for 24 hours from its end, but not for 25 from its start" {
+test "a spell of twenty minutes is kept for 24 hours from its end, but not for 25 from its start" {
   var peak = Peak()
   peak.hold(24_000, each(0..40) * 31s)
   peak.hold(33_000, 20m)

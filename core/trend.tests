@@ -35,7 +35,7 @@ test "one change is no pace, and nor is one that turns back or could be noise" {
   expect weekly([0.0, 0.2, 0.4]).rate() is none
 }
 
-test "nor is a sudden change that was measured halfway" {
+test "a sudden change that was measured halfway is no pace" {
   var trend = weekly([0.0])
   for level in [2.0, 5.0] {
     trend.wait(1)

@@ -97,7 +97,7 @@ test "a worn fan gives its air below the measured part of its curve" {
   }
 }
 
-test "so does a sound one" {
+test "a sound fan gives its air below the measured part of its curve" {
   var room = default_room([stiff])
   room.degrees[0] = 31
   room.run_until(1h)

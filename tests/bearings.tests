@@ -71,7 +71,7 @@ test "a clog doesn't hide the wear of a fan that was first measured in a warm ro
   room.keep_listing([], 8 * day)
 }
 
-test "but a new filter that gives such a fan its speed back clears both suspects" {
+test "after a warm start, a new filter that gives a fan its speed back clears both suspects" {
   set_time_limit(120s)
   var room = after_a_warm_start(Fan { slows_when_clogged: true })
   room.rig.fans[0].clog = 0.6
@@ -81,7 +81,7 @@ test "but a new filter that gives such a fan its speed back clears both suspects
   room.keep_listing([], 8 * day)
 }
 
-test "and a sound fan orders nothing when a long heat ends" {
+test "a sound fan orders nothing when a long heat ends" {
   set_time_limit(240s)
   var room = default_room(new_fans(2), [rated_f120])
   room.degrees[0] = each(33, 36)
@@ -146,7 +146,7 @@ test "once a fan has been measured low, no dust or new filter takes its worn bea
 }
 
 // A generated run found this. The first curve is too short to allow for the new filter.
-test "nor does it matter if that measurement was only just low enough" {
+test "a new filter leaves a worn bearing listed in a fan that was only just measured low" {
   model = Model { ..f120, min_rpm: 50 }
   fan = Fan { top_rpm: 2211.0, lag_seconds: 1.0, friction: 23.0, sticking: 32.2 }
   var room = default_room([fan], [model])
@@ -200,7 +200,7 @@ test "a new bearing isn't judged by a first curve that has the old one's wear in
   expect room.listed_at(22) == [:bearing]
 }
 
-// The last version saved these of a worn fan, less their forecasts.
+// These were saved of a worn fan before profiles had `first_condition`. Their `aging` is left out.
 const saved_after_warm_start = """
   \{"stall":56,"start":81,"first_start":81,"is_start_from_rest":true,
   "curve":\{"rpm":[0,0,0,0,525,941,1308,1635,1942,2227,2493,2745,2985,3210,3435,3645]},

@@ -54,7 +54,7 @@ test "a fan that's alone in any of its zones is never stopped, but its upper cur
   expect room.driver.profile(1).curve.covers(102)
 }
 
-test "a lone fan that's too worn for its data sheet isn't stopped by calibration either" {
+test "a lone fan that's too worn for its data sheet isn't stopped by calibration" {
   var room = ten_degree_room([[0]], [Fan { wear: 85.0 }])
   while room.now < 7h {
     room.step(2s)
@@ -144,7 +144,7 @@ test "with no safe power on its data sheet, only a fan that can be measured ever
 }
 
 // A generated run found this. The fan was left at full power for good, with no way to kick it.
-test "nor is grit that stops the fan again as soon as it has restarted" {
+test "grit that stops a fan again just after its restart isn't taken for the stalling power" {
   var room = ten_degree_room([[0, 1]], new_fans(2))
   while room.driver.calibrating() is none { room.step(2s) }
   fan = room.driver.calibrating() else panic("a fan is being calibrated")
@@ -209,7 +209,7 @@ test "a sound fan that's heavy or slow isn't calibrated over and over" {
 }
 
 // A generated run found this. The lowest point of its curve is where it has almost stuck.
-test "nor is one that idles just above a bend in its curve" {
+test "a fan that idles just above a bend in its curve isn't calibrated over and over" {
   fan = Fan {
     top_rpm: 2000.0,
     lag_seconds: 1.0,

@@ -25,7 +25,7 @@ test "a zone without a temperature gets full cooling at once, and its neighbor e
   expect room.powers() == [255, 255, 102]
 }
 
-test "so does one whose temperature is stale, or left off the list" {
+test "a zone whose temperature is stale, or left off the list, gets full cooling" {
   var room = overlapping()
   fresh = Reading { millicelsius: 22_000, at: room.now }
   room.tick_with([fresh, Reading { ..fresh, at: room.now - 31s }])

@@ -28,7 +28,7 @@ test "fans that turn each other get no false stalling power, and order nothing" 
   }
 }
 
-test "nor do fans whose draft ends" {
+test "fans whose draft ends get no false stalling power, and order nothing" {
   set_time_limit(120s)
   var room = pair_safe_at_120(Fan { draft_rpm: each(160.0, 400.0) })
   room.degrees[0] = 22
@@ -72,7 +72,7 @@ test "thresholds from still air stand when a draft comes" {
   }
 }
 
-test "so does what they said of the bearing" {
+test "a bearing that its starting power showed to stick stays listed when a draft comes" {
   var room = pair_safe_at_120(Fan {})
   room.run_until(1h)
   room.rig.fans[1].sticking = 85.0
@@ -97,7 +97,7 @@ test "a bearing that wears in a draft is ordered, and its old stalling power doe
   expect room.rig.fans[0].rpm > 200.0 and room.faults() == [:worn]
 }
 
-test "nor does it stand for long if the wear is gradual" {
+test "a stalling power keeps up with gradual wear in a draft" {
   set_time_limit(120s)
   var room = pair_safe_at_120(Fan {})
   room.run_until(1h)
@@ -109,7 +109,7 @@ test "nor does it stand for long if the wear is gradual" {
   }
 }
 
-test "but it does if the wear was measured in still air" {
+test "a worn fan's thresholds stand in a draft if its wear was measured in still air" {
   var room = pair_safe_at_120(Fan {})
   room.run_until(1h)
   room.rig.fans[0].wear = each(5.0, 15.0, 25.0, 40.0)
@@ -187,7 +187,7 @@ test "no steady draft lowers a stalling power, spoils a curve or orders a part" 
 }
 
 // That test found this. In still air the fan is measured at power 51, though it stalls at 56.
-test "nor does a slow one, in which a heavy fan's searches never agree" {
+test "a slow draft, in which a heavy fan's searches never agree, does no harm" {
   make = Make {
     top_rpm: 2000,
     lag: 28,
@@ -264,7 +264,7 @@ test "a draft that ends during a calibration leaves no false stalling power" {
   expect (profile.stall else 35) == 35
 }
 
-test "one that begins isn't taken for a start, and orders no bearing later" {
+test "a draft that begins in a calibration isn't taken for a start, and orders no bearing later" {
   set_time_limit(120s)
   (rpm, length) = each((60.0, 1h), (400.0, 1h), (400.0, 5s))
   from = each(36..50) * 20s
@@ -288,7 +288,7 @@ test "gusts give no false thresholds" {
 }
 
 // A generated run found this. The fan stalls at 21, and its windows give 60 or 90 rpm in the draft.
-test "nor does a draft that only just keeps a heavy fan above its least speed" {
+test "a draft that only just keeps a heavy fan above its least speed gives no false threshold" {
   fan = Fan {
     top_rpm: 5740.0,
     lag_seconds: 17.0,
@@ -304,7 +304,7 @@ test "nor does a draft that only just keeps a heavy fan above its least speed" {
 }
 
 // A generated run found this too. The draft is too slow to count, but most windows give 300 rpm.
-test "nor does one that's just below a high least speed" {
+test "a draft that's just below a high least speed gives no false threshold" {
   fan = Fan {
     top_rpm: 2001.0,
     lag_seconds: 6.0,
@@ -338,7 +338,7 @@ test "no draft hides how far wear has raised a stalling power" (
 
 // That test found these. A heavy fan passes its new stalling power in the sweep, and then seems to
 // stall at its old one.
-test "nor does one that hovers at the least speed" {
+test "a draft that hovers at the least speed doesn't hide a worn fan's stalling power" {
   (fan, min_rpm, draft_rpm, wear, stall) = each(
     (
       Fan {

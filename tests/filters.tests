@@ -41,7 +41,7 @@ test "wear from before and after a new filter adds up" {
   expect room.faults() == [:worn]
 }
 
-test "so it does in a lone fan, which has no starting power to show it" {
+test "wear adds up across a new filter in a lone fan, which has no starting power to show it" {
   var room = default_room([Fan { clog: 0.6, slows_when_clogged: each(false, true) }])
   room.run_until(1h)
   room.rig.fans[0].wear = 5.0
@@ -131,7 +131,7 @@ test "a fan that can't be slowed is judged by its top speed behind the new filte
   room.run_faultless_for(day)
 }
 
-test "and routine changes of its filter don't excuse its wear" {
+test "routine changes of filter don't excuse the wear of a fan that can't be slowed" {
   var room = hot_room(Fan {})
   for wear in [5.0, 10.0, 15.0] {
     room.rig.fans[0].wear = wear
@@ -215,7 +215,7 @@ test "a lone fan's new filter isn't ordered again for a badly worn bearing, but 
 
 // A sweep found this. In the heat, the two leave the measured speeds within two pulses of the
 // first.
-test "nor is one that makes up for the wear" {
+test "a new filter that makes up for a fan's wear isn't ordered again" {
   fan = Fan { top_rpm: 2246.0, lag_seconds: 1.0, friction: 19.0, slows_when_clogged: true }
   var room = default_room([Fan { ..fan, clog: 0.44 }])
   room.run_until(1h)

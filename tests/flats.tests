@@ -54,7 +54,7 @@ fn Limited.parts_with(edit self, wear: Int, clog: F64) -> List<Part> {
   @room.listed()
 }
 
-test "so does one with another least power" {
+test "a fan with a least power from 45 to 90 orders just the part that fails" {
   var limited = Limited {
     room: default_room(new_fans(2), [rated_f120]),
     least: each(45, 51, 60, 77, 80, 90),

@@ -67,7 +67,7 @@ test "a bearing that wears steadily is forecast, until the report lists it" {
   expect room.plan().cut_text("Because:\n").1 == "  fan 0 (F120) has a worn bearing"
 }
 
-test "its pace survives a restart each noon" {
+test "a bearing's pace of wear survives a restart each noon" {
   set_time_limit(120s)
   var room = default_room(new_fans(2))
   for days in 0..22 {

@@ -108,7 +108,7 @@ test "a new filter releases its fan" {
   room.expect_back_in_service()
 }
 
-test "so does any repair, and it releases no other fan" {
+test "any repair releases its fan, and no other" {
   var room = warm_racks()
   room.driver.hold(0, 200, 30)
   room.driver.hold(1, 60, 30)
@@ -333,7 +333,7 @@ test "a partner's repair doesn't disturb a slow hold" {
   room.expect_held(60, 29m)
 }
 
-test "but a new fan that doesn't turn is only counted on until its first speed" {
+test "beside a held fan, a new fan that doesn't turn is only counted on until its first speed" {
   var room = warm_racks()
   room.driver.hold(0, 60, 30)
   room.rig.fans[1] = Fan { is_seized: true }
@@ -352,7 +352,7 @@ test "a hold ends a partner's calibration that was counting on the fan" {
   expect room.air() > 4.0 / 13.0 - 0.01
 }
 
-test "so does one that might stop the fan, even where no air is needed" {
+test "a hold that might stop a fan ends its partner's calibration, even where no air is needed" {
   var room = default_room(new_fans(2), [rated_f120])
   room.degrees[0] = 20
   while room.driver.calibrating() is none { room.run_faultless_for(1s) }
@@ -391,7 +391,7 @@ test "a held fan that seizes is reported, and its partner takes over" {
   expect room.faults() == [:dead] and room.air() > 4.0 / 13.0 - 0.01
 }
 
-test "so is one whose motor dies in a draft, however often its hold is renewed" {
+test "a held fan whose motor dies in a draft is reported, however often its hold is renewed" {
   var room = warm_racks()
   room.rig.fans[0].is_motor_dead = true
   room.rig.fans[0].draft_rpm = 300.0
@@ -403,7 +403,7 @@ test "so is one whose motor dies in a draft, however often its hold is renewed" 
   expect room.faults() == [:dead] and room.air() > 4.0 / 13.0 - 0.01
 }
 
-test "so is one that keeps stalling, though a hold below its idle excuses one stall" {
+test "a held fan that keeps stalling is reported, though a hold below its idle excuses one stall" {
   (power, stalls) = each((60, 3), (40, 4))
   var room = warm_racks()
   room.driver.hold(0, power, 10)
@@ -413,7 +413,7 @@ test "so is one that keeps stalling, though a hold below its idle excuses one st
   expect room.faults() == [:stalling]
 }
 
-test "that excuse ends two minutes after the hold" {
+test "a hold excuses no stall that comes two minutes after its end" {
   var room = warm_racks()
   room.driver.hold(0, 40, 1)
   room.run_faultless_for(3m)
@@ -435,7 +435,7 @@ test "holds that stop a sound fan order nothing, and leave its idle as it was" {
   }
 }
 
-test "nor is a stall counted that only shows once the hold has ended" {
+test "a stall that a hold caused isn't counted, even if it only shows once the hold has ended" {
   seconds = each(1..=6)
   var room = warm_racks(1)
   room.degrees[0] = 20

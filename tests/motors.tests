@@ -31,7 +31,7 @@ test "the partner of a fan that only the air turns isn't stopped, and one new fa
   expect "{room.driver.report()}" == dead_fan_report
 }
 
-test "nor is it when the dead fan speeds up with its partner" {
+test "a fan isn't stopped for a dead partner that its own air speeds up" {
   var room = pair_safe_at_120(Fan {})
   room.degrees[0] = each(22, 27)
   room.run_until(1h)
@@ -86,7 +86,7 @@ fn an_hour_later(take trend: Trend) -> Trend {
   trend
 }
 
-test "it returns to service if its motor works again, with all that was learned about it" {
+test "a dead fan whose motor works again returns to service, with all that was learned about it" {
   var room = pair_safe_at_120(Fan {})
   room.degrees[0] = 22
   room.run_until(1h)
@@ -151,7 +151,7 @@ test "a motor that dies on the way to its top speed orders no filter" {
 }
 
 // And this. The rotor is still 4% short of its top speed, and its block then gains nothing.
-test "nor does a heavy one that dies as it gets close" {
+test "a heavy fan whose motor dies close to its top speed orders no filter" {
   fan = Fan {
     top_rpm: 2000.0,
     lag_seconds: 19.0,
@@ -264,7 +264,7 @@ test "a motor that's dead before its fan is first measured is found" {
   expect_found_dead(edit room, victim, 100)
 }
 
-test "so is one in a fan that has just been fitted" {
+test "a dead motor is found in a fan that has just been fitted" {
   var room = ten_degree_room([[0, 1]], new_fans(2)).calibrated()
   kill(edit room.rig.fans[1], 300.0)
   room.driver.record_repair(1, :new_fan)
@@ -286,7 +286,7 @@ test "a motor that has never been measured is found dead too, and is learned afr
 
 // That test found this. The dead fan's calibration blames a draft, and is left with no curve at
 // all.
-test "even if the draft only just keeps it above its least speed" {
+test "an unmeasured motor is found dead in a draft that only just keeps it above its least speed" {
   make = Make {
     top_rpm: 9114,
     lag: 1,

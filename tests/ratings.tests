@@ -31,7 +31,7 @@ test "a rated motor that's dead from the start, in a draft, is reported and isn'
   expect_f80_reported(edit room, day)
 }
 
-test "even if a saved profile took the draft for its top speed" {
+test "a rated dead motor is reported even if a saved profile took a draft for its top speed" {
   var room = default_room([Fan {}, dead_f80], models(none))
   room.run_until(2h)
   expect 240 <= room.driver.profile(1).first_curve.top_rpm() <= 260
@@ -83,7 +83,12 @@ test "no rated fan that's dead from the start is counted on, whatever was saved 
   }
 }
 
-test "no sound one orders anything" (make: Make, percent: Percent, draft: Draft, degrees: Degrees) {
+test "no sound rated fan orders anything, in any draft" (
+  make: Make,
+  percent: Percent,
+  draft: Draft,
+  degrees: Degrees,
+) {
   set_time_limit(120s)
   var room = rated_pair(make, percent, draft)
   room.degrees[0] = degrees

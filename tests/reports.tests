@@ -110,7 +110,7 @@ test "a bearing that wears behind a clogged filter is ordered, even if the fan c
   expect room.parts_to_bring() == [:bearing, :filter]
 }
 
-test "or if it's a new fan, which has never had a clean filter" {
+test "a bearing that wears in a new fan is ordered, though it has never had a clean filter" {
   var room = ten_degree_room([[0, 1]], new_fans(2)).calibrated()
   room.rig.fans[0].clog = 0.6
   room.recalibrate()

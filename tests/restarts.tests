@@ -43,7 +43,7 @@ test "any profile that can be restored is safe to run on" (profile: Profile, deg
   }
 }
 
-// What the last version saved of a default fan that was first measured in a draft.
+// What was saved of a default fan in a draft, before calibration could tell a draft from the motor.
 fn saved_in_draft(rpm: u16) -> Profile {
   var curve = ten_degree_room([[0, 1]], new_fans(2)).calibrated().driver.profile(0).curve
   for edit speed in curve.rpm { speed = max(speed, rpm) }

@@ -33,7 +33,7 @@ test "a sensor that only answers now and then is ordered, until it has had a ste
   expect "{room.driver.report()}" == "Nothing to bring."
 }
 
-test "a restart forgets its losses" {
+test "a restart forgets a sensor's losses" {
   var room = default_room(new_fans(2))
   run_patchy_to_second(edit room, 2200)
   expect "{room.driver.report()}" == patchy_report

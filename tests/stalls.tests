@@ -98,7 +98,7 @@ test "a new filter doesn't excuse a fan's stalls" {
   expect room.faults() == [:stalling] and room.powers()[0] == 67
 }
 
-test "a quiet week does" {
+test "a quiet week takes a fan that kept stalling off the list" {
   var room = ten_degree_room([[0, 1]], new_fans(2)).calibrated()
   room.jam(3)
   while room.now < week { room.step(1m) }
@@ -114,7 +114,7 @@ test "a jammed fan is kicked even if its data sheet gives no safe power" {
   expect room.rig.fans[0].rpm > 1000.0 and room.faults().is_empty()
 }
 
-test "so is one in a hot zone, where it's needed most" {
+test "a jammed fan is kicked in a hot zone, where it's needed most" {
   var room = pair_at(31)
   room.jam(1)
   expect room.rig.fans[0].rpm > 1000.0 and room.faults().is_empty()

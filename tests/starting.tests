@@ -64,7 +64,7 @@ test "a fan that keeps turning below its least speed gets no false starting powe
   }
 }
 
-test "nor does a fan in a draft" {
+test "a fan in a draft gets no false starting power" {
   var room = pair_safe_at_120(Fan { draft_rpm: 60.0 })
   room.run_until(1h)
   expect_learned_without_a_false_start(room)
@@ -100,7 +100,7 @@ test "a bearing that has freed itself isn't judged by its old starting power" {
   expect room.faults().is_empty()
 }
 
-test "nor is it ordered again when a later calibration is cut short" {
+test "a bearing that has freed itself isn't ordered again when a calibration is cut short" {
   var room = pair_safe_at_120(Fan {})
   room.run_until(1h)
   for wear in [25.0, 0.0] {
@@ -128,7 +128,7 @@ test "a draft that comes and goes, or barely turns the fan, gives no false start
 }
 
 // A generated run found this. The draft gives one pulse a minute, wherever that falls.
-test "nor does the slowest draft, in a fan that starts soon after it stalls" {
+test "the slowest draft gives no false starting power to a fan that starts just above its stall" {
   fan = Fan {
     top_rpm: 2586.0,
     lag_seconds: 1.0,

@@ -81,7 +81,7 @@ test "a default fan's forecast is right to within a third, plus a week" {
 }
 
 // Noise can move the report's own day by a calibration. README.md gives that as a limit.
-test "any light fan's is within three days more" (
+test "any light fan's forecast is right to within a third, plus ten days" (
   make: Make,
   is_lone: Bool,
   slows_when_clogged: Bool,
@@ -95,7 +95,7 @@ test "any light fan's is within three days more" (
 }
 
 // Longer runs of that test found these, each of which missed the week by a day or more.
-test "and so are these fans'" {
+test "forecasts that are known to miss the week are right to within a third, plus ten days" {
   (top_rpm, pulses_per_turn, lag, friction, extra_at_rest, is_dust, life, quiet_days) = each(
     (2744, 1, 1, 31, 282, true, 46, 7),
     (2922, 1, 1, 32, 65, false, 90, 0),

@@ -81,7 +81,7 @@ test "a zone with a seized fan is short of air for a day after a hot spell" {
   expect room.plan() == seized_plan
 }
 
-test "or until a new fan is recorded" {
+test "recording a new fan ends a zone's shortage of air after a hot spell" {
   var room = after_a_seizure_and_a_hot_spell()
   room.rig.fans[1] = Fan {}
   room.driver.record_repair(1, :new_fan)
