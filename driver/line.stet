@@ -52,6 +52,9 @@ fn Driver.begin_calibration(edit self, fan: Size) {
 
 fn Driver.end_calibration(edit self) {
   claim @only_forgets(old self)
+  claim every fan, before in old @fans {
+    old @calibrating() == fan or identical(@fans[fan], before)
+  }
 
   underway = @underway.take() else return
   @send_to_back_of_line(underway.fan)
