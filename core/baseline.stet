@@ -4,7 +4,7 @@
 // three things has happened to it:
 // - It was too short, so `complete_baseline` has extended or replaced it.
 // - A new filter was fitted, so `redraw_baseline` has taken the old filter's dust out of it.
-// - It had a worn bearing in it that has since gone, so `drop_baseline` has given it up.
+// - It may have had wear in it that has since gone, so `drop_baseline` has given it up.
 //
 // `first_condition` and `sound_rpm` go with a first curve that was taken from a faulty fan.
 // `clean_rpm` and `wear` are what a redrawing needs to know.
