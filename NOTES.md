@@ -104,7 +104,7 @@ README.md explains the terms, and gives the limits of these rules.
   motor was seen to turn it. If it needs 3 fewer than last time, its starting power is dropped.
 
 ### Bearings and filters
-- Each fan has its own filter.
+- Each fan has its own filter, which counts as clean when the fan is first measured.
 - Speeds that a draft could give play no part in diagnosis. A curve whose ends are both within 60 rpm
   of the first curve's shows no fault.
 - A fan that runs no slower than it does at some least power, of up to 90, gets the same parts as any
@@ -146,7 +146,8 @@ These come before the other rules above.
   for two minutes and is still slow enough for a draft.
 - A stall isn't counted against a fan that's held below its idle, or in the two minutes after that.
   Only one stall is excused for each hold.
-- A calibration that's due waits until the fan has been back in service for two minutes.
+- A hold cuts its fan's calibration short, and one that's due waits until the fan has been back in
+  service for two minutes.
 - A held fan isn't sped up or checked for another's calibration, though it's still checked if it's far
   too slow. The other is only spared if its zones have enough air with the held fan as it is. A fan
   that's held within 7 steps of its stalling power, or below its `safe_power` if that isn't known,

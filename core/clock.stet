@@ -1,8 +1,8 @@
 // How the driver counts time: by its caller's clock, and in the windows that speeds are measured
 // over.
 
-// The tachometer counts pulses for at least this long. The claims in history.stet and fan.stet give
-// it, and the figures that follow from it, as plain numbers, so they fail if it's changed.
+// The tachometer counts pulses for at least this long. Spec functions give it and the figures that
+// follow from it as plain numbers, so those would have to be changed with it.
 pub const window_time = 2s
 
 pub const windows_per_minute = 1m / window_time

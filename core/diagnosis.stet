@@ -1,7 +1,6 @@
 // Tells a worn bearing from a clogged filter, by comparing a fan's curve with its first one.
 //
-// physics.stet says how they differ, and which other modules tell them apart. A change in the air's
-// cost counts either way.
+// physics.stet says how the two faults differ, and which other modules tell them apart.
 
 import ./curve { Curve }
 import ./model { Rpm }

@@ -111,7 +111,7 @@ pub spec fn Fan.is_working(self) -> Bool {
 // A motor can die at any moment, so this takes nothing on trust from an earlier check.
 pub spec fn Fan.is_surely_working(self) -> Bool { @is_working() and @is_too_fast_for_a_draft() }
 
-// NOTES.md puts this at more than 30 rpm above a ninth of its top speed, or else of its model's.
+// README.md puts this at more than 30 rpm above a ninth of its top speed, or else of its model's.
 // Whatever has been measured, a rated fan's top speed may be a quarter above its rating.
 spec fn Fan.is_too_fast_for_a_draft(self) -> Bool {
   first_rpm = if @profile.sound_rpm > 0 { @profile.sound_rpm } else { @profile.first_curve.rpm[15] }
